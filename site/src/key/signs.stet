@@ -57,6 +57,7 @@ pub table Sign   | question: Question | label: Str        | detail: Str {
   edge_cool      | :edge              | "Cool"            | ""
   edge_warm      | :edge              | "Warm"            | ""
   edge_hot       | :edge              | "Hot"             | ""
+  edge_fire      | :edge              | "Fire risk"       | ""
 
   low            | :height            | "Low"             | ""
   usual_height   | :height            | "Usual"           | ""
@@ -115,7 +116,9 @@ pub fn signs_of(question: Question) -> List<Sign> {
 }
 
 // Turning a row that shows one of these would feed air to a fire.
-pub fn Sign.warns_of_fire(self) -> Bool { self is :burnt | :smoke | :core_fire | :charred }
+pub fn Sign.warns_of_fire(self) -> Bool {
+  self is :burnt | :smoke | :core_fire | :edge_fire | :charred
+}
 
 test "every question has a choice of signs, each with its own label" {
   for question in Question.all {
