@@ -1,0 +1,36 @@
+test "with no signs, every suspect stands, and shows faintly" {
+  expect verdict([]) == :unkeyed and ranking([]) == Suspect.all
+  expect Suspect.all.all(suspect => brightness([], suspect) == 10)
+}
+
+test "a telltale sign is worth three typical ones" {
+  signs: List<Sign> = [:ammonia, :steady_steam]
+  expect ranking(signs)[..3] == [:excess_nitrogen, :overheating, :alkaline]
+  expect ranking(signs)[..3].map(suspect => points(signs, suspect)) == [4, 2, 1]
+  expect ranking(signs)[..3].map(suspect => brightness(signs, suspect)) == [70, 40, 25]
+  expect verdict(signs) == :leading(:excess_nitrogen)
+}
+
+test "a dismissed suspect is dark, however much speaks for it" {
+  signs: List<Sign> = [:earthy, :dark_seepage, :streams]
+  expect objections(signs, :waterlogged) == [:earthy]
+  expect brightness(signs, :waterlogged) == 0
+}
+
+test "suspects with equal support are tied, and neither's remedy is suggested" {
+  expect verdict([:edge_warm, :toadstools]) == :tied([:low_nitrogen, :healthy, :mature])
+  expect verdict([:edge_warm, :toadstools]).suspect() is none
+}
+
+test "answers that contradict each other leave only near misses" {
+  signs: List<Sign> = [
+    :earthy, :slimy_skin, :no_seepage, :worms, :streams, :core_working, :usual_height,
+  ]
+  expect verdict(signs) == :nothing_fits
+  expect nearest(signs) == [:waterlogged, :oversized, :alkaline, :chilled]
+}
+
+test "a sign of fire outranks an answer that dismisses smoldering" {
+  expect not stands([:smoke, :core_cold], :smoldering)
+  expect verdict([:smoke, :core_cold]).suspect() == :smoldering
+}

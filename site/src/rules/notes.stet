@@ -1,0 +1,85 @@
+// What has been observed on one stretch of a row, between one turn and the next.
+import ../key/questions { Question }
+import ../key/signs { Sign }
+import ./thresholds { Gauge, Thresholds }
+import ./units { Amount }
+
+// A measurement is kept as its number, so that it follows a change of thresholds.
+pub type Reading = seen(Sign) | measured(Gauge, Amount)
+
+pub fn Reading.question(self) -> Question {
+  match self {
+    :seen(sign) => sign.question
+    :measured(gauge, _) => gauge.question()
+  }
+}
+
+pub fn Reading.sign(self, thresholds: Thresholds) -> Sign {
+  claim result.question == @question()
+
+  match self {
+    :seen(sign) => sign
+    :measured(gauge, amount) => thresholds.band(gauge, amount)
+  }
+}
+
+pub data Answer { reading: Reading, at: Moment }
+
+pub type Entry =
+  | answer(Reading)
+  | withdraw(Question)
+  | skip(Question)
+  | fill_jar(Question)
+  | empty_jar(Question)
+
+// `jars` says when each overnight test's sample was taken.
+pub type Notes {
+  pub readonly answers: Map<Question, Answer> = Map(),
+  pub readonly skipped: Set<Question> = Set(),
+  pub readonly jars: Map<Question, Moment> = Map(),
+}
+  claim every question, answer in @answers { answer.reading.question() == question }
+
+pub fn Notes.new() -> Notes { Notes {} }
+
+pub fn Notes.enter(edit self, entry: Entry, now: Moment) {
+  match entry {
+    :answer(reading) => {
+      @answers[reading.question()] = Answer { reading, at: now }
+      @skipped.swap_remove(reading.question())
+    }
+    :withdraw(question) => _ = @answers.swap_remove(question)
+    :skip(question) => if not @answers.has(question) { @skipped.add(question) }
+    :fill_jar(question) => {
+      @jars[question] = now
+      @skipped.swap_remove(question)
+    }
+    :empty_jar(question) => _ = @jars.swap_remove(question)
+  }
+}
+
+pub fn Notes.reading(self, question: Question) -> Reading? { @answers.get(question)?.reading }
+
+// The signs are in the key's order, whatever order they were observed in.
+pub fn Notes.signs(self, thresholds: Thresholds) -> List<Sign> {
+  claim every sign: Sign {
+    result.has(sign) == (@sign(sign.question, thresholds) == sign)
+  }
+
+  Sign.all.filter(sign => @sign(sign.question, thresholds) == sign)
+}
+
+pub fn Notes.sign(self, question: Question, thresholds: Thresholds) -> Sign? {
+  @reading(question)?.sign(thresholds)
+}
+
+// Whether the clue has been collected, either as an answer or as a sample in a jar.
+pub fn Notes.has_secured(self, question: Question) -> Bool {
+  @answers.has(question) or @jars.has(question)
+}
+
+pub fn Notes.unread_jars(self) -> List<Question> {
+  Question.all.filter(question => @jars.has(question) and not @answers.has(question))
+}
+
+pub fn Notes.has_evidence(self) -> Bool { not @answers.is_empty() or not @jars.is_empty() }

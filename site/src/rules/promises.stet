@@ -1,0 +1,76 @@
+// The brief's rules about answers and suspects, each proved for all notes and thresholds.
+import ../key/profiles { fit }
+import ../key/questions { Question }
+import ../key/signs { Sign }
+import ../key/suspects { Suspect }
+import ./diagnosis { objections, stands }
+import ./notes { Entry, Notes, Reading }
+import ./thresholds { Thresholds }
+
+fn after(notes: Notes, entry: Entry, now: Moment) -> Notes {
+  var changed = notes
+  changed.enter(entry, now)
+  changed
+}
+
+// The whole diagnosis is worked out from the signs, and those depend only on what the answers are.
+// It makes no difference how they came about, or when, or what was skipped on the way.
+pub proof fn same_answers_give_same_signs(one: Notes, other: Notes, thresholds: Thresholds) {
+  require every question: Question { one.reading(question) == other.reading(question) }
+  claim one.signs(thresholds) == other.signs(thresholds)
+
+  proof filter_same(
+    Sign.all,
+    sign => one.sign(sign.question, thresholds) == sign,
+    sign => other.sign(sign.question, thresholds) == sign,
+  )
+}
+
+// An answer settles its own question and no other, so any order of answering ends the same way.
+pub proof fn an_answer_settles_one_question(notes: Notes, reading: Reading, now: Moment) {
+  claim every question: Question {
+    after(notes, :answer(reading), now).reading(question)
+      == if question == reading.question() { some(reading) } else { notes.reading(question) }
+  }
+}
+
+pub proof fn skipping_changes_no_sign(
+  notes: Notes,
+  question: Question,
+  now: Moment,
+  thresholds: Thresholds,
+) {
+  claim after(notes, :skip(question), now).signs(thresholds) == notes.signs(thresholds)
+}
+
+pub proof fn everyone_stands_at_first(thresholds: Thresholds, suspect: Suspect) {
+  claim stands(Notes().signs(thresholds), suspect)
+}
+
+// A suspect's objections are exactly the answers given that rule it out.
+pub proof fn objections_are_answers(
+  notes: Notes,
+  thresholds: Thresholds,
+  suspect: Suspect,
+  sign: Sign,
+) {
+  claim objections(notes.signs(thresholds), suspect).has(sign)
+    == (notes.sign(sign.question, thresholds) == sign and fit(sign, suspect) == :rules_out)
+}
+
+// After a withdrawal, a suspect stands exactly if no other answer was named against it.
+pub proof fn withdrawing_brings_back(
+  notes: Notes,
+  question: Question,
+  now: Moment,
+  thresholds: Thresholds,
+  suspect: Suspect,
+) {
+  claim stands(after(notes, :withdraw(question), now).signs(thresholds), suspect)
+    == objections(notes.signs(thresholds), suspect).all(sign => sign.question == question)
+
+  prove every sign: Sign {
+    after(notes, :withdraw(question), now).signs(thresholds).has(sign)
+      == (notes.signs(thresholds).has(sign) and sign.question != question)
+  }
+}
