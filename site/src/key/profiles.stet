@@ -62,8 +62,8 @@ fn profile_of(suspect: Suspect) -> Profile {
       telltale: [:hard_crust],
       typical: [:vent_steam, :edge_cool, :drought, :starved, :pale_core],
       rules_out: [
-        :loose_skin, :slimy_skin, :dusty_skin, :scraps_showing, :steady_steam, :worms, :streams,
-        :chunks, :like_air, :voids,
+        :loose_skin, :slimy_skin, :dusty_skin, :scraps_showing, :dark_seepage, :steady_steam,
+        :worms, :streams, :chunks, :like_air, :voids,
       ],
     }
     :compacted => Profile {
@@ -73,8 +73,8 @@ fn profile_of(suspect: Suspect) -> Profile {
         :all_warm,
       ],
       rules_out: [
-        :earthy, :loose_skin, :steady_steam, :worms, :streams, :mixed_bits, :chunks, :core_too_hot,
-        :breathing, :like_air, :even_brown, :voids,
+        :earthy, :loose_skin, :steady_steam, :worms, :streams, :mixed_bits, :chunks, :unrotted,
+        :core_too_hot, :breathing, :like_air, :even_brown, :voids,
       ],
     }
     :coarse => Profile {
@@ -130,21 +130,24 @@ fn profile_of(suspect: Suspect) -> Profile {
         :garbage, :dark_seepage, :flies, :drips, :paste, :core_warm, :young, :food, :starved,
       ],
       rules_out: [
-        :earthy, :ammonia, :no_smell, :worms, :crumbs, :core_working, :core_too_hot, :edge_hot,
-        :limed, :like_air, :neutral, :alkali, :jar_earthy, :jar_ammonia,
+        :earthy, :ammonia, :no_smell, :dusty_skin, :worms, :crumbs, :chunks, :unrotted,
+        :core_working, :core_too_hot, :edge_hot, :aged, :browns, :limed, :like_air, :neutral,
+        :alkali, :jar_earthy, :jar_ammonia,
       ],
     }
     :alkaline => Profile {
       telltale: [:limed, :alkali],
       typical: [:ammonia, :dusty_skin, :core_warm, :jar_ammonia],
-      rules_out: [:vinegar, :worms, :balanced, :greens, :browns, :food, :acid, :neutral, :jar_sour],
+      rules_out: [
+        :earthy, :vinegar, :worms, :balanced, :greens, :browns, :food, :acid, :neutral, :jar_sour,
+      ],
     }
     :exposed_food => Profile {
       telltale: [:scraps_showing, :scavengers],
       typical: [:garbage, :flies, :young, :food],
       rules_out: [
-        :earthy, :no_smell, :loose_skin, :hard_crust, :dusty_skin, :no_life, :worms, :crumbs, :aged,
-        :browns,
+        :earthy, :no_smell, :loose_skin, :hard_crust, :slimy_skin, :dusty_skin, :frozen_skin,
+        :no_life, :worms, :crumbs, :aged, :browns,
       ],
     }
     :undersized => Profile {
@@ -153,8 +156,8 @@ fn profile_of(suspect: Suspect) -> Profile {
         :no_vapor, :sponge, :core_cold, :core_warm, :edge_cool, :like_air, :even_brown, :all_warm,
       ],
       rules_out: [
-        :vent_steam, :core_working, :core_too_hot, :edge_hot, :usual_height, :tall, :wetted_warm,
-        :fed_warm, :none_warm,
+        :rotten_eggs, :dark_seepage, :vent_steam, :core_working, :core_too_hot, :edge_hot,
+        :usual_height, :tall, :starved, :black_core, :packed, :wetted_warm, :fed_warm, :none_warm,
       ],
     }
     :chilled => Profile {

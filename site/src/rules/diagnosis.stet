@@ -23,6 +23,11 @@ pub fn points(signs: [Sign], suspect: Suspect) -> Int {
   signs.sum(sign => fit(sign, suspect).points)
 }
 
+// Being the last one left isn't enough to name a suspect. One of its telltale signs has to show.
+pub fn is_confirmed(signs: [Sign], suspect: Suspect) -> Bool {
+  signs.any(sign => fit(sign, suspect) == :telltale)
+}
+
 // The suspects that stand, with the best supported first.
 pub fn ranking(signs: [Sign]) -> List<Suspect> {
   claim every suspect: Suspect { result.has(suspect) == stands(signs, suspect) }
@@ -31,6 +36,16 @@ pub fn ranking(signs: [Sign]) -> List<Suspect> {
   Suspect.all
     .filter(suspect => stands(signs, suspect))
     .sorted_by(suspect => -points(signs, suspect))
+}
+
+// A suspect that trails the leader by this many points is a long shot.
+const clear_lead = 5
+
+// The suspects that stand and aren't long shots, with the best supported first.
+pub fn contenders(signs: [Sign]) -> List<Suspect> {
+  ranked = ranking(signs)
+  best = points(signs, ranked.first() else return [])
+  ranked.filter(suspect => points(signs, suspect) > best - clear_lead)
 }
 
 // The suspects that the fewest answers count against.
@@ -61,7 +76,7 @@ pub fn verdict(signs: [Sign]) -> Verdict {
 
   ranked = ranking(signs)
   best = ranked.first() else return :nothing_fits
-  if ranked.size == 1 { return :identified(best) }
+  if ranked.size == 1 and is_confirmed(signs, best) { return :identified(best) }
 
   level = ranked.filter(suspect => points(signs, suspect) == points(signs, best))
   if level.size == 1 { :leading(best) } else { :tied(level) }

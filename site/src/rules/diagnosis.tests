@@ -27,10 +27,16 @@ test "answers that contradict each other leave only near misses" {
     :earthy, :slimy_skin, :no_seepage, :worms, :streams, :core_working, :usual_height,
   ]
   expect verdict(signs) == :nothing_fits
-  expect nearest(signs) == [:waterlogged, :oversized, :alkaline, :chilled]
+  expect nearest(signs) == [:waterlogged, :oversized, :chilled]
 }
 
 test "a sign of fire outranks an answer that dismisses smoldering" {
   expect not stands([:smoke, :core_cold], :smoldering)
   expect verdict([:smoke, :core_cold]).suspect() == :smoldering
+}
+
+test "the last suspect left is only identified once a telltale sign shows" {
+  signs: List<Sign> = [:earthy, :slimy_skin, :no_seepage, :streams, :core_working, :balanced]
+  expect ranking(signs) == [:oversized] and verdict(signs) == :leading(:oversized)
+  expect verdict(signs + [Sign.tall]) == :identified(:oversized)
 }

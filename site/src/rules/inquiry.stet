@@ -1,0 +1,136 @@
+// Which observation to ask for next, and which useful ones a turn would destroy.
+import ../key/profiles { fit }
+import ../key/questions { Question }
+import ../key/signs { Sign, signs_of }
+import ../key/suspects { Suspect }
+import ./diagnosis { contenders, is_confirmed, ranking, shows_fire, stands }
+import ./notes { Notes }
+import ./thresholds { Thresholds }
+
+pub fn tells_apart(question: Question, suspects: [Suspect]) -> Bool {
+  claim result == (any sign in signs_of(question) {
+    any one in suspects {
+      any other in suspects { fit(sign, one) != fit(sign, other) }
+    }
+  })
+
+  first = suspects.first() else return false
+  signs_of(question).any(sign => suspects.any(other => fit(sign, other) != fit(sign, first)))
+}
+
+// Whether some answer to the question would dismiss one of the suspects and spare another.
+fn divides(question: Question, suspects: [Suspect]) -> Bool {
+  claim every sign: Sign {
+    if sign.question == question
+        and (any one in suspects { fit(sign, one) == :rules_out })
+        and (any other in suspects { fit(sign, other) != :rules_out }) {
+      result
+    }
+  }
+
+  signs_of(question).any(sign => {
+    suspects.any(one => fit(sign, one) == :rules_out)
+      and suspects.any(other => fit(sign, other) != :rules_out)
+  })
+}
+
+fn is_telling(question: Question, signs: [Sign], standing: [Suspect], close: [Suspect]) -> Bool {
+  // A fire can hide behind any other fault, so no case is closed without the core's temperature.
+  if question == :core { return true }
+
+  // A long shot is worth a quick look, but isn't worth fetching a meter, a spade or a jar.
+  if question.effort is :glance | :hand | :probe | :book and divides(question, standing) {
+    return true
+  }
+
+  match close {
+    // An answer is wrong or there are two faults, so any clue may be the one that's needed.
+    [] => true
+    [leader] => not is_confirmed(signs, leader) and is_confirmed(signs_of(question), leader)
+    else => tells_apart(question, close)
+  }
+}
+
+// The clues that haven't been collected, whether or not they were skipped. There are none for a row
+// that may be burning, since no clue is worth sending someone back to it.
+fn uncollected(notes: Notes, signs: [Sign]) -> List<Question> {
+  claim every question: Question {
+    result.has(question) == (not shows_fire(signs) and not notes.has_secured(question))
+  }
+
+  if shows_fire(signs) { return [] }
+  Question.all.filter(question => not notes.has_secured(question))
+}
+
+// The clues that would separate the close suspects, confirm a lone leader, or cheaply settle a long
+// shot.
+pub fn telling_clues(notes: Notes, thresholds: Thresholds) -> List<Question> {
+  signs = notes.signs(thresholds)
+  (standing, close) = (ranking(signs), contenders(signs))
+  uncollected(notes, signs).filter(question => is_telling(question, signs, standing, close))
+}
+
+// The lamp is lit for as long as there are any of these. It's more cautious than the questions are,
+// and also counts a costly clue that could only settle a long shot.
+pub fn clues_at_risk(notes: Notes, thresholds: Thresholds) -> List<Question> {
+  spec seen = notes.signs(thresholds)
+  claim every question in result { question.is_fragile and not notes.has_secured(question) }
+  claim every question in telling_clues(notes, thresholds) {
+    result.has(question) == question.is_fragile
+  }
+
+  // Short of a fire, nobody turns under a dark lamp and loses a sign that would have dismissed one
+  // standing suspect and spared another.
+  claim every sign: Sign {
+    if sign.question.is_fragile
+        and not notes.has_secured(sign.question)
+        and not shows_fire(seen)
+        and (any one: Suspect { stands(seen, one) and fit(sign, one) == :rules_out })
+        and (any other: Suspect { stands(seen, other) and fit(sign, other) != :rules_out }) {
+      result.has(sign.question)
+    }
+  }
+
+  signs = notes.signs(thresholds)
+  (standing, close) = (ranking(signs), contenders(signs))
+  uncollected(notes, signs).filter(question => {
+    question.is_fragile
+      and (divides(question, standing) or is_telling(question, signs, standing, close))
+  })
+}
+
+// The easiest telling clue that wasn't skipped. Of those that are equally easy, it's the strongest.
+pub fn next_question(notes: Notes, thresholds: Thresholds) -> Question? {
+  spec telling = telling_clues(notes, thresholds)
+  claim (result is none) == (every question in telling { notes.skipped.has(question) })
+  claim if result is some(asked) { telling.has(asked) and not notes.skipped.has(asked) }
+  claim if result is some(asked) {
+    every other in telling {
+      notes.skipped.has(other) or Int(asked.effort) <= Int(other.effort)
+    }
+  }
+
+  // Nobody is asked to dig into a fire.
+  claim if shows_fire(notes.signs(thresholds)) { result is none }
+
+  waiting = telling_clues(notes, thresholds).filter(question => not notes.skipped.has(question))
+  easiest = try waiting.min_by(question => Int(question.effort))
+  close = contenders(notes.signs(thresholds))
+  waiting
+    .filter(question => question.effort == easiest.effort)
+    .max_by(question => strength(question, close))
+}
+
+// How far an average answer to the question moves the suspects apart. Dismissing one of a pair
+// counts for four times as much as brightening it.
+fn strength(question: Question, suspects: [Suspect]) -> Int {
+  signs = signs_of(question)
+  total = signs.sum(sign => {
+    dismissed = suspects.count(suspect => fit(sign, suspect) == :rules_out)
+    brightened = suspects.count(suspect => fit(sign, suspect).points > 0)
+    left = suspects.size - dismissed
+    4 * dismissed * left + brightened * (left - brightened)
+  })
+
+  100 * total / signs.size
+}

@@ -1,0 +1,108 @@
+// A windrow, with its stretches and its turns. The time between two turns is a round, and each
+// round has notes of its own.
+import ./notes { Entry, Notes }
+import ./thresholds { Thresholds }
+import ./units { Amount }
+
+// Both ends are measured from the head of the row.
+pub data Span { from: Amount, to: Amount } where from < to
+
+pub data Stretch { span: Span, notes: Notes }
+
+// A round that has ended. It keeps the thresholds of its day, so that its finding stays as it was.
+pub data Turn { at: Moment, thresholds: Thresholds, stretches: List<Stretch> }
+
+// Where and when something was observed. `round` is the number of turns that came before.
+pub data Place { round: Size, span: Span }
+
+pub table Refusal | reason: Str {
+  turned_since    | "The row has been turned since then."
+  stretch_gone    | "That stretch isn't there any more."
+  keyed_since     | "The row has been observed since that turn."
+}
+
+pub type Row { pub readonly stretches: List<Stretch>, pub readonly turns: List<Turn> }
+  claim cover_a_row(@stretches)
+  claim every turn in @turns { cover_a_row(turn.stretches) }
+
+// There is no gap between the stretches, and no overlap.
+fn cover_a_row(stretches: [Stretch]) -> Bool {
+  stretches.size > 0
+    and stretches[0].span.from == 0
+    and (every i in 1..stretches.size { stretches[i - 1].span.to == stretches[i].span.from })
+}
+
+pub fn Row.new(length: Amount) -> Row {
+  require length > 0
+
+  Row { stretches: [Stretch { span: Span { from: 0, to: length }, notes: Notes() }], turns: [] }
+}
+
+pub fn Row.length(self) -> Amount { @stretches[@stretches.size - 1].span.to }
+
+pub fn Row.round(self) -> Size { @turns.size }
+
+pub fn Row.enter(edit self, place: Place, entry: Entry, now: Moment) {
+  // An entry changes the round that it was made in, and no other.
+  claim @turns.size == old @turns.size
+  claim if place.round != @turns.size { identical(@stretches, old @stretches) }
+  claim every i in 0..@turns.size { i == place.round or identical(@turns[i], (old @turns)[i]) }
+
+  // Nor does it reach any other stretch.
+  claim @stretches.size == old @stretches.size
+  claim every i in 0..@stretches.size {
+    @stretches[i].span == place.span or identical(@stretches[i], (old @stretches)[i])
+  }
+
+  if place.round > @round() { fail Refusal.stretch_gone }
+  if place.round < @round() {
+    return @turns[place.round].enter_late(place.span, entry, now)
+  }
+
+  index = index_of(place.span, @stretches)
+  @stretches[index].notes.enter(entry, now)
+}
+
+// A jar that was filled before the turn is read after it, and its result belongs with the sample.
+// An ended round takes nothing else.
+fn Turn.enter_late(edit self, span: Span, entry: Entry, now: Moment) {
+  question = match entry {
+    :answer(reading) => reading.question()
+    :withdraw(withdrawn) => withdrawn
+    else => fail Refusal.turned_since
+  }
+
+  index = index_of(span, @stretches)
+  if not @stretches[index].notes.jars.has(question) { fail Refusal.turned_since }
+  @stretches[index].notes.enter(entry, now)
+}
+
+fn index_of(span: Span, stretches: [Stretch]) -> Size {
+  stretches.find_where(stretch => stretch.span == span) else fail Refusal.stretch_gone
+}
+
+pub fn Row.turn(edit self, thresholds: Thresholds, now: Moment) {
+  // Everything that was observed is filed, and none of it is carried over.
+  claim identical(@turns, old @turns + [Turn { at: now, thresholds, stretches: old @stretches }])
+  claim every stretch in @stretches { identical(stretch.notes, Notes()) }
+
+  @turns.push(Turn { at: now, thresholds, stretches: @stretches })
+  @stretches = @stretches.map(stretch => Stretch { span: stretch.span, notes: Notes() })
+}
+
+pub fn Row.can_undo_turn(self) -> Bool {
+  not @turns.is_empty() and not @stretches.any(stretch => stretch.notes.has_evidence())
+}
+
+// This is for a turn that was recorded by mistake.
+pub fn Row.undo_turn(edit self) {
+  claim succeeds == (old self).can_undo_turn()
+  claim if fails { identical(self, old self) }
+  claim if succeeds {
+    identical(@stretches, (old @turns)[old @turns.size - 1].stretches)
+  }
+
+  if not @can_undo_turn() { fail Refusal.keyed_since }
+  last = @turns.pop() else panic("there is a turn to undo")
+  @stretches = last.stretches
+}
