@@ -1,4 +1,5 @@
 // What has been observed on one stretch of a row, between one turn and the next.
+import json { Json }
 import ../key/questions { Question }
 import ../key/signs { Sign }
 import ./thresholds { Gauge, Thresholds }
@@ -39,6 +40,8 @@ pub type Notes {
   pub readonly jars: Map<Question, Moment> = Map(),
 }
   claim every question, answer in @answers { answer.reading.question() == question }
+
+pub Notes is Json
 
 pub fn Notes.new() -> Notes { Notes {} }
 

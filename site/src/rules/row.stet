@@ -1,5 +1,6 @@
 // A windrow, with its stretches and its turns. The time between two turns is a round, and each
 // round has notes of its own.
+import json { Json }
 import ./notes { Entry, Notes }
 import ./thresholds { Thresholds }
 import ./units { Amount }
@@ -24,6 +25,8 @@ pub table Refusal | reason: Str {
 pub type Row { pub readonly stretches: List<Stretch>, pub readonly turns: List<Turn> }
   claim cover_a_row(@stretches)
   claim every turn in @turns { cover_a_row(turn.stretches) }
+
+pub Row is Json
 
 // There is no gap between the stretches, and no overlap.
 fn cover_a_row(stretches: [Stretch]) -> Bool {

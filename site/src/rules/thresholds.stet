@@ -1,4 +1,5 @@
 // The yard's thresholds, which turn a measurement into a sign.
+import json { Json }
 import ../key/questions { Question }
 import ../key/signs { Sign }
 import ./units { Amount, Figure, Quantity, Units, metric }
@@ -49,6 +50,8 @@ pub fn Gauge.limits(self) -> List<Limit> { Limit.all.filter(limit => limit.gauge
 
 // Holds the limits that the yard has set for itself. The others have their usual values.
 pub type Thresholds { own: Map<Limit, Amount> } where first_out_of_order(own) is none
+
+pub Thresholds is Json
 
 // `limit` isn't above the one before it, so a band would be empty.
 pub data OutOfOrder { limit: Limit, below: Limit }

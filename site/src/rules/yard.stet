@@ -1,0 +1,28 @@
+// Everything that the page saves.
+import json { Json }
+import ./row { Refusal, Row }
+import ./thresholds { Thresholds }
+import ./units { Units }
+
+pub data Windrow { key id: Int, name: Text, contents: Text, row: Row }
+
+pub data Yard {
+  units: Units = :metric,
+  thresholds: Thresholds = Thresholds.usual(),
+  windrows: List<Windrow> = [],
+  next_id: Int = 1,
+}
+
+pub Yard is Json
+
+// Returns the new row's id. No id is used twice, so a stale entry can't land on a newer row.
+pub fn Yard.add(edit self, name: Str, contents: Str, row: Row) -> ignorable Int {
+  @windrows.push(Windrow { id: @next_id, name, contents, row })
+  @next_id += 1
+  @next_id - 1
+}
+
+pub fn Yard.windrow(edit self, id: Int) -> edit Windrow fails Refusal {
+  index = @windrows.find_where(windrow => windrow.id == id) else fail Refusal.stretch_gone
+  @windrows[index]
+}

@@ -1,0 +1,16 @@
+.panel { display: flex; gap: .6rem; margin: 0; padding: 3px; list-style: none; overflow-x: auto }
+.panel > li { display: flex; flex: 1 0 12.5rem; min-width: 0; max-width: 19rem; margin: 0 }
+
+.bay {
+  display: flex; flex-direction: column; align-items: stretch; justify-content: start; gap: 0;
+  width: 100%; padding: .55rem .75rem;
+  border: 1px solid var(--line); border-radius: var(--radius); background: var(--plate);
+}
+.bay:hover { border-color: var(--muted-foreground) }
+.bay[aria-pressed=true] { border-color: var(--glow); box-shadow: 0 0 0 1px var(--glow); background: var(--raised) }
+
+.bay-title { display: flex; align-items: center; gap: .5rem; white-space: nowrap }
+.bay-title strong, .bay-title small { overflow: hidden; text-overflow: ellipsis }
+.bay-title small { flex: 1; color: var(--muted-foreground); text-align: start }
+.sections { display: flex; flex: 1 0 4.2rem; min-height: 0; height: 4.2rem; margin-block: .1rem .2rem }
+.bay-verdict { font-size: .8rem; line-height: 1.3; text-align: center }
