@@ -26,6 +26,9 @@
 .masthead h1 { margin: 0; font-size: 1.6rem }
 .masthead p { margin: 0; color: var(--muted-foreground) }
 
+.plate { min-width: 0; padding: .9rem 1.1rem; border: 1px solid var(--line); border-radius: var(--radius); background: var(--plate) }
+.caption { margin: 0; font: 600 .72rem/1.5 var(--font-sans); letter-spacing: .09em; text-transform: uppercase; color: var(--muted-foreground) }
+
 .lamp {
   flex: none; width: var(--lamp-size, .75rem); aspect-ratio: 1; border-radius: 50%;
   background: #2c2a22; box-shadow: 0 0 0 2px #45463c; transition: box-shadow .4s;

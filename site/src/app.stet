@@ -1,4 +1,7 @@
 // A key that finds what is wrong with a compost windrow, before turning it wipes out the clues.
+import widgets/toasts
+import ./state
+import ./views/bench { Bench }
 import ./views/panel { Panel }
 
 view Page() {
@@ -11,6 +14,8 @@ view Page() {
     </header>
     <main>
       <Panel/>
+      if state.picked is some(windrow) { <Bench key={windrow.id} windrow={windrow}/> }
     </main>
+    <toasts.ToastList/>
   </div>
 }

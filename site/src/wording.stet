@@ -1,8 +1,11 @@
 // How the rules' results are put into words.
+import ./key/signs { Sign }
+import ./rules/yard { Case }
+import ./rules/thresholds { Gauge }
 import ./rules/diagnosis { Verdict }
-import ./rules/notes { Notes, Reading }
+import ./rules/notes { Reading }
 import ./rules/row { Span }
-import ./rules/units { Units }
+import ./rules/units { Units, metric }
 
 pub fn headline(verdict: Verdict) -> Text {
   match verdict {
@@ -24,4 +27,20 @@ pub fn reading_text(reading: Reading, units: Units) -> Text {
 
 pub fn span_text(span: Span, units: Units) -> Text {
   "{units.figure(:length, span.from)}–{units.show(:length, span.to)}"
+}
+
+// The answer that gave a sign, as in "Ammonia" or "72 °C, too hot".
+pub fn answer_text(case: Case, sign: Sign, units: Units) -> Text {
+  some(:measured(gauge, amount)) = case.notes.reading(sign.question) else return sign.label
+  "{units.show(gauge.quantity, amount)}, {sign.label.lower_ascii()}"
+}
+
+pub fn clue_text(case: Case, sign: Sign, units: Units) -> Text {
+  "{sign.question.title}: {answer_text(case, sign, units)}"
+}
+
+pub fn expected_number(gauge: Gauge, units: Units) -> Text {
+  least = units.figure(gauge.quantity, metric(gauge.quantity, gauge.least))
+  most = units.show(gauge.quantity, metric(gauge.quantity, gauge.most))
+  "Enter a number from {least} to {most}, with one decimal at most."
 }

@@ -5,11 +5,11 @@ import ../key/signs { Sign }
 import ./units { Amount, Figure, Quantity, Units, metric }
 
 // A question that's answered with a number. `least` and `most` are metric, and are only there to
-// catch slips in typing.
+// catch slips in typing. Each is exact in both systems, so the range that's shown is the true one.
 pub table Gauge | quantity: Quantity | least: Figure | most: Figure | lowest_band: Sign {
   core          | :temperature       | -40           | 400          | :core_cold
   edge          | :temperature       | -40           | 400          | :edge_cool
-  height        | :length            | 0.1           | 15           | :low
+  height        | :length            | 0             | 38.1         | :low
   age           | :weeks             | 0             | 520          | :young
   oxygen        | :percent           | 0             | 22           | :starved
   acidity       | :ph                | 0             | 14           | :acid

@@ -34,5 +34,5 @@ test "thresholds have to rise" {
 test "a gauge refuses what it couldn't show" {
   expect Gauge.acidity.read("14", :metric) == metric(:ph, 14)
   expect Gauge.acidity.read("14.1", :metric) is none
-  expect Gauge.height.read("0", :imperial) is none
+  expect Gauge.height.read("-0.1", :imperial) is none
 }

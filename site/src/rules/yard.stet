@@ -1,6 +1,8 @@
 // Everything that the page saves.
 import json { Json }
-import ./row { Refusal, Row }
+import ../key/signs { Sign }
+import ./notes { Notes }
+import ./row { Place, Refusal, Row, Stretch }
 import ./thresholds { Thresholds }
 import ./units { Units }
 
@@ -25,4 +27,22 @@ pub fn Yard.add(edit self, name: Str, contents: Str, row: Row) -> ignorable Int 
 pub fn Yard.windrow(edit self, id: Int) -> edit Windrow fails Refusal {
   index = @windrows.find_where(windrow => windrow.id == id) else fail Refusal.stretch_gone
   @windrows[index]
+}
+
+// One stretch in one round, which is all that a diagnosis ever gets to see.
+pub data Case { windrow_id: Int, place: Place, notes: Notes, thresholds: Thresholds }
+
+pub fn Case.signs(self) -> List<Sign> { @notes.signs(@thresholds) }
+
+pub fn Windrow.open_cases(self, thresholds: Thresholds) -> List<Case> {
+  @cases(@row.round(), @row.stretches, thresholds)
+}
+
+fn Windrow.cases(self, round: Size, stretches: [Stretch], thresholds: Thresholds) -> List<Case> {
+  stretches.map(stretch => Case {
+    windrow_id: @id,
+    place: Place { round, span: stretch.span },
+    notes: stretch.notes,
+    thresholds,
+  })
 }

@@ -1,0 +1,59 @@
+// The key at work on one case. It asks its questions, and says when it has no more.
+import ../key/questions { Question }
+import ../rules/diagnosis { ranking, verdict }
+import ../rules/inquiry { next_question }
+import ../rules/notes { Entry }
+import ../rules/yard { Case }
+import ../state
+import ../wording { clue_text, headline }
+import ./answer { is_first_click }
+import ./question { Lead, QuestionCard }
+
+// `chosen` is a question that the person has picked in place of the key's own.
+pub view Keying(case: Case, edit chosen: Question?) {
+  var last_answered: Question? = none
+
+  live asked = @chosen else next_question(case.notes, case.thresholds)
+
+  fn enter(entry: Entry) {
+    state.enter(case, entry)
+    @chosen = none
+    @last_answered = if entry is :answer(reading) { reading.question() } else { none }
+  }
+
+  <section id="keying" class="plate keying" aria-label="The key" tabindex="-1">
+    if @asked is some(question) {
+      <QuestionCard case={case} question={question} on.enter={enter(value)}/>
+    } else {
+      <Lead case={case}><h2>{headline(verdict(case.signs()))}</h2></Lead>
+    }
+    <footer>
+      if @last_answered is some(question) {
+        <Receipt case={case} question={question} on.undo={enter(:withdraw(question))}/>
+      }
+      if @chosen is not none {
+        <button class="small end" on.click={if is_first_click(event) { @chosen = none }}>
+          "Back to the key"
+        </button>
+      } else if @asked is some(question) {
+        <button class="small end" on.click={if is_first_click(event) { enter(:skip(question)) }}>
+          "Skip"
+        </button>
+      }
+    </footer>
+  </section>
+}
+
+// Says what the latest answer did, and offers to take it back.
+view Receipt(case: Case, question: Question, on.undo) {
+  sign = case.notes.sign(question, case.thresholds) else return
+  without = case.signs().filter(other => other != sign)
+  dismissed = ranking(without).size - ranking(case.signs()).size
+
+  <small class="receipt">
+    "“{clue_text(case, sign, state.units)}” dismissed {dismissed.with_noun("suspect", "suspects")}."
+  </small>
+  <button class="link small" on.click={if is_first_click(event) { on.undo() }}>
+    "Take it back"
+  </button>
+}

@@ -1,0 +1,51 @@
+// One question, with how to make the observation.
+import ../key/questions { Question, method }
+import ../rules/notes { Entry }
+import ../rules/thresholds { gauge_for }
+import ../rules/yard { Case }
+import ../state
+import ./answer { Choices, Measurement, is_first_click }
+import ./section { Section }
+
+pub view QuestionCard(case: Case, question: Question, on.enter: Entry) {
+  live is_secured = case.notes.has_secured(question)
+
+  <Lead case={case}>
+    <p class="caption">
+      "{question.effort.label} · "
+      if question.is_fragile {
+        <span class="fragile">"Lost on turning"</span>
+      } else {
+        "Outlasts a turn"
+      }
+    </p>
+    <h2>{question.prompt}</h2>
+    <p class="muted">{method(question)}</p>
+  </Lead>
+  if gauge_for(question) is some(gauge) {
+    // A number that's half typed means something else in other units, so the field starts over.
+    <Measurement
+      key={(gauge, state.units)}
+      case={case}
+      gauge={gauge}
+      on.answer={on.enter(:answer(value))}
+    />
+  } else if question.needs_jar() and not @is_secured {
+    <div class="row">
+      <button class="primary" on.click={if is_first_click(event) { on.enter(:fill_jar(question)) }}>
+        "I've taken the sample"
+      </button>
+      <small class="muted">"It's safe from the turn once it's in the jar."</small>
+    </div>
+  } else {
+    <Choices case={case} question={question} on.answer={on.enter(:answer(value))}/>
+  }
+}
+
+// The cross-section, beside what the key has to say.
+pub view Lead(case: Case, children: view()) {
+  <div class="lead">
+    <div class="words" aria-live="polite">children()</div>
+    <Section notes={case.notes} thresholds={case.thresholds}/>
+  </div>
+}
