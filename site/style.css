@@ -15,7 +15,8 @@
 }
 
 @media screen {
-  body { background: var(--ground) }
+  html, body { background: var(--ground) }
+  dialog { border: 1px solid var(--line); background: var(--plate) }
 }
 
 .desk { max-width: 86rem; margin-inline: auto; padding: .9rem 1.25rem 3rem; background: none }
@@ -28,6 +29,16 @@
 
 .plate { min-width: 0; padding: .9rem 1.1rem; border: 1px solid var(--line); border-radius: var(--radius); background: var(--plate) }
 .caption { margin: 0; font: 600 .72rem/1.5 var(--font-sans); letter-spacing: .09em; text-transform: uppercase; color: var(--muted-foreground) }
+
+.lines { margin-block: .2rem 0; padding: 0; list-style: none }
+.lines > li { display: flex; align-items: center; justify-content: space-between; gap: .6rem; margin: 0; padding-block: .3rem; border-top: 1px solid var(--line) }
+
+dialog.roomy { width: min(48rem, 100vw - 1.5rem); max-width: none }
+h1, h2 { font-family: var(--font-heading) }
+dialog.roomy > :is(h3, .remedy) { margin-top: 1.1rem }
+.dialog-head { display: flex; flex-wrap: wrap; align-items: center; gap: .6rem }
+.dialog-head h2 { flex: none; margin: 0; font-size: 1.45rem }
+.dialog-head button:first-of-type { margin-inline-start: auto }
 
 .lamp {
   flex: none; width: var(--lamp-size, .75rem); aspect-ratio: 1; border-radius: 50%;

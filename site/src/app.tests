@@ -1,4 +1,5 @@
 import test_tabs { css, open_tab }
+import ./helpers { pick_row }
 
 with test_tabs
 
@@ -18,7 +19,8 @@ test "a cross-section draws what was observed, and nothing else" {
   tab = open_tab("/")
   expect tab.count(css(".panel li:nth-child(1) :is(.mark, [data-band], text)")) == 0
 
-  grassy = ".panel li:nth-child(2)"
+  pick_row(tab, "Row 2")
+  grassy = "#keying"
   expect tab.texts(css("{grassy} .core-figure")) == ["72 °C"]
   expect tab.texts(css("{grassy} .edge-figure")) == ["58 °C"]
   expect tab.attribute(css("{grassy} .core"), "data-band") == "core_too_hot"

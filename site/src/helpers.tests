@@ -1,4 +1,5 @@
 import test_tabs { BrowserTab, css }
+import ./key/suspects { Suspect }
 
 pub fn answer(tab: BrowserTab, labels: [Str]) {
   for label in labels { tab.click(label) }
@@ -13,3 +14,10 @@ pub fn measure(tab: BrowserTab, figure: Str) {
 pub fn prompt(tab: BrowserTab) -> Text { tab.texts(css("#keying h2"))[0] }
 
 pub fn pick_row(tab: BrowserTab, name: Str) { tab.click(css(".bay", showing: name)) }
+
+pub fn standing(tab: BrowserTab) -> List<Text> { tab.texts(css(".tile:not(.dismissed) strong")) }
+
+// What a suspect's tile says under its name.
+pub fn tile_note(tab: BrowserTab, suspect: Suspect) -> Text {
+  tab.texts(css("[data-suspect={suspect.name}] small"))[0]
+}

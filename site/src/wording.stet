@@ -1,5 +1,8 @@
 // How the rules' results are put into words.
-import ./key/signs { Sign }
+import ./key/profiles { Fit, fit }
+import ./key/questions { Question }
+import ./key/signs { Sign, signs_of }
+import ./key/suspects { Suspect }
 import ./rules/yard { Case }
 import ./rules/thresholds { Gauge }
 import ./rules/diagnosis { Verdict }
@@ -43,4 +46,9 @@ pub fn expected_number(gauge: Gauge, units: Units) -> Text {
   least = units.figure(gauge.quantity, metric(gauge.quantity, gauge.least))
   most = units.show(gauge.quantity, metric(gauge.quantity, gauge.most))
   "Enter a number from {least} to {most}, with one decimal at most."
+}
+
+// Lists the question's answers that bear on the suspect in the given way.
+pub fn labels_that_fit(question: Question, suspect: Suspect, kind: Fit) -> Text {
+  signs_of(question).filter(sign => fit(sign, suspect) == kind).map(sign => sign.label).join(" / ")
 }

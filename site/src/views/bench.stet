@@ -3,6 +3,7 @@ import ../key/questions { Question }
 import ../rules/yard { Case, Windrow }
 import ../state
 import ./keying { Keying }
+import ./suspects { Suspects }
 
 pub view Bench(windrow: Windrow) {
   live case = windrow.open_cases(state.thresholds)[0]
@@ -16,5 +17,6 @@ view OpenCase(case: Case) {
 
   <div class="halves">
     <Keying case={case} chosen={edit @chosen}/>
+    <Suspects case={case}/>
   </div>
 }

@@ -12,5 +12,7 @@
 .bay-title { display: flex; align-items: center; gap: .5rem; white-space: nowrap }
 .bay-title strong, .bay-title small { overflow: hidden; text-overflow: ellipsis }
 .bay-title small { flex: 1; color: var(--muted-foreground); text-align: start }
-.sections { display: flex; flex: 1 0 4.2rem; min-height: 0; height: 4.2rem; margin-block: .1rem .2rem }
+.sections { display: flex; flex: 1 0 5.4rem; min-height: 0; height: 5.4rem; margin-block: -.3rem .2rem }
+.sections :global(.edge-figure) { display: none }
+.sections :global(.section .core-figure) { font-size: 18px }
 .bay-verdict { font-size: .8rem; line-height: 1.3; text-align: center }

@@ -1,0 +1,183 @@
+// What each suspect means, and what to do about it.
+import ./suspects { Suspect }
+
+pub table Order | label: Str {
+  turn          | "Turn it"
+  amend         | "Amend it, then turn it"
+  rebuild       | "Rebuild it"
+  routine       | "Turn it on schedule"
+  leave         | "It needs no turning now"
+  keep_out      | "Do not turn it"
+}
+
+pub data Remedy { cause: Text, order: Order, steps: List<Text> }
+
+pub fn remedy(suspect: Suspect) -> Remedy {
+  match suspect {
+    :waterlogged => Remedy {
+      cause: "Water has filled the pores, so air can't get in.",
+      order: :amend,
+      steps: [
+        "Lay dry chips, straw or screening overs along the row, about one part to three.",
+        "Turn on a dry day, and again every other day until a handful stops dripping.",
+        "Peak the ridge to shed rain, and keep the liquor out of the drains.",
+      ],
+    }
+    :dry => Remedy {
+      cause: "There is too little water for the microbes to work.",
+      order: :amend,
+      steps: [
+        "Water while the machine passes, since water poured on top runs off.",
+        "Stop when a handful feels like a damp sponge.",
+        "Flatten the ridge to catch rain.",
+      ],
+    }
+    :wet_foot => Remedy {
+      cause: "The row stands in water, and is rotting from below.",
+      order: :amend,
+      steps: [
+        "Cut a channel to let the water away.",
+        "Move the row to higher ground, running down the slope and not across it.",
+        "Rebuild it on a bed of coarse chips.",
+      ],
+    }
+    :capped => Remedy {
+      cause: "The surface has baked into a shell that keeps out air and rain.",
+      order: :turn,
+      steps: [
+        "Break the crust with one pass.",
+        "Check a handful from under it, and water if it's dry.",
+        "Dress the row with coarse overs so that it can't seal again.",
+      ],
+    }
+    :compacted => Remedy {
+      cause: "Fine material has settled until no air can pass.",
+      order: :amend,
+      steps: [
+        "Blend in coarse chips, about one part to four.",
+        "Turn slowly, to fluff it without grinding it finer.",
+        "Keep wheels off the flanks.",
+      ],
+    }
+    :coarse => Remedy {
+      cause: "The pieces are so large that drafts carry off the heat and the damp.",
+      order: :amend,
+      steps: [
+        "Regrind it, or blend in fines or manure.",
+        "Water it as it's mixed.",
+        "Cover it with a layer of finished compost.",
+      ],
+    }
+    :oversized => Remedy {
+      cause: "The row is too big to breathe, and its weight crushes the base.",
+      order: :rebuild,
+      steps: [
+        "Probe along the whole row for hot spots before you open it.",
+        "Split it into two rows that the turner can straddle.",
+      ],
+    }
+    :unmixed => Remedy {
+      cause: "The loads were never blended, so each pocket has its own fault.",
+      order: :turn,
+      steps: [
+        "Make two passes, one in each direction.",
+        "Break up any mats with the loader.",
+        "Key it again in three days, when it can be judged as one mix.",
+      ],
+    }
+    :excess_nitrogen => Remedy {
+      cause: "There is more nitrogen than the carbon can hold, and it's leaving as ammonia.",
+      order: :amend,
+      steps: [
+        "Blend in leaves, straw or sawdust, about one part to two.",
+        "Turn once to mix, then as seldom as the heat allows.",
+        "Cover it with finished compost to trap the smell.",
+      ],
+    }
+    :low_nitrogen => Remedy {
+      cause: "The microbes have plenty of carbon, and too little nitrogen to use it.",
+      order: :amend,
+      steps: [
+        "Blend in grass, manure or food waste, about one part to four.",
+        "Expect heat within three days.",
+      ],
+    }
+    :soured => Remedy {
+      cause: "Easy sugars have fermented, and the acid has stalled the row.",
+      order: :amend,
+      steps: [
+        "Blend in finished compost and dry chips.",
+        "Turn daily until the sharp smell goes, when the wind is away from neighbors.",
+        "Hold off lime, which trades the sourness for ammonia.",
+      ],
+    }
+    :alkaline => Remedy {
+      cause: "Ash or lime has raised the pH, and is driving off the nitrogen.",
+      order: :amend,
+      steps: [
+        "Take no more ash or lime into this row.",
+        "Dilute it with leaves, bark or fruit pomace.",
+      ],
+    }
+    :exposed_food => Remedy {
+      cause: "Scraps on the surface are feeding pests and not the row.",
+      order: :turn,
+      steps: [
+        "Fold the scraps into the core.",
+        "Cover the row at once with a hand's depth of finished compost, and again after each turn.",
+      ],
+    }
+    :undersized => Remedy {
+      cause: "The row loses heat faster than it can make it.",
+      order: :rebuild,
+      steps: [
+        "Push it up shorter and taller, or join it to a row of the same age.",
+        "Then leave it for a week.",
+      ],
+    }
+    :chilled => Remedy {
+      cause: "Cold weather is taking the heat out of a sound mix.",
+      order: :leave,
+      steps: [
+        "Wait for a mild day, since turning now would lose what heat it has.",
+        "Blanket it with finished compost, straw or a fleece.",
+      ],
+    }
+    :overheating => Remedy {
+      cause: "The core is hot enough to kill the microbes that do the work.",
+      order: :turn,
+      steps: [
+        "Probe along the whole row first. Don't turn if any spot reaches the fire threshold.",
+        "Turn to let the heat out, and water it evenly if it's drying.",
+        "Rebuild it lower, and probe it daily.",
+      ],
+    }
+    :smoldering => Remedy {
+      cause: "Dry pockets are heating by themselves, and air could set them alight.",
+      order: :keep_out,
+      steps: [
+        "Keep people and machines off the row, which may be hollow.",
+        "Follow the yard's fire plan, and call the fire service.",
+        "Have it opened only from the ends, a little at a time, with water standing by.",
+      ],
+    }
+    :starting => Remedy {
+      cause: "Nothing is wrong. A new row takes a few days to heat.",
+      order: :leave,
+      steps: ["Leave it for three days, and probe it again."],
+    }
+    :healthy => Remedy {
+      cause: "Nothing is wrong. The row is hot, damp and breathing.",
+      order: :routine,
+      steps: ["Keep to the usual schedule, and go on logging its temperature."],
+    }
+    :mature => Remedy {
+      cause: "Nothing is wrong. The row has cooled because it's finished.",
+      order: :leave,
+      steps: [
+        "Move it to the curing pile, and free the space.",
+        "Test its maturity before it's sold for seedlings.",
+      ],
+    }
+  }
+}
