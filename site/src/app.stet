@@ -1,5 +1,6 @@
 // A key that finds what is wrong with a compost windrow, before turning it wipes out the clues.
 import widgets/toasts
+import widgets/tooltips
 import ./state
 import ./views/bench { Bench }
 import ./views/panel { Panel }
@@ -17,5 +18,6 @@ view Page() {
       if state.picked is some(windrow) { <Bench key={windrow.id} windrow={windrow}/> }
     </main>
     <toasts.ToastList/>
+    <tooltips.Tooltips/>
   </div>
 }

@@ -1,9 +1,21 @@
 import test_tabs { BrowserTab, css }
+import ./key/questions { Question }
+import ./key/signs { Sign }
 import ./key/suspects { Suspect }
 
-pub fn answer(tab: BrowserTab, labels: [Str]) {
-  for label in labels { tab.click(label) }
+// Picks a question from the notebook.
+pub fn choose(tab: BrowserTab, question: Question) {
+  tab.click(css("[data-question={question.name}] .entry"))
 }
+
+pub fn observe(tab: BrowserTab, signs: [Sign]) {
+  for sign in signs {
+    choose(tab, sign.question)
+    tab.click(sign.label)
+  }
+}
+
+pub fn lamp_text(tab: BrowserTab) -> Text { tab.texts(css(".readout strong"))[0] }
 
 pub fn measure(tab: BrowserTab, figure: Str) {
   tab.type("Reading", figure)

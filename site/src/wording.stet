@@ -1,17 +1,18 @@
 // How the rules' results are put into words.
 import ./key/profiles { Fit, fit }
 import ./key/questions { Question }
+import ./key/remedies { remedy }
 import ./key/signs { Sign, signs_of }
 import ./key/suspects { Suspect }
 import ./rules/yard { Case }
 import ./rules/thresholds { Gauge }
-import ./rules/diagnosis { Verdict }
+import ./rules/diagnosis { Verdict, is_confirmed, nearest, verdict }
 import ./rules/notes { Reading }
 import ./rules/row { Span }
 import ./rules/units { Units, metric }
 
-pub fn headline(verdict: Verdict) -> Text {
-  match verdict {
+pub fn headline(found: Verdict) -> Text {
+  match found {
     :unkeyed => "Not keyed yet"
     :fire => "Signs of fire"
     :nothing_fits => "No single fault fits"
@@ -20,6 +21,25 @@ pub fn headline(verdict: Verdict) -> Text {
     :identified(suspect) => "Identified: {suspect.title}"
   }
 }
+
+pub fn explanation(case: Case, units: Units) -> Text {
+  signs = case.signs()
+  match verdict(signs) {
+    :unkeyed => "Nothing has been observed, so every suspect stands."
+    :fire => {
+      warnings =
+        signs.filter(sign => sign.warns_of_fire()).map(sign => clue_text(case, sign, units))
+      "{warnings.join(". ")}. Treat the row as smoldering, whatever else it shows."
+    }
+    :nothing_fits => "An answer is mistaken, or there are two faults. Check the answers, or key shorter stretches. Nearest: {titles(nearest(signs))}."
+    :tied(suspects) => "The evidence doesn't choose between these: {titles(suspects)}."
+    :leading(suspect) if not is_confirmed(signs, suspect) =>
+      "It fits best, but none of its telltale signs has been seen."
+    :leading(suspect) | :identified(suspect) => remedy(suspect).cause
+  }
+}
+
+fn titles(suspects: [Suspect]) -> Text { suspects.map(suspect => suspect.title).join(", ") }
 
 pub fn reading_text(reading: Reading, units: Units) -> Text {
   match reading {

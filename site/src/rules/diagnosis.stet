@@ -48,10 +48,12 @@ pub fn contenders(signs: [Sign]) -> List<Suspect> {
   ranked.filter(suspect => points(signs, suspect) > best - clear_lead)
 }
 
-// The suspects that the fewest answers count against.
+// The suspects that the fewest answers count against, with the best supported first.
 pub fn nearest(signs: [Sign]) -> List<Suspect> {
   fewest = Suspect.all.map(suspect => objections(signs, suspect).size).min()
-  Suspect.all.filter(suspect => objections(signs, suspect).size == fewest)
+  Suspect.all
+    .filter(suspect => objections(signs, suspect).size == fewest)
+    .sorted_by(suspect => -points(signs, suspect))
 }
 
 pub fn shows_fire(signs: [Sign]) -> Bool { signs.any(sign => sign.warns_of_fire()) }

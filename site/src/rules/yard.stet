@@ -1,6 +1,9 @@
 // Everything that the page saves.
 import json { Json }
+import ../key/questions { Question }
 import ../key/signs { Sign }
+import ./diagnosis { shows_fire }
+import ./inquiry
 import ./notes { Notes }
 import ./row { Place, Refusal, Row, Stretch }
 import ./thresholds { Thresholds }
@@ -34,6 +37,8 @@ pub data Case { windrow_id: Int, place: Place, notes: Notes, thresholds: Thresho
 
 pub fn Case.signs(self) -> List<Sign> { @notes.signs(@thresholds) }
 
+pub fn Case.clues_at_risk(self) -> List<Question> { inquiry.clues_at_risk(@notes, @thresholds) }
+
 pub fn Windrow.open_cases(self, thresholds: Thresholds) -> List<Case> {
   @cases(@row.round(), @row.stretches, thresholds)
 }
@@ -45,4 +50,19 @@ fn Windrow.cases(self, round: Size, stretches: [Stretch], thresholds: Thresholds
     notes: stretch.notes,
     thresholds,
   })
+}
+
+pub table Lamp | label: Str {
+  out          | "Lamp out"
+  lit          | "Lamp lit"
+  fire         | "Fire warning"
+}
+
+pub fn lamp_for(cases: [Case]) -> Lamp {
+  claim (result == :out) == (every case in cases {
+    case.clues_at_risk().is_empty() and not shows_fire(case.signs())
+  })
+
+  if cases.any(case => shows_fire(case.signs())) { return :fire }
+  if cases.any(case => not case.clues_at_risk().is_empty()) { :lit } else { :out }
 }

@@ -1,13 +1,14 @@
 // The key at work on one case. It asks its questions, and says when it has no more.
 import ../key/questions { Question }
-import ../rules/diagnosis { ranking, verdict }
+import ../rules/diagnosis { ranking }
 import ../rules/inquiry { next_question }
 import ../rules/notes { Entry }
 import ../rules/yard { Case }
 import ../state
-import ../wording { clue_text, headline }
+import ../wording { clue_text }
 import ./answer { is_first_click }
-import ./question { Lead, QuestionCard }
+import ./conclusion { Conclusion }
+import ./question { QuestionCard }
 
 // `chosen` is a question that the person has picked in place of the key's own.
 pub view Keying(case: Case, edit chosen: Question?) {
@@ -25,7 +26,7 @@ pub view Keying(case: Case, edit chosen: Question?) {
     if @asked is some(question) {
       <QuestionCard case={case} question={question} on.enter={enter(value)}/>
     } else {
-      <Lead case={case}><h2>{headline(verdict(case.signs()))}</h2></Lead>
+      <Conclusion case={case} on.choose={@chosen = value}/>
     }
     <footer>
       if @last_answered is some(question) {

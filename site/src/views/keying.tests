@@ -1,5 +1,5 @@
 import test_tabs { BrowserTab, css, open_tab, role }
-import ../helpers { answer, measure, pick_row, prompt }
+import ../helpers { measure, prompt }
 
 with test_tabs
 

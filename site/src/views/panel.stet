@@ -1,9 +1,9 @@
 // The yard at a glance, with each row in cross-section.
 import ../rules/diagnosis { verdict }
-import ../rules/inquiry { clues_at_risk }
-import ../rules/yard { Windrow }
+import ../rules/yard { Windrow, lamp_for }
 import ../state
 import ../wording { headline }
+import ./lamp { Bulb }
 import ./section { Section }
 
 pub view Panel() {
@@ -13,9 +13,7 @@ pub view Panel() {
 }
 
 view Bay(windrow: Windrow) {
-  live is_lit = windrow.row.stretches.any(
-    stretch => not clues_at_risk(stretch.notes, state.thresholds).is_empty()
-  )
+  live cases = windrow.open_cases(state.thresholds)
 
   <button
     class="plain bay"
@@ -25,20 +23,15 @@ view Bay(windrow: Windrow) {
     <span class="bay-title">
       <strong>{windrow.name}</strong>
       <small>{windrow.contents}</small>
-      <span
-        class="lamp"
-        class.lit={@is_lit}
-        role="img"
-        aria-label={if @is_lit { "Lamp lit" } else { "Lamp out" }}
-      ></span>
+      <Bulb lamp={lamp_for(@cases)}/>
     </span>
     <span class="sections">
-      for i, stretch in windrow.row.stretches key i {
-        <Section notes={stretch.notes} thresholds={state.thresholds}/>
+      for case in @cases key case.place.span.from {
+        <Section notes={case.notes} thresholds={case.thresholds}/>
       }
     </span>
-    for i, stretch in windrow.row.stretches key i {
-      found = verdict(stretch.notes.signs(state.thresholds))
+    for case in @cases key case.place.span.from {
+      found = verdict(case.signs())
       <span class="bay-verdict" class.muted={found == :unkeyed} class.danger={found == :fire}>
         {headline(found)}
       </span>

@@ -2,7 +2,6 @@
 .words { display: grid; gap: .35rem }
 .words :global(:is(h2, p)) { margin: 0 }
 .words :global(h2) { font-size: 1.6rem; line-height: 1.15 }
-.fragile { color: var(--amber) }
 
 @media (width < 34rem) {
   .lead { grid-template-columns: 3fr 2fr }

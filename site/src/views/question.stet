@@ -14,7 +14,7 @@ pub view QuestionCard(case: Case, question: Question, on.enter: Entry) {
     <p class="caption">
       "{question.effort.label} · "
       if question.is_fragile {
-        <span class="fragile">"Lost on turning"</span>
+        <span class="amber">"Lost on turning"</span>
       } else {
         "Outlasts a turn"
       }

@@ -1,0 +1,2 @@
+.loose-ends { display: flex; flex-wrap: wrap; gap: .3rem }
+.loose-ends h3 { width: 100% }

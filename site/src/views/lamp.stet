@@ -1,0 +1,50 @@
+// The lamp that warns against turning. The machine turns the whole row, so it heeds every stretch.
+import ../rules/yard { Case, Lamp, lamp_for }
+import ../state
+import ../wording { span_text }
+
+pub view Bulb(lamp: Lamp) {
+  <span
+    class="lamp"
+    class.lit={lamp == :lit}
+    class.fire={lamp == :fire}
+    role="img"
+    aria-label={lamp.label}
+  ></span>
+}
+
+pub view LampReadout(cases: List<Case>) {
+  live lamp = lamp_for(cases)
+
+  <div class="readout" role="status">
+    <Bulb lamp={@lamp}/>
+    <div>
+      match @lamp {
+        :fire => {
+          <strong class="danger">"Do not turn this row"</strong>
+          <small>"It shows signs of fire, which air would feed."</small>
+        }
+        :lit => {
+          <strong class="amber">
+            "{cases.sum(case => case.clues_at_risk().size).with_noun("useful clue", "useful clues")} would be lost by turning"
+          </strong>
+          <small>{breakdown(cases)}</small>
+        }
+        :out => {
+          <strong>"Turning would lose no useful clue"</strong>
+          <small>"The fragile evidence is in."</small>
+        }
+      }
+    </div>
+  </div>
+}
+
+fn breakdown(cases: [Case]) -> Text {
+  if cases is [only] {
+    return only.clues_at_risk().map(question => question.title).join(", ")
+  }
+
+  cases
+    .map(case => "{case.clues_at_risk().size} at {span_text(case.place.span, state.units)}")
+    .join(", ")
+}
