@@ -1,9 +1,13 @@
 // A key that finds what is wrong with a compost windrow, before turning it wipes out the clues.
+import widgets/dialog
 import widgets/toasts
 import widgets/tooltips
 import ./state
 import ./views/bench { Bench }
 import ./views/panel { Panel }
+
+// A turn is never recorded without asking first.
+claim before state.turn(_) { dialog.confirm returned true }
 
 view Page() {
   <div class="dark desk">
@@ -17,6 +21,7 @@ view Page() {
       <Panel/>
       if state.picked is some(windrow) { <Bench key={windrow.id} windrow={windrow}/> }
     </main>
+    <dialog.ConfirmDialog/>
     <toasts.ToastList/>
     <tooltips.Tooltips/>
   </div>

@@ -33,3 +33,8 @@ pub fn standing(tab: BrowserTab) -> List<Text> { tab.texts(css(".tile:not(.dismi
 pub fn tile_note(tab: BrowserTab, suspect: Suspect) -> Text {
   tab.texts(css("[data-suspect={suspect.name}] small"))[0]
 }
+
+pub fn turn(tab: BrowserTab) {
+  tab.click("Record a turn")
+  tab.click("It's been turned anyway")
+}

@@ -42,7 +42,7 @@ fn turned_row(now: Moment) -> Row {
   var row = Row(metric(:length, 30))
   observe(edit row, now - 20h, [:vinegar, :flies, :drips, :paste], [(:core, 41)])
   row.enter(Place { round: 0, span: row.stretches[0].span }, :fill_jar(:jar_smell), now - 19h)
-  row.turn(Thresholds.usual(), now - 18h)
+  row.turn(0, Thresholds.usual(), now - 18h)
   observe(edit row, now - 1h, [:loose_skin], [(:core, 57), (:edge, 33)])
   row
 }

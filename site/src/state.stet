@@ -2,8 +2,8 @@
 import storage
 import widgets/toasts
 import ./rules/notes { Entry }
-import ./rules/row { Refusal }
-import ./rules/yard { Case }
+import ./rules/row { Refusal, Row }
+import ./rules/yard { Case, Windrow }
 import ./samples { sample_yard }
 
 var opened_at = Clock.now()
@@ -18,17 +18,22 @@ pub live picked = @windrows.first_where(windrow => windrow.id == @picked_id) els
 
 pub fn pick(id: Int) { @picked_id = id }
 
-// The entry is made in the case that the person was looking at. If another tab has turned the row
-// in the meantime, it's refused.
+// An entry or a turn names the round that the person was looking at, so it's refused if another tab
+// has turned the row in the meantime.
 pub fn enter(case: Case, entry: Entry) {
   now = Clock.now()
-  @store.change(
-    yard => yard.windrow(case.windrow_id).row.enter(case.place, entry, now)
-  ) catch refusal {
-    report(refusal)
-  }
+  change_row(case.windrow_id, row => row.enter(case.place, entry, now))
 }
 
-fn report(refusal: Refusal) {
-  toasts.show("Nothing was changed. {refusal.reason}", kind: :error)
+pub fn turn(windrow: Windrow) {
+  (now, in_force) = (Clock.now(), @thresholds)
+  change_row(windrow.id, row => row.turn(windrow.row.round(), in_force, now))
+}
+
+pub fn undo_turn(windrow: Windrow) { change_row(windrow.id, row => row.undo_turn()) }
+
+fn change_row(id: Int, change: pure fn(edit Row) fails Refusal) {
+  @store.change(yard => change(edit yard.windrow(id).row)) catch refusal {
+    toasts.show("Nothing was changed. {refusal.reason}", kind: :error)
+  }
 }

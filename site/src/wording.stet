@@ -72,3 +72,8 @@ pub fn expected_number(gauge: Gauge, units: Units) -> Text {
 pub fn labels_that_fit(question: Question, suspect: Suspect, kind: Fit) -> Text {
   signs_of(question).filter(sign => fit(sign, suspect) == kind).map(sign => sign.label).join(" / ")
 }
+
+pub fn loss_text(cases: [Case]) -> Text {
+  count = cases.sum(case => case.clues_at_risk().size)
+  "{count.with_noun("useful clue", "useful clues")} would be lost by turning"
+}

@@ -84,11 +84,19 @@ fn index_of(span: Span, stretches: [Stretch]) -> Size {
   stretches.find_where(stretch => stretch.span == span) else fail Refusal.stretch_gone
 }
 
-pub fn Row.turn(edit self, thresholds: Thresholds, now: Moment) {
-  // Everything that was observed is filed, and none of it is carried over.
-  claim identical(@turns, old @turns + [Turn { at: now, thresholds, stretches: old @stretches }])
-  claim every stretch in @stretches { identical(stretch.notes, Notes()) }
+// Ends the given round, unless it has ended already.
+pub fn Row.turn(edit self, round: Size, thresholds: Thresholds, now: Moment) {
+  claim succeeds == (round == old @turns.size)
+  claim if fails { identical(self, old self) }
 
+  // Everything that was observed is filed, and none of it is carried over.
+  spec filed = Turn { at: now, thresholds, stretches: old @stretches }
+  claim if succeeds { identical(@turns, old @turns + [filed]) }
+  claim if succeeds {
+    every stretch in @stretches { identical(stretch.notes, Notes()) }
+  }
+
+  if round != @round() { fail Refusal.turned_since }
   @turns.push(Turn { at: now, thresholds, stretches: @stretches })
   @stretches = @stretches.map(stretch => Stretch { span: stretch.span, notes: Notes() })
 }

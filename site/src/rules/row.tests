@@ -14,7 +14,7 @@ fn turned_row() -> Row {
   var row = Row(100)
   row.enter(before_turn, :answer(:seen(:ammonia)), now)
   row.enter(before_turn, :fill_jar(:jar_smell), now)
-  row.turn(Thresholds.usual(), now)
+  row.turn(0, Thresholds.usual(), now)
   row
 }
 

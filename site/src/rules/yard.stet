@@ -43,6 +43,11 @@ pub fn Windrow.open_cases(self, thresholds: Thresholds) -> List<Case> {
   @cases(@row.round(), @row.stretches, thresholds)
 }
 
+pub fn Windrow.ended_cases(self, round: Size) -> List<Case> {
+  turn = @row.turns[round]
+  @cases(round, turn.stretches, turn.thresholds)
+}
+
 fn Windrow.cases(self, round: Size, stretches: [Stretch], thresholds: Thresholds) -> List<Case> {
   stretches.map(stretch => Case {
     windrow_id: @id,

@@ -2,10 +2,12 @@
 import ../key/questions { Question }
 import ../rules/yard { Case, Windrow }
 import ../state
+import ./history { History, OldJars }
 import ./keying { Keying }
 import ./lamp { LampReadout }
 import ./notebook { Notebook }
 import ./suspects { Suspects }
+import ./turning { TurnButton }
 
 pub view Bench(windrow: Windrow) {
   live cases = windrow.open_cases(state.thresholds)
@@ -17,11 +19,14 @@ pub view Bench(windrow: Windrow) {
     </section>
     <section class="plate lamp-head" aria-label="The lamp">
       <LampReadout cases={@cases}/>
+      <TurnButton windrow={windrow} cases={@cases}/>
     </section>
   </div>
+  <OldJars windrow={windrow}/>
 
   // Each case starts afresh, so nothing that was half entered crosses a turn.
   <OpenCase key={@case.place} case={@case}/>
+  <History windrow={windrow}/>
 }
 
 view OpenCase(case: Case) {

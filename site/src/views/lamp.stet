@@ -1,7 +1,7 @@
 // The lamp that warns against turning. The machine turns the whole row, so it heeds every stretch.
 import ../rules/yard { Case, Lamp, lamp_for }
 import ../state
-import ../wording { span_text }
+import ../wording { loss_text, span_text }
 
 pub view Bulb(lamp: Lamp) {
   <span
@@ -25,9 +25,7 @@ pub view LampReadout(cases: List<Case>) {
           <small>"It shows signs of fire, which air would feed."</small>
         }
         :lit => {
-          <strong class="amber">
-            "{cases.sum(case => case.clues_at_risk().size).with_noun("useful clue", "useful clues")} would be lost by turning"
-          </strong>
+          <strong class="amber">{loss_text(cases)}</strong>
           <small>{breakdown(cases)}</small>
         }
         :out => {

@@ -1,0 +1,98 @@
+// A row's ended rounds, and the jars that were filled in them.
+import locale
+import widgets/dialog
+import ../key/questions { Question }
+import ../rules/diagnosis { verdict }
+import ../rules/yard { Case, Windrow }
+import ../state
+import ../wording { clue_text, headline, span_text }
+import ./answer { Choices, is_first_click }
+import ./section { Section }
+
+// These sit above the key, so that an old jar isn't mistaken for one of this round's.
+pub view OldJars(windrow: Windrow) {
+  for round, turn in windrow.row.turns key round {
+    for case in windrow.ended_cases(round) key case.place.span.from {
+      for question in case.notes.unread_jars() {
+        <OldJar case={case} question={question} turned_at={turn.at}/>
+      }
+    }
+  }
+}
+
+view OldJar(case: Case, question: Question, turned_at: Moment) {
+  var is_reading = false
+
+  <div class="plate old-jar">
+    <p>
+      <strong>"{question.title} to read."</strong>
+      " The sample is from {span_text(case.place.span, state.units)}, before the turn of {locale.date_time(turned_at)}."
+    </p>
+    <button class="small" on.click={@is_reading = true}>"Read it"</button>
+  </div>
+  if @is_reading {
+    <dialog.Dialog class="roomy" aria-label={question.title} on.close={@is_reading = false}>
+      <header class="dialog-head">
+        <h2>{question.prompt}</h2>
+        <button class="small" on.click={@is_reading = false}>"Close"</button>
+      </header>
+      <p>
+        "The result is filed with what you observed before that turn, and has no say in today's suspects."
+      </p>
+      <Choices case={case} question={question} on.answer={state.enter(case, :answer(value))}/>
+    </dialog.Dialog>
+  }
+}
+
+pub view History(windrow: Windrow) {
+  <section class="plate history" aria-label="Earlier turns">
+    <header>
+      <h2>"Earlier turns"</h2>
+      if windrow.row.can_undo_turn() {
+        <button class="small" on.click={if is_first_click(event) { state.undo_turn(windrow) }}>
+          "Undo the last turn"
+        </button>
+      }
+    </header>
+    if windrow.row.turns.is_empty() {
+      <p class="muted">
+        "None is recorded. Each turn files what you've observed here, apart from what comes after."
+      </p>
+    }
+    for round in reverse 0..windrow.row.turns.size {
+      <h3 class="caption">
+        "Before turn {round + 1}, on {locale.date_time(windrow.row.turns[round].at)}"
+      </h3>
+      <ul class="lines">
+        for case in windrow.ended_cases(round) key case.place.span.from { <Filed case={case}/> }
+      </ul>
+    }
+  </section>
+}
+
+view Filed(case: Case) {
+  <li>
+    <span class="thumbnail"><Section notes={case.notes} thresholds={case.thresholds}/></span>
+    <div class="filed">
+      <strong>
+        "{span_text(case.place.span, state.units)} · "
+        if case.signs().is_empty() {
+          "Nothing was observed"
+        } else {
+          {headline(verdict(case.signs()))}
+        }
+      </strong>
+      <small class="muted">
+        {case.signs().map(sign => clue_text(case, sign, state.units)).join(" · ")}
+      </small>
+    </div>
+    for question in case.notes.jars.keys().filter(filled => case.notes.answers.has(filled)) {
+      <button
+        class="ghost small"
+        on.click={if is_first_click(event) { state.enter(case, :withdraw(question)) }}
+      >
+        "Reread {question.title.lower_ascii()}"
+      </button>
+    }
+  </li>
+}

@@ -1,0 +1,37 @@
+// Recording a turn, which ends the round.
+import icons { Icon }
+import widgets/dialog
+import ../rules/yard { Case, Windrow, lamp_for }
+import ../state
+import ../wording { loss_text }
+
+pub view TurnButton(windrow: Windrow, cases: List<Case>) {
+  <button class.primary={lamp_for(cases) == :out} on.click={ask_to_turn(windrow, cases)}>
+    <Icon name={icons.tractor}/>"Record a turn"
+  </button>
+}
+
+action ask_to_turn(windrow: Windrow, cases: List<Case>) {
+  skip if running
+
+  is_safe = lamp_for(cases) == :out
+  accept = if is_safe { "It's been turned" } else { "It's been turned anyway" }
+  if await dialog.confirm(
+    "Record a turn of {windrow.name}?",
+    detail: warning(cases),
+    accept: accept,
+    decline: "Not yet",
+    is_destructive: not is_safe,
+  ) {
+    state.turn(windrow)
+  }
+}
+
+fn warning(cases: [Case]) -> Text {
+  filing = "What you've observed is filed under earlier turns, and the key starts afresh."
+  match lamp_for(cases) {
+    :fire => "This row shows signs of fire, and turning could set it alight. {filing}"
+    :lit => "{loss_text(cases)}. {filing}"
+    :out => filing
+  }
+}

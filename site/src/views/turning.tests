@@ -1,0 +1,74 @@
+import test_tabs { BrowserTab, css, open_tab }
+import ../helpers { choose, observe, pick_row, prompt, standing, turn }
+
+with test_tabs
+
+test "a turn says what it would lose, and can be called off" {
+  tab = open_tab("/")
+  observe(tab, [:rain])
+  tab.click("Record a turn")
+  expect tab.has_text(css("dialog"), "15 useful clues would be lost by turning.")
+  tab.click("Not yet")
+  expect tab.is_visible("Withdraw Weather") and tab.count(css(".filed")) == 0
+}
+
+test "a turn files the answers and the skips, and the key starts afresh" {
+  tab = open_tab("/")
+  tab.click("Skip")
+  observe(tab, [:streams])
+  turn(tab)
+  expect standing(tab).size == 20 and prompt(tab) == "What does it smell of?"
+
+  tab.click("Earthy")
+  tab.reload()
+  expect tab.texts(css(".filed > *")) == ["0–40 m · Leading: Waterlogged", "Squeeze: Streams"]
+  expect tab.texts(css(".status-text:not(.muted)")) == ["Earthy"]
+}
+
+test "a number that's half typed doesn't cross a turn, or move to another row" {
+  tab = open_tab("/")
+  choose(tab, :core)
+  tab.type("Reading", "6")
+  if each(true, false) { turn(tab) } else { pick_row(tab, "Row 2") }
+  choose(tab, :core)
+  expect tab.value("Reading") == ""
+}
+
+test "a jar from before the turn is read into its own round" {
+  tab = open_tab("/")
+  choose(tab, :jar_smell)
+  tab.click("I've taken the sample")
+  turn(tab)
+  tab.click("Read it")
+  tab.click("Putrid")
+  tab.click("Reread sealed jar")
+  tab.click("Read it")
+  tab.click("Sour")
+  expect tab.texts(css(".filed > *")) == ["0–40 m · Leading: Soured", "Sealed jar: Sour"]
+  expect standing(tab).size == 20 and not tab.is_visible("Read it")
+}
+
+test "a mistaken turn can be undone, but not once the row has been observed again" {
+  tab = open_tab("/")
+  tab.click("Ammonia")
+  turn(tab)
+  tab.click("Earthy")
+  expect not tab.is_visible("Undo the last turn")
+  tab.click("Take it back")
+  tab.click("Undo the last turn")
+  expect tab.texts(css(".status-text:not(.muted)")) == ["Ammonia"]
+}
+
+test "two tabs that record the same turn record it once" {
+  tab = open_tab("/")
+  other = open_tab("/")
+  tab.click("Ammonia")
+  observe(other, [:flies])
+  tab.click("Record a turn")
+  turn(other)
+  other.click("Earthy")
+  tab.click("It's been turned anyway")
+  expect tab.has_text(css(".toast"), "The row has been turned since then.")
+  expect tab.texts(css(".filed small")) == ["Smell: Ammonia · Life: Flies"]
+  expect tab.texts(css(".status-text:not(.muted)")) == ["Earthy"]
+}
