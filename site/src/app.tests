@@ -9,6 +9,7 @@ test "the panel shows each sample row's verdict and lamp" {
     "Not keyed yet",
     "2 suspects tied",
     "Leading: Waterlogged",
+    "Leading: Too dry",
     "Leading: Working well",
     "Identified: Simply mature",
   ]

@@ -38,3 +38,5 @@ pub fn turn(tab: BrowserTab) {
   tab.click("Record a turn")
   tab.click("It's been turned anyway")
 }
+
+pub fn pick_stretch(tab: BrowserTab, span: Str) { tab.click(css(".stretch", text: span)) }

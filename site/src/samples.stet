@@ -35,6 +35,8 @@ fn wet_row(now: Moment) -> Row {
     [:rotten_eggs, :slimy_skin, :dark_seepage, :flies],
     [(:core, 38), (:edge, 27), (:height, 1.7)],
   )
+  row.split(row.stretches[0].span, metric(:length, 25), :head)
+  observe(edit row, now - 2h, [:dusty_skin, :ants], [(:core, 29), (:height, 1.9)], stretch: 1)
   row
 }
 

@@ -2,7 +2,8 @@
 import storage
 import widgets/toasts
 import ./rules/notes { Entry }
-import ./rules/row { Refusal, Row }
+import ./rules/row { Refusal, Row, Side }
+import ./rules/units { Amount }
 import ./rules/yard { Case, Windrow }
 import ./samples { sample_yard }
 
@@ -31,6 +32,15 @@ pub fn turn(windrow: Windrow) {
 }
 
 pub fn undo_turn(windrow: Windrow) { change_row(windrow.id, row => row.undo_turn()) }
+
+pub fn split(case: Case, cut: Amount, observed_on: Side) {
+  change_row(case.windrow_id, row => row.split(case.place.span, cut, observed_on))
+}
+
+// Joins the case's stretch to the one before it.
+pub fn join(case: Case) {
+  change_row(case.windrow_id, row => row.join(case.place.span.from))
+}
 
 fn change_row(id: Int, change: pure fn(edit Row) fails Refusal) {
   @store.change(yard => change(edit yard.windrow(id).row)) catch refusal {

@@ -19,6 +19,8 @@ pub data Place { round: Size, span: Span }
 pub table Refusal | reason: Str {
   turned_since    | "The row has been turned since then."
   stretch_gone    | "That stretch isn't there any more."
+  cut_outside     | "The cut has to fall inside the stretch."
+  both_keyed      | "Both stretches have observations, which joining would mix."
   keyed_since     | "The row has been observed since that turn."
 }
 
@@ -116,4 +118,33 @@ pub fn Row.undo_turn(edit self) {
   if not @can_undo_turn() { fail Refusal.keyed_since }
   last = @turns.pop() else panic("there is a turn to undo")
   @stretches = last.stretches
+}
+
+pub type Side = head | tail
+
+// Cuts a stretch in two. Its notes stay on the side where they were made, and the other is blank.
+pub fn Row.split(edit self, span: Span, cut: Amount, observed_on: Side) {
+  claim identical(@turns, old @turns)
+
+  index = index_of(span, @stretches)
+  if not (span.from < cut < span.to) { fail Refusal.cut_outside }
+
+  notes = @stretches[index].notes
+  (head, tail) = if observed_on == :head { (notes, Notes()) } else { (Notes(), notes) }
+  @stretches[index] = Stretch { span: Span { from: span.from, to: cut }, notes: head }
+  @stretches.insert(index + 1, Stretch { span: Span { from: cut, to: span.to }, notes: tail })
+}
+
+// Joins the two stretches that meet at `cut`, if no more than one of them has been observed.
+pub fn Row.join(edit self, cut: Amount) {
+  claim identical(@turns, old @turns)
+
+  index =
+    @stretches[1..].find_where(stretch => stretch.span.from == cut) else fail Refusal.stretch_gone
+  (head, tail) = (@stretches[index], @stretches[index + 1])
+  if head.notes.has_evidence() and tail.notes.has_evidence() { fail Refusal.both_keyed }
+
+  notes = if tail.notes.has_evidence() { copy tail.notes } else { copy head.notes }
+  @stretches[index] = Stretch { span: Span { from: head.span.from, to: tail.span.to }, notes }
+  _ = @stretches.remove(index + 1)
 }

@@ -54,3 +54,34 @@ test "a turn can be undone until something new is observed" {
   expect signs_in(row.stretches) == [[:ammonia]] and row.turns.is_empty()
   expect row.enter(after_turn, :answer(:seen(:earthy)), now) fails Refusal.stretch_gone
 }
+
+type Step = observe(round: u8, stretch: u8, Entry) | turn | undo | split(u8, Side) | join(u8)
+
+// Each entry is timed by the round that it was made in, so one that strays can be spotted.
+fn take_step(edit row: Row, step: Step) {
+  match step {
+    :observe(any_round, stretch, entry) => {
+      round = Int(any_round) % (row.round() + 1)
+      span = row.stretches[Int(stretch) % row.stretches.size].span
+      row.enter(Place { round, span }, entry, now + 1h * round)
+    }
+    :turn => row.turn(row.round(), Thresholds.usual(), now)
+    :undo => row.undo_turn()
+    :split(cut, side) => row.split(row.stretches[Int(cut) % row.stretches.size].span, cut, side)
+    :join(stretch) => row.join(row.stretches[Int(stretch) % row.stretches.size].span.from)
+  }
+}
+
+test "whatever is done to a row, each observation stays in its own round" (steps: List<Step>) {
+  var row = Row(100)
+  for step in steps {
+    take_step(edit row, step) catch _ { continue }
+  }
+
+  for round, stretches in row.turns.map(turn => turn.stretches) + [row.stretches] {
+    for stretch in stretches {
+      expect stretch.notes.answers.all((_, answer) => answer.at == now + 1h * round)
+      expect stretch.notes.jars.all((_, filled_at) => filled_at == now + 1h * round)
+    }
+  }
+}

@@ -1,21 +1,35 @@
 // Everything about the row that's been picked.
+import icons { Icon }
 import ../key/questions { Question }
+import ../rules/units { Amount }
 import ../rules/yard { Case, Windrow }
 import ../state
 import ./history { History, OldJars }
 import ./keying { Keying }
 import ./lamp { LampReadout }
 import ./notebook { Notebook }
+import ./stretches { SplitDialog, Stretches }
 import ./suspects { Suspects }
 import ./turning { TurnButton }
 
 pub view Bench(windrow: Windrow) {
+  // The stretch is picked by a point in it, which a split or a join can't take away.
+  var point: Amount = 0
+  var is_splitting = false
+
   live cases = windrow.open_cases(state.thresholds)
-  live case = @cases[0]
+  live case = @cases.last_where(case => case.place.span.from <= @point) else @cases[0]
 
   <div class="halves">
     <section class="plate row-head" aria-label="This row">
-      <header><h2>{windrow.name}</h2></header>
+      <header>
+        <h2>{windrow.name}</h2>
+        <span class="muted about">{windrow.contents}</span>
+        <button class="ghost small" on.click={@is_splitting = true}>
+          <Icon name={icons.scissors}/>"Split"
+        </button>
+      </header>
+      <Stretches cases={@cases} picked={@case} on.pick={@point = value}/>
     </section>
     <section class="plate lamp-head" aria-label="The lamp">
       <LampReadout cases={@cases}/>
@@ -27,6 +41,9 @@ pub view Bench(windrow: Windrow) {
   // Each case starts afresh, so nothing that was half entered crosses a turn.
   <OpenCase key={@case.place} case={@case}/>
   <History windrow={windrow}/>
+  if @is_splitting {
+    <SplitDialog key={@case.place} case={@case} on.close={@is_splitting = false}/>
+  }
 }
 
 view OpenCase(case: Case) {

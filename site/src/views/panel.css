@@ -1,5 +1,5 @@
 .panel { display: flex; gap: .6rem; margin: 0; padding: 3px; list-style: none; overflow-x: auto }
-.panel > li { display: flex; flex: 1 0 12.5rem; min-width: 0; max-width: 19rem; margin: 0 }
+.panel > li { display: flex; flex: 1 0 auto; margin: 0 }
 
 .bay {
   display: flex; flex-direction: column; align-items: stretch; justify-content: start; gap: 0;
@@ -12,7 +12,8 @@
 .bay-title { display: flex; align-items: center; gap: .5rem; white-space: nowrap }
 .bay-title strong, .bay-title small { overflow: hidden; text-overflow: ellipsis }
 .bay-title small { flex: 1; color: var(--muted-foreground); text-align: start }
-.sections { display: flex; flex: 1 0 5.4rem; min-height: 0; height: 5.4rem; margin-block: -.3rem .2rem }
+.sections { display: grid; grid: 5.2rem auto / auto-flow minmax(0, 1fr); gap: .2rem 0 }
+.sections :global(.section) { height: 100% }
 .sections :global(.edge-figure) { display: none }
 .sections :global(.section .core-figure) { font-size: 18px }
 .bay-verdict { font-size: .8rem; line-height: 1.3; text-align: center }

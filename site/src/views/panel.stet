@@ -8,7 +8,12 @@ import ./section { Section }
 
 pub view Panel() {
   <ul class="panel" aria-label="Rows">
-    for windrow in state.windrows { <li><Bay windrow={windrow}/></li> }
+    for windrow in state.windrows {
+      count = windrow.row.stretches.size
+      <li style.width="{4 + 8 * count}rem" style.max-width="{7 + 12 * count}rem">
+        <Bay windrow={windrow}/>
+      </li>
+    }
   </ul>
 }
 
@@ -27,14 +32,12 @@ view Bay(windrow: Windrow) {
     </span>
     <span class="sections">
       for case in @cases key case.place.span.from {
+        found = verdict(case.signs())
         <Section notes={case.notes} thresholds={case.thresholds}/>
+        <span class="bay-verdict" class.muted={found == :unkeyed} class.danger={found == :fire}>
+          {headline(found)}
+        </span>
       }
     </span>
-    for case in @cases key case.place.span.from {
-      found = verdict(case.signs())
-      <span class="bay-verdict" class.muted={found == :unkeyed} class.danger={found == :fire}>
-        {headline(found)}
-      </span>
-    }
   </button>
 }

@@ -14,7 +14,12 @@ fn size_of(notes: Notes) -> F64 {
 }
 
 pub view Section(notes: Notes, thresholds: Thresholds) {
-  <svg class="section" viewBox="-135 -124 270 134" aria-hidden="true">
+  <svg
+    class="section"
+    viewBox="-135 -124 270 134"
+    preserveAspectRatio="xMidYMax meet"
+    aria-hidden="true"
+  >
     <path class="pad" d="M-132 2H132"/>
     <g class="heap" transform="scale({size_of(notes).to_fixed(2)})">
       <path class="mound" d={marks.mound} data-band={notes.sign(:edge, thresholds)}/>

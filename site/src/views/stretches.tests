@@ -1,0 +1,60 @@
+import test_tabs { BrowserTab, css, open_tab, role }
+import ../helpers { lamp_text, pick_row, pick_stretch, standing, turn }
+
+with test_tabs
+
+fn split(tab: BrowserTab, cut: Str) {
+  tab.click("Split")
+  tab.type("Cut at (m)", cut)
+  tab.click("Split it")
+}
+
+test "each stretch is keyed by itself, and a turn files them all" {
+  tab = open_tab("/")
+  tab.click("Ammonia")
+  split(tab, "12.5")
+  expect tab.texts(css(".stretch")) == ["0–12.5 m", "12.5–40 m"]
+  pick_stretch(tab, "12.5–40 m")
+  expect standing(tab).size == 20
+  tab.click("Vinegar")
+  turn(tab)
+  expect tab.texts(css(".filed strong"))
+    == ["0–12.5 m · Leading: Excess nitrogen", "12.5–40 m · Leading: Soured"]
+}
+
+test "answers can stay beyond the cut, and survive a join" {
+  tab = open_tab("/")
+  tab.click("Ammonia")
+  tab.click("Split")
+  tab.type(css("select"), "Beyond the cut")
+  tab.click("Split it")
+  expect tab.texts(css(".bay-verdict"))[..2] == ["Not keyed yet", "Leading: Excess nitrogen"]
+  pick_stretch(tab, "20–40 m")
+  tab.click("Join at 20 m")
+  expect tab.texts(css(".stretch")) == ["0–40 m"] and tab.is_visible("Withdraw Smell")
+}
+
+test "two keyed stretches aren't joined" {
+  tab = open_tab("/")
+  pick_row(tab, "Row 3")
+  tab.click("Join at 25 m")
+  expect tab.has_text(css(".toast"), "Both stretches have observations")
+  expect tab.count(css(".stretch")) == 2
+}
+
+test "a cut has to fall inside the stretch" {
+  tab = open_tab("/")
+  split(tab, each("0", "40", "41", ""))
+  expect tab.is_visible(role(:alert)) and tab.count(css(".stretch")) == 1
+}
+
+test "the lamp heeds a stretch that isn't being looked at" {
+  tab = open_tab("/")
+  pick_row(tab, "Row 5")
+  split(tab, "30")
+  expect tab.texts(css(".readout small")) == ["0 at 0–30 m, 15 at 30–35 m"]
+  pick_stretch(tab, "30–35 m")
+  tab.click("Burnt")
+  pick_stretch(tab, "0–30 m")
+  expect lamp_text(tab) == "Do not turn this row"
+}
