@@ -6,7 +6,7 @@ import ./key/signs { Sign, signs_of }
 import ./key/suspects { Suspect }
 import ./rules/yard { Case }
 import ./rules/thresholds { Gauge }
-import ./rules/diagnosis { Verdict, is_confirmed, nearest, verdict }
+import ./rules/diagnosis { Verdict, is_confirmed, nearest, objections, points, verdict }
 import ./rules/notes { Reading }
 import ./rules/row { Span }
 import ./rules/units { Units, metric }
@@ -76,4 +76,14 @@ pub fn labels_that_fit(question: Question, suspect: Suspect, kind: Fit) -> Text 
 pub fn loss_text(cases: [Case]) -> Text {
   count = cases.sum(case => case.clues_at_risk().size)
   "{count.with_noun("useful clue", "useful clues")} would be lost by turning"
+}
+
+// A suspect's points, or else every answer that dismisses it.
+pub fn standing_text(case: Case, suspect: Suspect, units: Units) -> Text {
+  against = objections(case.signs(), suspect)
+  if against.is_empty() {
+    return points(case.signs(), suspect).with_noun("point", "points")
+  }
+
+  "Dismissed by {against.map(sign => clue_text(case, sign, units)).join("; ")}"
 }

@@ -4,6 +4,7 @@ import ../key/questions { Question }
 import ../rules/units { Amount }
 import ../rules/yard { Case, Windrow }
 import ../state
+import ./compare { Compare }
 import ./history { History, OldJars }
 import ./keying { Keying }
 import ./lamp { LampReadout }
@@ -48,16 +49,29 @@ pub view Bench(windrow: Windrow) {
 
 view OpenCase(case: Case) {
   var chosen: Question? = none
+  var is_comparing = false
 
-  fn choose(question: Question) {
-    @chosen = question
+  action choose(question: Question) {
+    restart if running
+
+    (@chosen, @is_comparing) = (question, false)
+
+    // The comparison has to close before anything behind it can take the focus.
+    await next_draw()
     Window.scroll_into_view("keying")
     Window.focus("keying")
   }
 
   <div class="halves">
     <Keying case={case} chosen={edit @chosen}/>
-    <Suspects case={case}/>
+    <Suspects case={case}>
+      <button class="small" on.click={@is_comparing = true}>
+        <Icon name={icons.scale}/>"Compare"
+      </button>
+    </Suspects>
   </div>
   <Notebook case={case} on.choose={choose(value)}/>
+  if @is_comparing {
+    <Compare case={case} on.choose={choose(value)} on.close={@is_comparing = false}/>
+  }
 }

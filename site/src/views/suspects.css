@@ -1,5 +1,6 @@
 .suspects { display: flex; flex-direction: column; gap: .5rem }
-header { display: flex; flex-wrap: wrap; align-items: center; justify-content: space-between; gap: .3rem }
+header { display: flex; flex-wrap: wrap; align-items: center; gap: .3rem }
+h2 { flex: 1 0 auto }
 
 .board { display: grid; flex: 1; grid-template-columns: repeat(4, minmax(0, 1fr)); grid-auto-rows: minmax(4.1rem, 1fr); gap: .35rem; margin: 0; padding: 0; list-style: none }
 .board li { display: grid; margin: 0 }

@@ -6,7 +6,8 @@ import ../state
 import ../wording { clue_text }
 import ./dossier { Dossier }
 
-pub view Suspects(case: Case) {
+// `children` are the buttons above the board.
+pub view Suspects(case: Case, children: view()) {
   var opened: Suspect? = none
 
   <section class="plate suspects" aria-label="Suspects">
@@ -14,6 +15,7 @@ pub view Suspects(case: Case) {
       <h2 class="caption">
         "{ranking(case.signs()).size} of {Suspect.all.size} suspects standing"
       </h2>
+      children()
     </header>
     <ul class="board">
       for suspect in Suspect.all {

@@ -1,0 +1,102 @@
+// Two suspects side by side, on just the observations that tell them apart.
+import fields
+import extra/data_table
+import widgets/dialog
+import ../key/profiles { fit }
+import ../key/questions { Question }
+import ../key/suspects { Suspect }
+import ../rules/comparison { answers_favoring, closest_pair }
+import ../rules/inquiry { tells_apart }
+import ../rules/yard { Case }
+import ../state
+import ../wording { answer_text, standing_text }
+
+data Difference { question: Question, title: Text }
+pub Difference is fields.Fields
+
+pub view Compare(case: Case, on.choose: Question, on.close) {
+  var first = closest_pair(case.signs()).0
+  var second = closest_pair(case.signs()).1
+
+  live differences = Question.all
+    .filter(question => tells_apart(question, [@first, @second]))
+    .map(question => Difference { question, title: question.title })
+  live columns = [
+    data_table.column("title", "Observation", sortable: false),
+    data_table.column("first", "Favors {@first.title}", cell_class: "wrap", has_data: false),
+    data_table.column("second", "Favors {@second.title}", cell_class: "wrap", has_data: false),
+    data_table.column("found", "You found", cell_class: "wrap", has_data: false),
+  ]
+  live table = data_table.table(@differences, row => row.title, @columns)
+
+  <dialog.Dialog class="roomy" aria-label="Compare suspects" on.close={on.close()}>
+    <header class="dialog-head">
+      <h2>"Compare suspects"</h2>
+      <button class="small" on.click={on.close()}>"Close"</button>
+    </header>
+    <div class="rivals">
+      <Picker case={case} label="First suspect" suspect={edit @first}/>
+      <Picker case={case} label="Second suspect" suspect={edit @second}/>
+    </div>
+    <p class="muted">
+      "The easiest observations come first. An answer in bold dismisses the other suspect."
+    </p>
+    <data_table.Table table={@table} label="Differences" empty="Pick two different suspects.">
+      view cell(row, field) {
+        match field {
+          "first" => <Favoring
+            case={case}
+            question={row.question}
+            suspect={@first}
+            rival={@second}
+          />
+          "second" => <Favoring
+            case={case}
+            question={row.question}
+            suspect={@second}
+            rival={@first}
+          />
+          "found" => <Found
+            case={case}
+            question={row.question}
+            on.choose={on.choose(row.question)}
+          />
+          else => "{row.title}"
+        }
+      }
+    </data_table.Table>
+  </dialog.Dialog>
+}
+
+view Picker(case: Case, label: Str, edit suspect: Suspect) {
+  <div class="rival">
+    <select aria-label={label} value={edit @suspect}>
+      for choice in Suspect.all { <option value={choice.name}>{choice.title}</option> }
+    </select>
+    <small>{standing_text(case, @suspect, state.units)}</small>
+  </div>
+}
+
+view Favoring(case: Case, question: Question, suspect: Suspect, rival: Suspect) {
+  <span class="answers">
+    for sign in answers_favoring(suspect, rival, question) {
+      <span
+        class="answer"
+        class.decisive={fit(sign, rival) == :rules_out}
+        class.seen={case.notes.sign(question, case.thresholds) == sign}
+      >
+        {sign.label}
+      </span>
+    }
+  </span>
+}
+
+view Found(case: Case, question: Question, on.choose) {
+  if case.notes.sign(question, case.thresholds) is some(sign) {
+    {answer_text(case, sign, state.units)}
+  } else {
+    <button class="small" aria-label="Observe {question.title}" on.click={on.choose()}>
+      "Observe"
+    </button>
+  }
+}
