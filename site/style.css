@@ -17,6 +17,7 @@
 @media screen {
   html, body { background: var(--ground) }
   dialog { border: 1px solid var(--line); background: var(--plate) }
+  dialog.paper { background: #f8f5ec }
 }
 
 .desk { max-width: 86rem; margin-inline: auto; padding: .9rem 1.25rem 3rem; background: none }
@@ -54,4 +55,13 @@ dialog.roomy > :is(h3, .remedy) { margin-top: 1.1rem }
 
 @media (width < 40rem) {
   .desk { padding-inline: .6rem }
+}
+
+@media print {
+  :root { --plate: white; --raised: white; --line: #999; --glow: #4d7a12 }
+
+  /* The look prints a dialog alone, but any rule of ours that sets a display would undo that. */
+  body:has(dialog[open]) :not(dialog, dialog *, :has(dialog[open])) { display: none !important }
+  body :has(dialog[open]) { display: contents !important }
+  dialog.roomy { width: 100% }
 }

@@ -2,7 +2,8 @@
 import json { Json }
 import ../key/questions { Question }
 import ../key/signs { Sign }
-import ./diagnosis { shows_fire }
+import ../key/suspects { Suspect }
+import ./diagnosis { shows_fire, verdict }
 import ./inquiry
 import ./notes { Notes }
 import ./row { Place, Refusal, Row, Stretch }
@@ -70,4 +71,15 @@ pub fn lamp_for(cases: [Case]) -> Lamp {
 
   if cases.any(case => shows_fire(case.signs())) { return :fire }
   if cases.any(case => not case.clues_at_risk().is_empty()) { :lit } else { :out }
+}
+
+// The suspect whose remedy to suggest for a case, given all the cases of its row.
+pub fn suspect_to_treat(case: Case, cases: [Case]) -> Suspect? {
+  // A fire in one stretch is never fed by the remedy for another.
+  claim if (any other in cases { shows_fire(other.signs()) }) {
+    result is none or result == :smoldering
+  }
+
+  if lamp_for(cases) == :fire and not shows_fire(case.signs()) { return none }
+  verdict(case.signs()).suspect()
 }

@@ -5,6 +5,7 @@ import ../rules/units { Amount }
 import ../rules/yard { Case, Windrow }
 import ../state
 import ./compare { Compare }
+import ./finding { Finding }
 import ./history { History, OldJars }
 import ./keying { Keying }
 import ./lamp { LampReadout }
@@ -40,16 +41,17 @@ pub view Bench(windrow: Windrow) {
   <OldJars windrow={windrow}/>
 
   // Each case starts afresh, so nothing that was half entered crosses a turn.
-  <OpenCase key={@case.place} case={@case}/>
+  <OpenCase key={@case.place} windrow={windrow} case={@case} cases={@cases}/>
   <History windrow={windrow}/>
   if @is_splitting {
     <SplitDialog key={@case.place} case={@case} on.close={@is_splitting = false}/>
   }
 }
 
-view OpenCase(case: Case) {
+view OpenCase(windrow: Windrow, case: Case, cases: List<Case>) {
   var chosen: Question? = none
   var is_comparing = false
+  var shows_finding = false
 
   action choose(question: Question) {
     restart if running
@@ -63,14 +65,20 @@ view OpenCase(case: Case) {
   }
 
   <div class="halves">
-    <Keying case={case} chosen={edit @chosen}/>
+    <Keying case={case} cases={cases} chosen={edit @chosen}/>
     <Suspects case={case}>
       <button class="small" on.click={@is_comparing = true}>
         <Icon name={icons.scale}/>"Compare"
       </button>
+      <button class="small" on.click={@shows_finding = true}>
+        <Icon name={icons.printer}/>"Finding"
+      </button>
     </Suspects>
   </div>
   <Notebook case={case} on.choose={choose(value)}/>
+  if @shows_finding {
+    <Finding windrow={windrow} cases={cases} on.close={@shows_finding = false}/>
+  }
   if @is_comparing {
     <Compare case={case} on.choose={choose(value)} on.close={@is_comparing = false}/>
   }

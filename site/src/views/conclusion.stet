@@ -1,15 +1,15 @@
 // What the key says when it has nothing more to ask.
 import ../key/questions { Question }
-import ../rules/diagnosis { verdict }
+import ../rules/diagnosis { stands, verdict }
 import ../rules/inquiry { telling_clues }
-import ../rules/yard { Case }
+import ../rules/yard { Case, suspect_to_treat }
 import ../state
 import ../wording { explanation, headline }
 import ./answer { is_first_click }
 import ./dossier { Steps }
 import ./question { Lead }
 
-pub view Conclusion(case: Case, on.choose: Question) {
+pub view Conclusion(case: Case, cases: List<Case>, on.choose: Question) {
   live found = verdict(case.signs())
 
   // Any telling clue that's still out was skipped, or the key would be asking for it.
@@ -21,7 +21,7 @@ pub view Conclusion(case: Case, on.choose: Question) {
     <h2 class.danger={@found == :fire}>{headline(@found)}</h2>
     <p class="muted explanation">{explanation(case, state.units)}</p>
   </Lead>
-  if @found.suspect() is some(suspect) { <Steps suspect={suspect}/> }
+  <Advice case={case} cases={cases}/>
   <LooseEnds
     label="Jars to read"
     questions={case.notes.unread_jars()}
@@ -33,6 +33,17 @@ pub view Conclusion(case: Case, on.choose: Question) {
     questions={@long_shots}
     on.choose={on.choose(value)}
   />
+}
+
+pub view Advice(case: Case, cases: List<Case>) {
+  suspect = suspect_to_treat(case, cases) else return
+
+  <Steps suspect={suspect}/>
+  if suspect != :smoldering and stands(case.signs(), :smoldering) {
+    <strong class="danger">
+      "Smoldering hasn't been ruled out. Probe for hot spots before the machine goes in."
+    </strong>
+  }
 }
 
 view LooseEnds(label: Str, questions: List<Question>, on.choose: Question) {

@@ -7,6 +7,7 @@ import ../rules/yard { Case, Windrow }
 import ../state
 import ../wording { clue_text, headline, span_text }
 import ./answer { Choices, is_first_click }
+import ./finding { Finding }
 import ./section { Section }
 
 // These sit above the key, so that an old jar isn't mistaken for one of this round's.
@@ -59,15 +60,41 @@ pub view History(windrow: Windrow) {
         "None is recorded. Each turn files what you've observed here, apart from what comes after."
       </p>
     }
-    for round in reverse 0..windrow.row.turns.size {
-      <h3 class="caption">
-        "Before turn {round + 1}, on {locale.date_time(windrow.row.turns[round].at)}"
-      </h3>
-      <ul class="lines">
-        for case in windrow.ended_cases(round) key case.place.span.from { <Filed case={case}/> }
-      </ul>
+    for round, turn in reverse windrow.row.turns key round {
+      <EndedRound
+        windrow={windrow}
+        cases={windrow.ended_cases(round)}
+        number={round + 1}
+        turned_at={turn.at}
+      />
     }
   </section>
+}
+
+view EndedRound(windrow: Windrow, cases: List<Case>, number: Int, turned_at: Moment) {
+  var shows_finding = false
+
+  <header>
+    <h3 class="caption">"Before turn {number}, on {locale.date_time(turned_at)}"</h3>
+    <button
+      class="ghost small"
+      aria-label="Finding before turn {number}"
+      on.click={@shows_finding = true}
+    >
+      "Its finding"
+    </button>
+  </header>
+  <ul class="lines">
+    for case in cases key case.place.span.from { <Filed case={case}/> }
+  </ul>
+  if @shows_finding {
+    <Finding
+      windrow={windrow}
+      cases={cases}
+      turned_at={turned_at}
+      on.close={@shows_finding = false}
+    />
+  }
 }
 
 view Filed(case: Case) {

@@ -10,8 +10,9 @@ import ./answer { is_first_click }
 import ./conclusion { Conclusion }
 import ./question { QuestionCard }
 
-// `chosen` is a question that the person has picked in place of the key's own.
-pub view Keying(case: Case, edit chosen: Question?) {
+// `cases` are those of the whole row. `chosen` is a question that the person has picked in place of
+// the key's own.
+pub view Keying(case: Case, cases: List<Case>, edit chosen: Question?) {
   var last_answered: Question? = none
 
   live asked = @chosen else next_question(case.notes, case.thresholds)
@@ -26,7 +27,7 @@ pub view Keying(case: Case, edit chosen: Question?) {
     if @asked is some(question) {
       <QuestionCard case={case} question={question} on.enter={enter(value)}/>
     } else {
-      <Conclusion case={case} on.choose={@chosen = value}/>
+      <Conclusion case={case} cases={cases} on.choose={@chosen = value}/>
     }
     <footer>
       if @last_answered is some(question) {

@@ -1,0 +1,58 @@
+import test_tabs { css, open_tab, wait }
+import ../helpers { observe, pick_row, turn }
+
+with test_tabs
+
+test "a finding lists the evidence, and who stands and falls by it" {
+  tab = open_tab("/")
+  tab.click("Ammonia")
+  wait(1h)
+  observe(tab, [:greens])
+  tab.click("Finding")
+  expect tab.texts(css(".notice")) == ["The lamp is lit: 14 useful clues would be lost by turning."]
+  expect tab.has_text(css("dialog"), "Smoldering hasn't been ruled out.")
+
+  lines = tab.texts(css(".listing dd"))
+  expect lines[0] == "Smell: Ammonia · Recipe: Mostly greens"
+  expect lines[1] == "Mar 1, 2027, 9:00 AM to Mar 1, 2027, 10:00 AM"
+  expect lines[2].starts_with(
+    "Excess nitrogen (6 points) · Overheating (2 points) · Waterlogged (0 points)"
+  )
+  expect lines[3]
+    == "Low nitrogen (by Smell, Recipe) · Soured (by Smell) · Too alkaline (by Recipe) · Working well (by Smell) · Simply mature (by Smell)"
+}
+
+test "each stretch gets its own remedy, unless one of them may be burning" {
+  tab = open_tab("/")
+  pick_row(tab, "Row 3")
+  tab.click("Finding")
+  expect tab.texts(css(".verdict")) == ["Leading: Waterlogged", "Leading: Too dry"]
+  expect tab.has_text(css(".chapter + .chapter .remedy"), "Water while the machine passes")
+  expect not tab.has_text(css("dialog"), "Smoldering hasn't been ruled out.")
+  tab.click("Close")
+
+  observe(tab, [:smoke])
+  tab.click("Finding")
+  expect tab.texts(css(".notice")) == ["Do not turn this row. It shows signs of fire."]
+  expect tab.texts(css("dialog .remedy h3")) == ["Remedy Do not turn it"]
+}
+
+test "an ended round has its own finding" {
+  tab = open_tab("/")
+  tab.click("Vinegar")
+  turn(tab)
+  tab.click("Earthy")
+  tab.click("Finding before turn 1")
+  expect tab.texts(css(".listing dd"))[0] == "Smell: Vinegar"
+  expect tab.has_text(css(".notice"), "as it was before the turn of Mar 1, 2027")
+}
+
+test "on paper there is only the finding" {
+  tab = open_tab("/")
+  pick_row(tab, "Row 5")
+  tab.click("Finding")
+  expect tab.is_visible("Print")
+  tab.set_printing(true)
+  expect tab.texts(css(".notice")) == ["The lamp is out: turning would lose no useful clue."]
+  expect not tab.is_visible("Print") and not tab.is_visible(css(".panel"))
+}
