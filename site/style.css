@@ -16,7 +16,7 @@
 
 @media screen {
   html, body { background: var(--ground) }
-  dialog { border: 1px solid var(--line); background: var(--plate) }
+  dialog { border: 1px solid var(--line) }
   dialog.paper { background: #f8f5ec }
 }
 

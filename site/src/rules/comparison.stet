@@ -12,11 +12,13 @@ pub fn closest_pair(signs: [Sign]) -> (Suspect, Suspect) {
   (ranked[0], ranked[1])
 }
 
-// The answers that suit a suspect better than they suit its rival.
-pub fn answers_favoring(suspect: Suspect, rival: Suspect, question: Question) -> List<Sign> {
-  signs_of(question).filter(sign => Int(fit(sign, suspect)) < Int(fit(sign, rival)))
+// The answers that speak for or against a suspect, and don't say the same of its rival.
+pub fn distinctive(suspect: Suspect, rival: Suspect, question: Question) -> List<Sign> {
+  signs_of(question)
+    .filter(sign => fit(sign, suspect) != :possible and fit(sign, suspect) != fit(sign, rival))
+    .sorted_by(sign => Int(fit(sign, suspect)))
 }
 
 expect closest_pair([:ammonia, :steady_steam]) == (:excess_nitrogen, :overheating)
-expect answers_favoring(:waterlogged, :dry, :squeeze) == [:drips, :streams]
-expect answers_favoring(:dry, :waterlogged, :squeeze) == [:falls_apart]
+expect distinctive(:waterlogged, :dry, :squeeze) == [:streams, :drips, :falls_apart]
+expect distinctive(:waterlogged, :dry, :vapor) == []

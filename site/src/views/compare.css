@@ -4,5 +4,7 @@
 
 .answers { display: flex; flex-wrap: wrap; gap: .25rem }
 .answer { padding: 0 .45rem; border: 1px solid var(--line); border-radius: 1rem; color: var(--muted-foreground); white-space: nowrap }
-.answer.decisive { border-color: #5c6650; color: var(--foreground); font-weight: 700 }
-.answer.seen { border-color: var(--glow); background: var(--glow); color: #0b1003 }
+.answer:not([data-fit=rules_out]) { border-color: #5c6650; color: var(--glow) }
+.answer[data-fit=telltale] { font-weight: 700 }
+.answer.seen { background: var(--glow); color: #0b1003 }
+.answer.seen[data-fit=rules_out] { background: #f0a898 }

@@ -5,7 +5,7 @@ import widgets/dialog
 import ../key/profiles { fit }
 import ../key/questions { Question }
 import ../key/suspects { Suspect }
-import ../rules/comparison { answers_favoring, closest_pair }
+import ../rules/comparison { distinctive, closest_pair }
 import ../rules/inquiry { tells_apart }
 import ../rules/yard { Case }
 import ../state
@@ -23,8 +23,8 @@ pub view Compare(case: Case, on.choose: Question, on.close) {
     .map(question => Difference { question, title: question.title })
   live columns = [
     data_table.column("title", "Observation", sortable: false),
-    data_table.column("first", "Favors {@first.title}", cell_class: "wrap", has_data: false),
-    data_table.column("second", "Favors {@second.title}", cell_class: "wrap", has_data: false),
+    data_table.column("first", @first.title, cell_class: "wrap", has_data: false),
+    data_table.column("second", @second.title, cell_class: "wrap", has_data: false),
     data_table.column("found", "You found", cell_class: "wrap", has_data: false),
   ]
   live table = data_table.table(@differences, row => row.title, @columns)
@@ -39,18 +39,13 @@ pub view Compare(case: Case, on.choose: Question, on.close) {
       <Picker case={case} label="Second suspect" suspect={edit @second}/>
     </div>
     <p class="muted">
-      "The easiest observations come first. An answer in bold dismisses the other suspect."
+      "These observations tell the two apart, with the easiest first. A ✕ dismisses that suspect."
     </p>
     <data_table.Table table={@table} label="Differences" empty="Pick two different suspects.">
       view cell(row, field) {
         match field {
-          "first" => <Favoring
-            case={case}
-            question={row.question}
-            suspect={@first}
-            rival={@second}
-          />
-          "second" => <Favoring
+          "first" => <Answers case={case} question={row.question} suspect={@first} rival={@second}/>
+          "second" => <Answers
             case={case}
             question={row.question}
             suspect={@second}
@@ -77,15 +72,19 @@ view Picker(case: Case, label: Str, edit suspect: Suspect) {
   </div>
 }
 
-view Favoring(case: Case, question: Question, suspect: Suspect, rival: Suspect) {
+view Answers(case: Case, question: Question, suspect: Suspect, rival: Suspect) {
   <span class="answers">
-    for sign in answers_favoring(suspect, rival, question) {
+    for sign in distinctive(suspect, rival, question) {
       <span
         class="answer"
-        class.decisive={fit(sign, rival) == :rules_out}
+        data-fit={fit(sign, suspect)}
         class.seen={case.notes.sign(question, case.thresholds) == sign}
       >
-        {sign.label}
+        if fit(sign, suspect) == :rules_out {
+          "✕ {sign.label}"
+        } else {
+          "{sign.label} +{fit(sign, suspect).points}"
+        }
       </span>
     }
   </span>
