@@ -3,7 +3,8 @@ import storage
 import widgets/toasts
 import ./rules/notes { Entry }
 import ./rules/row { Refusal, Row, Side }
-import ./rules/units { Amount }
+import ./rules/thresholds { Thresholds }
+import ./rules/units { Amount, Units }
 import ./rules/yard { Case, Windrow }
 import ./samples { sample_yard }
 
@@ -18,6 +19,10 @@ pub live windrows = @store.value.windrows
 pub live picked = @windrows.first_where(windrow => windrow.id == @picked_id) else @windrows.first()
 
 pub fn pick(id: Int) { @picked_id = id }
+
+pub fn set_thresholds(chosen: Thresholds, shown_in: Units) {
+  @store.change(yard => (yard.thresholds, yard.units) = (chosen, shown_in))
+}
 
 // An entry or a turn names the round that the person was looking at, so it's refused if another tab
 // has turned the row in the meantime.

@@ -1,0 +1,61 @@
+import test_tabs { BrowserTab, css, open_tab, role }
+import ../helpers { choose, measure, pick_row, tile_note, turn }
+
+with test_tabs
+
+fn set(tab: BrowserTab, field: Str, text: Str) {
+  tab.click("Thresholds")
+  tab.type(field, text)
+  tab.click("Save")
+}
+
+test "a new threshold changes the suspects in an open round" {
+  tab = open_tab("/")
+  set(tab, "Core too hot", "75")
+  tab.reload()
+  pick_row(tab, "Row 2")
+  expect tile_note(tab, :overheating) == "✕ Core: 72 °C, working heat"
+}
+
+test "an ended round keeps the thresholds of its day" {
+  tab = open_tab("/")
+  set(tab, "Core too hot", "75")
+  pick_row(tab, "Row 2")
+  turn(tab)
+  set(tab, "Core too hot", "65")
+  expect tab.has_text(css(".filed"), "Core: 72 °C, working heat")
+}
+
+test "thresholds that are out of order or unreadable aren't saved" {
+  tab = open_tab("/")
+  set(tab, "Core too hot", "55")
+  expect tab.texts(role(:alert)) == ["Core too hot has to be above working heat."]
+  tab.type("Core too hot", "")
+  tab.type("Units", "Fahrenheit and feet")
+  expect tab.has_text(role(:alert), "Core too hot: Enter a number from -40 to 400 °C")
+  expect tab.value("Units") == "metric"
+  tab.click("Cancel")
+  tab.click("Thresholds")
+  expect tab.value("Core too hot") == "70"
+}
+
+test "a change of units converts what was typed, and the usual figures can be restored" {
+  tab = open_tab("/")
+  tab.click("Thresholds")
+  tab.type("Core too hot", "75")
+  tab.type("Units", "Fahrenheit and feet")
+  expect tab.value("Core too hot") == "167"
+  tab.click("Use the usual figures")
+  expect tab.value("Core too hot") == "158"
+}
+
+test "a yard can work in Fahrenheit and feet" {
+  tab = open_tab("/")
+  choose(tab, :core)
+  tab.type("Reading", "55")
+  set(tab, "Units", "Fahrenheit and feet")
+  expect tab.value("Reading") == ""
+  measure(tab, "131")
+  expect tab.texts(css(".status-text:not(.muted)")) == ["131 °F, working heat"]
+  expect tab.texts(css(".stretch")) == ["0–131.2 ft"]
+}
