@@ -6,12 +6,15 @@ import widgets/tooltips
 import ./state
 import ./views/bench { Bench }
 import ./views/panel { Panel }
+import ./views/row_form { RowForm }
 import ./views/settings { Settings }
 
-// A turn is never recorded without asking first.
+// No turn is recorded, and no row removed, without asking first.
 claim before state.turn(_) { dialog.confirm returned true }
+claim before state.remove_row(_) { dialog.confirm returned true }
 
 view Page() {
+  var is_adding = false
   var shows_settings = false
 
   <div class="dark desk">
@@ -20,14 +23,27 @@ view Page() {
         <h1>"Windrow Fault Key"</h1>
         <p>"Turning a row wipes out its clues. Pick one, and read it first."</p>
       </hgroup>
+      <button class="ghost" on.click={@is_adding = true}>
+        <Icon name={icons.plus}/>"Add a row"
+      </button>
       <button class="ghost" on.click={@shows_settings = true}>
         <Icon name={icons.sliders_horizontal}/>"Thresholds"
       </button>
     </header>
     <main>
+      if state.is_unreadable {
+        <p class="alert warning" role="alert">
+          "The saved yard couldn't be read, so these are the sample rows."
+        </p>
+      }
       <Panel/>
-      if state.picked is some(windrow) { <Bench key={windrow.id} windrow={windrow}/> }
+      if state.picked is some(windrow) {
+        <Bench key={windrow.id} windrow={windrow}/>
+      } else {
+        <p class="plate empty">"The yard is empty. Add a row to start keying."</p>
+      }
     </main>
+    if @is_adding { <RowForm on.close={@is_adding = false}/> }
     if @shows_settings { <Settings on.close={@shows_settings = false}/> }
     <dialog.ConfirmDialog/>
     <toasts.ToastList/>

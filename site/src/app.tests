@@ -1,4 +1,4 @@
-import test_tabs { css, open_tab }
+import test_tabs { css, open_tab, role }
 import ./helpers { pick_row }
 
 with test_tabs
@@ -29,4 +29,10 @@ test "a cross-section draws what was observed, and nothing else" {
   expect tab.attribute(css("{grassy} .heap"), "transform") == "scale(1.10)"
   expect tab.count(css("{grassy} .mark")) == 2
   expect tab.count(css("{grassy} :is([data-sign=ammonia], [data-sign=steady_steam])")) == 2
+}
+
+test "a saved yard that can't be read is reported" {
+  tab = open_tab("/")
+  tab.store(:local, "yard", "[")
+  expect tab.has_text(role(:alert), "The saved yard couldn't be read")
 }

@@ -13,12 +13,31 @@ live store = storage.slot("yard", sample_yard(@opened_at))
 
 var picked_id: Int? = none
 
+pub live is_unreadable = @store.is_unreadable
 pub live units = @store.value.units
 pub live thresholds = @store.value.thresholds
 pub live windrows = @store.value.windrows
 pub live picked = @windrows.first_where(windrow => windrow.id == @picked_id) else @windrows.first()
 
 pub fn pick(id: Int) { @picked_id = id }
+
+pub fn add_row(name: Str, contents: Str, length: Amount) {
+  @picked_id = @store.change(yard => yard.add(name, contents, Row(length)))
+}
+
+pub fn describe_row(id: Int, name: Str, contents: Str) {
+  @store.change(yard => {
+    edit windrow = yard.windrow(id)
+    windrow.name = name
+    windrow.contents = contents
+  }) catch refusal {
+    report(refusal)
+  }
+}
+
+pub fn remove_row(id: Int) {
+  @store.change(yard => yard.windrows.retain(windrow => windrow.id != id))
+}
 
 pub fn set_thresholds(chosen: Thresholds, shown_in: Units) {
   @store.change(yard => (yard.thresholds, yard.units) = (chosen, shown_in))
@@ -48,7 +67,9 @@ pub fn join(case: Case) {
 }
 
 fn change_row(id: Int, change: pure fn(edit Row) fails Refusal) {
-  @store.change(yard => change(edit yard.windrow(id).row)) catch refusal {
-    toasts.show("Nothing was changed. {refusal.reason}", kind: :error)
-  }
+  @store.change(yard => change(edit yard.windrow(id).row)) catch refusal { report(refusal) }
+}
+
+fn report(refusal: Refusal) {
+  toasts.show("Nothing was changed. {refusal.reason}", kind: :error)
 }

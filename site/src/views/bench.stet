@@ -10,6 +10,7 @@ import ./history { History, OldJars }
 import ./keying { Keying }
 import ./lamp { LampReadout }
 import ./notebook { Notebook }
+import ./row_form { RowForm }
 import ./stretches { SplitDialog, Stretches }
 import ./suspects { Suspects }
 import ./turning { TurnButton }
@@ -17,6 +18,7 @@ import ./turning { TurnButton }
 pub view Bench(windrow: Windrow) {
   // The stretch is picked by a point in it, which a split or a join can't take away.
   var point: Amount = 0
+  var is_editing = false
   var is_splitting = false
 
   live cases = windrow.open_cases(state.thresholds)
@@ -29,6 +31,9 @@ pub view Bench(windrow: Windrow) {
         <span class="muted about">{windrow.contents}</span>
         <button class="ghost small" on.click={@is_splitting = true}>
           <Icon name={icons.scissors}/>"Split"
+        </button>
+        <button class="ghost small" on.click={@is_editing = true}>
+          <Icon name={icons.pencil}/>"Edit"
         </button>
       </header>
       <Stretches cases={@cases} picked={@case} on.pick={@point = value}/>
@@ -43,6 +48,9 @@ pub view Bench(windrow: Windrow) {
   // Each case starts afresh, so nothing that was half entered crosses a turn.
   <OpenCase key={@case.place} windrow={windrow} case={@case} cases={@cases}/>
   <History windrow={windrow}/>
+  if @is_editing {
+    <RowForm existing={windrow} on.close={@is_editing = false}/>
+  }
   if @is_splitting {
     <SplitDialog key={@case.place} case={@case} on.close={@is_splitting = false}/>
   }
