@@ -36,3 +36,24 @@ test "a saved yard that can't be read is reported" {
   tab.store(:local, "yard", "[")
   expect tab.has_text(role(:alert), "The saved yard couldn't be read")
 }
+
+test "the page fits a phone" {
+  set_time_limit(120s)
+  tab = open_tab("/")
+  tab.resize(360, 740)
+  for name in ["Row 3", "Row 4", "Row 5"] {
+    pick_row(tab, name)
+    expect not tab.overflows_horizontally(css("html"))
+  }
+
+  for label in ["Compare", "Finding", "Thresholds"] {
+    tab.click(label)
+    expect not tab.overflows_horizontally(css("dialog"))
+    tab.press("escape")
+  }
+}
+
+test "clicking about at random breaks nothing" {
+  set_time_limit(120s)
+  open_tab("/").run_random_steps(60)
+}

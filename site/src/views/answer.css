@@ -1,7 +1,7 @@
-.choices { display: grid; grid-template-columns: repeat(auto-fill, minmax(9.5rem, 1fr)); gap: .45rem }
+.choices { display: grid; grid-template-columns: repeat(2, minmax(0, 1fr)); gap: .45rem }
 
 .choice {
-  display: grid; align-content: center; justify-content: stretch; gap: 0; min-height: 3.4rem; padding: .4rem .7rem;
+  display: grid; align-content: center; justify-content: stretch; gap: 0; min-height: 3.1rem; padding: .4rem .7rem;
   border: 1px solid #434b3b; border-radius: 8px; background: var(--raised);
   line-height: 1.25; text-align: start; white-space: normal;
 }

@@ -8,7 +8,8 @@ import ../rules/yard { Case }
 import ../state
 import ../wording { expected_number }
 
-// A click puts a new question under the pointer, which the rest of a double click mustn't answer.
+// Stet ignores a double click's second press if it lands on a new control. This is for a button
+// that stays, but then means the next question or the next turn.
 pub fn is_first_click(event: PointerEvent) -> Bool { event.click_count <= 1 }
 
 pub view Choices(case: Case, question: Question, on.answer: Reading) {
@@ -19,7 +20,7 @@ pub view Choices(case: Case, question: Question, on.answer: Reading) {
         aria-label={sign.label}
         aria-description={sign.detail}
         aria-pressed={case.notes.reading(question) == Reading.seen(sign)}
-        on.click={if is_first_click(event) { on.answer(:seen(sign)) }}
+        on.click={on.answer(:seen(sign))}
       >
         <strong>{sign.label}</strong>
         <small>{sign.detail}</small>
@@ -44,6 +45,7 @@ pub view Measurement(case: Case, gauge: Gauge, on.answer: Reading) {
     <div class="row">
       <span class="input">
         <input
+          id="reading"
           aria-label="Reading"
           inputmode="decimal"
           autocomplete="off"

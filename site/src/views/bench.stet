@@ -1,6 +1,7 @@
 // Everything about the row that's been picked.
 import icons { Icon }
 import ../key/questions { Question }
+import ../rules/thresholds { gauge_for }
 import ../rules/units { Amount }
 import ../rules/yard { Case, Windrow }
 import ../state
@@ -69,7 +70,7 @@ view OpenCase(windrow: Windrow, case: Case, cases: List<Case>) {
     // The comparison has to close before anything behind it can take the focus.
     await next_draw()
     Window.scroll_into_view("keying")
-    Window.focus("keying")
+    Window.focus(if gauge_for(question) is none { "keying" } else { "reading" })
   }
 
   <div class="halves">

@@ -5,7 +5,6 @@ import ../rules/inquiry { telling_clues }
 import ../rules/yard { Case, suspect_to_treat }
 import ../state
 import ../wording { explanation, headline }
-import ./answer { is_first_click }
 import ./dossier { Steps }
 import ./question { Lead }
 
@@ -52,9 +51,7 @@ view LooseEnds(label: Str, questions: List<Question>, on.choose: Question) {
   <div class="loose-ends" role="group" aria-label={label}>
     <h3 class="caption">{label}</h3>
     for question in questions {
-      <button class="small" on.click={if is_first_click(event) { on.choose(question) }}>
-        {question.title}
-      </button>
+      <button class="small" on.click={on.choose(question)}>{question.title}</button>
     }
   </div>
 }

@@ -9,7 +9,6 @@ import ../rules/diagnosis { objections, support }
 import ../rules/yard { Case }
 import ../state
 import ../wording { clue_text, labels_that_fit }
-import ./answer { is_first_click }
 
 pub view Dossier(case: Case, suspect: Suspect, on.close) {
   live against = objections(case.signs(), suspect)
@@ -53,7 +52,7 @@ view Objections(case: Case, signs: List<Sign>) {
         <button
           class="small"
           aria-label="Withdraw {sign.question.title}"
-          on.click={if is_first_click(event) { state.enter(case, :withdraw(sign.question)) }}
+          on.click={state.enter(case, :withdraw(sign.question))}
         >
           "Withdraw"
         </button>

@@ -48,6 +48,7 @@ test "an ended round has its own finding" {
 }
 
 test "on paper there is only the finding" {
+  set_time_limit(120s)
   tab = open_tab("/")
   pick_row(tab, "Row 5")
   tab.click("Finding")

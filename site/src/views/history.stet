@@ -114,10 +114,7 @@ view Filed(case: Case) {
       </small>
     </div>
     for question in case.notes.jars.keys().filter(filled => case.notes.answers.has(filled)) {
-      <button
-        class="ghost small"
-        on.click={if is_first_click(event) { state.enter(case, :withdraw(question)) }}
-      >
+      <button class="ghost small" on.click={state.enter(case, :withdraw(question))}>
         "Reread {question.title.lower_ascii()}"
       </button>
     }

@@ -1,4 +1,4 @@
-.keying { display: flex; flex-direction: column; gap: .7rem; min-height: 26rem; outline: none }
+.keying { display: flex; flex-direction: column; gap: .7rem; min-height: 29rem; outline: none }
 footer { display: flex; flex-wrap: wrap; align-items: center; gap: .3rem .5rem; margin-top: auto }
 .end { margin-inline-start: auto }
 .receipt { color: var(--muted-foreground) }

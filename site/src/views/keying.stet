@@ -21,6 +21,9 @@ pub view Keying(case: Case, cases: List<Case>, edit chosen: Question?) {
     state.enter(case, entry)
     @chosen = none
     @last_answered = if entry is :answer(reading) { reading.question() } else { none }
+
+    // If the next question takes a number, it can be typed at once.
+    Window.focus_match("#reading", 0)
   }
 
   <section id="keying" class="plate keying" aria-label="The key" tabindex="-1">
@@ -34,9 +37,7 @@ pub view Keying(case: Case, cases: List<Case>, edit chosen: Question?) {
         <Receipt case={case} question={question} on.undo={enter(:withdraw(question))}/>
       }
       if @chosen is not none {
-        <button class="small end" on.click={if is_first_click(event) { @chosen = none }}>
-          "Back to the key"
-        </button>
+        <button class="small end" on.click={@chosen = none}>"Back to the key"</button>
       } else if @asked is some(question) {
         <button class="small end" on.click={if is_first_click(event) { enter(:skip(question)) }}>
           "Skip"
@@ -55,7 +56,5 @@ view Receipt(case: Case, question: Question, on.undo) {
   <small class="receipt">
     "“{clue_text(case, sign, state.units)}” dismissed {dismissed.with_noun("suspect", "suspects")}."
   </small>
-  <button class="link small" on.click={if is_first_click(event) { on.undo() }}>
-    "Take it back"
-  </button>
+  <button class="link small" on.click={on.undo()}>"Withdraw it"</button>
 }

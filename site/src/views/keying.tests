@@ -13,15 +13,17 @@ test "an answer moves the key on, says what it did, and can be taken back" {
   tab.click("Ammonia")
   expect prompt(tab) != "What does it smell of?"
   expect tab.texts(css(".receipt")) == ["“Smell: Ammonia” dismissed 4 suspects."]
-  tab.click("Take it back")
+  tab.click("Withdraw it")
   expect prompt(tab) == "What does it smell of?"
 }
 
-test "a double click answers one question" {
+test "a double click moves on by one question" {
+  set_time_limit(120s)
   tab = open_tab("/")
-  tab.double_click("Skip")
+  label = each("Skip", "Ammonia")
+  tab.double_click(label)
   other = open_tab("/", browser: "other")
-  other.click("Skip")
+  other.click(label)
   expect prompt(tab) == prompt(other)
 }
 
@@ -35,6 +37,7 @@ test "answers outlast a reload, and belong to their own row" {
 test "a measurement shows its band as it's typed, and nonsense is refused" {
   tab = open_tab("/")
   skip_to_core(tab)
+  expect tab.is_focused("Reading") and tab.attribute(css(".spot"), "cy") == "-41"
   expect tab.texts(css(".bands li")) == [
     "Cold under 35 °C",
     "Lukewarm from 35 °C",

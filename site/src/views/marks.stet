@@ -1,6 +1,7 @@
 // The shapes in a cross-section. The origin is on the pad, under the ridge of a row that's 190 wide
 // and 72 tall. A subpath of no length is drawn as a dot.
 import random
+import ../key/questions { Question }
 import ../key/signs { Sign }
 
 pub const mound = "M-95 0C-68-10-54-72 0-72C54-72 68-10 95 0Z"
@@ -43,4 +44,19 @@ pub table mark(sign: Sign) -> Str? {
   :voids          => "M-50-14h0M-30-46h0M34-42h0M54-12h0M6-58h0"
   :black_core or :pale_core or :packed or :charred => "M-24-11H24"
   else            => none
+}
+
+// Where in the cross-section an observation is made.
+pub table spot(question: Question) -> (Int, Int)? {
+  :smell                           => (82, -56)
+  :crust                           => (-52, -46)
+  :seepage                         => (98, -1)
+  :vapor                           => (0, -88)
+  :life                            => (-70, -30)
+  :squeeze or :texture or :acidity => (46, -30)
+  :edge                            => (-48, -40)
+  :height                          => (0, -74)
+  :core or :oxygen or :inside or :jar_smell or :jar_heat => (0, -41)
+  :base                            => (56, -3)
+  :age or :recipe or :weather      => none
 }

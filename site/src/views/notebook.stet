@@ -5,7 +5,6 @@ import ../key/questions { Effort, Question }
 import ../rules/yard { Case }
 import ../state
 import ../wording { answer_text }
-import ./answer { is_first_click }
 
 pub view Notebook(case: Case, on.choose: Question) {
   live at_risk = case.clues_at_risk()
@@ -56,12 +55,7 @@ view Line(case: Case, question: Question, is_at_risk: Bool, on.choose) {
 }
 
 view Eraser(label: Str, on.erase) {
-  <button
-    class="ghost icon small"
-    aria-label={label}
-    data-tip={label}
-    on.click={if is_first_click(event) { on.erase() }}
-  >
+  <button class="ghost icon small" aria-label={label} data-tip={label} on.click={on.erase()}>
     <Icon name={icons.x}/>
   </button>
 }

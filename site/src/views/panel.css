@@ -17,3 +17,7 @@
 .sections :global(.edge-figure) { display: none }
 .sections :global(.section .core-figure) { font-size: 18px }
 .bay-verdict { font-size: .8rem; line-height: 1.3; text-align: center }
+
+@media (width >= 60rem) {
+  .panel { flex-wrap: wrap }
+}

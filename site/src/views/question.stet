@@ -4,13 +4,13 @@ import ../rules/notes { Entry }
 import ../rules/thresholds { gauge_for }
 import ../rules/yard { Case }
 import ../state
-import ./answer { Choices, Measurement, is_first_click }
+import ./answer { Choices, Measurement }
 import ./section { Section }
 
 pub view QuestionCard(case: Case, question: Question, on.enter: Entry) {
   live is_secured = case.notes.has_secured(question)
 
-  <Lead case={case}>
+  <Lead case={case} asked={question}>
     <p class="caption">
       "{question.effort.label} · "
       if question.is_fragile {
@@ -32,7 +32,7 @@ pub view QuestionCard(case: Case, question: Question, on.enter: Entry) {
     />
   } else if question.needs_jar() and not @is_secured {
     <div class="row">
-      <button class="primary" on.click={if is_first_click(event) { on.enter(:fill_jar(question)) }}>
+      <button class="primary" on.click={on.enter(:fill_jar(question))}>
         "I've taken the sample"
       </button>
       <small class="muted">"It's safe from the turn once it's in the jar."</small>
@@ -43,9 +43,9 @@ pub view QuestionCard(case: Case, question: Question, on.enter: Entry) {
 }
 
 // The cross-section, beside what the key has to say.
-pub view Lead(case: Case, children: view()) {
+pub view Lead(case: Case, asked: Question? = none, children: view()) {
   <div class="lead">
     <div class="words" aria-live="polite">children()</div>
-    <Section notes={case.notes} thresholds={case.thresholds}/>
+    <Section notes={case.notes} thresholds={case.thresholds} asked={asked}/>
   </div>
 }

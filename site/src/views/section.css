@@ -21,6 +21,8 @@ text { fill: #fff; font-weight: 700; text-anchor: middle; paint-order: stroke; s
 .core-figure { font-size: 14px }
 .edge-figure { font-size: 9px }
 
+.spot { fill: #c4e58a22; stroke: var(--glow); stroke-width: 1.5; stroke-dasharray: 4 3.3 }
+
 .mark { fill: none; stroke: #b9c3c6; stroke-width: 1.8 }
 .mark[data-sign=ammonia] { stroke: #c9dc5a }
 .mark[data-sign=rotten_eggs], .mark[data-sign=garbage] { stroke: #8fae5c }

@@ -1,4 +1,5 @@
 // A stretch in cross-section. It shows only what has been observed there.
+import ../key/questions { Question }
 import ../rules/notes { Notes }
 import ../rules/thresholds { Thresholds }
 import ../rules/units { metric }
@@ -13,7 +14,8 @@ fn size_of(notes: Notes) -> F64 {
   (0.5 + meters / 4.0).clamp(0.65, 1.2)
 }
 
-pub view Section(notes: Notes, thresholds: Thresholds) {
+// A ring marks where to look for the question that's being asked.
+pub view Section(notes: Notes, thresholds: Thresholds, asked: Question? = none) {
   <svg
     class="section"
     viewBox="-135 -124 270 134"
@@ -33,6 +35,9 @@ pub view Section(notes: Notes, thresholds: Thresholds) {
       }
       if notes.reading(:edge) is some(reading) {
         <text class="edge-figure" y="-57">{reading_text(reading, state.units)}</text>
+      }
+      if asked is some(question) and marks.spot(question) is some((x, y)) {
+        <circle class="spot" cx={x} cy={y} r="7"/>
       }
     </g>
   </svg>

@@ -20,5 +20,6 @@ h2 { flex: 1 0 auto }
 .dismissed strong { font-weight: 400; text-decoration: line-through #8b908399 }
 
 @media (width < 34rem) {
+  h2 { width: 100% }
   .board { grid-template-columns: repeat(2, minmax(0, 1fr)); grid-auto-rows: minmax(3.2rem, auto) }
 }

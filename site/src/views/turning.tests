@@ -54,7 +54,7 @@ test "a mistaken turn can be undone, but not once the row has been observed agai
   turn(tab)
   tab.click("Earthy")
   expect not tab.is_visible("Undo the last turn")
-  tab.click("Take it back")
+  tab.click("Withdraw it")
   tab.click("Undo the last turn")
   expect tab.texts(css(".status-text:not(.muted)")) == ["Ammonia"]
 }
