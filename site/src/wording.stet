@@ -5,7 +5,7 @@ import ./key/remedies { remedy }
 import ./key/signs { Sign, signs_of }
 import ./key/suspects { Suspect }
 import ./rules/yard { Case }
-import ./rules/thresholds { Gauge }
+import ./rules/thresholds { Gauge, Limit }
 import ./rules/diagnosis { Verdict, is_confirmed, nearest, objections, points, verdict }
 import ./rules/notes { Reading }
 import ./rules/row { Span }
@@ -86,4 +86,9 @@ pub fn standing_text(case: Case, suspect: Suspect, units: Units) -> Text {
   }
 
   "Dismissed by {against.map(sign => clue_text(case, sign, units)).join("; ")}"
+}
+
+pub fn limit_text(case: Case, limit: Limit, units: Units) -> Text {
+  quantity = limit.gauge.quantity
+  units.show(quantity, units.round_up(quantity, case.thresholds.at(limit)))
 }

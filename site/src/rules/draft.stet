@@ -9,7 +9,8 @@ pub data Draft { base: Thresholds, units: Units, typed: Map<Limit, Text> = Map()
 pub data Unreadable { limit: Limit }
 
 pub fn Draft.text(self, limit: Limit) -> Text {
-  @typed.get(limit) else @units.figure(limit.gauge.quantity, @base.at(limit))
+  quantity = limit.gauge.quantity
+  @typed.get(limit) else @units.figure(quantity, @units.round_up(quantity, @base.at(limit)))
 }
 
 pub fn Draft.thresholds(self) -> Thresholds {
@@ -26,7 +27,7 @@ pub fn Draft.in_units(self, units: Units) -> Draft { Draft { base: @thresholds()
 
 test "changing units moves no threshold" {
   draft = Draft { base: Thresholds.usual(), units: :metric }.in_units(:imperial)
-  expect draft.text(:usual_height) == "3.9"
+  expect draft.text(:usual_height) == "4"
   for limit in Limit.all {
     expect draft.thresholds().at(limit) == Thresholds.usual().at(limit)
   }

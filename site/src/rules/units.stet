@@ -63,6 +63,13 @@ pub fn Units.figure(self, quantity: Quantity, amount: Amount) -> Text {
   if tenths % 10 == 0 { "{tenths / 10}" } else { "{Figure.units(tenths)}" }
 }
 
+// The least amount that can be typed and isn't below this one. A threshold is shown in this way, so
+// that typing the figure that's shown for it always reaches it.
+pub fn Units.round_up(self, quantity: Quantity, amount: Amount) -> Amount {
+  step = scale(quantity, self).steps_per_tenth
+  i32(Int(amount).ceil_div(step) * step)
+}
+
 pub fn Units.show(self, quantity: Quantity, amount: Amount) -> Text {
   "{@figure(quantity, amount)} {symbol(quantity, self)}".trim()
 }

@@ -6,7 +6,7 @@ import ../rules/thresholds { Gauge }
 import ../rules/units { symbol }
 import ../rules/yard { Case }
 import ../state
-import ../wording { expected_number }
+import ../wording { expected_number, limit_text }
 
 // Stet ignores a double click's second press if it lands on a new control. This is for a button
 // that stays, but then means the next question or the next turn.
@@ -62,14 +62,12 @@ pub view Measurement(case: Case, gauge: Gauge, on.answer: Reading) {
     <ol class="bands" aria-label="The yard's bands">
       <li aria-current={@band == gauge.lowest_band}>
         <strong>{gauge.lowest_band.label}</strong>
-        <small>
-          "under {state.units.show(gauge.quantity, case.thresholds.at(gauge.limits()[0]))}"
-        </small>
+        <small>"under {limit_text(case, gauge.limits()[0], state.units)}"</small>
       </li>
       for limit in gauge.limits() {
         <li aria-current={@band == limit.band}>
           <strong>{limit.band.label}</strong>
-          <small>"from {state.units.show(gauge.quantity, case.thresholds.at(limit))}"</small>
+          <small>"from {limit_text(case, limit, state.units)}"</small>
         </li>
       }
     </ol>

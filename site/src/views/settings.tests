@@ -59,3 +59,16 @@ test "a yard can work in Fahrenheit and feet" {
   expect tab.texts(css(".status-text:not(.muted)")) == ["131 °F, working heat"]
   expect tab.texts(css(".stretch")) == ["0–131.2 ft"]
 }
+
+test "a figure that's shown rounded means what it says" {
+  tab = open_tab("/")
+  set(tab, "Units", "Fahrenheit and feet")
+  choose(tab, :height)
+  tab.type("Reading", "3.9")
+  expect tab.texts(css(".bands [aria-current=true]")) == ["Low under 4 ft"]
+
+  tab.click("Split")
+  tab.type("Cut at (ft)", "131.2")
+  tab.click("Split it")
+  expect tab.has_text(role(:alert), "Enter a distance inside 0–131.2 ft")
+}

@@ -1,8 +1,8 @@
 // The row from the side, where a stretch is picked, split or joined to its neighbor.
 import icons { Icon }
 import widgets/dialog
-import ../rules/row { Side }
-import ../rules/units { Amount, symbol }
+import ../rules/row { Side, Span }
+import ../rules/units { Amount, Units, symbol }
 import ../rules/yard { Case, lamp_for }
 import ../state
 import ../wording { span_text }
@@ -47,7 +47,7 @@ pub view SplitDialog(case: Case, on.close) {
   live span = case.place.span
 
   fn submit() {
-    if state.units.read(:length, @typed) is some(cut) and @span.from < cut < @span.to {
+    if state.units.read(:length, @typed) is some(cut) and is_inside(cut, @span, state.units) {
       state.split(case, cut, @observed_on)
       on.close()
     } else {
@@ -83,4 +83,11 @@ pub view SplitDialog(case: Case, on.close) {
       </footer>
     </form>
   </dialog.Dialog>
+}
+
+// An end that was set in other units is shown rounded, and a cut at that figure would leave a
+// sliver.
+fn is_inside(cut: Amount, span: Span, units: Units) -> Bool {
+  ends = [units.figure(:length, span.from), units.figure(:length, span.to)]
+  span.from < cut < span.to and not ends.has(units.figure(:length, cut))
 }
