@@ -73,8 +73,8 @@ pub fn Row.enter(edit self, place: Place, entry: Entry, now: Moment) {
 fn Turn.enter_late(edit self, span: Span, entry: Entry, now: Moment) {
   question = match entry {
     :answer(reading) => reading.question()
-    :withdraw(withdrawn) => withdrawn
-    else => fail Refusal.turned_since
+    :withdraw(named) | :empty_jar(named) => named
+    :skip(_) | :fill_jar(_) => fail Refusal.turned_since
   }
 
   index = index_of(span, @stretches)

@@ -41,6 +41,11 @@ view OldJar(case: Case, question: Question, turned_at: Moment) {
         "The result is filed with what you observed before that turn, and has no say in today's suspects."
       </p>
       <Choices case={case} question={question} on.answer={state.enter(case, :answer(value))}/>
+      <footer>
+        <button class="ghost danger" on.click={state.enter(case, :empty_jar(question))}>
+          "The sample is lost"
+        </button>
+      </footer>
     </dialog.Dialog>
   }
 }

@@ -72,3 +72,11 @@ test "two tabs that record the same turn record it once" {
   expect tab.texts(css(".filed small")) == ["Smell: Ammonia · Life: Flies"]
   expect tab.texts(css(".status-text:not(.muted)")) == ["Earthy"]
 }
+
+test "an old jar that's been lost can be written off" {
+  tab = open_tab("/")
+  pick_row(tab, "Row 4")
+  tab.click("Read it")
+  tab.click("The sample is lost")
+  expect not tab.is_visible("Read it") and not tab.has_text(css(".filed"), "Sealed jar")
+}
