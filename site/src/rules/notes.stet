@@ -61,6 +61,13 @@ pub fn Notes.enter(edit self, entry: Entry, now: Moment) {
   }
 }
 
+// The notes as an entry would leave them, for claims to refer to.
+pub fn Notes.after(self, entry: Entry, now: Moment) -> Notes {
+  var changed = self
+  changed.enter(entry, now)
+  changed
+}
+
 pub fn Notes.reading(self, question: Question) -> Reading? { @answers.get(question)?.reading }
 
 // The signs are in the key's order, whatever order they were observed in.

@@ -4,14 +4,8 @@ import ../key/questions { Question }
 import ../key/signs { Sign }
 import ../key/suspects { Suspect }
 import ./diagnosis { objections, stands }
-import ./notes { Entry, Notes, Reading }
+import ./notes { Notes, Reading }
 import ./thresholds { Thresholds }
-
-fn after(notes: Notes, entry: Entry, now: Moment) -> Notes {
-  var changed = notes
-  changed.enter(entry, now)
-  changed
-}
 
 // The whole diagnosis is worked out from the signs, and those depend only on what the answers are.
 // It makes no difference how they came about, or when, or what was skipped on the way.
@@ -29,7 +23,7 @@ pub proof fn same_answers_give_same_signs(one: Notes, other: Notes, thresholds: 
 // An answer settles its own question and no other, so any order of answering ends the same way.
 pub proof fn an_answer_settles_one_question(notes: Notes, reading: Reading, now: Moment) {
   claim every question: Question {
-    after(notes, :answer(reading), now).reading(question)
+    notes.after(:answer(reading), now).reading(question)
       == if question == reading.question() { some(reading) } else { notes.reading(question) }
   }
 }
@@ -40,7 +34,7 @@ pub proof fn skipping_changes_no_sign(
   now: Moment,
   thresholds: Thresholds,
 ) {
-  claim after(notes, :skip(question), now).signs(thresholds) == notes.signs(thresholds)
+  claim notes.after(:skip(question), now).signs(thresholds) == notes.signs(thresholds)
 }
 
 pub proof fn everyone_stands_at_first(thresholds: Thresholds, suspect: Suspect) {
@@ -66,11 +60,11 @@ pub proof fn withdrawing_brings_back(
   thresholds: Thresholds,
   suspect: Suspect,
 ) {
-  claim stands(after(notes, :withdraw(question), now).signs(thresholds), suspect)
+  claim stands(notes.after(:withdraw(question), now).signs(thresholds), suspect)
     == objections(notes.signs(thresholds), suspect).all(sign => sign.question == question)
 
   prove every sign: Sign {
-    after(notes, :withdraw(question), now).signs(thresholds).has(sign)
+    notes.after(:withdraw(question), now).signs(thresholds).has(sign)
       == (notes.signs(thresholds).has(sign) and sign.question != question)
   }
 }

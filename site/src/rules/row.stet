@@ -59,6 +59,12 @@ pub fn Row.enter(edit self, place: Place, entry: Entry, now: Moment) {
     @stretches[i].span == place.span or identical(@stretches[i], (old @stretches)[i])
   }
 
+  // The open round takes every entry for one of its stretches.
+  spec found = (old @stretches).find_where(stretch => stretch.span == place.span)
+  claim if place.round == @turns.size and found is some(i) {
+    succeeds and identical(@stretches[i].notes, (old @stretches)[i].notes.after(entry, now))
+  }
+
   if place.round > @round() { fail Refusal.stretch_gone }
   if place.round < @round() {
     return @turns[place.round].enter_late(place.span, entry, now)
@@ -71,6 +77,13 @@ pub fn Row.enter(edit self, place: Place, entry: Entry, now: Moment) {
 // A jar that was filled before the turn is read after it, and its result belongs with the sample.
 // An ended round takes nothing else.
 fn Turn.enter_late(edit self, span: Span, entry: Entry, now: Moment) {
+  claim if fails { identical(self, old self) }
+  claim if succeeds and entry is :answer(late) {
+    any stretch in old @stretches {
+      stretch.span == span and stretch.notes.jars.has(late.question())
+    }
+  }
+
   question = match entry {
     :answer(reading) => reading.question()
     :withdraw(named) | :empty_jar(named) => named

@@ -50,7 +50,7 @@ pub view Bench(windrow: Windrow) {
   <OpenCase key={@case.place} windrow={windrow} case={@case} cases={@cases}/>
   <History windrow={windrow}/>
   if @is_editing {
-    <RowForm existing={windrow} on.close={@is_editing = false}/>
+    <RowForm key={windrow.id} existing={copy windrow} on.close={@is_editing = false}/>
   }
   if @is_splitting {
     <SplitDialog key={@case.place} case={@case} on.close={@is_splitting = false}/>
