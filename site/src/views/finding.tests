@@ -1,5 +1,5 @@
 import test_tabs { css, open_tab, wait }
-import ../helpers { observe, pick_row, turn }
+import ../helpers { choose, observe, pick_row, turn }
 
 with test_tabs
 
@@ -56,4 +56,17 @@ test "on paper there is only the finding" {
   tab.set_printing(true)
   expect tab.texts(css(".notice")) == ["The lamp is out: turning would lose no useful clue."]
   expect not tab.is_visible("Print") and not tab.is_visible(css(".panel"))
+}
+
+test "an ended round's finding says which jars are waiting, and which clues were lost" {
+  tab = open_tab("/")
+  choose(tab, :jar_heat)
+  tab.click("I've taken the sample")
+  turn(tab)
+  tab.click("Finding before turn 1")
+  expect tab.texts(css(".listing dt")) == ["Jars not yet read", "Lost to the turn"]
+  expect tab.texts(css(".listing dd")) == [
+    "Reheat jars",
+    "Smell · Crust · Seepage · Vapor · Life · Squeeze · Texture · Core · Edge · Oxygen · pH · Inside · Base · Sealed jar",
+  ]
 }

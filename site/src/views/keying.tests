@@ -1,5 +1,5 @@
 import test_tabs { BrowserTab, css, open_tab, role }
-import ../helpers { measure, prompt }
+import ../helpers { choose, measure, prompt }
 
 with test_tabs
 
@@ -56,4 +56,14 @@ test "a measurement shows its band as it's typed, and nonsense is refused" {
   tab.click("Record")
   expect tab.texts(css("#keying .core-figure")) == ["55 °C"]
   expect tab.value("Reading") == ""
+}
+
+test "a question says whether turning loses it, and its receipt counts only its own work" {
+  tab = open_tab("/")
+  expect tab.texts(css("#keying .caption")) == ["Walk past · Lost on turning"]
+  tab.click("Ammonia")
+  choose(tab, :weather)
+  expect tab.texts(css("#keying .caption")) == ["Yard book · Outlasts a turn"]
+  tab.click("Mild")
+  expect tab.texts(css(".receipt")) == ["“Weather: Mild” dismissed 1 suspect."]
 }

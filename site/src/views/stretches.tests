@@ -53,8 +53,16 @@ test "the lamp heeds a stretch that isn't being looked at" {
   pick_row(tab, "Row 5")
   split(tab, "30")
   expect tab.texts(css(".readout small")) == ["0 at 0–30 m, 15 at 30–35 m"]
+  expect tab.texts(css(".stretch:has(.lit)")) == ["30–35 m"]
   pick_stretch(tab, "30–35 m")
   tab.click("Burnt")
   pick_stretch(tab, "0–30 m")
   expect lamp_text(tab) == "Do not turn this row"
+}
+
+test "stretches are drawn to scale" {
+  tab = open_tab("/")
+  split(tab, "10")
+  expect tab.attribute(css(".stretch:first-child"), "style") == "flex-grow: 125000;"
+  expect tab.attribute(css(".stretch:last-child"), "style") == "flex-grow: 375000;"
 }
