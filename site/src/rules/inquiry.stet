@@ -83,7 +83,8 @@ pub fn clues_at_risk(notes: Notes, thresholds: Thresholds) -> List<Question> {
   // standing suspect and spared another.
   claim every sign: Sign {
     if sign.question.is_fragile
-        and not notes.has_secured(sign.question)
+        and not notes.answers.has(sign.question)
+        and not notes.jars.has(sign.question)
         and not shows_fire(seen)
         and (any one: Suspect { stands(seen, one) and fit(sign, one) == :rules_out })
         and (any other: Suspect { stands(seen, other) and fit(sign, other) != :rules_out }) {

@@ -128,6 +128,13 @@ pub fn Row.undo_turn(edit self) {
     identical(@stretches, (old @turns)[old @turns.size - 1].stretches)
   }
 
+  // Nothing that was observed after the turn is lost, or put among what came before it.
+  claim if succeeds {
+    every stretch in old @stretches {
+      stretch.notes.answers.is_empty() and stretch.notes.jars.is_empty()
+    }
+  }
+
   if not @can_undo_turn() { fail Refusal.keyed_since }
   last = @turns.pop() else panic("there is a turn to undo")
   @stretches = last.stretches
