@@ -40,7 +40,7 @@ view Tile(case: Case, suspect: Suspect, on.open) {
     data-suspect={suspect}
     on.click={on.open()}
   >
-    <span class="light" style.opacity="{@percent}%"></span>
+    <span class="light" style.opacity={F64(@percent) / 100.0}></span>
     <strong>{suspect.title}</strong>
     if @against.first() is some(sign) {
       <small>

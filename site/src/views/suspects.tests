@@ -12,8 +12,10 @@ test "an answer brightens some suspects, and dismisses others in its own name" {
   expect tab.texts(css(".dismissed small")).all(note => note == "✕ Smell: Ammonia")
   expect tile_note(tab, :excess_nitrogen) == "3 points" and tile_note(tab, :alkaline) == "1 point"
 
-  for (name, percent) in [("excess_nitrogen", 55), ("alkaline", 25), ("dry", 10), ("mature", 0)] {
-    expect tab.attribute(css("[data-suspect={name}] .light"), "style") == "opacity: {percent}%;"
+  for (name, light) in [
+    ("excess_nitrogen", "0.55"), ("alkaline", "0.25"), ("dry", "0.1"), ("mature", "0"),
+  ] {
+    expect tab.attribute(css("[data-suspect={name}] .light"), "style") == "opacity: {light};"
   }
 }
 
