@@ -22,6 +22,13 @@ pub fn measure(tab: BrowserTab, figure: Str) {
   tab.press("enter")
 }
 
+pub fn record(tab: BrowserTab, figures: [(Question, Str)]) {
+  for (question, figure) in figures {
+    choose(tab, question)
+    measure(tab, figure)
+  }
+}
+
 // The question that's being asked, or else the key's conclusion.
 pub fn prompt(tab: BrowserTab) -> Text { tab.texts(css("#keying h2"))[0] }
 

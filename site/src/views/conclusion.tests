@@ -1,0 +1,46 @@
+import test_tabs { BrowserTab, css, open_tab }
+import ../helpers { choose, observe, prompt, record, standing }
+
+with test_tabs
+
+fn key_a_sound_row(tab: BrowserTab) {
+  observe(tab, [:earthy, :loose_skin, :no_seepage, :steady_steam, :no_life, :sponge, :mixed_bits])
+  record(tab, [(:core, "55"), (:edge, "35"), (:height, "1.8"), (:age, "7")])
+  observe(tab, [:balanced, :mild])
+}
+
+test "a sound row with a lukewarm core is cooling down, and has nothing added to it" {
+  tab = open_tab("/")
+  key_a_sound_row(tab)
+  expect prompt(tab) == "Identified: Working well"
+
+  for figure in ["52", "54.9", "35"] {
+    record(tab, [(:core, figure)])
+    tab.click("Finding")
+    expect tab.texts(css(".verdict")) == ["Leading: Cooling down"]
+    expect tab.has_text(
+      css(".summary"),
+      "Nothing is wrong if the row has already had its hot spell.",
+    )
+    expect tab.texts(css("dialog .remedy :is(h3, li)")) == [
+      "Remedy Turn it on schedule",
+      "Check the temperature log, since these answers can't show whether the row ever got hot.",
+      "If it did, keep to the turning schedule, and add nothing.",
+      "If it never did, this finding doesn't hold, and the row needs a closer look.",
+    ]
+    tab.click("Close")
+  }
+}
+
+test "a cooling row that's sound in every observation has no other suspect" {
+  tab = open_tab("/")
+  key_a_sound_row(tab)
+  record(tab, [(:core, "52"), (:oxygen, "12"), (:acidity, "7.5")])
+  for jar in [Question.jar_smell, :jar_heat] {
+    choose(tab, jar)
+    tab.click("I've taken the sample")
+  }
+
+  observe(tab, [:even_brown, :damp_base, :jar_earthy, :all_warm])
+  expect prompt(tab) == "Identified: Cooling down" and standing(tab) == ["Cooling down"]
+}
