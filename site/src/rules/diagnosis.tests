@@ -1,3 +1,13 @@
+import ../key/questions { Question }
+import ../key/remedies { remedy }
+
+// What a sound row shows, for every question but the core's temperature.
+const sound_signs: List<Sign> = [
+  :earthy, :loose_skin, :no_seepage, :steady_steam, :no_life, :sponge, :mixed_bits, :edge_warm,
+  :usual_height, :active, :balanced, :mild, :breathing, :neutral, :even_brown, :damp_base,
+  :jar_earthy, :all_warm,
+]
+
 test "with no signs, every suspect stands, and shows faintly" {
   expect verdict([]) == :unkeyed and ranking([]) == Suspect.all
   expect Suspect.all.all(suspect => brightness([], suspect) == 10)
@@ -39,4 +49,15 @@ test "the last suspect left is only identified once a telltale sign shows" {
   signs: List<Sign> = [:earthy, :slimy_skin, :no_seepage, :streams, :core_working, :balanced]
   expect ranking(signs) == [:oversized] and verdict(signs) == :leading(:oversized)
   expect verdict(signs + [Sign.tall]) == :identified(:oversized)
+}
+
+test "a sound row is left to its schedule, hot or cooling, however much of it was observed" (
+  picked: List<Question>,
+) {
+  core = each(Sign.core_working, Sign.core_warm)
+
+  // A drawn list is usually short, so it's tried both as what was observed and as what wasn't.
+  is_observed = each(true, false)
+  signs = sound_signs.filter(sign => picked.has(sign.question) == is_observed) + [core]
+  expect verdict(signs).suspect().map(suspect => remedy(suspect).order) == :routine
 }
