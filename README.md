@@ -1,8 +1,10 @@
 # Windrow Fault Key
 
-A web page that works out what is wrong with a compost windrow, a question at a time, and collects the fragile evidence before the row is turned. It knows 20 suspects and 19 observations. It has no server, and keeps the yard in your browser.
+A web page that works out what is wrong with a compost windrow, a question at a time, and collects the fragile evidence before the row is turned. It knows 21 suspects and 19 observations. It has no server, and keeps the yard in your browser.
 
 It's written in Stet, whose pages are experimental. The key is rules of thumb that no agronomist has reviewed, and it doesn't replace a yard's fire plan.
+
+One round's answers can't show whether a row ever got hot. So the key finds **Cooling down** both for a sound row that's past its hot spell and for one that stalled at lukewarm, and the remedy sends you to the temperature log to tell which.
 
 ## Using it
 
@@ -29,6 +31,7 @@ These are proved of the code in site/src/rules, for all answers and thresholds.
 - **The key asks for an easiest telling clue** that wasn't skipped, and goes on until there are none.
 - **The lamp is never out** while turning would lose a telling clue, or any clue that could dismiss one standing suspect and spare another. A skipped clue still counts.
 - **A sign of fire outranks everything.** It stops that stretch's questions, and no other remedy is suggested for the row.
+- **Cooling down hides no fault.** It's never found for a stretch that shows a telltale sign of another suspect. It's dismissed by just those signs, a core that isn't lukewarm, and any other answer that dismisses Working well.
 - **A row's stretches have no gap or overlap.**
 
 It's also proved, given Stet's model of a page, that no turn is recorded and no row removed without asking.
@@ -39,12 +42,13 @@ These are only tested:
 - Which clues count as telling, and which of several equally easy ones comes first.
 - Points, brightness, ties, comparisons and units. Of the bands, only the fire thresholds are proved.
 - That splitting and joining keep answers on the right stretch.
-- That a textbook case of each suspect is keyed to it. No test can say that the key is true to real compost.
+- That a textbook case of each suspect is keyed to it, and that a sound row, hot or lukewarm, is left to its schedule. No test can say that the key is true to real compost.
 
 ## Where the brief was silent
 
 - If several answers each rule a suspect out, it names them all, and returns when the last is withdrawn. Anything else would make their order matter.
 - A clue is *telling* if it separates suspects that are under 5 points behind the leader, confirms a lone leader, or could dismiss a long shot without a meter, a spade or a jar. The core's temperature always is. The lamp is more cautious, so it can be lit after the last question, and the key then lists what's left.
+- A lukewarm core is Cooling down's telltale sign, so it can lead on that answer alone. Its typical signs are Working well's, apart from even steam and a warm edge.
 - The key looks for one fault in each stretch. If none fits, it says so and names the nearest.
 - A turn is of the whole row, and clears even the answers that outlast it, such as age. A lit lamp warns, but doesn't stop a turn from being recorded.
 - New thresholds apply to open rounds. An ended round keeps those of its day.

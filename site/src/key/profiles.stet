@@ -209,6 +209,7 @@ fn profile_of(suspect: Suspect) -> Profile {
         :pale_core, :packed, :layered, :sodden_base, :dry_base, :wetted_warm, :fed_warm, :none_warm,
       ],
     }
+    :cooling => cooling_profile()
     :mature => Profile {
       telltale: [:crumbs, :worms, :none_warm],
       typical: [
@@ -222,5 +223,18 @@ fn profile_of(suspect: Suspect) -> Profile {
         :jar_putrid, :all_warm, :wetted_warm, :fed_warm,
       ],
     }
+  }
+}
+
+// A cooling row is a healthy one that's losing its heat. Many faults leave the core lukewarm too,
+// so it gives way to a telltale sign of any other suspect.
+fn cooling_profile() -> Profile {
+  healthy = profile_of(:healthy)
+  others = Suspect.all.filter(suspect => suspect != :cooling)
+  against = healthy.rules_out + others.flat_map(other => profile_of(other).telltale)
+  Profile {
+    telltale: [:core_warm],
+    typical: healthy.typical.filter(sign => sign is not :steady_steam | :edge_warm),
+    rules_out: Sign.all.filter(sign => sign != :core_warm and against.has(sign)),
   }
 }

@@ -171,6 +171,15 @@ pub fn remedy(suspect: Suspect) -> Remedy {
       order: :routine,
       steps: ["Keep to the usual schedule, and go on logging its temperature."],
     }
+    :cooling => Remedy {
+      cause: "Nothing is wrong if the row has already had its hot spell.",
+      order: :routine,
+      steps: [
+        "Check the temperature log, since these answers can't show whether the row ever got hot.",
+        "If it did, keep to the turning schedule, and add nothing.",
+        "If it never did, this finding doesn't hold, and the row needs a closer look.",
+      ],
+    }
     :mature => Remedy {
       cause: "Nothing is wrong. The row has cooled because it's finished.",
       order: :leave,

@@ -24,5 +24,6 @@ pub table Suspect | title: Str {
 
   starting        | "Still starting"
   healthy         | "Working well"
+  cooling         | "Cooling down"
   mature          | "Simply mature"
 }

@@ -124,7 +124,9 @@ pub fn next_question(notes: Notes, thresholds: Thresholds) -> Question? {
 
 // How far an average answer to the question moves the suspects apart. Dismissing one of a pair
 // counts for four times as much as brightening it.
-fn strength(question: Question, suspects: [Suspect]) -> Int {
+fn strength(question: Question, close: [Suspect]) -> Int {
+  // Cooling down takes its signs from Working well, so counting both would weigh those twice.
+  suspects = close.filter(suspect => suspect != :cooling or not close.has(:healthy))
   signs = signs_of(question)
   total = signs.sum(sign => {
     dismissed = suspects.count(suspect => fit(sign, suspect) == :rules_out)

@@ -3,7 +3,7 @@ import ../key/profiles { fit }
 import ../key/questions { Question }
 import ../key/signs { Sign }
 import ../key/suspects { Suspect }
-import ./diagnosis { objections, stands }
+import ./diagnosis { objections, stands, verdict }
 import ./notes { Notes, Reading }
 import ./thresholds { Thresholds }
 
@@ -67,4 +67,20 @@ pub proof fn withdrawing_brings_back(
     notes.after(:withdraw(question), now).signs(thresholds).has(sign)
       == (notes.signs(thresholds).has(sign) and sign.question != question)
   }
+}
+
+pub proof fn what_dismisses_cooling(sign: Sign) {
+  claim (fit(sign, :cooling) == :rules_out)
+    == if sign.question == :core {
+      sign != :core_warm
+    } else {
+      fit(sign, :healthy) == :rules_out
+        or (any other: Suspect { other != :cooling and fit(sign, other) == :telltale })
+    }
+}
+
+// Nobody is told that a stretch is only cooling down while it shows a telltale sign of a fault.
+pub proof fn cooling_hides_no_fault(signs: [Sign], sign: Sign, other: Suspect) {
+  require signs.has(sign) and other != :cooling and fit(sign, other) == :telltale
+  claim verdict(signs).suspect() != :cooling
 }

@@ -1,5 +1,5 @@
 import test_tabs { BrowserTab, css, open_tab }
-import ../helpers { choose, observe, prompt, record, standing }
+import ../helpers { choose, observe, prompt, record, standing, tile_note }
 
 with test_tabs
 
@@ -43,4 +43,23 @@ test "a cooling row that's sound in every observation has no other suspect" {
 
   observe(tab, [:even_brown, :damp_base, :jar_earthy, :all_warm])
   expect prompt(tab) == "Identified: Cooling down" and standing(tab) == ["Cooling down"]
+}
+
+test "a core that isn't lukewarm dismisses Cooling down" {
+  tab = open_tab("/")
+  key_a_sound_row(tab)
+  expect tile_note(tab, :cooling) == "✕ Core: 55 °C, working heat"
+  record(tab, [(:core, "34.9")])
+  expect tile_note(tab, :cooling) == "✕ Core: 34.9 °C, cold"
+}
+
+test "a fault's telltale sign dismisses Cooling down, until it's withdrawn" {
+  tab = open_tab("/")
+  key_a_sound_row(tab)
+  record(tab, [(:core, "52")])
+  observe(tab, [:browns])
+  expect prompt(tab) == "Identified: Low nitrogen"
+  expect tile_note(tab, :cooling) == "✕ Recipe: Mostly browns"
+  tab.click("Withdraw Recipe")
+  expect tab.texts(css(".bay-verdict"))[0] == "Leading: Cooling down"
 }

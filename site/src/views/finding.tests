@@ -19,7 +19,7 @@ test "a finding lists the evidence, and who stands and falls by it" {
     "Excess nitrogen (6 points) · Overheating (2 points) · Waterlogged (0 points)"
   )
   expect lines[3]
-    == "Low nitrogen (by Smell, Recipe) · Soured (by Smell) · Too alkaline (by Recipe) · Working well (by Smell) · Simply mature (by Smell)"
+    == "Low nitrogen (by Smell, Recipe) · Soured (by Smell) · Too alkaline (by Recipe) · Working well (by Smell) · Cooling down (by Smell, Recipe) · Simply mature (by Smell)"
 }
 
 test "each stretch gets its own remedy, unless one of them may be burning" {

@@ -12,7 +12,7 @@ test "an answer moves the key on, says what it did, and can be taken back" {
   expect prompt(tab) == "What does it smell of?"
   tab.click("Ammonia")
   expect prompt(tab) != "What does it smell of?"
-  expect tab.texts(css(".receipt")) == ["“Smell: Ammonia” dismissed 4 suspects."]
+  expect tab.texts(css(".receipt")) == ["“Smell: Ammonia” dismissed 5 suspects."]
   tab.click("Withdraw it")
   expect prompt(tab) == "What does it smell of?"
 }

@@ -15,7 +15,7 @@ test "each stretch is keyed by itself, and a turn files them all" {
   split(tab, "12.5")
   expect tab.texts(css(".stretch")) == ["0–12.5 m", "12.5–40 m"]
   pick_stretch(tab, "12.5–40 m")
-  expect standing(tab).size == 20
+  expect standing(tab).size == 21
   tab.click("Vinegar")
   turn(tab)
   expect tab.texts(css(".filed strong"))

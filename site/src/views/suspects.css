@@ -2,7 +2,7 @@
 header { display: flex; flex-wrap: wrap; align-items: center; gap: .3rem }
 h2 { flex: 1 0 auto }
 
-.board { display: grid; flex: 1; grid-template-columns: repeat(4, minmax(0, 1fr)); grid-auto-rows: minmax(4.1rem, 1fr); gap: .35rem; margin: 0; padding: 0; list-style: none }
+.board { display: grid; flex: 1; grid-template-columns: repeat(3, minmax(0, 1fr)); grid-auto-rows: minmax(3.2rem, 1fr); gap: .35rem; margin: 0; padding: 0; list-style: none }
 .board li { display: grid; margin: 0 }
 
 .tile {
@@ -21,5 +21,6 @@ h2 { flex: 1 0 auto }
 
 @media (width < 34rem) {
   h2 { width: 100% }
-  .board { grid-template-columns: repeat(2, minmax(0, 1fr)); grid-auto-rows: minmax(3.2rem, auto) }
+  .suspects { padding-inline: .6rem }
+  .tile { padding-inline: .2rem; font-size: .8rem }
 }

@@ -6,9 +6,9 @@ with test_tabs
 test "an answer brightens some suspects, and dismisses others in its own name" {
   tab = open_tab("/")
   tab.click("Ammonia")
-  expect tab.texts(css(".suspects h2")) == ["16 of 20 suspects standing"]
+  expect tab.texts(css(".suspects h2")) == ["16 of 21 suspects standing"]
   expect tab.texts(css(".dismissed strong"))
-    == ["Low nitrogen", "Soured", "Working well", "Simply mature"]
+    == ["Low nitrogen", "Soured", "Working well", "Cooling down", "Simply mature"]
   expect tab.texts(css(".dismissed small")).all(note => note == "✕ Smell: Ammonia")
   expect tile_note(tab, :excess_nitrogen) == "3 points" and tile_note(tab, :alkaline) == "1 point"
 
@@ -22,7 +22,7 @@ test "an answer brightens some suspects, and dismisses others in its own name" {
 test "skipping every question dismisses nobody" {
   tab = open_tab("/")
   for _ in 0..19 { tab.click("Skip") }
-  expect not tab.is_visible("Skip") and standing(tab).size == 20
+  expect not tab.is_visible("Skip") and standing(tab).size == 21
 }
 
 test "a suspect returns when the last answer against it is withdrawn" {
@@ -50,4 +50,19 @@ test "a suspect's page adds up its points, and gives its remedy and its signs" {
   tab.click("How the key knows it")
   expect tab.texts(css("[data-fit=telltale] p"))
     == ["Smell: Ammonia", "Recipe: Mostly greens", "Sealed jar: Ammonia"]
+}
+
+test "the board's last line is full, and no tile is too narrow for its words" {
+  set_time_limit(120s)
+  tab = open_tab("/")
+  pick_row(tab, "Row 5")
+  for width in [320, 360, 1300] {
+    tab.resize(width, 800)
+    board = tab.bounding_box(css(".board"))
+    last = tab.bounding_box(css(".board li:last-child"))
+    expect (board.x + board.width - last.x - last.width).abs() < 1.0
+    for suspect in Suspect.all {
+      expect not tab.overflows_horizontally(css("[data-suspect={suspect.name}]"))
+    }
+  }
 }

@@ -17,7 +17,7 @@ test "a turn files the answers and the skips, and the key starts afresh" {
   tab.click("Skip")
   observe(tab, [:streams])
   turn(tab)
-  expect standing(tab).size == 20 and prompt(tab) == "What does it smell of?"
+  expect standing(tab).size == 21 and prompt(tab) == "What does it smell of?"
 
   tab.click("Earthy")
   tab.reload()
@@ -45,7 +45,7 @@ test "a jar from before the turn is read into its own round" {
   tab.click("Read it")
   tab.click("Sour")
   expect tab.texts(css(".filed > *")) == ["0–40 m · Leading: Soured", "Sealed jar: Sour"]
-  expect standing(tab).size == 20 and not tab.is_visible("Read it")
+  expect standing(tab).size == 21 and not tab.is_visible("Read it")
 }
 
 test "a mistaken turn can be undone, but not once the row has been observed again" {
