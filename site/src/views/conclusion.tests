@@ -63,3 +63,16 @@ test "a fault's telltale sign dismisses Cooling down, until it's withdrawn" {
   tab.click("Withdraw Recipe")
   expect tab.texts(css(".bay-verdict"))[0] == "Leading: Cooling down"
 }
+
+test "a hot row with a cold flank is overheating, even in a hard frost" {
+  tab = open_tab("/")
+  key_a_sound_row(tab)
+  record(tab, [(:core, "72"), (:edge, "22")])
+  if each(false, true) { observe(tab, [:frozen_skin, :frost]) }
+  expect tab.texts(css(".bay-verdict"))[0] == "Leading: Overheating"
+  expect tile_note(tab, :overheating) == "5 points" and tile_note(tab, :smoldering) == "1 point"
+
+  tab.click("Finding")
+  expect tab.texts(css("dialog .remedy h3")) == ["Remedy Turn it"]
+  expect tab.has_text(css("dialog"), "Smoldering hasn't been ruled out.")
+}
