@@ -84,3 +84,10 @@ pub proof fn cooling_hides_no_fault(signs: [Sign], sign: Sign, other: Suspect) {
   require signs.has(sign) and other != :cooling and fit(sign, other) == :telltale
   claim verdict(signs).suspect() != :cooling
 }
+
+// The weather can do anything to the outside of a hot row. If that dismissed Overheating, it would
+// leave Smoldering to lead, and bring the fire service.
+pub proof fn the_outside_hides_no_overheating(sign: Sign) {
+  require sign.question is :crust | :seepage | :vapor | :edge | :weather
+  claim (fit(sign, :overheating) == :rules_out) == sign.warns_of_fire()
+}
