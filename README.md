@@ -32,6 +32,7 @@ These are proved of the code in site/src/rules, for all answers and thresholds.
 - **The lamp is never out** while turning would lose a telling clue, or any clue that could dismiss one standing suspect and spare another. A skipped clue still counts.
 - **A sign of fire outranks everything.** It stops that stretch's questions, and no other remedy is suggested for the row.
 - **Cooling down hides no fault.** It's never found for a stretch that shows a telltale sign of another suspect. It's dismissed by just those signs, a core that isn't lukewarm, and any other answer that dismisses Working well.
+- **Winter doesn't hide Overheating.** No answer about crust, seepage, vapor, edge or weather dismisses it, short of a sign of fire.
 - **A row's stretches have no gap or overlap.**
 
 It's also proved, given Stet's model of a page, that no turn is recorded and no row removed without asking.

@@ -173,10 +173,7 @@ fn profile_of(suspect: Suspect) -> Profile {
       typical: [
         :ammonia, :steady_steam, :vent_steam, :no_life, :edge_hot, :tall, :greens, :pale_core,
       ],
-      rules_out: [
-        :frozen_skin, :worms, :streams, :core_cold, :core_warm, :core_working, :edge_cool,
-        :like_air, :none_warm,
-      ],
+      rules_out: [:worms, :streams, :core_cold, :core_warm, :core_working, :like_air, :none_warm],
     }
     :smoldering => Profile {
       telltale: [],
