@@ -1,0 +1,77 @@
+import test_tabs { BrowserTab, css, open_tab }
+import ../helpers { lamp_text, observe, pick_row, pick_stretch, prompt, record, turn }
+
+with test_tabs
+
+// Smoldering leads the first half with no sign of fire. Waterlogged leads the second, which is left
+// picked.
+fn key_a_suspected_row(tab: BrowserTab) {
+  tab.click("Split")
+  tab.click("Split it")
+  observe(tab, [:earthy, :vent_steam])
+  record(tab, [(:core, "78"), (:edge, "60"), (:oxygen, "19")])
+  pick_stretch(tab, "20–40 m")
+  observe(tab, [:streams])
+  record(tab, [(:core, "40")])
+}
+
+test "a stretch that may be smoldering warns against turning the whole row" {
+  tab = open_tab("/")
+  key_a_suspected_row(tab)
+  expect tab.texts(css(".bay-verdict"))[..2] == ["Leading: Smoldering", "Leading: Waterlogged"]
+  expect tab.texts(css(".readout :is(strong, small)")) == [
+    "Do not turn this row",
+    "Smoldering is suspected, and air could set it alight.",
+    "21 useful clues would be lost by turning: 8 at 0–20 m, 13 at 20–40 m",
+  ]
+  expect tab.texts(css(".bay-warning")) == ["Do not turn: smoldering suspected"]
+  expect tab.attribute(css(".bay .lamp.red"), "aria-label") == "Smoldering suspected"
+  expect tab.is_visible("Skip") and tab.count(css(".entry .lit")) == 13
+
+  tab.click("Finding")
+  expect tab.texts(css(".notice")) == ["Do not turn this row. Smoldering is suspected."]
+  expect tab.texts(css("dialog .remedy h3")) == ["Remedy Do not turn it"]
+  expect tab.count(css(".listing dt", text: "Not yet collected")) == 2
+  tab.click("Close")
+
+  tab.click("Record a turn")
+  expect tab.has_text(css("dialog"), "Do not turn this row. Smoldering is suspected")
+  tab.click("It's been turned anyway")
+  expect lamp_text(tab) == "30 useful clues would be lost by turning"
+}
+
+test "the warning lifts as soon as Smoldering loses the lead" {
+  tab = open_tab("/")
+  key_a_suspected_row(tab)
+  pick_stretch(tab, "0–20 m")
+  tab.click("Withdraw Oxygen")
+  expect tab.texts(css(".bay-verdict"))[0] == "Leading: Overheating"
+  expect tab.count(css(".readout .lit")) == 1 and tab.count(css(".bay-warning")) == 0
+  tab.click("Finding")
+  expect tab.texts(css("dialog .remedy h3")) == ["Remedy Turn it", "Remedy Amend it, then turn it"]
+}
+
+test "the warning stays once the clues are in, and a turn isn't highlighted" {
+  tab = open_tab("/")
+  record(tab, [(:core, "78"), (:edge, "60"), (:oxygen, "19")])
+  observe(tab, [:earthy, :loose_skin, :no_seepage, :vent_steam, :sponge])
+  expect prompt(tab) == "What does a cut face show?"
+  observe(tab, [:pale_core])
+  expect prompt(tab) == "Leading: Smoldering" and tab.count(css(".entry .lit")) == 0
+  expect tab.texts(css(".readout :is(strong, small)"))
+    == ["Do not turn this row", "Smoldering is suspected, and air could set it alight."]
+  expect tab.count(css(".lamp-head .primary")) == 0
+
+  pick_row(tab, "Row 5")
+  expect tab.texts(css(".lamp-head .primary")) == ["Record a turn"]
+}
+
+test "a tie raises no warning, and only a sign of fire is called one" {
+  tab = open_tab("/")
+  observe(tab, [:vent_steam])
+  expect tab.texts(css(".bay-verdict"))[0] == "6 suspects tied"
+  expect tab.count(css(".readout .lit")) == 1 and tab.count(css(".bay-warning")) == 0
+  observe(tab, [:smoke])
+  expect tab.texts(css(".readout :is(strong, small)"))
+    == ["Do not turn this row", "It shows signs of fire, which air would feed."]
+}
