@@ -1,11 +1,13 @@
 // The brief's rules about answers and suspects, each proved for all notes and thresholds.
 import ../key/profiles { fit }
 import ../key/questions { Question }
+import ../key/remedies { remedy }
 import ../key/signs { Sign }
 import ../key/suspects { Suspect }
 import ./diagnosis { objections, stands, verdict }
 import ./notes { Notes, Reading }
 import ./thresholds { Thresholds }
+import ./yard { Case, lamp_for, suspect_to_treat }
 
 // The whole diagnosis is worked out from the signs, and those depend only on what the answers are.
 // It makes no difference how they came about, or when, or what was skipped on the way.
@@ -90,4 +92,13 @@ pub proof fn cooling_hides_no_fault(signs: [Sign], sign: Sign, other: Suspect) {
 pub proof fn the_outside_hides_no_overheating(sign: Sign) {
   require sign.question is :crust | :seepage | :vapor | :edge | :weather
   claim (fit(sign, :overheating) == :rules_out) == sign.warns_of_fire()
+}
+
+// While any stretch's remedy is "Do not turn it", the lamp gives a warning, and no stretch has any
+// other remedy.
+pub proof fn keeping_out_goes_for_the_row(cases: [Case], hot: Case, other: Case) {
+  require cases.has(hot)
+  require suspect_to_treat(hot, cases) is some(found) and remedy(found).order == :keep_out
+  claim lamp_for(cases) is not :out | :lit
+  claim if suspect_to_treat(other, cases) is some(treated) { remedy(treated).order == :keep_out }
 }

@@ -1,4 +1,5 @@
 import test_tabs { BrowserTab, css, open_tab }
+import ../key/suspects { Suspect }
 import ../helpers { lamp_text, observe, pick_row, pick_stretch, prompt, record, turn }
 
 with test_tabs
@@ -74,4 +75,46 @@ test "a tie raises no warning, and only a sign of fire is called one" {
   observe(tab, [:smoke])
   expect tab.texts(css(".readout :is(strong, small)"))
     == ["Do not turn this row", "It shows signs of fire, which air would feed."]
+}
+
+fn suggests_another_remedy(tab: BrowserTab) -> Bool {
+  screen = tab.screen()
+  tab.texts(css(".remedy h3")).any(order => order != "Remedy Do not turn it")
+    or screen.contains("before you turn")
+    or screen.contains("before the machine goes in")
+}
+
+test "no screen has another remedy while a stretch must not be turned, and each has one otherwise" {
+  set_time_limit(120s)
+  tab = open_tab("/")
+  observe(tab, [:hard_crust])
+  turn(tab)
+  tab.click("Split")
+  tab.click("Split it")
+
+  // The first half is burning, is suspected of smoldering, or is only overheating.
+  (core, oxygen, may_turn) = each(("80", "12", false), ("78", "19", false), ("78", "12", true))
+  observe(tab, [:earthy, :vent_steam])
+  record(tab, [(:core, core), (:oxygen, oxygen)])
+
+  // The second is too dry, with long shots left to settle.
+  pick_stretch(tab, "20–40 m")
+  observe(tab, [
+    :no_smell, :dusty_skin, :no_seepage, :no_vapor, :ants, :falls_apart, :mixed_bits, :balanced,
+  ])
+  record(tab, [(:core, "30"), (:edge, "28"), (:height, "1.8"), (:age, "7")])
+  expect prompt(tab) == "Leading: Too dry" and suggests_another_remedy(tab) == may_turn
+
+  for sheet in ["Finding", "Finding before turn 1"] {
+    tab.click(sheet)
+    expect suggests_another_remedy(tab) == may_turn
+    expect tab.texts(css(".notice"))[0].starts_with("Do not turn this row.") != may_turn
+    tab.click("Close")
+  }
+
+  for suspect in Suspect.all {
+    tab.click(css("[data-suspect={suspect.name}]"))
+    expect suggests_another_remedy(tab) == (may_turn and suspect != :smoldering)
+    tab.click("Close")
+  }
 }
