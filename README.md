@@ -10,7 +10,7 @@ One round's answers can't show whether a row ever got hot. So the key finds **Co
 
 1. **Pick a row** on the panel, and answer or skip what the key asks. The notebook lets you answer out of turn, or change or withdraw an answer.
 2. **Watch the suspects.** A telltale sign earns 3 points and a typical one earns 1. Open a suspect for its reasons and its remedy, or **Compare** two.
-3. **Mind the amber lamp.** It's lit while turning would lose a useful clue anywhere in the row. For a jar test, taking the sample is enough.
+3. **Mind the amber lamp.** It's lit while turning would lose a useful clue anywhere in the row. For a jar test, taking the sample is enough. A red lamp means don't turn at all: a stretch shows signs of fire, or Smoldering leads it.
 4. **Print the Finding,** and **Record a turn** once the machine has been through.
 
 **Split** a row to key its stretches apart. **Thresholds** has the yard's own figures, and switches to Fahrenheit and feet. To clear away a sample row, use **Edit**.
@@ -30,7 +30,8 @@ These are proved of the code in site/src/rules, for all answers and thresholds.
 - **A turn files every observation, and carries none over.** An entry changes only the round, between two turns, that it was made in. An ended round takes no answer but that of a jar which was filled in it. A turn can't be undone over newer observations.
 - **The key asks for an easiest telling clue** that wasn't skipped, and goes on until there are none.
 - **The lamp is never out** while turning would lose a telling clue, or any clue that could dismiss one standing suspect and spare another. A skipped clue still counts.
-- **A sign of fire outranks everything.** It stops that stretch's questions, and no other remedy is suggested for the row.
+- **A sign of fire outranks everything.** No other answer can hide it, and it stops that stretch's questions.
+- **"Do not turn it" goes for the whole row.** While that's any stretch's remedy, the lamp gives a warning, and no stretch is given another remedy. The warning is of fire if a sign of one was seen, and otherwise that smoldering is suspected. Nothing else raises it or withholds a stretch's remedy.
 - **Cooling down hides no fault.** It's never found for a stretch that shows a telltale sign of another suspect. It's dismissed by just those signs, a core that isn't lukewarm, and any other answer that dismisses Working well.
 - **Winter doesn't hide Overheating.** No answer about crust, seepage, vapor, edge or weather dismisses it, short of a sign of fire.
 - **A row's stretches have no gap or overlap.**
@@ -40,6 +41,7 @@ It's also proved, given Stet's model of a page, that no turn is recorded and no 
 These are only tested:
 
 - All that the page draws and prints, that its controls pass the rules the right row and round, and saving, in one tab or two.
+- That the views heed the warning: the panel, the readout, the findings, the suspects' pages and Record a turn.
 - Which clues count as telling, and which of several equally easy ones comes first.
 - Points, brightness, ties, comparisons and units. Of the bands, only the fire thresholds are proved.
 - That splitting and joining keep answers on the right stretch.
@@ -51,7 +53,8 @@ These are only tested:
 - A clue is *telling* if it separates suspects that are under 5 points behind the leader, confirms a lone leader, or could dismiss a long shot without a meter, a spade or a jar. The core's temperature always is. The lamp is more cautious, so it can be lit after the last question, and the key then lists what's left.
 - A lukewarm core is Cooling down's telltale sign, so it can lead on that answer alone. Its typical signs are Working well's, apart from even steam and a warm edge.
 - The key looks for one fault in each stretch. If none fits, it says so and names the nearest.
-- A turn is of the whole row, and clears even the answers that outlast it, such as age. A lit lamp warns, but doesn't stop a turn from being recorded.
+- A turn is of the whole row, and clears even the answers that outlast it, such as age. An amber or red lamp warns, but doesn't stop a turn from being recorded.
+- While a row must not be turned, other remedies are withheld from the suspects' pages too, and from its ended rounds' findings, which carry the warning. A round that ended under a warning keeps only that remedy, and raises no warning in the next.
 - New thresholds apply to open rounds. An ended round keeps those of its day.
 - A row's length is fixed once it's added.
 

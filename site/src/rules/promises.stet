@@ -96,9 +96,11 @@ pub proof fn the_outside_hides_no_overheating(sign: Sign) {
 
 // While any stretch's remedy is "Do not turn it", the lamp gives a warning, and no stretch has any
 // other remedy.
-pub proof fn keeping_out_goes_for_the_row(cases: [Case], hot: Case, other: Case) {
-  require cases.has(hot)
-  require suspect_to_treat(hot, cases) is some(found) and remedy(found).order == :keep_out
+pub proof fn keeping_out_goes_for_the_row(cases: [Case], other: Case) {
+  require any case in cases {
+    verdict(case.signs()).suspect() is some(found) and remedy(found).order == :keep_out
+  }
+
   claim lamp_for(cases) is not :out | :lit
   claim if suspect_to_treat(other, cases) is some(treated) { remedy(treated).order == :keep_out }
 }

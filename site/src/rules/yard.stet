@@ -1,6 +1,7 @@
 // Everything that the page saves.
 import json { Json }
 import ../key/questions { Question }
+import ../key/remedies { remedy }
 import ../key/signs { Sign }
 import ../key/suspects { Suspect }
 import ./diagnosis { shows_fire, verdict }
@@ -58,19 +59,38 @@ fn Windrow.cases(self, round: Size, stretches: [Stretch], thresholds: Thresholds
   })
 }
 
+fn keeps_out(suspect: Suspect) -> Bool { remedy(suspect).order == :keep_out }
+
+// The machine turns the whole row, so one stretch that must not be turned speaks for them all.
+pub fn must_not_turn(cases: [Case]) -> Bool {
+  cases.any(case => verdict(case.signs()).suspect() is some(found) and keeps_out(found))
+}
+
 pub table Lamp | label: Str {
   out          | "Lamp out"
   lit          | "Lamp lit"
+  smoldering   | "Smoldering suspected"
   fire         | "Fire warning"
 }
 
 pub fn lamp_for(cases: [Case]) -> Lamp {
-  claim (result == :out) == (every case in cases {
-    case.clues_at_risk().is_empty() and not shows_fire(case.signs())
-  })
+  spec is_burning = any case in cases { shows_fire(case.signs()) }
+  spec is_suspected = any case in cases { verdict(case.signs()).suspect() == :smoldering }
+  claim (result == :fire) == is_burning
+  claim (result == :smoldering) == (is_suspected and not is_burning)
+  claim (result == :out)
+    == (not is_suspected
+      and (every case in cases {
+        case.clues_at_risk().is_empty() and not shows_fire(case.signs())
+      }))
 
   if cases.any(case => shows_fire(case.signs())) { return :fire }
+  if must_not_turn(cases) { return :smoldering }
   if cases.any(case => not case.clues_at_risk().is_empty()) { :lit } else { :out }
+}
+
+pub fn may_suggest(suspect: Suspect, cases: [Case]) -> Bool {
+  keeps_out(suspect) or not must_not_turn(cases)
 }
 
 // The suspect whose remedy to suggest for a case, given all the cases of its row.
@@ -80,6 +100,12 @@ pub fn suspect_to_treat(case: Case, cases: [Case]) -> Suspect? {
     result is none or result == :smoldering
   }
 
-  if lamp_for(cases) == :fire and not shows_fire(case.signs()) { return none }
-  verdict(case.signs()).suspect()
+  // Nothing is withheld without a warning, and a suspicion doesn't withhold its own remedy.
+  spec own = verdict(case.signs()).suspect()
+  claim if lamp_for(cases) is :out | :lit { result == own }
+  claim if lamp_for(cases) == :smoldering and own == :smoldering { result == own }
+
+  if cases.any(other => shows_fire(other.signs())) and not shows_fire(case.signs()) { return none }
+  found = try verdict(case.signs()).suspect()
+  if may_suggest(found, cases) { found } else { none }
 }

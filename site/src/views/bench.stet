@@ -75,7 +75,7 @@ view OpenCase(windrow: Windrow, case: Case, cases: List<Case>) {
 
   <div class="halves">
     <Keying case={case} cases={cases} chosen={edit @chosen}/>
-    <Suspects case={case}>
+    <Suspects case={case} cases={cases}>
       <button class="small" on.click={@is_comparing = true}>
         <Icon name={icons.scale}/>"Compare"
       </button>

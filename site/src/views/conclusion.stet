@@ -2,7 +2,7 @@
 import ../key/questions { Question }
 import ../rules/diagnosis { stands, verdict }
 import ../rules/inquiry { telling_clues }
-import ../rules/yard { Case, suspect_to_treat }
+import ../rules/yard { Case, must_not_turn, suspect_to_treat }
 import ../state
 import ../wording { explanation, headline }
 import ./dossier { Steps }
@@ -28,7 +28,13 @@ pub view Conclusion(case: Case, cases: List<Case>, on.choose: Question) {
   />
   <LooseEnds label="Skipped, and still telling" questions={@skipped} on.choose={on.choose(value)}/>
   <LooseEnds
-    label="To settle the long shots before you turn"
+    label={
+      if must_not_turn(cases) {
+        "To settle the long shots"
+      } else {
+        "To settle the long shots before you turn"
+      }
+    }
     questions={@long_shots}
     on.choose={on.choose(value)}
   />

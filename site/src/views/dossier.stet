@@ -6,11 +6,11 @@ import ../key/remedies { remedy }
 import ../key/signs { Sign }
 import ../key/suspects { Suspect }
 import ../rules/diagnosis { objections, support }
-import ../rules/yard { Case }
+import ../rules/yard { Case, may_suggest }
 import ../state
 import ../wording { clue_text, labels_that_fit }
 
-pub view Dossier(case: Case, suspect: Suspect, on.close) {
+pub view Dossier(case: Case, cases: List<Case>, suspect: Suspect, on.close) {
   live against = objections(case.signs(), suspect)
   live in_favor = support(case.signs(), suspect)
 
@@ -38,7 +38,11 @@ pub view Dossier(case: Case, suspect: Suspect, on.close) {
         }
       </ul>
     }
-    <Steps suspect={suspect}/>
+    if may_suggest(suspect, cases) {
+      <Steps suspect={suspect}/>
+    } else {
+      <p class="danger">"Its remedy is withheld while this row must not be turned."</p>
+    }
     <Profile suspect={suspect}/>
   </dialog.Dialog>
 }

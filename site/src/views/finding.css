@@ -1,5 +1,6 @@
 .dateline { margin: .2rem 0 .8rem; color: var(--muted-foreground) }
 .notice { margin: 0; padding: .5rem .8rem; border: 2px solid; color: var(--foreground); font-weight: 700 }
+.notice + .notice { margin-top: .4rem }
 
 .chapter { display: grid; gap: .55rem; margin: 0; padding-block: .8rem 1rem; border-bottom: 1px solid #999; break-inside: avoid }
 .summary { display: grid; grid-template-columns: 2fr 1fr; align-items: center; gap: 1rem }

@@ -4,7 +4,7 @@ import locale
 import widgets/dialog
 import ../key/suspects { Suspect }
 import ../rules/diagnosis { objections, ranking, stands, verdict }
-import ../rules/yard { Case, Windrow, lamp_for }
+import ../rules/yard { Case, Windrow, lamp_for, must_not_turn }
 import ../state
 import ../wording { clue_text, explanation, headline, loss_text, span_text, standing_text }
 import ./conclusion { Advice }
@@ -13,6 +13,10 @@ import ./section { Section }
 // `turned_at` is none for the round that's still open.
 pub view Finding(windrow: Windrow, cases: List<Case>, turned_at: Moment? = none, on.close) {
   var written_at = Clock.now()
+
+  // An old sheet can reach the driver too, so it heeds the open round's warning as well as its own.
+  live today = windrow.open_cases(state.thresholds)
+  live heeded = if turned_at is none { cases } else { cases + @today }
 
   <dialog.Dialog class="roomy light paper" aria-label="Finding" on.close={on.close()}>
     <header class="dialog-head">
@@ -26,21 +30,23 @@ pub view Finding(windrow: Windrow, cases: List<Case>, turned_at: Moment? = none,
       if not windrow.contents.is_empty() { "{windrow.contents} · " }
       "Written {locale.date_time(@written_at)}"
     </p>
-    <p class="notice">{notice(cases, turned_at)}</p>
+    if turned_at is none or must_not_turn(@today) { <p class="notice">{notice(@today)}</p> }
+    if turned_at is some(moment) {
+      <p class="notice">
+        "This is the row as it was before the turn of {locale.date_time(moment)}."
+      </p>
+    }
     for case in cases key case.place.span.from {
-      <Chapter case={case} cases={cases} is_open={turned_at is none}/>
+      <Chapter case={case} cases={@heeded} is_open={turned_at is none}/>
     }
     <p class="sign-off"><span>"Foreman"</span><span>"Driver"</span><span>"Done on"</span></p>
   </dialog.Dialog>
 }
 
-fn notice(cases: [Case], turned_at: Moment?) -> Text {
-  if turned_at is some(moment) {
-    return "This is the row as it was before the turn of {locale.date_time(moment)}."
-  }
-
+fn notice(cases: [Case]) -> Text {
   match lamp_for(cases) {
     :fire => "Do not turn this row. It shows signs of fire."
+    :smoldering => "Do not turn this row. Smoldering is suspected."
     :lit => "The lamp is lit: {loss_text(cases)}."
     :out => "The lamp is out: turning would lose no useful clue."
   }

@@ -7,6 +7,7 @@ pub view Bulb(lamp: Lamp) {
   <span
     class="lamp"
     class.lit={lamp == :lit}
+    class.smoldering={lamp == :smoldering}
     class.fire={lamp == :fire}
     role="img"
     aria-label={lamp.label}
@@ -23,6 +24,13 @@ pub view LampReadout(cases: List<Case>) {
         :fire => {
           <strong class="danger">"Do not turn this row"</strong>
           <small>"It shows signs of fire, which air would feed."</small>
+        }
+        :smoldering => {
+          <strong class="danger">"Do not turn this row"</strong>
+          <small>"Smoldering is suspected, and air could set it alight."</small>
+          if cases.any(case => not case.clues_at_risk().is_empty()) {
+            <small>"{loss_text(cases)}: {breakdown(cases)}"</small>
+          }
         }
         :lit => {
           <strong class="amber">{loss_text(cases)}</strong>

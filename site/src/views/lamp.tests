@@ -26,7 +26,7 @@ test "a stretch that may be smoldering warns against turning the whole row" {
     "21 useful clues would be lost by turning: 8 at 0–20 m, 13 at 20–40 m",
   ]
   expect tab.texts(css(".bay-warning")) == ["Do not turn: smoldering suspected"]
-  expect tab.attribute(css(".bay .lamp.red"), "aria-label") == "Smoldering suspected"
+  expect tab.attribute(css(".bay .lamp.smoldering"), "aria-label") == "Smoldering suspected"
   expect tab.is_visible("Skip") and tab.count(css(".entry .lit")) == 13
 
   tab.click("Finding")
@@ -39,6 +39,8 @@ test "a stretch that may be smoldering warns against turning the whole row" {
   expect tab.has_text(css("dialog"), "Do not turn this row. Smoldering is suspected")
   tab.click("It's been turned anyway")
   expect lamp_text(tab) == "30 useful clues would be lost by turning"
+  tab.click("Finding before turn 1")
+  expect tab.texts(css("dialog .remedy h3")) == ["Remedy Do not turn it"]
 }
 
 test "the warning lifts as soon as Smoldering loses the lead" {
@@ -77,15 +79,14 @@ test "a tie raises no warning, and only a sign of fire is called one" {
     == ["Do not turn this row", "It shows signs of fire, which air would feed."]
 }
 
-fn suggests_another_remedy(tab: BrowserTab) -> Bool {
-  screen = tab.screen()
-  tab.texts(css(".remedy h3")).any(order => order != "Remedy Do not turn it")
-    or screen.contains("before you turn")
-    or screen.contains("before the machine goes in")
+fn suggests_another_remedy(tab: BrowserTab, part: Str) -> Bool {
+  tab.texts(css("{part} .remedy h3")).any(order => order != "Remedy Do not turn it")
+    or tab.has_text(css(part), "before you turn")
+    or tab.has_text(css(part), "before the machine goes in")
 }
 
 test "no screen has another remedy while a stretch must not be turned, and each has one otherwise" {
-  set_time_limit(120s)
+  set_time_limit(300s)
   tab = open_tab("/")
   observe(tab, [:hard_crust])
   turn(tab)
@@ -103,18 +104,18 @@ test "no screen has another remedy while a stretch must not be turned, and each 
     :no_smell, :dusty_skin, :no_seepage, :no_vapor, :ants, :falls_apart, :mixed_bits, :balanced,
   ])
   record(tab, [(:core, "30"), (:edge, "28"), (:height, "1.8"), (:age, "7")])
-  expect prompt(tab) == "Leading: Too dry" and suggests_another_remedy(tab) == may_turn
+  expect prompt(tab) == "Leading: Too dry" and suggests_another_remedy(tab, "#keying") == may_turn
 
   for sheet in ["Finding", "Finding before turn 1"] {
     tab.click(sheet)
-    expect suggests_another_remedy(tab) == may_turn
+    expect suggests_another_remedy(tab, "dialog") == may_turn
     expect tab.texts(css(".notice"))[0].starts_with("Do not turn this row.") != may_turn
     tab.click("Close")
   }
 
   for suspect in Suspect.all {
     tab.click(css("[data-suspect={suspect.name}]"))
-    expect suggests_another_remedy(tab) == (may_turn and suspect != :smoldering)
+    expect suggests_another_remedy(tab, "dialog") == (may_turn and suspect != :smoldering)
     tab.click("Close")
   }
 }

@@ -16,7 +16,8 @@
 .sections :global(.section) { height: 100% }
 .sections :global(.edge-figure) { display: none }
 .sections :global(.section .core-figure) { font-size: 18px }
-.bay-verdict { font-size: .8rem; line-height: 1.3; text-align: center }
+.bay-verdict, .bay-warning { font-size: .8rem; line-height: 1.3; text-align: center }
+.bay-warning { margin-top: .2rem; font-weight: 600; white-space: normal }
 
 @media (width >= 60rem) {
   .panel { flex-wrap: wrap }

@@ -19,6 +19,7 @@ pub view Panel() {
 
 view Bay(windrow: Windrow) {
   live cases = windrow.open_cases(state.thresholds)
+  live lamp = lamp_for(@cases)
 
   <button
     class="plain bay"
@@ -28,7 +29,7 @@ view Bay(windrow: Windrow) {
     <span class="bay-title">
       <strong>{windrow.name}</strong>
       <small>{windrow.contents}</small>
-      <Bulb lamp={lamp_for(@cases)}/>
+      <Bulb lamp={@lamp}/>
     </span>
     <span class="sections">
       for case in @cases key case.place.span.from {
@@ -39,5 +40,8 @@ view Bay(windrow: Windrow) {
         </span>
       }
     </span>
+    if @lamp == :smoldering {
+      <span class="bay-warning danger">"Do not turn: smoldering suspected"</span>
+    }
   </button>
 }

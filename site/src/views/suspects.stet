@@ -6,8 +6,8 @@ import ../state
 import ../wording { clue_text }
 import ./dossier { Dossier }
 
-// `children` are the buttons above the board.
-pub view Suspects(case: Case, children: view()) {
+// `cases` are those of the whole row, and `children` are the buttons above the board.
+pub view Suspects(case: Case, cases: List<Case>, children: view()) {
   var opened: Suspect? = none
 
   <section class="plate suspects" aria-label="Suspects">
@@ -23,7 +23,7 @@ pub view Suspects(case: Case, children: view()) {
       }
     </ul>
     if @opened is some(suspect) {
-      <Dossier case={case} suspect={suspect} on.close={@opened = none}/>
+      <Dossier case={case} cases={cases} suspect={suspect} on.close={@opened = none}/>
     }
   </section>
 }

@@ -31,6 +31,8 @@ fn warning(cases: [Case]) -> Text {
   filing = "What you've observed is filed under earlier turns, and the key starts afresh."
   match lamp_for(cases) {
     :fire => "This row shows signs of fire, and turning could set it alight. {filing}"
+    :smoldering =>
+      "Do not turn this row. Smoldering is suspected, and turning could set it alight. {filing}"
     :lit => "{loss_text(cases)}. {filing}"
     :out => filing
   }
