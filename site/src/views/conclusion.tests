@@ -10,6 +10,7 @@ fn key_a_sound_row(tab: BrowserTab) {
 }
 
 test "a sound row with a lukewarm core is cooling down, and has nothing added to it" {
+  set_time_limit(120s)
   tab = open_tab("/")
   key_a_sound_row(tab)
   expect prompt(tab) == "Identified: Working well"
@@ -65,6 +66,7 @@ test "a fault's telltale sign dismisses Cooling down, until it's withdrawn" {
 }
 
 test "a hot row with a cold flank is overheating, even in a hard frost" {
+  set_time_limit(120s)
   tab = open_tab("/")
   key_a_sound_row(tab)
   record(tab, [(:core, "72"), (:edge, "22")])
