@@ -4,7 +4,7 @@ A web page that works out what is wrong with a compost windrow, a question at a 
 
 It's written in Stet, whose pages are experimental. The key is rules of thumb that no agronomist has reviewed, and it doesn't replace a yard's fire plan.
 
-One round's answers can't show whether a row ever got hot. So the key finds **Cooling down** both for a sound row that's past its hot spell and for one that stalled at lukewarm, and the remedy sends you to the temperature log to tell which.
+One round's answers can't show whether a row ever got hot. So the key finds **Cooling down** both for a sound row that's past its hot spell and for one that stalled at lukewarm, and the remedy sends you to the temperature log to tell which. It covers only a lukewarm core, so a sound row that has gone cold without maturing can still be put down to Low nitrogen.
 
 ## Using it
 
