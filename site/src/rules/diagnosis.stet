@@ -20,6 +20,10 @@ pub fn support(signs: [Sign], suspect: Suspect) -> List<Sign> {
 }
 
 pub fn points(signs: [Sign], suspect: Suspect) -> Int {
+  claim result
+    == 3 * signs.count(sign => fit(sign, suspect) == :telltale)
+      + signs.count(sign => fit(sign, suspect) == :typical)
+
   signs.sum(sign => fit(sign, suspect).points)
 }
 
@@ -28,10 +32,18 @@ pub fn is_confirmed(signs: [Sign], suspect: Suspect) -> Bool {
   signs.any(sign => fit(sign, suspect) == :telltale)
 }
 
+spec fn has_no_repeats(suspects: [Suspect]) -> Bool {
+  every later in 0..suspects.size {
+    every earlier in 0..later { suspects[earlier] != suspects[later] }
+  }
+}
+
 // The suspects that stand, with the best supported first.
 pub fn ranking(signs: [Sign]) -> List<Suspect> {
   claim every suspect: Suspect { result.has(suspect) == stands(signs, suspect) }
   claim every i in 1..result.size { points(signs, result[i - 1]) >= points(signs, result[i]) }
+  claim if result.first() is some(best) { is_unbeaten(signs, best) }
+  claim has_no_repeats(result)
 
   Suspect.all
     .filter(suspect => stands(signs, suspect))
@@ -41,8 +53,18 @@ pub fn ranking(signs: [Sign]) -> List<Suspect> {
 // A suspect that trails the leader by this many points is a long shot.
 const clear_lead = 5
 
+pub spec fn is_close(signs: [Sign], suspect: Suspect) -> Bool {
+  stands(signs, suspect)
+    and (every rival: Suspect {
+      if stands(signs, rival) { points(signs, rival) - points(signs, suspect) < 5 }
+    })
+}
+
 // The suspects that stand and aren't long shots, with the best supported first.
 pub fn contenders(signs: [Sign]) -> List<Suspect> {
+  claim every suspect: Suspect { result.has(suspect) == is_close(signs, suspect) }
+  claim has_no_repeats(result)
+
   ranked = ranking(signs)
   best = points(signs, ranked.first() else return [])
   ranked.filter(suspect => points(signs, suspect) > best - clear_lead)
@@ -66,6 +88,22 @@ pub type Verdict =
   | leading(Suspect)
   | identified(Suspect)
 
+// The suspect stands, and no other that stands has more points.
+spec fn is_unbeaten(signs: [Sign], suspect: Suspect) -> Bool {
+  stands(signs, suspect)
+    and (every rival: Suspect {
+      if stands(signs, rival) { points(signs, rival) <= points(signs, suspect) }
+    })
+}
+
+// The suspect stands, and every other that stands has fewer points.
+pub spec fn leads(signs: [Sign], suspect: Suspect) -> Bool {
+  stands(signs, suspect)
+    and (every rival: Suspect {
+      if rival != suspect and stands(signs, rival) { points(signs, rival) < points(signs, suspect) }
+    })
+}
+
 pub fn verdict(signs: [Sign]) -> Verdict {
   // No other answer can hide a sign of fire.
   claim (result == :fire) == (any sign in signs { sign.warns_of_fire() })
@@ -73,14 +111,44 @@ pub fn verdict(signs: [Sign]) -> Verdict {
     every suspect: Suspect { stands(signs, suspect) == (suspect == named) }
   }
 
+  // Short of a fire, a suspect is named exactly if it leads.
+  spec is_weighed = not signs.is_empty() and result != :fire
+  claim if is_weighed {
+    every suspect: Suspect { (result.suspect() == suspect) == leads(signs, suspect) }
+  }
+
+  // A leader is identified once it has no rival, and one of its telltale signs has shown.
+  claim if result is :identified(named) {
+    any sign in signs { fit(sign, named) == :telltale }
+  }
+
+  claim if result is :leading(named) {
+    (any rival: Suspect { rival != named and stands(signs, rival) })
+      or (every sign in signs { fit(sign, named) != :telltale })
+  }
+
+  claim (result == :unkeyed) == signs.is_empty()
+  claim (result == :nothing_fits)
+    == (is_weighed and (every suspect: Suspect { not stands(signs, suspect) }))
+  claim if result is :tied(named) {
+    named.size >= 2
+      and has_no_repeats(named)
+      and (every suspect: Suspect { named.has(suspect) == is_unbeaten(signs, suspect) })
+  }
+
   if shows_fire(signs) { return :fire }
   if signs.is_empty() { return :unkeyed }
 
   ranked = ranking(signs)
   best = ranked.first() else return :nothing_fits
+  prove is_unbeaten(signs, best)
   if ranked.size == 1 and is_confirmed(signs, best) { return :identified(best) }
 
   level = ranked.filter(suspect => points(signs, suspect) == points(signs, best))
+  prove every suspect: Suspect { level.has(suspect) == is_unbeaten(signs, suspect) }
+  prove level.has(best) and has_no_repeats(level)
+  prove is_unbeaten(signs, level[0])
+  prove level.size == 1 or (is_unbeaten(signs, level[1]) and level[0] != level[1])
   if level.size == 1 { :leading(best) } else { :tied(level) }
 }
 
@@ -98,6 +166,8 @@ const convincing_points = 6
 
 // How brightly a suspect shows, in percent. Only one that's dismissed is dark.
 pub fn brightness(signs: [Sign], suspect: Suspect) -> Int {
+  claim if stands(signs, suspect) { 10 <= result <= 100 } else { result == 0 }
+
   if not stands(signs, suspect) { return 0 }
 
   best = points(signs, ranking(signs)[0])
