@@ -32,7 +32,7 @@ pub fn is_confirmed(signs: [Sign], suspect: Suspect) -> Bool {
   signs.any(sign => fit(sign, suspect) == :telltale)
 }
 
-spec fn has_no_repeats(suspects: [Suspect]) -> Bool {
+pub spec fn has_no_repeats(suspects: [Suspect]) -> Bool {
   every later in 0..suspects.size {
     every earlier in 0..later { suspects[earlier] != suspects[later] }
   }
@@ -54,6 +54,7 @@ pub fn ranking(signs: [Sign]) -> List<Suspect> {
 const clear_lead = 5
 
 pub spec fn is_close(signs: [Sign], suspect: Suspect) -> Bool {
+  opaque
   stands(signs, suspect)
     and (every rival: Suspect {
       if stands(signs, rival) { points(signs, rival) - points(signs, suspect) < 5 }
@@ -63,6 +64,7 @@ pub spec fn is_close(signs: [Sign], suspect: Suspect) -> Bool {
 // The suspects that stand and aren't long shots, with the best supported first.
 pub fn contenders(signs: [Sign]) -> List<Suspect> {
   claim every suspect: Suspect { result.has(suspect) == is_close(signs, suspect) }
+  claim result.is_empty() == ranking(signs).is_empty()
   claim has_no_repeats(result)
 
   ranked = ranking(signs)

@@ -3,7 +3,9 @@ import ../key/profiles { fit }
 import ../key/questions { Question }
 import ../key/signs { Sign, signs_of }
 import ../key/suspects { Suspect }
-import ./diagnosis { contenders, is_confirmed, ranking, shows_fire, stands }
+import ./diagnosis {
+  contenders, has_no_repeats, is_close, is_confirmed, ranking, shows_fire, stands,
+}
 import ./notes { Notes }
 import ./thresholds { Thresholds }
 
@@ -28,19 +30,40 @@ fn divides(question: Question, suspects: [Suspect]) -> Bool {
     }
   }
 
+  claim if result {
+    any sign: Sign {
+      sign.question == question
+        and (any one: Suspect { suspects.has(one) and fit(sign, one) == :rules_out })
+        and (any other: Suspect { suspects.has(other) and fit(sign, other) != :rules_out })
+    }
+  }
+
   signs_of(question).any(sign => {
     suspects.any(one => fit(sign, one) == :rules_out)
       and suspects.any(other => fit(sign, other) != :rules_out)
   })
 }
 
+spec fn lists_the_field(signs: [Sign], standing: [Suspect], close: [Suspect]) -> Bool {
+  (every suspect: Suspect { standing.has(suspect) == stands(signs, suspect) })
+    and (every suspect: Suspect { close.has(suspect) == is_close(signs, suspect) })
+    and has_no_repeats(close)
+    and close.is_empty() == standing.is_empty()
+}
+
 fn is_telling(question: Question, signs: [Sign], standing: [Suspect], close: [Suspect]) -> Bool {
+  claim if lists_the_field(signs, standing, close) { result == would_tell(question, signs) }
+
   // A fire can hide behind any other fault, so no case is closed without the core's temperature.
   if question == :core { return true }
 
   // A long shot is worth a quick look, but isn't worth fetching a meter, a spade or a jar.
   if question.effort is :glance | :hand | :probe | :book and divides(question, standing) {
     return true
+  }
+
+  prove if lists_the_field(signs, standing, close) and close.size > 1 {
+    close[0] != close[1] and is_close(signs, close[0]) and is_close(signs, close[1])
   }
 
   match close {
@@ -62,9 +85,51 @@ fn uncollected(notes: Notes, signs: [Sign]) -> List<Question> {
   Question.all.filter(question => not notes.has_secured(question))
 }
 
+spec fn separates_close_suspects(sign: Sign, seen: [Sign]) -> Bool {
+  any one: Suspect {
+    any other: Suspect {
+      is_close(seen, one) and is_close(seen, other) and fit(sign, one) != fit(sign, other)
+    }
+  }
+}
+
+spec fn confirms_lone_leader(sign: Sign, seen: [Sign]) -> Bool {
+  any leader: Suspect {
+    is_close(seen, leader)
+      and (every rival: Suspect { rival == leader or not is_close(seen, rival) })
+      and fit(sign, leader) == :telltale
+      and (every earlier in seen { fit(earlier, leader) != :telltale })
+  }
+}
+
+spec fn dismisses_only_some(sign: Sign, seen: [Sign]) -> Bool {
+  (any one: Suspect { stands(seen, one) and fit(sign, one) == :rules_out })
+    and (any other: Suspect { stands(seen, other) and fit(sign, other) != :rules_out })
+}
+
+// What README.md means by a telling clue. It uses none of the lists that the code works from.
+spec fn would_tell(question: Question, seen: [Sign]) -> Bool {
+  opaque
+  question == :core
+    or (every suspect: Suspect { not stands(seen, suspect) })
+    or (any sign in signs_of(question) { separates_close_suspects(sign, seen) })
+    or (any sign in signs_of(question) { confirms_lone_leader(sign, seen) })
+    or (question.effort is not :meter | :dig | :jar
+      and (any sign in signs_of(question) { dismisses_only_some(sign, seen) }))
+}
+
 // The clues that would separate the close suspects, confirm a lone leader, or cheaply settle a long
 // shot.
 pub fn telling_clues(notes: Notes, thresholds: Thresholds) -> List<Question> {
+  spec seen = notes.signs(thresholds)
+  claim every question: Question {
+    result.has(question)
+      == (not shows_fire(seen)
+        and not notes.answers.has(question)
+        and not notes.jars.has(question)
+        and would_tell(question, seen))
+  }
+
   signs = notes.signs(thresholds)
   (standing, close) = (ranking(signs), contenders(signs))
   uncollected(notes, signs).filter(question => is_telling(question, signs, standing, close))
@@ -78,6 +143,16 @@ pub fn clues_at_risk(notes: Notes, thresholds: Thresholds) -> List<Question> {
   claim every question in telling_clues(notes, thresholds) {
     result.has(question) == question.is_fragile
   }
+
+  // The lamp isn't lit for a clue that's of no use.
+  claim every question in result {
+    would_tell(question, seen)
+      or (any sign: Sign {
+        sign.question == question and dismisses_only_some(sign, seen)
+      })
+  }
+
+  claim if shows_fire(seen) { result.is_empty() }
 
   // Short of a fire, nobody turns under a dark lamp and loses a sign that would have dismissed one
   // standing suspect and spared another.
@@ -94,6 +169,7 @@ pub fn clues_at_risk(notes: Notes, thresholds: Thresholds) -> List<Question> {
 
   signs = notes.signs(thresholds)
   (standing, close) = (ranking(signs), contenders(signs))
+  prove lists_the_field(signs, standing, close)
   uncollected(notes, signs).filter(question => {
     question.is_fragile
       and (divides(question, standing) or is_telling(question, signs, standing, close))
@@ -111,8 +187,29 @@ pub fn next_question(notes: Notes, thresholds: Thresholds) -> Question? {
     }
   }
 
+  spec rivals = contenders(notes.signs(thresholds))
+  claim if result is some(asked) {
+    every other in telling {
+      if other.effort == asked.effort and not notes.skipped.has(other) {
+        strength(other, rivals) <= strength(asked, rivals)
+      }
+    }
+  }
+
   // Nobody is asked to dig into a fire.
   claim if shows_fire(notes.signs(thresholds)) { result is none }
+
+  // Nobody is sent for a spade or a jar while anything easier would tell.
+  claim if result is some(:inside | :base | :jar_smell | :jar_heat) {
+    every other in telling {
+      notes.skipped.has(other) or other is :inside | :base | :jar_smell | :jar_heat
+    }
+  }
+
+  // Short of a fire, the key never ends without having asked how hot the core is.
+  claim if result is none and not shows_fire(notes.signs(thresholds)) {
+    notes.has_secured(:core) or notes.skipped.has(:core)
+  }
 
   waiting = telling_clues(notes, thresholds).filter(question => not notes.skipped.has(question))
   easiest = try waiting.min_by(question => Int(question.effort))

@@ -67,3 +67,18 @@ test "a long shot isn't worth digging for, but keeps the lamp lit" {
   expect clues_at_risk(notes, Thresholds.usual())
     == [:oxygen, :inside, :base, :jar_smell, :jar_heat]
 }
+
+test "a question's strength is what its average answer does to the close suspects" {
+  // Of Squeeze's five answers, three dismiss just one of the two.
+  expect strength(:squeeze, [:waterlogged, :dry]) == 100 * 3 * 4 / 5
+
+  // Of Weather's four, two brighten one of them, and none dismisses either.
+  expect strength(:weather, [:waterlogged, :dry]) == 100 * 2 / 4
+  expect strength(:crust, [:capped, :healthy, :cooling]) == strength(:crust, [:capped, :healthy])
+  expect strength(:crust, [:capped, :cooling]) > 0
+}
+
+test "only the height and what's in the yard book outlast a turn" {
+  expect Question.all.filter(question => not question.is_fragile)
+    == [:height, :age, :recipe, :weather]
+}
