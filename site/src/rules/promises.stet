@@ -4,10 +4,11 @@ import ../key/questions { Question }
 import ../key/remedies { remedy }
 import ../key/signs { Sign }
 import ../key/suspects { Suspect }
-import ./diagnosis { objections, stands, verdict }
+import ./diagnosis { leads, objections, shows_fire, stands, verdict }
+import ./inquiry { next_question }
 import ./notes { Notes, Reading }
 import ./thresholds { Thresholds }
-import ./yard { Case, lamp_for, suspect_to_treat }
+import ./yard { Case, lamp_for, must_not_turn, suspect_to_treat }
 
 // The whole diagnosis is worked out from the signs, and those depend only on what the answers are.
 // It makes no difference how they came about, or when, or what was skipped on the way.
@@ -103,4 +104,46 @@ pub proof fn keeping_out_goes_for_the_row(cases: [Case], other: Case) {
 
   claim lamp_for(cases) is not :out | :lit
   claim if suspect_to_treat(other, cases) is some(treated) { remedy(treated).order == :keep_out }
+}
+
+// This goes by the answers as they were given, so it doesn't rest on the code's list of fire signs.
+spec fn was_seen_burning(case: Case) -> Bool {
+  case.notes.reading(:smell) == Reading.seen(:burnt)
+    or case.notes.reading(:vapor) == Reading.seen(:smoke)
+    or case.notes.reading(:inside) == Reading.seen(:charred)
+    or (case.notes.reading(:core) is some(:measured(:core, core))
+      and core >= case.thresholds.at(:core_fire))
+    or (case.notes.reading(:edge) is some(:measured(:edge, edge))
+      and edge >= case.thresholds.at(:edge_fire))
+}
+
+proof fn burning_shows_fire(case: Case) {
+  require was_seen_burning(case)
+  claim shows_fire(case.signs())
+
+  signs = case.signs()
+  prove signs.has(:burnt)
+    or signs.has(:smoke)
+    or signs.has(:charred)
+    or signs.has(:core_fire)
+    or signs.has(:edge_fire)
+}
+
+// Whatever else was answered, nobody is sent back to a burning stretch, or left without the
+// warning.
+pub proof fn a_burning_stretch_is_kept_off(cases: [Case], index: Size) {
+  require index < cases.size and was_seen_burning(cases[index])
+  claim lamp_for(cases) == :fire and must_not_turn(cases)
+  claim suspect_to_treat(cases[index], cases) is some(treated)
+    and remedy(treated).order == :keep_out
+  claim next_question(cases[index].notes, cases[index].thresholds) is none
+
+  burning_shows_fire(cases[index])
+}
+
+// Nobody is told to turn or amend a stretch for a suspect that's dismissed, level or behind.
+pub proof fn only_a_leader_is_treated(case: Case, cases: [Case]) {
+  claim if suspect_to_treat(case, cases) is some(treated) {
+    leads(case.signs(), treated) or remedy(treated).order == :keep_out
+  }
 }

@@ -90,6 +90,8 @@ pub fn lamp_for(cases: [Case]) -> Lamp {
 }
 
 pub fn may_suggest(suspect: Suspect, cases: [Case]) -> Bool {
+  claim result == (suspect == :smoldering or lamp_for(cases) is :out | :lit)
+
   keeps_out(suspect) or not must_not_turn(cases)
 }
 
@@ -100,10 +102,21 @@ pub fn suspect_to_treat(case: Case, cases: [Case]) -> Suspect? {
     result is none or result == :smoldering
   }
 
+  // A burning stretch always has "Do not turn it", and during a fire only a burning one has a
+  // remedy.
+  claim if shows_fire(case.signs()) {
+    result == :smoldering and remedy(:smoldering).order == :keep_out
+  }
+
+  claim if lamp_for(cases) == :fire and not shows_fire(case.signs()) { result is none }
+
   // Nothing is withheld without a warning, and a suspicion doesn't withhold its own remedy.
   spec own = verdict(case.signs()).suspect()
   claim if lamp_for(cases) is :out | :lit { result == own }
   claim if lamp_for(cases) == :smoldering and own == :smoldering { result == own }
+
+  // No stretch is given the remedy for a suspect that it wasn't found to have.
+  claim result is none or result == own
 
   if cases.any(other => shows_fire(other.signs())) and not shows_fire(case.signs()) { return none }
   found = try verdict(case.signs()).suspect()
