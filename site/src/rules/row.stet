@@ -140,11 +140,30 @@ pub fn Row.undo_turn(edit self) {
   @stretches = last.stretches
 }
 
+spec fn is_blank(stretch: Stretch) -> Bool {
+  stretch.notes.answers.is_empty() and stretch.notes.jars.is_empty()
+}
+
 pub type Side = head | tail
 
 // Cuts a stretch in two. Its notes stay on the side where they were made, and the other is blank.
 pub fn Row.split(edit self, span: Span, cut: Amount, observed_on: Side) {
   claim identical(@turns, old @turns)
+  claim succeeds
+    == (span.from < cut < span.to and (any stretch in old @stretches { stretch.span == span }))
+  claim if fails { identical(self, old self) }
+
+  spec was = old @stretches
+  spec found = was.find_where(stretch => stretch.span == span)
+  claim if succeeds and found is some(at) {
+    @stretches.size == was.size + 1
+      and (every i in 0..at { identical(@stretches[i], was[i]) })
+      and (every i in at + 1..was.size { identical(@stretches[i + 1], was[i]) })
+      and @stretches[at].span == Span { from: span.from, to: cut }
+      and @stretches[at + 1].span == Span { from: cut, to: span.to }
+      and identical(@stretches[if observed_on == :head { at } else { at + 1 }].notes, was[at].notes)
+      and identical(@stretches[if observed_on == :head { at + 1 } else { at }].notes, Notes())
+  }
 
   index = index_of(span, @stretches)
   if not (span.from < cut < span.to) { fail Refusal.cut_outside }
@@ -158,6 +177,32 @@ pub fn Row.split(edit self, span: Span, cut: Amount, observed_on: Side) {
 // Joins the two stretches that meet at `cut`, if no more than one of them has been observed.
 pub fn Row.join(edit self, cut: Amount) {
   claim identical(@turns, old @turns)
+  claim if fails { identical(self, old self) }
+
+  spec was = old @stretches
+  spec found = was[1..].find_where(stretch => stretch.span.from == cut)
+  claim succeeds == (found is some(at) and (is_blank(was[at]) or is_blank(was[at + 1])))
+  claim if succeeds and found is some(at) {
+    @stretches.size == was.size - 1
+      and (every i in 0..at { identical(@stretches[i], was[i]) })
+      and (every i in at + 2..was.size { identical(@stretches[i - 1], was[i]) })
+      and @stretches[at].span.from == was[at].span.from
+      and @stretches[at].span.to == was[at + 1].span.to
+      and identical(
+        @stretches[at].notes,
+        was[if is_blank(was[at + 1]) { at } else { at + 1 }].notes,
+      )
+  }
+
+  // No observation is lost, or moved off the ground where it was made.
+  claim every before in was {
+    is_blank(before)
+      or (any after in @stretches {
+        after.span.from <= before.span.from
+          and before.span.to <= after.span.to
+          and identical(after.notes, before.notes)
+      })
+  }
 
   index =
     @stretches[1..].find_where(stretch => stretch.span.from == cut) else fail Refusal.stretch_gone
