@@ -46,6 +46,26 @@ pub Notes is Json
 pub fn Notes.new() -> Notes { Notes {} }
 
 pub fn Notes.enter(edit self, entry: Entry, now: Moment) {
+  claim every question: Question {
+    @answers.get(question) == match entry {
+      :answer(reading) if reading.question() == question => some(Answer { reading, at: now })
+      :withdraw(named) if named == question => none
+      else => (old @answers).get(question)
+    }
+  }
+
+  claim every question: Question {
+    @jars.get(question) == match entry {
+      :fill_jar(named) if named == question => some(now)
+      :empty_jar(named) if named == question => none
+      else => (old @jars).get(question)
+    }
+  }
+
+  // The key passes over a question only if it was skipped.
+  claim every question in @skipped { (old @skipped).has(question) or entry == :skip(question) }
+  claim if entry is :skip(question) { @skipped.has(question) or @answers.has(question) }
+
   match entry {
     :answer(reading) => {
       @answers[reading.question()] = Answer { reading, at: now }

@@ -1,9 +1,10 @@
 // A windrow, with its stretches and its turns. The time between two turns is a round, and each
 // round has notes of its own.
 import json { Json }
-import ./notes { Entry, Notes }
+import ./notes { Entry, Notes, Reading }
 import ./thresholds { Thresholds }
 import ./units { Amount }
+import ../key/questions { Question }
 
 // Both ends are measured from the head of the row.
 pub data Span { from: Amount, to: Amount } where from < to
@@ -65,6 +66,16 @@ pub fn Row.enter(edit self, place: Place, entry: Entry, now: Moment) {
     succeeds and identical(@stretches[i].notes, (old @stretches)[i].notes.after(entry, now))
   }
 
+  claim if fails { identical(self, old self) }
+  claim if place.round < @turns.size {
+    differs_only_in_jars((old @turns)[place.round], @turns[place.round], place.span)
+  }
+
+  // A jar that was filled before a turn can still be read after it.
+  claim if place.round < @turns.size and entry is :answer(late) {
+    files_a_jar((old @turns)[place.round], @turns[place.round], place.span, late)
+  }
+
   if place.round > @round() { fail Refusal.stretch_gone }
   if place.round < @round() {
     return @turns[place.round].enter_late(place.span, entry, now)
@@ -72,6 +83,36 @@ pub fn Row.enter(edit self, place: Place, entry: Entry, now: Moment) {
 
   index = index_of(place.span, @stretches)
   @stretches[index].notes.enter(entry, now)
+}
+
+// All that has changed is what concerns the jars that had been filled on one stretch.
+spec fn differs_only_in_jars(before: Turn, after: Turn, span: Span) -> Bool {
+  after.at == before.at
+    and identical(after.thresholds, before.thresholds)
+    and after.stretches.size == before.stretches.size
+    and (every i, was in before.stretches {
+      if was.span == span {
+        after.stretches[i].span == span and keeps_all_but_jars(was.notes, after.stretches[i].notes)
+      } else {
+        identical(after.stretches[i], was)
+      }
+    })
+}
+
+spec fn keeps_all_but_jars(before: Notes, after: Notes) -> Bool {
+  every question: Question {
+    before.jars.has(question)
+      or (after.answers.get(question) == before.answers.get(question)
+        and not after.jars.has(question))
+  }
+}
+
+// If the stretch had a jar for this reading, it now has the reading.
+spec fn files_a_jar(before: Turn, after: Turn, span: Span, reading: Reading) -> Bool {
+  at = before.stretches.find_where(stretch => stretch.span == span) else return true
+  not before.stretches[at].notes.jars.has(reading.question())
+    or (at < after.stretches.size
+      and after.stretches[at].notes.reading(reading.question()) == reading)
 }
 
 // A jar that was filled before the turn is read after it, and its result belongs with the sample.
@@ -83,6 +124,9 @@ fn Turn.enter_late(edit self, span: Span, entry: Entry, now: Moment) {
       stretch.span == span and stretch.notes.jars.has(late.question())
     }
   }
+
+  claim differs_only_in_jars(old self, self, span)
+  claim if entry is :answer(late) { files_a_jar(old self, self, span, late) }
 
   question = match entry {
     :answer(reading) => reading.question()
@@ -111,12 +155,17 @@ pub fn Row.turn(edit self, round: Size, thresholds: Thresholds, now: Moment) {
     every stretch in @stretches { identical(stretch.notes, Notes()) }
   }
 
+  claim @stretches.size == old @stretches.size
+  claim every i in 0..@stretches.size { @stretches[i].span == (old @stretches)[i].span }
+
   if round != @round() { fail Refusal.turned_since }
   @turns.push(Turn { at: now, thresholds, stretches: @stretches })
   @stretches = @stretches.map(stretch => Stretch { span: stretch.span, notes: Notes() })
 }
 
 pub fn Row.can_undo_turn(self) -> Bool {
+  claim result == (@turns.size > 0 and (every stretch in @stretches { is_blank(stretch) }))
+
   not @turns.is_empty() and not @stretches.any(stretch => stretch.notes.has_evidence())
 }
 
@@ -126,6 +175,12 @@ pub fn Row.undo_turn(edit self) {
   claim if fails { identical(self, old self) }
   claim if succeeds {
     identical(@stretches, (old @turns)[old @turns.size - 1].stretches)
+  }
+
+  // The earlier turns stay as they were.
+  claim if succeeds {
+    @turns.size == old @turns.size - 1
+      and (every i in 0..@turns.size { identical(@turns[i], (old @turns)[i]) })
   }
 
   // Nothing that was observed after the turn is lost, or put among what came before it.
