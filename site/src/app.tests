@@ -3,6 +3,9 @@ import ./helpers { pick_row }
 
 with test_tabs
 
+// An earlier build saved this: the sample rows, one skip, Fahrenheit, and lukewarm from 45 °C.
+const earlier_yard: Str = embed "golden/yard.json"
+
 test "the panel shows each sample row's verdict and lamp" {
   tab = open_tab("/")
   expect tab.texts(css(".bay-verdict")) == [
@@ -35,6 +38,21 @@ test "a saved yard that can't be read is reported" {
   tab = open_tab("/")
   tab.store(:local, "yard", "[")
   expect tab.has_text(role(:alert), "The saved yard couldn't be read")
+}
+
+test "a yard that an earlier build saved reads as it was" {
+  tab = open_tab("/")
+  tab.store(:local, "yard", earlier_yard)
+  tab.reload()
+  expect tab.count(css(".alert")) == 0
+  expect tab.texts(css("[data-question=smell] .status-text")) == ["Skipped"]
+
+  pick_row(tab, "Row 3")
+  expect tab.texts(css(".stretch")) == ["0–82 ft", "82–196.9 ft"]
+  expect tab.texts(css("[data-question=core] .status-text")) == ["100.4 °F, cold"]
+
+  pick_row(tab, "Row 4")
+  expect tab.has_text(css(".filed"), "Core: 105.8 °F, lukewarm") and tab.is_visible("Read it")
 }
 
 test "the page fits a phone" {
