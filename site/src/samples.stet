@@ -7,7 +7,7 @@ import ./rules/units { Figure, metric }
 import ./rules/yard { Yard }
 
 pub fn sample_yard(now: Moment) -> Yard {
-  var yard = Yard {}
+  var yard = Yard()
   {
     yard.add("Row 1", "Yard trimmings", Row(metric(:length, 40)))
     yard.add("Row 2", "Grass and manure", grassy_row(now))

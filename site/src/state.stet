@@ -2,7 +2,7 @@
 import storage
 import widgets/toasts
 import ./rules/notes { Entry }
-import ./rules/row { Refusal, Row, Side }
+import ./rules/row { Change, Refusal, Row, Side }
 import ./rules/thresholds { Thresholds }
 import ./rules/units { Amount, Units }
 import ./rules/yard { Case, Windrow }
@@ -26,48 +26,33 @@ pub fn add_row(name: Str, contents: Str, length: Amount) {
 }
 
 pub fn describe_row(id: Int, name: Str, contents: Str) {
-  @store.change(yard => {
-    edit windrow = yard.windrow(id)
-    windrow.name = name
-    windrow.contents = contents
-  }) catch refusal {
-    report(refusal)
-  }
+  @store.change(yard => yard.describe(id, name, contents)) catch refusal { report(refusal) }
 }
 
-pub fn remove_row(id: Int) {
-  @store.change(yard => yard.windrows.retain(windrow => windrow.id != id))
-}
+pub fn remove_row(id: Int) { @store.change(yard => yard.remove(id)) }
 
 pub fn set_thresholds(chosen: Thresholds, shown_in: Units) {
-  @store.change(yard => (yard.thresholds, yard.units) = (chosen, shown_in))
+  @store.change(yard => yard.set_thresholds(chosen, shown_in))
 }
 
 // An entry or a turn names the round that the person was looking at, so it's refused if another tab
 // has turned the row in the meantime.
-pub fn enter(case: Case, entry: Entry) {
-  now = Clock.now()
-  change_row(case.windrow_id, row => row.enter(case.place, entry, now))
-}
+pub fn enter(case: Case, entry: Entry) { change_row(case.windrow_id, :enter(case.place, entry)) }
 
-pub fn turn(windrow: Windrow) {
-  (now, in_force) = (Clock.now(), @thresholds)
-  change_row(windrow.id, row => row.turn(windrow.row.round(), in_force, now))
-}
+pub fn turn(windrow: Windrow) { change_row(windrow.id, :turn(windrow.row.round())) }
 
-pub fn undo_turn(windrow: Windrow) { change_row(windrow.id, row => row.undo_turn()) }
+pub fn undo_turn(windrow: Windrow) { change_row(windrow.id, :undo_turn) }
 
 pub fn split(case: Case, cut: Amount, observed_on: Side) {
-  change_row(case.windrow_id, row => row.split(case.place.span, cut, observed_on))
+  change_row(case.windrow_id, :split(case.place.span, cut, observed_on))
 }
 
 // Joins the case's stretch to the one before it.
-pub fn join(case: Case) {
-  change_row(case.windrow_id, row => row.join(case.place.span.from))
-}
+pub fn join(case: Case) { change_row(case.windrow_id, :join(case.place.span.from)) }
 
-fn change_row(id: Int, change: pure fn(edit Row) fails Refusal) {
-  @store.change(yard => change(edit yard.windrow(id).row)) catch refusal { report(refusal) }
+fn change_row(id: Int, change: Change) {
+  now = Clock.now()
+  @store.change(yard => yard.change_row(id, change, now)) catch refusal { report(refusal) }
 }
 
 fn report(refusal: Refusal) {

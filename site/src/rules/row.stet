@@ -268,3 +268,28 @@ pub fn Row.join(edit self, cut: Amount) {
   @stretches[index] = Stretch { span: Span { from: head.span.from, to: tail.span.to }, notes }
   _ = @stretches.remove(index + 1)
 }
+
+// Everything that a person can do to a row.
+pub type Change =
+  | enter(Place, Entry)
+  | turn(round: Size)
+  | undo_turn
+  | split(Span, cut: Amount, observed_on: Side)
+  | join(cut: Amount)
+
+pub fn Row.apply(edit self, change: Change, thresholds: Thresholds, now: Moment) {
+  match change {
+    :enter(place, entry) => @enter(place, entry, now)
+    :turn(round) => @turn(round, thresholds, now)
+    :undo_turn => @undo_turn()
+    :split(span, cut, observed_on) => @split(span, cut, observed_on)
+    :join(cut) => @join(cut)
+  }
+}
+
+// The row as a change would leave it, for claims to refer to. It's none if the change is refused.
+pub fn Row.after(self, change: Change, thresholds: Thresholds, now: Moment) -> Row? {
+  var changed = self
+  changed.apply(change, thresholds, now) catch _ { return none }
+  changed
+}

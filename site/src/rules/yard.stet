@@ -7,20 +7,22 @@ import ../key/suspects { Suspect }
 import ./diagnosis { shows_fire, verdict }
 import ./inquiry
 import ./notes { Notes }
-import ./row { Place, Refusal, Row, Stretch }
+import ./row { Change, Place, Refusal, Row, Stretch }
 import ./thresholds { Thresholds }
 import ./units { Units }
 
 pub data Windrow { key id: Int, name: Text, contents: Text, row: Row }
 
-pub data Yard {
-  units: Units = :metric,
-  thresholds: Thresholds = Thresholds.usual(),
-  windrows: List<Windrow> = [],
+pub type Yard {
+  pub readonly units: Units = :metric,
+  pub readonly thresholds: Thresholds = Thresholds.usual(),
+  pub readonly windrows: List<Windrow> = [],
   next_id: Int = 1,
 }
 
 pub Yard is Json
+
+pub fn Yard.new() -> Yard { Yard {} }
 
 // Returns the new row's id. No id is used twice, so a stale entry can't land on a newer row.
 pub fn Yard.add(edit self, name: Str, contents: Str, row: Row) -> ignorable Int {
@@ -29,9 +31,25 @@ pub fn Yard.add(edit self, name: Str, contents: Str, row: Row) -> ignorable Int 
   @next_id - 1
 }
 
-pub fn Yard.windrow(edit self, id: Int) -> edit Windrow fails Refusal {
-  index = @windrows.find_where(windrow => windrow.id == id) else fail Refusal.stretch_gone
-  @windrows[index]
+pub fn Yard.describe(edit self, id: Int, name: Str, contents: Str) {
+  index = @index_of(id)
+  @windrows[index].name = name
+  @windrows[index].contents = contents
+}
+
+pub fn Yard.remove(edit self, id: Int) { @windrows.retain(windrow => windrow.id != id) }
+
+pub fn Yard.set_thresholds(edit self, thresholds: Thresholds, units: Units) {
+  (@thresholds, @units) = (thresholds, units)
+}
+
+pub fn Yard.change_row(edit self, id: Int, change: Change, now: Moment) {
+  index = @index_of(id)
+  @windrows[index].row.apply(change, @thresholds, now)
+}
+
+fn Yard.index_of(self, id: Int) -> Size {
+  @windrows.find_where(windrow => windrow.id == id) else fail Refusal.stretch_gone
 }
 
 // One stretch in one round, which is all that a diagnosis ever gets to see.
