@@ -55,6 +55,17 @@ test "a yard that an earlier build saved reads as it was" {
   expect tab.has_text(css(".filed"), "Core: 105.8 °F, lukewarm") and tab.is_visible("Read it")
 }
 
+test "a saved yard in which two rows could share an id, or a row has changed length, is reported" {
+  (sound, damaged) = each(
+    (`"id":2`, `"id":1`),
+    (`"next_id":6`, `"next_id":5`),
+    (`375000},"notes":{"answers":[["crust"`, `300000},"notes":{"answers":[["crust"`),
+  )
+  tab = open_tab("/")
+  tab.store(:local, "yard", earlier_yard.replace(sound, damaged))
+  expect tab.has_text(role(:alert), "The saved yard couldn't be read")
+}
+
 test "the page fits a phone" {
   set_time_limit(120s)
   tab = open_tab("/")

@@ -29,6 +29,10 @@ pub type Row { pub readonly stretches: List<Stretch>, pub readonly turns: List<T
   claim cover_a_row(@stretches)
   claim every turn in @turns { cover_a_row(turn.stretches) }
 
+  // Every round covers the same ground.
+  claim every turn in @turns { end_of(turn.stretches) == end_of(@stretches) }
+  claim every method { end_of(@stretches) == end_of(old @stretches) }
+
 pub Row is Json
 
 // There is no gap between the stretches, and no overlap.
@@ -38,8 +42,11 @@ fn cover_a_row(stretches: [Stretch]) -> Bool {
     and (every i in 1..stretches.size { stretches[i - 1].span.to == stretches[i].span.from })
 }
 
+fn end_of(stretches: [Stretch]) -> Amount? { stretches.last()?.span.to }
+
 pub fn Row.new(length: Amount) -> Row {
   require length > 0
+  claim end_of(result.stretches) == length
 
   Row { stretches: [Stretch { span: Span { from: 0, to: length }, notes: Notes() }], turns: [] }
 }
@@ -278,6 +285,8 @@ pub type Change =
   | join(cut: Amount)
 
 pub fn Row.apply(edit self, change: Change, thresholds: Thresholds, now: Moment) {
+  claim if fails { identical(self, old self) }
+
   match change {
     :enter(place, entry) => @enter(place, entry, now)
     :turn(round) => @turn(round, thresholds, now)

@@ -19,6 +19,14 @@ pub type Yard {
   pub readonly windrows: List<Windrow> = [],
   next_id: Int = 1,
 }
+  claim every windrow in @windrows { windrow.id < @next_id }
+  // allow(slow-guard): A yard has tens of rows, each added by hand.
+  claim every later in 0..@windrows.size {
+    every earlier in 0..later { @windrows[earlier].id != @windrows[later].id }
+  }
+
+  // So not even a removed row's id is used again.
+  claim every method { @next_id >= old @next_id }
 
 pub Yard is Json
 
@@ -26,24 +34,55 @@ pub fn Yard.new() -> Yard { Yard {} }
 
 // Returns the new row's id. No id is used twice, so a stale entry can't land on a newer row.
 pub fn Yard.add(edit self, name: Str, contents: Str, row: Row) -> ignorable Int {
+  claim result == old @next_id
+  claim identical(@windrows, old @windrows + [Windrow { id: result, name, contents, row }])
+
   @windrows.push(Windrow { id: @next_id, name, contents, row })
   @next_id += 1
   @next_id - 1
 }
 
 pub fn Yard.describe(edit self, id: Int, name: Str, contents: Str) {
+  claim @windrows.size == old @windrows.size
+  claim every i, was in old @windrows {
+    identical(@windrows[i], if was.id == id { Windrow { ..was, name, contents } } else { was })
+  }
+
   index = @index_of(id)
   @windrows[index].name = name
   @windrows[index].contents = contents
 }
 
-pub fn Yard.remove(edit self, id: Int) { @windrows.retain(windrow => windrow.id != id) }
+pub fn Yard.remove(edit self, id: Int) {
+  claim identical(@windrows, (old @windrows).filter(windrow => windrow.id != id))
+
+  @windrows.retain(windrow => windrow.id != id)
+}
 
 pub fn Yard.set_thresholds(edit self, thresholds: Thresholds, units: Units) {
   (@thresholds, @units) = (thresholds, units)
 }
 
 pub fn Yard.change_row(edit self, id: Int, change: Change, now: Moment) {
+  claim if fails { identical(self, old self) }
+  claim if succeeds {
+    any windrow in old @windrows { windrow.id == id }
+  }
+
+  // A change reaches no other row.
+  claim @windrows.size == old @windrows.size
+  claim every i, was in old @windrows { was.id == id or identical(@windrows[i], was) }
+
+  // Its own row takes it, unless that row refuses it.
+  claim every i, was in old @windrows {
+    if was.id == id {
+      match was.row.after(change, @thresholds, now) {
+        some(row) => succeeds and identical(@windrows[i], Windrow { ..was, row })
+        none => fails
+      }
+    }
+  }
+
   index = @index_of(id)
   @windrows[index].row.apply(change, @thresholds, now)
 }
