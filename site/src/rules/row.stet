@@ -33,6 +33,10 @@ pub type Row { pub readonly stretches: List<Stretch>, pub readonly turns: List<T
   claim every turn in @turns { end_of(turn.stretches) == end_of(@stretches) }
   claim every method { end_of(@stretches) == end_of(old @stretches) }
 
+  // These hold of any method that's added later, too.
+  claim every method { keeps_ended_rounds(old @turns, @turns) }
+  claim every method except [undo_turn, apply] { @turns.size >= old @turns.size }
+
 pub Row is Json
 
 // There is no gap between the stretches, and no overlap.
@@ -43,6 +47,18 @@ fn cover_a_row(stretches: [Stretch]) -> Bool {
 }
 
 fn end_of(stretches: [Stretch]) -> Amount? { stretches.last()?.span.to }
+
+// While a round stays ended, it keeps its thresholds, its stretches and every answer but its jars'.
+pub spec fn keeps_ended_rounds(before: [Turn], after: [Turn]) -> Bool {
+  every round in 0..min(before.size, after.size) {
+    identical(after[round].thresholds, before[round].thresholds)
+      and after[round].stretches.size == before[round].stretches.size
+      and (every i, was in before[round].stretches {
+        after[round].stretches[i].span == was.span
+          and keeps_all_but_jars(was.notes, after[round].stretches[i].notes)
+      })
+  }
+}
 
 pub fn Row.new(length: Amount) -> Row {
   require length > 0
@@ -286,6 +302,7 @@ pub type Change =
 
 pub fn Row.apply(edit self, change: Change, thresholds: Thresholds, now: Moment) {
   claim if fails { identical(self, old self) }
+  claim change == :undo_turn or @turns.size >= old @turns.size
 
   match change {
     :enter(place, entry) => @enter(place, entry, now)

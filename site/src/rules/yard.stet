@@ -7,7 +7,7 @@ import ../key/suspects { Suspect }
 import ./diagnosis { shows_fire, verdict }
 import ./inquiry
 import ./notes { Notes }
-import ./row { Change, Place, Refusal, Row, Stretch }
+import ./row { Change, Place, Refusal, Row, Stretch, keeps_ended_rounds }
 import ./thresholds { Thresholds }
 import ./units { Units }
 
@@ -27,6 +27,17 @@ pub type Yard {
 
   // So not even a removed row's id is used again.
   claim every method { @next_id >= old @next_id }
+
+  claim every method except [set_thresholds] {
+    identical(@thresholds, old @thresholds) and @units == old @units
+  }
+  claim every method {
+    every before in old @windrows {
+      every after in @windrows {
+        after.id != before.id or keeps_ended_rounds(before.row.turns, after.row.turns)
+      }
+    }
+  }
 
 pub Yard is Json
 
@@ -60,6 +71,8 @@ pub fn Yard.remove(edit self, id: Int) {
 }
 
 pub fn Yard.set_thresholds(edit self, thresholds: Thresholds, units: Units) {
+  claim identical(self, Yard { ..old self, thresholds, units })
+
   (@thresholds, @units) = (thresholds, units)
 }
 
@@ -83,6 +96,14 @@ pub fn Yard.change_row(edit self, id: Int, change: Change, now: Moment) {
     }
   }
 
+  // A turn files the thresholds that are in force.
+  claim every windrow in @windrows {
+    if succeeds and windrow.id == id and change is :turn(round) {
+      windrow.row.turns.size == round + 1
+        and identical(windrow.row.turns[round].thresholds, @thresholds)
+    }
+  }
+
   index = @index_of(id)
   @windrows[index].row.apply(change, @thresholds, now)
 }
@@ -98,11 +119,29 @@ pub fn Case.signs(self) -> List<Sign> { @notes.signs(@thresholds) }
 
 pub fn Case.clues_at_risk(self) -> List<Question> { inquiry.clues_at_risk(@notes, @thresholds) }
 
+// There is a case for each stretch, with that stretch's notes and no others.
+spec fn are_cases_of(cases: [Case], id: Int, round: Size, stretches: [Stretch]) -> Bool {
+  cases.size == stretches.size
+    and (every i, case in cases {
+      case.windrow_id == id
+        and case.place.round == round
+        and case.place.span == stretches[i].span
+        and identical(case.notes, stretches[i].notes)
+    })
+}
+
 pub fn Windrow.open_cases(self, thresholds: Thresholds) -> List<Case> {
+  claim are_cases_of(result, @id, @row.turns.size, @row.stretches)
+  claim every case in result { identical(case.thresholds, thresholds) }
+
   @cases(@row.round(), @row.stretches, thresholds)
 }
 
 pub fn Windrow.ended_cases(self, round: Size) -> List<Case> {
+  require round < @row.turns.size
+  claim are_cases_of(result, @id, round, @row.turns[round].stretches)
+  claim every case in result { identical(case.thresholds, @row.turns[round].thresholds) }
+
   turn = @row.turns[round]
   @cases(round, turn.stretches, turn.thresholds)
 }
