@@ -3,6 +3,7 @@ import icons { Icon }
 import widgets/dialog
 import widgets/toasts
 import widgets/tooltips
+import ./rules/yard { Yard }
 import ./state
 import ./views/bench { Bench }
 import ./views/panel { Panel }
@@ -12,6 +13,13 @@ import ./views/settings { Settings }
 // No turn is recorded, and no row removed, without asking first.
 claim before state.turn(_) { dialog.confirm returned true }
 claim before state.remove_row(_) { dialog.confirm returned true }
+
+// Nor can other code go around those two, and have the yard do it.
+claim before Yard.change_row(_, _, change, _) {
+  change is not :turn(_) or dialog.confirm returned true
+}
+
+claim before Yard.remove(_, _) { dialog.confirm returned true }
 
 view Page() {
   var is_adding = false
