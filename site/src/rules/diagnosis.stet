@@ -74,6 +74,12 @@ pub fn contenders(signs: [Sign]) -> List<Suspect> {
 
 // The suspects that the fewest answers count against, with the best supported first.
 pub fn nearest(signs: [Sign]) -> List<Suspect> {
+  claim every suspect: Suspect {
+    result.has(suspect) == (every rival: Suspect {
+      objections(signs, suspect).size <= objections(signs, rival).size
+    })
+  }
+
   fewest = Suspect.all.map(suspect => objections(signs, suspect).size).min()
   Suspect.all
     .filter(suspect => objections(signs, suspect).size == fewest)

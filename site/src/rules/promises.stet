@@ -4,7 +4,7 @@ import ../key/questions { Question }
 import ../key/remedies { remedy }
 import ../key/signs { Sign }
 import ../key/suspects { Suspect }
-import ./diagnosis { leads, objections, shows_fire, stands, verdict }
+import ./diagnosis { brightness, leads, objections, points, shows_fire, stands, verdict }
 import ./inquiry { next_question }
 import ./notes { Notes, Reading }
 import ./thresholds { Thresholds }
@@ -70,6 +70,12 @@ pub proof fn withdrawing_brings_back(
     notes.after(:withdraw(question), now).signs(thresholds).has(sign)
       == (notes.signs(thresholds).has(sign) and sign.question != question)
   }
+}
+
+// Of two suspects that stand, the one with fewer points is never the brighter.
+pub proof fn brightness_follows_points(signs: [Sign], ahead: Suspect, behind: Suspect) {
+  require stands(signs, ahead) and points(signs, ahead) >= points(signs, behind)
+  claim brightness(signs, ahead) >= brightness(signs, behind)
 }
 
 pub proof fn what_dismisses_cooling(sign: Sign) {

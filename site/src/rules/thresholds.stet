@@ -59,6 +59,10 @@ pub data OutOfOrder { limit: Limit, below: Limit }
 pub fn Thresholds.usual() -> Thresholds { Thresholds { own: Map() } }
 
 pub fn Thresholds.new(own: Map<Limit, Amount>) -> Thresholds {
+  claim if succeeds {
+    every limit, amount in own { result.at(limit) == amount }
+  }
+
   if first_out_of_order(own) is some(problem) { fail problem }
   Thresholds { own }
 }
@@ -85,6 +89,11 @@ pub fn Thresholds.band(self, gauge: Gauge, amount: Amount) -> Sign {
   claim result.question == gauge.question()
   claim if gauge == :core { result.warns_of_fire() == (amount >= @at(:core_fire)) }
   claim if gauge == :edge { result.warns_of_fire() == (amount >= @at(:edge_fire)) }
+
+  // A reading is in a limit's band, or a higher one, exactly if it has reached that limit.
+  claim every limit: Limit {
+    if limit.gauge == gauge { (Int(result) >= Int(limit.band)) == (amount >= @at(limit)) }
+  }
 
   reached = Limit.all.last_where(limit => limit.gauge == gauge and amount >= @at(limit))
   reached?.band else gauge.lowest_band

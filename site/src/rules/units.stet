@@ -66,6 +66,9 @@ pub fn Units.figure(self, quantity: Quantity, amount: Amount) -> Text {
 // The least amount that can be typed and isn't below this one. A threshold is shown in this way, so
 // that typing the figure that's shown for it always reaches it.
 pub fn Units.round_up(self, quantity: Quantity, amount: Amount) -> Amount {
+  spec tenth = scale(quantity, self).steps_per_tenth
+  claim amount <= result < amount + tenth and result % tenth == 0
+
   step = scale(quantity, self).steps_per_tenth
   i32(Int(amount).ceil_div(step) * step)
 }
