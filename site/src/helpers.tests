@@ -47,3 +47,10 @@ pub fn turn(tab: BrowserTab) {
 }
 
 pub fn pick_stretch(tab: BrowserTab, span: Str) { tab.click(css(".stretch", text: span)) }
+
+pub fn add_row(tab: BrowserTab, name: Str, length: Str) {
+  tab.click("Add a row")
+  tab.type("Name", name)
+  tab.type("Length (m)", length)
+  tab.click("Save")
+}

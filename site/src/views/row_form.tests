@@ -1,14 +1,7 @@
-import test_tabs { BrowserTab, css, open_tab, role }
-import ../helpers { pick_row }
+import test_tabs { css, open_tab, role }
+import ../helpers { add_row, pick_row }
 
 with test_tabs
-
-fn add_row(tab: BrowserTab, name: Str, length: Str) {
-  tab.click("Add a row")
-  tab.type("Name", name)
-  tab.type("Length (m)", length)
-  tab.click("Save")
-}
 
 test "a new row is picked, and ready to key" {
   tab = open_tab("/")
