@@ -1,5 +1,6 @@
 import test_tabs { BrowserTab, css, open_tab, role }
-import ../helpers { choose, measure, pick_row, tile_note, turn }
+import ../key/questions { Question }
+import ../helpers { choose, lamp_text, measure, observe, pick_row, record, tile_note, turn }
 
 with test_tabs
 
@@ -71,4 +72,53 @@ test "a figure that's shown rounded means what it says" {
   tab.type("Cut at (ft)", "131.2")
   tab.click("Split it")
   expect tab.has_text(role(:alert), "Enter a distance inside 0–131.2 ft")
+}
+
+test "the yard's own fire threshold raises the warning on every screen" {
+  (question, field) = each((Question.core, "Core fire risk"), (Question.edge, "Edge fire risk"))
+  tab = open_tab("/")
+  observe(tab, [:hard_crust])
+  turn(tab)
+  record(tab, [(question, "75")])
+  expect tab.count(css(".lamp.fire")) == 0
+
+  set(tab, field, "75")
+  expect tab.texts(css(".bay:has(.lamp.fire) .bay-verdict")) == ["Signs of fire"]
+  expect lamp_text(tab) == "Do not turn this row" and tab.count(css(".readout .lamp.fire")) == 1
+  expect tab.texts(css(".stretch:has(.lamp.fire)")) == ["0–40 m"]
+  expect tab.count(css(".lamp-head .primary")) == 0
+
+  for (sheet, remedies) in [("Finding", "Remedy Do not turn it"), ("Finding before turn 1", "")] {
+    tab.click(sheet)
+    expect tab.texts(css(".notice"))[0] == "Do not turn this row. It shows signs of fire."
+    expect tab.texts(css("dialog .remedy h3")).join(", ") == remedies
+    tab.click("Close")
+  }
+
+  tab.click("Record a turn")
+  expect tab.has_text(
+    css("dialog"),
+    "This row shows signs of fire, and turning could set it alight.",
+  )
+}
+
+test "a second change of thresholds keeps the first, and the question shows both" {
+  tab = open_tab("/")
+  set(tab, "Core fire risk", "75")
+  set(tab, "Core lukewarm", "30")
+  choose(tab, :core)
+  expect tab.texts(css(".bands small"))
+    == ["under 30 °C", "from 30 °C", "from 55 °C", "from 70 °C", "from 75 °C"]
+  tab.type("Reading", "75")
+  expect tab.texts(css(".bands [aria-current=true] strong")) == ["Fire risk"]
+}
+
+test "a turn files what another tab answered and set while it was being confirmed" {
+  tab = open_tab("/")
+  other = open_tab("/")
+  tab.click("Record a turn")
+  record(other, [(:core, "72")])
+  set(other, "Core too hot", "75")
+  tab.click("It's been turned anyway")
+  expect other.texts(css(".filed small")) == ["Core: 72 °C, working heat"]
 }
