@@ -44,3 +44,18 @@ test "rows are removed only after asking, and an empty yard says what to do" {
   tab.reload()
   expect tab.is_visible("The yard is empty. Add a row to start keying.")
 }
+
+test "removing a row leaves the others, even if another tab has replaced it meanwhile" {
+  tab = open_tab("/")
+  other = open_tab("/")
+  pick_row(tab, "Row 5")
+  for label in ["Edit", "Remove"] { tab.click(label) }
+  if each(false, true) {
+    pick_row(other, "Row 5")
+    for label in ["Edit", "Remove", "Remove it"] { other.click(label) }
+  }
+
+  add_row(other, "North", "20")
+  tab.click("Remove it")
+  expect tab.texts(css(".bay strong")) == ["Row 1", "Row 2", "Row 3", "Row 4", "North"]
+}
