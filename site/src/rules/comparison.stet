@@ -5,8 +5,17 @@ import ../key/signs { Sign, signs_of }
 import ../key/suspects { Suspect }
 import ./diagnosis { objections, points }
 
+spec fn is_no_worse(signs: [Sign], suspect: Suspect, rival: Suspect) -> Bool {
+  (against, against_rival) = (objections(signs, suspect).size, objections(signs, rival).size)
+  against < against_rival
+    or (against == against_rival and points(signs, suspect) >= points(signs, rival))
+}
+
 // The two best suspects. If fewer than two stand, the nearest misses make up the pair.
 pub fn closest_pair(signs: [Sign]) -> (Suspect, Suspect) {
+  tested claim result.0 != result.1 and is_no_worse(signs, result.0, result.1)
+  tested claim every other: Suspect { other == result.0 or is_no_worse(signs, result.1, other) }
+
   ranked =
     Suspect.all.sorted_by(suspect => (objections(signs, suspect).size, -points(signs, suspect)))
   (ranked[0], ranked[1])
@@ -22,3 +31,8 @@ pub fn distinctive(suspect: Suspect, rival: Suspect, question: Question) -> List
 expect closest_pair([:ammonia, :steady_steam]) == (:excess_nitrogen, :overheating)
 expect distinctive(:waterlogged, :dry, :squeeze) == [:streams, :drips, :falls_apart]
 expect distinctive(:waterlogged, :dry, :vapor) == []
+
+test "a comparison doesn't open on a dismissed suspect, however much speaks for it" {
+  (first, second) = closest_pair([:earthy, :dark_seepage, :streams])
+  expect first == :oversized and second != :waterlogged
+}
