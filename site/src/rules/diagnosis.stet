@@ -155,7 +155,6 @@ pub fn verdict(signs: [Sign]) -> Verdict {
   level = ranked.filter(suspect => points(signs, suspect) == points(signs, best))
   prove every suspect: Suspect { level.has(suspect) == is_unbeaten(signs, suspect) }
   prove level.has(best) and has_no_repeats(level)
-  prove is_unbeaten(signs, level[0])
   prove level.size == 1 or (is_unbeaten(signs, level[1]) and level[0] != level[1])
   if level.size == 1 { :leading(best) } else { :tied(level) }
 }
