@@ -27,35 +27,56 @@ These are proved of the code in site/src/rules, for all answers and thresholds.
 - **Order doesn't matter.** The same answers give the same signs, which are all that the suspects are worked out from.
 - **Skipping eliminates nothing,** and every suspect stands at first.
 - **A dismissed suspect names exactly the answers that rule it out.** Withdrawing one brings it back, unless it also names another.
-- **A turn files every observation, and carries none over.** An entry changes only the round, between two turns, that it was made in. An ended round takes no answer but that of a jar which was filled in it. A turn can't be undone over newer observations.
-- **The key asks for an easiest telling clue** that wasn't skipped, and goes on until there are none.
-- **The lamp is never out** while turning would lose a telling clue, or any clue that could dismiss one standing suspect and spare another. A skipped clue still counts.
-- **A sign of fire outranks everything.** No other answer can hide it, and it stops that stretch's questions.
+- **A leader stands, and has more points than any other suspect that stands.** Once there's an answer, and short of a fire, such a suspect is always named. It's identified just when it stands alone and a telltale sign has shown. A tie names exactly those that share the top, and nothing fits only if none stands.
+- **Points are 3 for a telltale sign and 1 for a typical one.** Only a dismissed suspect is dark, and of two that stand, the one with fewer points is never the brighter.
+- **A stretch is given only its leader's remedy,** or "Do not turn it".
+- **The key asks for an easiest telling clue** that wasn't skipped, and goes on until there are none. The telling clues are exactly those defined under "Where the brief was silent". So digging and jars come last, and short of a fire, the key never ends without asking for the core's temperature.
+- **The lamp is never out** while turning would lose a telling clue, or any clue that could dismiss one standing suspect and spare another. A skipped clue still counts. No other clue lights it.
+- **A sign of fire outranks everything.** A burnt smell, smoke, charring, or a core or an edge at its fire threshold always raises the fire warning, gives that stretch "Do not turn it", and stops its questions.
 - **"Do not turn it" goes for the whole row.** While that's any stretch's remedy, the lamp gives a warning, and no stretch is given another remedy. The warning is of fire if a sign of one was seen, and otherwise that smoldering is suspected. Nothing else raises it or withholds a stretch's remedy.
 - **Cooling down hides no fault.** It's never found for a stretch that shows a telltale sign of another suspect. It's dismissed by just those signs, a core that isn't lukewarm, and any other answer that dismisses Working well.
 - **Winter doesn't hide Overheating.** No answer about crust, seepage, vapor, edge or weather dismisses it, short of a sign of fire.
-- **A row's stretches have no gap or overlap.**
+- **A measurement falls in the highest band whose threshold it has reached.**
+- **A turn files every observation, and carries none over.** An entry changes only the stretch and the round, between two turns, that it was made in, and only its own question's answer or jar.
+- **An ended round keeps the thresholds that were in force at its turn,** and is diagnosed by them. A jar that was filled in it can still be read, and none of its other answers can change.
+- **Undoing a turn brings back that round as it's filed,** and leaves the earlier turns alone. It's refused just when there's no turn, or there are newer observations.
+- **A row keeps its length, and its stretches have no gap or overlap.** A split leaves the answers on the side that was chosen, and the other side blank. A join loses no observation, and is refused if both sides have some. Neither touches another stretch.
+- **An entry, a turn, an undo, a split or a join reaches only its own row,** and changes nothing if it's refused. Adding, renaming or removing a row leaves the others alone, and no row's id is used twice.
 
-It's also proved, given Stet's model of a page, that no turn is recorded and no row removed without asking.
+It's also proved, given Stet's model of a page, that no turn is recorded and no row removed without asking. That doesn't cover which row was asked about, or code that would replace the whole saved yard, of which there's none.
 
-These are only tested:
+### Where the proofs stop
 
-- All that the page draws and prints, that its controls pass the rules the right row and round, and saving, in one tab or two.
-- That the views heed the warning: the panel, the readout, the findings, the suspects' pages and Record a turn.
-- Which clues count as telling, and which of several equally easy ones comes first.
-- Points, brightness, ties, comparisons and units. Of the bands, only the fire thresholds are proved.
-- That splitting and joining keep answers on the right stretch.
+- They take the tables in key/ as given: what speaks for and against each suspect, how easy and how fragile each clue is, and the remedies. The exceptions are the rules above on fire, Cooling down and Overheating, and that only Smoldering's remedy is "Do not turn it".
+- They cover calls that return, and don't show that nothing panics.
+- They end where a view is handed a row's cases, and begin again where the yard is handed a change.
+
+### Checked at run time
+
+- Thresholds have to rise, which is checked when they're set and when they're read.
+- A saved yard is checked as it's read, for its rows' ids, lengths and stretches, and that each answer is under its own question. If it fails, the page says so and shows the sample rows.
+
+### Only tested
+
+- That the controls pass the rules the right row, round and stretch, and that each kind of change reaches its own rule. Two tabs take random steps on two rows, and are read back against a plain model.
+- Saving, in one tab or two, and that an earlier build's yard still reads. A browser has no lock, so if two tabs save within a few milliseconds, one change may be lost.
+- All that the page draws and prints.
+- That the views heed the warning and the yard's own thresholds: the panel, the readout, the findings, the suspects' pages and Record a turn.
+- How a question's strength is scored. That the strongest of several equally easy ones comes first is proved.
+- Comparisons, the order of the nearest misses, the thresholds form, and reading and showing units.
 - That a textbook case of each suspect is keyed to it, and that a sound row, hot or lukewarm, is left to its schedule. No test can say that the key is true to real compost.
 
 ## Where the brief was silent
 
 - If several answers each rule a suspect out, it names them all, and returns when the last is withdrawn. Anything else would make their order matter.
-- A clue is *telling* if it separates suspects that are under 5 points behind the leader, confirms a lone leader, or could dismiss a long shot without a meter, a spade or a jar. The core's temperature always is. The lamp is more cautious, so it can be lit after the last question, and the key then lists what's left.
+- A clue is *telling* if it separates suspects that are under 5 points behind the leader, confirms a lone leader, or could dismiss a long shot without a meter, a spade or a jar. The core's temperature always is, and so is every clue when nothing fits. None is once it's answered or in a jar, or on a stretch that shows a sign of fire. The lamp is more cautious, so it can be lit after the last question, and the key then lists what's left.
 - A lukewarm core is Cooling down's telltale sign, so it can lead on that answer alone. Its typical signs are Working well's, apart from even steam and a warm edge.
 - The key looks for one fault in each stretch. If none fits, it says so and names the nearest.
 - A turn is of the whole row, and clears even the answers that outlast it, such as age. An amber or red lamp warns, but doesn't stop a turn from being recorded.
 - While a row must not be turned, other remedies are withheld from the suspects' pages too, and from its ended rounds' findings, which carry the warning. A round that ended under a warning keeps only that remedy, and raises no warning in the next.
 - New thresholds apply to open rounds. An ended round keeps those of its day.
+- Undoing a turn reopens its round under today's thresholds, and drops any splits, joins and skips made since.
+- After a join, the observed side's answers stand for the whole stretch.
 - A row's length is fixed once it's added.
 
 ## The code
