@@ -94,6 +94,10 @@ pub fn Row.enter(edit self, place: Place, entry: Entry, now: Moment) {
     differs_only_in_jars((old @turns)[place.round], @turns[place.round], place.span)
   }
 
+  claim if place.round < @turns.size and succeeds {
+    takes_just(entry, now, (old @turns)[place.round], @turns[place.round], place.span)
+  }
+
   // A jar that was filled before a turn can still be read after it.
   claim if place.round < @turns.size and entry is :answer(late) {
     files_a_jar((old @turns)[place.round], @turns[place.round], place.span, late)
@@ -130,6 +134,13 @@ spec fn keeps_all_but_jars(before: Notes, after: Notes) -> Bool {
   }
 }
 
+// The stretch has taken this entry and nothing else, so even its other jar is as it was.
+spec fn takes_just(entry: Entry, now: Moment, before: Turn, after: Turn, span: Span) -> Bool {
+  at = before.stretches.find_where(stretch => stretch.span == span) else return false
+  at < after.stretches.size
+    and identical(after.stretches[at].notes, before.stretches[at].notes.after(entry, now))
+}
+
 // If the stretch had a jar for this reading, it now has the reading.
 spec fn files_a_jar(before: Turn, after: Turn, span: Span, reading: Reading) -> Bool {
   at = before.stretches.find_where(stretch => stretch.span == span) else return true
@@ -149,6 +160,7 @@ fn Turn.enter_late(edit self, span: Span, entry: Entry, now: Moment) {
   }
 
   claim differs_only_in_jars(old self, self, span)
+  claim if succeeds { takes_just(entry, now, old self, self, span) }
   claim if entry is :answer(late) { files_a_jar(old self, self, span, late) }
 
   question = match entry {
