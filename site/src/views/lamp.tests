@@ -1,6 +1,6 @@
 import test_tabs { BrowserTab, css, open_tab }
 import ../key/suspects { Suspect }
-import ../helpers { lamp_text, observe, pick_row, pick_stretch, prompt, record, turn }
+import ../helpers { choose, lamp_text, observe, pick_row, pick_stretch, prompt, record, turn }
 
 with test_tabs
 
@@ -118,4 +118,25 @@ test "no screen has another remedy while a stretch must not be turned, and each 
     expect suggests_another_remedy(tab, "dialog") == (may_turn and suspect != :smoldering)
     tab.click("Close")
   }
+}
+
+test "the lamp stays lit for the clue that would break a tie, if a jar dismisses the leader" {
+  set_time_limit(120s)
+  tab = open_tab("/")
+  observe(tab, [
+    :garbage, :hard_crust, :no_seepage, :vent_steam, :flies, :drips, :paste, :food, :frost,
+    :layered, :dry_base,
+  ])
+  record(tab, [
+    (:core, "40"), (:edge, "30"), (:height, "1"), (:age, "0.5"), (:oxygen, "2"), (:acidity, "5"),
+  ])
+  choose(tab, :jar_smell)
+  tab.click("I've taken the sample")
+  expect prompt(tab) == "Leading: Soured"
+  warned_of = tab.texts(css(".readout small"))
+
+  observe(tab, [:jar_earthy])
+  expect tab.texts(css(".bay-verdict"))[0] == "2 suspects tied"
+  expect prompt(tab) == "Which jar warmed up overnight?"
+  expect warned_of == ["Reheat jars"]
 }
