@@ -5,7 +5,7 @@ import ../key/remedies { remedy }
 import ../key/signs { Sign }
 import ../key/suspects { Suspect }
 import ./diagnosis { brightness, leads, objections, points, shows_fire, stands, verdict }
-import ./inquiry { next_question }
+import ./inquiry { clues_at_risk, next_question, telling_clues }
 import ./notes { Notes, Reading }
 import ./thresholds { Thresholds }
 import ./yard { Case, lamp_for, must_not_turn, suspect_to_treat }
@@ -152,4 +152,19 @@ pub proof fn only_a_leader_is_treated(case: Case, cases: [Case]) {
   claim if suspect_to_treat(case, cases) is some(treated) {
     leads(case.signs(), treated) or remedy(treated).order == :keep_out
   }
+}
+
+// Whatever is answered later, the key never wants a fragile clue that the lamp hadn't warned of,
+// unless those answers leave no suspect standing.
+pub proof fn the_lamp_foresees_every_clue(
+  notes: Notes,
+  later: Notes,
+  thresholds: Thresholds,
+  wanted: Question,
+) {
+  require every sign in notes.signs(thresholds) { later.signs(thresholds).has(sign) }
+  require any suspect: Suspect { stands(later.signs(thresholds), suspect) }
+  require wanted.is_fragile and not notes.has_secured(wanted)
+  require telling_clues(later, thresholds).has(wanted)
+  claim clues_at_risk(notes, thresholds).has(wanted)
 }
