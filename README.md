@@ -31,7 +31,8 @@ These are proved of the code in site/src/rules, for all answers and thresholds.
 - **Points are 3 for a telltale sign and 1 for a typical one.** Only a dismissed suspect is dark, and of two that stand, the one with fewer points is never the brighter.
 - **A stretch is given only its leader's remedy,** or "Do not turn it".
 - **The key asks for an easiest telling clue** that wasn't skipped, and goes on until there are none. The telling clues are exactly those defined under "Where the brief was silent". So digging and jars come last, and short of a fire, the key never ends without asking for the core's temperature.
-- **The lamp is never out** while turning would lose a telling clue, or any clue that could dismiss one standing suspect and spare another. A skipped clue still counts. No other clue lights it.
+- **The lamp is never out** while turning would lose a telling clue, or any clue on which two standing suspects differ. A skipped clue still counts. No other clue lights it.
+- **No later answer calls for a fragile clue that the lamp hadn't warned of,** not even a jar's. The exceptions are an answer that's changed or withdrawn, and one that leaves no suspect standing.
 - **A sign of fire outranks everything.** A burnt smell, smoke, charring, or a core or an edge at its fire threshold always raises the fire warning, gives that stretch "Do not turn it", and stops its questions.
 - **"Do not turn it" goes for the whole row.** While that's any stretch's remedy, the lamp gives a warning, and no stretch is given another remedy. The warning is of fire if a sign of one was seen, and otherwise that smoldering is suspected. Nothing else raises it or withholds a stretch's remedy.
 - **Cooling down hides no fault.** It's never found for a stretch that shows a telltale sign of another suspect. It's dismissed by just those signs, a core that isn't lukewarm, and any other answer that dismisses Working well.

@@ -135,8 +135,29 @@ pub fn telling_clues(notes: Notes, thresholds: Thresholds) -> List<Question> {
   uncollected(notes, signs).filter(question => is_telling(question, signs, standing, close))
 }
 
+spec fn separates_standing_suspects(sign: Sign, seen: [Sign]) -> Bool {
+  any one: Suspect {
+    any other: Suspect {
+      stands(seen, one) and stands(seen, other) and fit(sign, one) != fit(sign, other)
+    }
+  }
+}
+
+spec fn may_yet_tell(question: Question, seen: [Sign]) -> Bool {
+  opaque
+  any sign in signs_of(question) { separates_standing_suspects(sign, seen) }
+}
+
+fn is_useful(question: Question, signs: [Sign], standing: [Suspect], close: [Suspect]) -> Bool {
+  claim if lists_the_field(signs, standing, close) {
+    result == (may_yet_tell(question, signs) or would_tell(question, signs))
+  }
+
+  tells_apart(question, standing) or is_telling(question, signs, standing, close)
+}
+
 // The lamp is lit for as long as there are any of these. It's more cautious than the questions are,
-// and also counts a costly clue that could only settle a long shot.
+// and also counts a clue that only bears on long shots, since a jar may yet dismiss the leader.
 pub fn clues_at_risk(notes: Notes, thresholds: Thresholds) -> List<Question> {
   spec seen = notes.signs(thresholds)
   claim every question in result { question.is_fragile and not notes.has_secured(question) }
@@ -144,36 +165,65 @@ pub fn clues_at_risk(notes: Notes, thresholds: Thresholds) -> List<Question> {
     result.has(question) == question.is_fragile
   }
 
-  // The lamp isn't lit for a clue that's of no use.
-  claim every question in result {
-    would_tell(question, seen)
-      or (any sign: Sign {
-        sign.question == question and dismisses_only_some(sign, seen)
-      })
-  }
-
-  claim if shows_fire(seen) { result.is_empty() }
-
-  // Short of a fire, nobody turns under a dark lamp and loses a sign that would have dismissed one
-  // standing suspect and spared another.
-  claim every sign: Sign {
-    if sign.question.is_fragile
-        and not notes.answers.has(sign.question)
-        and not notes.jars.has(sign.question)
+  // Short of a fire, nobody turns under a dark lamp and loses a clue that would have told two
+  // standing suspects apart. Nor is the lamp lit for a clue that's of no use.
+  claim every question: Question {
+    result.has(question)
+      == (question.is_fragile
         and not shows_fire(seen)
-        and (any one: Suspect { stands(seen, one) and fit(sign, one) == :rules_out })
-        and (any other: Suspect { stands(seen, other) and fit(sign, other) != :rules_out }) {
-      result.has(sign.question)
-    }
+        and not notes.answers.has(question)
+        and not notes.jars.has(question)
+        and (may_yet_tell(question, seen) or would_tell(question, seen)))
   }
 
   signs = notes.signs(thresholds)
   (standing, close) = (ranking(signs), contenders(signs))
   prove lists_the_field(signs, standing, close)
-  uncollected(notes, signs).filter(question => {
-    question.is_fragile
-      and (divides(question, standing) or is_telling(question, signs, standing, close))
-  })
+  uncollected(notes, signs)
+    .filter(question => question.is_fragile and is_useful(question, signs, standing, close))
+}
+
+spec fn was_foreseeable(sign: Sign, seen: [Sign], later: [Sign]) -> Bool {
+  if separates_close_suspects(sign, later)
+      or dismisses_only_some(sign, later)
+      or confirms_lone_leader(sign, later) {
+    separates_standing_suspects(sign, seen) or confirms_lone_leader(sign, seen)
+  }
+}
+
+proof fn a_telling_sign_was_foreseeable(sign: Sign, seen: [Sign], later: [Sign]) {
+  require every earlier in seen { later.has(earlier) }
+  claim was_foreseeable(sign, seen, later)
+
+  // Answers only ever dismiss suspects, and no two suspects share a telltale sign.
+  prove every suspect: Suspect { stands(seen, suspect) or not stands(later, suspect) }
+  prove every one: Suspect {
+    every other: Suspect {
+      one == other or fit(sign, one) != :telltale or fit(sign, other) != :telltale
+    }
+  }
+
+  prove every suspect: Suspect { stands(seen, suspect) or not is_close(later, suspect) }
+  prove every suspect: Suspect { stands(seen, suspect) or not is_close(seen, suspect) }
+  prove every suspect: Suspect {
+    if stands(seen, suspect)
+        and (every rival: Suspect { rival == suspect or not stands(seen, rival) }) {
+      is_close(seen, suspect)
+    }
+  }
+}
+
+// A clue that more answers make telling already told two of the standing suspects apart, or was
+// telling then.
+pub proof fn a_telling_clue_was_foreseeable(question: Question, seen: [Sign], later: [Sign]) {
+  require every sign in seen { later.has(sign) }
+  require any suspect: Suspect { stands(later, suspect) }
+  require would_tell(question, later)
+  claim would_tell(question, seen) or may_yet_tell(question, seen)
+
+  prove every sign in signs_of(question) { was_foreseeable(sign, seen, later) } by {
+    a_telling_sign_was_foreseeable(sign, seen, later)
+  }
 }
 
 // The easiest telling clue that wasn't skipped. Of those that are equally easy, it's the strongest.

@@ -5,7 +5,7 @@ import ../key/remedies { remedy }
 import ../key/signs { Sign }
 import ../key/suspects { Suspect }
 import ./diagnosis { brightness, leads, objections, points, shows_fire, stands, verdict }
-import ./inquiry { clues_at_risk, next_question, telling_clues }
+import ./inquiry { a_telling_clue_was_foreseeable, clues_at_risk, next_question, telling_clues }
 import ./notes { Notes, Reading }
 import ./thresholds { Thresholds }
 import ./yard { Case, lamp_for, must_not_turn, suspect_to_treat }
@@ -167,4 +167,6 @@ pub proof fn the_lamp_foresees_every_clue(
   require wanted.is_fragile and not notes.has_secured(wanted)
   require telling_clues(later, thresholds).has(wanted)
   claim clues_at_risk(notes, thresholds).has(wanted)
+
+  a_telling_clue_was_foreseeable(wanted, notes.signs(thresholds), later.signs(thresholds))
 }
