@@ -67,3 +67,14 @@ test "a question says whether turning loses it, and its receipt counts only its 
   tab.click("Mild")
   expect tab.texts(css(".receipt")) == ["“Weather: Mild” dismissed 1 suspect."]
 }
+
+test "a double click takes one sample, and not the next jar's too" {
+  set_time_limit(120s)
+  tab = open_tab("/")
+
+  // At a tablet's width, both jars have their button in the same place.
+  tab.resize(800, 800)
+  while not tab.is_visible("I've taken the sample") { tab.click("Skip") }
+  tab.double_click("I've taken the sample")
+  expect tab.is_visible("Discard Reheat jars") and not tab.is_visible("Discard Sealed jar")
+}
