@@ -1,4 +1,5 @@
 import test_tabs { BrowserTab, css, open_tab, role }
+import ../key/questions { Question }
 import ../helpers { choose, measure, prompt }
 
 with test_tabs
@@ -77,4 +78,28 @@ test "a double click takes one sample, and not the next jar's too" {
   while not tab.is_visible("I've taken the sample") { tab.click("Skip") }
   tab.double_click("I've taken the sample")
   expect tab.is_visible("Discard Reheat jars") and not tab.is_visible("Discard Sealed jar")
+}
+
+test "a key that bounces collects one clue, whichever question comes next" {
+  set_time_limit(120s)
+  tab = open_tab("/")
+  for _ in Question.all {
+    asked = prompt(tab)
+    if tab.is_visible("Reading") {
+      tab.type("Reading", "5")
+    } else {
+      tab.focus(css("#keying :is(.choice:first-child, .primary)"))
+    }
+
+    tab.press("enter")
+    tab.press("enter")
+    eraser = css("[data-question] .icon[aria-label]")
+    expect tab.count(eraser) == 1
+
+    tab.click(eraser)
+    expect prompt(tab) == asked
+    tab.click("Skip")
+  }
+
+  expect not tab.is_visible("Skip")
 }
