@@ -31,7 +31,8 @@ pub view QuestionCard(case: Case, question: Question, on.enter: Entry) {
       on.answer={on.enter(:answer(value))}
     />
   } else if question.needs_jar() and not @is_secured {
-    <div class="row">
+    // Each jar has a button of its own, so that a double press can't fill the next one too.
+    <div key={question} class="row">
       <button class="primary" on.click={on.enter(:fill_jar(question))}>
         "I've taken the sample"
       </button>
