@@ -80,3 +80,24 @@ test "an old jar that's been lost can be written off" {
   tab.click("The sample is lost")
   expect not tab.is_visible("Read it") and not tab.has_text(css(".filed"), "Sealed jar")
 }
+
+test "a jar's filed result outlasts a look at Reread" {
+  tab = open_tab("/")
+  pick_row(tab, "Row 4")
+  for label in ["Read it", "Sour", "Reread sealed jar"] { tab.click(label) }
+  tab.reload()
+  pick_row(tab, "Row 4")
+  expect tab.has_text(css(".filed"), "Sealed jar: Sour")
+}
+
+test "an undo says what it would mix and drop, and can be called off" {
+  tab = open_tab("/")
+  tab.click("Ammonia")
+  turn(tab)
+  for label in ["Split", "Split it", "Undo the last turn"] { tab.click(label) }
+  expect tab.texts(css(".stretch")) == ["0–20 m", "20–40 m"]
+  expect tab.has_text(css("dialog"), "Undo the turn of Row 1 on Mar 1, 2027, 9:00 AM?")
+  expect tab.has_text(css("dialog"), "Any splits, joins and skips made since are dropped.")
+  tab.click("Keep it")
+  expect tab.texts(css(".filed small")) == ["Smell: Ammonia"] and standing(tab).size == 21
+}
