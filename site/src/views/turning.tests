@@ -1,4 +1,5 @@
 import test_tabs { BrowserTab, css, open_tab }
+import ../key/questions { Question }
 import ../helpers { choose, observe, pick_row, prompt, standing, turn }
 
 with test_tabs
@@ -100,4 +101,25 @@ test "an undo says what it would mix and drop, and can be called off" {
   expect tab.has_text(css("dialog"), "Any splits, joins and skips made since are dropped.")
   tab.click("Keep it")
   expect tab.texts(css(".filed small")) == ["Smell: Ammonia"] and standing(tab).size == 21
+}
+
+test "no one press among the earlier turns changes the saved yard" {
+  set_time_limit(120s)
+  tab = open_tab("/")
+  for jar in [Question.jar_smell, :jar_heat] {
+    choose(tab, jar)
+    tab.click("I've taken the sample")
+  }
+
+  observe(tab, [:ammonia, :jar_ammonia])
+  turn(tab)
+  saved = tab.stored(:local, "yard") else panic("the yard has been saved")
+  buttons = ":is(.history, .old-jar) button"
+  labels = tab.texts(css(buttons))
+  expect labels.size >= 4
+  for label in labels {
+    tab.click(css(buttons, text: label))
+    tab.press("escape")
+    expect tab.stored(:local, "yard") == saved
+  }
 }
