@@ -44,7 +44,7 @@ These are proved of the code in site/src/rules, for all answers and thresholds.
 - **A row keeps its length, and its stretches have no gap or overlap.** A split leaves the answers on the side that was chosen, and the other side blank. A join loses no observation, and is refused if both sides have some. Neither touches another stretch.
 - **An entry, a turn, an undo, a split or a join reaches only its own row,** and changes nothing if it's refused. Adding, renaming or removing a row leaves the others alone, and no row's id is used twice.
 
-It's also proved, given Stet's model of a page, that no turn is recorded and no row removed without asking. That doesn't cover which row was asked about, or code that would replace the whole saved yard, of which there's none.
+It's also proved, given Stet's model of a page, that no turn is recorded or undone, and no row removed, without asking. That doesn't cover which row was asked about, or code that would replace the whole saved yard, of which there's none.
 
 ### Where the proofs stop
 

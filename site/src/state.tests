@@ -67,6 +67,7 @@ fn take_step(tab: BrowserTab, edit model: Model, step: Step, at: Int, smell: Sig
       if not model.open.all(other => other.is_blank()) { return false }
       model.open = model.ended.pop() else return false
       tab.click("Undo the last turn")
+      tab.click("Undo it")
     }
     :split_head | :split_tail => {
       if part.to - part.from < 2 { return false }

@@ -6,9 +6,11 @@ import ../rules/diagnosis { verdict }
 import ../rules/yard { Case, Windrow }
 import ../state
 import ../wording { clue_text, headline, span_text }
-import ./answer { Choices, is_first_click }
+import ./answer { Choices }
 import ./finding { Finding }
 import ./section { Section }
+import ./turning { UndoButton }
+import ../rules/notes
 
 // These sit above the key, so that an old jar isn't mistaken for one of this round's.
 pub view OldJars(windrow: Windrow) {
@@ -32,33 +34,44 @@ view OldJar(case: Case, question: Question, turned_at: Moment) {
     <button class="small" on.click={@is_reading = true}>"Read it"</button>
   </div>
   if @is_reading {
-    <dialog.Dialog class="roomy" aria-label={question.title} on.close={@is_reading = false}>
-      <header class="dialog-head">
-        <h2>{question.prompt}</h2>
-        <button class="small" on.click={@is_reading = false}>"Close"</button>
-      </header>
-      <p>
-        "The result is filed with what you observed before that turn, and has no say in today's suspects."
-      </p>
-      <Choices case={case} question={question} on.answer={state.enter(case, :answer(value))}/>
-      <footer>
-        <button class="ghost danger" on.click={state.enter(case, :empty_jar(question))}>
+    <JarDialog case={case} question={question} on.close={@is_reading = false}/>
+  }
+}
+
+view JarDialog(case: Case, question: Question, on.close) {
+  fn enter(entry: notes.Entry) {
+    state.enter(case, entry)
+    on.close()
+  }
+
+  <dialog.Dialog class="roomy" aria-label={question.title} on.close={on.close()}>
+    <header class="dialog-head">
+      <h2>{question.prompt}</h2>
+      <button class="small" on.click={on.close()}>"Close"</button>
+    </header>
+    <p>
+      "The result is filed with what you observed before that turn, and has no say in today's suspects."
+    </p>
+    <Choices case={case} question={question} on.answer={enter(:answer(value))}/>
+    <footer>
+      if case.notes.answers.has(question) {
+        <button class="ghost danger" on.click={enter(:withdraw(question))}>
+          "Withdraw the result"
+        </button>
+      } else {
+        <button class="ghost danger" on.click={enter(:empty_jar(question))}>
           "The sample is lost"
         </button>
-      </footer>
-    </dialog.Dialog>
-  }
+      }
+    </footer>
+  </dialog.Dialog>
 }
 
 pub view History(windrow: Windrow) {
   <section class="plate history" aria-label="Earlier turns">
     <header>
       <h2>"Earlier turns"</h2>
-      if windrow.row.can_undo_turn() {
-        <button class="small" on.click={if is_first_click(event) { state.undo_turn(windrow) }}>
-          "Undo the last turn"
-        </button>
-      }
+      if windrow.row.can_undo_turn() { <UndoButton windrow={windrow}/> }
     </header>
     if windrow.row.turns.is_empty() {
       <p class="muted">
@@ -119,9 +132,18 @@ view Filed(case: Case) {
       </small>
     </div>
     for question in case.notes.jars.keys().filter(filled => case.notes.answers.has(filled)) {
-      <button class="ghost small" on.click={state.enter(case, :withdraw(question))}>
-        "Reread {question.title.lower_ascii()}"
-      </button>
+      <Reread case={case} question={question}/>
     }
   </li>
+}
+
+view Reread(case: Case, question: Question) {
+  var is_reading = false
+
+  <button class="ghost small" on.click={@is_reading = true}>
+    "Reread {question.title.lower_ascii()}"
+  </button>
+  if @is_reading {
+    <JarDialog case={case} question={question} on.close={@is_reading = false}/>
+  }
 }

@@ -1,5 +1,6 @@
-// Recording a turn, which ends the round.
+// Recording a turn, which ends the round, and undoing one.
 import icons { Icon }
+import locale
 import widgets/dialog
 import ../rules/yard { Case, Windrow, lamp_for }
 import ../state
@@ -35,5 +36,24 @@ fn warning(cases: [Case]) -> Text {
       "Do not turn this row. Smoldering is suspected, and turning could set it alight. {filing}"
     :lit => "{loss_text(cases)}. {filing}"
     :out => filing
+  }
+}
+
+pub view UndoButton(windrow: Windrow) {
+  <button class="small" on.click={ask_to_undo(windrow)}>"Undo the last turn"</button>
+}
+
+action ask_to_undo(windrow: Windrow) {
+  skip if running
+
+  last = windrow.row.turns.last() else panic("there is a turn to undo")
+  if await dialog.confirm(
+    "Undo the turn of {windrow.name} on {locale.date_time(last.at)}?",
+    detail: "Do this only if the row wasn't really turned, since what you observed before will count again. Any splits, joins and skips made since are dropped.",
+    accept: "Undo it",
+    decline: "Keep it",
+    is_destructive: true,
+  ) {
+    state.undo_turn(windrow)
   }
 }

@@ -43,7 +43,11 @@ test "a jar from before the turn is read into its own round" {
   tab.click("Read it")
   tab.click("Putrid")
   tab.click("Reread sealed jar")
+  tab.click("Withdraw the result")
   tab.click("Read it")
+  tab.click("Putrid")
+  tab.click("Reread sealed jar")
+  expect tab.texts(css("dialog [aria-pressed=true] strong")) == ["Putrid"]
   tab.click("Sour")
   expect tab.texts(css(".filed > *")) == ["0–40 m · Leading: Soured", "Sealed jar: Sour"]
   expect standing(tab).size == 21 and not tab.is_visible("Read it")
@@ -57,6 +61,7 @@ test "a mistaken turn can be undone, but not once the row has been observed agai
   expect not tab.is_visible("Undo the last turn")
   tab.click("Withdraw it")
   tab.click("Undo the last turn")
+  tab.click("Undo it")
   expect tab.texts(css(".status-text:not(.muted)")) == ["Ammonia"]
 }
 
