@@ -128,3 +128,29 @@ test "no one press among the earlier turns changes the saved yard" {
     expect tab.stored(:local, "yard") == saved
   }
 }
+
+test "two tabs that undo the same turn undo it once" {
+  tab = open_tab("/")
+  other = open_tab("/")
+  tab.click("Ammonia")
+  for _ in 0..2 { turn(tab) }
+  tab.click("Undo the last turn")
+  for label in ["Undo the last turn", "Undo it"] { other.click(label) }
+  tab.click("Undo it")
+  expect tab.texts(css(".filed small")) == ["Smell: Ammonia"] and standing(tab).size == 21
+  expect tab.has_text(css(".toast"), "A turn of the row has been undone since then.")
+}
+
+test "a turn that's refused says what another tab did meanwhile" {
+  (labels, reason) = each(
+    (["Undo the last turn", "Undo it"][..], "A turn of the row has been undone since then."),
+    (["Edit", "Remove", "Remove it"][..], "That row has been removed."),
+  )
+  tab = open_tab("/")
+  other = open_tab("/")
+  turn(tab)
+  tab.click("Record a turn")
+  for label in labels { other.click(label) }
+  tab.click("It's been turned anyway")
+  expect tab.has_text(css(".toast"), reason) and tab.count(css(".filed")) == 0
+}
