@@ -17,7 +17,7 @@ claim before state.remove_row(_) { dialog.confirm returned true }
 
 // Nor can other code go around those three, and have the yard do it.
 claim before Yard.change_row(_, _, change, _) {
-  change is not :turn(_) | :undo_turn or dialog.confirm returned true
+  change is not :turn(_) | :undo_turn(_) or dialog.confirm returned true
 }
 
 claim before Yard.remove(_, _) { dialog.confirm returned true }

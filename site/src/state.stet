@@ -41,7 +41,7 @@ pub fn enter(case: Case, entry: Entry) { change_row(case.windrow_id, :enter(case
 
 pub fn turn(windrow: Windrow) { change_row(windrow.id, :turn(windrow.row.round())) }
 
-pub fn undo_turn(windrow: Windrow) { change_row(windrow.id, :undo_turn) }
+pub fn undo_turn(windrow: Windrow) { change_row(windrow.id, :undo_turn(windrow.row.round())) }
 
 pub fn split(case: Case, cut: Amount, observed_on: Side) {
   change_row(case.windrow_id, :split(case.place.span, cut, observed_on))

@@ -19,6 +19,8 @@ pub data Place { round: Size, span: Span }
 
 pub table Refusal | reason: Str {
   turned_since    | "The row has been turned since then."
+  undone_since    | "A turn of the row has been undone since then."
+  row_gone        | "That row has been removed."
   stretch_gone    | "That stretch isn't there any more."
   cut_outside     | "The cut has to fall inside the stretch."
   both_keyed      | "Both stretches have observations, which joining would mix."
@@ -304,22 +306,36 @@ pub fn Row.join(edit self, cut: Amount) {
   _ = @stretches.remove(index + 1)
 }
 
-// Everything that a person can do to a row.
+// Everything that a person can do to a row. `round` is the one that they saw as open.
 pub type Change =
   | enter(Place, Entry)
   | turn(round: Size)
-  | undo_turn
+  | undo_turn(round: Size)
   | split(Span, cut: Amount, observed_on: Side)
   | join(cut: Amount)
 
 pub fn Row.apply(edit self, change: Change, thresholds: Thresholds, now: Moment) {
   claim if fails { identical(self, old self) }
-  claim change == :undo_turn or @turns.size >= old @turns.size
+  claim change is :undo_turn(_) or @turns.size >= old @turns.size
+
+  // No round is ended or taken back but the one that the person saw as open.
+  claim @turns.size == old @turns.size
+    or (change is :turn(seen) | :undo_turn(seen) and seen == old @turns.size)
+
+  // If that round is no longer open, they're told the true reason.
+  claim if change is :turn(seen) | :undo_turn(seen) {
+    (fails Refusal.turned_since) == (seen < old @turns.size)
+      and (fails Refusal.undone_since) == (seen > old @turns.size)
+  }
+
+  claim if change is :enter(seen, _) {
+    (fails Refusal.undone_since) == (seen.round > old @turns.size)
+  }
 
   match change {
     :enter(place, entry) => @enter(place, entry, now)
     :turn(round) => @turn(round, thresholds, now)
-    :undo_turn => @undo_turn()
+    :undo_turn(_) => @undo_turn()
     :split(span, cut, observed_on) => @split(span, cut, observed_on)
     :join(cut) => @join(cut)
   }

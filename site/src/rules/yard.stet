@@ -82,6 +82,8 @@ pub fn Yard.change_row(edit self, id: Int, change: Change, now: Moment) {
     any windrow in old @windrows { windrow.id == id }
   }
 
+  claim (fails Refusal.row_gone) == (every windrow in old @windrows { windrow.id != id })
+
   // A change reaches no other row.
   claim @windrows.size == old @windrows.size
   claim every i, was in old @windrows { was.id == id or identical(@windrows[i], was) }
