@@ -40,7 +40,7 @@ These are proved of the code in site/src/rules, for all answers and thresholds.
 - **A measurement falls in the highest band whose threshold it has reached.**
 - **A turn files every observation, and carries none over.** An entry changes only the stretch and the round, between two turns, that it was made in, and only its own question's answer or jar.
 - **An ended round keeps the thresholds that were in force at its turn,** and is diagnosed by them. A jar that was filled in it can still be read, and none of its other answers can change.
-- **Undoing a turn brings back that round as it's filed,** and leaves the earlier turns alone. It's refused just when there's no turn, or there are newer observations.
+- **Undoing a turn brings back that round as it's filed,** and leaves the earlier turns alone. It's refused just when there's no turn, there are newer observations, or the round that it was asked for in is no longer open.
 - **A row keeps its length, and its stretches have no gap or overlap.** A split leaves the answers on the side that was chosen, and the other side blank. A join loses no observation, and is refused if both sides have some. Neither touches another stretch.
 - **An entry, a turn, an undo, a split or a join reaches only its own row,** and changes nothing if it's refused. Adding, renaming or removing a row leaves the others alone, and no row's id is used twice.
 

@@ -35,8 +35,8 @@ pub fn set_thresholds(chosen: Thresholds, shown_in: Units) {
   @store.change(yard => yard.set_thresholds(chosen, shown_in))
 }
 
-// An entry or a turn names the round that the person was looking at, so it's refused if another tab
-// has turned the row in the meantime.
+// An entry, a turn or an undo names the round that the person was looking at, so it's refused if
+// another tab has turned the row, or undone a turn, in the meantime.
 pub fn enter(case: Case, entry: Entry) { change_row(case.windrow_id, :enter(case.place, entry)) }
 
 pub fn turn(windrow: Windrow) { change_row(windrow.id, :turn(windrow.row.round())) }

@@ -105,7 +105,7 @@ pub fn Row.enter(edit self, place: Place, entry: Entry, now: Moment) {
     files_a_jar((old @turns)[place.round], @turns[place.round], place.span, late)
   }
 
-  if place.round > @round() { fail Refusal.stretch_gone }
+  if place.round > @round() { fail Refusal.undone_since }
   if place.round < @round() {
     return @turns[place.round].enter_late(place.span, entry, now)
   }
@@ -180,6 +180,11 @@ fn index_of(span: Span, stretches: [Stretch]) -> Size {
   stretches.find_where(stretch => stretch.span == span) else fail Refusal.stretch_gone
 }
 
+fn Row.check_open(self, round: Size) {
+  if round < @round() { fail Refusal.turned_since }
+  if round > @round() { fail Refusal.undone_since }
+}
+
 // Ends the given round, unless it has ended already.
 pub fn Row.turn(edit self, round: Size, thresholds: Thresholds, now: Moment) {
   claim succeeds == (round == old @turns.size)
@@ -195,7 +200,7 @@ pub fn Row.turn(edit self, round: Size, thresholds: Thresholds, now: Moment) {
   claim @stretches.size == old @stretches.size
   claim every i in 0..@stretches.size { @stretches[i].span == (old @stretches)[i].span }
 
-  if round != @round() { fail Refusal.turned_since }
+  @check_open(round)
   @turns.push(Turn { at: now, thresholds, stretches: @stretches })
   @stretches = @stretches.map(stretch => Stretch { span: stretch.span, notes: Notes() })
 }
@@ -206,9 +211,9 @@ pub fn Row.can_undo_turn(self) -> Bool {
   not @turns.is_empty() and not @stretches.any(stretch => stretch.notes.has_evidence())
 }
 
-// This is for a turn that was recorded by mistake.
-pub fn Row.undo_turn(edit self) {
-  claim succeeds == (old self).can_undo_turn()
+// Takes back the turn that began the given round, which was recorded by mistake.
+pub fn Row.undo_turn(edit self, round: Size) {
+  claim succeeds == (round == old @turns.size and (old self).can_undo_turn())
   claim if fails { identical(self, old self) }
   claim if succeeds {
     identical(@stretches, (old @turns)[old @turns.size - 1].stretches)
@@ -227,6 +232,7 @@ pub fn Row.undo_turn(edit self) {
     }
   }
 
+  @check_open(round)
   if not @can_undo_turn() { fail Refusal.keyed_since }
   last = @turns.pop() else panic("there is a turn to undo")
   @stretches = last.stretches
@@ -335,7 +341,7 @@ pub fn Row.apply(edit self, change: Change, thresholds: Thresholds, now: Moment)
   match change {
     :enter(place, entry) => @enter(place, entry, now)
     :turn(round) => @turn(round, thresholds, now)
-    :undo_turn(_) => @undo_turn()
+    :undo_turn(round) => @undo_turn(round)
     :split(span, cut, observed_on) => @split(span, cut, observed_on)
     :join(cut) => @join(cut)
   }

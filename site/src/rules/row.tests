@@ -47,12 +47,12 @@ test "an ended round takes nothing but its own jars" {
 test "a turn can be undone until something new is observed" {
   var row = turned_row()
   row.enter(after_turn, :answer(:seen(:earthy)), now)
-  expect row.undo_turn() fails Refusal.keyed_since
+  expect row.undo_turn(1) fails Refusal.keyed_since
 
   row.enter(after_turn, :withdraw(:smell), now)
-  row.undo_turn()
+  row.undo_turn(1)
   expect signs_in(row.stretches) == [[:ammonia]] and row.turns.is_empty()
-  expect row.enter(after_turn, :answer(:seen(:earthy)), now) fails Refusal.stretch_gone
+  expect row.enter(after_turn, :answer(:seen(:earthy)), now) fails Refusal.undone_since
 }
 
 type Step = observe(round: u8, stretch: u8, Entry) | turn | undo | split(u8, Side) | join(u8)
@@ -66,7 +66,7 @@ fn take_step(edit row: Row, step: Step) {
       row.enter(Place { round, span }, entry, now + 1h * round)
     }
     :turn => row.turn(row.round(), Thresholds.usual(), now)
-    :undo => row.undo_turn()
+    :undo => row.undo_turn(row.round())
     :split(cut, side) => row.split(row.stretches[Int(cut) % row.stretches.size].span, cut, side)
     :join(stretch) => row.join(row.stretches[Int(stretch) % row.stretches.size].span.from)
   }

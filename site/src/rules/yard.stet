@@ -111,7 +111,7 @@ pub fn Yard.change_row(edit self, id: Int, change: Change, now: Moment) {
 }
 
 fn Yard.index_of(self, id: Int) -> Size {
-  @windrows.find_where(windrow => windrow.id == id) else fail Refusal.stretch_gone
+  @windrows.find_where(windrow => windrow.id == id) else fail Refusal.row_gone
 }
 
 // One stretch in one round, which is all that a diagnosis ever gets to see.

@@ -3,6 +3,7 @@ import locale
 import widgets/dialog
 import ../key/questions { Question }
 import ../rules/diagnosis { verdict }
+import ../rules/notes { Entry }
 import ../rules/yard { Case, Windrow }
 import ../state
 import ../wording { clue_text, headline, span_text }
@@ -10,7 +11,6 @@ import ./answer { Choices }
 import ./finding { Finding }
 import ./section { Section }
 import ./turning { UndoButton }
-import ../rules/notes
 
 // These sit above the key, so that an old jar isn't mistaken for one of this round's.
 pub view OldJars(windrow: Windrow) {
@@ -39,7 +39,7 @@ view OldJar(case: Case, question: Question, turned_at: Moment) {
 }
 
 view JarDialog(case: Case, question: Question, on.close) {
-  fn enter(entry: notes.Entry) {
+  fn enter(entry: Entry) {
     state.enter(case, entry)
     on.close()
   }
