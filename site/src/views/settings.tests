@@ -122,3 +122,13 @@ test "a turn files what another tab answered and set while it was being confirme
   tab.click("It's been turned anyway")
   expect other.texts(css(".filed small")) == ["Core: 72 °C, working heat"]
 }
+
+test "a form that was left open doesn't put back the fire threshold that another tab lowered" {
+  tab = open_tab("/")
+  other = open_tab("/")
+  tab.click("Thresholds")
+  set(other, "Core fire risk", "71")
+  tab.type("Age old", "12")
+  tab.click("Save")
+  expect other.texts(css(".bay:has(.lamp.fire) strong")) == ["Row 2"]
+}

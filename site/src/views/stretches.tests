@@ -66,3 +66,15 @@ test "stretches are drawn to scale" {
   expect tab.attribute(css(".stretch:first-child"), "style") == "flex-grow: 125000;"
   expect tab.attribute(css(".stretch:last-child"), "style") == "flex-grow: 375000;"
 }
+
+test "a cut stays in the units that it was typed in" {
+  tab = open_tab("/")
+  other = open_tab("/")
+  tab.click("Split")
+  tab.type("Cut at (m)", "10")
+  other.click("Thresholds")
+  other.type("Units", "Fahrenheit and feet")
+  other.click("Save")
+  tab.click("Split it")
+  expect tab.texts(css(".stretch")) == ["0–32.8 ft", "32.8–131.2 ft"]
+}
