@@ -3,6 +3,7 @@
 import random
 import test_tabs { BrowserTab, css, open_tab }
 import ./key/signs { Sign }
+import ./rules/thresholds { Limit }
 import ./helpers { choose, observe, pick_row, pick_stretch }
 
 with test_tabs
@@ -156,4 +157,58 @@ test "whatever two tabs do to two rows, each answer stays on its row, round and 
 
   tabs[0].reload()
   for model in models { read_back(tabs[0], model) }
+}
+
+// Every field of the form, each with a value that the sample yard doesn't have.
+fn new_values(form: Str) -> List<(Text, Text)> {
+  if form == "Edit" { return [("Name", "North"), ("What's in it", "Straw")] }
+  Limit.all.map(
+    limit => (
+      "{limit.gauge.question().title} {limit.band.label.lower_ascii()}",
+      "{limit.usual + 0.1}",
+    )
+  )
+}
+
+test "if two tabs have one form open and change different fields, every change is kept" {
+  set_time_limit(120s)
+  form = each("Thresholds", "Edit")
+  tabs = [open_tab("/"), open_tab("/")]
+  for tab in tabs { tab.click(form) }
+  for index, (field, text) in new_values(form) { tabs[index % 2].type(field, text) }
+
+  first = each(0, 1)
+  tabs[first].click("Save")
+  tabs[1 - first].click("Save")
+  tabs[0].click(form)
+  for (field, text) in new_values(form) { expect tabs[0].value(field) == text }
+}
+
+test "a form saves the same, whether another tab changes the units while it's open or afterward" {
+  set_time_limit(120s)
+  (form, field, button) = each(
+    ("Thresholds", "Height tall", "Save"),
+    ("Add a row", "Length (m)", "Save"),
+    ("Split", "Cut at (m)", "Split it"),
+  )
+
+  var outcomes = List<List<Text>>()
+  for is_overtaken in [false, true] {
+    tab = open_tab("/", browser: "{is_overtaken}")
+    other = open_tab("/", browser: "{is_overtaken}")
+    tab.click(form)
+    if tab.is_visible("Name") { tab.type("Name", "North") }
+    tab.type(field, "3")
+    if not is_overtaken { tab.click(button) }
+
+    other.click("Thresholds")
+    other.type("Units", "Fahrenheit and feet")
+    other.click("Save")
+    if is_overtaken { tab.click(button) }
+
+    choose(tab, :height)
+    outcomes.push(tab.texts(css(".stretch, .bands small")))
+  }
+
+  expect outcomes[0] == outcomes[1] and outcomes[0][0].ends_with("ft")
 }
