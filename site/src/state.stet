@@ -1,6 +1,7 @@
 // The yard, which is saved in the browser, and the row that's being keyed.
 import storage
 import widgets/toasts
+import ./rules/edited { Edited }
 import ./rules/notes { Entry }
 import ./rules/row { Change, Refusal, Row, Side }
 import ./rules/thresholds { Thresholds }
@@ -25,13 +26,13 @@ pub fn add_row(name: Str, contents: Str, length: Amount) {
   @picked_id = @store.change(yard => yard.add(name, contents, Row(length)))
 }
 
-pub fn describe_row(id: Int, name: Str, contents: Str) {
+pub fn describe_row(id: Int, name: Edited<Text>, contents: Edited<Text>) {
   @store.change(yard => yard.describe(id, name, contents)) catch refusal { report(refusal) }
 }
 
 pub fn remove_row(id: Int) { @store.change(yard => yard.remove(id)) }
 
-pub fn set_thresholds(chosen: Thresholds, shown_in: Units) {
+pub fn set_thresholds(chosen: Edited<Thresholds>, shown_in: Edited<Units>) {
   @store.change(yard => yard.set_thresholds(chosen, shown_in))
 }
 

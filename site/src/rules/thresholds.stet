@@ -2,6 +2,7 @@
 import json { Json }
 import ../key/questions { Question }
 import ../key/signs { Sign }
+import ./edited { Edited }
 import ./units { Amount, Figure, Quantity, Units, metric }
 
 // A question that's answered with a number. `least` and `most` are metric, and are only there to
@@ -68,6 +69,30 @@ pub fn Thresholds.new(own: Map<Limit, Amount>) -> Thresholds {
 }
 
 pub fn Thresholds.at(self, limit: Limit) -> Amount { value_of(limit, @own) }
+
+// Moves just the limits that were edited.
+pub fn Thresholds.after(self, edited: Edited<Thresholds>) -> Thresholds {
+  claim every limit: Limit {
+    if succeeds {
+      result.at(limit)
+        == if edited.to.at(limit) == edited.from.at(limit) {
+          @at(limit)
+        } else {
+          edited.to.at(limit)
+        }
+    }
+  }
+
+  Thresholds(
+    Map.of(
+      Limit.all,
+      limit => (
+        limit,
+        Edited { from: edited.from.at(limit), to: edited.to.at(limit) }.over(@at(limit)),
+      ),
+    )
+  )
+}
 
 fn value_of(limit: Limit, own: Map<Limit, Amount>) -> Amount {
   own.get(limit) else metric(limit.gauge.quantity, limit.usual)

@@ -5,6 +5,7 @@ import ../key/remedies { remedy }
 import ../key/signs { Sign }
 import ../key/suspects { Suspect }
 import ./diagnosis { shows_fire, verdict }
+import ./edited { Edited }
 import ./inquiry
 import ./notes { Notes }
 import ./row { Change, Place, Refusal, Row, Stretch, keeps_ended_rounds }
@@ -53,15 +54,22 @@ pub fn Yard.add(edit self, name: Str, contents: Str, row: Row) -> ignorable Int 
   @next_id - 1
 }
 
-pub fn Yard.describe(edit self, id: Int, name: Str, contents: Str) {
+pub fn Yard.describe(edit self, id: Int, name: Edited<Text>, contents: Edited<Text>) {
   claim @windrows.size == old @windrows.size
   claim every i, was in old @windrows {
-    identical(@windrows[i], if was.id == id { Windrow { ..was, name, contents } } else { was })
+    identical(
+      @windrows[i],
+      if was.id == id {
+        Windrow { ..was, name: name.over(was.name), contents: contents.over(was.contents) }
+      } else {
+        was
+      },
+    )
   }
 
   index = @index_of(id)
-  @windrows[index].name = name
-  @windrows[index].contents = contents
+  @windrows[index].name = name.over(@windrows[index].name)
+  @windrows[index].contents = contents.over(@windrows[index].contents)
 }
 
 pub fn Yard.remove(edit self, id: Int) {
@@ -70,10 +78,17 @@ pub fn Yard.remove(edit self, id: Int) {
   @windrows.retain(windrow => windrow.id != id)
 }
 
-pub fn Yard.set_thresholds(edit self, thresholds: Thresholds, units: Units) {
-  claim identical(self, Yard { ..old self, thresholds, units })
+pub fn Yard.set_thresholds(edit self, thresholds: Edited<Thresholds>, units: Edited<Units>) {
+  claim if fails { identical(self, old self) }
+  claim if (old @thresholds).after(thresholds) returns merged {
+    succeeds
+      and identical(self, Yard { ..old self, thresholds: merged, units: units.over(old @units) })
+  } else {
+    fails
+  }
 
-  (@thresholds, @units) = (thresholds, units)
+  @thresholds = @thresholds.after(thresholds)
+  @units = units.over(@units)
 }
 
 pub fn Yard.change_row(edit self, id: Int, change: Change, now: Moment) {

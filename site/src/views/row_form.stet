@@ -1,12 +1,17 @@
 // Adding a row, renaming one and removing one.
 import unicode
 import widgets/dialog
+import ../rules/edited { Edited }
 import ../rules/units { symbol }
 import ../rules/yard { Windrow }
 import ../state
 
 // `existing` is none for a new row.
 pub view RowForm(existing: Windrow? = none, on.close) {
+  // These stay as they were when the form opened, whatever another tab saves.
+  var opened = existing
+  var units = state.units
+
   var name: Text = existing?.name else ""
   var contents: Text = existing?.contents else ""
   var length = ""
@@ -16,9 +21,13 @@ pub view RowForm(existing: Windrow? = none, on.close) {
     @problem = name_problem(unicode.trim(@name), existing?.id, state.windrows)
     if @problem is not none { return }
 
-    if existing is some(windrow) {
-      state.describe_row(windrow.id, unicode.trim(@name), unicode.trim(@contents))
-    } else if state.units.read(:length, @length) is some(amount) and amount > 0 {
+    if @opened is some(windrow) {
+      state.describe_row(
+        windrow.id,
+        Edited { from: windrow.name, to: unicode.trim(@name) },
+        Edited { from: windrow.contents, to: unicode.trim(@contents) },
+      )
+    } else if @units.read(:length, @length) is some(amount) and amount > 0 {
       state.add_row(unicode.trim(@name), unicode.trim(@contents), amount)
     } else {
       @problem = "Enter a length above zero, with one decimal at most."
@@ -37,7 +46,7 @@ pub view RowForm(existing: Windrow? = none, on.close) {
       <label>"What's in it" <input maxlength="80" value={edit @contents}/></label>
       if existing is none {
         <label>
-          "Length ({symbol(:length, state.units)})"
+          "Length ({symbol(:length, @units)})"
           <input inputmode="decimal" value={edit @length}/>
         </label>
       }

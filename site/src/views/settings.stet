@@ -1,13 +1,15 @@
 // The form for the yard's units and thresholds.
 import widgets/dialog
 import ../rules/draft { Draft, Unreadable }
+import ../rules/edited { Edited }
 import ../rules/thresholds { Gauge, Limit, OutOfOrder, Thresholds }
 import ../rules/units { Units, symbol }
 import ../state
 import ../wording { expected_number }
 
 pub view Settings(on.close) {
-  var edited = Draft { base: state.thresholds, units: state.units }
+  var opened = Draft { base: state.thresholds, units: state.units }
+  var edited = @opened
   var problem: Text? = none
 
   // Reads what's been typed and shows it in the given units, or else says what's wrong with it.
@@ -27,7 +29,14 @@ pub view Settings(on.close) {
   fn save() {
     settle(@edited.units)
     if @problem is not none { return }
-    state.set_thresholds(@edited.base, @edited.units)
+    state.set_thresholds(
+      Edited { from: @opened.base, to: @edited.base },
+      Edited { from: @opened.units, to: @edited.units },
+    ) catch clash {
+      @problem = "Another tab has changed the figures for {clash.limit.gauge.question().title}, and yours clash with them. Cancel, and open the thresholds again."
+      return
+    }
+
     on.close()
   }
 

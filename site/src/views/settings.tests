@@ -132,3 +132,16 @@ test "a form that was left open doesn't put back the fire threshold that another
   tab.click("Save")
   expect other.texts(css(".bay:has(.lamp.fire) strong")) == ["Row 2"]
 }
+
+test "thresholds that clash with another tab's aren't saved" {
+  tab = open_tab("/")
+  other = open_tab("/")
+  tab.click("Thresholds")
+  set(other, "Core fire risk", "71")
+  tab.type("Core too hot", "75")
+  tab.click("Save")
+  expect tab.has_text(role(:alert), "Another tab has changed the figures for Core")
+  tab.click("Cancel")
+  tab.click("Thresholds")
+  expect tab.value("Core too hot") == "70" and tab.value("Core fire risk") == "71"
+}

@@ -37,17 +37,17 @@ pub view Stretches(cases: List<Case>, picked: Case, on.pick: Amount) {
 }
 
 pub view SplitDialog(case: Case, on.close) {
-  var typed = state.units.figure(
-    :length,
-    case.place.span.from + (case.place.span.to - case.place.span.from) / 2,
-  )
+  // The cut is read in the units that the form opened with, whatever another tab saves.
+  var units = state.units
+  var typed =
+    @units.figure(:length, case.place.span.from + (case.place.span.to - case.place.span.from) / 2)
   var observed_on = Side.head
   var was_refused = false
 
   live span = case.place.span
 
   fn submit() {
-    if state.units.read(:length, @typed) is some(cut) and is_inside(cut, @span, state.units) {
+    if @units.read(:length, @typed) is some(cut) and is_inside(cut, @span, @units) {
       state.split(case, cut, @observed_on)
       on.close()
     } else {
@@ -57,10 +57,10 @@ pub view SplitDialog(case: Case, on.close) {
 
   <dialog.Dialog aria-label="Split a stretch" on.close={on.close()}>
     <form on.submit={submit()}>
-      <h2>"Split {span_text(@span, state.units)}"</h2>
+      <h2>"Split {span_text(@span, @units)}"</h2>
       <p class="muted">"Where one part of a row differs from the rest, key each by itself."</p>
       <label>
-        "Cut at ({symbol(:length, state.units)})"
+        "Cut at ({symbol(:length, @units)})"
         <input inputmode="decimal" autocomplete="off" value={edit @typed}/>
       </label>
       if case.notes.has_evidence() {
@@ -74,7 +74,7 @@ pub view SplitDialog(case: Case, on.close) {
       }
       if @was_refused {
         <p class="danger" role="alert">
-          "Enter a distance inside {span_text(@span, state.units)}, with one decimal at most."
+          "Enter a distance inside {span_text(@span, @units)}, with one decimal at most."
         </p>
       }
       <footer>
