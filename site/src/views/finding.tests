@@ -1,5 +1,5 @@
 import test_tabs { css, open_tab, wait }
-import ../helpers { choose, observe, pick_row, turn }
+import ../helpers { add_row, choose, observe, pick_row, turn }
 
 with test_tabs
 
@@ -69,4 +69,13 @@ test "an ended round's finding says which jars are waiting, and which clues were
     "Reheat jars",
     "Smell · Crust · Seepage · Vapor · Life · Squeeze · Texture · Core · Edge · Oxygen · pH · Inside · Base · Sealed jar",
   ]
+}
+
+test "on a phone, a finding shows the whole of its row's name" {
+  set_time_limit(120s)
+  tab = open_tab("/")
+  tab.resize(360, 740)
+  add_row(tab, "North pad, second row from the gate", "60")
+  tab.click("Finding")
+  expect not tab.overflows_horizontally(css("dialog"))
 }
