@@ -1,5 +1,5 @@
 import test_tabs { css, open_tab, role }
-import ./helpers { pick_row }
+import ./helpers { pick_row, turn }
 
 with test_tabs
 
@@ -76,6 +76,24 @@ test "the page fits a phone" {
   }
 
   for label in ["Compare", "Finding", "Thresholds"] {
+    tab.click(label)
+    expect not tab.overflows_horizontally(css("dialog"))
+    tab.press("escape")
+  }
+}
+
+test "the longest name and contents fit a phone, on every screen that shows them" {
+  set_time_limit(120s)
+  tab = open_tab("/")
+  tab.resize(360, 740)
+  tab.click("Edit")
+  tab.type("Name", "W".repeat(40))
+  tab.type("What's in it", "W".repeat(80))
+  tab.click("Save")
+  turn(tab)
+  expect not tab.overflows_horizontally(css("html"))
+
+  for label in ["Finding", "Finding before turn 1", "Record a turn", "Undo the last turn", "Edit"] {
     tab.click(label)
     expect not tab.overflows_horizontally(css("dialog"))
     tab.press("escape")
