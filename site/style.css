@@ -34,11 +34,12 @@
 .lines { margin-block: .2rem 0; padding: 0; list-style: none }
 .lines > li { display: flex; align-items: center; justify-content: space-between; gap: .6rem; margin: 0; padding-block: .3rem; border-top: 1px solid var(--line) }
 
+dialog :is(h2, p) { overflow-wrap: anywhere }
 dialog.roomy { width: min(48rem, 100vw - 1.5rem); max-width: none }
 h1, h2 { font-family: var(--font-heading) }
 dialog.roomy > :is(h3, .remedy) { margin-top: 1.1rem }
 .dialog-head { display: flex; flex-wrap: wrap; align-items: center; gap: .6rem }
-.dialog-head h2 { flex: none; margin: 0; font-size: 1.45rem }
+.dialog-head h2 { flex: none; max-width: 100%; margin: 0; font-size: 1.45rem }
 .dialog-head button:first-of-type { margin-inline-start: auto }
 
 .lamp {
