@@ -55,12 +55,12 @@ It's also proved, given Stet's model of a page, that no turn is recorded or undo
 ### Checked at run time
 
 - Thresholds have to rise, which is checked when they're set and when they're read.
-- A saved yard is checked as it's read, for its rows' ids, lengths and stretches, and that each answer is under its own question. If it fails, the page says so and shows the sample rows.
+- A saved yard is checked as it's read, for its rows' ids, lengths and stretches, and that each answer is under its own question. If it fails, the page says so, and shows an older copy if it has one, or else the sample rows.
 
 ### Only tested
 
 - That the controls pass the rules the right row, round and stretch, and that each kind of change reaches its own rule. Two tabs take random steps on two rows, and are read back against a plain model.
-- Saving, in one tab or two, and that an earlier build's yard still reads. A browser has no lock, so if two tabs save within a few milliseconds, one change may be lost.
+- Saving, in one tab or two and through a killed browser, and that an earlier build's yard is carried over. A browser has no lock, so if two tabs save within a few milliseconds, one change may be lost.
 - All that the page draws and prints.
 - That the views heed the warning and the yard's own thresholds: the panel, the readout, the findings, the suspects' pages and Record a turn.
 - How a question's strength is scored. That the strongest of several equally easy ones comes first is proved.

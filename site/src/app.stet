@@ -42,7 +42,7 @@ view Page() {
     <main>
       if state.is_unreadable {
         <p class="alert warning" role="alert">
-          "The saved yard couldn't be read, so these are the sample rows."
+          "The saved yard couldn't be read, so this is an older copy of it, or the sample rows."
         </p>
       }
       <Panel/>

@@ -1,5 +1,5 @@
-import test_tabs { css, open_tab, role }
-import ./helpers { pick_row, turn }
+import test_tabs { TabStorageArea, css, open_tab, role }
+import ./helpers { observe, pick_row, turn }
 
 with test_tabs
 
@@ -36,8 +36,11 @@ test "a cross-section draws what was observed, and nothing else" {
 
 test "a saved yard that can't be read is reported" {
   tab = open_tab("/")
-  tab.store(:local, "yard", "[")
-  expect tab.has_text(role(:alert), "The saved yard couldn't be read")
+  tab.store(each(TabStorageArea.local, TabStorageArea.unsent), "yard", "[")
+  expect tab.texts(role(:alert))
+    == ["The saved yard couldn't be read, so this is an older copy of it, or the sample rows."]
+  tab.click("Ammonia")
+  expect tab.count(css(".alert")) == 0
 }
 
 test "a yard that an earlier build saved reads as it was" {
@@ -55,6 +58,21 @@ test "a yard that an earlier build saved reads as it was" {
   expect tab.has_text(css(".filed"), "Core: 105.8 °F, lukewarm") and tab.is_visible("Read it")
 }
 
+test "an earlier build's yard is carried over by the first change, and is left as it was" {
+  tab = open_tab("/")
+  tab.store(:local, "yard", earlier_yard)
+  if each(false, true) { tab.reload() }
+  observe(tab, [:ammonia])
+  tab.reload()
+  expect tab.texts(css(".stretch")) == ["0–131.2 ft"] and tab.is_visible("Withdraw Smell")
+  expect tab.stored(:local, "yard") == earlier_yard
+
+  tab.store(:unsent, "yard", "[")
+  tab.reload()
+  expect tab.has_text(role(:alert), "The saved yard couldn't be read")
+  expect tab.texts(css(".stretch")) == ["0–131.2 ft"] and not tab.is_visible("Withdraw Smell")
+}
+
 test "a saved yard in which two rows could share an id, or a row has changed length, is reported" {
   (sound, damaged) = each(
     (`"id":2`, `"id":1`),
@@ -62,7 +80,11 @@ test "a saved yard in which two rows could share an id, or a row has changed len
     (`375000},"notes":{"answers":[["crust"`, `300000},"notes":{"answers":[["crust"`),
   )
   tab = open_tab("/")
-  tab.store(:local, "yard", earlier_yard.replace(sound, damaged))
+  tab.store(
+    each(TabStorageArea.local, TabStorageArea.unsent),
+    "yard",
+    earlier_yard.replace(sound, damaged),
+  )
   expect tab.has_text(role(:alert), "The saved yard couldn't be read")
 }
 

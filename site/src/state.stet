@@ -10,11 +10,15 @@ import ./rules/yard { Case, Windrow }
 import ./samples { sample_yard }
 
 var opened_at = Clock.now()
-live store = storage.slot("yard", sample_yard(@opened_at))
+
+// Only the area `:unsent` outlasts a browser that's killed. Earlier builds saved in `:local`, and
+// their yard stands in until the first change. It's never written or erased.
+live earlier = storage.slot("yard", sample_yard(@opened_at))
+live store = storage.slot("yard", @earlier.value, area: :unsent)
 
 var picked_id: Int? = none
 
-pub live is_unreadable = @store.is_unreadable
+pub live is_unreadable = @store.is_unreadable or (@store.found is none and @earlier.is_unreadable)
 pub live units = @store.value.units
 pub live thresholds = @store.value.thresholds
 pub live windrows = @store.value.windrows

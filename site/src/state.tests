@@ -134,7 +134,7 @@ test "whatever two tabs do to two rows, each answer stays on its row, round and 
   set_time_limit(300s)
   var rng = random.new(each(1, 2, 3))
   tabs = [open_tab("/"), open_tab("/")]
-  tabs[0].store(:local, "yard", `{"windrows":[]}`)
+  tabs[0].store(:unsent, "yard", `{"windrows":[]}`)
   var models = List<Model>()
   for name in ["North", "South"] {
     helpers.add_row(tabs[0], name, "4")

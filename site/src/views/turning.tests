@@ -118,14 +118,14 @@ test "no one press among the earlier turns changes the saved yard" {
 
   observe(tab, [:ammonia, :jar_ammonia])
   turn(tab)
-  saved = tab.stored(:local, "yard") else panic("the yard has been saved")
+  saved = tab.stored(:unsent, "yard") else panic("the yard has been saved")
   buttons = ":is(.history, .old-jar) button"
   labels = tab.texts(css(buttons))
   expect labels.size >= 4
   for label in labels {
     tab.click(css(buttons, text: label))
     tab.press("escape")
-    expect tab.stored(:local, "yard") == saved
+    expect tab.stored(:unsent, "yard") == saved
   }
 }
 
