@@ -29,6 +29,7 @@ These are proved of the code in site/src/rules, for all answers and thresholds.
 - **A dismissed suspect names exactly the answers that rule it out.** Withdrawing one brings it back, unless it also names another.
 - **A leader stands, and has more points than any other suspect that stands.** Once there's an answer, and short of a fire, such a suspect is always named. It's identified just when it stands alone and a telltale sign has shown. A tie names exactly those that share the top, and nothing fits only if none stands.
 - **Points are 3 for a telltale sign and 1 for a typical one.** Only a dismissed suspect is dark, and of two that stand, the one with fewer points is never the brighter.
+- **Compare opens on the two best suspects,** by fewest answers against and then by points.
 - **A stretch is given only its leader's remedy,** or "Do not turn it".
 - **The key asks for an easiest telling clue** that wasn't skipped, and goes on until there are none. The telling clues are exactly those defined under "Where the brief was silent". So digging and jars come last, and short of a fire, the key never ends without asking for the core's temperature.
 - **The lamp is never out** while turning would lose a telling clue, or any clue on which two standing suspects differ. A skipped clue still counts. No other clue lights it.
@@ -64,7 +65,7 @@ It's also proved, given Stet's model of a page, that no turn is recorded or undo
 - All that the page draws and prints.
 - That the views heed the warning and the yard's own thresholds: the panel, the readout, the findings, the suspects' pages and Record a turn.
 - How a question's strength is scored. That the strongest of several equally easy ones comes first is proved.
-- Comparisons, the order of the nearest misses, the thresholds form, and reading and showing units.
+- What a comparison lists, the order of the nearest misses, the thresholds form, and reading and showing units.
 - That a textbook case of each suspect is keyed to it, and that a sound row, hot or lukewarm, is left to its schedule. No test can say that the key is true to real compost.
 
 ## Where the brief was silent

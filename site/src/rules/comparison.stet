@@ -13,12 +13,21 @@ spec fn is_no_worse(signs: [Sign], suspect: Suspect, rival: Suspect) -> Bool {
 
 // The two best suspects. If fewer than two stand, the nearest misses make up the pair.
 pub fn closest_pair(signs: [Sign]) -> (Suspect, Suspect) {
-  tested claim result.0 != result.1 and is_no_worse(signs, result.0, result.1)
-  tested claim every other: Suspect { other == result.0 or is_no_worse(signs, result.1, other) }
+  claim result.0 != result.1 and is_no_worse(signs, result.0, result.1)
+  claim every other: Suspect { other == result.0 or is_no_worse(signs, result.1, other) }
 
-  ranked =
-    Suspect.all.sorted_by(suspect => (objections(signs, suspect).size, -points(signs, suspect)))
-  (ranked[0], ranked[1])
+  first = best_of(Suspect.all, signs)
+  (first, best_of(Suspect.all.filter(other => other != first), signs))
+}
+
+fn best_of(suspects: [Suspect], signs: [Sign]) -> Suspect {
+  claim suspects.has(result)
+  claim every other: Suspect {
+    if suspects.has(other) { is_no_worse(signs, result, other) }
+  }
+
+  suspects.min_by(suspect => (objections(signs, suspect).size, -points(signs, suspect)))
+    else panic("there is a suspect to pick")
 }
 
 // The answers that speak for or against a suspect, and don't say the same of its rival.
