@@ -25,10 +25,10 @@ One round's answers can't show whether a row ever got hot. So the key finds **Co
 These are proved of the code in site/src/rules, for all answers and thresholds.
 
 - **Order doesn't matter.** The same answers give the same signs, which are all that the suspects are worked out from.
-- **Skipping eliminates nothing,** and every suspect stands at first.
+- **Skipping eliminates nothing,** and every suspect stands at first. No entry cancels a skip until its clue is collected.
 - **A dismissed suspect names exactly the answers that rule it out.** Withdrawing one brings it back, unless it also names another.
 - **A leader stands, and has more points than any other suspect that stands.** Once there's an answer, and short of a fire, such a suspect is always named. It's identified just when it stands alone and a telltale sign has shown. A tie names exactly those that share the top, and nothing fits only if none stands.
-- **Points are 3 for a telltale sign and 1 for a typical one.** Only a dismissed suspect is dark, and of two that stand, the one with fewer points is never the brighter.
+- **Points are 3 for a telltale sign and 1 for a typical one.** Only a dismissed suspect is dark, and of two that stand, the one with fewer points is never the brighter. A leader is brighter than all the rest.
 - **Compare opens on the two best suspects,** by fewest answers against and then by points.
 - **A stretch is given only its leader's remedy,** or "Do not turn it".
 - **The key asks for an easiest telling clue** that wasn't skipped, and goes on until there are none. The telling clues are exactly those defined under "Where the brief was silent". So digging and jars come last, and short of a fire, the key never ends without asking for the core's temperature.

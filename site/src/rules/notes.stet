@@ -66,6 +66,9 @@ pub fn Notes.enter(edit self, entry: Entry, now: Moment) {
   claim every question in @skipped { (old @skipped).has(question) or entry == :skip(question) }
   claim if entry is :skip(question) { @skipped.has(question) or @answers.has(question) }
 
+  // A skip lasts until its clue is collected, so the key doesn't come back to it.
+  claim every question in old @skipped { @skipped.has(question) or @has_secured(question) }
+
   match entry {
     :answer(reading) => {
       @answers[reading.question()] = Answer { reading, at: now }

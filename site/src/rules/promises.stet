@@ -4,7 +4,7 @@ import ../key/questions { Question }
 import ../key/remedies { remedy }
 import ../key/signs { Sign }
 import ../key/suspects { Suspect }
-import ./diagnosis { brightness, leads, objections, points, shows_fire, stands, verdict }
+import ./diagnosis { brightness, leads, objections, points, ranking, shows_fire, stands, verdict }
 import ./inquiry { a_telling_clue_was_foreseeable, clues_at_risk, next_question, telling_clues }
 import ./notes { Notes, Reading }
 import ./thresholds { Thresholds }
@@ -76,6 +76,16 @@ pub proof fn withdrawing_brings_back(
 pub proof fn brightness_follows_points(signs: [Sign], ahead: Suspect, behind: Suspect) {
   require stands(signs, ahead) and points(signs, ahead) >= points(signs, behind)
   claim brightness(signs, ahead) >= brightness(signs, behind)
+}
+
+// Nor do they all show alike: a lead of a point can be seen.
+pub proof fn a_leader_is_brightest(signs: [Sign], leader: Suspect, rival: Suspect) {
+  require leads(signs, leader) and rival != leader
+  claim brightness(signs, leader) > brightness(signs, rival)
+
+  prove ranking(signs).has(leader)
+  prove ranking(signs)[0] == leader
+  prove if stands(signs, rival) { 0 <= points(signs, rival) < points(signs, leader) }
 }
 
 pub proof fn what_dismisses_cooling(sign: Sign) {
