@@ -6,6 +6,17 @@ It's written in Stet, whose pages are experimental. The key is rules of thumb th
 
 One round's answers can't show whether a row ever got hot. So the key finds **Cooling down** both for a sound row that's past its hot spell and for one that stalled at lukewarm, and the remedy sends you to the temperature log to tell which. It covers only a lukewarm core, so a sound row that has gone cold without maturing can still be put down to Low nitrogen.
 
+## Questions for the owner
+
+Each of these follows the brief or a ticket, and can still do harm. The first three are about fire, so settle them before a release.
+
+1. **Should a fire stop the questions for the whole row?** With Smoke on one stretch, the key goes on to ask for digging in the next. It also asks for a cut face where Smoldering leads. It could withhold digging, or every question, while the lamp is red.
+2. **Should a tie with Smoldering carry a caution?** A stretch with a 79 °C core can end with Smoldering tied for the lead, the lamp out, and Record a turn highlighted. "Smoldering hasn't been ruled out" shows only under that stretch's own remedy, and a tie has none. It could show for the whole row.
+3. **Should a fire warning outlast a turn?** Recording a turn clears it, just when air has been let in. It could stay until the core is probed again.
+4. **Should a remedy wait for a telltale sign?** A sound row that has cooled to 34 °C is told to blend in manure, for Low nitrogen. A row at 72 °C whose handful streams water is told to call the fire service, since only Smoldering stands, on 1 point. The last suspect left can even lead on none. The finding does say that no telltale sign was seen.
+5. **Should the lamp wait for clues that could only contradict the finding?** It goes out when no clue left could tell the standing suspects apart. If a jar then dismisses them all, the rest may be lost. The alternative is a lamp that stays lit for nearly all 15 fragile clues.
+6. **Is a backup wanted?** The yard is only in this browser, which holds about 5,000 keyed stretches. One that can't be read is set aside at the next save, and the page has no way to bring it back.
+
 ## Using it
 
 1. **Pick a row** on the panel, and answer or skip what the key asks. The notebook lets you answer out of turn, or change or withdraw an answer.
@@ -16,7 +27,7 @@ One round's answers can't show whether a row ever got hot. So the key finds **Co
 **Split** a row to key its stretches apart. **Thresholds** has the yard's own figures, and switches to Fahrenheit and feet. To clear away a sample row, use **Edit**.
 
     stet run --watch    # serves the page, with Node 22.15 or later
-    stet test           # some tests need Chromium
+    stet test           # some tests need Chromium, and --scripts also kills one
     stet prove
     stet release        # writes the site to site/dist
 
@@ -33,7 +44,7 @@ These are proved of the code in site/src/rules, for all answers and thresholds.
 - **A stretch is given only its leader's remedy,** or "Do not turn it".
 - **The key asks for an easiest telling clue** that wasn't skipped, and goes on until there are none. The telling clues are exactly those defined under "Where the brief was silent". So digging and jars come last, and short of a fire, the key never ends without asking for the core's temperature.
 - **The lamp is never out** while turning would lose a telling clue, or any clue on which two standing suspects differ. A skipped clue still counts. No other clue lights it.
-- **No later answer calls for a fragile clue that the lamp hadn't warned of,** not even a jar's. The exceptions are an answer that's changed or withdrawn, and one that leaves no suspect standing.
+- **No later answer calls for a fragile clue that the lamp hadn't warned of,** not even a jar's. That doesn't cover answers that leave no suspect standing, a changed or withdrawn answer, a discarded jar, or new thresholds.
 - **A sign of fire outranks everything.** A burnt smell, smoke, charring, or a core or an edge at its fire threshold always raises the fire warning, gives that stretch "Do not turn it", and stops its questions.
 - **"Do not turn it" goes for the whole row.** While that's any stretch's remedy, the lamp gives a warning, and no stretch is given another remedy. The warning is of fire if a sign of one was seen, and otherwise that smoldering is suspected. Nothing else raises it or withholds a stretch's remedy.
 - **Cooling down hides no fault.** It's never found for a stretch that shows a telltale sign of another suspect. It's dismissed by just those signs, a core that isn't lukewarm, and any other answer that dismisses Working well.
@@ -44,13 +55,15 @@ These are proved of the code in site/src/rules, for all answers and thresholds.
 - **Undoing a turn brings back that round as it's filed,** and leaves the earlier turns alone. It's refused just when there's no turn, there are newer observations, or the round that it was asked for in is no longer open.
 - **A row keeps its length, and its stretches have no gap or overlap.** A split leaves the answers on the side that was chosen, and the other side blank. A join loses no observation, and is refused if both sides have some. Neither touches another stretch.
 - **An entry, a turn, an undo, a split or a join reaches only its own row,** and changes nothing if it's refused. Adding, renaming or removing a row leaves the others alone, and no row's id is used twice.
+- **A turn or an undo that another tab has overtaken is refused,** with the true reason: that the row has more turns than it had, has fewer, or has been removed.
+- **Saving thresholds, units, a name or contents changes just those that were edited.** That the forms report their edits rightly is only tested.
 
 It's also proved, given Stet's model of a page, that no turn is recorded or undone, and no row removed, without asking. That doesn't cover which row was asked about, or code that would replace the whole saved yard, of which there's none.
 
 ### Where the proofs stop
 
 - They take the tables in key/ as given: what speaks for and against each suspect, how easy and how fragile each clue is, and the remedies. The exceptions are the rules above on fire, Cooling down and Overheating, and that only Smoldering's remedy is "Do not turn it".
-- They cover calls that return, and don't show that nothing panics.
+- They cover calls that return, and don't show that nothing panics. A saved yard that's edited by hand to hold an absurd threshold does make Thresholds panic.
 - They end where a view is handed a row's cases, and begin again where the yard is handed a change.
 
 ### Checked at run time
@@ -77,7 +90,9 @@ It's also proved, given Stet's model of a page, that no turn is recorded or undo
 - A turn is of the whole row, and clears even the answers that outlast it, such as age. An amber or red lamp warns, but doesn't stop a turn from being recorded.
 - While a row must not be turned, other remedies are withheld from the suspects' pages too, and from its ended rounds' findings, which carry the warning. A round that ended under a warning keeps only that remedy, and raises no warning in the next.
 - New thresholds apply to open rounds. An ended round keeps those of its day.
-- Undoing a turn reopens its round under today's thresholds, and drops any splits, joins and skips made since.
+- Undoing a turn reopens its round under today's thresholds, and drops any splits, joins and skips made since, which it warns of first.
+- If two tabs edit the same field, the later save wins. Thresholds that clash with another tab's are refused.
+- A reading is banded by its exact value, and shown to a tenth. So 3.9 ft reads "1.2 m, low" after a change of units, though Usual begins at 1.2 m.
 - After a join, the observed side's answers stand for the whole stretch.
 - A row's length is fixed once it's added.
 

@@ -74,8 +74,8 @@ fn is_telling(question: Question, signs: [Sign], standing: [Suspect], close: [Su
   }
 }
 
-// The clues that haven't been collected, whether or not they were skipped. There are none for a row
-// that may be burning, since no clue is worth sending someone back to it.
+// The clues that haven't been collected, whether or not they were skipped. There are none for a
+// stretch that shows a sign of fire, since no clue is worth sending someone back to it.
 fn uncollected(notes: Notes, signs: [Sign]) -> List<Question> {
   claim every question: Question {
     result.has(question) == (not shows_fire(signs) and not notes.has_secured(question))
@@ -246,7 +246,7 @@ pub fn next_question(notes: Notes, thresholds: Thresholds) -> Question? {
     }
   }
 
-  // Nobody is asked to dig into a fire.
+  // Nothing is asked of a stretch that shows a sign of fire. The row's other stretches go on.
   claim if shows_fire(notes.signs(thresholds)) { result is none }
 
   // Nobody is sent for a spade or a jar while anything easier would tell.

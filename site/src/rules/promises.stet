@@ -145,7 +145,7 @@ proof fn burning_shows_fire(case: Case) {
     or signs.has(:edge_fire)
 }
 
-// Whatever else was answered, nobody is sent back to a burning stretch, or left without the
+// Whatever else was answered, the key sends nobody back to a burning stretch, and gives the
 // warning.
 pub proof fn a_burning_stretch_is_kept_off(cases: [Case], index: Size) {
   require index < cases.size and was_seen_burning(cases[index])
