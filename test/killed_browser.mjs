@@ -10,18 +10,20 @@ import os from "node:os";
 import path from "node:path";
 import { setTimeout as sleep } from "node:timers/promises";
 
-const { SITE, PORT, CHROME_PATH = "chromium" } = process.env;
+const { SITE, CHROME_PATH = "chromium" } = process.env;
 const types = { ".html": "text/html", ".js": "text/javascript", ".css": "text/css" };
 const profile = fs.mkdtempSync(path.join(os.tmpdir(), "windrow-"));
 let browser, send;
 
-http.createServer((request, response) => {
+const server = http.createServer((request, response) => {
   const file = path.join(SITE, request.url === "/" ? "index.html" : path.normalize(request.url));
   fs.readFile(file, (error, body) => {
     response.writeHead(error ? 404 : 200, { "content-type": types[path.extname(file)] ?? "" });
     response.end(body);
   });
-}).listen(PORT, "127.0.0.1").unref();
+}).listen(0, "127.0.0.1").unref();
+await once(server, "listening");
+const url = `http://127.0.0.1:${server.address().port}/`;
 
 setTimeout(() => assert.fail("The browser took too long."), 240_000).unref();
 process.on("exit", () => {
@@ -49,7 +51,7 @@ async function open() {
     browser.stdio[3].write(`${JSON.stringify({ id, method, params, sessionId })}\0`);
   });
 
-  const { targetId } = await send("Target.createTarget", { url: `http://127.0.0.1:${PORT}/` });
+  const { targetId } = await send("Target.createTarget", { url });
   ({ sessionId } = await send("Target.attachToTarget", { targetId, flatten: true }));
   while (!(await run(`!!document.querySelector(".choice")`))) await sleep(100);
 }
