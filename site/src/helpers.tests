@@ -29,6 +29,17 @@ pub fn record(tab: BrowserTab, figures: [(Question, Str)]) {
   }
 }
 
+pub fn walk_past(tab: BrowserTab) {
+  observe(tab, [:earthy, :loose_skin, :no_seepage, :steady_steam, :no_life])
+}
+
+pub fn key_a_sound_row(tab: BrowserTab) {
+  walk_past(tab)
+  observe(tab, [:sponge, :mixed_bits])
+  record(tab, [(:core, "55"), (:edge, "35"), (:height, "1.8"), (:age, "7")])
+  observe(tab, [:balanced, :mild])
+}
+
 // The question that's being asked, or else the key's conclusion.
 pub fn prompt(tab: BrowserTab) -> Text { tab.texts(css("#keying h2"))[0] }
 
@@ -44,6 +55,11 @@ pub fn tile_note(tab: BrowserTab, suspect: Suspect) -> Text {
 pub fn turn(tab: BrowserTab) {
   tab.click("Record a turn")
   tab.click("It's been turned anyway")
+}
+
+pub fn split_in_half(tab: BrowserTab) {
+  tab.click("Split")
+  tab.click("Split it")
 }
 
 pub fn pick_stretch(tab: BrowserTab, span: Str) { tab.click(css(".stretch", text: span)) }

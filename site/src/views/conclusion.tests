@@ -1,13 +1,7 @@
-import test_tabs { BrowserTab, css, open_tab }
-import ../helpers { choose, observe, prompt, record, standing, tile_note }
+import test_tabs { css, open_tab }
+import ../helpers { choose, key_a_sound_row, observe, prompt, record, standing, tile_note }
 
 with test_tabs
-
-fn key_a_sound_row(tab: BrowserTab) {
-  observe(tab, [:earthy, :loose_skin, :no_seepage, :steady_steam, :no_life, :sponge, :mixed_bits])
-  record(tab, [(:core, "55"), (:edge, "35"), (:height, "1.8"), (:age, "7")])
-  observe(tab, [:balanced, :mild])
-}
 
 test "a sound row with a lukewarm core is cooling down, and has nothing added to it" {
   set_time_limit(120s)

@@ -1,6 +1,8 @@
 import test_tabs { BrowserTab, css, open_tab, role }
 import ../key/questions { Question }
-import ../helpers { choose, measure, prompt }
+import ../helpers {
+  choose, key_a_sound_row, measure, observe, pick_stretch, prompt, record, split_in_half, walk_past,
+}
 
 with test_tabs
 
@@ -102,4 +104,47 @@ test "a key that bounces collects one clue, whichever question comes next" {
   }
 
   expect not tab.is_visible("Skip")
+}
+
+test "a sign of fire in one stretch stops the questions in the next, until it's withdrawn" {
+  set_time_limit(120s)
+  tab = open_tab("/")
+  split_in_half(tab)
+  observe(tab, [:smoke])
+  pick_stretch(tab, "20–40 m")
+  walk_past(tab)
+  for span in ["20–40 m", "0–20 m"] {
+    pick_stretch(tab, span)
+    expect not tab.is_visible("Skip") and tab.count(css(".loose-ends")) == 0
+    expect tab.texts(css(".keep-out"))
+      == ["This row shows signs of fire, so the key asks nothing anywhere in it. Keep off it."]
+  }
+
+  tab.click("Finding")
+  expect tab.has_text(css("dialog"), "Follow the yard's fire plan, and call the fire service.")
+  tab.click("Close")
+
+  tab.click("Withdraw Vapor")
+  pick_stretch(tab, "20–40 m")
+  expect prompt(tab) is "How does a handful squeeze?" | "What is the handful made of?"
+  expect not tab.texts(css(".status-text")).has("Skipped") and tab.count(css(".keep-out")) == 0
+}
+
+test "where smoldering is suspected, the key goes on with what needs no reaching or digging" {
+  set_time_limit(120s)
+  tab = open_tab("/")
+  split_in_half(tab)
+  key_a_sound_row(tab)
+  record(tab, [(:core, "72")])
+  observe(tab, [:streams])
+  expect prompt(tab) == "Leading: Smoldering" and tab.count(css(".loose-ends")) == 0
+  expect tab.texts(css("#keying .remedy h3")) == ["Remedy Do not turn it"]
+
+  pick_stretch(tab, "20–40 m")
+  walk_past(tab)
+  expect prompt(tab) is "How hot is the core?" | "How hot is the edge?" | "How tall is the row?"
+  expect tab.texts(css(".keep-out")) == [
+    "Smoldering is suspected in this row. Until the warning lifts, the key won't ask you to reach or dig into it, or to take a sample.",
+  ]
+  expect tab.has_text(css(".readout"), "1 at 0–20 m, 10 at 20–40 m")
 }
