@@ -4,6 +4,7 @@ import ../key/questions { Question }
 import ../key/remedies { remedy }
 import ../key/signs { Sign }
 import ../key/suspects { Suspect }
+import ./asking { offers, question_to_ask }
 import ./diagnosis { brightness, leads, objections, points, ranking, shows_fire, stands, verdict }
 import ./inquiry { a_telling_clue_was_foreseeable, clues_at_risk, next_question, telling_clues }
 import ./notes { Notes, Reading }
@@ -155,6 +156,20 @@ pub proof fn a_burning_stretch_is_kept_off(cases: [Case], index: Size) {
   claim next_question(cases[index].notes, cases[index].thresholds) is none
 
   burning_shows_fire(cases[index])
+}
+
+// What can be seen from beside a row, read in the book, or measured with a probe.
+spec fn is_done_from_outside(question: Question) -> Bool {
+  question.effort is :glance | :probe | :book or question == :oxygen
+}
+
+// The key never has anyone reach or dig into a row whose lamp is red, or go to one that's burning.
+pub proof fn nobody_is_sent_into_a_red_row(case: Case, cases: [Case], question: Question) {
+  require question_to_ask(case, cases) == question
+    or offers(case, cases).skipped.has(question)
+    or offers(case, cases).long_shots.has(question)
+  claim lamp_for(cases) is :out | :lit or is_done_from_outside(question)
+  claim every other in cases { not shows_fire(other.signs()) }
 }
 
 // Nobody is told to turn or amend a stretch for a suspect that's dismissed, level or behind.

@@ -1,7 +1,7 @@
 // What the key says when it has nothing more to ask.
 import ../key/questions { Question }
+import ../rules/asking { offers }
 import ../rules/diagnosis { stands, verdict }
-import ../rules/inquiry { telling_clues }
 import ../rules/yard { Case, must_not_turn, suspect_to_treat }
 import ../state
 import ../wording { explanation, headline }
@@ -10,10 +10,7 @@ import ./question { Lead }
 
 pub view Conclusion(case: Case, cases: List<Case>, on.choose: Question) {
   live found = verdict(case.signs())
-
-  // Any telling clue that's still out was skipped, or the key would be asking for it.
-  live skipped = telling_clues(case.notes, case.thresholds)
-  live long_shots = case.clues_at_risk().filter(question => not @skipped.has(question))
+  live offered = offers(case, cases)
 
   <Lead case={case}>
     <p class="caption">"No more questions"</p>
@@ -26,7 +23,7 @@ pub view Conclusion(case: Case, cases: List<Case>, on.choose: Question) {
     questions={case.notes.unread_jars()}
     on.choose={on.choose(value)}
   />
-  <LooseEnds label="Skipped, and still telling" questions={@skipped} on.choose={on.choose(value)}/>
+  <LooseEnds label="Skipped, and still telling" questions={@offered.skipped} on.choose={on.choose(value)}/>
   <LooseEnds
     label={
       if must_not_turn(cases) {
@@ -35,7 +32,7 @@ pub view Conclusion(case: Case, cases: List<Case>, on.choose: Question) {
         "To settle the long shots before you turn"
       }
     }
-    questions={@long_shots}
+    questions={@offered.long_shots}
     on.choose={on.choose(value)}
   />
 }

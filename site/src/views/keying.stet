@@ -1,7 +1,7 @@
 // The key at work on one case. It asks its questions, and says when it has no more.
 import ../key/questions { Question }
+import ../rules/asking { question_to_ask }
 import ../rules/diagnosis { ranking }
-import ../rules/inquiry { next_question }
 import ../rules/notes { Entry }
 import ../rules/yard { Case }
 import ../state
@@ -15,7 +15,7 @@ import ./question { QuestionCard }
 pub view Keying(case: Case, cases: List<Case>, edit chosen: Question?) {
   var last_answered: Question? = none
 
-  live asked = @chosen else next_question(case.notes, case.thresholds)
+  live asked = @chosen else question_to_ask(case, cases)
 
   fn enter(entry: Entry) {
     state.enter(case, entry)

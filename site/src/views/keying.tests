@@ -148,3 +148,33 @@ test "where smoldering is suspected, the key goes on with what needs no reaching
   ]
   expect tab.has_text(css(".readout"), "1 at 0–20 m, 10 at 20–40 m")
 }
+
+test "a warning bars the same clues from the key's questions, its offers and Compare" {
+  set_time_limit(120s)
+  tab = open_tab("/")
+  split_in_half(tab)
+
+  // The first half is burning, is suspected of smoldering, or is only overheating.
+  (core, oxygen, barred) = each(
+    ("80", "12", Question.all[..]),
+    ("78", "19", [Question.squeeze, :texture, :acidity, :inside, :base, :jar_smell, :jar_heat][..]),
+    ("78", "12", Question.all[..0]),
+  )
+  observe(tab, [:earthy, :vent_steam])
+  record(tab, [(:core, core), (:oxygen, oxygen)])
+
+  // The second is blank, so every clue is telling.
+  pick_stretch(tab, "20–40 m")
+  allowed =
+    Question.all.filter(question => not barred.has(question)).map(question => "{question.title}")
+  while tab.is_visible("Skip") { tab.click("Skip") }
+  expect tab.texts(css(".status-text")).count(status => status == "Skipped") == allowed.size
+  expect tab.texts(css(".loose-ends button")) == allowed
+
+  tab.click("Compare")
+  differences = tab.texts(css("tbody tr > :first-child"))
+  expect differences.has("Squeeze") and differences.has("Inside") and differences.has("Oxygen")
+  for title in differences {
+    expect tab.is_visible("Observe {title}") == allowed.has(title)
+  }
+}
