@@ -10,7 +10,6 @@ One round's answers can't show whether a row ever got hot. So the key finds **Co
 
 Each of these follows the brief or a ticket, and can still do harm. The first three are about fire, so settle them before a release.
 
-1. **Should a fire stop the questions for the whole row?** With Smoke on one stretch, the key goes on to ask for digging in the next. It also asks for a cut face where Smoldering leads. It could withhold digging, or every question, while the lamp is red.
 2. **Should a tie with Smoldering carry a caution?** A stretch with a 79 °C core can end with Smoldering tied for the lead, the lamp out, and Record a turn highlighted. "Smoldering hasn't been ruled out" shows only under that stretch's own remedy, and a tie has none. It could show for the whole row.
 3. **Should a fire warning outlast a turn?** Recording a turn clears it, just when air has been let in. It could stay until the core is probed again.
 4. **Should a remedy wait for a telltale sign?** A sound row that has cooled to 34 °C is told to blend in manure, for Low nitrogen. A row at 72 °C whose handful streams water is told to call the fire service, since only Smoldering stands, on 1 point. The last suspect left can even lead on none. The finding does say that no telltale sign was seen.
@@ -42,10 +41,11 @@ These are proved of the code in site/src/rules, for all answers and thresholds.
 - **Points are 3 for a telltale sign and 1 for a typical one.** Only a dismissed suspect is dark, and of two that stand, the one with fewer points is never the brighter. A leader is brighter than all the rest.
 - **Compare opens on the two best suspects,** by fewest answers against and then by points.
 - **A stretch is given only its leader's remedy,** or "Do not turn it".
-- **The key asks for an easiest telling clue** that wasn't skipped, and goes on until there are none. The telling clues are exactly those defined under "Where the brief was silent". So digging and jars come last, and short of a fire, the key never ends without asking for the core's temperature.
+- **The key asks for an easiest telling clue** that wasn't skipped and isn't barred by a warning, and goes on until there are none. The telling clues are exactly those defined under "Where the brief was silent". So digging and jars come last, and short of a fire, the key never ends without asking for the core's temperature.
 - **The lamp is never out** while turning would lose a telling clue, or any clue on which two standing suspects differ. A skipped clue still counts. No other clue lights it.
 - **No later answer calls for a fragile clue that the lamp hadn't warned of,** not even a jar's. That doesn't cover answers that leave no suspect standing, a changed or withdrawn answer, a discarded jar, or new thresholds.
-- **A sign of fire outranks everything.** A burnt smell, smoke, charring, or a core or an edge at its fire threshold always raises the fire warning, gives that stretch "Do not turn it", and stops its questions.
+- **A sign of fire outranks everything.** A burnt smell, smoke, charring, or a core or an edge at its fire threshold always raises the fire warning, gives that stretch "Do not turn it", and stops the questions in the whole row.
+- **The key never asks you to reach or dig into a row whose lamp is red.** During a fire it asks for and offers no observation. Under any other red lamp it leaves out just Squeeze, Texture, pH, Inside, Base and the jar samples.
 - **"Do not turn it" goes for the whole row.** While that's any stretch's remedy, the lamp gives a warning, and no stretch is given another remedy. The warning is of fire if a sign of one was seen, and otherwise that smoldering is suspected. Nothing else raises it or withholds a stretch's remedy.
 - **Cooling down hides no fault.** It's never found for a stretch that shows a telltale sign of another suspect. It's dismissed by just those signs, a core that isn't lukewarm, and any other answer that dismisses Working well.
 - **Winter doesn't hide Overheating.** No answer about crust, seepage, vapor, edge or weather dismisses it, short of a sign of fire.
@@ -87,6 +87,7 @@ It's also proved, given Stet's model of a page, that no turn is recorded or undo
 - A clue is *telling* if it separates suspects that are under 5 points behind the leader, confirms a lone leader, or could dismiss a long shot without a meter, a spade or a jar. The core's temperature always is, and so is every clue when nothing fits. None is once it's answered or in a jar, or on a stretch that shows a sign of fire. The lamp is more cautious, so it can be lit after the last question, and the key then lists what's left.
 - A lukewarm core is Cooling down's telltale sign, so it can lead on that answer alone. Its typical signs are Working well's, apart from even steam and a warm edge.
 - The key looks for one fault in each stretch. If none fits, it says so and names the nearest.
+- What a warning bars from the key has no Observe button in Compare either. The notebook takes its answer, but says not to go to the row for it. A jar that's already filled can be read under any lamp.
 - A turn is of the whole row, and clears even the answers that outlast it, such as age. An amber or red lamp warns, but doesn't stop a turn from being recorded.
 - While a row must not be turned, other remedies are withheld from the suspects' pages too, and from its ended rounds' findings, which carry the warning. A round that ended under a warning keeps only that remedy, and raises no warning in the next.
 - New thresholds apply to open rounds. An ended round keeps those of its day.

@@ -57,3 +57,6 @@ pub table method(question: Question) -> Str {
 }
 
 pub fn Question.needs_jar(self) -> Bool { @effort == :jar }
+
+// Whether it takes an arm or a spade in the row. The pH is of a scoop from elbow depth.
+pub fn Question.reaches_in(self) -> Bool { @effort is :hand | :dig | :jar or self == :acidity }

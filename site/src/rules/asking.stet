@@ -1,19 +1,52 @@
-// What the key asks for and offers on one stretch, given all the cases of its row.
+// What the key asks for and offers on one stretch, given all the cases of its row. A warning
+// anywhere in the row bars some questions. Nothing is noted of that, so they return when it lifts.
 import ../key/questions { Question }
+import ./diagnosis { shows_fire }
 import ./inquiry { next_question, telling_clues }
-import ./yard { Case }
+import ./yard { Case, lamp_for, must_not_turn }
+
+pub fn barred_questions(cases: [Case]) -> List<Question> {
+  claim every question: Question {
+    result.has(question) == match lamp_for(cases) {
+      :out | :lit => false
+      :fire => true
+      else => question is :squeeze | :texture | :acidity | :inside | :base | :jar_smell | :jar_heat
+    }
+  }
+
+  if not must_not_turn(cases) { return [] }
+  is_burning = cases.any(case => shows_fire(case.signs()))
+  Question.all.filter(question => is_burning or question.reaches_in())
+}
 
 pub fn question_to_ask(case: Case, cases: [Case]) -> Question? {
-  next_question(case.notes, case.thresholds)
+  // It goes on for as long as any telling clue is neither skipped nor barred.
+  claim (result is none) == (every question in telling_clues(case.notes, case.thresholds) {
+    case.notes.skipped.has(question) or barred_questions(cases).has(question)
+  })
+
+  // Short of a fire in the row, it never ends without having asked how hot the core is.
+  claim if result is none and lamp_for(cases) != :fire and not shows_fire(case.signs()) {
+    case.notes.has_secured(:core) or case.notes.skipped.has(:core)
+  }
+
+  next_question(case.notes, case.thresholds, barred_questions(cases))
 }
 
 // What the key offers once it has nothing more to ask.
 pub data Offers { skipped: List<Question>, long_shots: List<Question> }
 
 pub fn offers(case: Case, cases: [Case]) -> Offers {
+  // A question that was only barred isn't shown as skipped.
+  claim every question in result.skipped { case.notes.skipped.has(question) }
+
+  barred = barred_questions(cases)
   telling = telling_clues(case.notes, case.thresholds)
   Offers {
-    skipped: telling.filter(question => case.notes.skipped.has(question)),
-    long_shots: case.clues_at_risk().filter(question => not telling.has(question)),
+    skipped: telling.filter(
+      question => case.notes.skipped.has(question) and not barred.has(question)
+    ),
+    long_shots: case.clues_at_risk()
+      .filter(question => not telling.has(question) and not barred.has(question)),
   }
 }

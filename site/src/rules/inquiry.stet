@@ -226,42 +226,50 @@ pub proof fn a_telling_clue_was_foreseeable(question: Question, seen: [Sign], la
   }
 }
 
-// The easiest telling clue that wasn't skipped. Of those that are equally easy, it's the strongest.
-pub fn next_question(notes: Notes, thresholds: Thresholds) -> Question? {
+// The easiest telling clue that wasn't skipped and isn't barred. Of those that are equally easy,
+// it's the strongest.
+pub fn next_question(notes: Notes, thresholds: Thresholds, barred: [Question]) -> Question? {
   spec telling = telling_clues(notes, thresholds)
-  claim (result is none) == (every question in telling { notes.skipped.has(question) })
-  claim if result is some(asked) { telling.has(asked) and not notes.skipped.has(asked) }
+  claim (result is none)
+    == (every question in telling { notes.skipped.has(question) or barred.has(question) })
+  claim if result is some(asked) {
+    telling.has(asked) and not notes.skipped.has(asked) and not barred.has(asked)
+  }
+
   claim if result is some(asked) {
     every other in telling {
-      notes.skipped.has(other) or Int(asked.effort) <= Int(other.effort)
+      notes.skipped.has(other) or barred.has(other) or Int(asked.effort) <= Int(other.effort)
     }
   }
 
   spec rivals = contenders(notes.signs(thresholds))
   claim if result is some(asked) {
     every other in telling {
-      if other.effort == asked.effort and not notes.skipped.has(other) {
+      if other.effort == asked.effort and not notes.skipped.has(other) and not barred.has(other) {
         strength(other, rivals) <= strength(asked, rivals)
       }
     }
   }
 
-  // Nothing is asked of a stretch that shows a sign of fire. The row's other stretches go on.
+  // Nothing is asked of a stretch that shows a sign of fire.
   claim if shows_fire(notes.signs(thresholds)) { result is none }
 
   // Nobody is sent for a spade or a jar while anything easier would tell.
   claim if result is some(:inside | :base | :jar_smell | :jar_heat) {
     every other in telling {
-      notes.skipped.has(other) or other is :inside | :base | :jar_smell | :jar_heat
+      notes.skipped.has(other)
+        or barred.has(other)
+        or other is :inside | :base | :jar_smell | :jar_heat
     }
   }
 
   // Short of a fire, the key never ends without having asked how hot the core is.
   claim if result is none and not shows_fire(notes.signs(thresholds)) {
-    notes.has_secured(:core) or notes.skipped.has(:core)
+    notes.has_secured(:core) or notes.skipped.has(:core) or barred.has(:core)
   }
 
-  waiting = telling_clues(notes, thresholds).filter(question => not notes.skipped.has(question))
+  waiting = telling_clues(notes, thresholds)
+    .filter(question => not notes.skipped.has(question) and not barred.has(question))
   easiest = try waiting.min_by(question => Int(question.effort))
   close = contenders(notes.signs(thresholds))
   waiting

@@ -13,12 +13,14 @@ fn textbook_sign(question: Question, suspect: Suspect) -> Sign {
   signs_of(question).sorted_by(sign => (Int(fit(sign, suspect)), Int(fit(sign, :healthy))))[0]
 }
 
-test "the key starts with the nose" { expect next_question(Notes(), Thresholds.usual()) == :smell }
+test "the key starts with the nose" {
+  expect next_question(Notes(), Thresholds.usual(), []) == :smell
+}
 
 test "a textbook case of each suspect is keyed to that suspect" {
   for suspect in Suspect.all {
     var notes = Notes()
-    while next_question(notes, Thresholds.usual()) is some(question) {
+    while next_question(notes, Thresholds.usual(), []) is some(question) {
       notes.enter(:answer(:seen(textbook_sign(question, suspect))), now)
     }
 
@@ -28,7 +30,7 @@ test "a textbook case of each suspect is keyed to that suspect" {
 
 test "skipping everything reaches digging and jars last, and leaves the lamp lit" {
   var notes = Notes(), asked = List<Question>()
-  while next_question(notes, Thresholds.usual()) is some(question) {
+  while next_question(notes, Thresholds.usual(), []) is some(question) {
     asked.push(question)
     notes.enter(:skip(question), now)
   }
@@ -63,7 +65,7 @@ test "a long shot isn't worth digging for, but keeps the lamp lit" {
     :edge_warm, :usual_height, :active, :balanced,
   ])
   expect ranking(notes.signs(Thresholds.usual())) == [:dry, :low_nitrogen]
-  expect next_question(notes, Thresholds.usual()) is none
+  expect next_question(notes, Thresholds.usual(), []) is none
   expect clues_at_risk(notes, Thresholds.usual())
     == [:oxygen, :inside, :base, :jar_smell, :jar_heat]
 }

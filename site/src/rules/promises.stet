@@ -6,7 +6,7 @@ import ../key/signs { Sign }
 import ../key/suspects { Suspect }
 import ./asking { offers, question_to_ask }
 import ./diagnosis { brightness, leads, objections, points, ranking, shows_fire, stands, verdict }
-import ./inquiry { a_telling_clue_was_foreseeable, clues_at_risk, next_question, telling_clues }
+import ./inquiry { a_telling_clue_was_foreseeable, clues_at_risk, telling_clues }
 import ./notes { Notes, Reading }
 import ./thresholds { Thresholds }
 import ./yard { Case, lamp_for, must_not_turn, suspect_to_treat }
@@ -146,14 +146,14 @@ proof fn burning_shows_fire(case: Case) {
     or signs.has(:edge_fire)
 }
 
-// Whatever else was answered, the key sends nobody back to a burning stretch, and gives the
-// warning.
+// Whatever else was answered, the key sends nobody back to a row with a burning stretch, and gives
+// the warning.
 pub proof fn a_burning_stretch_is_kept_off(cases: [Case], index: Size) {
   require index < cases.size and was_seen_burning(cases[index])
   claim lamp_for(cases) == :fire and must_not_turn(cases)
   claim suspect_to_treat(cases[index], cases) is some(treated)
     and remedy(treated).order == :keep_out
-  claim next_question(cases[index].notes, cases[index].thresholds) is none
+  claim every case in cases { question_to_ask(case, cases) is none }
 
   burning_shows_fire(cases[index])
 }

@@ -89,6 +89,6 @@ view OpenCase(windrow: Windrow, case: Case, cases: List<Case>) {
     <Finding windrow={windrow} cases={cases} on.close={@shows_finding = false}/>
   }
   if @is_comparing {
-    <Compare case={case} on.choose={choose(value)} on.close={@is_comparing = false}/>
+    <Compare case={case} cases={cases} on.choose={choose(value)} on.close={@is_comparing = false}/>
   }
 }

@@ -5,6 +5,7 @@ import widgets/dialog
 import ../key/profiles { fit }
 import ../key/questions { Question }
 import ../key/suspects { Suspect }
+import ../rules/asking { barred_questions }
 import ../rules/comparison { distinctive, closest_pair }
 import ../rules/inquiry { tells_apart }
 import ../rules/yard { Case }
@@ -14,10 +15,12 @@ import ../wording { answer_text, standing_text }
 data Difference { question: Question, title: Text }
 pub Difference is fields.Fields
 
-pub view Compare(case: Case, on.choose: Question, on.close) {
+// `cases` are those of the whole row.
+pub view Compare(case: Case, cases: List<Case>, on.choose: Question, on.close) {
   var first = closest_pair(case.signs()).0
   var second = closest_pair(case.signs()).1
 
+  live barred = barred_questions(cases)
   live differences = Question.all
     .filter(question => tells_apart(question, [@first, @second]))
     .map(question => Difference { question, title: question.title })
@@ -54,6 +57,7 @@ pub view Compare(case: Case, on.choose: Question, on.close) {
           "found" => <Found
             case={case}
             question={row.question}
+            is_barred={@barred.has(row.question)}
             on.choose={on.choose(row.question)}
           />
           else => "{row.title}"
@@ -90,9 +94,11 @@ view Answers(case: Case, question: Question, suspect: Suspect, rival: Suspect) {
   </span>
 }
 
-view Found(case: Case, question: Question, on.choose) {
+view Found(case: Case, question: Question, is_barred: Bool, on.choose) {
   if case.notes.sign(question, case.thresholds) is some(sign) {
     {answer_text(case, sign, state.units)}
+  } else if is_barred and not case.notes.jars.has(question) {
+    <span class="danger">"Not while the lamp is red"</span>
   } else {
     <button class="small" aria-label="Observe {question.title}" on.click={on.choose()}>
       "Observe"

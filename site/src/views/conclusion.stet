@@ -23,7 +23,11 @@ pub view Conclusion(case: Case, cases: List<Case>, on.choose: Question) {
     questions={case.notes.unread_jars()}
     on.choose={on.choose(value)}
   />
-  <LooseEnds label="Skipped, and still telling" questions={@offered.skipped} on.choose={on.choose(value)}/>
+  <LooseEnds
+    label="Skipped, and still telling"
+    questions={@offered.skipped}
+    on.choose={on.choose(value)}
+  />
   <LooseEnds
     label={
       if must_not_turn(cases) {

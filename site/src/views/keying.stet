@@ -1,9 +1,9 @@
 // The key at work on one case. It asks its questions, and says when it has no more.
 import ../key/questions { Question }
-import ../rules/asking { question_to_ask }
+import ../rules/asking { barred_questions, question_to_ask }
 import ../rules/diagnosis { ranking }
 import ../rules/notes { Entry }
-import ../rules/yard { Case }
+import ../rules/yard { Case, lamp_for }
 import ../state
 import ../wording { clue_text }
 import ./answer { is_first_click }
@@ -27,8 +27,14 @@ pub view Keying(case: Case, cases: List<Case>, edit chosen: Question?) {
   }
 
   <section id="keying" class="plate keying" aria-label="The key" tabindex="-1">
+    <KeepOut cases={cases}/>
     if @asked is some(question) {
-      <QuestionCard case={case} question={question} on.enter={enter(value)}/>
+      <QuestionCard
+        case={case}
+        question={question}
+        is_barred={barred_questions(cases).has(question)}
+        on.enter={enter(value)}
+      />
     } else {
       <Conclusion case={case} cases={cases} on.choose={@chosen = value}/>
     }
@@ -45,6 +51,19 @@ pub view Keying(case: Case, cases: List<Case>, edit chosen: Question?) {
       }
     </footer>
   </section>
+}
+
+// Says why the key leaves some questions out.
+view KeepOut(cases: List<Case>) {
+  limit =
+    "Until the warning lifts, the key won't ask you to reach or dig into it, or to take a sample."
+  reason = match lamp_for(cases) {
+    :fire => "This row shows signs of fire, so the key asks nothing anywhere in it. Keep off it."
+    :smoldering => "Smoldering is suspected in this row. {limit}"
+    :lit | :out => return
+  }
+
+  <p class="keep-out danger">{reason}</p>
 }
 
 // Says what the latest answer did, and offers to take it back.

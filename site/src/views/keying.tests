@@ -178,3 +178,30 @@ test "a warning bars the same clues from the key's questions, its offers and Com
     expect tab.is_visible("Observe {title}") == allowed.has(title)
   }
 }
+
+test "the notebook takes a barred answer, but doesn't say how to get it" {
+  tab = open_tab("/")
+  choose(tab, :squeeze)
+  expect tab.has_text(css("#keying"), "reach in to the elbow")
+
+  observe(tab, [:smoke])
+  choose(tab, :squeeze)
+  expect not tab.has_text(css("#keying"), "reach in to the elbow")
+  expect tab.has_text(css("#keying"), "Don't go to the row for this.")
+  tab.click("Streams")
+  expect tab.is_visible("Withdraw Squeeze") and prompt(tab) == "Signs of fire"
+}
+
+test "a jar that's already filled can be read under a warning" {
+  tab = open_tab("/")
+  choose(tab, :jar_heat)
+  tab.click("I've taken the sample")
+  observe(tab, [:smoke])
+  expect tab.texts(css(".loose-ends :is(h3, button)")) == ["Jars to read", "Reheat jars"]
+
+  tab.click("Compare")
+  expect not tab.is_visible("Observe Sealed jar")
+  tab.click("Observe Reheat jars")
+  tab.click("All three")
+  expect tab.is_visible("Withdraw Reheat jars")
+}

@@ -58,7 +58,8 @@ test "the warning stays once the clues are in, and a turn isn't highlighted" {
   tab = open_tab("/")
   record(tab, [(:core, "78"), (:edge, "60"), (:oxygen, "19")])
   observe(tab, [:earthy, :loose_skin, :no_seepage, :vent_steam, :sponge])
-  expect prompt(tab) == "What does a cut face show?"
+  expect prompt(tab) == "Leading: Smoldering"
+    and tab.texts(css(".entry:has(.lit) strong")) == ["Inside"]
   observe(tab, [:pale_core])
   expect prompt(tab) == "Leading: Smoldering" and tab.count(css(".entry .lit")) == 0
   expect tab.texts(css(".readout :is(strong, small)"))

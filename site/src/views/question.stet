@@ -7,7 +7,8 @@ import ../state
 import ./answer { Choices, Measurement }
 import ./section { Section }
 
-pub view QuestionCard(case: Case, question: Question, on.enter: Entry) {
+// A barred question can still be picked from the notebook, but nobody is told how to go about it.
+pub view QuestionCard(case: Case, question: Question, is_barred: Bool, on.enter: Entry) {
   live is_secured = case.notes.has_secured(question)
 
   <Lead case={case} asked={question}>
@@ -20,7 +21,11 @@ pub view QuestionCard(case: Case, question: Question, on.enter: Entry) {
       }
     </p>
     <h2>{question.prompt}</h2>
-    <p class="muted">{method(question)}</p>
+    if is_barred {
+      <p class="danger">"Don't go to the row for this. Record only what you already have."</p>
+    } else {
+      <p class="muted">{method(question)}</p>
+    }
   </Lead>
   if gauge_for(question) is some(gauge) {
     // A number that's half typed means something else in other units, so the field starts over.
