@@ -17,6 +17,14 @@ pub fn observe(tab: BrowserTab, signs: [Sign]) {
 
 pub fn lamp_text(tab: BrowserTab) -> Text { tab.texts(css(".readout strong"))[0] }
 
+// The remedies on a sheet, which is opened by the button with this label.
+pub fn remedies(tab: BrowserTab, sheet: Str = "Finding") -> List<Text> {
+  tab.click(sheet)
+  orders = tab.texts(css("dialog .remedy h3"))
+  tab.click("Close")
+  orders
+}
+
 pub fn measure(tab: BrowserTab, figure: Str) {
   tab.type("Reading", figure)
   tab.press("enter")

@@ -1,6 +1,9 @@
 import test_tabs { BrowserTab, css, open_tab }
 import ../key/questions { Question }
-import ../helpers { choose, observe, pick_row, prompt, standing, turn }
+import ../helpers {
+  choose, key_a_sound_row, observe, pick_row, pick_stretch, prompt, record, remedies, split_in_half,
+  standing, turn,
+}
 
 with test_tabs
 
@@ -153,4 +156,86 @@ test "a turn that's refused says what another tab did meanwhile" {
   for label in labels { other.click(label) }
   tab.click("It's been turned anyway")
   expect tab.has_text(css(".toast"), reason) and tab.count(css(".filed")) == 0
+}
+
+const carried_warning = "It was turned under a warning, and its core must be probed again."
+
+fn carries_a_warning(tab: BrowserTab) -> Bool {
+  tab.count(css(".readout .lamp.carried")) == 1
+    and tab.texts(css(".readout :is(strong, small)"))[..2]
+      == ["Do not turn this row", carried_warning]
+}
+
+fn is_amber(tab: BrowserTab) -> Bool { tab.count(css(".readout .lamp.lit")) == 1 }
+
+test "a warning outlasts any number of turns, until the core is probed again" {
+  set_time_limit(120s)
+  tab = open_tab("/")
+  observe(tab, [:smoke])
+  for _ in 0..2 {
+    turn(tab)
+    tab.reload()
+    expect carries_a_warning(tab) and prompt(tab) == "What does it smell of?"
+    expect tab.texts(css(".tile small")) == List.filled(21, "Possible")
+  }
+
+  while prompt(tab) != "How hot is the core?" { tab.click("Skip") }
+  tab.click("Skip")
+  expect carries_a_warning(tab)
+
+  record(tab, [(:core, "60")])
+  expect is_amber(tab) and tab.texts(css(".bay-verdict"))[0] == "Leading: Working well"
+  expect remedies(tab) == ["Remedy Turn it on schedule"]
+  tab.click("Withdraw Core")
+  expect carries_a_warning(tab)
+
+  for label in ["Undo the last turn", "Undo it", "Undo the last turn", "Undo it"] {
+    tab.click(label)
+  }
+
+  expect tab.has_text(css(".readout"), "It shows signs of fire")
+}
+
+test "a carried warning waits for every stretch's core, and gives way to a new warning" {
+  set_time_limit(120s)
+  tab = open_tab("/")
+  split_in_half(tab)
+  observe(tab, [:smoke])
+  turn(tab)
+  pick_stretch(tab, "20–40 m")
+  observe(tab, [:streams])
+  record(tab, [(:core, "40")])
+  expect tab.texts(css(".bay-verdict"))[1] == "Leading: Waterlogged"
+  expect carries_a_warning(tab) and remedies(tab) == []
+  expect tab.texts(css(".stretch:has(.carried)")) == ["0–20 m"]
+
+  pick_stretch(tab, "0–20 m")
+  record(tab, [(:core, "60")])
+  expect is_amber(tab)
+  expect remedies(tab) == ["Remedy Turn it on schedule", "Remedy Amend it, then turn it"]
+
+  split_in_half(tab)
+  expect carries_a_warning(tab)
+  record(tab, [(:core, "80")])
+  expect tab.has_text(css(".readout"), "It shows signs of fire")
+  tab.click("Join at 10 m")
+  expect tab.has_text(css(".readout"), "It shows signs of fire")
+}
+
+test "a late jar that puts Smoldering in the lead of an ended round raises the warning" {
+  set_time_limit(120s)
+  tab = open_tab("/")
+  key_a_sound_row(tab)
+  record(tab, [(:core, "72")])
+  choose(tab, :jar_heat)
+  tab.click("I've taken the sample")
+  turn(tab)
+  expect is_amber(tab)
+
+  tab.click("Read it")
+  tab.click(css("dialog [aria-label=None]"))
+  expect tab.texts(css(".filed strong")) == ["0–40 m · Leading: Smoldering"]
+  expect carries_a_warning(tab)
+  record(tab, [(:core, "60")])
+  expect is_amber(tab)
 }
