@@ -9,7 +9,7 @@ import ./diagnosis { brightness, leads, objections, points, ranking, shows_fire,
 import ./inquiry { a_telling_clue_was_foreseeable, clues_at_risk, telling_clues }
 import ./notes { Notes, Reading }
 import ./thresholds { Thresholds }
-import ./yard { Case, lamp_for, must_not_turn, suspect_to_treat }
+import ./yard { Case, Windrow, lamp_for, must_not_turn, suspect_to_treat }
 
 // The whole diagnosis is worked out from the signs, and those depend only on what the answers are.
 // It makes no difference how they came about, or when, or what was skipped on the way.
@@ -170,6 +170,19 @@ pub proof fn nobody_is_sent_into_a_red_row(case: Case, cases: [Case], question: 
     or offers(case, cases).long_shots.has(question)
   claim lamp_for(cases) is :out | :lit or is_done_from_outside(question)
   claim every other in cases { not shows_fire(other.signs()) }
+}
+
+// Recording a turn never clears a red lamp, and nor does any change of thresholds after it.
+pub proof fn a_turn_clears_no_red_lamp(
+  before: Windrow,
+  after: Windrow,
+  thresholds: Thresholds,
+  now: Moment,
+  later: Thresholds,
+) {
+  require identical(before.row.after(:turn(before.row.round()), thresholds, now), some(after.row))
+  require lamp_for(before.open_cases(thresholds)) is not :out | :lit
+  claim lamp_for(after.open_cases(later)) is not :out | :lit
 }
 
 // Nobody is told to turn or amend a stretch for a suspect that's dismissed, level or behind.
