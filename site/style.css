@@ -51,7 +51,7 @@ dialog.roomy > :is(h3, .remedy) { margin-top: 1.1rem }
   box-shadow: 0 0 0 2px #5d4718, 0 0 calc(var(--lamp-size, .75rem) * .8) 2px #ffb63799;
 }
 
-.lamp.smoldering, .lamp.fire { background: radial-gradient(circle at 38% 32%, #ffd9d2, #ff3b24 50%, #b01000); box-shadow: 0 0 0 2px #66190f, 0 0 1rem 2px #ff3b24aa }
+.lamp.carried, .lamp.smoldering, .lamp.fire { background: radial-gradient(circle at 38% 32%, #ffd9d2, #ff3b24 50%, #b01000); box-shadow: 0 0 0 2px #66190f, 0 0 1rem 2px #ff3b24aa }
 .amber { color: var(--amber) }
 
 @media (width < 40rem) {

@@ -73,6 +73,15 @@ test "an earlier build's yard is carried over by the first change, and is left a
   expect tab.texts(css(".stretch")) == ["0–131.2 ft"] and not tab.is_visible("Withdraw Smell")
 }
 
+test "a turn that an earlier build saved under a warning carries it" {
+  tab = open_tab("/")
+  tab.store(:local, "yard", earlier_yard.replace(`"vinegar"`, `"burnt"`))
+  pick_row(tab, "Row 4")
+  expect tab.count(css(".lamp.carried")) == 0
+  tab.click("Withdraw Core")
+  expect tab.texts(css(".bay:has(.lamp.carried) strong")) == ["Row 4"]
+}
+
 test "a saved yard in which two rows could share an id, or a row has changed length, is reported" {
   (sound, damaged) = each(
     (`"id":2`, `"id":1`),

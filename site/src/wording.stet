@@ -73,6 +73,8 @@ pub fn labels_that_fit(question: Question, suspect: Suspect, kind: Fit) -> Text 
   signs_of(question).filter(sign => fit(sign, suspect) == kind).map(sign => sign.label).join(" / ")
 }
 
+pub const carried_warning = "It was turned under a warning, and its core must be probed again."
+
 pub fn loss_text(cases: [Case]) -> Text {
   count = cases.sum(case => case.clues_at_risk().size)
   "{count.with_noun("useful clue", "useful clues")} would be lost by turning"

@@ -172,6 +172,15 @@ pub proof fn nobody_is_sent_into_a_red_row(case: Case, cases: [Case], question: 
   claim every other in cases { not shows_fire(other.signs()) }
 }
 
+// The open round follows a warning just if the last one ended under a red lamp, as its answers now
+// stand. lamp_for says what becomes of the warning.
+pub proof fn a_red_lamp_is_carried_over(windrow: Windrow, thresholds: Thresholds) {
+  claim every case in windrow.open_cases(thresholds) {
+    case.follows_warning
+      == (windrow.ended_rounds().last() is some(ended) and lamp_for(ended) is not :out | :lit)
+  }
+}
+
 // Recording a turn never clears a red lamp, and nor does any change of thresholds after it.
 pub proof fn a_turn_clears_no_red_lamp(
   before: Windrow,

@@ -8,7 +8,7 @@ import ./diagnosis { shows_fire, verdict }
 import ./edited { Edited }
 import ./inquiry
 import ./notes { Notes }
-import ./row { Change, Place, Refusal, Row, Stretch, keeps_ended_rounds }
+import ./row { Change, Place, Refusal, Row, Stretch, Turn, keeps_ended_rounds }
 import ./thresholds { Thresholds }
 import ./units { Units }
 
@@ -129,12 +129,21 @@ fn Yard.index_of(self, id: Int) -> Size {
   @windrows.find_where(windrow => windrow.id == id) else fail Refusal.row_gone
 }
 
-// One stretch in one round, which is all that a diagnosis ever gets to see.
-pub data Case { windrow_id: Int, place: Place, notes: Notes, thresholds: Thresholds }
+// One stretch in one round, which is all that a diagnosis ever gets to see. `follows_warning` says
+// that the round before ended under a red lamp, which bears on the lamp and on no suspect.
+pub data Case {
+  windrow_id: Int,
+  place: Place,
+  notes: Notes,
+  thresholds: Thresholds,
+  follows_warning: Bool,
+}
 
 pub fn Case.signs(self) -> List<Sign> { @notes.signs(@thresholds) }
 
 pub fn Case.clues_at_risk(self) -> List<Question> { inquiry.clues_at_risk(@notes, @thresholds) }
+
+fn Case.awaits_probe(self) -> Bool { @follows_warning and not @notes.answers.has(:core) }
 
 // There is a case for each stretch, with that stretch's notes and no others.
 spec fn are_cases_of(cases: [Case], id: Int, round: Size, stretches: [Stretch]) -> Bool {
@@ -151,37 +160,80 @@ pub fn Windrow.open_cases(self, thresholds: Thresholds) -> List<Case> {
   claim are_cases_of(result, @id, @row.turns.size, @row.stretches)
   claim every case in result { identical(case.thresholds, thresholds) }
 
-  @cases(@row.round(), @row.stretches, thresholds)
+  @cases(@row.round(), @row.stretches, thresholds, ends_under_warning(@row.turns))
 }
 
-pub fn Windrow.ended_cases(self, round: Size) -> List<Case> {
-  require round < @row.turns.size
-  claim are_cases_of(result, @id, round, @row.turns[round].stretches)
-  claim every case in result { identical(case.thresholds, @row.turns[round].thresholds) }
+// The cases of each round that has ended, from the earliest.
+pub fn Windrow.ended_rounds(self) -> List<List<Case>> {
+  claim result.size == @row.turns.size
+  claim every round, cases in result {
+    are_cases_of(cases, @id, round, @row.turns[round].stretches)
+      and (every case in cases { identical(case.thresholds, @row.turns[round].thresholds) })
+  }
 
-  turn = @row.turns[round]
-  @cases(round, turn.stretches, turn.thresholds)
+  // A round follows a warning just if the one before it ended under a red lamp.
+  claim every round, cases in result {
+    every case in cases {
+      case.follows_warning == (round > 0 and must_not_turn(result[round - 1]))
+    }
+  }
+
+  var rounds = List<List<Case>>()
+  for round, turn in @row.turns {
+    follows_warning = rounds.last() is some(before) and must_not_turn(before)
+    rounds.push(@cases(round, turn.stretches, turn.thresholds, follows_warning))
+  }
+
+  rounds
 }
 
-fn Windrow.cases(self, round: Size, stretches: [Stretch], thresholds: Thresholds) -> List<Case> {
+fn Windrow.cases(
+  self,
+  round: Size,
+  stretches: [Stretch],
+  thresholds: Thresholds,
+  follows_warning: Bool,
+) -> List<Case> {
   stretches.map(stretch => Case {
     windrow_id: @id,
     place: Place { round, span: stretch.span },
     notes: stretch.notes,
     thresholds,
+    follows_warning,
   })
+}
+
+// Whether the last of these rounds ended under a red lamp. One that raised no warning of its own,
+// and left a core unprobed, ended as the one before it did. The panel asks this of every row, so it
+// looks no further back than it has to.
+fn ends_under_warning(turns: [Turn]) -> Bool {
+  turns.last_where(turn => raised_warning(turn) or was_probed(turn)) is some(deciding)
+    and raised_warning(deciding)
+}
+
+fn raised_warning(turn: Turn) -> Bool {
+  turn.stretches.any(stretch => raises_warning(stretch.notes.signs(turn.thresholds)))
+}
+
+fn was_probed(turn: Turn) -> Bool {
+  turn.stretches.all(stretch => stretch.notes.answers.has(:core))
 }
 
 fn keeps_out(suspect: Suspect) -> Bool { remedy(suspect).order == :keep_out }
 
+fn raises_warning(signs: [Sign]) -> Bool {
+  verdict(signs).suspect() is some(found) and keeps_out(found)
+}
+
 // The machine turns the whole row, so one stretch that must not be turned speaks for them all.
 pub fn must_not_turn(cases: [Case]) -> Bool {
-  cases.any(case => verdict(case.signs()).suspect() is some(found) and keeps_out(found))
+  cases.any(case => raises_warning(case.signs()) or case.awaits_probe())
 }
 
 pub table Lamp | label: Str {
   out          | "Lamp out"
   lit          | "Lamp lit"
+  carried      | "Turned under a warning"
   smoldering   | "Smoldering suspected"
   fire         | "Fire warning"
 }
@@ -189,16 +241,23 @@ pub table Lamp | label: Str {
 pub fn lamp_for(cases: [Case]) -> Lamp {
   spec is_burning = any case in cases { shows_fire(case.signs()) }
   spec is_suspected = any case in cases { verdict(case.signs()).suspect() == :smoldering }
+  spec is_unprobed = any case in cases {
+    case.follows_warning and case.notes.reading(:core) is none
+  }
+
   claim (result == :fire) == is_burning
   claim (result == :smoldering) == (is_suspected and not is_burning)
+  claim (result == :carried) == (is_unprobed and not is_suspected and not is_burning)
   claim (result == :out)
     == (not is_suspected
+      and not is_unprobed
       and (every case in cases {
         case.clues_at_risk().is_empty() and not shows_fire(case.signs())
       }))
 
   if cases.any(case => shows_fire(case.signs())) { return :fire }
-  if must_not_turn(cases) { return :smoldering }
+  if cases.any(case => raises_warning(case.signs())) { return :smoldering }
+  if cases.any(case => case.awaits_probe()) { return :carried }
   if cases.any(case => not case.clues_at_risk().is_empty()) { :lit } else { :out }
 }
 
@@ -227,6 +286,9 @@ pub fn suspect_to_treat(case: Case, cases: [Case]) -> Suspect? {
   spec own = verdict(case.signs()).suspect()
   claim if lamp_for(cases) is :out | :lit { result == own }
   claim if lamp_for(cases) == :smoldering and own == :smoldering { result == own }
+
+  // Under any red lamp, there's no remedy but "Do not turn it".
+  claim lamp_for(cases) is :out | :lit or result is none or result == :smoldering
 
   // No stretch is given the remedy for a suspect that it wasn't found to have.
   claim result is none or result == own

@@ -6,7 +6,9 @@ import ../key/suspects { Suspect }
 import ../rules/diagnosis { objections, ranking, stands, verdict }
 import ../rules/yard { Case, Windrow, lamp_for, must_not_turn }
 import ../state
-import ../wording { clue_text, explanation, headline, loss_text, span_text, standing_text }
+import ../wording {
+  carried_warning, clue_text, explanation, headline, loss_text, span_text, standing_text,
+}
 import ./conclusion { Advice }
 import ./section { Section }
 
@@ -34,6 +36,9 @@ pub view Finding(windrow: Windrow, cases: List<Case>, turned_at: Moment? = none,
     if turned_at is some(moment) {
       <p class="notice">
         "This is the row as it was before the turn of {locale.date_time(moment)}."
+        if lamp_for(cases) == :carried {
+          " It was still under an earlier warning, so no remedy is given."
+        }
       </p>
     }
     for case in cases key case.place.span.from {
@@ -47,6 +52,7 @@ fn notice(cases: [Case]) -> Text {
   match lamp_for(cases) {
     :fire => "Do not turn this row. It shows signs of fire."
     :smoldering => "Do not turn this row. Smoldering is suspected."
+    :carried => "Do not turn this row. {carried_warning}"
     :lit => "The lamp is lit: {loss_text(cases)}."
     :out => "The lamp is out: turning would lose no useful clue."
   }

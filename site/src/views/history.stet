@@ -14,10 +14,10 @@ import ./turning { UndoButton }
 
 // These sit above the key, so that an old jar isn't mistaken for one of this round's.
 pub view OldJars(windrow: Windrow) {
-  for round, turn in windrow.row.turns key round {
-    for case in windrow.ended_cases(round) key case.place.span.from {
+  for round, cases in windrow.ended_rounds() key round {
+    for case in cases key case.place.span.from {
       for question in case.notes.unread_jars() {
-        <OldJar case={case} question={question} turned_at={turn.at}/>
+        <OldJar case={case} question={question} turned_at={windrow.row.turns[round].at}/>
       }
     }
   }
@@ -78,12 +78,12 @@ pub view History(windrow: Windrow) {
         "None is recorded. Each turn files what you've observed here, apart from what comes after."
       </p>
     }
-    for round, turn in reverse windrow.row.turns key round {
+    for round, cases in reverse windrow.ended_rounds() key round {
       <EndedRound
         windrow={windrow}
-        cases={windrow.ended_cases(round)}
+        cases={cases}
         number={round + 1}
-        turned_at={turn.at}
+        turned_at={windrow.row.turns[round].at}
       />
     }
   </section>

@@ -60,6 +60,7 @@ view KeepOut(cases: List<Case>) {
   reason = match lamp_for(cases) {
     :fire => "This row shows signs of fire, so the key asks nothing anywhere in it. Keep off it."
     :smoldering => "Smoldering is suspected in this row. {limit}"
+    :carried => "This row was turned under a warning, and its core must be probed again. {limit}"
     :lit | :out => return
   }
 

@@ -1,12 +1,13 @@
 // The lamp that warns against turning. The machine turns the whole row, so it heeds every stretch.
 import ../rules/yard { Case, Lamp, lamp_for }
 import ../state
-import ../wording { loss_text, span_text }
+import ../wording { carried_warning, loss_text, span_text }
 
 pub view Bulb(lamp: Lamp) {
   <span
     class="lamp"
     class.lit={lamp == :lit}
+    class.carried={lamp == :carried}
     class.smoldering={lamp == :smoldering}
     class.fire={lamp == :fire}
     role="img"
@@ -25,9 +26,13 @@ pub view LampReadout(cases: List<Case>) {
           <strong class="danger">"Do not turn this row"</strong>
           <small>"It shows signs of fire, which air would feed."</small>
         }
-        :smoldering => {
+        :smoldering | :carried => {
           <strong class="danger">"Do not turn this row"</strong>
-          <small>"Smoldering is suspected, and air could set it alight."</small>
+          if @lamp == :carried {
+            <small>{carried_warning}</small>
+          } else {
+            <small>"Smoldering is suspected, and air could set it alight."</small>
+          }
           if cases.any(case => not case.clues_at_risk().is_empty()) {
             <small>"{loss_text(cases)}: {breakdown(cases)}"</small>
           }

@@ -38,7 +38,8 @@ test "a stretch that may be smoldering warns against turning the whole row" {
   tab.click("Record a turn")
   expect tab.has_text(css("dialog"), "Do not turn this row. Smoldering is suspected")
   tab.click("It's been turned anyway")
-  expect lamp_text(tab) == "30 useful clues would be lost by turning"
+  expect lamp_text(tab) == "Do not turn this row"
+  expect tab.has_text(css(".readout"), "30 useful clues would be lost by turning")
   tab.click("Finding before turn 1")
   expect tab.texts(css("dialog .remedy h3")) == ["Remedy Do not turn it"]
 }

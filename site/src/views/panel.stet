@@ -2,7 +2,7 @@
 import ../rules/diagnosis { verdict }
 import ../rules/yard { Windrow, lamp_for }
 import ../state
-import ../wording { headline }
+import ../wording { carried_warning, headline }
 import ./lamp { Bulb }
 import ./section { Section }
 
@@ -42,6 +42,8 @@ view Bay(windrow: Windrow) {
     </span>
     if @lamp == :smoldering {
       <span class="bay-warning danger">"Do not turn: smoldering suspected"</span>
+    } else if @lamp == :carried {
+      <span class="bay-warning danger">"Do not turn. {carried_warning}"</span>
     }
   </button>
 }

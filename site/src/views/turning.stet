@@ -4,7 +4,7 @@ import locale
 import widgets/dialog
 import ../rules/yard { Case, Windrow, lamp_for }
 import ../state
-import ../wording { loss_text }
+import ../wording { carried_warning, loss_text }
 
 pub view TurnButton(windrow: Windrow, cases: List<Case>) {
   <button class.primary={lamp_for(cases) == :out} on.click={ask_to_turn(windrow, cases)}>
@@ -34,6 +34,7 @@ fn warning(cases: [Case]) -> Text {
     :fire => "This row shows signs of fire, and turning could set it alight. {filing}"
     :smoldering =>
       "Do not turn this row. Smoldering is suspected, and turning could set it alight. {filing}"
+    :carried => "Do not turn this row. {carried_warning} {filing}"
     :lit => "{loss_text(cases)}. {filing}"
     :out => filing
   }

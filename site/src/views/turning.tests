@@ -158,12 +158,11 @@ test "a turn that's refused says what another tab did meanwhile" {
   expect tab.has_text(css(".toast"), reason) and tab.count(css(".filed")) == 0
 }
 
-const carried_warning = "It was turned under a warning, and its core must be probed again."
+const probe_again = "It was turned under a warning, and its core must be probed again."
 
 fn carries_a_warning(tab: BrowserTab) -> Bool {
   tab.count(css(".readout .lamp.carried")) == 1
-    and tab.texts(css(".readout :is(strong, small)"))[..2]
-      == ["Do not turn this row", carried_warning]
+    and tab.texts(css(".readout :is(strong, small)"))[..2] == ["Do not turn this row", probe_again]
 }
 
 fn is_amber(tab: BrowserTab) -> Bool { tab.count(css(".readout .lamp.lit")) == 1 }
@@ -237,5 +236,59 @@ test "a late jar that puts Smoldering in the lead of an ended round raises the w
   expect tab.texts(css(".filed strong")) == ["0–40 m · Leading: Smoldering"]
   expect carries_a_warning(tab)
   record(tab, [(:core, "60")])
+  expect is_amber(tab)
+}
+
+test "a carried warning shows wherever a warning does, and bars the same questions and remedies" {
+  set_time_limit(120s)
+  tab = open_tab("/")
+  observe(tab, [:hard_crust])
+  turn(tab)
+  observe(tab, [:smoke])
+  turn(tab)
+  observe(tab, [:streams])
+  expect tab.texts(css(".bay-warning")) == ["Do not turn. {probe_again}"]
+  expect tab.attribute(css(".bay .lamp.carried"), "aria-label") == "Turned under a warning"
+  expect tab.has_text(css(".keep-out"), "turned under a warning, and its core must be probed again")
+
+  for (sheet, orders) in [
+    ("Finding", ""),
+    ("Finding before turn 1", ""),
+    ("Finding before turn 2", "Remedy Do not turn it"),
+  ] {
+    tab.click(sheet)
+    expect tab.texts(css(".notice"))[0] == "Do not turn this row. {probe_again}"
+    expect tab.texts(css("dialog .remedy h3")).join(", ") == orders
+    tab.click("Close")
+  }
+
+  tab.click(css("[data-suspect=waterlogged]"))
+  expect tab.has_text(css("dialog"), "Its remedy is withheld")
+  tab.click("Close")
+
+  while tab.is_visible("Skip") { tab.click("Skip") }
+  expect tab.texts(css(".loose-ends button")) == [
+    "Smell", "Crust", "Seepage", "Vapor", "Life", "Core", "Edge", "Height", "Age", "Recipe",
+    "Weather", "Oxygen",
+  ]
+
+  tab.click("Record a turn")
+  expect tab.has_text(css("dialog"), "Do not turn this row. {probe_again}")
+  tab.click("It's been turned anyway")
+
+  // That round ended under the warning too, so its sheet has no remedy even once the lamp is amber.
+  record(tab, [(:core, "60")])
+  expect remedies(tab, "Finding before turn 1") == ["Remedy Turn it"]
+  expect remedies(tab, "Finding before turn 3") == []
+  tab.click("Finding before turn 3")
+  expect tab.has_text(css(".notice"), "It was still under an earlier warning")
+}
+
+test "a warning that was lifted before a turn doesn't come back after it" {
+  tab = open_tab("/")
+  observe(tab, [:smoke])
+  turn(tab)
+  record(tab, [(:core, "60")])
+  turn(tab)
   expect is_amber(tab)
 }
