@@ -1,6 +1,9 @@
 import test_tabs { BrowserTab, css, open_tab }
 import ../key/suspects { Suspect }
-import ../helpers { choose, lamp_text, observe, pick_row, pick_stretch, prompt, record, turn }
+import ../helpers {
+  choose, key_a_sound_row, lamp_text, observe, pick_row, pick_stretch, prompt, record,
+  split_in_half, turn,
+}
 
 with test_tabs
 
@@ -141,4 +144,44 @@ test "the lamp stays lit for the clue that would break a tie, if a jar dismisses
   expect tab.texts(css(".bay-verdict"))[0] == "2 suspects tied"
   expect prompt(tab) == "Which jar warmed up overnight?"
   expect warned_of == ["Reheat jars"]
+}
+
+// Checks the readout, the top of the finding and the question before a turn.
+fn expect_caution(tab: BrowserTab, stretches: Str?) {
+  expected = if stretches is some(spans) {
+    ["Smoldering hasn't been ruled out at {spans}."][..]
+  } else {
+    List<Text>()
+  }
+
+  expect tab.texts(css(".readout .caution")) == expected
+  tab.click("Finding")
+  expect tab.texts(css(".notice"))[1..] == expected
+  tab.click("Close")
+
+  tab.click("Record a turn")
+  expect tab.has_text(css("dialog"), expected.first() else "ruled out") == (stretches is not none)
+  tab.click("Not yet")
+}
+
+test "a tie with Smoldering is cautioned against, though the lamp is out" {
+  set_time_limit(120s)
+  tab = open_tab("/")
+  key_a_sound_row(tab)
+  observe(tab, [:vent_steam, :uneven, :pale_core])
+  record(tab, [(:core, "79"), (:oxygen, "19")])
+  expect tab.has_text(css(".explanation"), "between these: Poorly mixed, Smoldering.")
+  expect lamp_text(tab) == "Turning would lose no useful clue"
+  expect_caution(tab, "0–40 m")
+  expect tab.count(css(".lamp-head .primary")) == 0
+}
+
+test "there's no caution once Smoldering is dismissed, whatever points it had" {
+  set_time_limit(120s)
+  tab = open_tab("/")
+  key_a_sound_row(tab)
+  record(tab, [(:core, "72"), (:oxygen, "12")])
+  observe(tab, [:even_brown])
+  expect_caution(tab, none)
+  expect tab.texts(css(".lamp-head .primary")) == ["Record a turn"]
 }
