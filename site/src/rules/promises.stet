@@ -9,7 +9,7 @@ import ./diagnosis { brightness, leads, objections, points, ranking, shows_fire,
 import ./inquiry { a_telling_clue_was_foreseeable, clues_at_risk, telling_clues }
 import ./notes { Notes, Reading }
 import ./thresholds { Thresholds }
-import ./yard { Case, Windrow, lamp_for, must_not_turn, suspect_to_treat }
+import ./yard { Case, Windrow, is_ready_to_turn, lamp_for, must_not_turn, suspect_to_treat }
 
 // The whole diagnosis is worked out from the signs, and those depend only on what the answers are.
 // It makes no difference how they came about, or when, or what was skipped on the way.
@@ -192,6 +192,14 @@ pub proof fn a_turn_clears_no_red_lamp(
   require identical(before.row.after(:turn(before.row.round()), thresholds, now), some(after.row))
   require lamp_for(before.open_cases(thresholds)) is not :out | :lit
   claim lamp_for(after.open_cases(later)) is not :out | :lit
+}
+
+// No row looks safe to turn while an answer speaks for Smoldering on a stretch, and none there
+// speaks against it.
+pub proof fn a_row_that_may_smolder_never_looks_safe(cases: [Case], index: Size, sign: Sign) {
+  require index < cases.size and stands(cases[index].signs(), :smoldering)
+  require cases[index].signs().has(sign) and fit(sign, :smoldering) is :telltale | :typical
+  claim not is_ready_to_turn(cases)
 }
 
 // Nobody is told to turn or amend a stretch for a suspect that's dismissed, level or behind.

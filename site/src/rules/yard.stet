@@ -261,6 +261,9 @@ pub fn lamp_for(cases: [Case]) -> Lamp {
   if cases.any(case => not case.clues_at_risk().is_empty()) { :lit } else { :out }
 }
 
+// Whether to highlight Record a turn.
+pub fn is_ready_to_turn(cases: [Case]) -> Bool { lamp_for(cases) == :out }
+
 pub fn may_suggest(suspect: Suspect, cases: [Case]) -> Bool {
   claim result == (suspect == :smoldering or lamp_for(cases) is :out | :lit)
 

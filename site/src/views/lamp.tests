@@ -185,3 +185,35 @@ test "there's no caution once Smoldering is dismissed, whatever points it had" {
   expect_caution(tab, none)
   expect tab.texts(css(".lamp-head .primary")) == ["Record a turn"]
 }
+
+test "the caution names just the stretches where Smoldering stands on a point, short of a red lamp" {
+  set_time_limit(120s)
+  tab = open_tab("/")
+  split_in_half(tab)
+  observe(tab, [:earthy])
+  expect_caution(tab, none)
+
+  pick_stretch(tab, "20–40 m")
+  observe(tab, [:vent_steam])
+  expect_caution(tab, "20–40 m")
+
+  pick_stretch(tab, "0–20 m")
+  observe(tab, [:uneven])
+  expect_caution(tab, "0–20 m, 20–40 m")
+
+  observe(tab, [:burnt])
+  expect_caution(tab, none)
+
+  // Nor does it show under a carried warning, or on an ended round's sheet.
+  turn(tab)
+  observe(tab, [:vent_steam])
+  expect_caution(tab, none)
+  for span in ["0–20 m", "20–40 m"] {
+    pick_stretch(tab, span)
+    record(tab, [(:core, "72")])
+  }
+
+  expect_caution(tab, "0–20 m, 20–40 m")
+  tab.click("Finding before turn 1")
+  expect tab.count(css(".notice")) == 1
+}

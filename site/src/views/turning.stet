@@ -2,12 +2,12 @@
 import icons { Icon }
 import locale
 import widgets/dialog
-import ../rules/yard { Case, Windrow, lamp_for }
+import ../rules/yard { Case, Windrow, is_ready_to_turn, lamp_for }
 import ../state
 import ../wording { carried_warning, loss_text }
 
 pub view TurnButton(windrow: Windrow, cases: List<Case>) {
-  <button class.primary={lamp_for(cases) == :out} on.click={ask_to_turn(windrow, cases)}>
+  <button class.primary={is_ready_to_turn(cases)} on.click={ask_to_turn(windrow, cases)}>
     <Icon name={icons.tractor}/>"Record a turn"
   </button>
 }
