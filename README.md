@@ -10,7 +10,6 @@ One round's answers can't show whether a row ever got hot. So the key finds **Co
 
 Each of these follows the brief or a ticket, and can still do harm. The first three are about fire, so settle them before a release.
 
-2. **Should a tie with Smoldering carry a caution?** A stretch with a 79 °C core can end with Smoldering tied for the lead, the lamp out, and Record a turn highlighted. "Smoldering hasn't been ruled out" shows only under that stretch's own remedy, and a tie has none. It could show for the whole row.
 4. **Should a remedy wait for a telltale sign?** A sound row that has cooled to 34 °C is told to blend in manure, for Low nitrogen. A row at 72 °C whose handful streams water is told to call the fire service, since only Smoldering stands, on 1 point. The last suspect left can even lead on none. The finding does say that no telltale sign was seen.
 5. **Should the lamp wait for clues that could only contradict the finding?** It goes out when no clue left could tell the standing suspects apart. If a jar then dismisses them all, the rest may be lost. The alternative is a lamp that stays lit for nearly all 15 fragile clues.
 6. **Is a backup wanted?** The yard is only in this browser, which holds about 5,000 keyed stretches. One that can't be read is set aside at the next save, and the page has no way to bring it back.
@@ -19,7 +18,7 @@ Each of these follows the brief or a ticket, and can still do harm. The first th
 
 1. **Pick a row** on the panel, and answer or skip what the key asks. The notebook lets you answer out of turn, or change or withdraw an answer.
 2. **Watch the suspects.** A telltale sign earns 3 points and a typical one earns 1. Open a suspect for its reasons and its remedy, or **Compare** two.
-3. **Mind the amber lamp.** It's lit while turning would lose a useful clue anywhere in the row. For a jar test, taking the sample is enough. A red lamp means don't turn at all: a stretch shows signs of fire, Smoldering leads it, or the row was turned under a warning and its core hasn't been probed since.
+3. **Mind the amber lamp.** It's lit while turning would lose a useful clue anywhere in the row. For a jar test, taking the sample is enough. A red lamp means don't turn at all: a stretch shows signs of fire, Smoldering leads it, or the row was turned under a warning and its core hasn't been probed since. Short of that, a caution names any stretch where Smoldering still stands on a point.
 4. **Print the Finding,** and **Record a turn** once the machine has been through.
 
 **Split** a row to key its stretches apart. **Thresholds** has the yard's own figures, and switches to Fahrenheit and feet. To clear away a sample row, use **Edit**.
@@ -47,6 +46,7 @@ These are proved of the code in site/src/rules, for all answers and thresholds.
 - **The key never asks you to reach or dig into a row whose lamp is red.** During a fire it asks for and offers no observation. Under any other red lamp it leaves out just Squeeze, Texture, pH, Inside, Base and the jar samples.
 - **"Do not turn it" goes for the whole row.** While that's any stretch's remedy, the lamp gives a warning, and no stretch is given another remedy. The warning is of fire if a sign of one was seen, and otherwise that smoldering is suspected. Nothing else raises it, apart from a warning that's carried over a turn.
 - **Recording a turn never clears a red lamp.** After a round that ended under one, as that round's answers now stand, the lamp is red until every stretch has a Core reading, and other remedies are withheld. The open round's own warning comes first.
+- **No row looks safe to turn while Smoldering stands on a point.** Record a turn isn't highlighted, and short of a red lamp, the caution is for exactly those stretches.
 - **Cooling down hides no fault.** It's never found for a stretch that shows a telltale sign of another suspect. It's dismissed by just those signs, a core that isn't lukewarm, and any other answer that dismisses Working well.
 - **Winter doesn't hide Overheating.** No answer about crust, seepage, vapor, edge or weather dismisses it, short of a sign of fire.
 - **A measurement falls in the highest band whose threshold it has reached.**

@@ -4,7 +4,7 @@ import ./key/questions { Question }
 import ./key/remedies { remedy }
 import ./key/signs { Sign, signs_of }
 import ./key/suspects { Suspect }
-import ./rules/yard { Case }
+import ./rules/yard { Case, cautioned }
 import ./rules/thresholds { Gauge, Limit }
 import ./rules/diagnosis { Verdict, is_confirmed, nearest, objections, points, verdict }
 import ./rules/notes { Reading }
@@ -74,6 +74,12 @@ pub fn labels_that_fit(question: Question, suspect: Suspect, kind: Fit) -> Text 
 }
 
 pub const carried_warning = "It was turned under a warning, and its core must be probed again."
+
+pub fn caution_text(cases: [Case], units: Units) -> Text? {
+  spans = cautioned(cases).map(case => span_text(case.place.span, units))
+  if spans.is_empty() { return none }
+  "Smoldering hasn't been ruled out at {spans.join(", ")}."
+}
 
 pub fn loss_text(cases: [Case]) -> Text {
   count = cases.sum(case => case.clues_at_risk().size)

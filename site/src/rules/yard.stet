@@ -4,7 +4,7 @@ import ../key/questions { Question }
 import ../key/remedies { remedy }
 import ../key/signs { Sign }
 import ../key/suspects { Suspect }
-import ./diagnosis { shows_fire, verdict }
+import ./diagnosis { points, shows_fire, stands, verdict }
 import ./edited { Edited }
 import ./inquiry
 import ./notes { Notes }
@@ -261,8 +261,27 @@ pub fn lamp_for(cases: [Case]) -> Lamp {
   if cases.any(case => not case.clues_at_risk().is_empty()) { :lit } else { :out }
 }
 
+// The stretches to caution about, where Smoldering isn't ruled out. A red lamp says more than that.
+pub fn cautioned(cases: [Case]) -> List<Case> {
+  claim if lamp_for(cases) is :out | :lit {
+    identical(result, cases.filter(case => case.may_smolder()))
+  } else {
+    result.is_empty()
+  }
+
+  if must_not_turn(cases) { return [] }
+  cases.filter(case => case.may_smolder())
+}
+
+fn Case.may_smolder(self) -> Bool {
+  signs = @signs()
+  stands(signs, :smoldering) and points(signs, :smoldering) > 0
+}
+
 // Whether to highlight Record a turn.
-pub fn is_ready_to_turn(cases: [Case]) -> Bool { lamp_for(cases) == :out }
+pub fn is_ready_to_turn(cases: [Case]) -> Bool {
+  lamp_for(cases) == :out and cautioned(cases).is_empty()
+}
 
 pub fn may_suggest(suspect: Suspect, cases: [Case]) -> Bool {
   claim result == (suspect == :smoldering or lamp_for(cases) is :out | :lit)

@@ -7,7 +7,8 @@ import ../rules/diagnosis { objections, ranking, stands, verdict }
 import ../rules/yard { Case, Windrow, lamp_for, must_not_turn }
 import ../state
 import ../wording {
-  carried_warning, clue_text, explanation, headline, loss_text, span_text, standing_text,
+  carried_warning, caution_text, clue_text, explanation, headline, loss_text, span_text,
+  standing_text,
 }
 import ./conclusion { Advice }
 import ./section { Section }
@@ -33,6 +34,9 @@ pub view Finding(windrow: Windrow, cases: List<Case>, turned_at: Moment? = none,
       "Written {locale.date_time(@written_at)}"
     </p>
     if turned_at is none or must_not_turn(@today) { <p class="notice">{notice(@today)}</p> }
+    if turned_at is none and caution_text(cases, state.units) is some(caution) {
+      <p class="notice">{caution}</p>
+    }
     if turned_at is some(moment) {
       <p class="notice">
         "This is the row as it was before the turn of {locale.date_time(moment)}."

@@ -2,3 +2,4 @@
 .readout div { display: grid; line-height: 1.3 }
 strong { font-size: 1rem }
 small { color: var(--muted-foreground); font-size: .76rem }
+.caution { font-size: .88rem; font-weight: 600 }

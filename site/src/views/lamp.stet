@@ -1,7 +1,7 @@
 // The lamp that warns against turning. The machine turns the whole row, so it heeds every stretch.
 import ../rules/yard { Case, Lamp, lamp_for }
 import ../state
-import ../wording { carried_warning, loss_text, span_text }
+import ../wording { carried_warning, caution_text, loss_text, span_text }
 
 pub view Bulb(lamp: Lamp) {
   <span
@@ -45,6 +45,9 @@ pub view LampReadout(cases: List<Case>) {
           <strong>"Turning would lose no useful clue"</strong>
           <small>"The fragile evidence is in."</small>
         }
+      }
+      if caution_text(cases, state.units) is some(caution) {
+        <span class="caution danger">{caution}</span>
       }
     </div>
   </div>

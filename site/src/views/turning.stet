@@ -4,7 +4,7 @@ import locale
 import widgets/dialog
 import ../rules/yard { Case, Windrow, is_ready_to_turn, lamp_for }
 import ../state
-import ../wording { carried_warning, loss_text }
+import ../wording { carried_warning, caution_text, loss_text }
 
 pub view TurnButton(windrow: Windrow, cases: List<Case>) {
   <button class.primary={is_ready_to_turn(cases)} on.click={ask_to_turn(windrow, cases)}>
@@ -17,9 +17,10 @@ action ask_to_turn(windrow: Windrow, cases: List<Case>) {
 
   is_safe = lamp_for(cases) == :out
   accept = if is_safe { "It's been turned" } else { "It's been turned anyway" }
+  caution = caution_text(cases, state.units).map(text => "{text} ") else ""
   if await dialog.confirm(
     "Record a turn of {windrow.name}?",
-    detail: warning(cases),
+    detail: caution + warning(cases),
     accept: accept,
     decline: "Not yet",
     is_destructive: not is_safe,
