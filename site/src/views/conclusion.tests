@@ -1,5 +1,7 @@
 import test_tabs { css, open_tab }
-import ../helpers { choose, key_a_sound_row, observe, prompt, record, standing, tile_note }
+import ../helpers {
+  choose, key_a_sound_row, observe, prompt, record, remedies, standing, tile_note,
+}
 
 with test_tabs
 
@@ -71,4 +73,32 @@ test "a hot row with a cold flank is overheating, even in a hard frost" {
   tab.click("Finding")
   expect tab.texts(css("dialog .remedy h3")) == ["Remedy Turn it"]
   expect tab.has_text(css("dialog"), "Smoldering hasn't been ruled out.")
+}
+
+test "a sound row that's gone cold has no remedy until a jar confirms Low nitrogen" {
+  set_time_limit(120s)
+  tab = open_tab("/")
+  key_a_sound_row(tab)
+  record(tab, [(:core, "34")])
+  expect remedies(tab) == []
+  tab.click("Finding")
+  expect tab.texts(css(".verdict")) == ["Leading: Low nitrogen"]
+  expect tab.texts(css("dialog .unconfirmed"))
+    == ["No remedy is given without a telltale sign. What could show one: Reheat jars."]
+  tab.click("Close")
+
+  // The key says the same once it has no more to ask, and a jar counts until it's read.
+  choose(tab, :jar_heat)
+  tab.click("I've taken the sample")
+  while tab.is_visible("Skip") { tab.click("Skip") }
+  expect tab.count(css("#keying .remedy")) == 0
+  expect tab.has_text(css("#keying .unconfirmed"), "What could show one: Reheat jars.")
+
+  tab.click(css("[data-suspect=low_nitrogen]"))
+  expect tab.texts(css("dialog .remedy h3")) == ["Remedy Amend it, then turn it"]
+  tab.click("Close")
+
+  observe(tab, [:fed_warm])
+  expect prompt(tab) == "Identified: Low nitrogen" and tab.count(css(".unconfirmed")) == 0
+  expect remedies(tab) == ["Remedy Amend it, then turn it"]
 }
