@@ -209,6 +209,14 @@ pub proof fn only_a_leader_is_treated(case: Case, cases: [Case]) {
   }
 }
 
+// Apart from "Do not turn it", no remedy is given without a telltale sign of its suspect.
+pub proof fn no_remedy_is_a_guess(case: Case, cases: [Case]) {
+  claim if suspect_to_treat(case, cases) is some(treated) {
+    remedy(treated).order == :keep_out
+      or (any sign in case.signs() { fit(sign, treated) == :telltale })
+  }
+}
+
 // Whatever is answered later, the key never wants a fragile clue that the lamp hadn't warned of,
 // unless those answers leave no suspect standing.
 pub proof fn the_lamp_foresees_every_clue(
