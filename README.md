@@ -4,7 +4,7 @@ A web page that works out what is wrong with a compost windrow, a question at a 
 
 It's written in Stet, whose pages are experimental. The key is rules of thumb that no agronomist has reviewed, and it doesn't replace a yard's fire plan.
 
-One round's answers can't show whether a row ever got hot. So the key finds **Cooling down** both for a sound row that's past its hot spell and for one that stalled at lukewarm, and the remedy sends you to the temperature log to tell which. It covers only a lukewarm core, so a sound row that has gone cold without maturing can still be put down to Low nitrogen.
+One round's answers can't show whether a row ever got hot. So the key finds **Cooling down** both for a sound row that's past its hot spell and for one that stalled at lukewarm, and the remedy sends you to the temperature log to tell which. It covers only a lukewarm core, so Low nitrogen can still lead for a sound row that has gone cold without maturing, though it gets no remedy without a telltale sign.
 
 ## Questions for the owner
 
@@ -38,7 +38,7 @@ These are proved of the code in site/src/rules, for all answers and thresholds.
 - **A leader stands, and has more points than any other suspect that stands.** Once there's an answer, and short of a fire, such a suspect is always named. It's identified just when it stands alone and a telltale sign has shown. A tie names exactly those that share the top, and nothing fits only if none stands.
 - **Points are 3 for a telltale sign and 1 for a typical one.** Only a dismissed suspect is dark, and of two that stand, the one with fewer points is never the brighter. A leader is brighter than all the rest.
 - **Compare opens on the two best suspects,** by fewest answers against and then by points.
-- **A stretch is given only its leader's remedy,** or "Do not turn it".
+- **A stretch is given only its leader's remedy, and only once a telltale sign of that suspect has shown,** apart from "Do not turn it". Short of a red lamp, it's then always given, and until then the unanswered observations that could show one are named exactly. Under a red lamp none is named.
 - **The key asks for an easiest telling clue** that wasn't skipped and isn't barred by a warning, and goes on until there are none. The telling clues are exactly those defined under "Where the brief was silent". So digging and jars come last, and short of a fire, the key never ends without asking for the core's temperature.
 - **The lamp is never out** while turning would lose a telling clue, or any clue on which two standing suspects differ. A skipped clue still counts. No other clue lights it.
 - **No later answer calls for a fragile clue that the lamp hadn't warned of,** not even a jar's. That doesn't cover answers that leave no suspect standing, a changed or withdrawn answer, a discarded jar, or new thresholds.
@@ -91,6 +91,7 @@ It's also proved, given Stet's model of a page, that no turn is recorded or undo
 - A turn is of the whole row, and clears even the answers that outlast it, such as age. An amber or red lamp warns, but doesn't stop a turn from being recorded.
 - While a row must not be turned, other remedies are withheld from the suspects' pages too, and from its ended rounds' findings, which carry the warning. A round that ended under a warning keeps only "Do not turn it", and has no remedy if the warning was a carried one.
 - Under a carried warning, a stretch's own small lamp is red until that stretch has a Core reading. Joining a blank stretch to a probed one counts as probing it, as for any answer.
+- What could confirm a leader includes a skipped clue and an unread jar. An ended round's finding names what was unanswered in that round, though only its jars can still be read.
 - New thresholds apply to open rounds. An ended round keeps those of its day.
 - Undoing a turn reopens its round under today's thresholds, and drops any splits, joins and skips made since, which it warns of first.
 - If two tabs edit the same field, the later save wins. Thresholds that clash with another tab's are refused.

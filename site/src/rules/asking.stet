@@ -1,7 +1,9 @@
 // What the key asks for and offers on one stretch, given all the cases of its row. A warning
 // anywhere in the row bars some questions. Nothing is noted of that, so they return when it lifts.
+import ../key/profiles { fit }
 import ../key/questions { Question }
-import ./diagnosis { shows_fire }
+import ../key/signs { signs_of }
+import ./diagnosis { is_confirmed, shows_fire, verdict }
 import ./inquiry { next_question, telling_clues }
 import ./yard { Case, lamp_for, must_not_turn }
 
@@ -49,4 +51,27 @@ pub fn offers(case: Case, cases: [Case]) -> Offers {
     long_shots: case.clues_at_risk()
       .filter(question => not telling.has(question) and not barred.has(question)),
   }
+}
+
+// The unanswered observations that could show a telltale sign of a leader that has none yet. It's
+// none if there's no such leader, and under a red lamp, where nobody is to be sent after one.
+pub fn could_confirm(case: Case, cases: [Case]) -> List<Question>? {
+  spec own = verdict(case.signs()).suspect()
+  claim (result is not none)
+    == (lamp_for(cases) is :out | :lit
+      and own is some(leader)
+      and (every sign in case.signs() { fit(sign, leader) != :telltale }))
+  claim if result is some(named) and own is some(leader) {
+    every question: Question {
+      named.has(question)
+        == (not case.notes.answers.has(question)
+          and (any sign in signs_of(question) { fit(sign, leader) == :telltale }))
+    }
+  }
+
+  found = try verdict(case.signs()).suspect()
+  if is_confirmed(case.signs(), found) or must_not_turn(cases) { return none }
+  Question.all.filter(
+    question => not case.notes.answers.has(question) and is_confirmed(signs_of(question), found)
+  )
 }

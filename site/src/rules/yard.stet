@@ -4,7 +4,7 @@ import ../key/questions { Question }
 import ../key/remedies { remedy }
 import ../key/signs { Sign }
 import ../key/suspects { Suspect }
-import ./diagnosis { points, shows_fire, stands, verdict }
+import ./diagnosis { is_confirmed, points, shows_fire, stands, verdict }
 import ./edited { Edited }
 import ./inquiry
 import ./notes { Notes }
@@ -304,10 +304,16 @@ pub fn suspect_to_treat(case: Case, cases: [Case]) -> Suspect? {
 
   claim if lamp_for(cases) == :fire and not shows_fire(case.signs()) { result is none }
 
-  // Nothing is withheld without a warning, and a suspicion doesn't withhold its own remedy.
+  // Without a warning, a remedy waits only for a telltale sign. A suspicion doesn't withhold its
+  // own remedy.
   spec own = verdict(case.signs()).suspect()
-  claim if lamp_for(cases) is :out | :lit { result == own }
-  claim if lamp_for(cases) == :smoldering and own == :smoldering { result == own }
+  claim if lamp_for(cases) is :out | :lit
+      and own is some(leader)
+      and is_confirmed(case.signs(), leader) {
+    result == own
+  }
+
+  claim if lamp_for(cases) != :fire and own == :smoldering { result == own }
 
   // Under any red lamp, there's no remedy but "Do not turn it".
   claim lamp_for(cases) is :out | :lit or result is none or result == :smoldering
@@ -317,5 +323,6 @@ pub fn suspect_to_treat(case: Case, cases: [Case]) -> Suspect? {
 
   if cases.any(other => shows_fire(other.signs())) and not shows_fire(case.signs()) { return none }
   found = try verdict(case.signs()).suspect()
-  if may_suggest(found, cases) { found } else { none }
+  is_founded = keeps_out(found) or is_confirmed(case.signs(), found)
+  if is_founded and may_suggest(found, cases) { found } else { none }
 }

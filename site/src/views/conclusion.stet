@@ -1,6 +1,6 @@
 // What the key says when it has nothing more to ask.
 import ../key/questions { Question }
-import ../rules/asking { offers }
+import ../rules/asking { could_confirm, offers }
 import ../rules/diagnosis { stands, verdict }
 import ../rules/yard { Case, must_not_turn, suspect_to_treat }
 import ../state
@@ -42,10 +42,20 @@ pub view Conclusion(case: Case, cases: List<Case>, on.choose: Question) {
 }
 
 pub view Advice(case: Case, cases: List<Case>) {
-  suspect = suspect_to_treat(case, cases) else return
+  if verdict(case.signs()).suspect() is none { return }
 
-  <Steps suspect={suspect}/>
-  if suspect != :smoldering and stands(case.signs(), :smoldering) {
+  if suspect_to_treat(case, cases) is some(suspect) { <Steps suspect={suspect}/> }
+  if could_confirm(case, cases) is some(questions) {
+    <p class="unconfirmed">
+      "No remedy is given without a telltale sign. "
+      if questions.is_empty() {
+        "No observation is left that could show one."
+      } else {
+        "What could show one: {questions.map(question => question.title).join(", ")}."
+      }
+    </p>
+  }
+  if not must_not_turn(cases) and stands(case.signs(), :smoldering) {
     <strong class="danger">
       "Smoldering hasn't been ruled out. Probe for hot spots before the machine goes in."
     </strong>

@@ -1,6 +1,7 @@
-import test_tabs { css, open_tab }
+import test_tabs { BrowserTab, css, open_tab }
 import ../helpers {
-  choose, key_a_sound_row, observe, prompt, record, remedies, standing, tile_note,
+  choose, key_a_sound_row, observe, pick_stretch, prompt, record, remedies, split_in_half, standing,
+  tile_note, turn,
 }
 
 with test_tabs
@@ -101,4 +102,43 @@ test "a sound row that's gone cold has no remedy until a jar confirms Low nitrog
   observe(tab, [:fed_warm])
   expect prompt(tab) == "Identified: Low nitrogen" and tab.count(css(".unconfirmed")) == 0
   expect remedies(tab) == ["Remedy Amend it, then turn it"]
+}
+
+// What a sheet says in place of a remedy.
+fn waiting_for(tab: BrowserTab, sheet: Str) -> List<Text> {
+  tab.click(sheet)
+  expect tab.texts(css("dialog .remedy h3")).all(order => order == "Remedy Do not turn it")
+  lines = tab.texts(css("dialog .unconfirmed"))
+  tab.click("Close")
+  lines.map(line => line.replace("No remedy is given without a telltale sign. ", ""))
+}
+
+test "every finding names what's left to confirm a leader, unless the lamp is red" {
+  set_time_limit(120s)
+  tab = open_tab("/")
+  split_in_half(tab)
+  observe(tab, [:no_smell, :toadstools])
+  expect tab.texts(css(".bay-verdict"))[0] == "Leading: Low nitrogen"
+  expect waiting_for(tab, "Finding") == ["What could show one: Texture, Recipe, Reheat jars."]
+
+  pick_stretch(tab, "20–40 m")
+  observe(tab, [:smoke])
+  expect waiting_for(tab, "Finding") == []
+  tab.click("Withdraw Vapor")
+
+  pick_stretch(tab, "0–20 m")
+  observe(tab, [:balanced])
+  turn(tab)
+  expect waiting_for(tab, "Finding before turn 1") == ["What could show one: Texture, Reheat jars."]
+  observe(tab, [:smoke])
+  expect waiting_for(tab, "Finding before turn 1") == []
+}
+
+test "a leader that nothing is left to confirm says so, and still says to probe for hot spots" {
+  tab = open_tab("/")
+  observe(tab, [:frozen_skin, :vent_steam, :drought])
+  expect tab.texts(css(".bay-verdict"))[0] == "Leading: Sealed crust"
+  expect waiting_for(tab, "Finding") == ["No observation is left that could show one."]
+  tab.click("Finding")
+  expect tab.has_text(css(".chapter"), "Probe for hot spots before the machine goes in.")
 }

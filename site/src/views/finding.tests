@@ -1,5 +1,5 @@
 import test_tabs { css, open_tab, wait }
-import ../helpers { add_row, choose, observe, pick_row, turn }
+import ../helpers { add_row, choose, observe, pick_row, pick_stretch, remedies, turn }
 
 with test_tabs
 
@@ -25,6 +25,12 @@ test "a finding lists the evidence, and who stands and falls by it" {
 test "each stretch gets its own remedy, unless one of them may be burning" {
   tab = open_tab("/")
   pick_row(tab, "Row 3")
+  expect remedies(tab) == ["Remedy Amend it, then turn it"]
+
+  // The second stretch's remedy waits for a telltale sign.
+  pick_stretch(tab, "25–60 m")
+  observe(tab, [:falls_apart])
+  pick_stretch(tab, "0–25 m")
   tab.click("Finding")
   expect tab.texts(css(".verdict")) == ["Leading: Waterlogged", "Leading: Too dry"]
   expect tab.has_text(css(".chapter + .chapter .remedy"), "Water while the machine passes")
