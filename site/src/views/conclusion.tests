@@ -1,7 +1,7 @@
 import test_tabs { BrowserTab, css, open_tab }
 import ../helpers {
-  choose, key_a_sound_row, observe, pick_stretch, prompt, record, remedies, split_in_half, standing,
-  tile_note, turn,
+  choose, key_a_sound_row, lamp_text, observe, pick_stretch, prompt, record, remedies,
+  split_in_half, standing, tile_note, turn,
 }
 
 with test_tabs
@@ -141,4 +141,21 @@ test "a leader that nothing is left to confirm says so, and still says to probe 
   expect waiting_for(tab, "Finding") == ["No observation is left that could show one."]
   tab.click("Finding")
   expect tab.has_text(css(".chapter"), "Probe for hot spots before the machine goes in.")
+}
+
+const steps_on_suspicion: List<Text> = [
+  "Keep people and machines off the row, which may be hollow.",
+  "Probe along the whole row, from the side.",
+  "If a sign of fire shows, follow the yard's fire plan, and call the fire service.",
+]
+
+test "a wet row at 72 °C is kept off and probed, without calling the fire service" {
+  set_time_limit(120s)
+  tab = open_tab("/")
+  key_a_sound_row(tab)
+  record(tab, [(:core, "72")])
+  observe(tab, [:streams])
+  expect tile_note(tab, :smoldering) == "1 point" and lamp_text(tab) == "Do not turn this row"
+  expect tab.texts(css("#keying .remedy h3")) == ["Remedy Do not turn it"]
+  expect tab.texts(css("#keying .remedy li")) == steps_on_suspicion
 }
