@@ -1,4 +1,6 @@
 import test_tabs { BrowserTab, css, open_tab }
+import ../key/questions { Question }
+import ../key/signs { Sign }
 import ../helpers {
   choose, key_a_sound_row, lamp_text, observe, pick_stretch, prompt, record, remedies,
   split_in_half, standing, tile_note, turn,
@@ -158,4 +160,34 @@ test "a wet row at 72 °C is kept off and probed, without calling the fire servi
   expect tile_note(tab, :smoldering) == "1 point" and lamp_text(tab) == "Do not turn this row"
   expect tab.texts(css("#keying .remedy h3")) == ["Remedy Do not turn it"]
   expect tab.texts(css("#keying .remedy li")) == steps_on_suspicion
+}
+
+const steps_on_fire: List<Text> = [
+  "Keep people and machines off the row, which may be hollow.",
+  "Follow the yard's fire plan, and call the fire service.",
+  "Have it opened only from the ends, a little at a time, with water standing by.",
+]
+
+test "every screen calls the fire service for any sign of fire, and none does without one" {
+  set_time_limit(120s)
+  tab = open_tab("/")
+  observe(tab, [:earthy, :vent_steam])
+  record(tab, [(:core, "78"), (:oxygen, "19")])
+
+  shown = each("nothing", "burnt", "smoke", "charred", "core", "edge")
+  if Sign.from_name(shown) is some(sign) { observe(tab, [sign]) }
+  if Question.from_name(shown) is some(question) { record(tab, [(question, "80")]) }
+  expected = if shown == "nothing" { steps_on_suspicion } else { steps_on_fire }
+
+  while tab.is_visible("Skip") { tab.click("Skip") }
+  expect tab.texts(css("#keying .remedy li")) == expected
+  for opener in [css("[data-suspect=smoldering]"), css(".suspects button", text: "Finding")] {
+    tab.click(opener)
+    expect tab.texts(css("dialog .remedy li")) == expected
+    tab.click("Close")
+  }
+
+  turn(tab)
+  tab.click("Finding before turn 1")
+  expect tab.texts(css("dialog .remedy li")) == expected
 }
