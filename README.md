@@ -10,7 +10,6 @@ One round's answers can't show whether a row ever got hot. So the key finds **Co
 
 Each of these follows the brief or a ticket, and can still do harm. The first three are about fire, so settle them before a release.
 
-4. **Should a remedy wait for a telltale sign?** A sound row that has cooled to 34 °C is told to blend in manure, for Low nitrogen. A row at 72 °C whose handful streams water is told to call the fire service, since only Smoldering stands, on 1 point. The last suspect left can even lead on none. The finding does say that no telltale sign was seen.
 5. **Should the lamp wait for clues that could only contradict the finding?** It goes out when no clue left could tell the standing suspects apart. If a jar then dismisses them all, the rest may be lost. The alternative is a lamp that stays lit for nearly all 15 fragile clues.
 6. **Is a backup wanted?** The yard is only in this browser, which holds about 5,000 keyed stretches. One that can't be read is set aside at the next save, and the page has no way to bring it back.
 
@@ -92,6 +91,7 @@ It's also proved, given Stet's model of a page, that no turn is recorded or undo
 - While a row must not be turned, other remedies are withheld from the suspects' pages too, and from its ended rounds' findings, which carry the warning. A round that ended under a warning keeps only "Do not turn it", and has no remedy if the warning was a carried one.
 - Under a carried warning, a stretch's own small lamp is red until that stretch has a Core reading. Joining a blank stretch to a probed one counts as probing it, as for any answer.
 - What could confirm a leader includes a skipped clue and an unread jar. An ended round's finding names what was unanswered in that round, though only its jars can still be read.
+- A suspect's own page gives its remedy without a telltale sign. Smoldering's page, like the key and the findings, says to call the fire service only if the row shows a sign of fire.
 - New thresholds apply to open rounds. An ended round keeps those of its day.
 - Undoing a turn reopens its round under today's thresholds, and drops any splits, joins and skips made since, which it warns of first.
 - If two tabs edit the same field, the later save wins. Thresholds that clash with another tab's are refused.

@@ -10,7 +10,8 @@ pub table Order | label: Str {
   keep_out      | "Do not turn it"
 }
 
-pub data Remedy { cause: Text, order: Order, steps: List<Text> }
+// Other modules get the steps from `steps`, since Smoldering's depend on what has been seen.
+pub type Remedy { pub readonly cause: Text, pub readonly order: Order, steps: List<Text> }
 
 pub fn remedy(suspect: Suspect) -> Remedy {
   match suspect {
@@ -189,4 +190,15 @@ pub fn remedy(suspect: Suspect) -> Remedy {
       ],
     }
   }
+}
+
+// Smoldering can lead on a single point, so the fire service waits for a sign of fire.
+pub fn steps(suspect: Suspect, shows_fire: Bool) -> List<Text> {
+  if suspect != :smoldering or shows_fire { return remedy(suspect).steps }
+
+  [
+    "Keep people and machines off the row, which may be hollow.",
+    "Probe along the whole row, from the side.",
+    "If a sign of fire shows, follow the yard's fire plan, and call the fire service.",
+  ]
 }

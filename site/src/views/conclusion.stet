@@ -44,7 +44,7 @@ pub view Conclusion(case: Case, cases: List<Case>, on.choose: Question) {
 pub view Advice(case: Case, cases: List<Case>) {
   if verdict(case.signs()).suspect() is none { return }
 
-  if suspect_to_treat(case, cases) is some(suspect) { <Steps suspect={suspect}/> }
+  if suspect_to_treat(case, cases) is some(suspect) { <Steps suspect={suspect} cases={cases}/> }
   if could_confirm(case, cases) is some(questions) {
     <p class="unconfirmed">
       "No remedy is given without a telltale sign. "

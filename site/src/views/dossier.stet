@@ -2,11 +2,11 @@
 import widgets/dialog
 import ../key/profiles { Fit, fit }
 import ../key/questions { Question }
-import ../key/remedies { remedy }
+import ../key/remedies { remedy, steps }
 import ../key/signs { Sign }
 import ../key/suspects { Suspect }
 import ../rules/diagnosis { objections, support }
-import ../rules/yard { Case, may_suggest }
+import ../rules/yard { Case, lamp_for, may_suggest }
 import ../state
 import ../wording { clue_text, labels_that_fit }
 
@@ -39,7 +39,7 @@ pub view Dossier(case: Case, cases: List<Case>, suspect: Suspect, on.close) {
       </ul>
     }
     if may_suggest(suspect, cases) {
-      <Steps suspect={suspect}/>
+      <Steps suspect={suspect} cases={cases}/>
     } else {
       <p class="danger">"Its remedy is withheld while this row must not be turned."</p>
     }
@@ -70,11 +70,11 @@ view Objections(case: Case, signs: List<Sign>) {
   }
 }
 
-pub view Steps(suspect: Suspect) {
+pub view Steps(suspect: Suspect, cases: List<Case>) {
   <div class="remedy">
     <h3><span class="caption">"Remedy"</span> " {remedy(suspect).order.label}"</h3>
     <ol>
-      for step in remedy(suspect).steps { <li>{step}</li> }
+      for step in steps(suspect, lamp_for(cases) == :fire) { <li>{step}</li> }
     </ol>
   </div>
 }
