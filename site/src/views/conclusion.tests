@@ -191,3 +191,23 @@ test "every screen calls the fire service for any sign of fire, and none does wi
   tab.click("Finding before turn 1")
   expect tab.texts(css("dialog .remedy li")) == expected
 }
+
+test "dark crumbs don't dismiss Cooling down, and earn it no point" {
+  set_time_limit(120s)
+  tab = open_tab("/")
+  key_a_sound_row(tab)
+  record(tab, [(:core, "52")])
+  observe(tab, [:crumbs])
+  expect tab.texts(css(".bay-verdict"))[0] == "Identified: Cooling down"
+  expect tile_note(tab, :cooling) == "10 points"
+
+  observe(tab, [:no_vapor])
+  record(tab, [(:core, "40"), (:edge, "20"), (:age, "12")])
+  expect tab.texts(css(".bay-verdict"))[0] == "2 suspects tied"
+  expect tile_note(tab, :cooling) == "9 points" and tile_note(tab, :mature) == "9 points"
+
+  choose(tab, :jar_heat)
+  tab.click("I've taken the sample")
+  observe(tab, [:none_warm])
+  expect tab.texts(css(".bay-verdict"))[0] == "Identified: Simply mature"
+}
