@@ -105,6 +105,18 @@ pub proof fn cooling_hides_no_fault(signs: [Sign], sign: Sign, other: Suspect) {
   claim verdict(signs).suspect() != :cooling
 }
 
+// A row that would be working well but for its lukewarm core is never told that nothing fits,
+// unless it shows a telltale sign of a fault or of being new.
+pub proof fn a_sound_lukewarm_row_fits(signs: [Sign]) {
+  require every sign in signs {
+    sign == :core_warm
+      or (fit(sign, :healthy) != :rules_out
+        and (every other: Suspect { other == :mature or fit(sign, other) != :telltale }))
+  }
+
+  claim stands(signs, :cooling)
+}
+
 // The weather can do anything to the outside of a hot row. If that dismissed Overheating, it would
 // leave Smoldering to lead, and bring the fire service.
 pub proof fn the_outside_hides_no_overheating(sign: Sign) {
