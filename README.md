@@ -46,7 +46,7 @@ These are proved of the code in site/src/rules, for all answers and thresholds.
 - **"Do not turn it" goes for the whole row.** While that's any stretch's remedy, the lamp gives a warning, and no stretch is given another remedy. The warning is of fire if a sign of one was seen, and otherwise that smoldering is suspected. Nothing else raises it, apart from a warning that's carried over a turn.
 - **Recording a turn never clears a red lamp.** After a round that ended under one, as that round's answers now stand, the lamp is red until every stretch has a Core reading, and other remedies are withheld. The open round's own warning comes first.
 - **No row looks safe to turn while Smoldering stands on a point.** Record a turn isn't highlighted, and short of a red lamp, the caution is for exactly those stretches.
-- **Cooling down hides no fault.** It's never found for a stretch that shows a telltale sign of another suspect. It's dismissed by just those signs, a core that isn't lukewarm, and any other answer that dismisses Working well.
+- **Cooling down hides no fault.** It's never found for a stretch that shows a telltale sign of another suspect, apart from Simply mature's Dark crumbs. It's dismissed by just those signs, a core that isn't lukewarm, and any other answer that dismisses Working well. So it stands for a sound, lukewarm row, with or without crumbs.
 - **Winter doesn't hide Overheating.** No answer about crust, seepage, vapor, edge or weather dismisses it, short of a sign of fire.
 - **A measurement falls in the highest band whose threshold it has reached.**
 - **A turn files every observation, and carries none over.** An entry changes only the stretch and the round, between two turns, that it was made in, and only its own question's answer or jar.

@@ -224,7 +224,8 @@ fn profile_of(suspect: Suspect) -> Profile {
 }
 
 // A cooling row is a healthy one that's losing its heat. Many faults leave the core lukewarm too,
-// so it gives way to a telltale sign of any other suspect.
+// so it gives way to a telltale sign of any other suspect. Crumbs are the exception, since a sound
+// row has them before it's mature.
 fn cooling_profile() -> Profile {
   healthy = profile_of(:healthy)
   others = Suspect.all.filter(suspect => suspect != :cooling)
@@ -232,6 +233,6 @@ fn cooling_profile() -> Profile {
   Profile {
     telltale: [:core_warm],
     typical: healthy.typical.filter(sign => sign is not :steady_steam | :edge_warm),
-    rules_out: Sign.all.filter(sign => sign != :core_warm and against.has(sign)),
+    rules_out: Sign.all.filter(sign => sign is not :core_warm | :crumbs and against.has(sign)),
   }
 }

@@ -93,6 +93,8 @@ pub proof fn what_dismisses_cooling(sign: Sign) {
   claim (fit(sign, :cooling) == :rules_out)
     == if sign.question == :core {
       sign != :core_warm
+    } else if sign == :crumbs {
+      false
     } else {
       fit(sign, :healthy) == :rules_out
         or (any other: Suspect { other != :cooling and fit(sign, other) == :telltale })
@@ -100,8 +102,10 @@ pub proof fn what_dismisses_cooling(sign: Sign) {
 }
 
 // Nobody is told that a stretch is only cooling down while it shows a telltale sign of a fault.
+// Crumbs are a sign of none.
 pub proof fn cooling_hides_no_fault(signs: [Sign], sign: Sign, other: Suspect) {
   require signs.has(sign) and other != :cooling and fit(sign, other) == :telltale
+  require sign != :crumbs or other != :mature
   claim verdict(signs).suspect() != :cooling
 }
 
