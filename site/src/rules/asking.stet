@@ -22,10 +22,14 @@ pub fn barred_questions(cases: [Case]) -> List<Question> {
 }
 
 pub fn question_to_ask(case: Case, cases: [Case]) -> Question? {
-  // It goes on for as long as any telling clue is neither skipped nor barred.
-  claim (result is none) == (every question in telling_clues(case.notes, case.thresholds) {
-    case.notes.skipped.has(question) or barred_questions(cases).has(question)
-  })
+  // It asks for an easiest telling clue that's neither skipped nor barred, until there are none.
+  spec waiting = telling_clues(case.notes, case.thresholds).filter(
+    question => not case.notes.skipped.has(question) and not barred_questions(cases).has(question)
+  )
+  claim (result is none) == waiting.is_empty()
+  claim if result is some(asked) {
+    waiting.has(asked) and (every other in waiting { Int(asked.effort) <= Int(other.effort) })
+  }
 
   // Short of a fire in the row, it never ends without having asked how hot the core is.
   claim if result is none and lamp_for(cases) != :fire and not shows_fire(case.signs()) {
@@ -39,8 +43,21 @@ pub fn question_to_ask(case: Case, cases: [Case]) -> Question? {
 pub data Offers { skipped: List<Question>, long_shots: List<Question> }
 
 pub fn offers(case: Case, cases: [Case]) -> Offers {
-  // A question that was only barred isn't shown as skipped.
-  claim every question in result.skipped { case.notes.skipped.has(question) }
+  // A barred question is in neither list, and nothing else is left out.
+  spec wanted = telling_clues(case.notes, case.thresholds)
+  claim every question: Question {
+    result.skipped.has(question)
+      == (wanted.has(question)
+        and case.notes.skipped.has(question)
+        and not barred_questions(cases).has(question))
+  }
+
+  claim every question: Question {
+    result.long_shots.has(question)
+      == (case.clues_at_risk().has(question)
+        and not wanted.has(question)
+        and not barred_questions(cases).has(question))
+  }
 
   barred = barred_questions(cases)
   telling = telling_clues(case.notes, case.thresholds)

@@ -4,12 +4,15 @@ import ../key/questions { Question }
 import ../key/remedies { remedy }
 import ../key/signs { Sign }
 import ../key/suspects { Suspect }
-import ./asking { offers, question_to_ask }
+import ./asking { barred_questions, offers, question_to_ask }
 import ./diagnosis { brightness, leads, objections, points, ranking, shows_fire, stands, verdict }
 import ./inquiry { a_telling_clue_was_foreseeable, clues_at_risk, telling_clues }
 import ./notes { Notes, Reading }
 import ./thresholds { Thresholds }
-import ./yard { Case, Windrow, is_ready_to_turn, lamp_for, must_not_turn, suspect_to_treat }
+import ./yard {
+  Case, Windrow, a_round_ends_as_it_began, is_ready_to_turn, lamp_for, must_not_turn,
+  suspect_to_treat,
+}
 
 // The whole diagnosis is worked out from the signs, and those depend only on what the answers are.
 // It makes no difference how they came about, or when, or what was skipped on the way.
@@ -107,6 +110,10 @@ pub proof fn cooling_hides_no_fault(signs: [Sign], sign: Sign, other: Suspect) {
   require signs.has(sign) and other != :cooling and fit(sign, other) == :telltale
   require sign != :crumbs or other != :mature
   claim verdict(signs).suspect() != :cooling
+
+  what_dismisses_cooling(sign)
+  prove fit(sign, :cooling) == :rules_out
+  prove not stands(signs, :cooling)
 }
 
 // A row that would be working well but for its lukewarm core is never told that nothing fits,
@@ -186,6 +193,8 @@ pub proof fn nobody_is_sent_into_a_red_row(case: Case, cases: [Case], question: 
     or offers(case, cases).long_shots.has(question)
   claim lamp_for(cases) is :out | :lit or is_done_from_outside(question)
   claim every other in cases { not shows_fire(other.signs()) }
+
+  prove not barred_questions(cases).has(question)
 }
 
 // The open round follows a warning just if the last one ended under a red lamp, as its answers now
@@ -208,6 +217,21 @@ pub proof fn a_turn_clears_no_red_lamp(
   require identical(before.row.after(:turn(before.row.round()), thresholds, now), some(after.row))
   require lamp_for(before.open_cases(thresholds)) is not :out | :lit
   claim lamp_for(after.open_cases(later)) is not :out | :lit
+
+  // The round that's filed is the one that was open, and the next has no Core reading.
+  round = before.row.turns.size
+  (was, filed) = (before.open_cases(thresholds), after.ended_rounds()[round])
+  prove after.row.turns.size == round + 1
+  prove identical(after.row.turns[..round], before.row.turns)
+  prove must_not_turn(was)
+  proof a_round_ends_as_it_began(after.row.turns)
+  prove every i in 0..was.size {
+    was[i].signs()
+      == after.row.turns[round].stretches[i].notes.signs(after.row.turns[round].thresholds)
+  }
+
+  prove after.open_cases(later)[0].follows_warning
+  prove after.open_cases(later)[0].notes.reading(:core) is none
 }
 
 // No row looks safe to turn while an answer speaks for Smoldering on a stretch, and none there

@@ -1,5 +1,6 @@
 // Everything that the page saves.
 import json { Json }
+import ../key/profiles { fit }
 import ../key/questions { Question }
 import ../key/remedies { remedy }
 import ../key/signs { Sign }
@@ -159,6 +160,7 @@ spec fn are_cases_of(cases: [Case], id: Int, round: Size, stretches: [Stretch]) 
 pub fn Windrow.open_cases(self, thresholds: Thresholds) -> List<Case> {
   claim are_cases_of(result, @id, @row.turns.size, @row.stretches)
   claim every case in result { identical(case.thresholds, thresholds) }
+  claim every case in result { case.follows_warning == ends_under_warning(@row.turns) }
 
   @cases(@row.round(), @row.stretches, thresholds, ends_under_warning(@row.turns))
 }
@@ -178,8 +180,14 @@ pub fn Windrow.ended_rounds(self) -> List<List<Case>> {
     }
   }
 
+  claim ends_under_warning(@row.turns) == (result.last() is some(last) and must_not_turn(last))
+
   var rounds = List<List<Case>>()
   for round, turn in @row.turns {
+    invariant ends_under_warning(@row.turns[..round])
+      == (rounds.last() is some(last) and must_not_turn(last))
+
+    proof a_round_ends_as_it_began(@row.turns[..round + 1])
     follows_warning = rounds.last() is some(before) and must_not_turn(before)
     rounds.push(@cases(round, turn.stretches, turn.thresholds, follows_warning))
   }
@@ -209,6 +217,15 @@ fn Windrow.cases(
 fn ends_under_warning(turns: [Turn]) -> Bool {
   turns.last_where(turn => raised_warning(turn) or was_probed(turn)) is some(deciding)
     and raised_warning(deciding)
+}
+
+pub proof fn a_round_ends_as_it_began(turns: [Turn]) {
+  require turns.size > 0
+
+  spec last = turns[turns.size - 1]
+  claim ends_under_warning(turns)
+    == (raised_warning(last)
+      or (not was_probed(last) and ends_under_warning(turns[..turns.size - 1])))
 }
 
 fn raised_warning(turn: Turn) -> Bool {
@@ -274,6 +291,10 @@ pub fn cautioned(cases: [Case]) -> List<Case> {
 }
 
 fn Case.may_smolder(self) -> Bool {
+  claim result
+    == (stands(@signs(), :smoldering)
+      and (any sign in @signs() { fit(sign, :smoldering) is :telltale | :typical }))
+
   signs = @signs()
   stands(signs, :smoldering) and points(signs, :smoldering) > 0
 }
