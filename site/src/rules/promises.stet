@@ -111,9 +111,7 @@ pub proof fn cooling_hides_no_fault(signs: [Sign], sign: Sign, other: Suspect) {
   require sign != :crumbs or other != :mature
   claim verdict(signs).suspect() != :cooling
 
-  what_dismisses_cooling(sign)
   prove fit(sign, :cooling) == :rules_out
-  prove not stands(signs, :cooling)
 }
 
 // A row that would be working well but for its lukewarm core is never told that nothing fits,
