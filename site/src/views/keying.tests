@@ -188,6 +188,7 @@ test "the notebook takes a barred answer, but doesn't say how to get it" {
   choose(tab, :squeeze)
   expect not tab.has_text(css("#keying"), "reach in to the elbow")
   expect tab.has_text(css("#keying"), "Don't go to the row for this.")
+    and tab.count(css(".spot")) == 0
   tab.click("Streams")
   expect tab.is_visible("Withdraw Squeeze") and prompt(tab) == "Signs of fire"
 }

@@ -11,7 +11,7 @@ import ./section { Section }
 pub view QuestionCard(case: Case, question: Question, is_barred: Bool, on.enter: Entry) {
   live is_secured = case.notes.has_secured(question)
 
-  <Lead case={case} asked={question}>
+  <Lead case={case} asked={if is_barred { none } else { question }}>
     <p class="caption">
       "{question.effort.label} · "
       if question.is_fragile {

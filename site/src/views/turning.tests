@@ -213,12 +213,14 @@ test "a carried warning waits for every stretch's core, and gives way to a new w
   expect is_amber(tab)
   expect remedies(tab) == ["Remedy Turn it on schedule", "Remedy Amend it, then turn it"]
 
-  split_in_half(tab)
-  expect carries_a_warning(tab)
   record(tab, [(:core, "80")])
   expect tab.has_text(css(".readout"), "It shows signs of fire")
-  tab.click("Join at 10 m")
+
+  // A blank stretch brings the carried warning back, once the row has none of its own.
+  split_in_half(tab)
   expect tab.has_text(css(".readout"), "It shows signs of fire")
+  record(tab, [(:core, "60")])
+  expect carries_a_warning(tab)
 }
 
 test "a late jar that puts Smoldering in the lead of an ended round raises the warning" {
