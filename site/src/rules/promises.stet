@@ -10,7 +10,7 @@ import ./inquiry { a_telling_clue_was_foreseeable, clues_at_risk, telling_clues 
 import ./notes { Notes, Reading }
 import ./thresholds { Thresholds }
 import ./yard {
-  Case, Windrow, a_round_ends_as_it_began, is_ready_to_turn, lamp_for, must_not_turn,
+  Case, Windrow, a_warning_is_raised_or_carried, is_ready_to_turn, lamp_for, must_not_turn,
   suspect_to_treat,
 }
 
@@ -217,15 +217,12 @@ pub proof fn a_turn_clears_no_red_lamp(
   claim lamp_for(after.open_cases(later)) is not :out | :lit
 
   // The round that's filed is the one that was open, and the next has no Core reading.
-  round = before.row.turns.size
-  (was, filed) = (before.open_cases(thresholds), after.ended_rounds()[round])
-  prove after.row.turns.size == round + 1
-  prove identical(after.row.turns[..round], before.row.turns)
+  (was, filed) = (before.open_cases(thresholds), after.row.turns[before.row.round()])
+  prove identical(after.row.turns[..before.row.round()], before.row.turns)
   prove must_not_turn(was)
-  proof a_round_ends_as_it_began(after.row.turns)
-  prove every i in 0..was.size {
-    was[i].signs()
-      == after.row.turns[round].stretches[i].notes.signs(after.row.turns[round].thresholds)
+  proof a_warning_is_raised_or_carried(after.row.turns)
+  prove every i, case in was {
+    case.signs() == filed.stretches[i].notes.signs(filed.thresholds)
   }
 
   prove after.open_cases(later)[0].follows_warning

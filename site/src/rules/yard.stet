@@ -180,6 +180,7 @@ pub fn Windrow.ended_rounds(self) -> List<List<Case>> {
     }
   }
 
+  // The open round's shortcut gives the same answer as going through them all.
   claim ends_under_warning(@row.turns) == (result.last() is some(last) and must_not_turn(last))
 
   var rounds = List<List<Case>>()
@@ -187,7 +188,7 @@ pub fn Windrow.ended_rounds(self) -> List<List<Case>> {
     invariant ends_under_warning(@row.turns[..round])
       == (rounds.last() is some(last) and must_not_turn(last))
 
-    proof a_round_ends_as_it_began(@row.turns[..round + 1])
+    proof a_warning_is_raised_or_carried(@row.turns[..round + 1])
     follows_warning = rounds.last() is some(before) and must_not_turn(before)
     rounds.push(@cases(round, turn.stretches, turn.thresholds, follows_warning))
   }
@@ -219,7 +220,7 @@ fn ends_under_warning(turns: [Turn]) -> Bool {
     and raised_warning(deciding)
 }
 
-pub proof fn a_round_ends_as_it_began(turns: [Turn]) {
+pub proof fn a_warning_is_raised_or_carried(turns: [Turn]) {
   require turns.size > 0
 
   spec last = turns[turns.size - 1]
