@@ -6,12 +6,10 @@ It's written in Stet, whose pages are experimental. The key is rules of thumb th
 
 One round's answers can't show whether a row ever got hot. So the key finds **Cooling down** both for a sound row that's past its hot spell and for one that stalled at lukewarm, and the remedy sends you to the temperature log to tell which. It covers only a lukewarm core, so Low nitrogen can still lead for a sound row that has gone cold without maturing, though it gets no remedy without a telltale sign.
 
-## Questions for the owner
+## Limits
 
-Each of these follows the brief or a ticket, and can still do harm. The first three are about fire, so settle them before a release.
-
-5. **Should the lamp wait for clues that could only contradict the finding?** It goes out when no clue left could tell the standing suspects apart. If a jar then dismisses them all, the rest may be lost. The alternative is a lamp that stays lit for nearly all 15 fragile clues.
-6. **Is a backup wanted?** The yard is only in this browser, which holds about 5,000 keyed stretches. One that can't be read is set aside at the next save, and the page has no way to bring it back.
+- **The lamp doesn't wait for clues that could only contradict the finding.** It goes out when no clue left could tell the standing suspects apart. If a jar then dismisses them all, the rest may be lost.
+- **There is no backup.** The yard is only in this browser, which holds about 5,000 keyed stretches. One that can't be read is set aside at the next save, and the page has no way to bring it back.
 
 ## Using it
 
@@ -42,7 +40,7 @@ These are proved of the code in site/src/rules, for all answers and thresholds.
 - **The lamp is never out** while turning would lose a telling clue, or any clue on which two standing suspects differ. A skipped clue still counts. No other clue lights it.
 - **No later answer calls for a fragile clue that the lamp hadn't warned of,** not even a jar's. That doesn't cover answers that leave no suspect standing, a changed or withdrawn answer, a discarded jar, or new thresholds.
 - **A sign of fire outranks everything.** A burnt smell, smoke, charring, or a core or an edge at its fire threshold always raises the fire warning, gives that stretch "Do not turn it", and stops the questions in the whole row.
-- **The key never asks you to reach or dig into a row whose lamp is red.** During a fire it asks for and offers no observation. Under any other red lamp it leaves out just Squeeze, Texture, pH, Inside, Base and the jar samples.
+- **The key never asks you to reach or dig into a row whose lamp is red.** During a fire it asks nothing, and offers no clue to collect. Under any other red lamp it leaves out just Squeeze, Texture, pH, Inside, Base and the jar samples. That doesn't count as skipping them.
 - **"Do not turn it" goes for the whole row.** While that's any stretch's remedy, the lamp gives a warning, and no stretch is given another remedy. The warning is of fire if a sign of one was seen, and otherwise that smoldering is suspected. Nothing else raises it, apart from a warning that's carried over a turn.
 - **Recording a turn never clears a red lamp.** After a round that ended under one, as that round's answers now stand, the lamp is red until every stretch has a Core reading, and other remedies are withheld. The open round's own warning comes first.
 - **No row looks safe to turn while Smoldering stands on a point.** Record a turn isn't highlighted, and short of a red lamp, the caution is for exactly those stretches.
@@ -75,7 +73,7 @@ It's also proved, given Stet's model of a page, that no turn is recorded or undo
 - That the controls pass the rules the right row, round and stretch, and that each kind of change reaches its own rule. Two tabs take random steps on two rows, and are read back against a plain model.
 - Saving, in one tab or two and through a killed browser, and that an earlier build's yard is carried over. A browser has no lock, so if two tabs save within a few milliseconds, one change may be lost.
 - All that the page draws and prints.
-- That the views heed the warning and the yard's own thresholds: the panel, the readout, the findings, the suspects' pages and Record a turn.
+- That the views heed the warning and the yard's own thresholds: the panel, the readout, the key, Compare, the findings, the suspects' pages and Record a turn. So is where the caution shows, and that the fire service is called just when a sign of fire has shown.
 - How a question's strength is scored. That the strongest of several equally easy ones comes first is proved.
 - What a comparison lists, the order of the nearest misses, the thresholds form, and reading and showing units.
 - That a textbook case of each suspect is keyed to it, and that a sound row, hot or lukewarm, is left to its schedule. No test can say that the key is true to real compost.
@@ -90,6 +88,7 @@ It's also proved, given Stet's model of a page, that no turn is recorded or undo
 - A turn is of the whole row, and clears even the answers that outlast it, such as age. An amber or red lamp warns, but doesn't stop a turn from being recorded.
 - While a row must not be turned, other remedies are withheld from the suspects' pages too, and from its ended rounds' findings, which carry the warning. A round that ended under a warning keeps only "Do not turn it", and has no remedy if the warning was a carried one.
 - Under a carried warning, a stretch's own small lamp is red until that stretch has a Core reading. Joining a blank stretch to a probed one counts as probing it, as for any answer.
+- Short of a red lamp, a leader's advice says to probe for hot spots whenever Smoldering stands there, even on no point, and even while its remedy waits for a telltale sign.
 - What could confirm a leader includes a skipped clue and an unread jar. An ended round's finding names what was unanswered in that round, though only its jars can still be read.
 - A suspect's own page gives its remedy without a telltale sign. Smoldering's page, like the key and the findings, says to call the fire service only if the row shows a sign of fire.
 - New thresholds apply to open rounds. An ended round keeps those of its day.
