@@ -8,6 +8,8 @@ One round's answers can't show whether a row ever got hot. So the key finds **Co
 
 ## Limits
 
+- **Amounts are estimates.** They take a stretch to hold its length times its Height squared, whatever its real shape.
+- **A dismissed suspect is never treated,** even if one of its telltale signs was seen. So where one fault's sign rules out another that's really there, key the row again after the turn.
 - **The lamp doesn't wait for clues that could only contradict the finding.** It goes out when no clue left could tell the standing suspects apart. If a jar then dismisses them all, the rest may be lost.
 - **There is no backup.** The yard is only in this browser, which holds about 5,000 keyed stretches. One that can't be read is set aside at the next save, and the page has no way to bring it back.
 
@@ -16,7 +18,7 @@ One round's answers can't show whether a row ever got hot. So the key finds **Co
 1. **Pick a row** on the panel, and answer or skip what the key asks. The notebook lets you answer out of turn, or change or withdraw an answer.
 2. **Watch the suspects.** A telltale sign earns 3 points and a typical one earns 1. Open a suspect for its reasons and its remedy, or **Compare** two.
 3. **Mind the amber lamp.** It's lit while turning would lose a useful clue anywhere in the row. For a jar test, taking the sample is enough. A red lamp means don't turn at all: a stretch shows signs of fire, Smoldering leads it, or the row was turned under a warning and its core hasn't been probed since. Short of that, a caution names any stretch where Smoldering still stands on a point.
-4. **Print the Finding,** and **Record a turn** once the machine has been through.
+4. **Print the Finding,** which begins with the driver's work order, and **Record a turn** once the machine has been through.
 
 **Split** a row to key its stretches apart. **Thresholds** has the yard's own figures, and switches to Fahrenheit and feet. To clear away a sample row, use **Edit**.
 
@@ -24,6 +26,27 @@ One round's answers can't show whether a row ever got hot. So the key finds **Co
     stet test           # some tests need Chromium, and --scripts also kills one
     stet prove
     stet release        # writes the site to site/dist
+
+## Remedies and the work order
+
+A *fault* is any suspect but Smoldering, Still starting, Working well, Cooling down and Simply mature. It *shows* where it stands and has a telltale sign. A stretch is treated for every fault that shows, by points and then in the tiles' order, with three exceptions:
+
+- If a suspect that's no fault leads it alone, it gets only that suspect's remedy, once a telltale sign has shown. "Do not turn it" waits for none.
+- If Smoldering shares its lead with at least a point, it gets no remedy.
+- A red lamp withholds every remedy but "Do not turn it".
+
+The open round's finding has one work order for the whole row, which overrules the steps below it. Its heading, which is also on the row's card, is the first that applies:
+
+1. "Do not turn it", under a red lamp.
+2. "No order yet", if Smoldering shares a stretch's lead with at least a point.
+3. "Rebuild it", then "Amend it, then turn it", then "Turn it", if any remedy given says so.
+4. "No order yet", if any stretch has no remedy.
+5. "Turn it on schedule", if any remedy given says so.
+6. "It needs no turning now".
+
+Under 1, 2 and 4 it gives only the reason. Under 3 and 5 it begins with what comes first: probing the cautioned stretches, collecting the clues, moving what's Simply mature to the curing pile, and waiting for a mild day if a stretch is Chilled. It says not to wait for that if a stretch is Overheating, or the order is to rebuild. Under 3, 5 and 6 each stretch has a line, with what it's treated for, the telltale answers, and what to add there. Last, it says to turn again daily for Soured, or else every other day for Waterlogged.
+
+Where a remedy gives parts, the line gives whole m³ or yd³, rounded once with halves up, and never 0. What Compacted and Excess nitrogen add counts towards Waterlogged's amount on that stretch. Without the stretch's Height, the line gives the parts, and asks for it.
 
 ## The rules that it keeps
 
@@ -35,7 +58,9 @@ These are proved of the code in site/src/rules, for all answers and thresholds.
 - **A leader stands, and has more points than any other suspect that stands.** Once there's an answer, and short of a fire, such a suspect is always named. It's identified just when it stands alone and a telltale sign has shown. A tie names exactly those that share the top, and nothing fits only if none stands.
 - **Points are 3 for a telltale sign and 1 for a typical one.** Only a dismissed suspect is dark, and of two that stand, the one with fewer points is never the brighter. A leader is brighter than all the rest.
 - **Compare opens on the two best suspects,** by fewest answers against and then by points.
-- **A stretch is given only its leader's remedy, and only once a telltale sign of that suspect has shown,** apart from "Do not turn it". Short of a red lamp, it's then always given, and until then the unanswered observations that could show one are named exactly. Under a red lamp none is named.
+- **A stretch is given just the remedies described above, in that order.** Apart from "Do not turn it", none is given unless its suspect stands and has a telltale sign. While a leader has none, the unanswered observations that could show one are named exactly. Under a red lamp none is named.
+- **The work order adds nothing to a stretch without a telltale sign,** seen there since the last turn, of a suspect that stands.
+- **The work order never sends the machine in** under a red lamp, or while Smoldering shares a lead on any points.
 - **The key asks for an easiest telling clue** that wasn't skipped and isn't barred by a warning, and goes on until there are none. The telling clues are exactly those defined under "Where the brief was silent". So digging and jars come last, and short of a fire, the key never ends without asking for the core's temperature.
 - **The lamp is never out** while turning would lose a telling clue, or any clue on which two standing suspects differ. A skipped clue still counts. No other clue lights it.
 - **No later answer calls for a fragile clue that the lamp hadn't warned of,** not even a jar's. That doesn't cover answers that leave no suspect standing, a changed or withdrawn answer, a discarded jar, or new thresholds.
@@ -43,6 +68,7 @@ These are proved of the code in site/src/rules, for all answers and thresholds.
 - **The key never asks you to reach or dig into a row whose lamp is red.** During a fire it asks nothing, and offers no clue to collect. Under any other red lamp it leaves out just Squeeze, Texture, pH, Inside, Base and the jar samples. That doesn't count as skipping them.
 - **"Do not turn it" goes for the whole row.** While that's any stretch's remedy, the lamp gives a warning, and no stretch is given another remedy. The warning is of fire if a sign of one was seen, and otherwise that smoldering is suspected. Nothing else raises it, apart from a warning that's carried over a turn.
 - **Recording a turn never clears a red lamp.** After a round that ended under one, as that round's answers now stand, the lamp is red until every stretch has a Core reading, and other remedies are withheld. The open round's own warning comes first.
+- **Joining stretches never clears a red lamp.** One that awaits its Core reading under a carried warning can't be joined to one that has a reading.
 - **No row looks safe to turn while Smoldering stands on a point.** Record a turn isn't highlighted, and short of a red lamp, the caution is for exactly those stretches.
 - **Cooling down hides no fault.** It's never found for a stretch that shows a telltale sign of another suspect, apart from Simply mature's Dark crumbs. It's dismissed by just those signs, a core that isn't lukewarm, and any other answer that dismisses Working well. So it stands for a sound, lukewarm row, with or without crumbs.
 - **Winter doesn't hide Overheating.** No answer about crust, seepage, vapor, edge or weather dismisses it, short of a sign of fire.
@@ -83,11 +109,11 @@ It's also proved, given Stet's model of a page, that no turn is recorded or undo
 - If several answers each rule a suspect out, it names them all, and returns when the last is withdrawn. Anything else would make their order matter.
 - A clue is *telling* if it separates suspects that are under 5 points behind the leader, confirms a lone leader, or could dismiss a long shot without a meter, a spade or a jar. The core's temperature always is, and so is every clue when nothing fits. None is once it's answered or in a jar, or on a stretch that shows a sign of fire. The lamp is more cautious, so it can be lit after the last question, and the key then lists what's left.
 - A lukewarm core is Cooling down's telltale sign, so it can lead on that answer alone. Its typical signs are Working well's, apart from even steam and a warm edge.
-- The key looks for one fault in each stretch. If none fits, it says so and names the nearest.
+- The questions and the headline look for one fault in each stretch. If none fits, the key says so and names the nearest.
 - What a warning bars from the key has no Observe button in Compare either. The notebook takes its answer, but says not to go to the row for it. A jar that's already filled can be read under any lamp.
 - A turn is of the whole row, and clears even the answers that outlast it, such as age. An amber or red lamp warns, but doesn't stop a turn from being recorded.
 - While a row must not be turned, other remedies are withheld from the suspects' pages too, and from its ended rounds' findings, which carry the warning. A round that ended under a warning keeps only "Do not turn it", and has no remedy if the warning was a carried one.
-- Under a carried warning, a stretch's own small lamp is red until that stretch has a Core reading. Joining a blank stretch to a probed one counts as probing it, as for any answer.
+- Under a carried warning, a stretch's own small lamp is red until that stretch has a Core reading.
 - Short of a red lamp, a leader's advice says to probe for hot spots whenever Smoldering stands there, even on no point, and even while its remedy waits for a telltale sign.
 - What could confirm a leader includes a skipped clue and an unread jar. An ended round's finding names what was unanswered in that round, though only its jars can still be read.
 - A suspect's own page gives its remedy without a telltale sign. Smoldering's page, like the key and the findings, says to call the fire service only if the row shows a sign of fire.
