@@ -1,6 +1,7 @@
 // What a stretch's signs say about each suspect. Nothing here is ever stored, so it can't fall
 // behind the answers.
 import ../key/profiles { fit }
+import ../key/remedies { remedy }
 import ../key/signs { Sign }
 import ../key/suspects { Suspect }
 
@@ -166,6 +167,12 @@ pub fn Verdict.suspect(self) -> Suspect? {
     :leading(suspect) | :identified(suspect) => suspect
     :unkeyed | :nothing_fits | :tied(_) => none
   }
+}
+
+pub fn keeps_out(suspect: Suspect) -> Bool { remedy(suspect).order == :keep_out }
+
+pub fn raises_warning(signs: [Sign]) -> Bool {
+  verdict(signs).suspect() is some(found) and keeps_out(found)
 }
 
 // A leader isn't at its brightest until it has this many points, so one weak sign can't dazzle.

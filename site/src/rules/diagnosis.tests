@@ -1,5 +1,4 @@
 import ../key/questions { Question }
-import ../key/remedies { remedy }
 
 // What a sound row shows, for every question but the core's temperature.
 const sound_signs: List<Sign> = [

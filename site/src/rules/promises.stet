@@ -8,9 +8,11 @@ import ./asking { barred_questions, offers, question_to_ask }
 import ./diagnosis { brightness, leads, objections, points, ranking, shows_fire, stands, verdict }
 import ./inquiry { a_telling_clue_was_foreseeable, clues_at_risk, telling_clues }
 import ./notes { Notes, Reading }
+import ./row { a_warning_is_raised_or_carried }
 import ./thresholds { Thresholds }
+import ./units { Amount }
 import ./yard {
-  Case, Windrow, a_warning_is_raised_or_carried, is_ready_to_turn, lamp_for, must_not_turn,
+  Case, Windrow, is_ready_to_turn, lamp_for, must_not_turn,
   suspect_to_treat,
 }
 
@@ -227,6 +229,19 @@ pub proof fn a_turn_clears_no_red_lamp(
 
   prove after.open_cases(later)[0].follows_warning
   prove after.open_cases(later)[0].notes.reading(:core) is none
+}
+
+// Joining stretches never clears a red lamp, whether the warning is the round's own or was carried.
+pub proof fn a_join_clears_no_red_lamp(
+  before: Windrow,
+  after: Windrow,
+  cut: Amount,
+  thresholds: Thresholds,
+  now: Moment,
+) {
+  require identical(before.row.after(:join(cut), thresholds, now), some(after.row))
+  require lamp_for(before.open_cases(thresholds)) is not :out | :lit
+  claim lamp_for(after.open_cases(thresholds)) is not :out | :lit
 }
 
 // No row looks safe to turn while an answer speaks for Smoldering on a stretch, and none there

@@ -1,6 +1,7 @@
 // A windrow, with its stretches and its turns. The time between two turns is a round, and each
 // round has notes of its own.
 import json { Json }
+import ./diagnosis { raises_warning }
 import ./notes { Entry, Notes, Reading }
 import ./thresholds { Thresholds }
 import ./units { Amount }
@@ -14,6 +15,31 @@ pub data Stretch { span: Span, notes: Notes }
 // A round that has ended. It keeps the thresholds of its day, so that its finding stays as it was.
 pub data Turn { at: Moment, thresholds: Thresholds, stretches: List<Stretch> }
 
+// Whether the last of these rounds ended under a red lamp. One that raised no warning of its own,
+// and left a core unprobed, ended as the one before it did. The panel asks this of every row, so it
+// looks no further back than it has to.
+pub fn ends_under_warning(turns: [Turn]) -> Bool {
+  turns.last_where(turn => raised_warning(turn) or was_probed(turn)) is some(deciding)
+    and raised_warning(deciding)
+}
+
+pub proof fn a_warning_is_raised_or_carried(turns: [Turn]) {
+  require turns.size > 0
+
+  spec last = turns[turns.size - 1]
+  claim ends_under_warning(turns)
+    == (raised_warning(last)
+      or (not was_probed(last) and ends_under_warning(turns[..turns.size - 1])))
+}
+
+fn raised_warning(turn: Turn) -> Bool {
+  turn.stretches.any(stretch => raises_warning(stretch.notes.signs(turn.thresholds)))
+}
+
+fn was_probed(turn: Turn) -> Bool {
+  turn.stretches.all(stretch => stretch.notes.answers.has(:core))
+}
+
 // Where and when something was observed. `round` is the number of turns that came before.
 pub data Place { round: Size, span: Span }
 
@@ -24,6 +50,7 @@ pub table Refusal | reason: Str {
   stretch_gone    | "That stretch isn't there any more."
   cut_outside     | "The cut has to fall inside the stretch."
   both_keyed      | "Both stretches have observations, which joining would mix."
+  awaits_probe    | "The row was turned under a warning, and one of these stretches still awaits its Core reading. Joining would count it as probed."
   keyed_since     | "The row has been observed since that turn."
 }
 
@@ -272,14 +299,19 @@ pub fn Row.split(edit self, span: Span, cut: Amount, observed_on: Side) {
   @stretches.insert(index + 1, Stretch { span: Span { from: cut, to: span.to }, notes: tail })
 }
 
-// Joins the two stretches that meet at `cut`, if no more than one of them has been observed.
+// Joins the two stretches that meet at `cut`, if no more than one of them has been observed. After
+// a turn under a warning, one's Core reading may not come to stand for the other.
 pub fn Row.join(edit self, cut: Amount) {
   claim identical(@turns, old @turns)
   claim if fails { identical(self, old self) }
 
   spec was = old @stretches
   spec found = was[1..].find_where(stretch => stretch.span.from == cut)
-  claim succeeds == (found is some(at) and (is_blank(was[at]) or is_blank(was[at + 1])))
+  claim succeeds
+    == (found is some(at)
+      and (is_blank(was[at]) or is_blank(was[at + 1]))
+      and (not ends_under_warning(@turns)
+        or was[at].notes.answers.has(:core) == was[at + 1].notes.answers.has(:core)))
   claim if succeeds and found is some(at) {
     @stretches.size == was.size - 1
       and (every i in 0..at { identical(@stretches[i], was[i]) })
@@ -306,6 +338,9 @@ pub fn Row.join(edit self, cut: Amount) {
     @stretches[1..].find_where(stretch => stretch.span.from == cut) else fail Refusal.stretch_gone
   (head, tail) = (@stretches[index], @stretches[index + 1])
   if head.notes.has_evidence() and tail.notes.has_evidence() { fail Refusal.both_keyed }
+  if head.notes.answers.has(:core) != tail.notes.answers.has(:core) and ends_under_warning(@turns) {
+    fail Refusal.awaits_probe
+  }
 
   notes = if tail.notes.has_evidence() { copy tail.notes } else { copy head.notes }
   @stretches[index] = Stretch { span: Span { from: head.span.from, to: tail.span.to }, notes }

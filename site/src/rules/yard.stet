@@ -5,11 +5,11 @@ import ../key/questions { Question }
 import ../key/remedies { remedy }
 import ../key/signs { Sign }
 import ../key/suspects { Suspect }
-import ./diagnosis { is_confirmed, points, shows_fire, stands, verdict }
+import ./diagnosis { is_confirmed, keeps_out, points, raises_warning, shows_fire, stands, verdict }
 import ./edited { Edited }
 import ./inquiry
 import ./notes { Notes }
-import ./row { Change, Place, Refusal, Row, Stretch, Turn, keeps_ended_rounds }
+import ./row { Change, Place, Refusal, Row, Stretch, a_warning_is_raised_or_carried, ends_under_warning, keeps_ended_rounds }
 import ./thresholds { Thresholds }
 import ./units { Units }
 
@@ -210,37 +210,6 @@ fn Windrow.cases(
     thresholds,
     follows_warning,
   })
-}
-
-// Whether the last of these rounds ended under a red lamp. One that raised no warning of its own,
-// and left a core unprobed, ended as the one before it did. The panel asks this of every row, so it
-// looks no further back than it has to.
-fn ends_under_warning(turns: [Turn]) -> Bool {
-  turns.last_where(turn => raised_warning(turn) or was_probed(turn)) is some(deciding)
-    and raised_warning(deciding)
-}
-
-pub proof fn a_warning_is_raised_or_carried(turns: [Turn]) {
-  require turns.size > 0
-
-  spec last = turns[turns.size - 1]
-  claim ends_under_warning(turns)
-    == (raised_warning(last)
-      or (not was_probed(last) and ends_under_warning(turns[..turns.size - 1])))
-}
-
-fn raised_warning(turn: Turn) -> Bool {
-  turn.stretches.any(stretch => raises_warning(stretch.notes.signs(turn.thresholds)))
-}
-
-fn was_probed(turn: Turn) -> Bool {
-  turn.stretches.all(stretch => stretch.notes.answers.has(:core))
-}
-
-fn keeps_out(suspect: Suspect) -> Bool { remedy(suspect).order == :keep_out }
-
-fn raises_warning(signs: [Sign]) -> Bool {
-  verdict(signs).suspect() is some(found) and keeps_out(found)
 }
 
 // The machine turns the whole row, so one stretch that must not be turned speaks for them all.

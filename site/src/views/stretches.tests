@@ -1,5 +1,5 @@
 import test_tabs { BrowserTab, css, open_tab, role }
-import ../helpers { lamp_text, pick_row, pick_stretch, standing, turn }
+import ../helpers { lamp_text, observe, pick_row, pick_stretch, record, standing, turn }
 
 with test_tabs
 
@@ -40,6 +40,40 @@ test "two keyed stretches aren't joined" {
   tab.click("Join at 25 m")
   expect tab.has_text(css(".toast"), "Both stretches have observations")
   expect tab.count(css(".stretch")) == 2
+}
+
+test "a stretch that awaits its Core reading isn't joined to one that has a reading" {
+  tab = open_tab("/")
+  split(tab, "20")
+  observe(tab, [:smoke])
+  turn(tab)
+  pick_stretch(tab, each("20–40 m", "0–20 m"))
+  record(tab, [(:core, "60")])
+  tab.click("Join at 20 m")
+  expect tab.has_text(css(".toast"), "one of these stretches still awaits its Core reading")
+  expect tab.count(css(".stretch")) == 2 and tab.count(css(".readout .lamp.carried")) == 1
+
+  // Two that both await a reading can be joined, and the warning stays.
+  tab.click("Withdraw Core")
+  observe(tab, [:earthy])
+  tab.click("Join at 20 m")
+  expect tab.count(css(".stretch")) == 1 and tab.count(css(".readout .lamp.carried")) == 1
+}
+
+test "a probed stretch can be joined to a blank one, if the last turn was under no warning" {
+  tab = open_tab("/")
+  split(tab, "20")
+  observe(tab, [:smoke])
+  turn(tab)
+  for span in ["0–20 m", "20–40 m"] {
+    pick_stretch(tab, span)
+    record(tab, [(:core, "60")])
+  }
+
+  turn(tab)
+  record(tab, [(:core, "60")])
+  tab.click("Join at 20 m")
+  expect tab.texts(css(".stretch")) == ["0–40 m"] and tab.is_visible("Withdraw Core")
 }
 
 test "a cut has to fall inside the stretch" {
