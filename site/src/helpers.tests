@@ -25,6 +25,14 @@ pub fn remedies(tab: BrowserTab, sheet: Str = "Finding") -> List<Text> {
   orders
 }
 
+// The faults that a sheet has remedies for.
+pub fn treated(tab: BrowserTab, sheet: Str = "Finding") -> List<Text> {
+  tab.click(sheet)
+  names = tab.texts(css("dialog .treatment > h3"))
+  tab.click("Close")
+  names
+}
+
 pub fn measure(tab: BrowserTab, figure: Str) {
   tab.type("Reading", figure)
   tab.press("enter")

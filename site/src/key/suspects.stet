@@ -27,3 +27,8 @@ pub table Suspect | title: Str {
   cooling         | "Cooling down"
   mature          | "Simply mature"
 }
+
+// Smoldering is a danger, and has rules of its own. With the other four, nothing is wrong.
+pub fn Suspect.is_fault(self) -> Bool {
+  self is not :smoldering | :starting | :healthy | :cooling | :mature
+}

@@ -33,6 +33,15 @@ pub fn is_confirmed(signs: [Sign], suspect: Suspect) -> Bool {
   signs.any(sign => fit(sign, suspect) == :telltale)
 }
 
+pub fn shows(signs: [Sign], suspect: Suspect) -> Bool {
+  claim result
+    == (suspect is not :smoldering | :starting | :healthy | :cooling | :mature
+      and (every sign in signs { fit(sign, suspect) != :rules_out })
+      and (any sign in signs { fit(sign, suspect) == :telltale }))
+
+  suspect.is_fault() and is_confirmed(signs, suspect) and stands(signs, suspect)
+}
+
 pub spec fn has_no_repeats(suspects: [Suspect]) -> Bool {
   every later in 0..suspects.size {
     every earlier in 0..later { suspects[earlier] != suspects[later] }
@@ -160,7 +169,7 @@ pub fn verdict(signs: [Sign]) -> Verdict {
   if level.size == 1 { :leading(best) } else { :tied(level) }
 }
 
-// The suspect whose remedy to suggest.
+// The suspect that's named, if there's just one.
 pub fn Verdict.suspect(self) -> Suspect? {
   match self {
     :fire => :smoldering
@@ -173,6 +182,45 @@ pub fn keeps_out(suspect: Suspect) -> Bool { remedy(suspect).order == :keep_out 
 
 pub fn raises_warning(signs: [Sign]) -> Bool {
   verdict(signs).suspect() is some(found) and keeps_out(found)
+}
+
+// Whether Smoldering shares the lead, with at least a point.
+pub fn smoldering_ties(signs: [Sign]) -> Bool {
+  claim result
+    == (not shows_fire(signs)
+      and points(signs, :smoldering) >= 1
+      and is_unbeaten(signs, :smoldering)
+      and not leads(signs, :smoldering))
+
+  stands(signs, :smoldering)
+    and points(signs, :smoldering) > 0
+    and verdict(signs) is :tied(level)
+    and level.has(:smoldering)
+}
+
+// The suspects whose remedies a stretch calls for, if no warning in its row withholds them.
+pub fn treatable(signs: [Sign]) -> List<Suspect> {
+  claim every suspect: Suspect {
+    result.has(suspect) == match verdict(signs).suspect() {
+      some(:smoldering) => suspect == :smoldering
+      some(:starting | :healthy | :cooling | :mature) =>
+        leads(signs, suspect) and is_confirmed(signs, suspect)
+      else => shows(signs, suspect) and not smoldering_ties(signs)
+    }
+  }
+
+  // They go by points, and then in the tiles' order.
+  claim every i in 1..result.size {
+    (-points(signs, result[i - 1]), Int(result[i - 1]))
+      < (-points(signs, result[i]), Int(result[i]))
+  }
+
+  if verdict(signs).suspect() is some(leader) and not leader.is_fault() {
+    return if keeps_out(leader) or is_confirmed(signs, leader) { [leader] } else { [] }
+  }
+
+  if smoldering_ties(signs) { return [] }
+  Suspect.all.filter(suspect => shows(signs, suspect)).sorted_by(suspect => -points(signs, suspect))
 }
 
 // A leader isn't at its brightest until it has this many points, so one weak sign can't dazzle.

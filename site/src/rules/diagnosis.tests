@@ -26,7 +26,7 @@ test "a dismissed suspect is dark, however much speaks for it" {
   expect brightness(signs, :waterlogged) == 0
 }
 
-test "suspects with equal support are tied, and neither's remedy is suggested" {
+test "suspects with equal support are tied, and none is named" {
   expect verdict([:edge_warm, :toadstools]) == :tied([:low_nitrogen, :healthy, :mature])
   expect verdict([:edge_warm, :toadstools]).suspect() is none
 }
@@ -59,4 +59,23 @@ test "a sound row is left to its schedule, hot or cooling, however much of it wa
   is_observed = each(true, false)
   signs = sound_signs.filter(sign => picked.has(sign.question) == is_observed) + [core]
   expect verdict(signs).suspect().map(suspect => remedy(suspect).order) == :routine
+}
+
+test treatable {
+  []                                    => []
+
+  // A fault that shows is treated when it's behind, or tied with a suspect that's no fault.
+  [:dark_seepage, :streams, :core_warm, :greens] => [:waterlogged, :excess_nitrogen]
+  [:core_working, :tall]                => [:oversized]
+
+  // A dismissed one isn't, though its telltale sign was seen.
+  [:falls_apart, :dark_seepage, :paste] => [:compacted]
+
+  // A leader that's no fault hides them, whether or not it has a telltale sign itself.
+  [:earthy, :core_working, :tall]       => [:healthy]
+  [:earthy, :loose_skin, :no_seepage, :mixed_bits, :tall] => []
+  [:smoke, :streams]                    => [:smoldering]
+
+  // So does Smoldering, if it shares the lead.
+  [:vent_steam, :uneven, :core_too_hot, :like_air, :pale_core] => []
 }

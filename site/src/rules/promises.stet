@@ -13,7 +13,7 @@ import ./thresholds { Thresholds }
 import ./units { Amount }
 import ./yard {
   Case, Windrow, is_ready_to_turn, lamp_for, must_not_turn,
-  suspect_to_treat,
+  suspects_to_treat,
 }
 
 // The whole diagnosis is worked out from the signs, and those depend only on what the answers are.
@@ -143,7 +143,7 @@ pub proof fn keeping_out_goes_for_the_row(cases: [Case], other: Case) {
   }
 
   claim lamp_for(cases) is not :out | :lit
-  claim if suspect_to_treat(other, cases) is some(treated) { remedy(treated).order == :keep_out }
+  claim every treated in suspects_to_treat(other, cases) { remedy(treated).order == :keep_out }
 }
 
 // This goes by the answers as they were given, so it doesn't rest on the code's list of fire signs.
@@ -174,7 +174,7 @@ proof fn burning_shows_fire(case: Case) {
 pub proof fn a_burning_stretch_is_kept_off(cases: [Case], index: Size) {
   require index < cases.size and was_seen_burning(cases[index])
   claim lamp_for(cases) == :fire and must_not_turn(cases)
-  claim suspect_to_treat(cases[index], cases) is some(treated)
+  claim suspects_to_treat(cases[index], cases) is [treated]
     and remedy(treated).order == :keep_out
   claim every case in cases { question_to_ask(case, cases) is none }
 
@@ -252,16 +252,18 @@ pub proof fn a_row_that_may_smolder_never_looks_safe(cases: [Case], index: Size,
   claim not is_ready_to_turn(cases)
 }
 
-// Nobody is told to turn or amend a stretch for a suspect that's dismissed, level or behind.
-pub proof fn only_a_leader_is_treated(case: Case, cases: [Case]) {
-  claim if suspect_to_treat(case, cases) is some(treated) {
-    leads(case.signs(), treated) or remedy(treated).order == :keep_out
+// Nobody is told to turn or amend a stretch for a suspect that's dismissed, or that nothing is wrong
+// with it unless that suspect leads.
+pub proof fn no_dismissed_suspect_is_treated(case: Case, cases: [Case]) {
+  claim every treated in suspects_to_treat(case, cases) {
+    remedy(treated).order == :keep_out
+      or (stands(case.signs(), treated) and (treated.is_fault() or leads(case.signs(), treated)))
   }
 }
 
 // Apart from "Do not turn it", no remedy is given without a telltale sign of its suspect.
 pub proof fn no_remedy_is_a_guess(case: Case, cases: [Case]) {
-  claim if suspect_to_treat(case, cases) is some(treated) {
+  claim every treated in suspects_to_treat(case, cases) {
     remedy(treated).order == :keep_out
       or (any sign in case.signs() { fit(sign, treated) == :telltale })
   }

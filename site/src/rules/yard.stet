@@ -5,7 +5,7 @@ import ../key/questions { Question }
 import ../key/remedies { remedy }
 import ../key/signs { Sign }
 import ../key/suspects { Suspect }
-import ./diagnosis { is_confirmed, keeps_out, points, raises_warning, shows_fire, stands, verdict }
+import ./diagnosis { keeps_out, points, raises_warning, shows_fire, stands, treatable, verdict }
 import ./edited { Edited }
 import ./inquiry
 import ./notes { Notes }
@@ -280,40 +280,33 @@ pub fn may_suggest(suspect: Suspect, cases: [Case]) -> Bool {
   keeps_out(suspect) or not must_not_turn(cases)
 }
 
-// The suspect whose remedy to suggest for a case, given all the cases of its row.
-pub fn suspect_to_treat(case: Case, cases: [Case]) -> Suspect? {
+// The suspects whose remedies to give for a case, given all the cases of its row.
+pub fn suspects_to_treat(case: Case, cases: [Case]) -> List<Suspect> {
   // A fire in one stretch is never fed by the remedy for another.
   claim if (any other in cases { shows_fire(other.signs()) }) {
-    result is none or result == :smoldering
+    every treated in result { treated == :smoldering }
   }
 
   // A burning stretch always has "Do not turn it", and during a fire only a burning one has a
   // remedy.
   claim if shows_fire(case.signs()) {
-    result == :smoldering and remedy(:smoldering).order == :keep_out
+    result == [Suspect.smoldering] and remedy(:smoldering).order == :keep_out
   }
 
-  claim if lamp_for(cases) == :fire and not shows_fire(case.signs()) { result is none }
+  claim if lamp_for(cases) == :fire and not shows_fire(case.signs()) { result.is_empty() }
 
-  // Without a warning, a remedy waits only for a telltale sign. A suspicion doesn't withhold its
-  // own remedy.
-  spec own = verdict(case.signs()).suspect()
-  claim if lamp_for(cases) is :out | :lit
-      and own is some(leader)
-      and is_confirmed(case.signs(), leader) {
-    result == own
+  // Without a warning, nothing is withheld. A suspicion doesn't withhold its own remedy.
+  claim if lamp_for(cases) is :out | :lit { result == treatable(case.signs()) }
+  claim if lamp_for(cases) != :fire and verdict(case.signs()).suspect() == :smoldering {
+    result == [Suspect.smoldering]
   }
-
-  claim if lamp_for(cases) != :fire and own == :smoldering { result == own }
 
   // Under any red lamp, there's no remedy but "Do not turn it".
-  claim lamp_for(cases) is :out | :lit or result is none or result == :smoldering
+  claim lamp_for(cases) is :out | :lit or (every treated in result { treated == :smoldering })
 
   // No stretch is given the remedy for a suspect that it wasn't found to have.
-  claim result is none or result == own
+  claim result.is_empty() or result == treatable(case.signs())
 
-  if cases.any(other => shows_fire(other.signs())) and not shows_fire(case.signs()) { return none }
-  found = try verdict(case.signs()).suspect()
-  is_founded = keeps_out(found) or is_confirmed(case.signs(), found)
-  if is_founded and may_suggest(found, cases) { found } else { none }
+  if cases.any(other => shows_fire(other.signs())) and not shows_fire(case.signs()) { return [] }
+  if raises_warning(case.signs()) or not must_not_turn(cases) { treatable(case.signs()) } else { [] }
 }

@@ -2,7 +2,7 @@
 import ../key/questions { Question }
 import ../rules/asking { could_confirm, offers }
 import ../rules/diagnosis { stands, verdict }
-import ../rules/yard { Case, must_not_turn, suspect_to_treat }
+import ../rules/yard { Case, must_not_turn, suspects_to_treat }
 import ../state
 import ../wording { explanation, headline }
 import ./dossier { Steps }
@@ -42,12 +42,24 @@ pub view Conclusion(case: Case, cases: List<Case>, on.choose: Question) {
 }
 
 pub view Advice(case: Case, cases: List<Case>) {
-  if verdict(case.signs()).suspect() is none { return }
+  leader = verdict(case.signs()).suspect()
+  treated = suspects_to_treat(case, cases)
 
-  if suspect_to_treat(case, cases) is some(suspect) { <Steps suspect={suspect} cases={cases}/> }
+  if leader is none and treated.is_empty() { return }
+
+  for suspect in treated {
+    <div class="treatment">
+      if suspect.is_fault() { <h3>{suspect.title}</h3> }
+      <Steps suspect={suspect} cases={cases}/>
+    </div>
+  }
   if could_confirm(case, cases) is some(questions) {
     <p class="unconfirmed">
-      "No remedy is given without a telltale sign. "
+      if leader is some(waiting) and not treated.is_empty() {
+        "{waiting.title} gets no remedy without a telltale sign. "
+      } else {
+        "No remedy is given without a telltale sign. "
+      }
       if questions.is_empty() {
         "No observation is left that could show one."
       } else {

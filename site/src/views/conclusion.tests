@@ -3,7 +3,7 @@ import ../key/questions { Question }
 import ../key/signs { Sign }
 import ../helpers {
   choose, key_a_sound_row, lamp_text, observe, pick_stretch, prompt, record, remedies,
-  split_in_half, standing, tile_note, turn,
+  split_in_half, standing, tile_note, treated, turn,
 }
 
 with test_tabs
@@ -210,4 +210,59 @@ test "dark crumbs don't dismiss Cooling down, and earn it no point" {
   tab.click("I've taken the sample")
   observe(tab, [:none_warm])
   expect tab.texts(css(".bay-verdict"))[0] == "Identified: Simply mature"
+}
+
+test "two tied faults that both show each have their remedy, in the key and in every finding" {
+  set_time_limit(120s)
+  tab = open_tab("/")
+  observe(tab, [:falls_apart, :unrotted])
+  record(tab, [(:core, "30"), (:height, "1.5")])
+  while tab.is_visible("Skip") { tab.click("Skip") }
+  expect prompt(tab) == "2 suspects tied"
+  expect tab.texts(css(".explanation"))
+    == ["Both of these show, each by a telltale sign: Too dry, Low nitrogen."]
+  expect tab.texts(css("#keying .treatment :is(h3, li:first-child)")) == [
+    "Too dry",
+    "Remedy Amend it, then turn it",
+    "Water while the machine passes, since water poured on top runs off.",
+    "Low nitrogen",
+    "Remedy Amend it, then turn it",
+    "Blend in grass, manure or food waste, about one part to four.",
+  ]
+  expect treated(tab) == ["Too dry", "Low nitrogen"]
+
+  turn(tab)
+  expect treated(tab, "Finding before turn 1") == ["Too dry", "Low nitrogen"]
+  observe(tab, [:smoke])
+  expect treated(tab, "Finding before turn 1") == []
+}
+
+test "a fault that shows is treated behind the leader, by points, and one that only stands isn't" {
+  tab = open_tab("/")
+  observe(tab, [:dark_seepage, :drips, :paste])
+  record(tab, [(:core, "45"), (:height, "1.8")])
+  expect tile_note(tab, :soured) == "4 points" and treated(tab) == ["Waterlogged", "Compacted"]
+  observe(tab, [:vinegar])
+  expect treated(tab) == ["Soured", "Waterlogged", "Compacted"]
+}
+
+test "a leader still waits for its own telltale sign while a fault behind it is treated" {
+  tab = open_tab("/")
+  observe(tab, [:no_smell, :dusty_skin, :no_seepage, :ants, :drought])
+  record(tab, [(:height, "1")])
+  expect tab.texts(css(".bay-verdict"))[0] == "Leading: Too dry"
+  tab.click("Finding")
+  expect tab.texts(css(".treatment > h3")) == ["Built too small"]
+  expect tab.texts(css("dialog .unconfirmed")) == [
+    "Too dry gets no remedy without a telltale sign. What could show one: Squeeze, Inside, Reheat jars.",
+  ]
+}
+
+test "a tie in which only one shows isn't said to, and still says to probe for hot spots" {
+  tab = open_tab("/")
+  observe(tab, [:garbage, :dark_seepage, :food])
+  tab.click("Finding")
+  expect tab.has_text(css(".summary"), "doesn't choose between these: Waterlogged, Soured.")
+  expect tab.texts(css(".treatment > h3")) == ["Waterlogged"]
+  expect tab.has_text(css(".chapter"), "Probe for hot spots before the machine goes in.")
 }
