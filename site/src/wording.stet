@@ -54,6 +54,10 @@ pub fn span_text(span: Span, units: Units) -> Text {
   "{units.figure(:length, span.from)}–{units.show(:length, span.to)}"
 }
 
+pub fn spans_text(cases: [Case], units: Units) -> Text {
+  cases.map(case => span_text(case.place.span, units)).join(", ")
+}
+
 // The answer that gave a sign, as in "Ammonia" or "72 °C, too hot".
 pub fn answer_text(case: Case, sign: Sign, units: Units) -> Text {
   some(:measured(gauge, amount)) = case.notes.reading(sign.question) else return sign.label
@@ -78,9 +82,9 @@ pub fn labels_that_fit(question: Question, suspect: Suspect, kind: Fit) -> Text 
 pub const carried_warning = "It was turned under a warning, and its core must be probed again."
 
 pub fn caution_text(cases: [Case], units: Units) -> Text? {
-  spans = cautioned(cases).map(case => span_text(case.place.span, units))
-  if spans.is_empty() { return none }
-  "Smoldering hasn't been ruled out at {spans.join(", ")}."
+  doubtful = cautioned(cases)
+  if doubtful.is_empty() { return none }
+  "Smoldering hasn't been ruled out at {spans_text(doubtful, units)}."
 }
 
 pub fn loss_text(cases: [Case]) -> Text {

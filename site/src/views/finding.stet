@@ -12,6 +12,7 @@ import ../wording {
 }
 import ./conclusion { Advice }
 import ./section { Section }
+import ./work_order { WorkOrderBox }
 
 // `turned_at` is none for the round that's still open.
 pub view Finding(windrow: Windrow, cases: List<Case>, turned_at: Moment? = none, on.close) {
@@ -44,6 +45,8 @@ pub view Finding(windrow: Windrow, cases: List<Case>, turned_at: Moment? = none,
           " It was still under an earlier warning, so no remedy is given."
         }
       </p>
+    } else {
+      <WorkOrderBox cases={cases}/>
     }
     for case in cases key case.place.span.from {
       <Chapter case={case} cases={@heeded} is_open={turned_at is none}/>

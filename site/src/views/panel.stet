@@ -1,5 +1,6 @@
 // The yard at a glance, with each row in cross-section.
 import ../rules/diagnosis { verdict }
+import ../rules/work_order { heading }
 import ../rules/yard { Windrow, lamp_for }
 import ../state
 import ../wording { carried_warning, headline }
@@ -20,6 +21,7 @@ pub view Panel() {
 view Bay(windrow: Windrow) {
   live cases = windrow.open_cases(state.thresholds)
   live lamp = lamp_for(@cases)
+  live order = heading(@cases)
 
   <button
     class="plain bay"
@@ -39,6 +41,9 @@ view Bay(windrow: Windrow) {
           {headline(found)}
         </span>
       }
+    </span>
+    <span class="bay-order" class.muted={@order is not :given(_)} class.danger={@order == :given(:keep_out)}>
+      {@order.label()}
     </span>
     if @lamp == :smoldering {
       <span class="bay-warning danger">"Do not turn: smoldering suspected"</span>
