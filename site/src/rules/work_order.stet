@@ -3,7 +3,7 @@
 import ../key/remedies { Order, remedy }
 import ../key/suspects { Suspect }
 import ./diagnosis { smoldering_ties, treatable }
-import ./yard { Case, lamp_for, must_not_turn, suspects_to_treat }
+import ./yard { Case, cautioned, lamp_for, must_not_turn, suspects_to_treat }
 
 // There's no order yet if Smoldering ties for a stretch's lead, or if one has no remedy.
 pub type Heading = given(Order) | smoldering_ties | lacks_remedy
@@ -51,4 +51,69 @@ fn calls_for(order: Order, treated: [List<Suspect>]) -> Bool {
 
 pub fn Heading.label(self) -> Text {
   if self is :given(order) { order.label } else { "No order yet" }
+}
+
+pub fn Heading.sends_machine(self) -> Bool { self is :given(:rebuild | :amend | :turn | :routine) }
+
+pub type Timing = mild_day | at_once
+pub type Repeat = daily | every_other_day
+
+// The jobs are in the order that they're to be done.
+pub data WorkOrder {
+  heading: Heading,
+  to_probe: List<Case> = [],
+  clues_to_collect: Int = 0,
+  to_cure: List<Case> = [],
+  timing: Timing? = none,
+  repeat: Repeat? = none,
+}
+
+spec fn is_treated(suspect: Suspect, cases: [Case]) -> Bool {
+  any case in cases { suspects_to_treat(case, cases).has(suspect) }
+}
+
+pub fn work_order(cases: [Case]) -> WorkOrder {
+  claim result.heading == heading(cases)
+
+  // Only an order that sends the machine in has anything before or after it.
+  spec goes_in = heading(cases) is :given(:rebuild | :amend | :turn | :routine)
+  claim if goes_in { identical(result.to_probe, cautioned(cases)) } else { result.to_probe.is_empty() }
+  claim result.clues_to_collect
+    == if goes_in { cases.sum(case => case.clues_at_risk().size) } else { 0 }
+  claim identical(
+    result.to_cure,
+    cases.filter(case => goes_in and suspects_to_treat(case, cases).has(:mature)),
+  )
+
+  claim (result.timing is not none) == (goes_in and is_treated(:chilled, cases))
+  claim if result.timing is some(timing) {
+    (timing == :at_once) == (is_treated(:overheating, cases) or heading(cases) == :given(:rebuild))
+  }
+
+  claim (result.repeat == :daily) == (goes_in and is_treated(:soured, cases))
+  claim (result.repeat is not none)
+    == (goes_in and (is_treated(:soured, cases) or is_treated(:waterlogged, cases)))
+
+  found = heading(cases)
+  if not found.sends_machine() { return WorkOrder { heading: found } }
+
+  is_urgent = treats(:overheating, cases) or found == :given(:rebuild)
+  WorkOrder {
+    heading: found,
+    to_probe: cautioned(cases),
+    clues_to_collect: cases.sum(case => case.clues_at_risk().size),
+    to_cure: cases.filter(case => treatable(case.signs()).has(:mature)),
+    timing: if not treats(:chilled, cases) { none } else if is_urgent { :at_once } else { :mild_day },
+    repeat: if treats(:soured, cases) {
+      :daily
+    } else if treats(:waterlogged, cases) {
+      :every_other_day
+    } else {
+      none
+    },
+  }
+}
+
+fn treats(suspect: Suspect, cases: [Case]) -> Bool {
+  cases.any(case => treatable(case.signs()).has(suspect))
 }

@@ -3,3 +3,11 @@
 header { display: block }
 h3 { margin: 0; font: 700 1.6rem/1.2 var(--font-heading) }
 .overrules { color: var(--muted-foreground); font-size: .84rem }
+
+.part { display: grid; grid-template-columns: 6rem minmax(0, 1fr); align-items: baseline; gap: 0 .6rem; padding-top: .4rem; border-top: 1px solid #999; break-inside: avoid }
+.first { margin: 0; padding-inline-start: 1.2rem }
+li { margin: 0 }
+
+@media (width < 34rem) {
+  .part { grid-template-columns: minmax(0, 1fr) }
+}

@@ -1,5 +1,5 @@
 import test_tabs { BrowserTab, css, open_tab }
-import ../helpers { observe, pick_stretch, record, split_in_half, treated, turn }
+import ../helpers { key_a_sound_row, observe, pick_stretch, record, split_in_half, treated, turn }
 
 with test_tabs
 
@@ -9,7 +9,7 @@ fn order(tab: BrowserTab) -> List<Text> {
   tab.click("Finding")
   expect tab.texts(css(".work-order h3")) == on_card
   expect tab.has_text(css(".notice + .work-order"), "This order overrules the steps below")
-  lines = tab.texts(css(".work-order :is(h3, .reason)"))
+  lines = tab.texts(css(".work-order :is(h3, .reason, li, .repeat)"))
   tab.click("Close")
   lines
 }
@@ -74,4 +74,69 @@ test "a carried warning keeps the machine out until every core is probed, join o
   pick_stretch(tab, "0–20 m")
   record(tab, [(:core, "60")])
   expect order(tab)[0] == "Turn it on schedule"
+}
+
+test "a chilled stretch makes the row wait, unless it's overheating or is to be rebuilt" {
+  set_time_limit(120s)
+  tab = open_tab("/")
+  split_in_half(tab)
+  observe(tab, [:frozen_skin, :frost])
+  record(tab, [(:core, "20")])
+  expect order(tab) == ["No order yet", "There's no remedy yet for 20–40 m."]
+
+  pick_stretch(tab, "20–40 m")
+  observe(tab, [:uneven])
+  record(tab, [(:core, "60")])
+  expect order(tab)
+    == ["Turn it", "Collect the 26 clues that turning would lose.", "Wait for a mild day."]
+
+  tab.click("Withdraw Squeeze")
+  record(tab, [(:core, "72")])
+  expect order(tab) == [
+    "Turn it",
+    "Probe 20–40 m for hot spots.",
+    "Collect the 27 clues that turning would lose.",
+    "Don't wait for a mild day.",
+  ]
+
+  tab.click("Withdraw Core")
+  pick_stretch(tab, "0–20 m")
+  record(tab, [(:height, "1")])
+  expect order(tab)
+    == ["Rebuild it", "Collect the 28 clues that turning would lose.", "Don't wait for a mild day."]
+}
+
+test "a mature stretch is moved before a sound one is turned, however tall that is" {
+  tab = open_tab("/")
+  split_in_half(tab)
+  observe(tab, [:worms])
+  pick_stretch(tab, "20–40 m")
+  observe(tab, [:earthy])
+  record(tab, [(:core, "60"), (:height, "2.8")])
+  expect treated(tab) == []
+  expect order(tab) == [
+    "Turn it on schedule",
+    "Collect the 26 clues that turning would lose.",
+    "Move 0–20 m to the curing pile.",
+  ]
+}
+
+test "nothing comes first once the lamp is out, or if the row isn't to be turned" {
+  set_time_limit(120s)
+  tab = open_tab("/")
+  observe(tab, [:frost])
+  expect order(tab) == ["It needs no turning now"]
+
+  key_a_sound_row(tab)
+  expect order(tab) == ["Turn it on schedule"]
+}
+
+test "a waterlogged row is turned again every other day, or daily if it's soured too" {
+  tab = open_tab("/")
+  observe(tab, [:dark_seepage, :drips, :paste])
+  record(tab, [(:core, "45"), (:height, "1.8")])
+  expect order(tab)[2..] == ["Turn the row again every other day."]
+
+  observe(tab, [:vinegar])
+  expect order(tab)[2..] == ["Turn the row again daily."]
 }
