@@ -10,14 +10,32 @@ pub table Order | label: Str {
   keep_out      | "Do not turn it"
 }
 
-// Other modules get the steps from `steps`, since Smoldering's depend on what has been seen.
-pub type Remedy { pub readonly cause: Text, pub readonly order: Order, steps: List<Text> }
+// How much is added, against what the stretch holds.
+pub table Ratio | label: Str           | twelfths: Int {
+  half          | "one part to two"    | 6
+  third         | "one part to three"  | 4
+  quarter       | "one part to four"   | 3
+  twelfth       | "one part to twelve" | 1
+}
+
+pub data Load { material: Text, ratio: Ratio }
+
+// Other modules get the steps from `steps`, since Smoldering's depend on what has been seen. `load`
+// is what the steps add by parts, and `extra` is whatever else they add.
+pub type Remedy {
+  pub readonly cause: Text,
+  pub readonly order: Order,
+  pub readonly load: Load? = none,
+  pub readonly extra: Text? = none,
+  steps: List<Text>,
+}
 
 pub fn remedy(suspect: Suspect) -> Remedy {
   match suspect {
     :waterlogged => Remedy {
       cause: "Water has filled the pores, so air can't get in.",
       order: :amend,
+      load: Load { material: "dry chips, straw or screening overs", ratio: :third },
       steps: [
         "Lay dry chips, straw or screening overs along the row, about one part to three.",
         "Turn on a dry day, and again every other day until a handful stops dripping.",
@@ -27,6 +45,7 @@ pub fn remedy(suspect: Suspect) -> Remedy {
     :dry => Remedy {
       cause: "There is too little water for the microbes to work.",
       order: :amend,
+      extra: "water",
       steps: [
         "Water while the machine passes, since water poured on top runs off.",
         "Stop when a handful feels like a damp sponge.",
@@ -36,6 +55,7 @@ pub fn remedy(suspect: Suspect) -> Remedy {
     :wet_foot => Remedy {
       cause: "The row stands in water, and is rotting from below.",
       order: :amend,
+      extra: "a bed of coarse chips, on higher ground",
       steps: [
         "Cut a channel to let the water away.",
         "Move the row to higher ground, running down the slope and not across it.",
@@ -45,6 +65,7 @@ pub fn remedy(suspect: Suspect) -> Remedy {
     :capped => Remedy {
       cause: "The surface has baked into a shell that keeps out air and rain.",
       order: :turn,
+      extra: "a dressing of coarse overs, and water if it's dry",
       steps: [
         "Break the crust with one pass.",
         "Check a handful from under it, and water if it's dry.",
@@ -54,6 +75,7 @@ pub fn remedy(suspect: Suspect) -> Remedy {
     :compacted => Remedy {
       cause: "Fine material has settled until no air can pass.",
       order: :amend,
+      load: Load { material: "coarse chips", ratio: :quarter },
       steps: [
         "Blend in coarse chips, about one part to four.",
         "Turn slowly, to fluff it without grinding it finer.",
@@ -63,6 +85,7 @@ pub fn remedy(suspect: Suspect) -> Remedy {
     :coarse => Remedy {
       cause: "The pieces are so large that drafts carry off the heat and the damp.",
       order: :amend,
+      extra: "fines or manure (or regrind it), water, and a cover of finished compost",
       steps: [
         "Regrind it, or blend in fines or manure.",
         "Water it as it's mixed.",
@@ -89,6 +112,8 @@ pub fn remedy(suspect: Suspect) -> Remedy {
     :excess_nitrogen => Remedy {
       cause: "There is more nitrogen than the carbon can hold, and it's leaving as ammonia.",
       order: :amend,
+      load: Load { material: "leaves, straw or sawdust", ratio: :half },
+      extra: "a cover of finished compost",
       steps: [
         "Blend in leaves, straw or sawdust, about one part to two.",
         "Turn once to mix, then as seldom as the heat allows.",
@@ -98,6 +123,7 @@ pub fn remedy(suspect: Suspect) -> Remedy {
     :low_nitrogen => Remedy {
       cause: "The microbes have plenty of carbon, and too little nitrogen to use it.",
       order: :amend,
+      load: Load { material: "grass, manure or food waste", ratio: :quarter },
       steps: [
         "Blend in grass, manure or food waste, about one part to four.",
         "Expect heat within three days.",
@@ -106,6 +132,7 @@ pub fn remedy(suspect: Suspect) -> Remedy {
     :soured => Remedy {
       cause: "Easy sugars have fermented, and the acid has stalled the row.",
       order: :amend,
+      extra: "finished compost and dry chips",
       steps: [
         "Blend in finished compost and dry chips.",
         "Turn daily until the sharp smell goes, when the wind is away from neighbors.",
@@ -115,6 +142,7 @@ pub fn remedy(suspect: Suspect) -> Remedy {
     :alkaline => Remedy {
       cause: "Ash or lime has raised the pH, and is driving off the nitrogen.",
       order: :amend,
+      extra: "leaves, bark or fruit pomace",
       steps: [
         "Take no more ash or lime into this row.",
         "Dilute it with leaves, bark or fruit pomace.",
@@ -123,6 +151,7 @@ pub fn remedy(suspect: Suspect) -> Remedy {
     :exposed_food => Remedy {
       cause: "Scraps on the surface are feeding pests and not the row.",
       order: :turn,
+      extra: "a hand's depth of finished compost, as a cover",
       steps: [
         "Fold the scraps into the core.",
         "Cover the row at once with a hand's depth of finished compost, and again after each turn.",
@@ -139,6 +168,7 @@ pub fn remedy(suspect: Suspect) -> Remedy {
     :chilled => Remedy {
       cause: "Cold weather is taking the heat out of a sound mix.",
       order: :leave,
+      extra: "a blanket of finished compost, straw or a fleece",
       steps: [
         "Wait for a mild day, since turning now would lose what heat it has.",
         "Blanket it with finished compost, straw or a fleece.",
@@ -147,6 +177,7 @@ pub fn remedy(suspect: Suspect) -> Remedy {
     :overheating => Remedy {
       cause: "The core is hot enough to kill the microbes that do the work.",
       order: :turn,
+      extra: "water, if it's drying",
       steps: [
         "Probe along the whole row first. Don't turn if any spot reaches the fire threshold.",
         "Turn to let the heat out, and water it evenly if it's drying.",
@@ -201,4 +232,16 @@ pub fn steps(suspect: Suspect, shows_fire: Bool) -> List<Text> {
     "Probe along the whole row, from the side.",
     "If a sign of fire shows, follow the yard's fire plan, and call the fire service.",
   ]
+}
+
+test "a remedy has a load just if its steps give parts, and the two agree" {
+  for suspect in Suspect.all {
+    found = remedy(suspect)
+    in_parts = found.steps.filter(step => step.contains("part to"))
+    if found.load is some(load) {
+      expect in_parts is [step] and step.contains(load.material) and step.contains(load.ratio.label)
+    } else {
+      expect in_parts.is_empty()
+    }
+  }
 }

@@ -1,6 +1,8 @@
 // The one order for a row's driver. The machine turns the whole row, so this settles what the
 // remedies of its stretches disagree on. It's handed the cases of the open round.
-import ../key/remedies { Order, remedy }
+import ../key/profiles { fit }
+import ../key/remedies { Order, Ratio, remedy }
+import ../key/signs { Sign }
 import ../key/suspects { Suspect }
 import ./diagnosis { smoldering_ties, treatable }
 import ./yard { Case, cautioned, lamp_for, must_not_turn, suspects_to_treat }
@@ -53,7 +55,60 @@ pub fn Heading.label(self) -> Text {
   if self is :given(order) { order.label } else { "No order yet" }
 }
 
-pub fn Heading.sends_machine(self) -> Bool { self is :given(:rebuild | :amend | :turn | :routine) }
+// `ratio` is how much of its remedy's load to add, if any.
+pub data Treatment { suspect: Suspect, telltales: List<Sign>, ratio: Ratio? }
+
+pub data Line { case: Case, treatments: List<Treatment> }
+
+pub fn Line.adds_anything(self) -> Bool {
+  @treatments.any(treatment => treatment.ratio is not none or remedy(treatment.suspect).extra is not none)
+}
+
+// What Compacted and Excess nitrogen add soaks up water too, so Waterlogged adds only the rest.
+fn ratio_to_add(suspect: Suspect, treated: [Suspect]) -> Ratio? {
+  claim result == match suspect {
+    :excess_nitrogen => some(Ratio.half)
+    :compacted | :low_nitrogen => some(Ratio.quarter)
+    :waterlogged if treated.has(:excess_nitrogen) => none
+    :waterlogged if treated.has(:compacted) => some(Ratio.twelfth)
+    :waterlogged => some(Ratio.third)
+    else => none
+  }
+
+  var left = (try remedy(suspect).load).ratio.twelfths
+  for other in [Suspect.compacted, :excess_nitrogen] {
+    if suspect == :waterlogged and treated.has(other) and remedy(other).load is some(load) {
+      left -= load.ratio.twelfths
+    }
+  }
+
+  Ratio.all.first_where(ratio => ratio.twelfths == left)
+}
+
+// The line is about this stretch, names just what it calls for, and cites just their telltale signs.
+pub spec fn is_line_for(line: Line, case: Case) -> Bool {
+  treated = treatable(case.signs())
+  identical(line.case, case)
+    and line.treatments.size == treated.size
+    and (every i, treatment in line.treatments {
+      treatment.suspect == treated[i]
+        and treatment.telltales == case.signs().filter(sign => fit(sign, treated[i]) == :telltale)
+        and treatment.ratio == ratio_to_add(treated[i], treated)
+    })
+}
+
+fn line_for(case: Case) -> Line {
+  claim is_line_for(result, case)
+
+  signs = case.signs()
+  treated = treatable(signs)
+  treatments = treated.map(suspect => Treatment {
+    suspect,
+    telltales: signs.filter(sign => fit(sign, suspect) == :telltale),
+    ratio: ratio_to_add(suspect, treated),
+  })
+  Line { case, treatments }
+}
 
 pub type Timing = mild_day | at_once
 pub type Repeat = daily | every_other_day
@@ -65,6 +120,7 @@ pub data WorkOrder {
   clues_to_collect: Int = 0,
   to_cure: List<Case> = [],
   timing: Timing? = none,
+  lines: List<Line> = [],
   repeat: Repeat? = none,
 }
 
@@ -94,8 +150,17 @@ pub fn work_order(cases: [Case]) -> WorkOrder {
   claim (result.repeat is not none)
     == (goes_in and (is_treated(:soured, cases) or is_treated(:waterlogged, cases)))
 
+  // Each stretch has a line, unless the order gives only its reason.
+  claim result.lines.size == if goes_in or heading(cases) == :given(:leave) { cases.size } else { 0 }
+  claim every i, line in result.lines { is_line_for(line, cases[i]) }
+
   found = heading(cases)
-  if not found.sends_machine() { return WorkOrder { heading: found } }
+  if found is :given(:keep_out) | :smoldering_ties | :lacks_remedy {
+    return WorkOrder { heading: found }
+  }
+
+  lines = cases.map(line_for)
+  if found == :given(:leave) { return WorkOrder { heading: found, lines } }
 
   is_urgent = treats(:overheating, cases) or found == :given(:rebuild)
   WorkOrder {
@@ -104,6 +169,7 @@ pub fn work_order(cases: [Case]) -> WorkOrder {
     clues_to_collect: cases.sum(case => case.clues_at_risk().size),
     to_cure: cases.filter(case => treatable(case.signs()).has(:mature)),
     timing: if not treats(:chilled, cases) { none } else if is_urgent { :at_once } else { :mild_day },
+    lines,
     repeat: if treats(:soured, cases) {
       :daily
     } else if treats(:waterlogged, cases) {

@@ -6,7 +6,10 @@ h3 { margin: 0; font: 700 1.6rem/1.2 var(--font-heading) }
 
 .part { display: grid; grid-template-columns: 6rem minmax(0, 1fr); align-items: baseline; gap: 0 .6rem; padding-top: .4rem; border-top: 1px solid #999; break-inside: avoid }
 .first { margin: 0; padding-inline-start: 1.2rem }
-li { margin: 0 }
+li, h4 { margin: 0 }
+.line h4 { font: 700 1rem var(--font-sans) }
+.line small { display: block; font-size: .76rem; font-weight: 400; line-height: 1.25 }
+.line p + p { margin-top: .2rem }
 
 @media (width < 34rem) {
   .part { grid-template-columns: minmax(0, 1fr) }

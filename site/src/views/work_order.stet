@@ -1,9 +1,10 @@
 // What the driver is to do, at the top of the open round's finding.
+import ../key/remedies { remedy }
 import ../rules/diagnosis { smoldering_ties, treatable }
-import ../rules/work_order { Heading, WorkOrder, work_order }
+import ../rules/work_order { Heading, Line, Treatment, WorkOrder, work_order }
 import ../rules/yard { Case, lamp_for }
 import ../state
-import ../wording { carried_warning, spans_text }
+import ../wording { carried_warning, clue_text, span_text, spans_text }
 
 pub view WorkOrderBox(cases: List<Case>) {
   live order = work_order(cases)
@@ -24,6 +25,7 @@ pub view WorkOrderBox(cases: List<Case>) {
         </ol>
       </div>
     }
+    for line in @order.lines key line.case.place.span.from { <StretchLine line={line}/> }
     if @order.repeat is some(repeat) {
       <div class="part">
         <h4 class="caption">"Afterward"</h4>
@@ -36,6 +38,47 @@ pub view WorkOrderBox(cases: List<Case>) {
       </div>
     }
   </section>
+}
+
+view StretchLine(line: Line) {
+  <div class="part line">
+    <h4>
+      {span_text(line.case.place.span, state.units)}
+      if line.adds_anything() { <small>" Add to this stretch alone"</small> }
+    </h4>
+    <div>
+      for treatment in line.treatments key treatment.suspect {
+        answers = treatment.telltales.map(sign => clue_text(line.case, sign, state.units))
+        <p>
+          <strong>{treatment.suspect.title}</strong>
+          <span class="muted">" ({answers.join("; ")}). "</span>
+          <Additions treatment={treatment}/>
+        </p>
+      }
+      if line.treatments.is_empty() {
+        <p>"It has no remedy. Add nothing."</p>
+      } else if not line.adds_anything() {
+        <p>"Add nothing."</p>
+      }
+    </div>
+  </div>
+}
+
+view Additions(treatment: Treatment) {
+  found = remedy(treatment.suspect)
+
+  if found.load is some(load) {
+    if treatment.ratio is some(ratio) {
+      "Add {load.material}, about {ratio.label}"
+      if found.extra is some(extra) { ", and {extra}" }
+      "."
+      if ratio != load.ratio { " With the other load, that makes {load.ratio.label}." }
+    } else {
+      "The other load is enough, so add nothing more for it."
+    }
+  } else if found.extra is some(extra) {
+    "Add {extra}."
+  }
 }
 
 fn first_jobs(order: WorkOrder) -> List<Text> {

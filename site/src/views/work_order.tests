@@ -1,17 +1,29 @@
 import test_tabs { BrowserTab, css, open_tab }
-import ../helpers { key_a_sound_row, observe, pick_stretch, record, split_in_half, treated, turn }
+import ../helpers {
+  key_a_sound_row, observe, pick_row, pick_stretch, record, split_in_half, treated, turn,
+}
 
 with test_tabs
 
-// The heading, which has to be the one on the row's card, and then all that the order says.
+// The heading, which has to be the one on the row's card, and then the jobs for the whole row.
 fn order(tab: BrowserTab) -> List<Text> {
   on_card = tab.texts(css(".bay[aria-pressed=true] .bay-order"))
   tab.click("Finding")
   expect tab.texts(css(".work-order h3")) == on_card
   expect tab.has_text(css(".notice + .work-order"), "This order overrules the steps below")
-  lines = tab.texts(css(".work-order :is(h3, .reason, li, .repeat)"))
+  jobs = tab.texts(css(".work-order :is(h3, .reason, li, .repeat)"))
+  gives_only_reason = jobs[0] is "Do not turn it" | "No order yet"
+  expect tab.count(css(".line")) == if gives_only_reason { 0 } else { tab.count(css(".chapter")) }
   tab.click("Close")
-  lines
+  jobs
+}
+
+// What the order says of each stretch.
+fn lines(tab: BrowserTab) -> List<Text> {
+  tab.click("Finding")
+  said = tab.texts(css(".line :is(h4, p)"))
+  tab.click("Close")
+  said
 }
 
 test "each sample row's card has its order" {
@@ -139,4 +151,42 @@ test "a waterlogged row is turned again every other day, or daily if it's soured
 
   observe(tab, [:vinegar])
   expect order(tab)[2..] == ["Turn the row again daily."]
+}
+
+test "each stretch has only what its own remedies add" {
+  tab = open_tab("/")
+  split_in_half(tab)
+  observe(tab, [:falls_apart, :unrotted, :browns])
+  expect lines(tab) == [
+    "0–20 m Add to this stretch alone",
+    "Low nitrogen (Texture: Unrotted browns; Recipe: Mostly browns). Add grass, manure or food waste, about one part to four.",
+    "Too dry (Squeeze: Falls apart). Add water.",
+    "20–40 m",
+    "It has no remedy. Add nothing.",
+  ]
+}
+
+test "a finished row needs no turning, and has nothing added" {
+  tab = open_tab("/")
+  pick_row(tab, "Row 5")
+  expect order(tab) == ["It needs no turning now"]
+  expect lines(tab)
+    == ["0–35 m", "Simply mature (Life: Worms; Texture: Dark crumbs).", "Add nothing."]
+}
+
+test "what Compacted and Excess nitrogen add counts towards Waterlogged's parts, on their own stretch" {
+  set_time_limit(120s)
+  tab = open_tab("/")
+  split_in_half(tab)
+  observe(tab, [:dark_seepage, :paste])
+  pick_stretch(tab, "20–40 m")
+  observe(tab, [:streams])
+  expect lines(tab).filter(line => line.starts_with("Waterlogged")) == [
+    "Waterlogged (Seepage: Dark liquor). Add dry chips, straw or screening overs, about one part to twelve. With the other load, that makes one part to three.",
+    "Waterlogged (Squeeze: Streams). Add dry chips, straw or screening overs, about one part to three.",
+  ]
+
+  observe(tab, [:greens])
+  expect lines(tab).filter(line => line.starts_with("Waterlogged"))[1]
+    == "Waterlogged (Squeeze: Streams). The other load is enough, so add nothing more for it."
 }
