@@ -1,8 +1,8 @@
 // Measurements, and how they're typed and shown in either system of units.
 
-pub table Units | label: Str {
-  metric        | "Celsius and meters"
-  imperial      | "Fahrenheit and feet"
+pub table Units | label: Str | volume_symbol: Str {
+  metric        | "Celsius and meters" | "m³"
+  imperial      | "Fahrenheit and feet" | "yd³"
 }
 
 pub type Quantity = temperature | length | weeks | percent | ph
@@ -75,4 +75,12 @@ pub fn Units.round_up(self, quantity: Quantity, amount: Amount) -> Amount {
 
 pub fn Units.show(self, quantity: Quantity, amount: Amount) -> Text {
   "{@figure(quantity, amount)} {symbol(quantity, self)}".trim()
+}
+
+// The steps in a cubic meter or a cubic yard.
+pub fn Units.cube(self) -> Int {
+  claim result == if self == :metric { 12500 * 12500 * 12500 } else { 11430 * 11430 * 11430 }
+
+  side = scale(:length, self).steps_per_tenth * if self == :metric { 10 } else { 30 }
+  side * side * side
 }

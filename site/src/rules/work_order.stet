@@ -5,6 +5,7 @@ import ../key/remedies { Order, Ratio, remedy }
 import ../key/signs { Sign }
 import ../key/suspects { Suspect }
 import ./diagnosis { smoldering_ties, treatable }
+import ./units { Units }
 import ./yard { Case, cautioned, lamp_for, must_not_turn, suspects_to_treat }
 
 // There's no order yet if Smoldering ties for a stretch's lead, or if one has no remedy.
@@ -17,23 +18,24 @@ spec fn is_called_for(order: Order, cases: [Case]) -> Bool {
 }
 
 pub fn heading(cases: [Case]) -> Heading {
-  claim result == if lamp_for(cases) is not :out | :lit {
-    Heading.given(:keep_out)
-  } else if (any case in cases { smoldering_ties(case.signs()) }) {
-    Heading.smoldering_ties
-  } else if is_called_for(:rebuild, cases) {
-    Heading.given(:rebuild)
-  } else if is_called_for(:amend, cases) {
-    Heading.given(:amend)
-  } else if is_called_for(:turn, cases) {
-    Heading.given(:turn)
-  } else if (any case in cases { suspects_to_treat(case, cases).is_empty() }) {
-    Heading.lacks_remedy
-  } else if is_called_for(:routine, cases) {
-    Heading.given(:routine)
-  } else {
-    Heading.given(:leave)
-  }
+  claim result
+    == if lamp_for(cases) is not :out | :lit {
+      Heading.given(:keep_out)
+    } else if (any case in cases { smoldering_ties(case.signs()) }) {
+      Heading.smoldering_ties
+    } else if is_called_for(:rebuild, cases) {
+      Heading.given(:rebuild)
+    } else if is_called_for(:amend, cases) {
+      Heading.given(:amend)
+    } else if is_called_for(:turn, cases) {
+      Heading.given(:turn)
+    } else if (any case in cases { suspects_to_treat(case, cases).is_empty() }) {
+      Heading.lacks_remedy
+    } else if is_called_for(:routine, cases) {
+      Heading.given(:routine)
+    } else {
+      Heading.given(:leave)
+    }
 
   if must_not_turn(cases) { return :given(:keep_out) }
   seen = cases.map(case => case.signs())
@@ -61,7 +63,13 @@ pub data Treatment { suspect: Suspect, telltales: List<Sign>, ratio: Ratio? }
 pub data Line { case: Case, treatments: List<Treatment> }
 
 pub fn Line.adds_anything(self) -> Bool {
-  @treatments.any(treatment => treatment.ratio is not none or remedy(treatment.suspect).extra is not none)
+  @treatments.any(
+    treatment => treatment.ratio is not none or remedy(treatment.suspect).extra is not none
+  )
+}
+
+pub fn Line.wants_height(self) -> Bool {
+  @case.notes.reading(:height) is none and @treatments.any(treatment => treatment.ratio is not none)
 }
 
 // What Compacted and Excess nitrogen add soaks up water too, so Waterlogged adds only the rest.
@@ -85,7 +93,26 @@ fn ratio_to_add(suspect: Suspect, treated: [Suspect]) -> Ratio? {
   Ratio.all.first_where(ratio => ratio.twelfths == left)
 }
 
-// The line is about this stretch, names just what it calls for, and cites just their telltale signs.
+// That share of the stretch's length times its Height squared, in whole m³ or yd³.
+pub fn volume_to_add(case: Case, ratio: Ratio, units: Units) -> Int? {
+  claim (result is not none) == (case.notes.reading(:height) is some(:measured(_, _)))
+
+  // It's the nearest whole number, with halves going up, and is never 0.
+  claim if result is some(volume) and case.notes.reading(:height) is some(:measured(_, tall)) {
+    due = (case.place.span.to - case.place.span.from) * tall * tall * ratio.twelfths
+    volume >= 1
+      and due < (12 * volume + 6) * units.cube()
+      and (volume == 1 or due >= (12 * volume - 6) * units.cube())
+  }
+
+  some(:measured(_, height)) = case.notes.reading(:height) else return none
+  length = i128(case.place.span.to) - case.place.span.from
+  twelfths = length * height * height * ratio.twelfths
+  max(1, Int((twelfths + 6 * units.cube()) / (12 * units.cube())))
+}
+
+// The line is about this stretch, names just what it calls for, and cites just their telltale
+// signs.
 pub spec fn is_line_for(line: Line, case: Case) -> Bool {
   treated = treatable(case.signs())
   identical(line.case, case)
@@ -107,6 +134,7 @@ fn line_for(case: Case) -> Line {
     telltales: signs.filter(sign => fit(sign, suspect) == :telltale),
     ratio: ratio_to_add(suspect, treated),
   })
+
   Line { case, treatments }
 }
 
@@ -133,7 +161,12 @@ pub fn work_order(cases: [Case]) -> WorkOrder {
 
   // Only an order that sends the machine in has anything before or after it.
   spec goes_in = heading(cases) is :given(:rebuild | :amend | :turn | :routine)
-  claim if goes_in { identical(result.to_probe, cautioned(cases)) } else { result.to_probe.is_empty() }
+  claim if goes_in {
+    identical(result.to_probe, cautioned(cases))
+  } else {
+    result.to_probe.is_empty()
+  }
+
   claim result.clues_to_collect
     == if goes_in { cases.sum(case => case.clues_at_risk().size) } else { 0 }
   claim identical(
@@ -151,7 +184,8 @@ pub fn work_order(cases: [Case]) -> WorkOrder {
     == (goes_in and (is_treated(:soured, cases) or is_treated(:waterlogged, cases)))
 
   // Each stretch has a line, unless the order gives only its reason.
-  claim result.lines.size == if goes_in or heading(cases) == :given(:leave) { cases.size } else { 0 }
+  claim result.lines.size
+    == if goes_in or heading(cases) == :given(:leave) { cases.size } else { 0 }
   claim every i, line in result.lines { is_line_for(line, cases[i]) }
 
   found = heading(cases)
@@ -168,7 +202,13 @@ pub fn work_order(cases: [Case]) -> WorkOrder {
     to_probe: cautioned(cases),
     clues_to_collect: cases.sum(case => case.clues_at_risk().size),
     to_cure: cases.filter(case => treatable(case.signs()).has(:mature)),
-    timing: if not treats(:chilled, cases) { none } else if is_urgent { :at_once } else { :mild_day },
+    timing: if not treats(:chilled, cases) {
+      none
+    } else if is_urgent {
+      :at_once
+    } else {
+      :mild_day
+    },
     lines,
     repeat: if treats(:soured, cases) {
       :daily

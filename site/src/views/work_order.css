@@ -9,6 +9,7 @@ h3 { margin: 0; font: 700 1.6rem/1.2 var(--font-heading) }
 li, h4 { margin: 0 }
 .line h4 { font: 700 1rem var(--font-sans) }
 .line small { display: block; font-size: .76rem; font-weight: 400; line-height: 1.25 }
+.amount { white-space: nowrap }
 .line p + p { margin-top: .2rem }
 
 @media (width < 34rem) {

@@ -1,7 +1,7 @@
 // What the driver is to do, at the top of the open round's finding.
 import ../key/remedies { remedy }
 import ../rules/diagnosis { smoldering_ties, treatable }
-import ../rules/work_order { Heading, Line, Treatment, WorkOrder, work_order }
+import ../rules/work_order { Heading, Line, Treatment, WorkOrder, volume_to_add, work_order }
 import ../rules/yard { Case, lamp_for }
 import ../state
 import ../wording { carried_warning, clue_text, span_text, spans_text }
@@ -52,24 +52,32 @@ view StretchLine(line: Line) {
         <p>
           <strong>{treatment.suspect.title}</strong>
           <span class="muted">" ({answers.join("; ")}). "</span>
-          <Additions treatment={treatment}/>
+          <Additions case={line.case} treatment={treatment}/>
         </p>
       }
       if line.treatments.is_empty() {
         <p>"It has no remedy. Add nothing."</p>
       } else if not line.adds_anything() {
         <p>"Add nothing."</p>
+      } else if line.wants_height() {
+        <p>"Measure this stretch's Height, and the order will give the amount."</p>
       }
     </div>
   </div>
 }
 
-view Additions(treatment: Treatment) {
+view Additions(case: Case, treatment: Treatment) {
   found = remedy(treatment.suspect)
 
   if found.load is some(load) {
     if treatment.ratio is some(ratio) {
-      "Add {load.material}, about {ratio.label}"
+      if volume_to_add(case, ratio, state.units) is some(volume) {
+        "Add about "
+        <strong class="amount">"{volume.with_commas()} {state.units.volume_symbol}"</strong>
+        " of {load.material}"
+      } else {
+        "Add {load.material}, about {ratio.label}"
+      }
       if found.extra is some(extra) { ", and {extra}" }
       "."
       if ratio != load.ratio { " With the other load, that makes {load.ratio.label}." }

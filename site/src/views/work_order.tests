@@ -143,13 +143,21 @@ test "nothing comes first once the lamp is out, or if the row isn't to be turned
   expect order(tab) == ["Turn it on schedule"]
 }
 
-test "a waterlogged row is turned again every other day, or daily if it's soured too" {
+test "a wet, compacted row is turned again every other day, or daily if it's soured too" {
+  set_time_limit(120s)
   tab = open_tab("/")
   observe(tab, [:dark_seepage, :drips, :paste])
   record(tab, [(:core, "45"), (:height, "1.8")])
+  loads: List<Text> = [
+    "Waterlogged (Seepage: Dark liquor). Add about 11 m³ of dry chips, straw or screening overs. With the other load, that makes one part to three.",
+    "Compacted (Texture: Dense fines). Add about 32 m³ of coarse chips.",
+  ]
+  expect lines(tab)[1..] == loads
   expect order(tab)[2..] == ["Turn the row again every other day."]
 
   observe(tab, [:vinegar])
+  expect lines(tab)[1] == "Soured (Smell: Vinegar). Add finished compost and dry chips."
+  expect lines(tab)[2..] == loads
   expect order(tab)[2..] == ["Turn the row again daily."]
 }
 
@@ -161,6 +169,7 @@ test "each stretch has only what its own remedies add" {
     "0–20 m Add to this stretch alone",
     "Low nitrogen (Texture: Unrotted browns; Recipe: Mostly browns). Add grass, manure or food waste, about one part to four.",
     "Too dry (Squeeze: Falls apart). Add water.",
+    "Measure this stretch's Height, and the order will give the amount.",
     "20–40 m",
     "It has no remedy. Add nothing.",
   ]
@@ -189,4 +198,69 @@ test "what Compacted and Excess nitrogen add counts towards Waterlogged's parts,
   observe(tab, [:greens])
   expect lines(tab).filter(line => line.starts_with("Waterlogged"))[1]
     == "Waterlogged (Squeeze: Streams). The other load is enough, so add nothing more for it."
+}
+
+test "a dry row of browns gets water and a load, in either units, or in parts without a Height" {
+  set_time_limit(120s)
+  tab = open_tab("/")
+  observe(tab, [:falls_apart, :unrotted])
+  record(tab, [(:core, "30"), (:height, "1.5")])
+  expect order(tab) == ["Amend it, then turn it", "Collect the 12 clues that turning would lose."]
+  expect lines(tab) == [
+    "0–40 m Add to this stretch alone",
+    "Too dry (Squeeze: Falls apart). Add water.",
+    "Low nitrogen (Texture: Unrotted browns). Add about 23 m³ of grass, manure or food waste.",
+  ]
+
+  tab.click("Thresholds")
+  tab.type("Units", "Fahrenheit and feet")
+  tab.click("Save")
+  expect lines(tab)[2].ends_with("Add about 29 yd³ of grass, manure or food waste.")
+
+  tab.click("Withdraw Height")
+  expect lines(tab)[2..] == [
+    "Low nitrogen (Texture: Unrotted browns). Add grass, manure or food waste, about one part to four.",
+    "Measure this stretch's Height, and the order will give the amount.",
+  ]
+}
+
+test "sodden greens get the load for their nitrogen, and nothing more for their water" {
+  tab = open_tab("/")
+  observe(tab, [:dark_seepage, :streams, :greens])
+  record(tab, [(:core, "45"), (:height, "2")])
+  expect tab.texts(css(".bay-verdict"))[0] == "Leading: Waterlogged"
+  expect lines(tab)[1..] == [
+    "Waterlogged (Seepage: Dark liquor; Squeeze: Streams). The other load is enough, so add nothing more for it.",
+    "Excess nitrogen (Recipe: Mostly greens). Add about 80 m³ of leaves, straw or sawdust, and a cover of finished compost.",
+  ]
+  expect order(tab)[2..] == ["Turn the row again every other day."]
+}
+
+test "the hot sample row is probed, and then amended" {
+  tab = open_tab("/")
+  pick_row(tab, "Row 2")
+  expect order(tab) == [
+    "Amend it, then turn it",
+    "Probe 0–50 m for hot spots.",
+    "Collect the 11 clues that turning would lose.",
+  ]
+  expect lines(tab)[1..] == [
+    "Excess nitrogen (Smell: Ammonia). Add about 144 m³ of leaves, straw or sawdust, and a cover of finished compost.",
+    "Overheating (Core: 72 °C, too hot). Add water, if it's drying.",
+  ]
+}
+
+test "the sample row with a wet end and a dry one has chips at one and water at the other" {
+  tab = open_tab("/")
+  pick_row(tab, "Row 3")
+  wet_end: List<Text> = [
+    "0–25 m Add to this stretch alone",
+    "Waterlogged (Seepage: Dark liquor). Add about 24 m³ of dry chips, straw or screening overs.",
+  ]
+  expect lines(tab) == wet_end + ["25–60 m", "It has no remedy. Add nothing."]
+
+  pick_stretch(tab, "25–60 m")
+  observe(tab, [:falls_apart])
+  expect lines(tab)
+    == wet_end + ["25–60 m Add to this stretch alone", "Too dry (Squeeze: Falls apart). Add water."]
 }
