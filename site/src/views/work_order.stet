@@ -10,7 +10,10 @@ pub view WorkOrderBox(cases: List<Case>) {
   live order = work_order(cases)
   live first = first_jobs(@order)
 
-  <section class="work-order" aria-label="Work order">
+  // An order with more treatments than this is printed closer, so that it fits the first page.
+  live is_crowded = @order.lines.sum(line => line.treatments.size) > 6
+
+  <section class="work-order" class.crowded={@is_crowded} aria-label="Work order">
     <header>
       <p class="caption">"Work order"</p>
       <h3>{@order.heading.label()}</h3>
@@ -92,7 +95,9 @@ view Additions(case: Case, treatment: Treatment) {
 fn first_jobs(order: WorkOrder) -> List<Text> {
   var jobs = List<Text>()
   if not order.to_probe.is_empty() {
-    jobs.push("Probe {spans_text(order.to_probe, state.units)} for hot spots.")
+    jobs.push(
+      "Probe {spans_text(order.to_probe, state.units)} for hot spots, and stop if one reaches the fire threshold."
+    )
   }
 
   if order.clues_to_collect > 0 {

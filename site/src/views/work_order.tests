@@ -1,4 +1,9 @@
+import json
 import test_tabs { BrowserTab, css, open_tab }
+import ../rules/notes { Reading }
+import ../rules/row { Place, Row }
+import ../rules/units { metric }
+import ../rules/yard { Yard }
 import ../helpers {
   key_a_sound_row, observe, pick_row, pick_stretch, record, split_in_half, treated, turn,
 }
@@ -106,7 +111,7 @@ test "a chilled stretch makes the row wait, unless it's overheating or is to be 
   record(tab, [(:core, "72")])
   expect order(tab) == [
     "Turn it",
-    "Probe 20–40 m for hot spots.",
+    "Probe 20–40 m for hot spots, and stop if one reaches the fire threshold.",
     "Collect the 27 clues that turning would lose.",
     "Don't wait for a mild day.",
   ]
@@ -241,7 +246,7 @@ test "the hot sample row is probed, and then amended" {
   pick_row(tab, "Row 2")
   expect order(tab) == [
     "Amend it, then turn it",
-    "Probe 0–50 m for hot spots.",
+    "Probe 0–50 m for hot spots, and stop if one reaches the fire threshold.",
     "Collect the 11 clues that turning would lose.",
   ]
   expect lines(tab)[1..] == [
@@ -263,4 +268,51 @@ test "the sample row with a wet end and a dry one has chips at one and water at 
   observe(tab, [:falls_apart])
   expect lines(tab)
     == wet_end + ["25–60 m Add to this stretch alone", "Too dry (Squeeze: Falls apart). Add water."]
+}
+
+// A yard of one row, with the longest name and contents, and three stretches that read alike.
+fn three_stretches(readings: [Reading]) -> Text {
+  var row = Row(metric(:length, 300))
+  for cut in [metric(:length, 100.5), metric(:length, 200.5)] {
+    row.split(row.stretches[row.stretches.size - 1].span, cut, :head)
+  }
+
+  for span in row.stretches.map(stretch => stretch.span) {
+    for reading in readings {
+      row.enter(Place { round: 0, span }, :answer(reading), Moment.epoch())
+    }
+  }
+
+  var yard = Yard()
+  yard.add("W".repeat(40), "W".repeat(80), row)
+  json.encode(yard)
+}
+
+// No more faults than these can show at once.
+const nine_faults: List<Reading> = [
+  :seen(:ammonia), :seen(:scraps_showing), :seen(:dark_seepage), :seen(:scavengers), :seen(:paste),
+  :seen(:limed), :seen(:frost), :seen(:layered), :seen(:sodden_base), :seen(:jar_ammonia),
+  :measured(:height, metric(:length, 3.5)), :measured(:acidity, metric(:ph, 9.5)),
+]
+
+// These take the most words, and are too few to be printed closer.
+const two_faults: List<Reading> = [
+  :seen(:dark_seepage), :seen(:vent_steam), :seen(:paste), :seen(:black_core),
+]
+
+test "a long order for three stretches fits a phone's width, and the first printed page" {
+  set_time_limit(120s)
+  (readings, faults) = each((nine_faults, 9), (two_faults, 2))
+  tab = open_tab("/")
+  tab.store(:unsent, "yard", three_stretches(readings))
+  tab.resize(360, 740)
+  tab.click("Finding")
+  expect tab.count(css(".treatment")) == 3 * faults
+  expect not tab.overflows_horizontally(css("dialog"))
+
+  // Inside margins of half an inch, that's the width of A4 and the height of Letter.
+  tab.resize(698, 960)
+  tab.set_printing(true)
+  (paper, box) = (tab.bounding_box(css("html")), tab.bounding_box(css(".work-order")))
+  expect box.y + box.height - paper.y <= 960.0
 }
