@@ -32,8 +32,7 @@ pub fn explanation(case: Case, units: Units) -> Text {
       "{warnings.join(". ")}. Treat the row as smoldering, whatever else it shows."
     }
     :nothing_fits => "An answer is mistaken, or there are two faults. Check the answers, or key shorter stretches. Nearest: {titles(nearest(signs))}."
-    :tied(suspects) if suspects.all(suspect => shows(signs, suspect)) =>
-      "{if suspects.size == 2 { "Both of these" } else { "All of these" }} show, each by a telltale sign: {titles(suspects)}."
+    :tied(suspects) if suspects.all(suspect => shows(signs, suspect)) => "{if suspects.size == 2 { "Both of these" } else { "All of these" }} show, each by a telltale sign: {titles(suspects)}."
     :tied(suspects) => "The evidence doesn't choose between these: {titles(suspects)}."
     :leading(suspect) if not is_confirmed(signs, suspect) =>
       "It fits best, but none of its telltale signs has been seen."

@@ -1,8 +1,8 @@
 // Measurements, and how they're typed and shown in either system of units.
 
-pub table Units | label: Str | volume_symbol: Str {
-  metric        | "Celsius and meters" | "m³"
-  imperial      | "Fahrenheit and feet" | "yd³"
+pub table Units | label: Str {
+  metric        | "Celsius and meters"
+  imperial      | "Fahrenheit and feet"
 }
 
 pub type Quantity = temperature | length | weeks | percent | ph
@@ -83,4 +83,8 @@ pub fn Units.cube(self) -> Int {
 
   side = scale(:length, self).steps_per_tenth * if self == :metric { 10 } else { 30 }
   side * side * side
+}
+
+pub fn Units.volume_symbol(self) -> Str {
+  if self == :metric { "m³" } else { "yd³" }
 }

@@ -9,7 +9,10 @@ import ./diagnosis { keeps_out, points, raises_warning, shows_fire, stands, trea
 import ./edited { Edited }
 import ./inquiry
 import ./notes { Notes }
-import ./row { Change, Place, Refusal, Row, Stretch, a_warning_is_raised_or_carried, ends_under_warning, keeps_ended_rounds }
+import ./row {
+  Change, Place, Refusal, Row, Stretch, a_warning_is_raised_or_carried, ends_under_warning,
+  keeps_ended_rounds,
+}
 import ./thresholds { Thresholds }
 import ./units { Units }
 
@@ -307,6 +310,8 @@ pub fn suspects_to_treat(case: Case, cases: [Case]) -> List<Suspect> {
   // No stretch is given the remedy for a suspect that it wasn't found to have.
   claim result.is_empty() or result == treatable(case.signs())
 
-  if cases.any(other => shows_fire(other.signs())) and not shows_fire(case.signs()) { return [] }
-  if raises_warning(case.signs()) or not must_not_turn(cases) { treatable(case.signs()) } else { [] }
+  found = treatable(case.signs())
+  if found.is_empty() or shows_fire(case.signs()) { return found }
+  if cases.any(other => shows_fire(other.signs())) { return [] }
+  if raises_warning(case.signs()) or not must_not_turn(cases) { found } else { [] }
 }

@@ -42,7 +42,11 @@ view Bay(windrow: Windrow) {
         </span>
       }
     </span>
-    <span class="bay-order" class.muted={@order is not :given(_)} class.danger={@order == :given(:keep_out)}>
+    <span
+      class="bay-order"
+      class.muted={@order is not :given(_)}
+      class.danger={@order == :given(:keep_out)}
+    >
       {@order.label()}
     </span>
     if @lamp == :smoldering {

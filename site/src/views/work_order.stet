@@ -76,7 +76,7 @@ view Additions(case: Case, treatment: Treatment) {
     if treatment.ratio is some(ratio) {
       if volume_to_add(case, ratio, state.units) is some(volume) {
         "Add about "
-        <strong class="amount">"{volume.with_commas()} {state.units.volume_symbol}"</strong>
+        <strong class="amount">"{volume.with_commas()} {state.units.volume_symbol()}"</strong>
         " of {load.material}"
       } else {
         "Add {load.material}, about {ratio.label}"
