@@ -210,9 +210,11 @@ pub fn treatable(signs: [Sign]) -> List<Suspect> {
   }
 
   // They go by points, and then in the tiles' order.
+  claim has_no_repeats(result)
   claim every i in 1..result.size {
-    (-points(signs, result[i - 1]), Int(result[i - 1]))
-      < (-points(signs, result[i]), Int(result[i]))
+    (ahead, behind) = (result[i - 1], result[i])
+    points(signs, ahead) > points(signs, behind)
+      or (points(signs, ahead) == points(signs, behind) and Int(ahead) <= Int(behind))
   }
 
   if verdict(signs).suspect() is some(leader) and not leader.is_fault() {
@@ -220,7 +222,9 @@ pub fn treatable(signs: [Sign]) -> List<Suspect> {
   }
 
   if smoldering_ties(signs) { return [] }
-  Suspect.all.filter(suspect => shows(signs, suspect)).sorted_by(suspect => -points(signs, suspect))
+  showing = Suspect.all.filter(suspect => shows(signs, suspect))
+  prove has_no_repeats(showing)
+  showing.sorted_by(suspect => (-points(signs, suspect), Int(suspect)))
 }
 
 // A leader isn't at its brightest until it has this many points, so one weak sign can't dazzle.

@@ -5,16 +5,17 @@ import ../key/remedies { remedy }
 import ../key/signs { Sign }
 import ../key/suspects { Suspect }
 import ./asking { barred_questions, offers, question_to_ask }
-import ./diagnosis { brightness, leads, objections, points, ranking, shows_fire, stands, verdict }
+import ./diagnosis {
+  brightness, leads, objections, points, raises_warning, ranking, shows_fire, stands, treatable,
+  verdict,
+}
 import ./inquiry { a_telling_clue_was_foreseeable, clues_at_risk, telling_clues }
 import ./notes { Notes, Reading }
 import ./row { a_warning_is_raised_or_carried }
 import ./thresholds { Thresholds }
 import ./units { Amount }
-import ./yard {
-  Case, Windrow, is_ready_to_turn, lamp_for, must_not_turn,
-  suspects_to_treat,
-}
+import ./work_order { Line, is_line_for, work_order }
+import ./yard { Case, Windrow, is_ready_to_turn, lamp_for, must_not_turn, suspects_to_treat }
 
 // The whole diagnosis is worked out from the signs, and those depend only on what the answers are.
 // It makes no difference how they came about, or when, or what was skipped on the way.
@@ -174,8 +175,7 @@ proof fn burning_shows_fire(case: Case) {
 pub proof fn a_burning_stretch_is_kept_off(cases: [Case], index: Size) {
   require index < cases.size and was_seen_burning(cases[index])
   claim lamp_for(cases) == :fire and must_not_turn(cases)
-  claim suspects_to_treat(cases[index], cases) is [treated]
-    and remedy(treated).order == :keep_out
+  claim suspects_to_treat(cases[index], cases) is [treated] and remedy(treated).order == :keep_out
   claim every case in cases { question_to_ask(case, cases) is none }
 
   burning_shows_fire(cases[index])
@@ -242,6 +242,31 @@ pub proof fn a_join_clears_no_red_lamp(
   require identical(before.row.after(:join(cut), thresholds, now), some(after.row))
   require lamp_for(before.open_cases(thresholds)) is not :out | :lit
   claim lamp_for(after.open_cases(thresholds)) is not :out | :lit
+
+  (was, joined) = (before.open_cases(thresholds), after.open_cases(thresholds))
+  prove identical(after.row.turns, before.row.turns)
+  prove must_not_turn(was)
+  if before.row.stretches.first_where(stretch => raises_warning(stretch.notes.signs(thresholds)))
+      is some(red) {
+    // A blank stretch raises no warning, so the one that did still has its answers.
+    a_warning_needs_an_answer(red.notes, thresholds)
+    prove any stretch in after.row.stretches { identical(stretch.notes, red.notes) }
+    prove any case in joined { raises_warning(case.signs()) }
+  } else {
+    prove every case in was { not raises_warning(case.signs()) }
+    prove any stretch in before.row.stretches { not stretch.notes.answers.has(:core) }
+    prove any stretch in after.row.stretches { not stretch.notes.answers.has(:core) }
+    prove any case in joined { case.follows_warning and not case.notes.answers.has(:core) }
+  }
+
+  prove must_not_turn(joined)
+}
+
+proof fn a_warning_needs_an_answer(notes: Notes, thresholds: Thresholds) {
+  require raises_warning(notes.signs(thresholds))
+  claim not notes.answers.is_empty()
+
+  prove notes.answers.has(notes.signs(thresholds)[0].question)
 }
 
 // No row looks safe to turn while an answer speaks for Smoldering on a stretch, and none there
@@ -252,8 +277,8 @@ pub proof fn a_row_that_may_smolder_never_looks_safe(cases: [Case], index: Size,
   claim not is_ready_to_turn(cases)
 }
 
-// Nobody is told to turn or amend a stretch for a suspect that's dismissed, or that nothing is wrong
-// with it unless that suspect leads.
+// Nobody is told to turn or amend a stretch for a suspect that's dismissed, or that nothing is
+// wrong with it unless that suspect leads.
 pub proof fn no_dismissed_suspect_is_treated(case: Case, cases: [Case]) {
   claim every treated in suspects_to_treat(case, cases) {
     remedy(treated).order == :keep_out
@@ -266,6 +291,70 @@ pub proof fn no_remedy_is_a_guess(case: Case, cases: [Case]) {
   claim every treated in suspects_to_treat(case, cases) {
     remedy(treated).order == :keep_out
       or (any sign in case.signs() { fit(sign, treated) == :telltale })
+  }
+}
+
+// Each suspect in the line stands by these notes, and one of their answers is its telltale sign.
+spec fn is_founded(line: Line, notes: Notes, thresholds: Thresholds) -> Bool {
+  every treatment in line.treatments {
+    stands(notes.signs(thresholds), treatment.suspect)
+      and (any sign in notes.signs(thresholds) { fit(sign, treatment.suspect) == :telltale })
+  }
+}
+
+proof fn a_line_is_founded(line: Line, case: Case) {
+  require is_line_for(line, case) and verdict(case.signs()).suspect() != :smoldering
+  claim is_founded(line, case.notes, case.thresholds)
+
+  prove every treatment in line.treatments { treatable(case.signs()).has(treatment.suspect) }
+}
+
+// The driver is told to add something to a stretch only for a suspect that stands there, and only
+// on a telltale answer that was given on that same stretch in the open round.
+pub proof fn nothing_is_added_on_a_guess(windrow: Windrow, thresholds: Thresholds, index: Size) {
+  require index < work_order(windrow.open_cases(thresholds)).lines.size
+
+  spec line = work_order(windrow.open_cases(thresholds)).lines[index]
+  claim index < windrow.row.stretches.size
+    and line.case.place.span == windrow.row.stretches[index].span
+    and is_founded(line, windrow.row.stretches[index].notes, thresholds)
+
+  cases = windrow.open_cases(thresholds)
+  prove lamp_for(cases) is :out | :lit
+  a_line_is_founded(work_order(cases).lines[index], cases[index])
+}
+
+// Smoldering stands on a point, and no suspect that stands has more.
+spec fn smoldering_is_unbeaten(signs: [Sign]) -> Bool {
+  stands(signs, :smoldering)
+    and points(signs, :smoldering) > 0
+    and (every rival: Suspect {
+      if stands(signs, rival) { points(signs, rival) <= points(signs, :smoldering) }
+    })
+}
+
+// Under a red lamp, or while Smoldering shares a lead on any points, the driver has no job at all.
+pub proof fn the_machine_stays_out_of_danger(cases: [Case]) {
+  require lamp_for(cases) is not :out | :lit
+    or (any case in cases { smoldering_is_unbeaten(case.signs()) })
+
+  spec order = work_order(cases)
+  claim order.heading is :given(:keep_out) | :smoldering_ties
+  claim order.to_probe.is_empty() and order.clues_to_collect == 0 and order.to_cure.is_empty()
+  claim order.timing is none and order.lines.is_empty() and order.repeat is none
+}
+
+// No stretch is both watered and dried out, or both fed nitrogen and starved of it.
+pub proof fn no_stretch_gets_opposite_remedies(signs: [Sign]) {
+  claim not (treatable(signs).has(:dry) and treatable(signs).has(:waterlogged))
+  claim not (treatable(signs).has(:low_nitrogen) and treatable(signs).has(:excess_nitrogen))
+
+  prove every sign: Sign {
+    fit(sign, :dry) != :telltale or fit(sign, :waterlogged) == :rules_out
+  }
+
+  prove every sign: Sign {
+    fit(sign, :excess_nitrogen) != :telltale or fit(sign, :low_nitrogen) == :rules_out
   }
 }
 

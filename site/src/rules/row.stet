@@ -334,6 +334,12 @@ pub fn Row.join(edit self, cut: Amount) {
       })
   }
 
+  // A carried warning waits for a core to be probed, and a join doesn't count as that.
+  claim if ends_under_warning(@turns)
+      and (any before in was { not before.notes.answers.has(:core) }) {
+    any after in @stretches { not after.notes.answers.has(:core) }
+  }
+
   index =
     @stretches[1..].find_where(stretch => stretch.span.from == cut) else fail Refusal.stretch_gone
   (head, tail) = (@stretches[index], @stretches[index + 1])

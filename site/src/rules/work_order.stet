@@ -38,10 +38,11 @@ pub fn heading(cases: [Case]) -> Heading {
     }
 
   if must_not_turn(cases) { return :given(:keep_out) }
-  seen = cases.map(case => case.signs())
-  if seen.any(signs => smoldering_ties(signs)) { return :smoldering_ties }
+  if cases.any(case => smoldering_ties(case.signs())) { return :smoldering_ties }
 
-  treated = seen.map(signs => treatable(signs))
+  treated = cases.map(case => treatable(case.signs()))
+  prove every i, case in cases { treated[i] == suspects_to_treat(case, cases) }
+  prove every order: Order { calls_for(order, treated) == is_called_for(order, cases) }
   if calls_for(:rebuild, treated) { return :given(:rebuild) }
   if calls_for(:amend, treated) { return :given(:amend) }
   if calls_for(:turn, treated) { return :given(:turn) }
