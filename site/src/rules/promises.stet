@@ -320,7 +320,6 @@ pub proof fn nothing_is_added_on_a_guess(windrow: Windrow, thresholds: Threshold
     and is_founded(line, windrow.row.stretches[index].notes, thresholds)
 
   cases = windrow.open_cases(thresholds)
-  prove lamp_for(cases) is :out | :lit
   a_line_is_founded(work_order(cases).lines[index], cases[index])
 }
 
