@@ -9,7 +9,7 @@ One round's answers can't show whether a row ever got hot. So the key finds **Co
 ## Limits
 
 - **Amounts are estimates.** They take a stretch to hold its length times its Height squared, whatever its real shape.
-- **A dismissed suspect is never treated,** even if one of its telltale signs was seen. So where one fault's sign rules out another that's really there, key the row again after the turn.
+- **A dismissed suspect is never treated,** even if one of its telltale signs was seen. So where one fault's sign rules out another that's really there, key the row again after the turn. Only "Do not turn it" is given regardless, on a sign of fire.
 - **The lamp doesn't wait for clues that could only contradict the finding.** It goes out when no clue left could tell the standing suspects apart. If a jar then dismisses them all, the rest may be lost.
 - **There is no backup.** The yard is only in this browser, which holds about 5,000 keyed stretches. One that can't be read is set aside at the next save, and the page has no way to bring it back.
 
@@ -59,7 +59,9 @@ These are proved of the code in site/src/rules, for all answers and thresholds.
 - **Points are 3 for a telltale sign and 1 for a typical one.** Only a dismissed suspect is dark, and of two that stand, the one with fewer points is never the brighter. A leader is brighter than all the rest.
 - **Compare opens on the two best suspects,** by fewest answers against and then by points.
 - **A stretch is given just the remedies described above, in that order.** Apart from "Do not turn it", none is given unless its suspect stands and has a telltale sign. While a leader has none, the unanswered observations that could show one are named exactly. Under a red lamp none is named.
-- **The work order adds nothing to a stretch without a telltale sign,** seen there since the last turn, of a suspect that stands.
+- **No stretch is treated for opposite faults:** Too dry and Waterlogged, or Low and Excess nitrogen.
+- **The work order's heading, jobs and lines are those described above.** So are its parts, and an amount is the nearest whole number to its exact value, and at least 1. Putting them in order on the sheet, and into words, is only tested.
+- **The work order adds nothing to a stretch without a telltale sign,** seen there since the last turn, of a suspect that stands. After a join, the observed side's answers count for the whole stretch.
 - **The work order never sends the machine in** under a red lamp, or while Smoldering shares a lead on any points.
 - **The key asks for an easiest telling clue** that wasn't skipped and isn't barred by a warning, and goes on until there are none. The telling clues are exactly those defined under "Where the brief was silent". So digging and jars come last, and short of a fire, the key never ends without asking for the core's temperature.
 - **The lamp is never out** while turning would lose a telling clue, or any clue on which two standing suspects differ. A skipped clue still counts. No other clue lights it.
@@ -76,7 +78,7 @@ These are proved of the code in site/src/rules, for all answers and thresholds.
 - **A turn files every observation, and carries none over.** An entry changes only the stretch and the round, between two turns, that it was made in, and only its own question's answer or jar.
 - **An ended round keeps the thresholds that were in force at its turn,** and is diagnosed by them. A jar that was filled in it can still be read, and none of its other answers can change.
 - **Undoing a turn brings back that round as it's filed,** and leaves the earlier turns alone. It's refused just when there's no turn, there are newer observations, or the round that it was asked for in is no longer open.
-- **A row keeps its length, and its stretches have no gap or overlap.** A split leaves the answers on the side that was chosen, and the other side blank. A join loses no observation, and is refused if both sides have some. Neither touches another stretch.
+- **A row keeps its length, and its stretches have no gap or overlap.** A split leaves the answers on the side that was chosen, and the other side blank. A join loses no observation, and is refused just if both sides have some, or if only one has been probed since a turn under a warning. Neither touches another stretch.
 - **An entry, a turn, an undo, a split or a join reaches only its own row,** and changes nothing if it's refused. Adding, renaming or removing a row leaves the others alone, and no row's id is used twice.
 - **A turn or an undo that another tab has overtaken is refused,** with the true reason: that the row has more turns than it had, has fewer, or has been removed.
 - **Saving thresholds, units, a name or contents changes just those that were edited.** That the forms report their edits rightly is only tested.
@@ -85,7 +87,7 @@ It's also proved, given Stet's model of a page, that no turn is recorded or undo
 
 ### Where the proofs stop
 
-- They take the tables in key/ as given: what speaks for and against each suspect, how easy and how fragile each clue is, and the remedies. The exceptions are the rules above on fire, Cooling down and Overheating, and that only Smoldering's remedy is "Do not turn it".
+- They take the tables in key/ as given: what speaks for and against each suspect, how easy and how fragile each clue is, and the remedies, with what they add. The exceptions are the rules above on fire, Cooling down and Overheating, those on opposite faults and on parts, and that only Smoldering's remedy is "Do not turn it".
 - They cover calls that return, and don't show that nothing panics. A saved yard that's edited by hand to hold an absurd threshold does make Thresholds panic.
 - They end where a view is handed a row's cases, and begin again where the yard is handed a change.
 
@@ -98,7 +100,7 @@ It's also proved, given Stet's model of a page, that no turn is recorded or undo
 
 - That the controls pass the rules the right row, round and stretch, and that each kind of change reaches its own rule. Two tabs take random steps on two rows, and are read back against a plain model.
 - Saving, in one tab or two and through a killed browser, and that an earlier build's yard is carried over. A browser has no lock, so if two tabs save within a few milliseconds, one change may be lost.
-- All that the page draws and prints.
+- All that the page draws and prints. That includes the work order's reasons, its asking for a Height, and that three stretches of nine faults each, the most that can show, fit the first page of A4 or Letter.
 - That the views heed the warning and the yard's own thresholds: the panel, the readout, the key, Compare, the findings, the suspects' pages and Record a turn. So is where the caution shows, and that the fire service is called just when a sign of fire has shown.
 - How a question's strength is scored. That the strongest of several equally easy ones comes first is proved.
 - What a comparison lists, the order of the nearest misses, the thresholds form, and reading and showing units.
@@ -114,7 +116,14 @@ It's also proved, given Stet's model of a page, that no turn is recorded or undo
 - A turn is of the whole row, and clears even the answers that outlast it, such as age. An amber or red lamp warns, but doesn't stop a turn from being recorded.
 - While a row must not be turned, other remedies are withheld from the suspects' pages too, and from its ended rounds' findings, which carry the warning. A round that ended under a warning keeps only "Do not turn it", and has no remedy if the warning was a carried one.
 - Under a carried warning, a stretch's own small lamp is red until that stretch has a Core reading.
-- Short of a red lamp, a leader's advice says to probe for hot spots whenever Smoldering stands there, even on no point, and even while its remedy waits for a telltale sign.
+- Short of a red lamp, the advice for a stretch that has a leader or a remedy says to probe for hot spots whenever Smoldering stands there, even on no point, and even while its remedy waits for a telltale sign.
+- A leader without a telltale sign still names what could show one, even while a fault behind it is treated.
+- The work order overrules the steps only where they differ, so the rest still hold. Its order to probe says to stop if a spot reaches the fire threshold.
+- A stretch's line has all that its remedies add, including water, covers and beds. Only loads that are given in parts have an amount.
+- Without a Height, Waterlogged beside Compacted is given as one part to twelve, which is what's left of its one to three. A Height of 0 gives an amount of 1.
+- Under "It needs no turning now" nothing comes first, so moving a mature row to the curing pile is left to the steps below.
+- An order with more than six treatments is printed closer, to fit the page.
+- A probed stretch that's split after a turn under a warning can't be joined again, unless its Core reading is withdrawn first. If two stretches both have observations, a refused join gives that as its reason.
 - What could confirm a leader includes a skipped clue and an unread jar. An ended round's finding names what was unanswered in that round, though only its jars can still be read.
 - A suspect's own page gives its remedy without a telltale sign. Smoldering's page, like the key and the findings, says to call the fire service only if the row shows a sign of fire.
 - New thresholds apply to open rounds. An ended round keeps those of its day.
@@ -126,7 +135,7 @@ It's also proved, given Stet's model of a page, that no turn is recorded or undo
 
 ## The code
 
-In site/src, key/ is the knowledge: questions, signs, suspects and remedies. rules/ is the reasoning, with no vars or views, and its promises.stet states the rules about answers. state.stet saves the yard, and views/ draws it.
+In site/src, key/ is the knowledge: questions, signs, suspects and remedies. rules/ is the reasoning, with no vars or views, and its promises.stet states the rules about answers. Its work_order.stet settles the driver's order. state.stet saves the yard, and views/ draws it.
 
 The page uses Stet's look, icons, dialogs, toasts, tooltips and data table. It leaves out a few parts that might have fitted:
 
