@@ -18,7 +18,7 @@ One round's answers can't show whether a row ever got hot. So the key finds **Co
 1. **Pick a row** on the panel, and answer or skip what the key asks. The notebook lets you answer out of turn, or change or withdraw an answer.
 2. **Watch the suspects.** A telltale sign earns 3 points and a typical one earns 1. Open a suspect for its reasons and its remedy, or **Compare** two.
 3. **Mind the amber lamp.** It's lit while turning would lose a useful clue anywhere in the row. For a jar test, taking the sample is enough. A red lamp means don't turn at all: a stretch shows signs of fire, Smoldering leads it, or the row was turned under a warning and its core hasn't been probed since. Short of that, a caution names any stretch where Smoldering still stands on a point.
-4. **Print the Finding,** which begins with the driver's work order, and **Record a turn** once the machine has been through.
+4. **Print the Finding,** which begins with the driver's work order, and **Record a turn** once the machine has been through, saying when that was.
 
 **Split** a row to key its stretches apart. **Thresholds** has the yard's own figures, and switches to Fahrenheit and feet. To clear away a sample row, use **Edit**.
 
@@ -44,9 +44,22 @@ The open round's finding has one work order for the whole row, which overrules t
 5. "Turn it on schedule", if any remedy given says so.
 6. "It needs no turning now".
 
-Under 1, 2 and 4 it gives only the reason. Under 3 and 5 it begins with what comes first: probing the cautioned stretches, collecting the clues, moving what's Simply mature to the curing pile, and waiting for a mild day if a stretch is Chilled. It says not to wait for that if a stretch is Overheating, or the order is to rebuild. Under 3, 5 and 6 each stretch has a line, with what it's treated for, the telltale answers, and what to add there. Last, it says to turn again daily for Soured, or else every other day for Waterlogged.
+Under 1, 2 and 4 it gives only the reason. Under 3 and 5 it begins with what comes first: probing the cautioned stretches, collecting the clues, moving what's Simply mature to the curing pile, and waiting for a mild day if a stretch is Chilled. It says not to wait for that if a stretch is Overheating, or the order is to rebuild. Under 3, 5 and 6 each stretch has a line, with what it's treated for, the telltale answers, and what to add there. Under 6, the line of a stretch that's treated as Simply mature says to move it to the curing pile. Last, it says to turn again daily for Soured, or else every other day for Waterlogged.
 
 Where a remedy gives parts, the line gives whole m³ or yd³, rounded once with halves up, and never 0. What Compacted and Excess nitrogen add counts towards Waterlogged's amount on that stretch. Without the stretch's Height, the line gives the parts, and asks for it.
+
+## The time of a turn
+
+**Record a turn** asks when it was done, to the minute, in the browser's time zone. It opens on the present, and if you leave that alone, the turn is dated when you confirm it. That's the turn's time wherever one is shown. To correct it, undo the turn and record it again.
+
+A time that you give is refused, and the dialog stays open and says why, if it:
+
+- is blank or half typed, or is one that the clocks skipped;
+- is in the future;
+- isn't later than the row's previous turn; or
+- is earlier than an answer or a jar's sample that the turn would file, since observations from before a turn never mix with later ones. The dialog names them. Withdraw them, record the turn, and enter them again.
+
+**The round is filed with the thresholds that are in force when you record the turn,** whatever time you give.
 
 ## The rules that it keeps
 
@@ -76,7 +89,7 @@ These are proved of the code in site/src/rules, for all answers and thresholds.
 - **Winter doesn't hide Overheating.** No answer about crust, seepage, vapor, edge or weather dismisses it, short of a sign of fire.
 - **A measurement falls in the highest band whose threshold it has reached.**
 - **A turn files every observation, and carries none over.** An entry changes only the stretch and the round, between two turns, that it was made in, and only its own question's answer or jar.
-- **An ended round keeps the thresholds that were in force at its turn,** and is diagnosed by them. A jar that was filled in it can still be read, and none of its other answers can change.
+- **An ended round keeps the thresholds that were in force when its turn was recorded,** and is diagnosed by them. A jar that was filled in it can still be read, and none of its other answers can change.
 - **Undoing a turn brings back that round as it's filed,** and leaves the earlier turns alone. It's refused just when there's no turn, there are newer observations, or the round that it was asked for in is no longer open.
 - **A row keeps its length, and its stretches have no gap or overlap.** A split leaves the answers on the side that was chosen, and the other side blank. A join loses no observation, and is refused just if both sides have some, or if only one has been probed since a turn under a warning. Neither touches another stretch.
 - **An entry, a turn, an undo, a split or a join reaches only its own row,** and changes nothing if it's refused. Adding, renaming or removing a row leaves the others alone, and no row's id is used twice.
@@ -121,12 +134,11 @@ It's also proved, given Stet's model of a page, that no turn is recorded or undo
 - The work order overrules the steps only where they differ, so the rest still hold. Its order to probe says to stop if a spot reaches the fire threshold.
 - A stretch's line has all that its remedies add, including water, covers and beds. Only loads that are given in parts have an amount.
 - Without a Height, Waterlogged beside Compacted is given as one part to twelve, which is what's left of its one to three. A Height of 0 gives an amount of 1.
-- Under "It needs no turning now" nothing comes first, so moving a mature row to the curing pile is left to the steps below.
 - An order with more than six treatments is printed closer, to fit the page.
 - A probed stretch that's split after a turn under a warning can't be joined again, unless its Core reading is withdrawn first. If two stretches both have observations, a refused join gives that as its reason.
 - What could confirm a leader includes a skipped clue and an unread jar. An ended round's finding names what was unanswered in that round, though only its jars can still be read.
 - A suspect's own page gives its remedy without a telltale sign. Smoldering's page, like the key and the findings, says to call the fire service only if the row shows a sign of fire.
-- New thresholds apply to open rounds. An ended round keeps those of its day.
+- New thresholds apply to open rounds. An ended round keeps those that it was filed with.
 - Undoing a turn reopens its round under today's thresholds, and drops any splits, joins and skips made since, which it warns of first.
 - If two tabs edit the same field, the later save wins. Thresholds that clash with another tab's are refused.
 - A reading is banded by its exact value, and shown to a tenth. So 3.9 ft reads "1.2 m, low" after a change of units, though Usual begins at 1.2 m.
