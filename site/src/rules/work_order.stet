@@ -61,7 +61,8 @@ pub fn Heading.label(self) -> Text {
 // `ratio` is how much of its remedy's load to add, if any.
 pub data Treatment { suspect: Suspect, telltales: List<Sign>, ratio: Ratio? }
 
-pub data Line { case: Case, treatments: List<Treatment> }
+// `says_to_cure` is for a mature stretch whose move isn't among the jobs that come first.
+pub data Line { case: Case, treatments: List<Treatment>, says_to_cure: Bool }
 
 pub fn Line.adds_anything(self) -> Bool {
   @treatments.any(
@@ -125,8 +126,9 @@ pub spec fn is_line_for(line: Line, case: Case) -> Bool {
     })
 }
 
-fn line_for(case: Case) -> Line {
+fn line_for(case: Case, found: Heading) -> Line {
   claim is_line_for(result, case)
+  claim result.says_to_cure == (found == :given(:leave) and treatable(case.signs()).has(:mature))
 
   signs = case.signs()
   treated = treatable(signs)
@@ -136,7 +138,7 @@ fn line_for(case: Case) -> Line {
     ratio: ratio_to_add(suspect, treated),
   })
 
-  Line { case, treatments }
+  Line { case, treatments, says_to_cure: found == :given(:leave) and treated.has(:mature) }
 }
 
 pub type Timing = mild_day | at_once
@@ -188,13 +190,16 @@ pub fn work_order(cases: [Case]) -> WorkOrder {
   claim result.lines.size
     == if goes_in or heading(cases) == :given(:leave) { cases.size } else { 0 }
   claim every i, line in result.lines { is_line_for(line, cases[i]) }
+  claim every i, line in result.lines {
+    line.says_to_cure == (not goes_in and suspects_to_treat(cases[i], cases).has(:mature))
+  }
 
   found = heading(cases)
   if found is :given(:keep_out) | :smoldering_ties | :lacks_remedy {
     return WorkOrder { heading: found }
   }
 
-  lines = cases.map(line_for)
+  lines = cases.map(case => line_for(case, found))
   if found == :given(:leave) { return WorkOrder { heading: found, lines } }
 
   is_urgent = treats(:overheating, cases) or found == :given(:rebuild)

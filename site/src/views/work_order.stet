@@ -58,6 +58,7 @@ view StretchLine(line: Line) {
           <Additions case={line.case} treatment={treatment}/>
         </p>
       }
+      if line.says_to_cure { <p>{curing_job([line.case])}</p> }
       if line.treatments.is_empty() {
         <p>"It has no remedy. Add nothing."</p>
       } else if not line.adds_anything() {
@@ -106,14 +107,13 @@ fn first_jobs(order: WorkOrder) -> List<Text> {
     )
   }
 
-  if not order.to_cure.is_empty() {
-    jobs.push("Move {spans_text(order.to_cure, state.units)} to the curing pile.")
-  }
-
+  if not order.to_cure.is_empty() { jobs.push(curing_job(order.to_cure)) }
   if order.timing == :mild_day { jobs.push("Wait for a mild day.") }
   if order.timing == :at_once { jobs.push("Don't wait for a mild day.") }
   jobs
 }
+
+fn curing_job(cases: [Case]) -> Text { "Move {spans_text(cases, state.units)} to the curing pile." }
 
 // Why the machine stays out.
 fn reason(found: Heading, cases: [Case]) -> Text? {

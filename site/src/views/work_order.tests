@@ -136,6 +136,7 @@ test "a mature stretch is moved before a sound one is turned, however tall that 
     "Collect the 26 clues that turning would lose.",
     "Move 0–20 m to the curing pile.",
   ]
+  expect lines(tab)[..3] == ["0–20 m", "Simply mature (Life: Worms).", "Add nothing."]
 }
 
 test "nothing comes first once the lamp is out, or if the row isn't to be turned" {
@@ -180,12 +181,26 @@ test "each stretch has only what its own remedies add" {
   ]
 }
 
-test "a finished row needs no turning, and has nothing added" {
+test "a finished row needs no turning, goes to the curing pile, and has nothing added" {
   tab = open_tab("/")
   pick_row(tab, "Row 5")
   expect order(tab) == ["It needs no turning now"]
-  expect lines(tab)
-    == ["0–35 m", "Simply mature (Life: Worms; Texture: Dark crumbs).", "Add nothing."]
+  expect lines(tab) == [
+    "0–35 m",
+    "Simply mature (Life: Worms; Texture: Dark crumbs).",
+    "Move 0–35 m to the curing pile.",
+    "Add nothing.",
+  ]
+}
+
+test "in a row that needs no turning, only the mature stretch goes to the curing pile" {
+  tab = open_tab("/")
+  split_in_half(tab)
+  observe(tab, [:frost])
+  pick_stretch(tab, "20–40 m")
+  observe(tab, [:worms])
+  expect order(tab) == ["It needs no turning now"]
+  expect lines(tab).filter(line => line.contains("curing")) == ["Move 20–40 m to the curing pile."]
 }
 
 test "what Compacted and Excess nitrogen add counts towards Waterlogged's parts, on their own stretch" {
