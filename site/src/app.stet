@@ -11,13 +11,13 @@ import ./views/row_form { RowForm }
 import ./views/settings { Settings }
 
 // No turn is recorded or undone, and no row removed, without asking first.
-claim before state.turn(_) { dialog.confirm returned true }
+claim before state.turn(_, _) { dialog.confirm returned true }
 claim before state.undo_turn(_) { dialog.confirm returned true }
 claim before state.remove_row(_) { dialog.confirm returned true }
 
 // Nor can other code go around those three, and have the yard do it.
 claim before Yard.change_row(_, _, change, _) {
-  change is not :turn(_) | :undo_turn(_) or dialog.confirm returned true
+  change is not :turn(_, _) | :undo_turn(_) or dialog.confirm returned true
 }
 
 claim before Yard.remove(_, _) { dialog.confirm returned true }

@@ -15,7 +15,7 @@ pub fn sample_yard(now: Moment) -> Yard {
     yard.add("Row 4", "Apple pomace", turned_row(now))
     yard.add("Row 5", "Last spring's mix", finished_row(now))
   } catch refusal {
-    panic("a sample was refused: {refusal.reason}")
+    panic("a sample was refused: {refusal}")
   }
 
   yard
@@ -44,7 +44,7 @@ fn turned_row(now: Moment) -> Row {
   var row = Row(metric(:length, 30))
   observe(edit row, now - 20h, [:vinegar, :flies, :drips, :paste], [(:core, 41)])
   row.enter(Place { round: 0, span: row.stretches[0].span }, :fill_jar(:jar_smell), now - 19h)
-  row.turn(0, Thresholds.usual(), now - 18h)
+  row.turn(0, none, Thresholds.usual(), now - 18h)
   observe(edit row, now - 1h, [:loose_skin], [(:core, 57), (:edge, 33)])
   row
 }

@@ -3,7 +3,7 @@ import storage
 import widgets/toasts
 import ./rules/edited { Edited }
 import ./rules/notes { Entry }
-import ./rules/row { Change, Refusal, Row, Side }
+import ./rules/row { Change, Refusal, Row, Side, WrongTime }
 import ./rules/thresholds { Thresholds }
 import ./rules/units { Amount, Units }
 import ./rules/yard { Case, Windrow }
@@ -44,7 +44,10 @@ pub fn set_thresholds(chosen: Edited<Thresholds>, shown_in: Edited<Units>) {
 // another tab has turned the row, or undone a turn, in the meantime.
 pub fn enter(case: Case, entry: Entry) { change_row(case.windrow_id, :enter(case.place, entry)) }
 
-pub fn turn(windrow: Windrow) { change_row(windrow.id, :turn(windrow.row.round())) }
+// Returns what's wrong with the time, if that's why the turn was refused.
+pub fn turn(windrow: Windrow, at: Moment?) -> WrongTime? {
+  change_row(windrow.id, :turn(windrow.row.round(), at))
+}
 
 pub fn undo_turn(windrow: Windrow) { change_row(windrow.id, :undo_turn(windrow.row.round())) }
 
@@ -55,9 +58,17 @@ pub fn split(case: Case, cut: Amount, observed_on: Side) {
 // Joins the case's stretch to the one before it.
 pub fn join(case: Case) { change_row(case.windrow_id, :join(case.place.span.from)) }
 
-fn change_row(id: Int, change: Change) {
+// Only a turn has a time that can be wrong.
+fn change_row(id: Int, change: Change) -> ignorable WrongTime? {
   now = Clock.now()
-  @store.change(yard => yard.change_row(id, change, now)) catch refusal { report(refusal) }
+  @store.change(yard => yard.change_row(id, change, now)) catch error {
+    match error {
+      Refusal(refusal) => report(refusal)
+      WrongTime(wrong) => return wrong
+    }
+  }
+
+  none
 }
 
 fn report(refusal: Refusal) {

@@ -210,11 +210,12 @@ pub proof fn a_red_lamp_is_carried_over(windrow: Windrow, thresholds: Thresholds
 pub proof fn a_turn_clears_no_red_lamp(
   before: Windrow,
   after: Windrow,
+  given: Moment?,
   thresholds: Thresholds,
   now: Moment,
   later: Thresholds,
 ) {
-  require identical(before.row.after(:turn(before.row.round()), thresholds, now), some(after.row))
+  require identical(before.row.after(:turn(before.row.round(), given), thresholds, now), some(after.row))
   require lamp_for(before.open_cases(thresholds)) is not :out | :lit
   claim lamp_for(after.open_cases(later)) is not :out | :lit
 

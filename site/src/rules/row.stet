@@ -12,7 +12,8 @@ pub data Span { from: Amount, to: Amount } where from < to
 
 pub data Stretch { span: Span, notes: Notes }
 
-// A round that has ended. It keeps the thresholds of its day, so that its finding stays as it was.
+// A round that has ended. It keeps the thresholds that it was filed with, so that its finding stays
+// as it was.
 pub data Turn { at: Moment, thresholds: Thresholds, stretches: List<Stretch> }
 
 // Whether the last of these rounds ended under a red lamp. One that raised no warning of its own,
@@ -53,6 +54,9 @@ pub table Refusal | reason: Str {
   awaits_probe    | "The row was turned under a warning, and one of these stretches still awaits its Core reading. Joining would count it as probed."
   keyed_since     | "The row has been observed since that turn."
 }
+
+// Why the time that was given for a turn can't be right.
+pub type WrongTime = in_future | too_soon(previous_turn: Moment)
 
 pub type Row { pub readonly stretches: List<Stretch>, pub readonly turns: List<Turn> }
   claim cover_a_row(@stretches)
@@ -212,13 +216,26 @@ fn Row.check_open(self, round: Size) {
   if round > @round() { fail Refusal.undone_since }
 }
 
-// Ends the given round, unless it has ended already.
-pub fn Row.turn(edit self, round: Size, thresholds: Thresholds, now: Moment) {
-  claim succeeds == (round == old @turns.size)
+spec fn could_have_turned(row: Row, at: Moment, now: Moment) -> Bool {
+  at <= now and (row.turns.is_empty() or row.turns[row.turns.size - 1].at < at)
+}
+
+fn Row.check_time(self, at: Moment, now: Moment) {
+  claim succeeds == could_have_turned(self, at, now)
+
+  if at > now { fail WrongTime.in_future }
+  if @turns.last() is some(previous) and at <= previous.at { fail WrongTime.too_soon(previous.at) }
+}
+
+// Ends the given round, unless it has ended already. If no time is given, the turn is dated now.
+pub fn Row.turn(edit self, round: Size, given: Moment?, thresholds: Thresholds, now: Moment) {
+  claim succeeds
+    == (round == old @turns.size
+      and (if given is some(at) { could_have_turned(old self, at, now) }))
   claim if fails { identical(self, old self) }
 
   // Everything that was observed is filed, and none of it is carried over.
-  spec filed = Turn { at: now, thresholds, stretches: old @stretches }
+  spec filed = Turn { at: given else now, thresholds, stretches: old @stretches }
   claim if succeeds { identical(@turns, old @turns + [filed]) }
   claim if succeeds {
     every stretch in @stretches { identical(stretch.notes, Notes()) }
@@ -228,7 +245,8 @@ pub fn Row.turn(edit self, round: Size, thresholds: Thresholds, now: Moment) {
   claim every i in 0..@stretches.size { @stretches[i].span == (old @stretches)[i].span }
 
   @check_open(round)
-  @turns.push(Turn { at: now, thresholds, stretches: @stretches })
+  if given is some(at) { @check_time(at, now) }
+  @turns.push(Turn { at: given else now, thresholds, stretches: @stretches })
   @stretches = @stretches.map(stretch => Stretch { span: stretch.span, notes: Notes() })
 }
 
@@ -356,7 +374,7 @@ pub fn Row.join(edit self, cut: Amount) {
 // Everything that a person can do to a row. `round` is the one that they saw as open.
 pub type Change =
   | enter(Place, Entry)
-  | turn(round: Size)
+  | turn(round: Size, at: Moment?)
   | undo_turn(round: Size)
   | split(Span, cut: Amount, observed_on: Side)
   | join(cut: Amount)
@@ -367,10 +385,10 @@ pub fn Row.apply(edit self, change: Change, thresholds: Thresholds, now: Moment)
 
   // No round is ended or taken back but the one that the person saw as open.
   claim @turns.size == old @turns.size
-    or (change is :turn(seen) | :undo_turn(seen) and seen == old @turns.size)
+    or (change is :turn(seen, _) | :undo_turn(seen) and seen == old @turns.size)
 
   // If that round is no longer open, they're told the true reason.
-  claim if change is :turn(seen) | :undo_turn(seen) {
+  claim if change is :turn(seen, _) | :undo_turn(seen) {
     (fails Refusal.turned_since) == (seen < old @turns.size)
       and (fails Refusal.undone_since) == (seen > old @turns.size)
   }
@@ -381,7 +399,7 @@ pub fn Row.apply(edit self, change: Change, thresholds: Thresholds, now: Moment)
 
   match change {
     :enter(place, entry) => @enter(place, entry, now)
-    :turn(round) => @turn(round, thresholds, now)
+    :turn(round, at) => @turn(round, at, thresholds, now)
     :undo_turn(round) => @undo_turn(round)
     :split(span, cut, observed_on) => @split(span, cut, observed_on)
     :join(cut) => @join(cut)

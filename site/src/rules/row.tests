@@ -14,7 +14,7 @@ fn turned_row() -> Row {
   var row = Row(100)
   row.enter(before_turn, :answer(:seen(:ammonia)), now)
   row.enter(before_turn, :fill_jar(:jar_smell), now)
-  row.turn(0, Thresholds.usual(), now)
+  row.turn(0, none, Thresholds.usual(), now)
   row
 }
 
@@ -55,6 +55,28 @@ test "a turn can be undone until something new is observed" {
   expect row.enter(after_turn, :answer(:seen(:earthy)), now) fails Refusal.undone_since
 }
 
+test "a turn is dated as it's given, from just after the previous turn up to the present" {
+  var row = turned_row()
+  at = each(now + 1ms, now + 1h)
+  row.turn(1, at, Thresholds.usual(), now + 1h)
+  expect row.turns.map(turn => turn.at) == [now, at]
+}
+
+test "a time in the future, or no later than the previous turn, is refused and changes nothing" {
+  var row = turned_row()
+  expect row.turn(1, now + 1h + 1ms, Thresholds.usual(), now + 1h) fails WrongTime.in_future
+  expect row.turn(1, each(now, now - 1m), Thresholds.usual(), now + 1h) fails WrongTime.too_soon(
+    now
+  )
+  expect row == turned_row()
+}
+
+test "a turn with no time given is dated now, even by a clock that has been set back" {
+  var row = turned_row()
+  row.turn(1, none, Thresholds.usual(), now - 1h)
+  expect row.turns.map(turn => turn.at) == [now, now - 1h]
+}
+
 type Step = observe(round: u8, stretch: u8, Entry) | turn | undo | split(u8, Side) | join(u8)
 
 // Each entry is timed by the round that it was made in, so one that strays can be spotted.
@@ -65,7 +87,7 @@ fn take_step(edit row: Row, step: Step) {
       span = row.stretches[Int(stretch) % row.stretches.size].span
       row.enter(Place { round, span }, entry, now + 1h * round)
     }
-    :turn => row.turn(row.round(), Thresholds.usual(), now)
+    :turn => row.turn(row.round(), none, Thresholds.usual(), now)
     :undo => row.undo_turn(row.round())
     :split(cut, side) => row.split(row.stretches[Int(cut) % row.stretches.size].span, cut, side)
     :join(stretch) => row.join(row.stretches[Int(stretch) % row.stretches.size].span.from)

@@ -117,9 +117,9 @@ pub fn Yard.change_row(edit self, id: Int, change: Change, now: Moment) {
     }
   }
 
-  // A turn files the thresholds that are in force.
+  // A turn files the thresholds that are in force as it's recorded, whatever its time.
   claim every windrow in @windrows {
-    if succeeds and windrow.id == id and change is :turn(round) {
+    if succeeds and windrow.id == id and change is :turn(round, _) {
       windrow.row.turns.size == round + 1
         and identical(windrow.row.turns[round].thresholds, @thresholds)
     }

@@ -25,7 +25,7 @@ action ask_to_turn(windrow: Windrow, cases: List<Case>) {
     decline: "Not yet",
     is_destructive: not is_safe,
   ) {
-    state.turn(windrow)
+    _ = state.turn(windrow, none)
   }
 }
 
