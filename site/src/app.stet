@@ -9,15 +9,17 @@ import ./views/bench { Bench }
 import ./views/panel { Panel }
 import ./views/row_form { RowForm }
 import ./views/settings { Settings }
+import ./views/turning { TurnDialog }
 
 // No turn is recorded or undone, and no row removed, without asking first.
-claim before state.turn(_, _) { dialog.confirm returned true }
+claim before state.turn(_, _) { last turning.is_confirmed returned true }
 claim before state.undo_turn(_) { dialog.confirm returned true }
 claim before state.remove_row(_) { dialog.confirm returned true }
 
 // Nor can other code go around those three, and have the yard do it.
 claim before Yard.change_row(_, _, change, _) {
-  change is not :turn(_, _) | :undo_turn(_) or dialog.confirm returned true
+  (change is not :turn(_, _) or last turning.is_confirmed returned true)
+    and (change is not :undo_turn(_) or dialog.confirm returned true)
 }
 
 claim before Yard.remove(_, _) { dialog.confirm returned true }
@@ -54,6 +56,7 @@ view Page() {
     </main>
     if @is_adding { <RowForm on.close={@is_adding = false}/> }
     if @shows_settings { <Settings on.close={@shows_settings = false}/> }
+    <TurnDialog/>
     <dialog.ConfirmDialog/>
     <toasts.ToastList/>
     <tooltips.Tooltips/>

@@ -215,7 +215,10 @@ pub proof fn a_turn_clears_no_red_lamp(
   now: Moment,
   later: Thresholds,
 ) {
-  require identical(before.row.after(:turn(before.row.round(), given), thresholds, now), some(after.row))
+  require identical(
+    before.row.after(:turn(before.row.round(), given), thresholds, now),
+    some(after.row),
+  )
   require lamp_for(before.open_cases(thresholds)) is not :out | :lit
   claim lamp_for(after.open_cases(later)) is not :out | :lit
 

@@ -2,9 +2,20 @@
 import icons { Icon }
 import locale
 import widgets/dialog
+import ../local_time { field_text, read_time }
+import ../rules/row { WrongTime }
 import ../rules/yard { Case, Windrow, is_ready_to_turn, lamp_for }
 import ../state
 import ../wording { carried_warning, caution_text, loss_text }
+
+data Asking { title: Text, detail: Text, is_safe: Bool, opened_at: Moment }
+
+var asking: Asking? = none
+var reply: Bool? = none
+var problem: Text? = none
+
+// This is none while the time has been left alone.
+var typed: Text? = none
 
 pub view TurnButton(windrow: Windrow, cases: List<Case>) {
   <button class.primary={is_ready_to_turn(cases)} on.click={ask_to_turn(windrow, cases)}>
@@ -15,17 +26,74 @@ pub view TurnButton(windrow: Windrow, cases: List<Case>) {
 action ask_to_turn(windrow: Windrow, cases: List<Case>) {
   skip if running
 
-  is_safe = lamp_for(cases) == :out
-  accept = if is_safe { "It's been turned" } else { "It's been turned anyway" }
   caution = caution_text(cases, state.units).map(text => "{text} ") else ""
-  if await dialog.confirm(
-    "Record a turn of {windrow.name}?",
+  @asking = Asking {
+    title: "Record a turn of {windrow.name}?",
     detail: caution + warning(cases),
-    accept: accept,
-    decline: "Not yet",
-    is_destructive: not is_safe,
-  ) {
-    _ = state.turn(windrow, none)
+    is_safe: lamp_for(cases) == :out,
+    opened_at: Clock.now(),
+  }
+
+  (@typed, @problem) = (none, none)
+  on_exit(() => @asking = none)
+
+  while await is_confirmed() {
+    given = @typed.map(text => read_time(text)) catch unread {
+      @problem = unread.reason
+      continue
+    }
+
+    wrong = state.turn(windrow, given) else break
+    @problem = wrong_time_text(wrong)
+  }
+}
+
+// Waits for the dialog's next answer.
+fn is_confirmed() -> Bool {
+  @reply = none
+  await until @reply is not none
+  @reply == true
+}
+
+// The page draws this once, so that it stays even if another tab removes the row.
+pub view TurnDialog() {
+  shown = @asking else return
+
+  <dialog.AlertDialog
+    aria-labelledby="turn-title"
+    aria-describedby="turn-detail"
+    on.close={@reply = false}
+  >
+    <form novalidate on.submit={@reply = true}>
+      <h2 id="turn-title">{shown.title}</h2>
+      <p id="turn-detail" class="muted">{shown.detail}</p>
+
+      // Without a `max`, the year takes six digits, and swallows the hour that's typed after it.
+      <label>
+        "When it was turned"
+        <input
+          type="datetime-local"
+          max="9999-12-31T23:59"
+          value={@typed else field_text(shown.opened_at)}
+          on.input={@typed = value}
+        />
+      </label>
+      if @problem is some(message) { <p class="danger" role="alert">{message}</p> }
+      <footer>
+        <button type="button" autofocus on.click={@reply = false}>"Not yet"</button>
+        <button class={if shown.is_safe { "primary" } else { "danger" }}>
+          if shown.is_safe { "It's been turned" } else { "It's been turned anyway" }
+        </button>
+      </footer>
+    </form>
+  </dialog.AlertDialog>
+}
+
+fn wrong_time_text(wrong: WrongTime) -> Text {
+  match wrong {
+    :in_future => "That time is in the future."
+    :too_soon(previous) =>
+      "It has to be later than the row's previous turn, on {locale.date_time(previous)}."
   }
 }
 
@@ -51,7 +119,7 @@ action ask_to_undo(windrow: Windrow) {
   last = windrow.row.turns.last() else panic("there is a turn to undo")
   if await dialog.confirm(
     "Undo the turn of {windrow.name} on {locale.date_time(last.at)}?",
-    detail: "Do this only if the row wasn't really turned, since what you observed before will count again. Any splits, joins and skips made since are dropped.",
+    detail: "Do this only if the row wasn't really turned, or to record the turn again, since what you observed before will count again. Any splits, joins and skips made since are dropped.",
     accept: "Undo it",
     decline: "Keep it",
     is_destructive: true,

@@ -1,4 +1,4 @@
-import test_tabs { BrowserTab, css, open_tab }
+import test_tabs { BrowserTab, css, open_blank_tab, open_tab, role, wait }
 import ../key/questions { Question }
 import ../helpers {
   choose, key_a_sound_row, observe, pick_row, pick_stretch, prompt, record, remedies, split_in_half,
@@ -293,4 +293,209 @@ test "a warning that was lifted before a turn doesn't come back after it" {
   record(tab, [(:core, "60")])
   turn(tab)
   expect is_amber(tab)
+}
+
+const when = "When it was turned"
+
+// Gives a time in the dialog that's open, and confirms it.
+fn give(tab: BrowserTab, time: Str) {
+  tab.type(when, time)
+  tab.click("It's been turned anyway")
+}
+
+fn turn_at(tab: BrowserTab, time: Str) {
+  tab.click("Record a turn")
+  give(tab, time)
+}
+
+fn earlier_turns(tab: BrowserTab) -> List<Text> { tab.texts(css(".history h3")) }
+
+// The dialog stays open with what was typed and says why, and nothing is saved.
+fn expect_refusal(tab: BrowserTab, time: Str, reason: Str) {
+  saved = tab.stored(:unsent, "yard")
+  give(tab, time)
+  expect tab.texts(css("dialog [role=alert]")) == [reason] and tab.value(when) == time
+  expect tab.stored(:unsent, "yard") == saved
+}
+
+// At 9 AM the row is found wet, and at 3 PM its turn of 11:30 AM is recorded.
+fn turned_in_the_morning() -> BrowserTab {
+  tab = open_tab("/")
+  observe(tab, [:streams])
+  record(tab, [(:core, "45")])
+  wait(6h)
+  turn_at(tab, "2027-03-01T11:30")
+  tab
+}
+
+test "a turn has the time that's given, in the list and on its finding" {
+  tab = turned_in_the_morning()
+  if each(false, true) { tab.reload() }
+  expect earlier_turns(tab) == ["Before turn 1, on Mar 1, 2027, 11:30 AM"]
+  expect tab.texts(css(".filed small")) == ["Squeeze: Streams · Core: 45 °C, lukewarm"]
+  expect standing(tab).size == 21 and prompt(tab) == "What does it smell of?"
+
+  tab.click("Finding before turn 1")
+  expect tab.has_text(css(".notice"), "before the turn of Mar 1, 2027, 11:30 AM.")
+  expect tab.texts(css("dialog .treatment > h3")) == ["Waterlogged"]
+}
+
+test "a slip in the time is corrected by undoing the turn and recording it again" {
+  tab = turned_in_the_morning()
+  tab.click("Undo the last turn")
+  expect tab.has_text(css("dialog"), "Undo the turn of Row 1 on Mar 1, 2027, 11:30 AM?")
+  tab.click("Undo it")
+  expect tab.texts(css(".status-text:not(.muted)")) == ["Streams", "45 °C, lukewarm"]
+  turn_at(tab, "2027-03-01T10:15")
+  expect earlier_turns(tab) == ["Before turn 1, on Mar 1, 2027, 10:15 AM"]
+}
+
+test "the dialog opens on the present, and if that's left alone the turn is dated as it's confirmed" {
+  tab = open_tab("/")
+  wait(6h)
+  tab.click("Record a turn")
+  expect tab.value(when) == "2027-03-01T15:00" and tab.is_focused("Not yet")
+  wait(10m)
+  tab.click("It's been turned anyway")
+  expect earlier_turns(tab) == ["Before turn 1, on Mar 1, 2027, 3:10 PM"]
+}
+
+test "a time that's changed and changed back has been given" {
+  tab = open_tab("/")
+  tab.click("Record a turn")
+  tab.type(when, "2027-03-01T08:00")
+  wait(10m)
+  give(tab, "2027-03-01T09:00")
+  expect earlier_turns(tab) == ["Before turn 1, on Mar 1, 2027, 9:00 AM"]
+}
+
+test "a time that can't be right is refused, and can be put right in the same dialog" {
+  tab = open_tab("/")
+  turn_at(tab, "2027-02-26T08:00")
+  tab.click("Record a turn")
+  too_soon = "It has to be later than the row's previous turn, on Feb 26, 2027, 8:00 AM."
+  for (time, reason) in [
+    ("2027-02-25T16:00", too_soon),
+    ("2027-02-26T08:00", too_soon),
+    ("2027-03-01T09:01", "That time is in the future."),
+    ("", "Enter the whole date and time."),
+    ("0027-02-28T08:00", "Enter the whole date and time."),
+  ] {
+    expect_refusal(tab, time, reason)
+    expect tab.count(css(".filed")) == 1
+  }
+
+  give(tab, "2027-02-28T08:00")
+  expect not tab.is_visible(css("dialog"))
+  expect earlier_turns(tab)
+    == ["Before turn 2, on Feb 28, 2027, 8:00 AM", "Before turn 1, on Feb 26, 2027, 8:00 AM"]
+}
+
+test "a refused time is forgotten once the dialog is called off" {
+  tab = open_tab("/")
+  turn_at(tab, "2027-03-02T08:00")
+  if each(true, false) { tab.click("Not yet") } else { tab.press("escape") }
+  wait(1h)
+  tab.click("Record a turn")
+  expect tab.value(when) == "2027-03-01T10:00" and tab.count(role(:alert)) == 0
+  expect tab.count(css(".filed")) == 0
+}
+
+test "a time that's half typed is refused, and the rest of it stays in the field" {
+  set_time_limit(120s)
+  tab = open_tab("/")
+  tab.resize(360, 740)
+  tab.click("Record a turn")
+  expect not tab.overflows_horizontally(css("dialog"))
+
+  // The keys go to the month, which comes first.
+  tab.press_in(when, "backspace")
+  tab.click("It's been turned anyway")
+  expect tab.texts(role(:alert)) == ["Enter the whole date and time."]
+  expect not tab.overflows_horizontally(css("dialog"))
+
+  tab.press_in(when, "2")
+  tab.press("enter")
+  expect earlier_turns(tab) == ["Before turn 1, on Feb 1, 2027, 9:00 AM"]
+}
+
+test "the time is in the browser's own zone, whose clocks may change" {
+  tab = open_blank_tab()
+  tab.set_time_zone("America/Los_Angeles")
+  tab.visit("/")
+  tab.click("Record a turn")
+  expect tab.value(when) == "2027-03-01T01:00"
+  expect_refusal(tab, "2027-03-01T01:01", "That time is in the future.")
+  expect_refusal(
+    tab,
+    "2026-03-08T02:30",
+    "There was no such time that day, since the clocks went forward.",
+  )
+
+  // The first is in summer time, and the clocks showed the second twice.
+  give(tab, "2026-07-04T23:30")
+  turn_at(tab, "2026-11-01T01:30")
+  expect earlier_turns(tab)
+    == ["Before turn 2, on Nov 1, 2026, 1:30 AM", "Before turn 1, on Jul 4, 2026, 11:30 PM"]
+}
+
+test "a time is held against the previous turn as another tab has since corrected it" {
+  tab = open_tab("/")
+  other = open_tab("/")
+  turn_at(tab, "2027-02-26T08:00")
+  tab.click("Record a turn")
+  for label in ["Undo the last turn", "Undo it"] { other.click(label) }
+  turn_at(other, "2027-02-28T08:00")
+  expect_refusal(
+    tab,
+    "2027-02-27T08:00",
+    "It has to be later than the row's previous turn, on Feb 28, 2027, 8:00 AM.",
+  )
+}
+
+test "a jar that's waiting names the time that was given, and is read into that round" {
+  tab = open_tab("/")
+  choose(tab, :jar_smell)
+  tab.click("I've taken the sample")
+  wait(23h)
+  turn_at(tab, "2027-03-01T14:00")
+  expect tab.has_text(css(".old-jar"), "before the turn of Mar 1, 2027, 2:00 PM.")
+  tab.click("Read it")
+  tab.click(css("dialog [aria-label=Ammonia]"))
+  expect tab.texts(css(".filed strong")) == ["0–40 m · Leading: Excess nitrogen"]
+  expect tab.texts(css(".bay-verdict"))[0] == "Not keyed yet"
+}
+
+test "a turn that's given an earlier time still carries its warning" {
+  tab = open_tab("/")
+  observe(tab, [:smoke])
+  wait(6h)
+  tab.click("Record a turn")
+  expect tab.has_text(css("dialog"), "This row shows signs of fire")
+  expect tab.texts(css("dialog button.danger")) == ["It's been turned anyway"]
+  give(tab, "2027-03-01T10:00")
+  expect carries_a_warning(tab) and tab.texts(css(".bay-order"))[0] == "Do not turn it"
+  record(tab, [(:core, "60")])
+  expect is_amber(tab) and tab.texts(css(".bay-order"))[0] == "Turn it on schedule"
+}
+
+test "a round is filed with the thresholds that are in force when its turn is recorded" {
+  tab = open_tab("/")
+  record(tab, [(:core, "68")])
+  wait(3h)
+  tab.click("Thresholds")
+  tab.type("Core too hot", "65")
+  tab.click("Save")
+  wait(3h)
+  turn_at(tab, "2027-03-01T11:30")
+  expect tab.texts(css(".filed small")) == ["Core: 68 °C, too hot"]
+}
+
+test "a row whose lamp is out has the plain button" {
+  tab = open_tab("/")
+  pick_row(tab, "Row 5")
+  tab.click("Record a turn")
+  expect tab.texts(css("dialog button.primary")) == ["It's been turned"]
+  tab.click("It's been turned")
+  expect earlier_turns(tab) == ["Before turn 1, on Mar 1, 2027, 9:00 AM"]
 }
