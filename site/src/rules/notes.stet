@@ -111,6 +111,11 @@ pub fn Notes.has_secured(self, question: Question) -> Bool {
   @answers.has(question) or @jars.has(question)
 }
 
+// A jar's result is of the row as it was when the sample was taken, however late it's read.
+pub fn Notes.secured_at(self, question: Question) -> Moment? {
+  @jars.get(question) else @answers.get(question)?.at
+}
+
 pub fn Notes.unread_jars(self) -> List<Question> {
   Question.all.filter(question => @jars.has(question) and not @answers.has(question))
 }

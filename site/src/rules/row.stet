@@ -55,8 +55,10 @@ pub table Refusal | reason: Str {
   keyed_since     | "The row has been observed since that turn."
 }
 
+pub data Observation { span: Span, question: Question, at: Moment }
+
 // Why the time that was given for a turn can't be right.
-pub type WrongTime = in_future | too_soon(previous_turn: Moment)
+pub type WrongTime = in_future | too_soon(previous_turn: Moment) | observed_since(List<Observation>)
 
 pub type Row { pub readonly stretches: List<Stretch>, pub readonly turns: List<Turn> }
   claim cover_a_row(@stretches)
@@ -217,7 +219,34 @@ fn Row.check_open(self, round: Size) {
 }
 
 spec fn could_have_turned(row: Row, at: Moment, now: Moment) -> Bool {
-  at <= now and (row.turns.is_empty() or row.turns[row.turns.size - 1].at < at)
+  at <= now
+    and (row.turns.is_empty() or row.turns[row.turns.size - 1].at < at)
+    and (every stretch in row.stretches { was_observed_by(stretch.notes, at) })
+}
+
+// Nothing here is from after the minute that begins at `at`, other than the reading of a jar.
+pub spec fn was_observed_by(notes: Notes, at: Moment) -> Bool {
+  (every _, filled_at in notes.jars { filled_at - at < 1m })
+    and (every question, answer in notes.answers {
+      notes.jars.has(question) or answer.at - at < 1m
+    })
+}
+
+// A time is given to the minute, so what was observed within that minute isn't later than it.
+fn observed_since(stretches: [Stretch], turned_at: Moment) -> List<Observation> {
+  claim result.is_empty()
+    == (every stretch in stretches { was_observed_by(stretch.notes, turned_at) })
+
+  var later = List<Observation>()
+  for stretch in stretches {
+    for question in Question.all {
+      if stretch.notes.secured_at(question) is some(at) and at - turned_at >= 1m {
+        later.push(Observation { span: stretch.span, question, at })
+      }
+    }
+  }
+
+  later
 }
 
 fn Row.check_time(self, at: Moment, now: Moment) {
@@ -225,6 +254,10 @@ fn Row.check_time(self, at: Moment, now: Moment) {
 
   if at > now { fail WrongTime.in_future }
   if @turns.last() is some(previous) and at <= previous.at { fail WrongTime.too_soon(previous.at) }
+
+  // Filing these would mix them with what was observed before the turn.
+  later = observed_since(@stretches, at)
+  if not later.is_empty() { fail WrongTime.observed_since(later) }
 }
 
 // Ends the given round, unless it has ended already. If no time is given, the turn is dated now.

@@ -77,6 +77,21 @@ test "a turn with no time given is dated now, even by a clock that has been set 
   expect row.turns.map(turn => turn.at) == [now, now - 1h]
 }
 
+test "a turn can't be dated before an answer or a sample, unless it's within the same minute" {
+  var row = Row(100)
+  seen_at = now + each(1m, 1m + 59s)
+  (entry, question) = each(
+    (Entry.answer(:seen(:ammonia)), Question.smell),
+    (Entry.fill_jar(:jar_heat), Question.jar_heat),
+  )
+  row.enter(before_turn, entry, seen_at)
+  expect row.turn(0, now, Thresholds.usual(), now + 1h) fails WrongTime.observed_since([
+    Observation { span: whole, question, at: seen_at },
+  ])
+  row.turn(0, now + 1m, Thresholds.usual(), now + 1h)
+  expect row.turns[0].at == now + 1m
+}
+
 type Step = observe(round: u8, stretch: u8, Entry) | turn | undo | split(u8, Side) | join(u8)
 
 // Each entry is timed by the round that it was made in, so one that strays can be spotted.

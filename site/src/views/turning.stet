@@ -3,10 +3,10 @@ import icons { Icon }
 import locale
 import widgets/dialog
 import ../local_time { field_text, read_time }
-import ../rules/row { WrongTime }
+import ../rules/row { Observation, Span, WrongTime }
 import ../rules/yard { Case, Windrow, is_ready_to_turn, lamp_for }
 import ../state
-import ../wording { carried_warning, caution_text, loss_text }
+import ../wording { carried_warning, caution_text, loss_text, span_text }
 
 data Asking { title: Text, detail: Text, is_safe: Bool, opened_at: Moment }
 
@@ -94,7 +94,19 @@ fn wrong_time_text(wrong: WrongTime) -> Text {
     :in_future => "That time is in the future."
     :too_soon(previous) =>
       "It has to be later than the row's previous turn, on {locale.date_time(previous)}."
+    :observed_since(later) => observed_since_text(later)
   }
+}
+
+fn observed_since_text(later: [Observation]) -> Text {
+  var titles = Map<Span, List<Text>>()
+  for seen in later {
+    titles.get_or_insert(seen.span, []).push(seen.question.title)
+  }
+
+  listed = titles.map((span, named) => "{named.join(", ")} at {span_text(span, state.units)}")
+  last = later.map(seen => seen.at).max() else panic("something was observed")
+  "The row was observed after that time, as late as {locale.date_time(last)}: {listed.join("; ")}. If the time is right, withdraw what came after it, record the turn, and enter that again."
 }
 
 fn warning(cases: [Case]) -> Text {

@@ -499,3 +499,52 @@ test "a row whose lamp is out has the plain button" {
   tab.click("It's been turned")
   expect earlier_turns(tab) == ["Before turn 1, on Mar 1, 2027, 9:00 AM"]
 }
+
+test "what was observed after the time that's given is never filed before the turn" {
+  tab = open_tab("/")
+  split_in_half(tab)
+  observe(tab, [:streams])
+  wait(4h)
+  choose(tab, :jar_smell)
+  tab.click("I've taken the sample")
+  record(tab, [(:core, "60")])
+  wait(1h)
+  pick_stretch(tab, "20–40 m")
+  observe(tab, [:smoke])
+  wait(1h)
+  tab.click("Record a turn")
+  expect_refusal(
+    tab,
+    "2027-03-01T11:30",
+    "The row was observed after that time, as late as Mar 1, 2027, 2:00 PM: Core, Sealed jar at 0–20 m; Vapor at 20–40 m. If the time is right, withdraw what came after it, record the turn, and enter that again.",
+  )
+
+  for label in ["Not yet", "Withdraw Vapor"] { tab.click(label) }
+  pick_stretch(tab, "0–20 m")
+  for label in ["Withdraw Core", "Discard Sealed jar"] { tab.click(label) }
+  turn_at(tab, "2027-03-01T11:30")
+  expect tab.texts(css(".filed small")) == ["Squeeze: Streams", ""]
+}
+
+test "a time is held against what another tab observes while it's being typed" {
+  tab = open_tab("/")
+  other = open_tab("/")
+  tab.click("Record a turn")
+  other.click("Earthy")
+  give(tab, "2027-03-01T08:59")
+  expect tab.has_text(role(:alert), "as late as Mar 1, 2027, 9:00 AM: Smell at 0–40 m.")
+  give(tab, "2027-03-01T09:00")
+  expect other.texts(css(".filed small")) == ["Smell: Earthy"]
+}
+
+test "a jar that was read after the turn goes by its sample, so the turn can still be corrected" {
+  tab = open_tab("/")
+  choose(tab, :jar_smell)
+  tab.click("I've taken the sample")
+  wait(23h)
+  turn(tab)
+  for label in ["Read it", "Sour", "Undo the last turn", "Undo it"] { tab.click(label) }
+  turn_at(tab, "2027-03-01T14:00")
+  expect earlier_turns(tab) == ["Before turn 1, on Mar 1, 2027, 2:00 PM"]
+  expect tab.texts(css(".filed small")) == ["Sealed jar: Sour"]
+}
