@@ -11,7 +11,7 @@ import ./diagnosis {
 }
 import ./inquiry { a_telling_clue_was_foreseeable, clues_at_risk, telling_clues }
 import ./notes { Notes, Reading }
-import ./row { a_warning_is_raised_or_carried }
+import ./row { Row, a_warning_is_raised_or_carried }
 import ./thresholds { Thresholds }
 import ./units { Amount }
 import ./work_order { Line, is_line_for, work_order }
@@ -233,6 +233,30 @@ pub proof fn a_turn_clears_no_red_lamp(
 
   prove after.open_cases(later)[0].follows_warning
   prove after.open_cases(later)[0].notes.reading(:core) is none
+}
+
+// A time that's given is the one that's saved. It's never in the future or out of order, and
+// nothing from a later minute is filed before it.
+pub proof fn no_impossible_time_is_saved(
+  before: Row,
+  after: Row,
+  round: Size,
+  given: Moment,
+  thresholds: Thresholds,
+  now: Moment,
+) {
+  require identical(before.after(:turn(round, given), thresholds, now), some(after))
+  claim after.turns.size == round + 1 and after.turns[round].at == given and given <= now
+  claim round == 0 or after.turns[round - 1].at < after.turns[round].at
+  claim every stretch in after.turns[round].stretches {
+    every question: Question {
+      if stretch.notes.jars.get(question) is some(filled_at) {
+        filled_at.micros() < given.micros() + 60_000_000
+      } else if stretch.notes.answers.get(question) is some(answer) {
+        answer.at.micros() < given.micros() + 60_000_000
+      }
+    }
+  }
 }
 
 // Joining stretches never clears a red lamp, whether the warning is the round's own or was carried.

@@ -83,10 +83,12 @@ fn cover_a_row(stretches: [Stretch]) -> Bool {
 
 fn end_of(stretches: [Stretch]) -> Amount? { stretches.last()?.span.to }
 
-// While a round stays ended, it keeps its thresholds, its stretches and every answer but its jars'.
+// While a round stays ended, it keeps its time, its thresholds, its stretches and every answer but
+// its jars'.
 pub spec fn keeps_ended_rounds(before: [Turn], after: [Turn]) -> Bool {
   every round in 0..min(before.size, after.size) {
-    identical(after[round].thresholds, before[round].thresholds)
+    after[round].at == before[round].at
+      and identical(after[round].thresholds, before[round].thresholds)
       and after[round].stretches.size == before[round].stretches.size
       and (every i, was in before[round].stretches {
         after[round].stretches[i].span == was.span
@@ -225,7 +227,7 @@ spec fn could_have_turned(row: Row, at: Moment, now: Moment) -> Bool {
 }
 
 // Nothing here is from after the minute that begins at `at`, other than the reading of a jar.
-pub spec fn was_observed_by(notes: Notes, at: Moment) -> Bool {
+spec fn was_observed_by(notes: Notes, at: Moment) -> Bool {
   (every _, filled_at in notes.jars { filled_at - at < 1m })
     and (every question, answer in notes.answers {
       notes.jars.has(question) or answer.at - at < 1m
@@ -238,8 +240,18 @@ fn observed_since(stretches: [Stretch], turned_at: Moment) -> List<Observation> 
     == (every stretch in stretches { was_observed_by(stretch.notes, turned_at) })
 
   var later = List<Observation>()
-  for stretch in stretches {
-    for question in Question.all {
+  for index, stretch in stretches {
+    invariant later.is_empty()
+      == (every done in stretches[..index] { was_observed_by(done.notes, turned_at) })
+
+    spec had_none = later.is_empty()
+    for count, question in Question.all {
+      invariant later.is_empty()
+        == (had_none
+          and (every done in Question.all[..count] {
+            if stretch.notes.secured_at(done) is some(at) { at - turned_at < 1m }
+          }))
+
       if stretch.notes.secured_at(question) is some(at) and at - turned_at >= 1m {
         later.push(Observation { span: stretch.span, question, at })
       }
