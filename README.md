@@ -11,6 +11,7 @@ One round's answers can't show whether a row ever got hot. So the key finds **Co
 - **Amounts are estimates.** They take a stretch to hold its length times its Height squared, whatever its real shape.
 - **A dismissed suspect is never treated,** even if one of its telltale signs was seen. So where one fault's sign rules out another that's really there, key the row again after the turn. Only "Do not turn it" is given regardless, on a sign of fire.
 - **The lamp doesn't wait for clues that could only contradict the finding.** It goes out when no clue left could tell the standing suspects apart. If a jar then dismisses them all, the rest may be lost.
+- **An observation is dated when you enter or change it.** So one that you made before a turn, but typed in after it, bars that turn's true time just as a later one does.
 - **There is no backup.** The yard is only in this browser, which holds about 5,000 keyed stretches. One that can't be read is set aside at the next save, and the page has no way to bring it back.
 
 ## Using it
@@ -89,14 +90,15 @@ These are proved of the code in site/src/rules, for all answers and thresholds.
 - **Winter doesn't hide Overheating.** No answer about crust, seepage, vapor, edge or weather dismisses it, short of a sign of fire.
 - **A measurement falls in the highest band whose threshold it has reached.**
 - **A turn files every observation, and carries none over.** An entry changes only the stretch and the round, between two turns, that it was made in, and only its own question's answer or jar.
-- **An ended round keeps the thresholds that were in force when its turn was recorded,** and is diagnosed by them. A jar that was filled in it can still be read, and none of its other answers can change.
+- **A time that's given for a turn is the one that's saved.** It's refused just if it's in the future, isn't later than the row's previous turn, or is before the minute of an answer or a sample that the turn would file. A jar's result goes by its sample. With no time given, the turn is dated as it's recorded. A refused turn changes nothing.
+- **An ended round keeps its turn's time, and the thresholds that were in force when that was recorded,** and is diagnosed by those. A jar that was filled in it can still be read, and none of its other answers can change.
 - **Undoing a turn brings back that round as it's filed,** and leaves the earlier turns alone. It's refused just when there's no turn, there are newer observations, or the round that it was asked for in is no longer open.
 - **A row keeps its length, and its stretches have no gap or overlap.** A split leaves the answers on the side that was chosen, and the other side blank. A join loses no observation, and is refused just if both sides have some, or if only one has been probed since a turn under a warning. Neither touches another stretch.
 - **An entry, a turn, an undo, a split or a join reaches only its own row,** and changes nothing if it's refused. Adding, renaming or removing a row leaves the others alone, and no row's id is used twice.
 - **A turn or an undo that another tab has overtaken is refused,** with the true reason: that the row has more turns than it had, has fewer, or has been removed.
 - **Saving thresholds, units, a name or contents changes just those that were edited.** That the forms report their edits rightly is only tested.
 
-It's also proved, given Stet's model of a page, that no turn is recorded or undone, and no row removed, without asking. That doesn't cover which row was asked about, or code that would replace the whole saved yard, of which there's none.
+It's also proved, given Stet's model of a page, that no turn is recorded or undone, and no row removed, without asking. That doesn't cover which row was asked about, that Record a turn takes only its own button or Enter for a yes, or code that would replace the whole saved yard, of which there's none.
 
 ### Where the proofs stop
 
@@ -113,6 +115,7 @@ It's also proved, given Stet's model of a page, that no turn is recorded or undo
 
 - That the controls pass the rules the right row, round and stretch, and that each kind of change reaches its own rule. Two tabs take random steps on two rows, and are read back against a plain model.
 - Saving, in one tab or two and through a killed browser, and that an earlier build's yard is carried over. A browser has no lock, so if two tabs save within a few milliseconds, one change may be lost.
+- Reading a turn's time from its field: the time zone, refusing one that's blank, half typed or skipped by the clocks, and telling whether it was left alone. So is the reason that a refused time is given.
 - All that the page draws and prints. That includes the work order's reasons, its asking for a Height, and that three stretches of nine faults each, the most that can show, fit the first page of A4 or Letter.
 - That the views heed the warning and the yard's own thresholds: the panel, the readout, the key, Compare, the findings, the suspects' pages and Record a turn. So is where the caution shows, and that the fire service is called just when a sign of fire has shown.
 - How a question's strength is scored. That the strongest of several equally easy ones comes first is proved.
@@ -138,8 +141,10 @@ It's also proved, given Stet's model of a page, that no turn is recorded or undo
 - A probed stretch that's split after a turn under a warning can't be joined again, unless its Core reading is withdrawn first. If two stretches both have observations, a refused join gives that as its reason.
 - What could confirm a leader includes a skipped clue and an unread jar. An ended round's finding names what was unanswered in that round, though only its jars can still be read.
 - A suspect's own page gives its remedy without a telltale sign. Smoldering's page, like the key and the findings, says to call the fire service only if the row shows a sign of fire.
+- A time that's left alone is never refused, even if the clock has been set back to before the previous turn. One that's changed and then changed back counts as given.
+- An observation in the same minute as the time that's given counts as before the turn. A year of under four digits is half typed, and a time that the clocks showed twice is taken as the first.
 - New thresholds apply to open rounds. An ended round keeps those that it was filed with.
-- Undoing a turn reopens its round under today's thresholds, and drops any splits, joins and skips made since, which it warns of first.
+- Undoing a turn reopens its round under today's thresholds, and drops any splits, joins and skips made since, which it warns of first. So a turn that's undone to correct its time is filed again with today's thresholds.
 - If two tabs edit the same field, the later save wins. Thresholds that clash with another tab's are refused.
 - A reading is banded by its exact value, and shown to a tenth. So 3.9 ft reads "1.2 m, low" after a change of units, though Usual begins at 1.2 m.
 - After a join, the observed side's answers stand for the whole stretch.
@@ -147,10 +152,11 @@ It's also proved, given Stet's model of a page, that no turn is recorded or undo
 
 ## The code
 
-In site/src, key/ is the knowledge: questions, signs, suspects and remedies. rules/ is the reasoning, with no vars or views, and its promises.stet states the rules about answers. Its work_order.stet settles the driver's order. state.stet saves the yard, and views/ draws it.
+In site/src, key/ is the knowledge: questions, signs, suspects and remedies. rules/ is the reasoning, with no vars or views, and its promises.stet states the rules about answers. Its work_order.stet settles the driver's order. state.stet saves the yard, local_time.stet reads a turn's time, and views/ draws it.
 
 The page uses Stet's look, icons, dialogs, toasts, tooltips and data table. It leaves out a few parts that might have fitted:
 
+- widgets/dialog's `confirm`, for Record a turn alone, since it has no room for a field.
 - extra/undo, since answers are withdrawn one by one in any order, and a general undo would step back across a turn.
 - widgets/range_slider, since a gauge has up to four thresholds, which need exact figures.
 - widgets/tabs, for rows and stretches, since those are drawings of differing widths, with Join buttons between the stretches.
