@@ -64,47 +64,63 @@ A time that you give is refused, and the dialog stays open and says why, if it:
 
 ## The rules that it keeps
 
-These are proved of the code in site/src/rules, for all answers and thresholds.
+These are proved of the reasoning in site/src/rules, for all answers and thresholds. That the page shows its results rightly, and saves them, is only tested.
 
-- **Order doesn't matter.** The same answers give the same signs, which are all that the suspects are worked out from.
-- **Skipping eliminates nothing,** and every suspect stands at first. No entry cancels a skip until its clue is collected.
+A suspect *stands* until an answer dismisses it. A *fragile* clue is one that turning wipes out, and a *telling* one is worth asking for, as "Where the brief was silent" sets out. A *round* is the time between two turns of a row, and the *open* round is the one since its last turn.
+
+### Suspects
+
+- **Order doesn't matter.** The same answers give the same suspects.
+- **Skipping eliminates nothing,** and every suspect stands at first. Answering other questions never brings a skipped one back.
 - **A dismissed suspect names exactly the answers that rule it out.** Withdrawing one brings it back, unless it also names another.
-- **A leader stands, and has more points than any other suspect that stands.** Once there's an answer, and short of a fire, such a suspect is always named. It's identified just when it stands alone and a telltale sign has shown. A tie names exactly those that share the top, and nothing fits only if none stands.
+- **The leader is the standing suspect that has more points than any other.** The key names it from the first answer on, unless there's a sign of fire. It's called identified just when no other stands and it has a telltale sign. A tie names exactly those that share the top, and "No single fault fits" means that none stands.
 - **Points are 3 for a telltale sign and 1 for a typical one.** Only a dismissed suspect is dark, and of two that stand, the one with fewer points is never the brighter. A leader is brighter than all the rest.
 - **Compare opens on the two best suspects,** by fewest answers against and then by points.
-- **A stretch is given just the remedies described above, in that order.** Apart from "Do not turn it", none is given unless its suspect stands and has a telltale sign. While a leader has none, the unanswered observations that could show one are named exactly. Under a red lamp none is named.
+- **Cooling down is never found beside another suspect's telltale sign,** apart from Dark crumbs. It's also dismissed by a core that isn't lukewarm, and by any other answer that dismisses Working well, but by nothing else. So it stands for a sound, lukewarm row.
+- **Winter doesn't hide Overheating.** No answer about crust, seepage, vapor, edge or weather dismisses it, short of a sign of fire.
+- **A measurement falls in the highest band whose threshold it has reached.**
+
+### Remedies
+
+- **A stretch is given just the remedies described above, in that order.** Apart from "Do not turn it", none is given unless its suspect stands and has a telltale sign. While a leader has no such sign, the key names exactly the unanswered observations that could show one, unless the lamp is red.
 - **No stretch is treated for opposite faults:** Too dry and Waterlogged, or Low and Excess nitrogen.
 - **The work order's heading, jobs and lines are those described above.** So are its parts, and an amount is the nearest whole number to its exact value, and at least 1. Putting them in order on the sheet, and into words, is only tested.
 - **The work order adds nothing to a stretch without a telltale sign,** seen there since the last turn, of a suspect that stands. After a join, the observed side's answers count for the whole stretch.
-- **The work order never sends the machine in** under a red lamp, or while Smoldering shares a lead on any points.
-- **The key asks for an easiest telling clue** that wasn't skipped and isn't barred by a warning, and goes on until there are none. The telling clues are exactly those defined under "Where the brief was silent". So digging and jars come last, and short of a fire, the key never ends without asking for the core's temperature.
+- **The work order never sends the machine in** under a red lamp, or while Smoldering shares a lead with at least a point.
+
+### Questions and the amber lamp
+
+- **The key asks for the easiest telling clue** that wasn't skipped and isn't barred by a warning, and goes on until there are none. So digging and jars come last. Unless there's a sign of fire, it never ends without asking for the core's temperature.
 - **The lamp is never out** while turning would lose a telling clue, or any clue on which two standing suspects differ. A skipped clue still counts. No other clue lights it.
-- **No later answer calls for a fragile clue that the lamp hadn't warned of,** not even a jar's. That doesn't cover answers that leave no suspect standing, a changed or withdrawn answer, a discarded jar, or new thresholds.
+- **The lamp warns in time.** No later answer, not even a jar's, makes the key want a fragile clue that the lamp hadn't counted. That doesn't cover answers that leave no suspect standing, a changed or withdrawn answer, a discarded jar, or new thresholds.
+
+### Fire and the red lamp
+
 - **A sign of fire outranks everything.** A burnt smell, smoke, charring, or a core or an edge at its fire threshold always raises the fire warning, gives that stretch "Do not turn it", and stops the questions in the whole row.
 - **The key never asks you to reach or dig into a row whose lamp is red.** During a fire it asks nothing, and offers no clue to collect. Under any other red lamp it leaves out just Squeeze, Texture, pH, Inside, Base and the jar samples. That doesn't count as skipping them.
-- **"Do not turn it" goes for the whole row.** While that's any stretch's remedy, the lamp gives a warning, and no stretch is given another remedy. The warning is of fire if a sign of one was seen, and otherwise that smoldering is suspected. Nothing else raises it, apart from a warning that's carried over a turn.
-- **Recording a turn never clears a red lamp.** After a round that ended under one, as that round's answers now stand, the lamp is red until every stretch has a Core reading, and other remedies are withheld. The open round's own warning comes first.
+- **"Do not turn it" goes for the whole row.** While that's any stretch's remedy, the lamp is red, and no stretch is given another remedy. The lamp is red just for a sign of fire, for Smoldering in the lead, or for a warning that's carried over a turn, and it gives the first of those that applies.
+- **Recording a turn never clears a red lamp.** The warning is carried over, and other remedies are withheld, until every stretch has a new Core reading. It goes by the ended round's answers, so reading a jar from that round can raise it, or lift it without a Core reading.
 - **Joining stretches never clears a red lamp.** One that awaits its Core reading under a carried warning can't be joined to one that has a reading.
-- **No row looks safe to turn while Smoldering stands on a point.** Record a turn isn't highlighted, and short of a red lamp, the caution is for exactly those stretches.
-- **Cooling down hides no fault.** It's never found for a stretch that shows a telltale sign of another suspect, apart from Simply mature's Dark crumbs. It's dismissed by just those signs, a core that isn't lukewarm, and any other answer that dismisses Working well. So it stands for a sound, lukewarm row, with or without crumbs.
-- **Winter doesn't hide Overheating.** No answer about crust, seepage, vapor, edge or weather dismisses it, short of a sign of fire.
-- **A measurement falls in the highest band whose threshold it has reached.**
-- **A turn files every observation, and carries none over.** An entry changes only the stretch and the round, between two turns, that it was made in, and only its own question's answer or jar.
-- **A time that's given for a turn is the one that's saved.** It's refused just if it's in the future, isn't later than the row's previous turn, or is before the minute of an answer or a sample that the turn would file. A jar's result goes by its sample. With no time given, the turn is dated as it's recorded. A refused turn changes nothing.
+- **While Smoldering stands with at least a point, Record a turn isn't highlighted.** If the lamp isn't red, the caution names exactly those stretches. The lamp can still be out, and the row's card, which has no caution, can say to turn it.
+
+### Turns, stretches and rows
+
+- **A turn files every observation, and carries none over.** An answer or a jar's sample changes only its own question, in the stretch and the round that it's for.
+- **A turn gets the time that you give,** or else the time when it's recorded. A given time is refused just if it's in the future, isn't later than the row's previous turn, or is before the minute of an answer or a sample that the turn would file. For a jar, that's when it was filled, and not when it was read. A refused turn changes nothing.
 - **An ended round keeps its turn's time, and the thresholds that were in force when that was recorded,** and is diagnosed by those. A jar that was filled in it can still be read, and none of its other answers can change.
-- **Undoing a turn brings back that round as it's filed,** and leaves the earlier turns alone. It's refused just when there's no turn, there are newer observations, or the round that it was asked for in is no longer open.
+- **Undoing a turn brings back that round as it's filed,** and leaves the earlier turns alone. It's refused if there's no turn, or anything has been observed since, and otherwise only by the next rule.
+- **A turn or an undo that another tab has overtaken is refused,** with the true reason. That's proved only where the row has been removed, or has more or fewer turns than when you were asked. If the other tab undoes a turn and records it again, an undo isn't refused, and takes the new turn (bug 1 in REVIEWS.md).
 - **A row keeps its length, and its stretches have no gap or overlap.** A split leaves the answers on the side that was chosen, and the other side blank. A join loses no observation, and is refused just if both sides have some, or if only one has been probed since a turn under a warning. Neither touches another stretch.
-- **An entry, a turn, an undo, a split or a join reaches only its own row,** and changes nothing if it's refused. Adding, renaming or removing a row leaves the others alone, and no row's id is used twice.
-- **A turn or an undo that another tab has overtaken is refused,** with the true reason: that the row has more turns than it had, has fewer, or has been removed.
+- **An answer, a turn, an undo, a split or a join reaches only its own row,** and changes nothing if it's refused. Adding, renaming or removing a row leaves the others alone, and no row's id is used twice.
 - **Saving thresholds, units, a name or contents changes just those that were edited.** That the forms report their edits rightly is only tested.
 
-It's also proved, given Stet's model of a page, that no turn is recorded or undone, and no row removed, without asking. That doesn't cover which row was asked about, that Record a turn takes only its own button or Enter for a yes, or code that would replace the whole saved yard, of which there's none.
+It's also proved, given Stet's model of a page, that the page asks before it records or undoes a turn, or removes a row. That doesn't show that it asked about the same row or turn, or that Record a turn takes only its own button or Enter for a yes. Nor would it stop code that replaced the whole saved yard, of which there's none.
 
 ### Where the proofs stop
 
 - They take the tables in key/ as given: what speaks for and against each suspect, how easy and how fragile each clue is, and the remedies, with what they add. The exceptions are the rules above on fire, Cooling down and Overheating, those on opposite faults and on parts, and that only Smoldering's remedy is "Do not turn it".
 - They cover calls that return, and don't show that nothing panics. A saved yard that's edited by hand to hold an absurd threshold does make Thresholds panic.
-- They end where a view is handed a row's cases, and begin again where the yard is handed a change.
+- They don't cover the screens: what's drawn, how what you type is read, or which row and stretch a button acts on.
 
 ### Checked at run time
 
@@ -115,7 +131,7 @@ It's also proved, given Stet's model of a page, that no turn is recorded or undo
 
 - That the controls pass the rules the right row, round and stretch, and that each kind of change reaches its own rule. Two tabs take random steps on two rows, and are read back against a plain model.
 - Saving, in one tab or two and through a killed browser, and that an earlier build's yard is carried over. A browser has no lock, so if two tabs save within a few milliseconds, one change may be lost.
-- Reading a turn's time from its field: the time zone, refusing one that's blank, half typed or skipped by the clocks, and telling whether it was left alone. So is the reason that a refused time is given.
+- Reading a turn's time from its field: the time zone, refusing one that's blank, half typed or skipped by the clocks, and telling whether it was left alone. So is the reason that's given for a refusal. A lone 0 gets past it (bug 3 in REVIEWS.md).
 - All that the page draws and prints. That includes the work order's reasons, its asking for a Height, and that three stretches of nine faults each, the most that can show, fit the first page of A4 or Letter.
 - That the views heed the warning and the yard's own thresholds: the panel, the readout, the key, Compare, the findings, the suspects' pages and Record a turn. So is where the caution shows, and that the fire service is called just when a sign of fire has shown.
 - How a question's strength is scored. That the strongest of several equally easy ones comes first is proved.
