@@ -59,6 +59,9 @@ pub fn key_a_sound_row(tab: BrowserTab) {
 // The question that's being asked, or else the key's conclusion.
 pub fn prompt(tab: BrowserTab) -> Text { tab.texts(css("#keying h2"))[0] }
 
+// The row and the stretch that the key names.
+pub fn keyed(tab: BrowserTab) -> Text { tab.texts(css("#keying .whereabouts > *")).join(", ") }
+
 pub fn pick_row(tab: BrowserTab, name: Str) { tab.click(css(".bay", showing: name)) }
 
 pub fn standing(tab: BrowserTab) -> List<Text> { tab.texts(css(".tile:not(.dismissed) strong")) }
