@@ -1,4 +1,6 @@
+import random
 import test_tabs { BrowserTab, css, open_tab }
+import ../key/signs { Sign }
 import ../helpers { add_row, keyed, observe, pick_row, pick_stretch, prompt }
 
 with test_tabs
@@ -60,4 +62,120 @@ test "each tab keeps its own row and stretch, until that row is removed" {
   expect keyed(tab) == "Row 1, 0–40 m"
   tab.reload()
   expect keyed(tab) == "Row 1, 0–40 m"
+}
+
+type Step = pick_row | pick_stretch | answer | add | remove | split | join | rename | reload | leave
+
+// A stretch, in whole meters.
+data Part { from: Int, to: Int, is_answered: Bool = false }
+
+data Heap { number: Int, name: Text, parts: List<Part> }
+
+// What a tab last picked: a row, and a place along it.
+data Picked { number: Int, meters: Int = 0 }
+
+fn Part.label(self) -> Text { "{@from}–{@to} m" }
+
+// The positions of the row and the stretch that a tab should be on.
+fn Picked.among(self, heaps: [Heap]) -> (Int, Int) {
+  row = heaps.find_where(heap => heap.number == @number) else return (0, 0)
+  (row, heaps[row].parts.count(part => part.to <= @meters))
+}
+
+// Takes the step on the page and in the model. `draw` is a new number each time, and settles what
+// the step leaves open. Returns false if it doesn't apply just now.
+fn take_step(
+  tab: BrowserTab,
+  edit heaps: List<Heap>,
+  edit picked: Picked,
+  step: Step,
+  draw: Int,
+) -> Bool {
+  (row, at) = picked.among(heaps)
+  (heap, part) = (copy heaps[row], copy heaps[row].parts[at])
+  match step {
+    :pick_row => {
+      chosen = heaps[draw % heaps.size]
+      pick_row(tab, chosen.name)
+      if chosen.number != heap.number { picked = Picked { number: chosen.number } }
+    }
+    :pick_stretch => {
+      if heap.parts.size == 1 { return false }
+      chosen = heap.parts[(at + 1) % heap.parts.size]
+      pick_stretch(tab, chosen.label())
+      picked = Picked { number: heap.number, meters: chosen.from }
+    }
+    :answer => {
+      if part.is_answered { tab.click("Withdraw Smell") } else { observe(tab, [Sign.vinegar]) }
+      heaps[row].parts[at].is_answered = not part.is_answered
+    }
+    :add => {
+      add_row(tab, "New {draw}.", "64")
+      heaps.push(Heap { number: draw, name: "New {draw}.", parts: [Part { from: 0, to: 64 }] })
+      picked = Picked { number: draw }
+    }
+    :remove => {
+      if heaps.size == 1 { return false }
+      for label in ["Edit", "Remove", "Remove it"] { tab.click(label) }
+      _ = heaps.remove(row)
+    }
+    :split => {
+      if part.to - part.from < 2 { return false }
+      cut = (part.from + part.to) / 2
+      tab.click("Split")
+      tab.type("Cut at (m)", "{cut}")
+      tab.click("Split it")
+      heaps[row].parts[at].to = cut
+      heaps[row].parts.insert(at + 1, Part { from: cut, to: part.to })
+    }
+    :join => {
+      if at == 0 or heap.parts[at - 1].is_answered { return false }
+      tab.click("Join at {part.from} m")
+      heaps[row].parts[at].from = heap.parts[at - 1].from
+      _ = heaps[row].parts.remove(at - 1)
+    }
+    :rename => {
+      tab.click("Edit")
+      tab.type("Name", "Renamed {draw}.")
+      tab.click("Save")
+      heaps[row].name = "Renamed {draw}."
+    }
+    :reload => tab.reload()
+    :leave => tab.visit("/")
+  }
+
+  true
+}
+
+test "whatever two tabs do, each stays on what it picked, names that, and files its answers there" {
+  set_time_limit(300s)
+  var rng = random.new(each(1, 2, 3))
+  tabs = [open_tab("/"), open_tab("/")]
+  tabs[0].store(:unsent, "yard", `{"windrows":[]}`)
+  var heaps = List<Heap>()
+  for number, name in ["North", "South"] {
+    add_row(tabs[0], name, "64")
+    helpers.split_in_half(tabs[0])
+    heaps.push(Heap { number, name, parts: [Part { from: 0, to: 32 }, Part { from: 32, to: 64 }] })
+  }
+
+  // It goes on until every kind of step has been taken three times, and favors those still owed.
+  var picks = [Picked { number: 1 }, Picked { number: 0 }]
+  var owed = Step.all[..] + Step.all + Step.all, draw = heaps.size
+  while not owed.is_empty() {
+    choices = owed + owed + Step.all
+    (acting, step) = (rng.below(2), choices[rng.below(choices.size)])
+    draw += 1 + rng.below(5)
+    if not take_step(tabs[acting], edit heaps, edit picks[acting], step, draw) { continue }
+    if owed.find(step) is some(index) { _ = owed.remove(index) }
+
+    for index, tab in tabs {
+      (row, at) = picks[index].among(heaps)
+      expect tab.texts(css(".row-head h2")) == [heaps[row].name]
+      expect tab.texts(css(".stretch[aria-pressed=true]")) == [heaps[row].parts[at].label()]
+      expect keyed(tab) == "{heaps[row].name}, {heaps[row].parts[at].label()}"
+      expect tab.texts(css(".bay-verdict")).map(found => found != "Not keyed yet")
+        == heaps.flat_map(heap => heap.parts.map(part => part.is_answered))
+    }
+  }
 }
