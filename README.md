@@ -16,7 +16,7 @@ One round's answers can't show whether a row ever got hot. So the key finds **Co
 
 ## Using it
 
-1. **Pick a row** on the panel, and answer or skip what the key asks. The notebook lets you answer out of turn, or change or withdraw an answer.
+1. **Pick a row** on the panel, and answer or skip what the key asks. The key names the row and the stretch that your answer goes to. Each tab has its own pick, and keeps it through a reload. A new tab starts on the first row, and so does one whose row is removed. The notebook lets you answer out of turn, or change or withdraw an answer.
 2. **Watch the suspects.** A telltale sign earns 3 points and a typical one earns 1. Open a suspect for its reasons and its remedy, or **Compare** two.
 3. **Mind the amber lamp.** It's lit while turning would lose a useful clue anywhere in the row. For a jar test, taking the sample is enough. A red lamp means don't turn at all: a stretch shows signs of fire, Smoldering leads it, or the row was turned under a warning and its core hasn't been probed since. Short of that, a caution names any stretch where Smoldering still stands on a point.
 4. **Print the Finding,** which begins with the driver's work order, and **Record a turn** once the machine has been through, saying when that was.
@@ -130,6 +130,7 @@ It's also proved, given Stet's model of a page, that the page asks before it rec
 ### Only tested
 
 - That the controls pass the rules the right row, round and stretch, and that each kind of change reaches its own rule. Two tabs take random steps on two rows, and are read back against a plain model.
+- That an answer goes to the row and the stretch that the key names, and that a reload changes neither. Two tabs pick, answer and reload at random, against a plain model. A browser that lets the page save nothing still forgets the pick.
 - Saving, in one tab or two and through a killed browser, and that an earlier build's yard is carried over. A browser has no lock, so if two tabs save within a few milliseconds, one change may be lost.
 - Reading a turn's time from its field: the time zone, refusing one that's blank, half typed or skipped by the clocks, and telling whether it was left alone. So is the reason that's given for a refusal. A lone 0 gets past it (bug 3 in REVIEWS.md).
 - All that the page draws and prints. That includes the work order's reasons, its asking for a Height, and that three stretches of nine faults each, the most that can show, fit the first page of A4 or Letter.
@@ -168,7 +169,7 @@ It's also proved, given Stet's model of a page, that the page asks before it rec
 
 ## The code
 
-In site/src, key/ is the knowledge: questions, signs, suspects and remedies. rules/ is the reasoning, with no vars or views, and its promises.stet states the rules about answers. Its work_order.stet settles the driver's order. state.stet saves the yard, local_time.stet reads a turn's time, and views/ draws it.
+In site/src, key/ is the knowledge: questions, signs, suspects and remedies. rules/ is the reasoning, with no vars or views, and its promises.stet states the rules about answers. Its work_order.stet settles the driver's order. state.stet saves the yard and each tab's pick, local_time.stet reads a turn's time, and views/ draws it.
 
 The page uses Stet's look, icons, dialogs, toasts, tooltips and data table. It leaves out a few parts that might have fitted:
 

@@ -1,4 +1,5 @@
-// The yard, which is saved in the browser, and the row that's being keyed.
+// The yard, which is saved in the browser, and the row and the stretch that this tab is keying.
+import json { Json }
 import storage
 import widgets/toasts
 import ./rules/edited { Edited }
@@ -16,18 +17,32 @@ var opened_at = Clock.now()
 live earlier = storage.slot("yard", sample_yard(@opened_at))
 live store = storage.slot("yard", @earlier.value, area: :unsent)
 
-var picked_id: Int? = none
+// The stretch is picked by a point in it, which a split or a join can't take away.
+data Pick { windrow_id: Int? = none, point: Amount = 0 }
+pub Pick is Json
+
+// A pick that can't be saved loses no work, so it gets no notice.
+live last_pick = storage.slot("pick", Pick {}, area: :session, shows_notice: false)
 
 pub live is_unreadable = @store.is_unreadable or (@store.found is none and @earlier.is_unreadable)
 pub live units = @store.value.units
 pub live thresholds = @store.value.thresholds
 pub live windrows = @store.value.windrows
-pub live picked = @windrows.first_where(windrow => windrow.id == @picked_id) else @windrows.first()
+pub live picked =
+  @windrows.first_where(windrow => windrow.id == @last_pick.value.windrow_id) else @windrows.first()
 
-pub fn pick(id: Int) { @picked_id = id }
+// A point in a row that has gone says nothing about the row that takes its place.
+pub live picked_point =
+  if @picked?.id == @last_pick.value.windrow_id { @last_pick.value.point } else { 0 }
+
+pub fn pick(id: Int) {
+  if id != @picked?.id { pick_at(id, 0) }
+}
+
+pub fn pick_at(windrow_id: Int, point: Amount) { @last_pick.set(Pick { windrow_id, point }) }
 
 pub fn add_row(name: Str, contents: Str, length: Amount) {
-  @picked_id = @store.change(yard => yard.add(name, contents, Row(length)))
+  pick_at(@store.change(yard => yard.add(name, contents, Row(length))), 0)
 }
 
 pub fn describe_row(id: Int, name: Edited<Text>, contents: Edited<Text>) {

@@ -2,7 +2,6 @@
 import icons { Icon }
 import ../key/questions { Question }
 import ../rules/thresholds { gauge_for }
-import ../rules/units { Amount }
 import ../rules/yard { Case, Windrow }
 import ../state
 import ./compare { Compare }
@@ -17,13 +16,11 @@ import ./suspects { Suspects }
 import ./turning { TurnButton }
 
 pub view Bench(windrow: Windrow) {
-  // The stretch is picked by a point in it, which a split or a join can't take away.
-  var point: Amount = 0
   var is_editing = false
   var is_splitting = false
 
   live cases = windrow.open_cases(state.thresholds)
-  live case = @cases.last_where(case => case.place.span.from <= @point) else @cases[0]
+  live case = @cases.last_where(case => case.place.span.from <= state.picked_point) else @cases[0]
 
   <div class="halves">
     <section class="plate row-head" aria-label="This row">
@@ -37,7 +34,7 @@ pub view Bench(windrow: Windrow) {
           <Icon name={icons.pencil}/>"Edit"
         </button>
       </header>
-      <Stretches cases={@cases} picked={@case} on.pick={@point = value}/>
+      <Stretches cases={@cases} picked={@case} on.pick={state.pick_at(windrow.id, value)}/>
     </section>
     <section class="plate lamp-head" aria-label="The lamp">
       <LampReadout cases={@cases}/>
@@ -74,7 +71,7 @@ view OpenCase(windrow: Windrow, case: Case, cases: List<Case>) {
   }
 
   <div class="halves">
-    <Keying case={case} cases={cases} chosen={edit @chosen}/>
+    <Keying row_name={windrow.name} case={case} cases={cases} chosen={edit @chosen}/>
     <Suspects case={case} cases={cases}>
       <button class="small" on.click={@is_comparing = true}>
         <Icon name={icons.scale}/>"Compare"

@@ -64,6 +64,14 @@ test "each tab keeps its own row and stretch, until that row is removed" {
   expect keyed(tab) == "Row 1, 0–40 m"
 }
 
+test "a row and a stretch can be picked when nothing can be saved" {
+  tab = open_tab("/")
+  tab.set_storage_full(true)
+  pick_row(tab, "Row 3")
+  pick_stretch(tab, "25–60 m")
+  expect keyed(tab) == "Row 3, 25–60 m"
+}
+
 type Step = pick_row | pick_stretch | answer | add | remove | split | join | rename | reload | leave
 
 // A stretch, in whole meters.

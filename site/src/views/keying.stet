@@ -5,14 +5,14 @@ import ../rules/diagnosis { ranking }
 import ../rules/notes { Entry }
 import ../rules/yard { Case, lamp_for }
 import ../state
-import ../wording { clue_text }
+import ../wording { clue_text, span_text }
 import ./answer { is_first_click }
 import ./conclusion { Conclusion }
 import ./question { QuestionCard }
 
 // `cases` are those of the whole row. `chosen` is a question that the person has picked in place of
 // the key's own.
-pub view Keying(case: Case, cases: List<Case>, edit chosen: Question?) {
+pub view Keying(row_name: Str, case: Case, cases: List<Case>, edit chosen: Question?) {
   var last_answered: Question? = none
 
   live asked = @chosen else question_to_ask(case, cases)
@@ -27,6 +27,10 @@ pub view Keying(case: Case, cases: List<Case>, edit chosen: Question?) {
   }
 
   <section id="keying" class="plate keying" aria-label="The key" tabindex="-1">
+    <p class="whereabouts">
+      <strong>{row_name}</strong>
+      <span>{span_text(case.place.span, state.units)}</span>
+    </p>
     <KeepOut cases={cases}/>
     if @asked is some(question) {
       <QuestionCard
