@@ -295,6 +295,88 @@ test "a warning that was lifted before a turn doesn't come back after it" {
   expect is_amber(tab)
 }
 
+fn take_sample(tab: BrowserTab, jar: Question) {
+  choose(tab, jar)
+  tab.click("I've taken the sample")
+}
+
+// Reads the only jar that's waiting from before a turn.
+fn read_old_jar(tab: BrowserTab, label: Str) {
+  tab.click("Read it")
+  tab.click(css("dialog .choice[aria-label='{label}']"))
+}
+
+fn withdraw_reheat_result(tab: BrowserTab) {
+  for label in ["Reread reheat jars", "Withdraw the result"] { tab.click(label) }
+}
+
+fn order(tab: BrowserTab) -> Text { tab.texts(css(".bay[aria-pressed=true] .bay-order"))[0] }
+
+test "reading a jar doesn't lift the warning that the row was turned under" {
+  set_time_limit(120s)
+  tab = open_tab("/")
+  take_sample(tab, :jar_smell)
+  observe(tab, [:streams, :vent_steam])
+  record(tab, [(:core, "79"), (:edge, "79")])
+  turn(tab)
+  expect remedies(tab, "Finding before turn 1") == ["Remedy Do not turn it"]
+
+  read_old_jar(tab, "Ammonia")
+  expect tab.texts(css(".filed strong")) == ["0–40 m · Leading: Excess nitrogen"]
+  expect carries_a_warning(tab)
+  tab.reload()
+  observe(tab, [:ammonia])
+  expect carries_a_warning(tab) and order(tab) == "Do not turn it"
+
+  record(tab, [(:core, "60")])
+  expect is_amber(tab) and order(tab) == "Amend it, then turn it"
+  expect remedies(tab, "Finding before turn 1") == []
+  tab.click("Finding before turn 1")
+  expect tab.has_text(css(".notice"), "It was turned under a warning, so no remedy is given.")
+}
+
+// Overheating leads, unless the jars are read as None. Then Smoldering does.
+fn key_a_hot_row(tab: BrowserTab) {
+  take_sample(tab, :jar_heat)
+  record(tab, [(:core, "72"), (:height, "1.8")])
+}
+
+test "withdrawing a jar's result, or losing its sample, doesn't lift that warning either" {
+  set_time_limit(120s)
+  tab = open_tab("/")
+  key_a_hot_row(tab)
+  observe(tab, [:none_warm])
+  turn(tab)
+  withdraw_reheat_result(tab)
+  expect tab.texts(css(".filed strong")) == ["0–40 m · Leading: Overheating"]
+  expect carries_a_warning(tab)
+
+  for label in ["Read it", "The sample is lost"] { tab.click(label) }
+  expect carries_a_warning(tab)
+  record(tab, [(:core, "60")])
+  expect is_amber(tab) and remedies(tab, "Finding before turn 1") == []
+}
+
+test "a warning that a late jar raised goes with its result, unless the row was turned under it" {
+  set_time_limit(120s)
+  tab = open_tab("/")
+  key_a_hot_row(tab)
+  turn(tab)
+  expect is_amber(tab)
+  read_old_jar(tab, "None")
+  expect carries_a_warning(tab)
+
+  is_turned_again = each(false, true)
+  if is_turned_again { turn(tab) }
+  if each(true, false) {
+    withdraw_reheat_result(tab)
+  } else {
+    for label in ["Reread reheat jars", "All three"] { tab.click(label) }
+  }
+
+  expect carries_a_warning(tab) == is_turned_again and is_amber(tab) != is_turned_again
+}
+
 const when = "When it was turned"
 
 // Gives a time in the dialog that's open, and confirms it.
