@@ -28,12 +28,16 @@ pub live is_unreadable = @store.is_unreadable or (@store.found is none and @earl
 pub live units = @store.value.units
 pub live thresholds = @store.value.thresholds
 pub live windrows = @store.value.windrows
+
 pub live picked =
   @windrows.first_where(windrow => windrow.id == @last_pick.value.windrow_id) else @windrows.first()
 
 // A point in a row that has gone says nothing about the row that takes its place.
-pub live picked_point =
-  if @picked?.id == @last_pick.value.windrow_id { @last_pick.value.point } else { 0 }
+pub live picked_point = if @picked?.id == @last_pick.value.windrow_id {
+  @last_pick.value.point
+} else {
+  0
+}
 
 pub fn pick(id: Int) {
   if id != @picked?.id { pick_at(id, 0) }

@@ -11,7 +11,7 @@ import ./diagnosis {
 }
 import ./inquiry { a_telling_clue_was_foreseeable, clues_at_risk, telling_clues }
 import ./notes { Notes, Reading }
-import ./row { Row, a_warning_is_raised_or_carried }
+import ./row { Row, a_warning_is_raised_or_carried, keeps_ended_rounds }
 import ./thresholds { Thresholds }
 import ./units { Amount }
 import ./work_order { Line, is_line_for, work_order }
@@ -233,6 +233,35 @@ pub proof fn a_turn_clears_no_red_lamp(
 
   prove after.open_cases(later)[0].follows_warning
   prove after.open_cases(later)[0].notes.reading(:core) is none
+}
+
+// Nor does anything that's done afterwards, short of undoing the turn or probing every stretch. Any
+// series of changes keeps the ended rounds as `keeps_ended_rounds` says, which leaves the jars
+// free.
+pub proof fn only_probing_lifts_a_warning_turned_under(
+  before: Windrow,
+  turned: Row,
+  later: Windrow,
+  given: Moment?,
+  thresholds: Thresholds,
+  now: Moment,
+  todays: Thresholds,
+) {
+  spec round = before.row.round()
+
+  require identical(before.row.after(:turn(round, given), thresholds, now), some(turned))
+  require lamp_for(before.open_cases(thresholds)) is not :out | :lit
+  require later.row.round() > round and keeps_ended_rounds(turned.turns, later.row.turns)
+
+  claim if later.row.round() == round + 1 and lamp_for(later.open_cases(todays)) is :out | :lit {
+    every stretch in later.row.stretches { stretch.notes.answers.has(:core) }
+  }
+
+  // That round's finding never gets a remedy but "Do not turn it".
+  spec ended = later.ended_rounds()[round]
+  claim every case in ended {
+    every treated in suspects_to_treat(case, ended) { remedy(treated).order == :keep_out }
+  }
 }
 
 // A time that's given is the one that's saved. It's never in the future or out of order, and
