@@ -99,7 +99,9 @@ A suspect *stands* until an answer dismisses it. A *fragile* clue is one that tu
 - **A sign of fire outranks everything.** A burnt smell, smoke, charring, or a core or an edge at its fire threshold always raises the fire warning, gives that stretch "Do not turn it", and stops the questions in the whole row.
 - **The key never asks you to reach or dig into a row whose lamp is red.** During a fire it asks nothing, and offers no clue to collect. Under any other red lamp it leaves out just Squeeze, Texture, pH, Inside, Base and the jar samples. That doesn't count as skipping them.
 - **"Do not turn it" goes for the whole row.** While that's any stretch's remedy, the lamp is red, and no stretch is given another remedy. The lamp is red just for a sign of fire, for Smoldering in the lead, or for a warning that's carried over a turn, and it gives the first of those that applies.
-- **Recording a turn never clears a red lamp.** The warning is carried over, and other remedies are withheld, until every stretch has a new Core reading. It goes by the ended round's answers, so reading a jar from that round can raise it, or lift it without a Core reading.
+- **Recording a turn never clears a red lamp.** The warning is carried over, and other remedies are withheld, until every stretch has a new Core reading.
+- **No jar lifts a warning that the row was turned under.** That round's suspects still follow its jars, but its finding has no remedy except "Do not turn it". After a turn under any other lamp, a late jar can raise a warning, which lasts only while that round's answers raise it, unless the row is turned under it.
+- **A yard whose turns were saved without their lamps keeps its carried warnings,** and gains none, as those are filled in. Which of them a jar can still lift is only tested.
 - **Joining stretches never clears a red lamp.** One that awaits its Core reading under a carried warning can't be joined to one that has a reading.
 - **While Smoldering stands with at least a point, Record a turn isn't highlighted.** If the lamp isn't red, the caution names exactly those stretches. The lamp can still be out, and the row's card, which has no caution, can say to turn it.
 
@@ -107,7 +109,7 @@ A suspect *stands* until an answer dismisses it. A *fragile* clue is one that tu
 
 - **A turn files every observation, and carries none over.** An answer or a jar's sample changes only its own question, in the stretch and the round that it's for.
 - **A turn gets the time that you give,** or else the time when it's recorded. A given time is refused just if it's in the future, isn't later than the row's previous turn, or is before the minute of an answer or a sample that the turn would file. For a jar, that's when it was filled, and not when it was read. A refused turn changes nothing.
-- **An ended round keeps its turn's time, and the thresholds that were in force when that was recorded,** and is diagnosed by those. A jar that was filled in it can still be read, and none of its other answers can change.
+- **An ended round keeps its turn's time and lamp, and the thresholds that were in force when that was recorded,** and is diagnosed by those thresholds. A jar that was filled in it can still be read, and none of its other answers can change.
 - **Undoing a turn brings back that round as it's filed,** and leaves the earlier turns alone. It's refused if there's no turn, or anything has been observed since, and otherwise only by the next rule.
 - **A turn or an undo that another tab has overtaken is refused,** with the true reason. That's proved only where the row has been removed, or has more or fewer turns than when you were asked. If the other tab undoes a turn and records it again, an undo isn't refused, and takes the new turn (bug 1 in REVIEWS.md).
 - **A row keeps its length, and its stretches have no gap or overlap.** A split leaves the answers on the side that was chosen, and the other side blank. A join loses no observation, and is refused just if both sides have some, or if only one has been probed since a turn under a warning. Neither touches another stretch.
@@ -147,7 +149,8 @@ It's also proved, given Stet's model of a page, that the page asks before it rec
 - The questions and the headline look for one fault in each stretch. If none fits, the key says so and names the nearest.
 - What a warning bars from the key has no Observe button in Compare either. The notebook takes its answer, but says not to go to the row for it. A jar that's already filled can be read under any lamp.
 - A turn is of the whole row, and clears even the answers that outlast it, such as age. An amber or red lamp warns, but doesn't stop a turn from being recorded.
-- While a row must not be turned, other remedies are withheld from the suspects' pages too, and from its ended rounds' findings, which carry the warning. A round that ended under a warning keeps only "Do not turn it", and has no remedy if the warning was a carried one.
+- While a row must not be turned, other remedies are withheld from the suspects' pages too, and from its ended rounds' findings, which carry the warning. A round that ended under a warning keeps only "Do not turn it", and has no remedy if the warning was a carried one, or if a jar has since taken the lead from Smoldering.
+- Earlier builds didn't save a turn's lamp. Such a round counts as turned under a warning if it leaves one, unless that takes a jar's result that was last entered after the turn. If the turn's time was given, or the warning was carried into that round, there's no telling, so it counts. A warning that a jar had already lifted stays lifted.
 - Under a carried warning, a stretch's own small lamp is red until that stretch has a Core reading.
 - Short of a red lamp, the advice for a stretch that has a leader or a remedy says to probe for hot spots whenever Smoldering stands there, even on no point, and even while its remedy waits for a telltale sign.
 - A leader without a telltale sign still names what could show one, even while a fault behind it is treated.

@@ -7,15 +7,15 @@ import ./rules/notes { Entry }
 import ./rules/row { Change, Refusal, Row, Side, WrongTime }
 import ./rules/thresholds { Thresholds }
 import ./rules/units { Amount, Units }
-import ./rules/yard { Case, Windrow }
+import ./rules/yard { Case, Windrow, read_yard }
 import ./samples { sample_yard }
 
 var opened_at = Clock.now()
 
 // Only the area `:unsent` outlasts a browser that's killed. Earlier builds saved in `:local`, and
 // their yard stands in until the first change. It's never written or erased.
-live earlier = storage.slot("yard", sample_yard(@opened_at))
-live store = storage.slot("yard", @earlier.value, area: :unsent)
+live earlier = storage.slot("yard", sample_yard(@opened_at), from_text: read_yard)
+live store = storage.slot("yard", @earlier.value, from_text: read_yard, area: :unsent)
 
 // The stretch is picked by a point in it, which a split or a join can't take away.
 data Pick { windrow_id: Int? = none, point: Amount = 0 }

@@ -11,7 +11,7 @@ import ./diagnosis {
 }
 import ./inquiry { a_telling_clue_was_foreseeable, clues_at_risk, telling_clues }
 import ./notes { Notes, Reading }
-import ./row { Row, a_warning_is_raised_or_carried, keeps_ended_rounds }
+import ./row { Row, a_warning_is_raised_or_carried, ends_under_warning, keeps_ended_rounds }
 import ./thresholds { Thresholds }
 import ./units { Amount }
 import ./work_order { Line, is_line_for, work_order }
@@ -197,13 +197,49 @@ pub proof fn nobody_is_sent_into_a_red_row(case: Case, cases: [Case], question: 
   prove not barred_questions(cases).has(question)
 }
 
-// The open round follows a warning just if the last one ended under a red lamp, as its answers now
-// stand. lamp_for says what becomes of the warning.
+// The open round follows a warning just if the last one has a red lamp, by its answers as they now
+// stand or because it was turned under one. lamp_for says what becomes of the warning.
 pub proof fn a_red_lamp_is_carried_over(windrow: Windrow, thresholds: Thresholds) {
   claim every case in windrow.open_cases(thresholds) {
     case.follows_warning
       == (windrow.ended_rounds().last() is some(ended) and lamp_for(ended) is not :out | :lit)
   }
+}
+
+// A round is filed as turned under a warning just if the lamp was red. So one that a late jar
+// raises goes by that jar's result alone.
+pub proof fn a_turn_files_its_lamp(
+  before: Windrow,
+  turned: Row,
+  given: Moment?,
+  thresholds: Thresholds,
+  now: Moment,
+) {
+  spec round = before.row.round()
+
+  require identical(before.row.after(:turn(round, given), thresholds, now), some(turned))
+
+  spec was = before.open_cases(thresholds)
+  claim turned.turns[round].was_red == some(lamp_for(was) is not :out | :lit)
+
+  prove every i, stretch in before.row.stretches {
+    was[i].signs() == stretch.notes.signs(thresholds)
+  }
+
+  prove every i, stretch in before.row.stretches {
+    was[i].awaits_probe()
+      == (ends_under_warning(before.row.turns) and not stretch.notes.answers.has(:core))
+  }
+
+  if before.row.stretches.find_where(stretch => raises_warning(stretch.notes.signs(thresholds)))
+      is some(i) {
+    prove raises_warning(was[i].signs())
+  } else if before.row.stretches.find_where(stretch => not stretch.notes.answers.has(:core))
+      is some(i) {
+    prove was[i].awaits_probe() == ends_under_warning(before.row.turns)
+  }
+
+  prove turned.turns[round].was_red == some(must_not_turn(was))
 }
 
 // Recording a turn never clears a red lamp, and nor does any change of thresholds after it.
@@ -261,6 +297,15 @@ pub proof fn only_probing_lifts_a_warning_turned_under(
   spec ended = later.ended_rounds()[round]
   claim every case in ended {
     every treated in suspects_to_treat(case, ended) { remedy(treated).order == :keep_out }
+  }
+
+  a_turn_files_its_lamp(before, turned, given, thresholds, now)
+  prove later.row.turns[round].was_red == true
+  prove ended[0].was_turned_red
+  prove lamp_for(ended) is not :out | :lit
+  if later.row.round() == round + 1 {
+    a_warning_is_raised_or_carried(later.row.turns)
+    prove every case in later.open_cases(todays) { case.follows_warning }
   }
 }
 

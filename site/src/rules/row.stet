@@ -13,15 +13,21 @@ pub data Span { from: Amount, to: Amount } where from < to
 pub data Stretch { span: Span, notes: Notes }
 
 // A round that has ended. It keeps the thresholds that it was filed with, so that its finding stays
-// as it was.
-pub data Turn { at: Moment, thresholds: Thresholds, stretches: List<Stretch> }
+// as it was. `was_red` says that the lamp was red as the turn was recorded, which its answers can't
+// tell once a jar has been read. Earlier builds didn't save it.
+pub data Turn {
+  at: Moment,
+  thresholds: Thresholds,
+  stretches: List<Stretch>,
+  was_red: Bool? = none,
+}
 
-// Whether the last of these rounds ended under a red lamp. One that raised no warning of its own,
-// and left a core unprobed, ended as the one before it did. The panel asks this of every row, so it
-// looks no further back than it has to.
+// Whether the last of these rounds leaves a warning. One that has no warning of its own, and left a
+// core unprobed, ends as the one before it did. The panel asks this of every row, so it looks no
+// further back than it has to.
 pub fn ends_under_warning(turns: [Turn]) -> Bool {
-  turns.last_where(turn => raised_warning(turn) or was_probed(turn)) is some(deciding)
-    and raised_warning(deciding)
+  turns.last_where(turn => has_warning(turn) or are_probed(turn.stretches)) is some(deciding)
+    and has_warning(deciding)
 }
 
 pub proof fn a_warning_is_raised_or_carried(turns: [Turn]) {
@@ -29,16 +35,26 @@ pub proof fn a_warning_is_raised_or_carried(turns: [Turn]) {
 
   spec last = turns[turns.size - 1]
   claim ends_under_warning(turns)
-    == (raised_warning(last)
-      or (not was_probed(last) and ends_under_warning(turns[..turns.size - 1])))
+    == (last.was_red == true or is_red(last.stretches, last.thresholds, turns[..turns.size - 1]))
 }
 
-fn raised_warning(turn: Turn) -> Bool {
-  turn.stretches.any(stretch => raises_warning(stretch.notes.signs(turn.thresholds)))
+// A late jar can raise a warning, but can't lift one that the row was turned under.
+fn has_warning(turn: Turn) -> Bool {
+  turn.was_red == true or raise_warning(turn.stretches, turn.thresholds)
 }
 
-fn was_probed(turn: Turn) -> Bool {
-  turn.stretches.all(stretch => stretch.notes.answers.has(:core))
+// Whether these stretches have a red lamp, in the round that follows the earlier turns.
+fn is_red(stretches: [Stretch], thresholds: Thresholds, earlier: [Turn]) -> Bool {
+  raise_warning(stretches, thresholds)
+    or (not are_probed(stretches) and ends_under_warning(earlier))
+}
+
+fn raise_warning(stretches: [Stretch], thresholds: Thresholds) -> Bool {
+  stretches.any(stretch => raises_warning(stretch.notes.signs(thresholds)))
+}
+
+fn are_probed(stretches: [Stretch]) -> Bool {
+  stretches.all(stretch => stretch.notes.answers.has(:core))
 }
 
 // Where and when something was observed. `round` is the number of turns that came before.
@@ -74,6 +90,50 @@ pub type Row { pub readonly stretches: List<Stretch>, pub readonly turns: List<T
 
 pub Row is Json
 
+// Fills in `was_red` where it wasn't saved. A round that leaves a warning is taken to have been
+// turned under it, unless it takes a late jar to raise it. So every lamp stays as it is.
+pub fn Row.with_lamps(self) -> Row {
+  claim identical(result.stretches, @stretches) and result.turns.size == @turns.size
+  claim every i, turn in result.turns { is_filled_in(@turns[i], turn) }
+  claim ends_under_warning(result.turns) == ends_under_warning(@turns)
+
+  var turns = List<Turn>()
+  for round, turn in @turns {
+    invariant turns.size == round and (every i, done in turns { is_filled_in(@turns[i], done) })
+    invariant ends_under_warning(turns) == ends_under_warning(@turns[..round])
+
+    was_red = turn.was_red
+      else (is_red(turn.stretches, turn.thresholds, turns)
+        and is_red(without_late_results(turn), turn.thresholds, turns))
+    turns.push(Turn { ..turn, was_red })
+    proof a_warning_is_raised_or_carried(turns)
+    proof a_warning_is_raised_or_carried(@turns[..round + 1])
+  }
+
+  Row { stretches: @stretches, turns }
+}
+
+spec fn is_filled_in(saved: Turn, turn: Turn) -> Bool {
+  turn.was_red is some(was_red)
+    and identical(turn, Turn { ..saved, was_red: saved.was_red else was_red })
+}
+
+// A time on the minute may have been given, and recorded long after, so no result is surely late.
+fn without_late_results(turn: Turn) -> List<Stretch> {
+  var stretches = turn.stretches
+  if turn.at == turn.at.round_down(1m) { return stretches }
+
+  for edit stretch in stretches {
+    for jar in stretch.notes.jars.keys() {
+      if stretch.notes.answers.get(jar) is some(answer) and answer.at > turn.at {
+        stretch.notes.enter(:withdraw(jar), turn.at)
+      }
+    }
+  }
+
+  stretches
+}
+
 // There is no gap between the stretches, and no overlap.
 fn cover_a_row(stretches: [Stretch]) -> Bool {
   stretches.size > 0
@@ -83,11 +143,12 @@ fn cover_a_row(stretches: [Stretch]) -> Bool {
 
 fn end_of(stretches: [Stretch]) -> Amount? { stretches.last()?.span.to }
 
-// While a round stays ended, it keeps its time, its thresholds, its stretches and every answer but
-// its jars'.
+// While a round stays ended, it keeps its time, its lamp, its thresholds, its stretches and every
+// answer but its jars'.
 pub spec fn keeps_ended_rounds(before: [Turn], after: [Turn]) -> Bool {
   every round in 0..min(before.size, after.size) {
     after[round].at == before[round].at
+      and after[round].was_red == before[round].was_red
       and identical(after[round].thresholds, before[round].thresholds)
       and after[round].stretches.size == before[round].stretches.size
       and (every i, was in before[round].stretches {
@@ -152,6 +213,7 @@ pub fn Row.enter(edit self, place: Place, entry: Entry, now: Moment) {
 // All that has changed is what concerns the jars that had been filled on one stretch.
 spec fn differs_only_in_jars(before: Turn, after: Turn, span: Span) -> Bool {
   after.at == before.at
+    and after.was_red == before.was_red
     and identical(after.thresholds, before.thresholds)
     and after.stretches.size == before.stretches.size
     and (every i, was in before.stretches {
@@ -280,7 +342,13 @@ pub fn Row.turn(edit self, round: Size, given: Moment?, thresholds: Thresholds, 
   claim if fails { identical(self, old self) }
 
   // Everything that was observed is filed, and none of it is carried over.
-  spec filed = Turn { at: given else now, thresholds, stretches: old @stretches }
+  spec filed = Turn {
+    at: given else now,
+    thresholds,
+    stretches: old @stretches,
+    was_red: is_red(old @stretches, thresholds, old @turns),
+  }
+
   claim if succeeds { identical(@turns, old @turns + [filed]) }
   claim if succeeds {
     every stretch in @stretches { identical(stretch.notes, Notes()) }
@@ -291,7 +359,8 @@ pub fn Row.turn(edit self, round: Size, given: Moment?, thresholds: Thresholds, 
 
   @check_open(round)
   if given is some(at) { @check_time(at, now) }
-  @turns.push(Turn { at: given else now, thresholds, stretches: @stretches })
+  was_red = is_red(@stretches, thresholds, @turns)
+  @turns.push(Turn { at: given else now, thresholds, stretches: @stretches, was_red })
   @stretches = @stretches.map(stretch => Stretch { span: stretch.span, notes: Notes() })
 }
 

@@ -46,6 +46,14 @@ pub type Yard {
 
 pub Yard is Json
 
+// This isn't a new version with an `upgrade`, since a tab that still has an earlier build couldn't
+// read that, and would save the sample rows over it.
+pub fn read_yard(saved: Str) -> Yard? {
+  yard = try json.try_decode<Yard>(saved)
+  windrows = yard.windrows.map(windrow => Windrow { ..windrow, row: windrow.row.with_lamps() })
+  Yard { ..yard, windrows }
+}
+
 pub fn Yard.new() -> Yard { Yard {} }
 
 // Returns the new row's id. No id is used twice, so a stale entry can't land on a newer row.
@@ -134,20 +142,22 @@ fn Yard.index_of(self, id: Int) -> Size {
 }
 
 // One stretch in one round, which is all that a diagnosis ever gets to see. `follows_warning` says
-// that the round before ended under a red lamp, which bears on the lamp and on no suspect.
+// that the round before leaves a warning, and `was_turned_red` that this one was turned under a red
+// lamp. Both bear on the lamp, and on no suspect.
 pub data Case {
   windrow_id: Int,
   place: Place,
   notes: Notes,
   thresholds: Thresholds,
   follows_warning: Bool,
+  was_turned_red: Bool,
 }
 
 pub fn Case.signs(self) -> List<Sign> { @notes.signs(@thresholds) }
 
 pub fn Case.clues_at_risk(self) -> List<Question> { inquiry.clues_at_risk(@notes, @thresholds) }
 
-fn Case.awaits_probe(self) -> Bool { @follows_warning and not @notes.answers.has(:core) }
+pub fn Case.awaits_probe(self) -> Bool { @follows_warning and not @notes.answers.has(:core) }
 
 // There is a case for each stretch, with that stretch's notes and no others.
 spec fn are_cases_of(cases: [Case], id: Int, round: Size, stretches: [Stretch]) -> Bool {
@@ -164,8 +174,9 @@ pub fn Windrow.open_cases(self, thresholds: Thresholds) -> List<Case> {
   claim are_cases_of(result, @id, @row.turns.size, @row.stretches)
   claim every case in result { identical(case.thresholds, thresholds) }
   claim every case in result { case.follows_warning == ends_under_warning(@row.turns) }
+  claim every case in result { not case.was_turned_red }
 
-  @cases(@row.round(), @row.stretches, thresholds, ends_under_warning(@row.turns))
+  @cases(@row.round(), @row.stretches, thresholds, ends_under_warning(@row.turns), false)
 }
 
 // The cases of each round that has ended, from the earliest.
@@ -174,6 +185,7 @@ pub fn Windrow.ended_rounds(self) -> List<List<Case>> {
   claim every round, cases in result {
     are_cases_of(cases, @id, round, @row.turns[round].stretches)
       and (every case in cases { identical(case.thresholds, @row.turns[round].thresholds) })
+      and (every case in cases { case.was_turned_red == (@row.turns[round].was_red == true) })
   }
 
   // A round follows a warning just if the one before it ended under a red lamp.
@@ -193,7 +205,9 @@ pub fn Windrow.ended_rounds(self) -> List<List<Case>> {
 
     proof a_warning_is_raised_or_carried(@row.turns[..round + 1])
     follows_warning = rounds.last() is some(before) and must_not_turn(before)
-    rounds.push(@cases(round, turn.stretches, turn.thresholds, follows_warning))
+    rounds.push(
+      @cases(round, turn.stretches, turn.thresholds, follows_warning, turn.was_red == true)
+    )
   }
 
   rounds
@@ -205,6 +219,7 @@ fn Windrow.cases(
   stretches: [Stretch],
   thresholds: Thresholds,
   follows_warning: Bool,
+  was_turned_red: Bool,
 ) -> List<Case> {
   stretches.map(stretch => Case {
     windrow_id: @id,
@@ -212,12 +227,13 @@ fn Windrow.cases(
     notes: stretch.notes,
     thresholds,
     follows_warning,
+    was_turned_red,
   })
 }
 
 // The machine turns the whole row, so one stretch that must not be turned speaks for them all.
 pub fn must_not_turn(cases: [Case]) -> Bool {
-  cases.any(case => raises_warning(case.signs()) or case.awaits_probe())
+  cases.any(case => case.was_turned_red or raises_warning(case.signs()) or case.awaits_probe())
 }
 
 pub table Lamp | label: Str {
@@ -231,23 +247,23 @@ pub table Lamp | label: Str {
 pub fn lamp_for(cases: [Case]) -> Lamp {
   spec is_burning = any case in cases { shows_fire(case.signs()) }
   spec is_suspected = any case in cases { verdict(case.signs()).suspect() == :smoldering }
-  spec is_unprobed = any case in cases {
-    case.follows_warning and case.notes.reading(:core) is none
+  spec is_carried = any case in cases {
+    case.was_turned_red or (case.follows_warning and case.notes.reading(:core) is none)
   }
 
   claim (result == :fire) == is_burning
   claim (result == :smoldering) == (is_suspected and not is_burning)
-  claim (result == :carried) == (is_unprobed and not is_suspected and not is_burning)
+  claim (result == :carried) == (is_carried and not is_suspected and not is_burning)
   claim (result == :out)
     == (not is_suspected
-      and not is_unprobed
+      and not is_carried
       and (every case in cases {
         case.clues_at_risk().is_empty() and not shows_fire(case.signs())
       }))
 
   if cases.any(case => shows_fire(case.signs())) { return :fire }
   if cases.any(case => raises_warning(case.signs())) { return :smoldering }
-  if cases.any(case => case.awaits_probe()) { return :carried }
+  if cases.any(case => case.was_turned_red or case.awaits_probe()) { return :carried }
   if cases.any(case => not case.clues_at_risk().is_empty()) { :lit } else { :out }
 }
 

@@ -42,7 +42,11 @@ pub view Finding(windrow: Windrow, cases: List<Case>, turned_at: Moment? = none,
       <p class="notice">
         "This is the row as it was before the turn of {locale.date_time(moment)}."
         if lamp_for(cases) == :carried {
-          " It was still under an earlier warning, so no remedy is given."
+          if cases.any(case => case.awaits_probe()) {
+            " It was still under an earlier warning, so no remedy is given."
+          } else {
+            " It was turned under a warning, so no remedy is given."
+          }
         }
       </p>
     } else {

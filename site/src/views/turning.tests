@@ -1,4 +1,4 @@
-import test_tabs { BrowserTab, css, open_blank_tab, open_tab, role, wait }
+import test_tabs { BrowserTab, TabStorageArea, css, open_blank_tab, open_tab, role, wait }
 import ../key/questions { Question }
 import ../helpers {
   choose, key_a_sound_row, observe, pick_row, pick_stretch, prompt, record, remedies, split_in_half,
@@ -375,6 +375,30 @@ test "a warning that a late jar raised goes with its result, unless the row was 
   }
 
   expect carries_a_warning(tab) == is_turned_again and is_amber(tab) != is_turned_again
+}
+
+// A build that didn't save a turn's lamp saved these. On Unread and Lifted, Smoldering led at the
+// turn and a Sealed jar of Ammonia would end that. On the rest it leads by Reheat jars that were
+// read as None: before the turn, between its given time and its recording, or after it.
+const earlier_warnings: Str = embed "../golden/warnings.json"
+
+fn red_rows(tab: BrowserTab) -> List<Text> { tab.texts(css(".bay:has(.lamp.carried) strong")) }
+
+test "an earlier build's yard opens with the lamps it had, and a jar then lifts only a late warning" {
+  set_time_limit(120s)
+  tab = open_tab("/")
+  tab.store(each(TabStorageArea.local, TabStorageArea.unsent), "yard", earlier_warnings)
+  tab.reload()
+  expect red_rows(tab) == ["Unread", "Read first", "Backdated", "Read late", "Turned twice"]
+
+  read_old_jar(tab, "Ammonia")
+  for name in ["Read first", "Backdated", "Read late", "Turned twice"] {
+    pick_row(tab, name)
+    withdraw_reheat_result(tab)
+  }
+
+  tab.reload()
+  expect red_rows(tab) == ["Unread", "Read first", "Backdated", "Turned twice"]
 }
 
 const when = "When it was turned"
