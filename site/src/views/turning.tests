@@ -456,6 +456,28 @@ test "a slip in the time is corrected by undoing the turn and recording it again
   expect earlier_turns(tab) == ["Before turn 1, on Mar 1, 2027, 10:15 AM"]
 }
 
+test "an undo is refused if another tab has corrected that turn, and works when it's asked afresh" {
+  set_time_limit(120s)
+  tab = open_tab("/")
+  other = open_tab("/")
+  observe(tab, [:streams])
+  wait(6h)
+  turn_at(tab, "2027-03-01T11:30")
+  tab.click("Undo the last turn")
+  for label in ["Undo the last turn", "Undo it"] { other.click(label) }
+  turn_at(other, "2027-03-01T10:15")
+  tab.click("Undo it")
+  for shown in [tab, other] {
+    expect earlier_turns(shown) == ["Before turn 1, on Mar 1, 2027, 10:15 AM"]
+  }
+
+  expect tab.has_text(css(".toast"), "A turn of the row has been undone since then.")
+  tab.click("Undo the last turn")
+  expect tab.has_text(css("dialog"), "Undo the turn of Row 1 on Mar 1, 2027, 10:15 AM?")
+  tab.click("Undo it")
+  expect earlier_turns(other) == [] and other.is_visible("Withdraw Squeeze")
+}
+
 test "the dialog opens on the present, and if that's left alone the turn is dated as it's confirmed" {
   tab = open_tab("/")
   wait(6h)
