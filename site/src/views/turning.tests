@@ -478,6 +478,44 @@ test "an undo is refused if another tab has corrected that turn, and works when 
   expect earlier_turns(other) == [] and other.is_visible("Withdraw Squeeze")
 }
 
+type Meanwhile = undo | turn | read_jar
+
+// The model numbers each turn as it's recorded. The clock stands still, so a turn that's recorded
+// again has the same time and the same answers, and is still another turn.
+test "whatever another tab does meanwhile, an undo removes the turn that it asked about, or none" {
+  set_time_limit(120s)
+  tab = open_tab("/")
+  other = open_tab("/")
+  take_sample(tab, :jar_smell)
+  turn(tab)
+  tab.click("Undo the last turn")
+
+  var turns: List<Int> = [0], is_read = false
+  for number in 1..=each(2, 3) {
+    match each(Meanwhile.undo, Meanwhile.turn, Meanwhile.read_jar) {
+      :undo => {
+        _ = turns.pop() else return
+        for label in ["Undo the last turn", "Undo it"] { other.click(label) }
+      }
+      :turn => {
+        turn(other)
+        turns.push(number)
+      }
+      :read_jar => {
+        if turns.is_empty() or is_read { return }
+        read_old_jar(other, "Sour")
+        is_read = true
+      }
+    }
+  }
+
+  tab.click("Undo it")
+  is_still_last = turns.last() == 0
+  expect earlier_turns(other).size == if is_still_last { 0 } else { turns.size }
+  expect tab.count(css(".toast"), showing: "Nothing was changed.")
+    == if is_still_last { 0 } else { 1 }
+}
+
 test "the dialog opens on the present, and if that's left alone the turn is dated as it's confirmed" {
   tab = open_tab("/")
   wait(6h)
