@@ -110,8 +110,9 @@ A suspect *stands* until an answer dismisses it. A *fragile* clue is one that tu
 - **A turn files every observation, and carries none over.** An answer or a jar's sample changes only its own question, in the stretch and the round that it's for.
 - **A turn gets the time that you give,** or else the time when it's recorded. A given time is refused just if it's in the future, isn't later than the row's previous turn, or is before the minute of an answer or a sample that the turn would file. For a jar, that's when it was filled, and not when it was read. A refused turn changes nothing.
 - **An ended round keeps its turn's time and lamp, and the thresholds that were in force when that was recorded,** and is diagnosed by those thresholds. A jar that was filled in it can still be read, and none of its other answers can change.
-- **Undoing a turn brings back that round as it's filed,** and leaves the earlier turns alone. It's refused if there's no turn, or anything has been observed since, and otherwise only by the next rule.
-- **A turn or an undo that another tab has overtaken is refused,** with the true reason. That's proved only where the row has been removed, or has more or fewer turns than when you were asked. If the other tab undoes a turn and records it again, an undo isn't refused, and takes the new turn (bug 1 in REVIEWS.md).
+- **Undoing a turn brings back that round as it's filed,** and leaves the earlier turns alone. It's refused if there's no turn, or anything has been observed since, and otherwise only by the next two rules.
+- **A turn or an undo that another tab has overtaken is refused,** with the true reason. That's where the row has been removed, or has more or fewer turns than when you were asked.
+- **An undo removes only the turn that it names.** It's refused if that turn has been undone and recorded again, even for the same time. That it names the turn in its question is only tested.
 - **A row keeps its length, and its stretches have no gap or overlap.** A split leaves the answers on the side that was chosen, and the other side blank. A join loses no observation, and is refused just if both sides have some, or if only one has been probed since a turn under a warning. Neither touches another stretch.
 - **An answer, a turn, an undo, a split or a join reaches only its own row,** and changes nothing if it's refused. Adding, renaming or removing a row leaves the others alone, and no row's id is used twice.
 - **Saving thresholds, units, a name or contents changes just those that were edited.** That the forms report their edits rightly is only tested.

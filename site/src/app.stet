@@ -13,13 +13,13 @@ import ./views/turning { TurnDialog }
 
 // No turn is recorded or undone, and no row removed, without asking first.
 claim before state.turn(_, _) { turning.is_confirmed returned true }
-claim before state.undo_turn(_) { dialog.confirm returned true }
+claim before state.undo_turn(_, _) { dialog.confirm returned true }
 claim before state.remove_row(_) { dialog.confirm returned true }
 
 // Nor can other code go around those three, and have the yard do it.
 claim before Yard.change_row(_, _, change, _) {
   (change is not :turn(_, _) or turning.is_confirmed returned true)
-    and (change is not :undo_turn(_) or dialog.confirm returned true)
+    and (change is not :undo_turn(_, _) or dialog.confirm returned true)
 }
 
 claim before Yard.remove(_, _) { dialog.confirm returned true }

@@ -4,7 +4,7 @@ import storage
 import widgets/toasts
 import ./rules/edited { Edited }
 import ./rules/notes { Entry }
-import ./rules/row { Change, Refusal, Row, Side, WrongTime }
+import ./rules/row { Change, Refusal, Row, Side, Turn, WrongTime }
 import ./rules/thresholds { Thresholds }
 import ./rules/units { Amount, Units }
 import ./rules/yard { Case, Windrow, read_yard }
@@ -68,7 +68,9 @@ pub fn turn(windrow: Windrow, at: Moment?) -> WrongTime? {
   change_row(windrow.id, :turn(windrow.row.round(), at))
 }
 
-pub fn undo_turn(windrow: Windrow) { change_row(windrow.id, :undo_turn(windrow.row.round())) }
+pub fn undo_turn(windrow: Windrow, last: Turn) {
+  change_row(windrow.id, :undo_turn(windrow.row.round(), last.serial))
+}
 
 pub fn split(case: Case, cut: Amount, observed_on: Side) {
   change_row(case.windrow_id, :split(case.place.span, cut, observed_on))

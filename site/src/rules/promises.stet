@@ -11,7 +11,7 @@ import ./diagnosis {
 }
 import ./inquiry { a_telling_clue_was_foreseeable, clues_at_risk, telling_clues }
 import ./notes { Notes, Reading }
-import ./row { Row, a_warning_is_raised_or_carried, ends_under_warning, keeps_ended_rounds }
+import ./row { Change, Row, a_warning_is_raised_or_carried, ends_under_warning, keeps_ended_rounds }
 import ./thresholds { Thresholds }
 import ./units { Amount }
 import ./work_order { Line, is_line_for, work_order }
@@ -331,6 +331,23 @@ pub proof fn no_impossible_time_is_saved(
       }
     }
   }
+}
+
+// An undo never removes a turn that was recorded after it asked, whatever that turn's time and
+// answers. `meanwhile` is the row after any series of changes, none of which lowers `next_serial`.
+pub proof fn an_undo_removes_no_newer_turn(
+  asked: Row,
+  meanwhile: Row,
+  turned: Row,
+  given: Moment?,
+  thresholds: Thresholds,
+  now: Moment,
+) {
+  require asked.round() > 0 and meanwhile.next_serial >= asked.next_serial
+  require identical(meanwhile.after(:turn(meanwhile.round(), given), thresholds, now), some(turned))
+
+  spec undo = Change.undo_turn(asked.round(), asked.turns[asked.round() - 1].serial)
+  claim turned.after(undo, thresholds, now) is none
 }
 
 // Joining stretches never clears a red lamp, whether the warning is the round's own or was carried.

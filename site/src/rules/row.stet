@@ -14,12 +14,14 @@ pub data Stretch { span: Span, notes: Notes }
 
 // A round that has ended. It keeps the thresholds that it was filed with, so that its finding stays
 // as it was. `was_red` says that the lamp was red as the turn was recorded, which its answers can't
-// tell once a jar has been read. Earlier builds didn't save it.
+// tell once a jar has been read. Earlier builds didn't save it. `serial` tells a turn from one
+// that's recorded in its place after an undo, and is 0 in an earlier build's.
 pub data Turn {
   at: Moment,
   thresholds: Thresholds,
   stretches: List<Stretch>,
   was_red: Bool? = none,
+  serial: Int = 0,
 }
 
 // Whether the last of these rounds leaves a warning. One that has no warning of its own, and left a
@@ -76,7 +78,11 @@ pub data Observation { span: Span, question: Question, at: Moment }
 // Why the time that was given for a turn can't be right.
 pub type WrongTime = in_future | too_soon(previous_turn: Moment) | observed_since(List<Observation>)
 
-pub type Row { pub readonly stretches: List<Stretch>, pub readonly turns: List<Turn> }
+pub type Row {
+  pub readonly stretches: List<Stretch>,
+  pub readonly turns: List<Turn>,
+  pub readonly next_serial: Int = 1,
+}
   claim cover_a_row(@stretches)
   claim every turn in @turns { cover_a_row(turn.stretches) }
 
@@ -87,6 +93,10 @@ pub type Row { pub readonly stretches: List<Stretch>, pub readonly turns: List<T
   // These hold of any method that's added later, too.
   claim every method { keeps_ended_rounds(old @turns, @turns) }
   claim every method except [undo_turn, apply] { @turns.size >= old @turns.size }
+
+  // So not even an undone turn's serial is used again.
+  claim every turn in @turns { turn.serial < @next_serial }
+  claim every method { @next_serial >= old @next_serial }
 
 pub Row is Json
 
@@ -110,7 +120,7 @@ pub fn Row.with_lamps(self) -> Row {
     proof a_warning_is_raised_or_carried(@turns[..round + 1])
   }
 
-  Row { stretches: @stretches, turns }
+  Row { ..self, turns }
 }
 
 spec fn is_filled_in(saved: Turn, turn: Turn) -> Bool {
@@ -143,11 +153,12 @@ fn cover_a_row(stretches: [Stretch]) -> Bool {
 
 fn end_of(stretches: [Stretch]) -> Amount? { stretches.last()?.span.to }
 
-// While a round stays ended, it keeps its time, its lamp, its thresholds, its stretches and every
-// answer but its jars'.
+// While a round stays ended, it keeps its time, its serial, its lamp, its thresholds, its stretches
+// and every answer but its jars'.
 pub spec fn keeps_ended_rounds(before: [Turn], after: [Turn]) -> Bool {
   every round in 0..min(before.size, after.size) {
     after[round].at == before[round].at
+      and after[round].serial == before[round].serial
       and after[round].was_red == before[round].was_red
       and identical(after[round].thresholds, before[round].thresholds)
       and after[round].stretches.size == before[round].stretches.size
@@ -213,6 +224,7 @@ pub fn Row.enter(edit self, place: Place, entry: Entry, now: Moment) {
 // All that has changed is what concerns the jars that had been filled on one stretch.
 spec fn differs_only_in_jars(before: Turn, after: Turn, span: Span) -> Bool {
   after.at == before.at
+    and after.serial == before.serial
     and after.was_red == before.was_red
     and identical(after.thresholds, before.thresholds)
     and after.stretches.size == before.stretches.size
@@ -347,6 +359,7 @@ pub fn Row.turn(edit self, round: Size, given: Moment?, thresholds: Thresholds, 
     thresholds,
     stretches: old @stretches,
     was_red: is_red(old @stretches, thresholds, old @turns),
+    serial: old @next_serial,
   }
 
   claim if succeeds { identical(@turns, old @turns + [filed]) }
@@ -360,7 +373,15 @@ pub fn Row.turn(edit self, round: Size, given: Moment?, thresholds: Thresholds, 
   @check_open(round)
   if given is some(at) { @check_time(at, now) }
   was_red = is_red(@stretches, thresholds, @turns)
-  @turns.push(Turn { at: given else now, thresholds, stretches: @stretches, was_red })
+  @turns.push(Turn {
+    at: given else now,
+    thresholds,
+    stretches: @stretches,
+    was_red,
+    serial: @next_serial,
+  })
+
+  @next_serial += 1
   @stretches = @stretches.map(stretch => Stretch { span: stretch.span, notes: Notes() })
 }
 
@@ -370,9 +391,12 @@ pub fn Row.can_undo_turn(self) -> Bool {
   not @turns.is_empty() and not @stretches.any(stretch => stretch.notes.has_evidence())
 }
 
-// Takes back the turn that began the given round, which was recorded by mistake.
-pub fn Row.undo_turn(edit self, round: Size) {
-  claim succeeds == (round == old @turns.size and (old self).can_undo_turn())
+// Takes back the turn that began the given round, if it's still the one with this serial.
+pub fn Row.undo_turn(edit self, round: Size, serial: Int) {
+  claim succeeds
+    == (round == old @turns.size
+      and (old self).can_undo_turn()
+      and (old @turns)[round - 1].serial == serial)
   claim if fails { identical(self, old self) }
   claim if succeeds {
     identical(@stretches, (old @turns)[old @turns.size - 1].stretches)
@@ -392,6 +416,7 @@ pub fn Row.undo_turn(edit self, round: Size) {
   }
 
   @check_open(round)
+  if @turns.last()?.serial != serial { fail Refusal.undone_since }
   if not @can_undo_turn() { fail Refusal.keyed_since }
   last = @turns.pop() else panic("there is a turn to undo")
   @stretches = last.stretches
@@ -489,22 +514,26 @@ pub fn Row.join(edit self, cut: Amount) {
 pub type Change =
   | enter(Place, Entry)
   | turn(round: Size, at: Moment?)
-  | undo_turn(round: Size)
+  | undo_turn(round: Size, serial: Int)
   | split(Span, cut: Amount, observed_on: Side)
   | join(cut: Amount)
 
 pub fn Row.apply(edit self, change: Change, thresholds: Thresholds, now: Moment) {
   claim if fails { identical(self, old self) }
-  claim change is :undo_turn(_) or @turns.size >= old @turns.size
+  claim change is :undo_turn(_, _) or @turns.size >= old @turns.size
 
   // No round is ended or taken back but the one that the person saw as open.
   claim @turns.size == old @turns.size
-    or (change is :turn(seen, _) | :undo_turn(seen) and seen == old @turns.size)
+    or (change is :turn(seen, _) | :undo_turn(seen, _) and seen == old @turns.size)
 
-  // If that round is no longer open, they're told the true reason.
-  claim if change is :turn(seen, _) | :undo_turn(seen) {
+  // If that round is no longer open, or the turn before it is another, they're told the true
+  // reason.
+  spec is_replaced = change is :undo_turn(asked, serial)
+    and asked == old @turns.size
+    and (old @turns).last()?.serial != serial
+  claim if change is :turn(seen, _) | :undo_turn(seen, _) {
     (fails Refusal.turned_since) == (seen < old @turns.size)
-      and (fails Refusal.undone_since) == (seen > old @turns.size)
+      and (fails Refusal.undone_since) == (seen > old @turns.size or is_replaced)
   }
 
   claim if change is :enter(seen, _) {
@@ -514,7 +543,7 @@ pub fn Row.apply(edit self, change: Change, thresholds: Thresholds, now: Moment)
   match change {
     :enter(place, entry) => @enter(place, entry, now)
     :turn(round, at) => @turn(round, at, thresholds, now)
-    :undo_turn(round) => @undo_turn(round)
+    :undo_turn(round, serial) => @undo_turn(round, serial)
     :split(span, cut, observed_on) => @split(span, cut, observed_on)
     :join(cut) => @join(cut)
   }

@@ -47,10 +47,10 @@ test "an ended round takes nothing but its own jars" {
 test "a turn can be undone until something new is observed" {
   var row = turned_row()
   row.enter(after_turn, :answer(:seen(:earthy)), now)
-  expect row.undo_turn(1) fails Refusal.keyed_since
+  expect row.undo_turn(1, row.turns[0].serial) fails Refusal.keyed_since
 
   row.enter(after_turn, :withdraw(:smell), now)
-  row.undo_turn(1)
+  row.undo_turn(1, row.turns[0].serial)
   expect signs_in(row.stretches) == [[:ammonia]] and row.turns.is_empty()
   expect row.enter(after_turn, :answer(:seen(:earthy)), now) fails Refusal.undone_since
 }
@@ -103,7 +103,7 @@ fn take_step(edit row: Row, step: Step) {
       row.enter(Place { round, span }, entry, now + 1h * round)
     }
     :turn => row.turn(row.round(), none, Thresholds.usual(), now)
-    :undo => row.undo_turn(row.round())
+    :undo => row.undo_turn(row.round(), row.turns.last()?.serial else 0)
     :split(cut, side) => row.split(row.stretches[Int(cut) % row.stretches.size].span, cut, side)
     :join(stretch) => row.join(row.stretches[Int(stretch) % row.stretches.size].span.from)
   }

@@ -136,6 +136,6 @@ action ask_to_undo(windrow: Windrow) {
     decline: "Keep it",
     is_destructive: true,
   ) {
-    state.undo_turn(windrow)
+    state.undo_turn(windrow, last)
   }
 }
