@@ -1,4 +1,4 @@
-import test_tabs { css, open_tab, wait }
+import test_tabs { BrowserTab, css, open_tab, wait }
 import ../helpers { add_row, choose, observe, pick_row, pick_stretch, remedies, turn }
 
 with test_tabs
@@ -75,6 +75,36 @@ test "an ended round's finding says which jars are waiting, and which clues were
     "Reheat jars",
     "Smell · Crust · Seepage · Vapor · Life · Squeeze · Texture · Core · Edge · Oxygen · pH · Inside · Base · Sealed jar",
   ]
+}
+
+fn when_text(tab: BrowserTab, sheet: Str) -> Text {
+  tab.click(sheet)
+  tab.texts(css(".listing dd"))[tab.texts(css(".listing dt")).find("When") else panic("no When")]
+}
+
+test "a finding dates a jar's result by its sample, whether or not the row has been turned since" {
+  tab = open_tab("/")
+  choose(tab, :jar_smell)
+  tab.click("I've taken the sample")
+  wait(23h)
+  if each(true, false) {
+    tab.click("Record a turn")
+    tab.type("When it was turned", "2027-03-01T14:00")
+    for label in ["It's been turned anyway", "Read it"] { tab.click(label) }
+    tab.click(css("dialog [aria-label=Ammonia]"))
+    expect when_text(tab, "Finding before turn 1") == "Mar 1, 2027, 9:00 AM"
+  } else {
+    observe(tab, [:jar_ammonia])
+    expect when_text(tab, "Finding") == "Mar 1, 2027, 9:00 AM"
+  }
+}
+
+test "a finding's When runs from its first observation to the sample of a jar that's been read" {
+  tab = open_tab("/")
+  pick_row(tab, "Row 4")
+  expect when_text(tab, "Finding before turn 1") == "Feb 28, 2027, 1:00 PM"
+  for label in ["Close", "Read it", "Sour"] { tab.click(label) }
+  expect when_text(tab, "Finding before turn 1") == "Feb 28, 2027, 1:00 PM to Feb 28, 2027, 2:00 PM"
 }
 
 test "on a phone, a finding shows the whole of its row's name" {
