@@ -116,6 +116,19 @@ pub fn Notes.secured_at(self, question: Question) -> Moment? {
   @jars.get(question) else @answers.get(question)?.at
 }
 
+// The earliest and the latest moment that the answers tell of.
+pub fn Notes.period(self) -> (Moment, Moment)? {
+  claim (result is none) == @answers.is_empty()
+  claim if result is some((first, last)) {
+    (every question, _ in @answers { @secured_at(question) is some(at) and first <= at <= last })
+      and (any question, _ in @answers { @secured_at(question) == first })
+      and (any question, _ in @answers { @secured_at(question) == last })
+  }
+
+  times = @answers.values().map(answer => answer.at)
+  (try times.min(), try times.max())
+}
+
 pub fn Notes.unread_jars(self) -> List<Question> {
   Question.all.filter(question => @jars.has(question) and not @answers.has(question))
 }

@@ -47,6 +47,21 @@ pub proof fn skipping_changes_no_sign(
   claim notes.after(:skip(question), now).signs(thresholds) == notes.signs(thresholds)
 }
 
+// However late a jar is read, that dates nothing later than its sample or the other observations.
+pub proof fn a_late_result_is_not_dated_late(
+  notes: Notes,
+  late: Reading,
+  now: Moment,
+  limit: Moment,
+) {
+  require notes.jars.has(late.question())
+  require every question: Question {
+    if notes.secured_at(question) is some(at) { at <= limit }
+  }
+
+  claim notes.after(:answer(late), now).period() is some((_, last)) and last <= limit
+}
+
 pub proof fn everyone_stands_at_first(thresholds: Thresholds, suspect: Suspect) {
   claim stands(Notes().signs(thresholds), suspect)
 }

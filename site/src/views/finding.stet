@@ -111,10 +111,10 @@ view Evidence(case: Case) {
   />
 }
 
-// The time from the first answer to the last, so that a reader can tell if they're stale.
+// The time from the first observation to the last, so that a reader can tell if they're stale.
 fn period(case: Case) -> Text {
-  times = case.notes.answers.values().map(answer => answer.at).sorted()
-  (first, last) = (locale.date_time(times[0]), locale.date_time(times[times.size - 1]))
+  (from, to) = case.notes.period() else panic("a stretch with signs has answers")
+  (first, last) = (locale.date_time(from), locale.date_time(to))
   if first == last { first } else { "{first} to {last}" }
 }
 
