@@ -110,6 +110,7 @@ A suspect *stands* until an answer dismisses it. A *fragile* clue is one that tu
 - **A turn files every observation, and carries none over.** An answer or a jar's sample changes only its own question, in the stretch and the round that it's for.
 - **A turn gets the time that you give,** or else the time when it's recorded. A given time is refused just if it's in the future, isn't later than the row's previous turn, or is before the minute of an answer or a sample that the turn would file. For a jar, that's when it was filled, and not when it was read. A refused turn changes nothing.
 - **An ended round keeps its turn's time and lamp, and the thresholds that were in force when that was recorded,** and is diagnosed by those thresholds. A jar that was filled in it can still be read, and none of its other answers can change.
+- **A finding's When runs from its earliest observation to its latest.** A jar's result is dated by its sample, however late it's read, and a jar that's unread doesn't count.
 - **Undoing a turn brings back that round as it's filed,** and leaves the earlier turns alone. It's refused if there's no turn, or anything has been observed since, and otherwise only by the next two rules.
 - **A turn or an undo that another tab has overtaken is refused,** with the true reason. That's where the row has been removed, or has more or fewer turns than when you were asked.
 - **An undo removes only the turn that it names.** It's refused if that turn has been undone and recorded again, even for the same time. That it names the turn in its question is only tested.

@@ -125,7 +125,7 @@ pub fn Notes.period(self) -> (Moment, Moment)? {
       and (any question, _ in @answers { @secured_at(question) == last })
   }
 
-  times = @answers.values().map(answer => answer.at)
+  times = @answers.keys().filter_map(question => @secured_at(question))
   (try times.min(), try times.max())
 }
 
