@@ -585,6 +585,42 @@ test "a time that's half typed is refused, and the rest of it stays in the field
   expect earlier_turns(tab) == ["Before turn 1, on Feb 1, 2027, 9:00 AM"]
 }
 
+type Segment = month | day | year | hour | minute
+
+// Presses each key in one part of the field. Chromium fills in a lone 0 as the focus leaves it.
+fn type_in(tab: BrowserTab, segment: Segment, keys: [Str]) {
+  tab.focus("Not yet")
+  tab.focus(when)
+  for _ in 0..Int(segment) { tab.press("right") }
+  for key in keys { tab.press(key) }
+}
+
+// It's 3 PM on March 12.
+fn open_on_the_twelfth() -> BrowserTab {
+  tab = open_tab("/")
+  wait(11 * 24h + 6h)
+  tab
+}
+
+test "the button refuses a lone 0, and takes the time once it's been typed in full" {
+  set_time_limit(120s)
+  (segment, digit, dated) = each(
+    (Segment.day, "9", "Mar 9, 2027, 3:00 PM"),
+    (Segment.month, "2", "Feb 12, 2027, 3:00 PM"),
+    (Segment.hour, "2", "Mar 12, 2027, 2:00 PM"),
+  )
+  tab = open_on_the_twelfth()
+  tab.click("Record a turn")
+  type_in(tab, segment, ["0"])
+  tab.click("It's been turned anyway")
+  expect earlier_turns(tab) == []
+  expect tab.texts(css("dialog [role=alert]")) == ["Enter the whole date and time."]
+
+  type_in(tab, segment, ["0", digit])
+  tab.click("It's been turned anyway")
+  expect earlier_turns(tab) == ["Before turn 1, on {dated}"]
+}
+
 test "the time is in the browser's own zone, whose clocks may change" {
   tab = open_blank_tab()
   tab.set_time_zone("America/Los_Angeles")
