@@ -621,6 +621,34 @@ test "the button refuses a lone 0, and takes the time once it's been typed in fu
   expect earlier_turns(tab) == ["Before turn 1, on {dated}"]
 }
 
+test "whatever is typed in any part of the time, the button does just what Enter does" {
+  set_time_limit(300s)
+  segment = each(Segment.month, Segment.day, Segment.year, Segment.hour, Segment.minute)
+  tab = open_on_the_twelfth()
+  for key in ["0", "1", "backspace"] {
+    var outcomes = List<List<Text>>()
+    for press in ["enter", "click", "tap"] {
+      tab.click("Record a turn")
+      type_in(tab, segment, [key])
+      match press {
+        "click" => tab.click("It's been turned anyway")
+        "tap" => tab.tap("It's been turned anyway")
+        else => tab.press(press)
+      }
+
+      // It's either refused with a reason, or recorded.
+      outcomes.push(tab.texts(css("dialog [role=alert], .history h3")))
+      if tab.is_visible(css("dialog")) {
+        tab.click("Not yet")
+      } else {
+        for label in ["Undo the last turn", "Undo it"] { tab.click(label) }
+      }
+    }
+
+    expect outcomes[0].size == 1 and outcomes == List.filled(3, outcomes[0])
+  }
+}
+
 test "the time is in the browser's own zone, whose clocks may change" {
   tab = open_blank_tab()
   tab.set_time_zone("America/Los_Angeles")
