@@ -136,7 +136,7 @@ It's also proved, given Stet's model of a page, that the page asks before it rec
 - That the controls pass the rules the right row, round and stretch, and that each kind of change reaches its own rule. Two tabs take random steps on two rows, and are read back against a plain model.
 - That an answer goes to the row and the stretch that the key names, and that a reload changes neither. Two tabs pick, answer and reload at random, against a plain model. A browser that lets the page save nothing still forgets the pick.
 - Saving, in one tab or two and through a killed browser, and that an earlier build's yard is carried over. A browser has no lock, so if two tabs save within a few milliseconds, one change may be lost.
-- Reading a turn's time from its field: the time zone, refusing one that's blank, half typed or skipped by the clocks, and telling whether it was left alone. So is the reason that's given for a refusal. A lone 0 gets past it (bug 3 in REVIEWS.md).
+- Reading a turn's time from its field: the time zone, refusing one that's blank, half typed or skipped by the clocks, and telling whether it was left alone. So is the reason that's given for a refusal.
 - All that the page draws and prints. That includes the work order's reasons, its asking for a Height, and that three stretches of nine faults each, the most that can show, fit the first page of A4 or Letter.
 - That the views heed the warning and the yard's own thresholds: the panel, the readout, the key, Compare, the findings, the suspects' pages and Record a turn. So is where the caution shows, and that the fire service is called just when a sign of fire has shown.
 - How a question's strength is scored. That the strongest of several equally easy ones comes first is proved.
@@ -164,7 +164,7 @@ It's also proved, given Stet's model of a page, that the page asks before it rec
 - What could confirm a leader includes a skipped clue and an unread jar. An ended round's finding names what was unanswered in that round, though only its jars can still be read.
 - A suspect's own page gives its remedy without a telltale sign. Smoldering's page, like the key and the findings, says to call the fire service only if the row shows a sign of fire.
 - A time that's left alone is never refused, even if the clock has been set back to before the previous turn. One that's changed and then changed back counts as given.
-- An observation in the same minute as the time that's given counts as before the turn. A year of under four digits is half typed, and a time that the clocks showed twice is taken as the first.
+- An observation in the same minute as the time that's given counts as before the turn. A year of under four digits is half typed, and so is a lone 0 for a day, a month or a 12-hour clock's hour. The browser fills that in when you leave it, and a press that begins after it's shown takes it. A time that the clocks showed twice is taken as the first.
 - New thresholds apply to open rounds. An ended round keeps those that it was filed with.
 - Undoing a turn reopens its round under today's thresholds, and drops any splits, joins and skips made since, which it warns of first. So a turn that's undone to correct its time is filed again with today's thresholds.
 - If two tabs edit the same field, the later save wins. Thresholds that clash with another tab's are refused.

@@ -2,11 +2,12 @@
 import icons { Icon }
 import locale
 import widgets/dialog
-import ../local_time { field_text, read_time }
+import ../local_time { BadEntry, field_text, read_time }
 import ../rules/row { Observation, Span, WrongTime }
 import ../rules/yard { Case, Windrow, is_ready_to_turn, lamp_for }
 import ../state
 import ../wording { carried_warning, caution_text, loss_text, span_text }
+import ./answer { is_first_click }
 
 data Asking { title: Text, detail: Text, is_safe: Bool, opened_at: Moment }
 
@@ -16,6 +17,11 @@ var problem: Text? = none
 
 // This is none while the time has been left alone.
 var typed: Text? = none
+
+// Whether the time was half typed as the latest click or tap on the button began, with no key
+// since. The click itself is too late to ask, since the browser fills in a lone 0 as the focus
+// leaves it.
+var was_half_typed = false
 
 pub view TurnButton(windrow: Windrow, cases: List<Case>) {
   <button class.primary={is_ready_to_turn(cases)} on.click={ask_to_turn(windrow, cases)}>
@@ -34,10 +40,15 @@ action ask_to_turn(windrow: Windrow, cases: List<Case>) {
     opened_at: Clock.now(),
   }
 
-  (@typed, @problem) = (none, none)
+  (@typed, @was_half_typed, @problem) = (none, false, none)
   on_exit(() => @asking = none)
 
   while await is_confirmed() {
+    if @was_half_typed {
+      @problem = BadEntry.incomplete.reason
+      continue
+    }
+
     given = @typed.map(text => read_time(text)) catch unread {
       @problem = unread.reason
       continue
@@ -64,7 +75,7 @@ pub view TurnDialog() {
     aria-describedby="turn-detail"
     on.close={@reply = false}
   >
-    <form novalidate on.submit={@reply = true}>
+    <form novalidate on.submit={@reply = true} on.keydown={@was_half_typed = false}>
       <h2 id="turn-title">{shown.title}</h2>
       <p id="turn-detail" class="muted">{shown.detail}</p>
 
@@ -81,7 +92,10 @@ pub view TurnDialog() {
       if @problem is some(message) { <p class="danger" role="alert">{message}</p> }
       <footer>
         <button type="button" autofocus on.click={@reply = false}>"Not yet"</button>
-        <button class={if shown.is_safe { "primary" } else { "danger" }}>
+        <button
+          class={if shown.is_safe { "primary" } else { "danger" }}
+          on.mousedown={if is_first_click(event) { @was_half_typed = @typed == "" }}
+        >
           if shown.is_safe { "It's been turned" } else { "It's been turned anyway" }
         </button>
       </footer>

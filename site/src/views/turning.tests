@@ -621,6 +621,19 @@ test "the button refuses a lone 0, and takes the time once it's been typed in fu
   expect earlier_turns(tab) == ["Before turn 1, on {dated}"]
 }
 
+test "a figure that the browser has filled in is taken by a second press, but not a double click" {
+  set_time_limit(120s)
+  tab = open_on_the_twelfth()
+  tab.click("Record a turn")
+
+  // Enter puts the reason up first, so that the button doesn't move between the two presses.
+  type_in(tab, :day, ["0", "enter"])
+  tab.double_click("It's been turned anyway")
+  expect earlier_turns(tab) == [] and tab.value(when) == "2027-03-01T15:00"
+  if each(true, false) { tab.click("It's been turned anyway") } else { tab.press("enter") }
+  expect earlier_turns(tab) == ["Before turn 1, on Mar 1, 2027, 3:00 PM"]
+}
+
 test "whatever is typed in any part of the time, the button does just what Enter does" {
   set_time_limit(300s)
   segment = each(Segment.month, Segment.day, Segment.year, Segment.hour, Segment.minute)
