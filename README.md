@@ -11,8 +11,13 @@ One round's answers can't show whether a row ever got hot. So the key finds **Co
 - **Amounts are estimates.** They take a stretch to hold its length times its Height squared, whatever its real shape.
 - **A dismissed suspect is never treated,** even if one of its telltale signs was seen. So where one fault's sign rules out another that's really there, key the row again after the turn. Only "Do not turn it" is given regardless, on a sign of fire.
 - **The lamp doesn't wait for clues that could only contradict the finding.** It goes out when no clue left could tell the standing suspects apart. If a jar then dismisses them all, the rest may be lost.
-- **An observation is dated when you enter or change it.** So one that you made before a turn, but typed in after it, bars that turn's true time just as a later one does.
-- **There is no backup.** The yard is only in this browser, which holds about 5,000 keyed stretches. One that can't be read is set aside at the next save, and the page has no way to bring it back.
+- **The caution about Smoldering is only for the open round,** and isn't on a row's card or an old sheet. A turn doesn't carry it, or a tie with Smoldering. The order to move a stretch to the curing pile has no job to probe first.
+- **Short of a sign of fire, one answer can dismiss Smoldering.**
+- **An undone round is judged afresh,** by its answers and today's thresholds, so its warning may go.
+- **After two blank stretches are joined, one Core reading serves** to lift a carried warning.
+- **A turn's time can't be earlier than an observation's entry,** even if you made the observation before the turn. Nor can it be corrected once the row is keyed again.
+- **Names that differ only in spacing are accepted,** and the sample rows aren't marked as samples.
+- **There is no backup, and nothing warns before the yard is full.** The yard is only in this browser, which holds a few thousand keyed stretches. One that can't be read is set aside at the next save, and the page has no way to bring it back.
 
 ## Using it
 
@@ -100,10 +105,10 @@ A suspect *stands* until an answer dismisses it. A *fragile* clue is one that tu
 - **The key never asks you to reach or dig into a row whose lamp is red.** During a fire it asks nothing, and offers no clue to collect. Under any other red lamp it leaves out just Squeeze, Texture, pH, Inside, Base and the jar samples. That doesn't count as skipping them.
 - **"Do not turn it" goes for the whole row.** While that's any stretch's remedy, the lamp is red, and no stretch is given another remedy. The lamp is red just for a sign of fire, for Smoldering in the lead, or for a warning that's carried over a turn, and it gives the first of those that applies.
 - **Recording a turn never clears a red lamp.** The warning is carried over, and other remedies are withheld, until every stretch has a new Core reading.
-- **No jar lifts a warning that the row was turned under.** That round's suspects still follow its jars, but its finding has no remedy except "Do not turn it". After a turn under any other lamp, a late jar can raise a warning, which lasts only while that round's answers raise it, unless the row is turned under it.
-- **A yard whose turns were saved without their lamps keeps its carried warnings,** and gains none, as those are filled in. Which of them a jar can still lift is only tested.
+- **No jar lifts a warning that the row was turned under.** Only the Core readings do, or undoing the turn. That round's suspects still follow its jars, but its finding has no remedy except "Do not turn it". After a turn under any other lamp, a late jar can raise a warning, which lasts only while that round's answers raise it, unless the row is turned under it.
+- **A row that an earlier build saved opens with a carried warning just if it had one.** Which of those a jar can still lift is only tested, and so is that the page reads every row this way.
 - **Joining stretches never clears a red lamp.** One that awaits its Core reading under a carried warning can't be joined to one that has a reading.
-- **While Smoldering stands with at least a point, Record a turn isn't highlighted.** If the lamp isn't red, the caution names exactly those stretches. The lamp can still be out, and the row's card, which has no caution, can say to turn it.
+- **While Smoldering stands with at least a point, Record a turn isn't highlighted.** If the lamp isn't red, the caution names exactly those stretches. The lamp can still be out.
 
 ### Turns, stretches and rows
 
@@ -118,7 +123,7 @@ A suspect *stands* until an answer dismisses it. A *fragile* clue is one that tu
 - **An answer, a turn, an undo, a split or a join reaches only its own row,** and changes nothing if it's refused. Adding, renaming or removing a row leaves the others alone, and no row's id is used twice.
 - **Saving thresholds, units, a name or contents changes just those that were edited.** That the forms report their edits rightly is only tested.
 
-It's also proved, given Stet's model of a page, that the page asks before it records or undoes a turn, or removes a row. That doesn't show that it asked about the same row or turn, or that Record a turn takes only its own button or Enter for a yes. Nor would it stop code that replaced the whole saved yard, of which there's none.
+It's also proved, given Stet's model of a page, that the page asks before it records or undoes a turn, or removes a row. That claim doesn't show that it asked about the same row or turn, or that Record a turn takes only its own button or Enter for a yes. Nor would it stop code that replaced the whole saved yard, of which there's none.
 
 ### Where the proofs stop
 
@@ -166,7 +171,7 @@ It's also proved, given Stet's model of a page, that the page asks before it rec
 - A time that's left alone is never refused, even if the clock has been set back to before the previous turn. One that's changed and then changed back counts as given.
 - An observation in the same minute as the time that's given counts as before the turn. A year of under four digits is half typed, and so is a lone 0 for a day, a month or a 12-hour clock's hour. The browser fills that in when you leave it, and a press that begins after it's shown takes it. A time that the clocks showed twice is taken as the first.
 - New thresholds apply to open rounds. An ended round keeps those that it was filed with.
-- Undoing a turn reopens its round under today's thresholds, and drops any splits, joins and skips made since, which it warns of first. So a turn that's undone to correct its time is filed again with today's thresholds.
+- Undoing a turn drops any splits, joins and skips made since, which it warns of first.
 - If two tabs edit the same field, the later save wins. Thresholds that clash with another tab's are refused.
 - A reading is banded by its exact value, and shown to a tenth. So 3.9 ft reads "1.2 m, low" after a change of units, though Usual begins at 1.2 m.
 - After a join, the observed side's answers stand for the whole stretch.
