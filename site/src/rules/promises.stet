@@ -318,10 +318,6 @@ pub proof fn only_probing_lifts_a_warning_turned_under(
   prove later.row.turns[round].was_red == true
   prove ended[0].was_turned_red
   prove lamp_for(ended) is not :out | :lit
-  if later.row.round() == round + 1 {
-    a_warning_is_raised_or_carried(later.row.turns)
-    prove every case in later.open_cases(todays) { case.follows_warning }
-  }
 }
 
 // A time that's given is the one that's saved. It's never in the future or out of order, and

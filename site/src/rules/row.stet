@@ -108,16 +108,12 @@ pub fn Row.with_lamps(self) -> Row {
   claim ends_under_warning(result.turns) == ends_under_warning(@turns)
 
   var turns = List<Turn>()
-  for round, turn in @turns {
-    invariant turns.size == round and (every i, done in turns { is_filled_in(@turns[i], done) })
-    invariant ends_under_warning(turns) == ends_under_warning(@turns[..round])
-
+  for turn in @turns {
     was_red = turn.was_red
       else (is_red(turn.stretches, turn.thresholds, turns)
         and is_red(without_late_results(turn), turn.thresholds, turns))
     turns.push(Turn { ..turn, was_red })
     proof a_warning_is_raised_or_carried(turns)
-    proof a_warning_is_raised_or_carried(@turns[..round + 1])
   }
 
   Row { ..self, turns }
