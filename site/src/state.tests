@@ -4,7 +4,9 @@ import random
 import test_tabs { BrowserTab, css, open_tab }
 import ./key/signs { Sign }
 import ./rules/thresholds { Limit }
-import ./helpers { choose, observe, pick_row, pick_stretch }
+import ./helpers {
+  choose, give_jar_result, observe, pick_row, pick_stretch, switch_to_feet, take_sample,
+}
 
 with test_tabs
 
@@ -54,8 +56,7 @@ fn take_step(tab: BrowserTab, edit model: Model, step: Step, at: Int, smell: Sig
     }
     :fill_jar => {
       if part.jar != :empty { return false }
-      choose(tab, :jar_smell)
-      tab.click("I've taken the sample")
+      take_sample(tab, :jar_smell)
       model.open[at].jar = :filled
     }
     :read_old_jar => return read_oldest_jar(tab, edit model)
@@ -67,16 +68,16 @@ fn take_step(tab: BrowserTab, edit model: Model, step: Step, at: Int, smell: Sig
     :undo => {
       if not model.open.all(other => other.is_blank()) { return false }
       model.open = model.ended.pop() else return false
-      tab.click("Undo the last turn")
-      tab.click("Undo it")
+      helpers.undo_turn(tab)
     }
     :split_head | :split_tail => {
       if part.to - part.from < 2 { return false }
       cut = (part.from + part.to) / 2
-      tab.click("Split")
-      tab.type("Cut at (m)", "{cut}")
-      if step == :split_tail and not part.is_blank() { tab.type(css("select"), "Beyond the cut") }
-      tab.click("Split it")
+      helpers.split(
+        tab,
+        cut: "{cut}",
+        was_observed_beyond: step == :split_tail and not part.is_blank(),
+      )
 
       blank = Part { from: part.from, to: part.to }
       (head, tail) = if step == :split_head { (part, blank) } else { (blank, part) }
@@ -103,7 +104,7 @@ fn read_oldest_jar(tab: BrowserTab, edit model: Model) -> Bool {
     for edit part in round {
       if part.jar != :filled { continue }
       tab.click(css(".halves + .old-jar button"))
-      tab.click(css("dialog [aria-label=Sour]"))
+      give_jar_result(tab, "Sour")
       part.jar = :read
       return true
     }
@@ -201,9 +202,7 @@ test "a form saves the same, whether another tab changes the units while it's op
     tab.type(field, "3")
     if not is_overtaken { tab.click(button) }
 
-    other.click("Thresholds")
-    other.type("Units", "Fahrenheit and feet")
-    other.click("Save")
+    switch_to_feet(other)
     if is_overtaken { tab.click(button) }
 
     choose(tab, :height)

@@ -1,7 +1,7 @@
 import random
 import test_tabs { BrowserTab, css, open_tab }
 import ../key/signs { Sign }
-import ../helpers { add_row, keyed, observe, pick_row, pick_stretch, prompt }
+import ../helpers { add_row, keyed, observe, pick_row, pick_stretch, prompt, remove_row, split }
 
 with test_tabs
 
@@ -58,7 +58,7 @@ test "each tab keeps its own row and stretch, until that row is removed" {
     expect other.texts(css("[data-question=squeeze] .status-text")) == [squeeze]
   }
 
-  for label in ["Edit", "Remove", "Remove it"] { other.click(label) }
+  remove_row(other)
   expect keyed(tab) == "Row 1, 0–40 m"
   tab.reload()
   expect keyed(tab) == "Row 1, 0–40 m"
@@ -124,15 +124,13 @@ fn take_step(
     }
     :remove => {
       if heaps.size == 1 { return false }
-      for label in ["Edit", "Remove", "Remove it"] { tab.click(label) }
+      remove_row(tab)
       _ = heaps.remove(row)
     }
     :split => {
       if part.to - part.from < 2 { return false }
       cut = (part.from + part.to) / 2
-      tab.click("Split")
-      tab.type("Cut at (m)", "{cut}")
-      tab.click("Split it")
+      split(tab, cut: "{cut}")
       heaps[row].parts[at].to = cut
       heaps[row].parts.insert(at + 1, Part { from: cut, to: part.to })
     }
@@ -163,7 +161,7 @@ test "whatever two tabs do, each stays on what it picked, names that, and files 
   var heaps = List<Heap>()
   for number, name in ["North", "South"] {
     add_row(tabs[0], name, "64")
-    helpers.split_in_half(tabs[0])
+    split(tabs[0])
     heaps.push(Heap { number, name, parts: [Part { from: 0, to: 32 }, Part { from: 32, to: 64 }] })
   }
 

@@ -2,8 +2,8 @@ import test_tabs { BrowserTab, css, open_tab }
 import ../key/questions { Question }
 import ../key/signs { Sign }
 import ../helpers {
-  choose, key_a_sound_row, lamp_text, observe, pick_stretch, prompt, record, remedies,
-  split_in_half, standing, tile_note, treated, turn,
+  key_a_sound_row, lamp_text, observe, pick_stretch, prompt, record, remedies, skip_the_rest, split,
+  standing, take_sample, tile_note, treated, turn,
 }
 
 with test_tabs
@@ -36,10 +36,7 @@ test "a cooling row that's sound in every observation has no other suspect" {
   tab = open_tab("/")
   key_a_sound_row(tab)
   record(tab, [(:core, "52"), (:oxygen, "12"), (:acidity, "7.5")])
-  for jar in [Question.jar_smell, :jar_heat] {
-    choose(tab, jar)
-    tab.click("I've taken the sample")
-  }
+  for jar in [Question.jar_smell, :jar_heat] { take_sample(tab, jar) }
 
   observe(tab, [:even_brown, :damp_base, :jar_earthy, :all_warm])
   expect prompt(tab) == "Identified: Cooling down" and standing(tab) == ["Cooling down"]
@@ -91,9 +88,8 @@ test "a sound row that's gone cold has no remedy until a jar confirms Low nitrog
   tab.click("Close")
 
   // The key says the same once it has no more to ask, and a jar counts until it's read.
-  choose(tab, :jar_heat)
-  tab.click("I've taken the sample")
-  while tab.is_visible("Skip") { tab.click("Skip") }
+  take_sample(tab, :jar_heat)
+  skip_the_rest(tab)
   expect tab.count(css("#keying .remedy")) == 0
   expect tab.has_text(css("#keying .unconfirmed"), "What could show one: Reheat jars.")
 
@@ -118,7 +114,7 @@ fn waiting_for(tab: BrowserTab, sheet: Str) -> List<Text> {
 test "every finding names what's left to confirm a leader, unless the lamp is red" {
   set_time_limit(120s)
   tab = open_tab("/")
-  split_in_half(tab)
+  split(tab)
   observe(tab, [:no_smell, :toadstools])
   expect tab.texts(css(".bay-verdict"))[0] == "Leading: Low nitrogen"
   expect waiting_for(tab, "Finding") == ["What could show one: Texture, Recipe, Reheat jars."]
@@ -179,7 +175,7 @@ test "every screen calls the fire service for any sign of fire, and none does wi
   if Question.from_name(shown) is some(question) { record(tab, [(question, "80")]) }
   expected = if shown == "nothing" { steps_on_suspicion } else { steps_on_fire }
 
-  while tab.is_visible("Skip") { tab.click("Skip") }
+  skip_the_rest(tab)
   expect tab.texts(css("#keying .remedy li")) == expected
   for opener in [css("[data-suspect=smoldering]"), css(".suspects button", text: "Finding")] {
     tab.click(opener)
@@ -206,8 +202,7 @@ test "dark crumbs don't dismiss Cooling down, and earn it no point" {
   expect tab.texts(css(".bay-verdict"))[0] == "2 suspects tied"
   expect tile_note(tab, :cooling) == "9 points" and tile_note(tab, :mature) == "9 points"
 
-  choose(tab, :jar_heat)
-  tab.click("I've taken the sample")
+  take_sample(tab, :jar_heat)
   observe(tab, [:none_warm])
   expect tab.texts(css(".bay-verdict"))[0] == "Identified: Simply mature"
 }
@@ -217,7 +212,7 @@ test "two tied faults that both show each have their remedy, in the key and in e
   tab = open_tab("/")
   observe(tab, [:falls_apart, :unrotted])
   record(tab, [(:core, "30"), (:height, "1.5")])
-  while tab.is_visible("Skip") { tab.click("Skip") }
+  skip_the_rest(tab)
   expect prompt(tab) == "2 suspects tied"
   expect tab.texts(css(".explanation"))
     == ["Both of these show, each by a telltale sign: Too dry, Low nitrogen."]

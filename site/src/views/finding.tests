@@ -1,5 +1,7 @@
 import test_tabs { BrowserTab, css, open_tab, wait }
-import ../helpers { add_row, choose, observe, pick_row, pick_stretch, remedies, turn }
+import ../helpers {
+  add_row, observe, pick_row, pick_stretch, read_old_jar, remedies, take_sample, turn, turn_at,
+}
 
 with test_tabs
 
@@ -66,8 +68,7 @@ test "on paper there is only the finding" {
 
 test "an ended round's finding says which jars are waiting, and which clues were lost" {
   tab = open_tab("/")
-  choose(tab, :jar_heat)
-  tab.click("I've taken the sample")
+  take_sample(tab, :jar_heat)
   turn(tab)
   tab.click("Finding before turn 1")
   expect tab.texts(css(".listing dt")) == ["Jars not yet read", "Lost to the turn"]
@@ -84,14 +85,11 @@ fn when_text(tab: BrowserTab, sheet: Str) -> Text {
 
 test "a finding dates a jar's result by its sample, whether or not the row has been turned since" {
   tab = open_tab("/")
-  choose(tab, :jar_smell)
-  tab.click("I've taken the sample")
+  take_sample(tab, :jar_smell)
   wait(23h)
   if each(true, false) {
-    tab.click("Record a turn")
-    tab.type("When it was turned", "2027-03-01T14:00")
-    for label in ["It's been turned anyway", "Read it"] { tab.click(label) }
-    tab.click(css("dialog [aria-label=Ammonia]"))
+    turn_at(tab, "2027-03-01T14:00")
+    read_old_jar(tab, "Ammonia")
     expect when_text(tab, "Finding before turn 1") == "Mar 1, 2027, 9:00 AM"
   } else {
     observe(tab, [:jar_ammonia])
@@ -103,7 +101,8 @@ test "a finding's When runs from its first observation to the sample of a jar th
   tab = open_tab("/")
   pick_row(tab, "Row 4")
   expect when_text(tab, "Finding before turn 1") == "Feb 28, 2027, 1:00 PM"
-  for label in ["Close", "Read it", "Sour"] { tab.click(label) }
+  tab.click("Close")
+  read_old_jar(tab, "Sour")
   expect when_text(tab, "Finding before turn 1") == "Feb 28, 2027, 1:00 PM to Feb 28, 2027, 2:00 PM"
 }
 

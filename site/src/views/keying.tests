@@ -1,14 +1,11 @@
 import test_tabs { BrowserTab, css, open_tab, role }
 import ../key/questions { Question }
 import ../helpers {
-  choose, key_a_sound_row, measure, observe, pick_stretch, prompt, record, split_in_half, walk_past,
+  choose, key_a_sound_row, measure, observe, pick_stretch, prompt, record, skip_the_rest,
+  skip_to_core, split, take_sample, walk_past,
 }
 
 with test_tabs
-
-fn skip_to_core(tab: BrowserTab) {
-  while prompt(tab) != "How hot is the core?" { tab.click("Skip") }
-}
 
 test "an answer moves the key on, says what it did, and can be taken back" {
   tab = open_tab("/")
@@ -109,7 +106,7 @@ test "a key that bounces collects one clue, whichever question comes next" {
 test "a sign of fire in one stretch stops the questions in the next, until it's withdrawn" {
   set_time_limit(120s)
   tab = open_tab("/")
-  split_in_half(tab)
+  split(tab)
   observe(tab, [:smoke])
   pick_stretch(tab, "20–40 m")
   walk_past(tab)
@@ -133,7 +130,7 @@ test "a sign of fire in one stretch stops the questions in the next, until it's 
 test "where smoldering is suspected, the key goes on with what needs no reaching or digging" {
   set_time_limit(120s)
   tab = open_tab("/")
-  split_in_half(tab)
+  split(tab)
   key_a_sound_row(tab)
   record(tab, [(:core, "72")])
   observe(tab, [:streams])
@@ -152,7 +149,7 @@ test "where smoldering is suspected, the key goes on with what needs no reaching
 test "a warning bars the same clues from the key's questions, its offers and Compare" {
   set_time_limit(120s)
   tab = open_tab("/")
-  split_in_half(tab)
+  split(tab)
 
   // The first half is burning, is suspected of smoldering, or is only overheating.
   (core, oxygen, barred) = each(
@@ -167,7 +164,7 @@ test "a warning bars the same clues from the key's questions, its offers and Com
   pick_stretch(tab, "20–40 m")
   allowed =
     Question.all.filter(question => not barred.has(question)).map(question => "{question.title}")
-  while tab.is_visible("Skip") { tab.click("Skip") }
+  skip_the_rest(tab)
   expect tab.texts(css(".status-text")).count(status => status == "Skipped") == allowed.size
   expect tab.texts(css(".loose-ends button")) == allowed
 
@@ -195,8 +192,7 @@ test "the notebook takes a barred answer, but doesn't say how to get it" {
 
 test "a jar that's already filled can be read under a warning" {
   tab = open_tab("/")
-  choose(tab, :jar_heat)
-  tab.click("I've taken the sample")
+  take_sample(tab, :jar_heat)
   observe(tab, [:smoke])
   expect tab.texts(css(".loose-ends :is(h3, button)")) == ["Jars to read", "Reheat jars"]
 

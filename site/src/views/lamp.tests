@@ -1,8 +1,8 @@
 import test_tabs { BrowserTab, css, open_tab }
 import ../key/suspects { Suspect }
 import ../helpers {
-  choose, key_a_sound_row, lamp_text, observe, pick_row, pick_stretch, prompt, record,
-  split_in_half, turn,
+  key_a_sound_row, lamp_text, observe, pick_row, pick_stretch, prompt, record, split, take_sample,
+  turn,
 }
 
 with test_tabs
@@ -10,8 +10,7 @@ with test_tabs
 // Smoldering leads the first half with no sign of fire. Waterlogged leads the second, which is left
 // picked.
 fn key_a_suspected_row(tab: BrowserTab) {
-  tab.click("Split")
-  tab.click("Split it")
+  split(tab)
   observe(tab, [:earthy, :vent_steam])
   record(tab, [(:core, "78"), (:edge, "60"), (:oxygen, "19")])
   pick_stretch(tab, "20–40 m")
@@ -95,8 +94,7 @@ test "no screen has another remedy while a stretch must not be turned, and each 
   tab = open_tab("/")
   observe(tab, [:hard_crust])
   turn(tab)
-  tab.click("Split")
-  tab.click("Split it")
+  split(tab)
 
   // The first half is burning, is suspected of smoldering, or is only overheating.
   (core, oxygen, may_turn) = each(("80", "12", false), ("78", "19", false), ("78", "12", true))
@@ -135,8 +133,7 @@ test "the lamp stays lit for the clue that would break a tie, if a jar dismisses
   record(tab, [
     (:core, "40"), (:edge, "30"), (:height, "1"), (:age, "0.5"), (:oxygen, "2"), (:acidity, "5"),
   ])
-  choose(tab, :jar_smell)
-  tab.click("I've taken the sample")
+  take_sample(tab, :jar_smell)
   expect prompt(tab) == "Leading: Soured"
   warned_of = tab.texts(css(".readout small"))
 
@@ -189,7 +186,7 @@ test "there's no caution once Smoldering is dismissed, whatever points it had" {
 test "the caution names just the stretches where Smoldering stands on a point, short of a red lamp" {
   set_time_limit(120s)
   tab = open_tab("/")
-  split_in_half(tab)
+  split(tab)
   observe(tab, [:earthy])
   expect_caution(tab, none)
 

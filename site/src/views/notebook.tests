@@ -1,5 +1,7 @@
 import test_tabs { css, open_tab }
-import ../helpers { choose, lamp_text, measure, observe, pick_row, prompt, standing }
+import ../helpers {
+  choose, lamp_text, measure, observe, pick_row, prompt, skip_the_rest, standing, take_sample,
+}
 
 with test_tabs
 
@@ -34,8 +36,7 @@ test "the lamp counts a skipped clue, but not one that's collected or that outla
   expect lamp_text(tab) == "15 useful clues would be lost by turning"
   expect tab.count(css(".entry .lit")) == 15
 
-  choose(tab, :jar_smell)
-  tab.click("I've taken the sample")
+  take_sample(tab, :jar_smell)
   expect lamp_text(tab) == "14 useful clues would be lost by turning"
   tab.click("Discard Sealed jar")
   expect lamp_text(tab) == "15 useful clues would be lost by turning"
@@ -63,7 +64,7 @@ test "when nothing fits, the key names the nearest suspects, and offers what was
   tab = open_tab("/")
   pick_row(tab, "Row 5")
   observe(tab, [:green_mats])
-  while tab.is_visible("Skip") { tab.click("Skip") }
+  skip_the_rest(tab)
   expect prompt(tab) == "No single fault fits"
   expect tab.has_text(
     css(".explanation"),

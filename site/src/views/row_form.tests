@@ -1,5 +1,5 @@
 import test_tabs { css, open_tab, role }
-import ../helpers { add_row, pick_row }
+import ../helpers { add_row, pick_row, remove_row }
 
 with test_tabs
 
@@ -38,7 +38,7 @@ test "rows are removed only after asking, and an empty yard says what to do" {
   for label in ["Edit", "Remove", "Keep it", "Cancel"] { tab.click(label) }
   for left in reverse 1..=5 {
     expect tab.count(css(".bay")) == left
-    for label in ["Edit", "Remove", "Remove it"] { tab.click(label) }
+    remove_row(tab)
   }
 
   tab.reload()
@@ -52,7 +52,7 @@ test "removing a row leaves the others, even if another tab has replaced it mean
   for label in ["Edit", "Remove"] { tab.click(label) }
   if each(false, true) {
     pick_row(other, "Row 5")
-    for label in ["Edit", "Remove", "Remove it"] { other.click(label) }
+    remove_row(other)
   }
 
   add_row(other, "North", "20")

@@ -1,18 +1,15 @@
 import test_tabs { BrowserTab, css, open_tab, role }
 import ../key/questions { Question }
-import ../helpers { choose, lamp_text, measure, observe, pick_row, record, tile_note, turn }
+import ../helpers {
+  choose, lamp_text, measure, observe, pick_row, record, set_threshold, switch_to_feet, tile_note,
+  turn,
+}
 
 with test_tabs
 
-fn set(tab: BrowserTab, field: Str, text: Str) {
-  tab.click("Thresholds")
-  tab.type(field, text)
-  tab.click("Save")
-}
-
 test "a new threshold changes the suspects in an open round" {
   tab = open_tab("/")
-  set(tab, "Core too hot", "75")
+  set_threshold(tab, "Core too hot", "75")
   tab.reload()
   pick_row(tab, "Row 2")
   expect tile_note(tab, :overheating) == "✕ Core: 72 °C, working heat"
@@ -20,16 +17,16 @@ test "a new threshold changes the suspects in an open round" {
 
 test "an ended round keeps the thresholds of its day" {
   tab = open_tab("/")
-  set(tab, "Core too hot", "75")
+  set_threshold(tab, "Core too hot", "75")
   pick_row(tab, "Row 2")
   turn(tab)
-  set(tab, "Core too hot", "65")
+  set_threshold(tab, "Core too hot", "65")
   expect tab.has_text(css(".filed"), "Core: 72 °C, working heat")
 }
 
 test "thresholds that are out of order or unreadable aren't saved" {
   tab = open_tab("/")
-  set(tab, "Core too hot", "55")
+  set_threshold(tab, "Core too hot", "55")
   expect tab.texts(role(:alert)) == ["Core too hot has to be above working heat."]
   tab.type("Core too hot", "")
   tab.type("Units", "Fahrenheit and feet")
@@ -54,7 +51,7 @@ test "a yard can work in Fahrenheit and feet" {
   tab = open_tab("/")
   choose(tab, :core)
   tab.type("Reading", "55")
-  set(tab, "Units", "Fahrenheit and feet")
+  switch_to_feet(tab)
   expect tab.value("Reading") == ""
   measure(tab, "131")
   expect tab.texts(css(".status-text:not(.muted)")) == ["131 °F, working heat"]
@@ -63,7 +60,7 @@ test "a yard can work in Fahrenheit and feet" {
 
 test "a figure that's shown rounded means what it says" {
   tab = open_tab("/")
-  set(tab, "Units", "Fahrenheit and feet")
+  switch_to_feet(tab)
   choose(tab, :height)
   tab.type("Reading", "3.9")
   expect tab.texts(css(".bands [aria-current=true]")) == ["Low under 4 ft"]
@@ -82,7 +79,7 @@ test "the yard's own fire threshold raises the warning on every screen" {
   record(tab, [(question, "75")])
   expect tab.count(css(".lamp.fire")) == 0
 
-  set(tab, field, "75")
+  set_threshold(tab, field, "75")
   expect tab.texts(css(".bay:has(.lamp.fire) .bay-verdict")) == ["Signs of fire"]
   expect lamp_text(tab) == "Do not turn this row" and tab.count(css(".readout .lamp.fire")) == 1
   expect tab.texts(css(".stretch:has(.lamp.fire)")) == ["0–40 m"]
@@ -104,8 +101,8 @@ test "the yard's own fire threshold raises the warning on every screen" {
 
 test "a second change of thresholds keeps the first, and the question shows both" {
   tab = open_tab("/")
-  set(tab, "Core fire risk", "75")
-  set(tab, "Core lukewarm", "30")
+  set_threshold(tab, "Core fire risk", "75")
+  set_threshold(tab, "Core lukewarm", "30")
   choose(tab, :core)
   expect tab.texts(css(".bands small"))
     == ["under 30 °C", "from 30 °C", "from 55 °C", "from 70 °C", "from 75 °C"]
@@ -118,7 +115,7 @@ test "a turn files what another tab answered and set while it was being confirme
   other = open_tab("/")
   tab.click("Record a turn")
   record(other, [(:core, "72")])
-  set(other, "Core too hot", "75")
+  set_threshold(other, "Core too hot", "75")
   tab.click("It's been turned anyway")
   expect other.texts(css(".filed small")) == ["Core: 72 °C, working heat"]
 }
@@ -127,7 +124,7 @@ test "a form that was left open doesn't put back the fire threshold that another
   tab = open_tab("/")
   other = open_tab("/")
   tab.click("Thresholds")
-  set(other, "Core fire risk", "71")
+  set_threshold(other, "Core fire risk", "71")
   tab.type("Age old", "12")
   tab.click("Save")
   expect other.texts(css(".bay:has(.lamp.fire) strong")) == ["Row 2"]
@@ -137,7 +134,7 @@ test "thresholds that clash with another tab's aren't saved" {
   tab = open_tab("/")
   other = open_tab("/")
   tab.click("Thresholds")
-  set(other, "Core fire risk", "71")
+  set_threshold(other, "Core fire risk", "71")
   tab.type("Core too hot", "75")
   tab.click("Save")
   expect tab.has_text(role(:alert), "Another tab has changed the figures for Core")

@@ -1,18 +1,14 @@
 import test_tabs { BrowserTab, css, open_tab, role }
-import ../helpers { lamp_text, observe, pick_row, pick_stretch, record, standing, turn }
+import ../helpers {
+  lamp_text, observe, pick_row, pick_stretch, record, split, standing, switch_to_feet, turn,
+}
 
 with test_tabs
-
-fn split(tab: BrowserTab, cut: Str) {
-  tab.click("Split")
-  tab.type("Cut at (m)", cut)
-  tab.click("Split it")
-}
 
 test "each stretch is keyed by itself, and a turn files them all" {
   tab = open_tab("/")
   tab.click("Ammonia")
-  split(tab, "12.5")
+  split(tab, cut: "12.5")
   expect tab.texts(css(".stretch")) == ["0–12.5 m", "12.5–40 m"]
   pick_stretch(tab, "12.5–40 m")
   expect standing(tab).size == 21
@@ -25,9 +21,7 @@ test "each stretch is keyed by itself, and a turn files them all" {
 test "answers can stay beyond the cut, and survive a join" {
   tab = open_tab("/")
   tab.click("Ammonia")
-  tab.click("Split")
-  tab.type(css("select"), "Beyond the cut")
-  tab.click("Split it")
+  split(tab, was_observed_beyond: true)
   expect tab.texts(css(".bay-verdict"))[..2] == ["Not keyed yet", "Leading: Excess nitrogen"]
   pick_stretch(tab, "20–40 m")
   tab.click("Join at 20 m")
@@ -44,7 +38,7 @@ test "two keyed stretches aren't joined" {
 
 test "a stretch that awaits its Core reading isn't joined to one that has a reading" {
   tab = open_tab("/")
-  split(tab, "20")
+  split(tab, cut: "20")
   observe(tab, [:smoke])
   turn(tab)
   pick_stretch(tab, each("20–40 m", "0–20 m"))
@@ -62,7 +56,7 @@ test "a stretch that awaits its Core reading isn't joined to one that has a read
 
 test "a probed stretch can be joined to a blank one, if the last turn was under no warning" {
   tab = open_tab("/")
-  split(tab, "20")
+  split(tab, cut: "20")
   observe(tab, [:smoke])
   turn(tab)
   for span in ["0–20 m", "20–40 m"] {
@@ -78,14 +72,14 @@ test "a probed stretch can be joined to a blank one, if the last turn was under 
 
 test "a cut has to fall inside the stretch" {
   tab = open_tab("/")
-  split(tab, each("0", "40", "41", ""))
+  split(tab, cut: each("0", "40", "41", ""))
   expect tab.is_visible(role(:alert)) and tab.count(css(".stretch")) == 1
 }
 
 test "the lamp heeds a stretch that isn't being looked at" {
   tab = open_tab("/")
   pick_row(tab, "Row 5")
-  split(tab, "30")
+  split(tab, cut: "30")
   expect tab.texts(css(".readout small")) == ["0 at 0–30 m, 15 at 30–35 m"]
   expect tab.texts(css(".stretch:has(.lit)")) == ["30–35 m"]
   pick_stretch(tab, "30–35 m")
@@ -96,7 +90,7 @@ test "the lamp heeds a stretch that isn't being looked at" {
 
 test "stretches are drawn to scale" {
   tab = open_tab("/")
-  split(tab, "10")
+  split(tab, cut: "10")
   expect tab.attribute(css(".stretch:first-child"), "style") == "flex-grow: 125000;"
   expect tab.attribute(css(".stretch:last-child"), "style") == "flex-grow: 375000;"
 }
@@ -106,9 +100,7 @@ test "a cut stays in the units that it was typed in" {
   other = open_tab("/")
   tab.click("Split")
   tab.type("Cut at (m)", "10")
-  other.click("Thresholds")
-  other.type("Units", "Fahrenheit and feet")
-  other.click("Save")
+  switch_to_feet(other)
   tab.click("Split it")
   expect tab.texts(css(".stretch")) == ["0–32.8 ft", "32.8–131.2 ft"]
 }

@@ -1,8 +1,9 @@
 import test_tabs { BrowserTab, TabStorageArea, css, open_blank_tab, open_tab, role, wait }
 import ../key/questions { Question }
 import ../helpers {
-  choose, key_a_sound_row, observe, pick_row, pick_stretch, prompt, record, remedies, split_in_half,
-  standing, turn,
+  choose, give_time, key_a_sound_row, lose_old_jar, observe, order_on_card, pick_row, pick_stretch,
+  prompt, read_old_jar, record, remedies, remove_row, set_threshold, skip_the_rest, skip_to_core,
+  split, standing, take_sample, time_field, turn, turn_at, undo_turn, withdraw_old_result,
 }
 
 with test_tabs
@@ -40,15 +41,11 @@ test "a number that's half typed doesn't cross a turn, or move to another row" {
 
 test "a jar from before the turn is read into its own round" {
   tab = open_tab("/")
-  choose(tab, :jar_smell)
-  tab.click("I've taken the sample")
+  take_sample(tab, :jar_smell)
   turn(tab)
-  tab.click("Read it")
-  tab.click("Putrid")
-  tab.click("Reread sealed jar")
-  tab.click("Withdraw the result")
-  tab.click("Read it")
-  tab.click("Putrid")
+  read_old_jar(tab, "Putrid")
+  withdraw_old_result(tab, :jar_smell)
+  read_old_jar(tab, "Putrid")
   tab.click("Reread sealed jar")
   expect tab.texts(css("dialog [aria-pressed=true] strong")) == ["Putrid"]
   tab.click("Sour")
@@ -63,8 +60,7 @@ test "a mistaken turn can be undone, but not once the row has been observed agai
   tab.click("Earthy")
   expect not tab.is_visible("Undo the last turn")
   tab.click("Withdraw it")
-  tab.click("Undo the last turn")
-  tab.click("Undo it")
+  undo_turn(tab)
   expect tab.texts(css(".status-text:not(.muted)")) == ["Ammonia"]
 }
 
@@ -85,15 +81,15 @@ test "two tabs that record the same turn record it once" {
 test "an old jar that's been lost can be written off" {
   tab = open_tab("/")
   pick_row(tab, "Row 4")
-  tab.click("Read it")
-  tab.click("The sample is lost")
+  lose_old_jar(tab)
   expect not tab.is_visible("Read it") and not tab.has_text(css(".filed"), "Sealed jar")
 }
 
 test "a jar's filed result outlasts a look at Reread" {
   tab = open_tab("/")
   pick_row(tab, "Row 4")
-  for label in ["Read it", "Sour", "Reread sealed jar"] { tab.click(label) }
+  read_old_jar(tab, "Sour")
+  tab.click("Reread sealed jar")
   tab.reload()
   pick_row(tab, "Row 4")
   expect tab.has_text(css(".filed"), "Sealed jar: Sour")
@@ -103,7 +99,8 @@ test "an undo says what it would mix and drop, and can be called off" {
   tab = open_tab("/")
   tab.click("Ammonia")
   turn(tab)
-  for label in ["Split", "Split it", "Undo the last turn"] { tab.click(label) }
+  split(tab)
+  tab.click("Undo the last turn")
   expect tab.texts(css(".stretch")) == ["0–20 m", "20–40 m"]
   expect tab.has_text(css("dialog"), "Undo the turn of Row 1 on Mar 1, 2027, 9:00 AM?")
   expect tab.has_text(css("dialog"), "Any splits, joins and skips made since are dropped.")
@@ -114,10 +111,7 @@ test "an undo says what it would mix and drop, and can be called off" {
 test "no one press among the earlier turns changes the saved yard" {
   set_time_limit(120s)
   tab = open_tab("/")
-  for jar in [Question.jar_smell, :jar_heat] {
-    choose(tab, jar)
-    tab.click("I've taken the sample")
-  }
+  for jar in [Question.jar_smell, :jar_heat] { take_sample(tab, jar) }
 
   observe(tab, [:ammonia, :jar_ammonia])
   turn(tab)
@@ -138,22 +132,22 @@ test "two tabs that undo the same turn undo it once" {
   tab.click("Ammonia")
   for _ in 0..2 { turn(tab) }
   tab.click("Undo the last turn")
-  for label in ["Undo the last turn", "Undo it"] { other.click(label) }
+  undo_turn(other)
   tab.click("Undo it")
   expect tab.texts(css(".filed small")) == ["Smell: Ammonia"] and standing(tab).size == 21
   expect tab.has_text(css(".toast"), "A turn of the row has been undone since then.")
 }
 
 test "a turn that's refused says what another tab did meanwhile" {
-  (labels, reason) = each(
-    (["Undo the last turn", "Undo it"][..], "A turn of the row has been undone since then."),
-    (["Edit", "Remove", "Remove it"][..], "That row has been removed."),
+  (is_undone, reason) = each(
+    (true, "A turn of the row has been undone since then."),
+    (false, "That row has been removed."),
   )
   tab = open_tab("/")
   other = open_tab("/")
   turn(tab)
   tab.click("Record a turn")
-  for label in labels { other.click(label) }
+  if is_undone { undo_turn(other) } else { remove_row(other) }
   tab.click("It's been turned anyway")
   expect tab.has_text(css(".toast"), reason) and tab.count(css(".filed")) == 0
 }
@@ -178,7 +172,7 @@ test "a warning outlasts any number of turns, until the core is probed again" {
     expect tab.texts(css(".tile small")) == List.filled(21, "Possible")
   }
 
-  while prompt(tab) != "How hot is the core?" { tab.click("Skip") }
+  skip_to_core(tab)
   tab.click("Skip")
   expect carries_a_warning(tab)
 
@@ -188,17 +182,14 @@ test "a warning outlasts any number of turns, until the core is probed again" {
   tab.click("Withdraw Core")
   expect carries_a_warning(tab)
 
-  for label in ["Undo the last turn", "Undo it", "Undo the last turn", "Undo it"] {
-    tab.click(label)
-  }
-
+  for _ in 0..2 { undo_turn(tab) }
   expect tab.has_text(css(".readout"), "It shows signs of fire")
 }
 
 test "a carried warning waits for every stretch's core, and gives way to a new warning" {
   set_time_limit(120s)
   tab = open_tab("/")
-  split_in_half(tab)
+  split(tab)
   observe(tab, [:smoke])
   turn(tab)
   pick_stretch(tab, "20–40 m")
@@ -217,7 +208,7 @@ test "a carried warning waits for every stretch's core, and gives way to a new w
   expect tab.has_text(css(".readout"), "It shows signs of fire")
 
   // A blank stretch brings the carried warning back, once the row has none of its own.
-  split_in_half(tab)
+  split(tab)
   expect tab.has_text(css(".readout"), "It shows signs of fire")
   record(tab, [(:core, "60")])
   expect carries_a_warning(tab)
@@ -228,13 +219,11 @@ test "a late jar that puts Smoldering in the lead of an ended round raises the w
   tab = open_tab("/")
   key_a_sound_row(tab)
   record(tab, [(:core, "72")])
-  choose(tab, :jar_heat)
-  tab.click("I've taken the sample")
+  take_sample(tab, :jar_heat)
   turn(tab)
   expect is_amber(tab)
 
-  tab.click("Read it")
-  tab.click(css("dialog [aria-label=None]"))
+  read_old_jar(tab, "None")
   expect tab.texts(css(".filed strong")) == ["0–40 m · Leading: Smoldering"]
   expect carries_a_warning(tab)
   record(tab, [(:core, "60")])
@@ -268,7 +257,7 @@ test "a carried warning shows wherever a warning does, and bars the same questio
   expect tab.has_text(css("dialog"), "Its remedy is withheld")
   tab.click("Close")
 
-  while tab.is_visible("Skip") { tab.click("Skip") }
+  skip_the_rest(tab)
   expect tab.texts(css(".loose-ends button")) == [
     "Smell", "Crust", "Seepage", "Vapor", "Life", "Core", "Edge", "Height", "Age", "Recipe",
     "Weather", "Oxygen",
@@ -295,23 +284,6 @@ test "a warning that was lifted before a turn doesn't come back after it" {
   expect is_amber(tab)
 }
 
-fn take_sample(tab: BrowserTab, jar: Question) {
-  choose(tab, jar)
-  tab.click("I've taken the sample")
-}
-
-// Reads the only jar that's waiting from before a turn.
-fn read_old_jar(tab: BrowserTab, label: Str) {
-  tab.click("Read it")
-  tab.click(css("dialog .choice[aria-label='{label}']"))
-}
-
-fn withdraw_reheat_result(tab: BrowserTab) {
-  for label in ["Reread reheat jars", "Withdraw the result"] { tab.click(label) }
-}
-
-fn order(tab: BrowserTab) -> Text { tab.texts(css(".bay[aria-pressed=true] .bay-order"))[0] }
-
 test "reading a jar doesn't lift the warning that the row was turned under" {
   set_time_limit(120s)
   tab = open_tab("/")
@@ -326,10 +298,10 @@ test "reading a jar doesn't lift the warning that the row was turned under" {
   expect carries_a_warning(tab)
   tab.reload()
   observe(tab, [:ammonia])
-  expect carries_a_warning(tab) and order(tab) == "Do not turn it"
+  expect carries_a_warning(tab) and order_on_card(tab) == "Do not turn it"
 
   record(tab, [(:core, "60")])
-  expect is_amber(tab) and order(tab) == "Amend it, then turn it"
+  expect is_amber(tab) and order_on_card(tab) == "Amend it, then turn it"
   expect remedies(tab, "Finding before turn 1") == []
   tab.click("Finding before turn 1")
   expect tab.has_text(css(".notice"), "It was turned under a warning, so no remedy is given.")
@@ -347,11 +319,11 @@ test "withdrawing a jar's result, or losing its sample, doesn't lift that warnin
   key_a_hot_row(tab)
   observe(tab, [:none_warm])
   turn(tab)
-  withdraw_reheat_result(tab)
+  withdraw_old_result(tab, :jar_heat)
   expect tab.texts(css(".filed strong")) == ["0–40 m · Leading: Overheating"]
   expect carries_a_warning(tab)
 
-  for label in ["Read it", "The sample is lost"] { tab.click(label) }
+  lose_old_jar(tab)
   expect carries_a_warning(tab)
   record(tab, [(:core, "60")])
   expect is_amber(tab) and remedies(tab, "Finding before turn 1") == []
@@ -369,7 +341,7 @@ test "a warning that a late jar raised goes with its result, unless the row was 
   is_turned_again = each(false, true)
   if is_turned_again { turn(tab) }
   if each(true, false) {
-    withdraw_reheat_result(tab)
+    withdraw_old_result(tab, :jar_heat)
   } else {
     for label in ["Reread reheat jars", "All three"] { tab.click(label) }
   }
@@ -394,24 +366,11 @@ test "an earlier build's yard opens with the lamps it had, and a jar then lifts 
   read_old_jar(tab, "Ammonia")
   for name in ["Read first", "Backdated", "Read late", "Turned twice"] {
     pick_row(tab, name)
-    withdraw_reheat_result(tab)
+    withdraw_old_result(tab, :jar_heat)
   }
 
   tab.reload()
   expect red_rows(tab) == ["Unread", "Read first", "Backdated", "Turned twice"]
-}
-
-const when = "When it was turned"
-
-// Gives a time in the dialog that's open, and confirms it.
-fn give(tab: BrowserTab, time: Str) {
-  tab.type(when, time)
-  tab.click("It's been turned anyway")
-}
-
-fn turn_at(tab: BrowserTab, time: Str) {
-  tab.click("Record a turn")
-  give(tab, time)
 }
 
 fn earlier_turns(tab: BrowserTab) -> List<Text> { tab.texts(css(".history h3")) }
@@ -419,8 +378,8 @@ fn earlier_turns(tab: BrowserTab) -> List<Text> { tab.texts(css(".history h3")) 
 // The dialog stays open with what was typed and says why, and nothing is saved.
 fn expect_refusal(tab: BrowserTab, time: Str, reason: Str) {
   saved = tab.stored(:unsent, "yard")
-  give(tab, time)
-  expect tab.texts(css("dialog [role=alert]")) == [reason] and tab.value(when) == time
+  give_time(tab, time)
+  expect tab.texts(css("dialog [role=alert]")) == [reason] and tab.value(time_field) == time
   expect tab.stored(:unsent, "yard") == saved
 }
 
@@ -464,7 +423,7 @@ test "an undo is refused if another tab has corrected that turn, and works when 
   wait(6h)
   turn_at(tab, "2027-03-01T11:30")
   tab.click("Undo the last turn")
-  for label in ["Undo the last turn", "Undo it"] { other.click(label) }
+  undo_turn(other)
   turn_at(other, "2027-03-01T10:15")
   tab.click("Undo it")
   for shown in [tab, other] {
@@ -495,7 +454,7 @@ test "whatever another tab does meanwhile, an undo removes the turn that it aske
     match each(Meanwhile.undo, Meanwhile.turn, Meanwhile.read_jar) {
       :undo => {
         _ = turns.pop() else return
-        for label in ["Undo the last turn", "Undo it"] { other.click(label) }
+        undo_turn(other)
       }
       :turn => {
         turn(other)
@@ -520,7 +479,7 @@ test "the dialog opens on the present, and if that's left alone the turn is date
   tab = open_tab("/")
   wait(6h)
   tab.click("Record a turn")
-  expect tab.value(when) == "2027-03-01T15:00" and tab.is_focused("Not yet")
+  expect tab.value(time_field) == "2027-03-01T15:00" and tab.is_focused("Not yet")
   wait(10m)
   tab.click("It's been turned anyway")
   expect earlier_turns(tab) == ["Before turn 1, on Mar 1, 2027, 3:10 PM"]
@@ -529,9 +488,9 @@ test "the dialog opens on the present, and if that's left alone the turn is date
 test "a time that's changed and changed back has been given" {
   tab = open_tab("/")
   tab.click("Record a turn")
-  tab.type(when, "2027-03-01T08:00")
+  tab.type(time_field, "2027-03-01T08:00")
   wait(10m)
-  give(tab, "2027-03-01T09:00")
+  give_time(tab, "2027-03-01T09:00")
   expect earlier_turns(tab) == ["Before turn 1, on Mar 1, 2027, 9:00 AM"]
 }
 
@@ -551,7 +510,7 @@ test "a time that can't be right is refused, and can be put right in the same di
     expect tab.count(css(".filed")) == 1
   }
 
-  give(tab, "2027-02-28T08:00")
+  give_time(tab, "2027-02-28T08:00")
   expect not tab.is_visible(css("dialog"))
   expect earlier_turns(tab)
     == ["Before turn 2, on Feb 28, 2027, 8:00 AM", "Before turn 1, on Feb 26, 2027, 8:00 AM"]
@@ -563,7 +522,7 @@ test "a refused time is forgotten once the dialog is called off" {
   if each(true, false) { tab.click("Not yet") } else { tab.press("escape") }
   wait(1h)
   tab.click("Record a turn")
-  expect tab.value(when) == "2027-03-01T10:00" and tab.count(role(:alert)) == 0
+  expect tab.value(time_field) == "2027-03-01T10:00" and tab.count(role(:alert)) == 0
   expect tab.count(css(".filed")) == 0
 }
 
@@ -575,12 +534,12 @@ test "a time that's half typed is refused, and the rest of it stays in the field
   expect not tab.overflows_horizontally(css("dialog"))
 
   // The keys go to the month, which comes first.
-  tab.press_in(when, "backspace")
+  tab.press_in(time_field, "backspace")
   tab.click("It's been turned anyway")
   expect tab.texts(role(:alert)) == ["Enter the whole date and time."]
   expect not tab.overflows_horizontally(css("dialog"))
 
-  tab.press_in(when, "2")
+  tab.press_in(time_field, "2")
   tab.press("enter")
   expect earlier_turns(tab) == ["Before turn 1, on Feb 1, 2027, 9:00 AM"]
 }
@@ -590,7 +549,7 @@ type Segment = month | day | year | hour | minute
 // Presses each key in one part of the field. Chromium fills in a lone 0 as the focus leaves it.
 fn type_in(tab: BrowserTab, segment: Segment, keys: [Str]) {
   tab.focus("Not yet")
-  tab.focus(when)
+  tab.focus(time_field)
   for _ in 0..Int(segment) { tab.press("right") }
   for key in keys { tab.press(key) }
 }
@@ -629,7 +588,7 @@ test "a figure that the browser has filled in is taken by a second press, but no
   // Enter puts the reason up first, so that the button doesn't move between the two presses.
   type_in(tab, :day, ["0", "enter"])
   tab.double_click("It's been turned anyway")
-  expect earlier_turns(tab) == [] and tab.value(when) == "2027-03-01T15:00"
+  expect earlier_turns(tab) == [] and tab.value(time_field) == "2027-03-01T15:00"
   if each(true, false) { tab.click("It's been turned anyway") } else { tab.press("enter") }
   expect earlier_turns(tab) == ["Before turn 1, on Mar 1, 2027, 3:00 PM"]
 }
@@ -651,11 +610,7 @@ test "whatever is typed in any part of the time, the button does just what Enter
 
       // It's either refused with a reason, or recorded.
       outcomes.push(tab.texts(css("dialog [role=alert], .history h3")))
-      if tab.is_visible(css("dialog")) {
-        tab.click("Not yet")
-      } else {
-        for label in ["Undo the last turn", "Undo it"] { tab.click(label) }
-      }
+      if tab.is_visible(css("dialog")) { tab.click("Not yet") } else { undo_turn(tab) }
     }
 
     expect outcomes[0].size == 1 and outcomes == List.filled(3, outcomes[0])
@@ -667,7 +622,7 @@ test "the time is in the browser's own zone, whose clocks may change" {
   tab.set_time_zone("America/Los_Angeles")
   tab.visit("/")
   tab.click("Record a turn")
-  expect tab.value(when) == "2027-03-01T01:00"
+  expect tab.value(time_field) == "2027-03-01T01:00"
   expect_refusal(tab, "2027-03-01T01:01", "That time is in the future.")
   expect_refusal(
     tab,
@@ -676,7 +631,7 @@ test "the time is in the browser's own zone, whose clocks may change" {
   )
 
   // The first is in summer time, and the clocks showed the second twice.
-  give(tab, "2026-07-04T23:30")
+  give_time(tab, "2026-07-04T23:30")
   turn_at(tab, "2026-11-01T01:30")
   expect earlier_turns(tab)
     == ["Before turn 2, on Nov 1, 2026, 1:30 AM", "Before turn 1, on Jul 4, 2026, 11:30 PM"]
@@ -687,7 +642,7 @@ test "a time is held against the previous turn as another tab has since correcte
   other = open_tab("/")
   turn_at(tab, "2027-02-26T08:00")
   tab.click("Record a turn")
-  for label in ["Undo the last turn", "Undo it"] { other.click(label) }
+  undo_turn(other)
   turn_at(other, "2027-02-28T08:00")
   expect_refusal(
     tab,
@@ -698,13 +653,11 @@ test "a time is held against the previous turn as another tab has since correcte
 
 test "a jar that's waiting names the time that was given, and is read into that round" {
   tab = open_tab("/")
-  choose(tab, :jar_smell)
-  tab.click("I've taken the sample")
+  take_sample(tab, :jar_smell)
   wait(23h)
   turn_at(tab, "2027-03-01T14:00")
   expect tab.has_text(css(".old-jar"), "before the turn of Mar 1, 2027, 2:00 PM.")
-  tab.click("Read it")
-  tab.click(css("dialog [aria-label=Ammonia]"))
+  read_old_jar(tab, "Ammonia")
   expect tab.texts(css(".filed strong")) == ["0–40 m · Leading: Excess nitrogen"]
   expect tab.texts(css(".bay-verdict"))[0] == "Not keyed yet"
 }
@@ -716,7 +669,7 @@ test "a turn that's given an earlier time still carries its warning" {
   tab.click("Record a turn")
   expect tab.has_text(css("dialog"), "This row shows signs of fire")
   expect tab.texts(css("dialog button.danger")) == ["It's been turned anyway"]
-  give(tab, "2027-03-01T10:00")
+  give_time(tab, "2027-03-01T10:00")
   expect carries_a_warning(tab) and tab.texts(css(".bay-order"))[0] == "Do not turn it"
   record(tab, [(:core, "60")])
   expect is_amber(tab) and tab.texts(css(".bay-order"))[0] == "Turn it on schedule"
@@ -726,9 +679,7 @@ test "a round is filed with the thresholds that are in force when its turn is re
   tab = open_tab("/")
   record(tab, [(:core, "68")])
   wait(3h)
-  tab.click("Thresholds")
-  tab.type("Core too hot", "65")
-  tab.click("Save")
+  set_threshold(tab, "Core too hot", "65")
   wait(3h)
   turn_at(tab, "2027-03-01T11:30")
   expect tab.texts(css(".filed small")) == ["Core: 68 °C, too hot"]
@@ -745,11 +696,10 @@ test "a row whose lamp is out has the plain button" {
 
 test "what was observed after the time that's given is never filed before the turn" {
   tab = open_tab("/")
-  split_in_half(tab)
+  split(tab)
   observe(tab, [:streams])
   wait(4h)
-  choose(tab, :jar_smell)
-  tab.click("I've taken the sample")
+  take_sample(tab, :jar_smell)
   record(tab, [(:core, "60")])
   wait(1h)
   pick_stretch(tab, "20–40 m")
@@ -774,19 +724,19 @@ test "a time is held against what another tab observes while it's being typed" {
   other = open_tab("/")
   tab.click("Record a turn")
   other.click("Earthy")
-  give(tab, "2027-03-01T08:59")
+  give_time(tab, "2027-03-01T08:59")
   expect tab.has_text(role(:alert), "as late as Mar 1, 2027, 9:00 AM: Smell at 0–40 m.")
-  give(tab, "2027-03-01T09:00")
+  give_time(tab, "2027-03-01T09:00")
   expect other.texts(css(".filed small")) == ["Smell: Earthy"]
 }
 
 test "a jar that was read after the turn goes by its sample, so the turn can still be corrected" {
   tab = open_tab("/")
-  choose(tab, :jar_smell)
-  tab.click("I've taken the sample")
+  take_sample(tab, :jar_smell)
   wait(23h)
   turn(tab)
-  for label in ["Read it", "Sour", "Undo the last turn", "Undo it"] { tab.click(label) }
+  read_old_jar(tab, "Sour")
+  undo_turn(tab)
   turn_at(tab, "2027-03-01T14:00")
   expect earlier_turns(tab) == ["Before turn 1, on Mar 1, 2027, 2:00 PM"]
   expect tab.texts(css(".filed small")) == ["Sealed jar: Sour"]

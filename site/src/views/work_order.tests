@@ -5,16 +5,17 @@ import ../rules/row { Place, Row }
 import ../rules/units { metric }
 import ../rules/yard { Yard }
 import ../helpers {
-  key_a_sound_row, observe, pick_row, pick_stretch, record, split_in_half, treated, turn,
+  key_a_sound_row, observe, order_on_card, pick_row, pick_stretch, record, split, switch_to_feet,
+  treated, turn,
 }
 
 with test_tabs
 
 // The heading, which has to be the one on the row's card, and then the jobs for the whole row.
-fn order(tab: BrowserTab) -> List<Text> {
-  on_card = tab.texts(css(".bay[aria-pressed=true] .bay-order"))
+fn order_on_sheet(tab: BrowserTab) -> List<Text> {
+  on_card = order_on_card(tab)
   tab.click("Finding")
-  expect tab.texts(css(".work-order h3")) == on_card
+  expect tab.texts(css(".work-order h3")) == [on_card]
   expect tab.has_text(css(".notice + .work-order"), "This order overrules the steps below")
   jobs = tab.texts(css(".work-order :is(h3, .reason, li, .repeat)"))
   gives_only_reason = jobs[0] is "Do not turn it" | "No order yet"
@@ -45,9 +46,9 @@ test "each sample row's card has its order" {
 test "an ended round has no order, and the open round owes it nothing" {
   tab = open_tab("/")
   observe(tab, [:falls_apart, :unrotted])
-  expect order(tab)[0] == "Amend it, then turn it"
+  expect order_on_sheet(tab)[0] == "Amend it, then turn it"
   turn(tab)
-  expect order(tab) == ["No order yet", "There's no remedy yet for 0–40 m."]
+  expect order_on_sheet(tab) == ["No order yet", "There's no remedy yet for 0–40 m."]
   tab.click("Finding before turn 1")
   expect tab.count(css(".treatment")) == 2 and tab.count(css(".work-order")) == 0
 }
@@ -55,61 +56,61 @@ test "an ended round has no order, and the open round owes it nothing" {
 test "there's no order while Smoldering shares a lead on any points" {
   set_time_limit(120s)
   tab = open_tab("/")
-  split_in_half(tab)
+  split(tab)
   pick_stretch(tab, "20–40 m")
   observe(tab, [:streams])
   pick_stretch(tab, "0–20 m")
   observe(tab, [:mild])
-  expect order(tab)[0] == "Amend it, then turn it"
+  expect order_on_sheet(tab)[0] == "Amend it, then turn it"
 
   observe(tab, [:vent_steam, :uneven, :pale_core])
   record(tab, [(:core, "79"), (:oxygen, "19")])
   expect tab.texts(css(":is([data-suspect=unmixed], [data-suspect=smoldering]) small"))
     == ["4 points", "4 points"]
   expect treated(tab) == ["Waterlogged"]
-  expect order(tab) == ["No order yet", "Smoldering shares the lead at 0–20 m."]
+  expect order_on_sheet(tab) == ["No order yet", "Smoldering shares the lead at 0–20 m."]
 
   record(tab, [(:edge, "60")])
-  expect order(tab) == ["Do not turn it", "Smoldering is suspected."]
+  expect order_on_sheet(tab) == ["Do not turn it", "Smoldering is suspected."]
   tab.click("Withdraw Edge")
   observe(tab, [:smoke])
-  expect order(tab) == ["Do not turn it", "The row shows signs of fire."]
+  expect order_on_sheet(tab) == ["Do not turn it", "The row shows signs of fire."]
 }
 
 test "a carried warning keeps the machine out until every core is probed, join or no join" {
   set_time_limit(120s)
   tab = open_tab("/")
-  split_in_half(tab)
+  split(tab)
   observe(tab, [:smoke])
   turn(tab)
   pick_stretch(tab, "20–40 m")
   record(tab, [(:core, "60")])
   tab.click("Join at 20 m")
-  expect order(tab)
+  expect order_on_sheet(tab)
     == ["Do not turn it", "It was turned under a warning, and its core must be probed again."]
 
   pick_stretch(tab, "0–20 m")
   record(tab, [(:core, "60")])
-  expect order(tab)[0] == "Turn it on schedule"
+  expect order_on_sheet(tab)[0] == "Turn it on schedule"
 }
 
 test "a chilled stretch makes the row wait, unless it's overheating or is to be rebuilt" {
   set_time_limit(120s)
   tab = open_tab("/")
-  split_in_half(tab)
+  split(tab)
   observe(tab, [:frozen_skin, :frost])
   record(tab, [(:core, "20")])
-  expect order(tab) == ["No order yet", "There's no remedy yet for 20–40 m."]
+  expect order_on_sheet(tab) == ["No order yet", "There's no remedy yet for 20–40 m."]
 
   pick_stretch(tab, "20–40 m")
   observe(tab, [:uneven])
   record(tab, [(:core, "60")])
-  expect order(tab)
+  expect order_on_sheet(tab)
     == ["Turn it", "Collect the 26 clues that turning would lose.", "Wait for a mild day."]
 
   tab.click("Withdraw Squeeze")
   record(tab, [(:core, "72")])
-  expect order(tab) == [
+  expect order_on_sheet(tab) == [
     "Turn it",
     "Probe 20–40 m for hot spots, and stop if one reaches the fire threshold.",
     "Collect the 27 clues that turning would lose.",
@@ -119,19 +120,19 @@ test "a chilled stretch makes the row wait, unless it's overheating or is to be 
   tab.click("Withdraw Core")
   pick_stretch(tab, "0–20 m")
   record(tab, [(:height, "1")])
-  expect order(tab)
+  expect order_on_sheet(tab)
     == ["Rebuild it", "Collect the 28 clues that turning would lose.", "Don't wait for a mild day."]
 }
 
 test "a mature stretch is moved before a sound one is turned, however tall that is" {
   tab = open_tab("/")
-  split_in_half(tab)
+  split(tab)
   observe(tab, [:worms])
   pick_stretch(tab, "20–40 m")
   observe(tab, [:earthy])
   record(tab, [(:core, "60"), (:height, "2.8")])
   expect treated(tab) == []
-  expect order(tab) == [
+  expect order_on_sheet(tab) == [
     "Turn it on schedule",
     "Collect the 26 clues that turning would lose.",
     "Move 0–20 m to the curing pile.",
@@ -143,10 +144,10 @@ test "nothing comes first once the lamp is out, or if the row isn't to be turned
   set_time_limit(120s)
   tab = open_tab("/")
   observe(tab, [:frost])
-  expect order(tab) == ["It needs no turning now"]
+  expect order_on_sheet(tab) == ["It needs no turning now"]
 
   key_a_sound_row(tab)
-  expect order(tab) == ["Turn it on schedule"]
+  expect order_on_sheet(tab) == ["Turn it on schedule"]
 }
 
 test "a wet, compacted row is turned again every other day, or daily if it's soured too" {
@@ -159,17 +160,17 @@ test "a wet, compacted row is turned again every other day, or daily if it's sou
     "Compacted (Texture: Dense fines). Add about 32 m³ of coarse chips.",
   ]
   expect lines(tab)[1..] == loads
-  expect order(tab)[2..] == ["Turn the row again every other day."]
+  expect order_on_sheet(tab)[2..] == ["Turn the row again every other day."]
 
   observe(tab, [:vinegar])
   expect lines(tab)[1] == "Soured (Smell: Vinegar). Add finished compost and dry chips."
   expect lines(tab)[2..] == loads
-  expect order(tab)[2..] == ["Turn the row again daily."]
+  expect order_on_sheet(tab)[2..] == ["Turn the row again daily."]
 }
 
 test "each stretch has only what its own remedies add" {
   tab = open_tab("/")
-  split_in_half(tab)
+  split(tab)
   observe(tab, [:falls_apart, :unrotted, :browns])
   expect lines(tab) == [
     "0–20 m Add to this stretch alone",
@@ -184,7 +185,7 @@ test "each stretch has only what its own remedies add" {
 test "a finished row needs no turning, goes to the curing pile, and has nothing added" {
   tab = open_tab("/")
   pick_row(tab, "Row 5")
-  expect order(tab) == ["It needs no turning now"]
+  expect order_on_sheet(tab) == ["It needs no turning now"]
   expect lines(tab) == [
     "0–35 m",
     "Simply mature (Life: Worms; Texture: Dark crumbs).",
@@ -195,18 +196,18 @@ test "a finished row needs no turning, goes to the curing pile, and has nothing 
 
 test "in a row that needs no turning, only the mature stretch goes to the curing pile" {
   tab = open_tab("/")
-  split_in_half(tab)
+  split(tab)
   observe(tab, [:frost])
   pick_stretch(tab, "20–40 m")
   observe(tab, [:worms])
-  expect order(tab) == ["It needs no turning now"]
+  expect order_on_sheet(tab) == ["It needs no turning now"]
   expect lines(tab).filter(line => line.contains("curing")) == ["Move 20–40 m to the curing pile."]
 }
 
 test "what Compacted and Excess nitrogen add counts towards Waterlogged's parts, on their own stretch" {
   set_time_limit(120s)
   tab = open_tab("/")
-  split_in_half(tab)
+  split(tab)
   observe(tab, [:dark_seepage, :paste])
   pick_stretch(tab, "20–40 m")
   observe(tab, [:streams])
@@ -225,16 +226,15 @@ test "a dry row of browns gets water and a load, in either units, or in parts wi
   tab = open_tab("/")
   observe(tab, [:falls_apart, :unrotted])
   record(tab, [(:core, "30"), (:height, "1.5")])
-  expect order(tab) == ["Amend it, then turn it", "Collect the 12 clues that turning would lose."]
+  expect order_on_sheet(tab)
+    == ["Amend it, then turn it", "Collect the 12 clues that turning would lose."]
   expect lines(tab) == [
     "0–40 m Add to this stretch alone",
     "Too dry (Squeeze: Falls apart). Add water.",
     "Low nitrogen (Texture: Unrotted browns). Add about 23 m³ of grass, manure or food waste.",
   ]
 
-  tab.click("Thresholds")
-  tab.type("Units", "Fahrenheit and feet")
-  tab.click("Save")
+  switch_to_feet(tab)
   expect lines(tab)[2].ends_with("Add about 29 yd³ of grass, manure or food waste.")
 
   tab.click("Withdraw Height")
@@ -253,13 +253,13 @@ test "sodden greens get the load for their nitrogen, and nothing more for their 
     "Waterlogged (Seepage: Dark liquor; Squeeze: Streams). The other load is enough, so add nothing more for it.",
     "Excess nitrogen (Recipe: Mostly greens). Add about 80 m³ of leaves, straw or sawdust, and a cover of finished compost.",
   ]
-  expect order(tab)[2..] == ["Turn the row again every other day."]
+  expect order_on_sheet(tab)[2..] == ["Turn the row again every other day."]
 }
 
 test "the hot sample row is probed, and then amended" {
   tab = open_tab("/")
   pick_row(tab, "Row 2")
-  expect order(tab) == [
+  expect order_on_sheet(tab) == [
     "Amend it, then turn it",
     "Probe 0–50 m for hot spots, and stop if one reaches the fire threshold.",
     "Collect the 11 clues that turning would lose.",
