@@ -1,12 +1,12 @@
 // No claim says that the controls pass the rules the right row, round and stretch. So this drives
 // the page at random, and reads it back against a model that uses none of the rules.
-import random
 import test_tabs { BrowserTab, css, open_tab }
 import ./key/signs { Sign }
 import ./rules/thresholds { Limit }
 import ./helpers {
   choose, give_jar_result, observe, pick_row, pick_stretch, switch_to_feet, take_sample,
 }
+import ./random_steps { take_random_steps }
 
 with test_tabs
 
@@ -133,7 +133,7 @@ fn read_back(tab: BrowserTab, model: Model) {
 
 test "whatever two tabs do to two rows, each answer stays on its row, round and stretch" {
   set_time_limit(300s)
-  var rng = random.new(each(1, 2, 3))
+  seed = each(1, 2, 3)
   tabs = [open_tab("/"), open_tab("/")]
   tabs[0].store(:unsent, "yard", `{"windrows":[]}`)
   var models = List<Model>()
@@ -142,19 +142,15 @@ test "whatever two tabs do to two rows, each answer stays on its row, round and 
     models.push(Model { name, open: [Part { from: 0, to: 4 }] })
   }
 
-  // It goes on until every kind of step has been taken twice, and favors those still owed.
-  var owed = Step.all[..] + Step.all
-  while not owed.is_empty() {
-    choices = owed + owed + owed + Step.all
-    (acting, step) = (rng.below(2), choices[rng.below(choices.size)])
+  take_random_steps(Step.all, seed, times: 2, favor: 3, (acting, step, edit rng) => {
     smell = [Sign.earthy, :ammonia, :vinegar][rng.below(3)]
     edit model = models[rng.below(2)]
     at = rng.below(model.open.size)
-    if not take_step(tabs[acting], edit model, step, at, smell) { continue }
+    if not take_step(tabs[acting], edit model, step, at, smell) { return false }
 
-    if owed.find(step) is some(index) { _ = owed.remove(index) }
     read_back(tabs[1 - acting], model)
-  }
+    true
+  })
 
   tabs[0].reload()
   for model in models { read_back(tabs[0], model) }

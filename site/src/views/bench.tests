@@ -1,7 +1,7 @@
-import random
 import test_tabs { BrowserTab, css, open_tab }
 import ../key/signs { Sign }
 import ../helpers { add_row, keyed, observe, pick_row, pick_stretch, prompt, remove_row, split }
+import ../random_steps { take_random_steps }
 
 with test_tabs
 
@@ -155,7 +155,7 @@ fn take_step(
 
 test "whatever two tabs do, each stays on what it picked, names that, and files its answers there" {
   set_time_limit(300s)
-  var rng = random.new(each(1, 2, 3))
+  seed = each(1, 2, 3)
   tabs = [open_tab("/"), open_tab("/")]
   tabs[0].store(:unsent, "yard", `{"windrows":[]}`)
   var heaps = List<Heap>()
@@ -165,15 +165,10 @@ test "whatever two tabs do, each stays on what it picked, names that, and files 
     heaps.push(Heap { number, name, parts: [Part { from: 0, to: 32 }, Part { from: 32, to: 64 }] })
   }
 
-  // It goes on until every kind of step has been taken three times, and favors those still owed.
-  var picks = [Picked { number: 1 }, Picked { number: 0 }]
-  var owed = Step.all[..] + Step.all + Step.all, draw = heaps.size
-  while not owed.is_empty() {
-    choices = owed + owed + Step.all
-    (acting, step) = (rng.below(2), choices[rng.below(choices.size)])
+  var picks = [Picked { number: 1 }, Picked { number: 0 }], draw = heaps.size
+  take_random_steps(Step.all, seed, times: 3, favor: 2, (acting, step, edit rng) => {
     draw += 1 + rng.below(5)
-    if not take_step(tabs[acting], edit heaps, edit picks[acting], step, draw) { continue }
-    if owed.find(step) is some(index) { _ = owed.remove(index) }
+    if not take_step(tabs[acting], edit heaps, edit picks[acting], step, draw) { return false }
 
     for index, tab in tabs {
       (row, at) = picks[index].among(heaps)
@@ -183,5 +178,7 @@ test "whatever two tabs do, each stays on what it picked, names that, and files 
       expect tab.texts(css(".bay-verdict")).map(found => found != "Not keyed yet")
         == heaps.flat_map(heap => heap.parts.map(part => part.is_answered))
     }
-  }
+
+    true
+  })
 }
