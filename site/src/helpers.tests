@@ -154,6 +154,17 @@ pub fn tile_note(tab: BrowserTab, suspect: Suspect) -> Text {
 
 pub fn lamp_text(tab: BrowserTab) -> Text { tab.texts(css(".readout strong"))[0] }
 
+pub const probe_again = "It was turned under a warning, and its core must be probed again."
+
+pub fn carries_a_warning(tab: BrowserTab) -> Bool {
+  tab.count(css(".readout .lamp.carried")) == 1
+    and tab.texts(css(".readout :is(strong, small)"))[..2] == ["Do not turn this row", probe_again]
+}
+
+pub fn is_amber(tab: BrowserTab) -> Bool { tab.count(css(".readout .lamp.lit")) == 1 }
+
+pub fn earlier_turns(tab: BrowserTab) -> List<Text> { tab.texts(css(".history h3")) }
+
 // The work order's heading, on the card of the row that's picked.
 pub fn order_on_card(tab: BrowserTab) -> Text {
   [heading] = tab.texts(css(".bay[aria-pressed=true] .bay-order")) else panic("one row is picked")
