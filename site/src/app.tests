@@ -1,5 +1,5 @@
 import test_tabs { css, open_tab }
-import ./helpers { pick_row, turn }
+import ./helpers { is_amber, lamp_text, observe, pick_row, prompt, record, turn }
 
 with test_tabs
 
@@ -68,4 +68,33 @@ test "the longest name and contents fit a phone, on every screen that shows them
 test "clicking about at random breaks nothing" {
   set_time_limit(120s)
   open_tab("/").run_random_steps(60)
+}
+
+// This is the example in README.md.
+test "a wet row is keyed, gets its work order, and is turned" {
+  set_time_limit(120s)
+  tab = open_tab("/")
+  pick_row(tab, "Row 1")
+  expect prompt(tab) == "What does it smell of?"
+  tab.click("Rotten eggs")
+  observe(tab, [:dark_seepage, :streams])
+  record(tab, [(:core, "40"), (:height, "1.5")])
+  expect tab.texts(css(".bay-verdict"))[0] == "Leading: Waterlogged"
+  expect is_amber(tab) and lamp_text(tab) == "11 useful clues would be lost by turning"
+
+  tab.click("Finding")
+  expect tab.texts(css(".work-order :is(h3, h4, li, .part p)")) == [
+    "Amend it, then turn it",
+    "First",
+    "Collect the 11 clues that turning would lose.",
+    "0–40 m Add to this stretch alone",
+    "Waterlogged (Seepage: Dark liquor; Squeeze: Streams). Add about 30 m³ of dry chips, straw or screening overs.",
+    "Afterward",
+    "Turn the row again every other day.",
+  ]
+  tab.click("Close")
+
+  turn(tab)
+  expect tab.texts(css(".filed strong")) == ["0–40 m · Leading: Waterlogged"]
+  expect tab.texts(css(".bay-verdict"))[0] == "Not keyed yet"
 }

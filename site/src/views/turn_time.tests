@@ -2,7 +2,7 @@
 import test_tabs { BrowserTab, css, open_blank_tab, open_tab, role, wait }
 import ../helpers {
   earlier_turns, give_time, observe, pick_stretch, prompt, read_old_jar, record, split, standing,
-  take_sample, time_field, turn, turn_at, undo_turn,
+  switch_to_feet, take_sample, time_field, turn, turn_at, undo_turn,
 }
 
 with test_tabs
@@ -174,6 +174,19 @@ test "what was observed after the time that's given is never filed before the tu
   for label in ["Withdraw Core", "Discard Sealed jar"] { tab.click(label) }
   turn_at(tab, "2027-03-01T11:30")
   expect tab.texts(css(".filed small")) == ["Squeeze: Streams", ""]
+}
+
+test "a time is refused up to the minute of the last answer, in the yard's own units" {
+  tab = open_tab("/")
+  switch_to_feet(tab)
+  wait(2h)
+  record(tab, [(:core, "113")])
+  wait(1h)
+  turn_at(tab, "2027-03-01T10:59")
+  expect tab.has_text(role(:alert), "as late as Mar 1, 2027, 11:00 AM: Core at 0–131.2 ft.")
+  give_time(tab, "2027-03-01T11:00")
+  expect tab.texts(css(".filed > *"))
+    == ["0–131.2 ft · Leading: Cooling down", "Core: 113 °F, lukewarm"]
 }
 
 test "a time is held against the previous turn as another tab has since corrected it" {

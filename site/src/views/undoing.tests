@@ -1,7 +1,8 @@
 // Undoing a turn, in one tab and while another acts.
 import test_tabs { css, open_tab, wait }
 import ../helpers {
-  earlier_turns, observe, read_old_jar, split, standing, take_sample, turn, turn_at, undo_turn,
+  earlier_turns, keyed, observe, pick_stretch, read_old_jar, split, standing, take_sample, turn,
+  turn_at, undo_turn,
 }
 
 with test_tabs
@@ -100,4 +101,20 @@ test "whatever another tab does meanwhile, an undo removes the turn that it aske
   expect earlier_turns(other).size == if is_still_last { 0 } else { turns.size }
   expect tab.count(css(".toast"), showing: "Nothing was changed.")
     == if is_still_last { 0 } else { 1 }
+}
+
+test "an undo that drops a split leaves the key on the whole stretch, through a reload" {
+  tab = open_tab("/")
+  turn(tab)
+  split(tab, cut: "20")
+  pick_stretch(tab, "20–40 m")
+  tab.reload()
+  expect keyed(tab) == "Row 1, 20–40 m"
+
+  undo_turn(tab)
+  expect keyed(tab) == "Row 1, 0–40 m"
+  tab.reload()
+  expect keyed(tab) == "Row 1, 0–40 m"
+  observe(tab, [:vinegar])
+  expect tab.texts(css(".bay[aria-pressed=true] .bay-verdict")) == ["Leading: Soured"]
 }

@@ -2,8 +2,8 @@
 import test_tabs { BrowserTab, css, open_tab, wait }
 import ../helpers {
   carries_a_warning, give_time, is_amber, key_a_sound_row, lose_old_jar, observe, order_on_card,
-  pick_stretch, probe_again, prompt, read_old_jar, record, remedies, skip_the_rest, skip_to_core,
-  split, take_sample, turn, undo_turn, withdraw_old_result,
+  pick_stretch, probe_again, prompt, read_old_jar, record, remedies, set_threshold, skip_the_rest,
+  skip_to_core, split, take_sample, turn, undo_turn, withdraw_old_result,
 }
 
 with test_tabs
@@ -80,6 +80,30 @@ test "a carried warning waits for every stretch's core, and gives way to a new w
   expect carries_a_warning(tab)
 }
 
+test "a carried warning gives way to a suspicion and to a fire, and returns when they go" {
+  set_time_limit(120s)
+  tab = open_tab("/")
+  split(tab, cut: "20")
+  observe(tab, [:smoke])
+  turn(tab)
+  expect tab.texts(css(".bay-warning")) == ["Do not turn. {probe_again}"]
+
+  observe(tab, [:earthy, :vent_steam])
+  record(tab, [(:core, "78"), (:edge, "60"), (:oxygen, "19")])
+  expect tab.texts(css(".bay-warning")) == ["Do not turn: smoldering suspected"]
+  tab.click("Record a turn")
+  expect tab.texts(css("#turn-detail"))[0]
+    .starts_with("Do not turn this row. Smoldering is suspected, and turning could set it alight.")
+  tab.click("Not yet")
+
+  record(tab, [(:edge, "80")])
+  tab.click("Finding")
+  expect tab.texts(css(".work-order .reason")) == ["The row shows signs of fire."]
+  for label in ["Close", "Withdraw Edge", "Withdraw Oxygen"] { tab.click(label) }
+  expect tab.texts(css(".bay-verdict"))[0] == "Leading: Overheating" and carries_a_warning(tab)
+  expect tab.texts(css(".stretch:has(.carried, .smoldering, .fire)")) == ["20–40 m"]
+}
+
 test "a warning that was lifted before a turn doesn't come back after it" {
   tab = open_tab("/")
   observe(tab, [:smoke])
@@ -87,6 +111,22 @@ test "a warning that was lifted before a turn doesn't come back after it" {
   record(tab, [(:core, "60")])
   turn(tab)
   expect is_amber(tab)
+}
+
+test "a new fire threshold lifts no warning, until the turn is undone" {
+  set_time_limit(120s)
+  tab = open_tab("/")
+  record(tab, [(:core, "82")])
+  turn(tab)
+  set_threshold(tab, "Core fire risk", "85")
+  expect carries_a_warning(tab)
+  expect tab.texts(css(".filed > *")) == ["0–40 m · Signs of fire", "Core: 82 °C, fire risk"]
+
+  undo_turn(tab)
+  expect tab.texts(css(".status-text:not(.muted)")) == ["82 °C, too hot"]
+  expect tab.texts(css(".bay-verdict"))[0] == "Leading: Overheating"
+  expect order_on_card(tab) == "Turn it" and is_amber(tab)
+  expect tab.texts(css(".readout .caution")) == ["Smoldering hasn't been ruled out at 0–40 m."]
 }
 
 test "a carried warning shows wherever a warning does, and bars the same questions and remedies" {
@@ -157,6 +197,28 @@ test "reading a jar doesn't lift the warning that the row was turned under" {
   expect tab.has_text(css(".notice"), "It was turned under a warning, so no remedy is given.")
 }
 
+test "after a jar is read, that warning still waits for both cores, and withholds both remedies" {
+  set_time_limit(120s)
+  tab = open_tab("/")
+  split(tab, cut: "20")
+  take_sample(tab, :jar_smell)
+  observe(tab, [:streams, :vent_steam])
+  record(tab, [(:core, "79"), (:edge, "79")])
+  pick_stretch(tab, "20–40 m")
+  observe(tab, [:streams])
+  turn(tab)
+  read_old_jar(tab, "Ammonia")
+  record(tab, [(:core, "60")])
+  expect carries_a_warning(tab)
+
+  pick_stretch(tab, "0–20 m")
+  record(tab, [(:core, "60")])
+  expect is_amber(tab) and remedies(tab, "Finding before turn 1") == []
+  tab.click("Finding before turn 1")
+  expect tab.texts(css(".verdict")) == ["Leading: Excess nitrogen", "Leading: Waterlogged"]
+  expect tab.has_text(css(".notice"), "It was turned under a warning, so no remedy is given.")
+}
+
 test "withdrawing a jar's result, or losing its sample, doesn't lift that warning either" {
   set_time_limit(120s)
   tab = open_tab("/")
@@ -187,6 +249,25 @@ test "a late jar that puts Smoldering in the lead of an ended round raises the w
   expect carries_a_warning(tab)
   record(tab, [(:core, "60")])
   expect is_amber(tab)
+}
+
+test "the remedy of a round that was turned under no warning follows its late jar" {
+  set_time_limit(120s)
+  tab = open_tab("/")
+  key_a_hot_row(tab)
+  turn(tab)
+  read_old_jar(tab, "None")
+  record(tab, [(:core, "60")])
+  expect is_amber(tab)
+  tab.click("Finding before turn 1")
+  expect tab.texts(css("dialog :is(.verdict, .remedy h3)"))
+    == ["Leading: Smoldering", "Remedy Do not turn it"]
+  tab.click("Close")
+
+  withdraw_old_result(tab, :jar_heat)
+  tab.click("Finding before turn 1")
+  expect tab.texts(css("dialog :is(.verdict, .remedy h3)"))
+    == ["Leading: Overheating", "Remedy Turn it"]
 }
 
 test "a warning that a late jar raised goes with its result, unless the row was turned under it" {
