@@ -5,18 +5,19 @@ import ../key/questions { Question }
 import ../key/signs { signs_of }
 import ./diagnosis { is_confirmed, shows_fire, verdict }
 import ./inquiry { next_question, telling_clues }
-import ./yard { Case, lamp_for, must_not_turn }
+import ./warning { is_red }
+import ./yard { Case, lamp_for }
 
 pub fn barred_questions(cases: [Case]) -> List<Question> {
   claim every question: Question {
-    result.has(question) == match lamp_for(cases) {
-      :out | :lit => false
-      :fire => true
-      else => question is :squeeze | :texture | :acidity | :inside | :base | :jar_smell | :jar_heat
-    }
+    result.has(question)
+      == (lamp_for(cases) == :fire
+        or (lamp_for(cases).is_red
+          and question is :squeeze | :texture | :acidity | :inside | :base | :jar_smell
+            | :jar_heat))
   }
 
-  if not must_not_turn(cases) { return [] }
+  if not is_red(cases) { return [] }
   is_burning = cases.any(case => shows_fire(case.signs()))
   Question.all.filter(question => is_burning or question.reaches_in())
 }
@@ -75,7 +76,7 @@ pub fn offers(case: Case, cases: [Case]) -> Offers {
 pub fn could_confirm(case: Case, cases: [Case]) -> List<Question>? {
   spec own = verdict(case.signs()).suspect()
   claim (result is not none)
-    == (lamp_for(cases) is :out | :lit
+    == (not lamp_for(cases).is_red
       and own is some(leader)
       and (every sign in case.signs() { fit(sign, leader) != :telltale }))
   claim if result is some(named) and own is some(leader) {
@@ -87,7 +88,7 @@ pub fn could_confirm(case: Case, cases: [Case]) -> List<Question>? {
   }
 
   found = try verdict(case.signs()).suspect()
-  if is_confirmed(case.signs(), found) or must_not_turn(cases) { return none }
+  if is_confirmed(case.signs(), found) or is_red(cases) { return none }
   Question.all.filter(
     question => not case.notes.answers.has(question) and is_confirmed(signs_of(question), found)
   )

@@ -180,10 +180,6 @@ pub fn Verdict.suspect(self) -> Suspect? {
 
 pub fn keeps_out(suspect: Suspect) -> Bool { remedy(suspect).order == :keep_out }
 
-pub fn raises_warning(signs: [Sign]) -> Bool {
-  verdict(signs).suspect() is some(found) and keeps_out(found)
-}
-
 // Whether Smoldering shares the lead, with at least a point.
 pub fn smoldering_ties(signs: [Sign]) -> Bool {
   claim result

@@ -6,16 +6,16 @@ import ../key/signs { Sign }
 import ../key/suspects { Suspect }
 import ./asking { barred_questions, offers, question_to_ask }
 import ./diagnosis {
-  brightness, leads, objections, points, raises_warning, ranking, shows_fire, stands, treatable,
-  verdict,
+  brightness, leads, objections, points, ranking, shows_fire, stands, treatable, verdict,
 }
 import ./inquiry { a_telling_clue_was_foreseeable, clues_at_risk, telling_clues }
 import ./notes { Notes, Reading }
-import ./row { Change, Row, a_warning_is_raised_or_carried, ends_under_warning, keeps_ended_rounds }
+import ./row { Change, Row, keeps_ended_rounds }
 import ./thresholds { Thresholds }
 import ./units { Amount }
+import ./warning { a_warning_is_raised_or_carried, is_red, raises_warning }
 import ./work_order { Line, is_line_for, work_order }
-import ./yard { Case, Windrow, is_ready_to_turn, lamp_for, must_not_turn, suspects_to_treat }
+import ./yard { Case, Windrow, is_ready_to_turn, lamp_for, suspects_to_treat }
 
 // The whole diagnosis is worked out from the signs, and those depend only on what the answers are.
 // It makes no difference how they came about, or when, or what was skipped on the way.
@@ -158,7 +158,7 @@ pub proof fn keeping_out_goes_for_the_row(cases: [Case], other: Case) {
     verdict(case.signs()).suspect() is some(found) and remedy(found).order == :keep_out
   }
 
-  claim lamp_for(cases) is not :out | :lit
+  claim lamp_for(cases).is_red
   claim every treated in suspects_to_treat(other, cases) { remedy(treated).order == :keep_out }
 }
 
@@ -189,7 +189,7 @@ proof fn burning_shows_fire(case: Case) {
 // the warning.
 pub proof fn a_burning_stretch_is_kept_off(cases: [Case], index: Size) {
   require index < cases.size and was_seen_burning(cases[index])
-  claim lamp_for(cases) == :fire and must_not_turn(cases)
+  claim lamp_for(cases) == :fire and is_red(cases)
   claim suspects_to_treat(cases[index], cases) is [treated] and remedy(treated).order == :keep_out
   claim every case in cases { question_to_ask(case, cases) is none }
 
@@ -206,7 +206,7 @@ pub proof fn nobody_is_sent_into_a_red_row(case: Case, cases: [Case], question: 
   require question_to_ask(case, cases) == question
     or offers(case, cases).skipped.has(question)
     or offers(case, cases).long_shots.has(question)
-  claim lamp_for(cases) is :out | :lit or is_done_from_outside(question)
+  claim if lamp_for(cases).is_red { is_done_from_outside(question) }
   claim every other in cases { not shows_fire(other.signs()) }
 
   prove not barred_questions(cases).has(question)
@@ -217,7 +217,7 @@ pub proof fn nobody_is_sent_into_a_red_row(case: Case, cases: [Case], question: 
 pub proof fn a_red_lamp_is_carried_over(windrow: Windrow, thresholds: Thresholds) {
   claim every case in windrow.open_cases(thresholds) {
     case.follows_warning
-      == (windrow.ended_rounds().last() is some(ended) and lamp_for(ended) is not :out | :lit)
+      == (windrow.ended_rounds().last() is some(ended) and lamp_for(ended).is_red)
   }
 }
 
@@ -235,26 +235,13 @@ pub proof fn a_turn_files_its_lamp(
   require identical(before.row.after(:turn(round, given), thresholds, now), some(turned))
 
   spec was = before.open_cases(thresholds)
-  claim turned.turns[round].was_red == some(lamp_for(was) is not :out | :lit)
+  claim turned.turns[round].was_red == some(lamp_for(was).is_red)
 
   prove every i, stretch in before.row.stretches {
     was[i].signs() == stretch.notes.signs(thresholds)
   }
 
-  prove every i, stretch in before.row.stretches {
-    was[i].awaits_probe()
-      == (ends_under_warning(before.row.turns) and not stretch.notes.answers.has(:core))
-  }
-
-  if before.row.stretches.find_where(stretch => raises_warning(stretch.notes.signs(thresholds)))
-      is some(i) {
-    prove raises_warning(was[i].signs())
-  } else if before.row.stretches.find_where(stretch => not stretch.notes.answers.has(:core))
-      is some(i) {
-    prove was[i].awaits_probe() == ends_under_warning(before.row.turns)
-  }
-
-  prove turned.turns[round].was_red == some(must_not_turn(was))
+  prove turned.turns[round].was_red == some(is_red(was))
 }
 
 // Recording a turn never clears a red lamp, and nor does any change of thresholds after it.
@@ -270,13 +257,13 @@ pub proof fn a_turn_clears_no_red_lamp(
     before.row.after(:turn(before.row.round(), given), thresholds, now),
     some(after.row),
   )
-  require lamp_for(before.open_cases(thresholds)) is not :out | :lit
-  claim lamp_for(after.open_cases(later)) is not :out | :lit
+  require lamp_for(before.open_cases(thresholds)).is_red
+  claim lamp_for(after.open_cases(later)).is_red
 
   // The round that's filed is the one that was open, and the next has no Core reading.
   (was, filed) = (before.open_cases(thresholds), after.row.turns[before.row.round()])
   prove identical(after.row.turns[..before.row.round()], before.row.turns)
-  prove must_not_turn(was)
+  prove is_red(was)
   proof a_warning_is_raised_or_carried(after.row.turns)
   prove every i, case in was {
     case.signs() == filed.stretches[i].notes.signs(filed.thresholds)
@@ -301,10 +288,10 @@ pub proof fn only_probing_lifts_a_warning_turned_under(
   spec round = before.row.round()
 
   require identical(before.row.after(:turn(round, given), thresholds, now), some(turned))
-  require lamp_for(before.open_cases(thresholds)) is not :out | :lit
+  require lamp_for(before.open_cases(thresholds)).is_red
   require later.row.round() > round and keeps_ended_rounds(turned.turns, later.row.turns)
 
-  claim if later.row.round() == round + 1 and lamp_for(later.open_cases(todays)) is :out | :lit {
+  claim if later.row.round() == round + 1 and not lamp_for(later.open_cases(todays)).is_red {
     every stretch in later.row.stretches { stretch.notes.answers.has(:core) }
   }
 
@@ -316,8 +303,8 @@ pub proof fn only_probing_lifts_a_warning_turned_under(
 
   a_turn_files_its_lamp(before, turned, given, thresholds, now)
   prove later.row.turns[round].was_red == true
-  prove ended[0].was_turned_red
-  prove lamp_for(ended) is not :out | :lit
+  prove ended[0].was_red
+  prove lamp_for(ended).is_red
 }
 
 // A time that's given is the one that's saved. It's never in the future or out of order, and
@@ -370,12 +357,12 @@ pub proof fn a_join_clears_no_red_lamp(
   now: Moment,
 ) {
   require identical(before.row.after(:join(cut), thresholds, now), some(after.row))
-  require lamp_for(before.open_cases(thresholds)) is not :out | :lit
-  claim lamp_for(after.open_cases(thresholds)) is not :out | :lit
+  require lamp_for(before.open_cases(thresholds)).is_red
+  claim lamp_for(after.open_cases(thresholds)).is_red
 
   (was, joined) = (before.open_cases(thresholds), after.open_cases(thresholds))
   prove identical(after.row.turns, before.row.turns)
-  prove must_not_turn(was)
+  prove is_red(was)
   if before.row.stretches.first_where(stretch => raises_warning(stretch.notes.signs(thresholds)))
       is some(red) {
     // A blank stretch raises no warning, so the one that did still has its answers.
@@ -389,7 +376,7 @@ pub proof fn a_join_clears_no_red_lamp(
     prove any case in joined { case.follows_warning and not case.notes.answers.has(:core) }
   }
 
-  prove must_not_turn(joined)
+  prove is_red(joined)
 }
 
 proof fn a_warning_needs_an_answer(notes: Notes, thresholds: Thresholds) {
@@ -464,8 +451,7 @@ spec fn smoldering_is_unbeaten(signs: [Sign]) -> Bool {
 
 // Under a red lamp, or while Smoldering shares a lead on any points, the driver has no job at all.
 pub proof fn the_machine_stays_out_of_danger(cases: [Case]) {
-  require lamp_for(cases) is not :out | :lit
-    or (any case in cases { smoldering_is_unbeaten(case.signs()) })
+  require lamp_for(cases).is_red or (any case in cases { smoldering_is_unbeaten(case.signs()) })
 
   spec order = work_order(cases)
   claim order.heading is :given(:keep_out) | :smoldering_ties

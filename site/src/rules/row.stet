@@ -1,10 +1,12 @@
 // A windrow, with its stretches and its turns. The time between two turns is a round, and each
 // round has notes of its own.
 import json { Json }
-import ./diagnosis { raises_warning }
 import ./notes { Entry, Notes, Reading }
 import ./thresholds { Thresholds }
 import ./units { Amount }
+import ./warning {
+  a_warning_is_raised_or_carried, ends_under_warning, is_red_at_turn, join_would_lift_warning,
+}
 import ../key/questions { Question }
 
 // Both ends are measured from the head of the row.
@@ -22,41 +24,6 @@ pub data Turn {
   stretches: List<Stretch>,
   was_red: Bool? = none,
   serial: Int = 0,
-}
-
-// Whether the last of these rounds leaves a warning. One that has no warning of its own, and left a
-// core unprobed, ends as the one before it did. The panel asks this of every row, so it looks no
-// further back than it has to.
-pub fn ends_under_warning(turns: [Turn]) -> Bool {
-  turns.last_where(turn => has_warning(turn) or are_probed(turn.stretches)) is some(deciding)
-    and has_warning(deciding)
-}
-
-pub proof fn a_warning_is_raised_or_carried(turns: [Turn]) {
-  require turns.size > 0
-
-  spec last = turns[turns.size - 1]
-  claim ends_under_warning(turns)
-    == (last.was_red == true or is_red(last.stretches, last.thresholds, turns[..turns.size - 1]))
-}
-
-// A late jar can raise a warning, but can't lift one that the row was turned under.
-fn has_warning(turn: Turn) -> Bool {
-  turn.was_red == true or raise_warning(turn.stretches, turn.thresholds)
-}
-
-// Whether these stretches have a red lamp, in the round that follows the earlier turns.
-fn is_red(stretches: [Stretch], thresholds: Thresholds, earlier: [Turn]) -> Bool {
-  raise_warning(stretches, thresholds)
-    or (not are_probed(stretches) and ends_under_warning(earlier))
-}
-
-fn raise_warning(stretches: [Stretch], thresholds: Thresholds) -> Bool {
-  stretches.any(stretch => raises_warning(stretch.notes.signs(thresholds)))
-}
-
-fn are_probed(stretches: [Stretch]) -> Bool {
-  stretches.all(stretch => stretch.notes.answers.has(:core))
 }
 
 // Where and when something was observed. `round` is the number of turns that came before.
@@ -110,8 +77,8 @@ pub fn Row.with_lamps(self) -> Row {
   var turns = List<Turn>()
   for turn in @turns {
     was_red = turn.was_red
-      else (is_red(turn.stretches, turn.thresholds, turns)
-        and is_red(without_late_results(turn), turn.thresholds, turns))
+      else (is_red_at_turn(turn.stretches, turn.thresholds, turns)
+        and is_red_at_turn(without_late_results(turn), turn.thresholds, turns))
     turns.push(Turn { ..turn, was_red })
     proof a_warning_is_raised_or_carried(turns)
   }
@@ -354,7 +321,7 @@ pub fn Row.turn(edit self, round: Size, given: Moment?, thresholds: Thresholds, 
     at: given else now,
     thresholds,
     stretches: old @stretches,
-    was_red: is_red(old @stretches, thresholds, old @turns),
+    was_red: is_red_at_turn(old @stretches, thresholds, old @turns),
     serial: old @next_serial,
   }
 
@@ -368,7 +335,7 @@ pub fn Row.turn(edit self, round: Size, given: Moment?, thresholds: Thresholds, 
 
   @check_open(round)
   if given is some(at) { @check_time(at, now) }
-  was_red = is_red(@stretches, thresholds, @turns)
+  was_red = is_red_at_turn(@stretches, thresholds, @turns)
   @turns.push(Turn {
     at: given else now,
     thresholds,
@@ -452,8 +419,8 @@ pub fn Row.split(edit self, span: Span, cut: Amount, observed_on: Side) {
   @stretches.insert(index + 1, Stretch { span: Span { from: cut, to: span.to }, notes: tail })
 }
 
-// Joins the two stretches that meet at `cut`, if no more than one of them has been observed. After
-// a turn under a warning, one's Core reading may not come to stand for the other.
+// Joins the two stretches that meet at `cut`, if no more than one of them has been observed, and
+// that wouldn't lift a warning.
 pub fn Row.join(edit self, cut: Amount) {
   claim identical(@turns, old @turns)
   claim if fails { identical(self, old self) }
@@ -497,9 +464,7 @@ pub fn Row.join(edit self, cut: Amount) {
     @stretches[1..].find_where(stretch => stretch.span.from == cut) else fail Refusal.stretch_gone
   (head, tail) = (@stretches[index], @stretches[index + 1])
   if head.notes.has_evidence() and tail.notes.has_evidence() { fail Refusal.both_keyed }
-  if head.notes.answers.has(:core) != tail.notes.answers.has(:core) and ends_under_warning(@turns) {
-    fail Refusal.awaits_probe
-  }
+  if join_would_lift_warning(head.notes, tail.notes, @turns) { fail Refusal.awaits_probe }
 
   notes = if tail.notes.has_evidence() { copy tail.notes } else { copy head.notes }
   @stretches[index] = Stretch { span: Span { from: head.span.from, to: tail.span.to }, notes }

@@ -6,7 +6,8 @@ import ../key/signs { Sign }
 import ../key/suspects { Suspect }
 import ./diagnosis { smoldering_ties, treatable }
 import ./units { Units }
-import ./yard { Case, cautioned, lamp_for, must_not_turn, suspects_to_treat }
+import ./warning { is_red }
+import ./yard { Case, cautioned, lamp_for, suspects_to_treat }
 
 // There's no order yet if Smoldering ties for a stretch's lead, or if one has no remedy.
 pub type Heading = given(Order) | smoldering_ties | lacks_remedy
@@ -19,7 +20,7 @@ spec fn is_called_for(order: Order, cases: [Case]) -> Bool {
 
 pub fn heading(cases: [Case]) -> Heading {
   claim result
-    == if lamp_for(cases) is not :out | :lit {
+    == if lamp_for(cases).is_red {
       Heading.given(:keep_out)
     } else if (any case in cases { smoldering_ties(case.signs()) }) {
       Heading.smoldering_ties
@@ -37,7 +38,7 @@ pub fn heading(cases: [Case]) -> Heading {
       Heading.given(:leave)
     }
 
-  if must_not_turn(cases) { return :given(:keep_out) }
+  if is_red(cases) { return :given(:keep_out) }
   if cases.any(case => smoldering_ties(case.signs())) { return :smoldering_ties }
 
   treated = cases.map(case => treatable(case.signs()))

@@ -9,7 +9,7 @@ fn case_of(span: Span, notes: Notes) -> Case {
     notes,
     thresholds: Thresholds.usual(),
     follows_warning: false,
-    was_turned_red: false,
+    was_red: false,
   }
 }
 

@@ -5,16 +5,14 @@ import ../key/questions { Question }
 import ../key/remedies { remedy }
 import ../key/signs { Sign }
 import ../key/suspects { Suspect }
-import ./diagnosis { keeps_out, points, raises_warning, shows_fire, stands, treatable, verdict }
+import ./diagnosis { keeps_out, points, shows_fire, stands, treatable, verdict }
 import ./edited { Edited }
 import ./inquiry
 import ./notes { Notes }
-import ./row {
-  Change, Place, Refusal, Row, Stretch, a_warning_is_raised_or_carried, ends_under_warning,
-  keeps_ended_rounds,
-}
+import ./row { Change, Place, Refusal, Row, Stretch, keeps_ended_rounds }
 import ./thresholds { Thresholds }
 import ./units { Units }
+import ./warning { a_warning_is_raised_or_carried, ends_under_warning, is_red, raises_warning }
 
 pub data Windrow { key id: Int, name: Text, contents: Text, row: Row }
 
@@ -142,7 +140,7 @@ fn Yard.index_of(self, id: Int) -> Size {
 }
 
 // One stretch in one round, which is all that a diagnosis ever gets to see. `follows_warning` says
-// that the round before leaves a warning, and `was_turned_red` that this one was turned under a red
+// that the round before leaves a warning, and `was_red` that this one was turned under a red
 // lamp. Both bear on the lamp, and on no suspect.
 pub data Case {
   windrow_id: Int,
@@ -150,14 +148,12 @@ pub data Case {
   notes: Notes,
   thresholds: Thresholds,
   follows_warning: Bool,
-  was_turned_red: Bool,
+  was_red: Bool,
 }
 
 pub fn Case.signs(self) -> List<Sign> { @notes.signs(@thresholds) }
 
 pub fn Case.clues_at_risk(self) -> List<Question> { inquiry.clues_at_risk(@notes, @thresholds) }
-
-pub fn Case.awaits_probe(self) -> Bool { @follows_warning and not @notes.answers.has(:core) }
 
 // There is a case for each stretch, with that stretch's notes and no others.
 spec fn are_cases_of(cases: [Case], id: Int, round: Size, stretches: [Stretch]) -> Bool {
@@ -174,7 +170,7 @@ pub fn Windrow.open_cases(self, thresholds: Thresholds) -> List<Case> {
   claim are_cases_of(result, @id, @row.turns.size, @row.stretches)
   claim every case in result { identical(case.thresholds, thresholds) }
   claim every case in result { case.follows_warning == ends_under_warning(@row.turns) }
-  claim every case in result { not case.was_turned_red }
+  claim every case in result { not case.was_red }
 
   @cases(@row.round(), @row.stretches, thresholds, ends_under_warning(@row.turns), false)
 }
@@ -185,26 +181,26 @@ pub fn Windrow.ended_rounds(self) -> List<List<Case>> {
   claim every round, cases in result {
     are_cases_of(cases, @id, round, @row.turns[round].stretches)
       and (every case in cases { identical(case.thresholds, @row.turns[round].thresholds) })
-      and (every case in cases { case.was_turned_red == (@row.turns[round].was_red == true) })
+      and (every case in cases { case.was_red == (@row.turns[round].was_red == true) })
   }
 
   // A round follows a warning just if the one before it ended under a red lamp.
   claim every round, cases in result {
     every case in cases {
-      case.follows_warning == (round > 0 and must_not_turn(result[round - 1]))
+      case.follows_warning == (round > 0 and is_red(result[round - 1]))
     }
   }
 
   // The open round's shortcut gives the same answer as going through them all.
-  claim ends_under_warning(@row.turns) == (result.last() is some(last) and must_not_turn(last))
+  claim ends_under_warning(@row.turns) == (result.last() is some(last) and is_red(last))
 
   var rounds = List<List<Case>>()
   for round, turn in @row.turns {
     invariant ends_under_warning(@row.turns[..round])
-      == (rounds.last() is some(last) and must_not_turn(last))
+      == (rounds.last() is some(last) and is_red(last))
 
     proof a_warning_is_raised_or_carried(@row.turns[..round + 1])
-    follows_warning = rounds.last() is some(before) and must_not_turn(before)
+    follows_warning = rounds.last() is some(before) and is_red(before)
     rounds.push(
       @cases(round, turn.stretches, turn.thresholds, follows_warning, turn.was_red == true)
     )
@@ -219,7 +215,7 @@ fn Windrow.cases(
   stretches: [Stretch],
   thresholds: Thresholds,
   follows_warning: Bool,
-  was_turned_red: Bool,
+  was_red: Bool,
 ) -> List<Case> {
   stretches.map(stretch => Case {
     windrow_id: @id,
@@ -227,30 +223,26 @@ fn Windrow.cases(
     notes: stretch.notes,
     thresholds,
     follows_warning,
-    was_turned_red,
+    was_red,
   })
 }
 
-// The machine turns the whole row, so one stretch that must not be turned speaks for them all.
-pub fn must_not_turn(cases: [Case]) -> Bool {
-  cases.any(case => case.was_turned_red or raises_warning(case.signs()) or case.awaits_probe())
-}
-
-pub table Lamp | label: Str {
-  out          | "Lamp out"
-  lit          | "Lamp lit"
-  carried      | "Turned under a warning"
-  smoldering   | "Smoldering suspected"
-  fire         | "Fire warning"
+pub table Lamp | is_red: Bool | label: Str {
+  out          | false        | "Lamp out"
+  lit          | false        | "Lamp lit"
+  carried      | true         | "Turned under a warning"
+  smoldering   | true         | "Smoldering suspected"
+  fire         | true         | "Fire warning"
 }
 
 pub fn lamp_for(cases: [Case]) -> Lamp {
   spec is_burning = any case in cases { shows_fire(case.signs()) }
   spec is_suspected = any case in cases { verdict(case.signs()).suspect() == :smoldering }
   spec is_carried = any case in cases {
-    case.was_turned_red or (case.follows_warning and case.notes.reading(:core) is none)
+    case.was_red or (case.follows_warning and case.notes.reading(:core) is none)
   }
 
+  claim result.is_red == (is_burning or is_suspected or is_carried)
   claim (result == :fire) == is_burning
   claim (result == :smoldering) == (is_suspected and not is_burning)
   claim (result == :carried) == (is_carried and not is_suspected and not is_burning)
@@ -261,21 +253,23 @@ pub fn lamp_for(cases: [Case]) -> Lamp {
         case.clues_at_risk().is_empty() and not shows_fire(case.signs())
       }))
 
+  if not is_red(cases) {
+    return if cases.any(case => not case.clues_at_risk().is_empty()) { :lit } else { :out }
+  }
+
   if cases.any(case => shows_fire(case.signs())) { return :fire }
-  if cases.any(case => raises_warning(case.signs())) { return :smoldering }
-  if cases.any(case => case.was_turned_red or case.awaits_probe()) { return :carried }
-  if cases.any(case => not case.clues_at_risk().is_empty()) { :lit } else { :out }
+  if cases.any(case => raises_warning(case.signs())) { :smoldering } else { :carried }
 }
 
 // The stretches to caution about, where Smoldering isn't ruled out. A red lamp says more than that.
 pub fn cautioned(cases: [Case]) -> List<Case> {
-  claim if lamp_for(cases) is :out | :lit {
-    identical(result, cases.filter(case => case.may_smolder()))
-  } else {
+  claim if lamp_for(cases).is_red {
     result.is_empty()
+  } else {
+    identical(result, cases.filter(case => case.may_smolder()))
   }
 
-  if must_not_turn(cases) { return [] }
+  if is_red(cases) { return [] }
   cases.filter(case => case.may_smolder())
 }
 
@@ -294,9 +288,9 @@ pub fn is_ready_to_turn(cases: [Case]) -> Bool {
 }
 
 pub fn may_suggest(suspect: Suspect, cases: [Case]) -> Bool {
-  claim result == (suspect == :smoldering or lamp_for(cases) is :out | :lit)
+  claim result == (suspect == :smoldering or not lamp_for(cases).is_red)
 
-  keeps_out(suspect) or not must_not_turn(cases)
+  keeps_out(suspect) or not is_red(cases)
 }
 
 // The suspects whose remedies to give for a case, given all the cases of its row.
@@ -315,13 +309,15 @@ pub fn suspects_to_treat(case: Case, cases: [Case]) -> List<Suspect> {
   claim if lamp_for(cases) == :fire and not shows_fire(case.signs()) { result.is_empty() }
 
   // Without a warning, nothing is withheld. A suspicion doesn't withhold its own remedy.
-  claim if lamp_for(cases) is :out | :lit { result == treatable(case.signs()) }
+  claim if not lamp_for(cases).is_red { result == treatable(case.signs()) }
   claim if lamp_for(cases) != :fire and verdict(case.signs()).suspect() == :smoldering {
     result == [Suspect.smoldering]
   }
 
   // Under any red lamp, there's no remedy but "Do not turn it".
-  claim lamp_for(cases) is :out | :lit or (every treated in result { treated == :smoldering })
+  claim if lamp_for(cases).is_red {
+    every treated in result { treated == :smoldering }
+  }
 
   // No stretch is given the remedy for a suspect that it wasn't found to have.
   claim result.is_empty() or result == treatable(case.signs())
@@ -329,5 +325,5 @@ pub fn suspects_to_treat(case: Case, cases: [Case]) -> List<Suspect> {
   found = treatable(case.signs())
   if found.is_empty() or shows_fire(case.signs()) { return found }
   if cases.any(other => shows_fire(other.signs())) { return [] }
-  if raises_warning(case.signs()) or not must_not_turn(cases) { found } else { [] }
+  if raises_warning(case.signs()) or not is_red(cases) { found } else { [] }
 }

@@ -2,7 +2,8 @@
 import ../key/questions { Question }
 import ../rules/asking { could_confirm, offers }
 import ../rules/diagnosis { stands, verdict }
-import ../rules/yard { Case, must_not_turn, suspects_to_treat }
+import ../rules/warning { is_red }
+import ../rules/yard { Case, suspects_to_treat }
 import ../state
 import ../wording { explanation, headline }
 import ./dossier { Steps }
@@ -30,7 +31,7 @@ pub view Conclusion(case: Case, cases: List<Case>, on.choose: Question) {
   />
   <LooseEnds
     label={
-      if must_not_turn(cases) {
+      if is_red(cases) {
         "To settle the long shots"
       } else {
         "To settle the long shots before you turn"
@@ -67,7 +68,7 @@ pub view Advice(case: Case, cases: List<Case>) {
       }
     </p>
   }
-  if not must_not_turn(cases) and stands(case.signs(), :smoldering) {
+  if not is_red(cases) and stands(case.signs(), :smoldering) {
     <strong class="danger">
       "Smoldering hasn't been ruled out. Probe for hot spots before the machine goes in."
     </strong>

@@ -4,7 +4,8 @@ import locale
 import widgets/dialog
 import ../key/suspects { Suspect }
 import ../rules/diagnosis { objections, ranking, stands, verdict }
-import ../rules/yard { Case, Windrow, lamp_for, must_not_turn }
+import ../rules/warning { awaits_probe, is_red }
+import ../rules/yard { Case, Windrow, lamp_for }
 import ../state
 import ../wording {
   carried_warning, caution_text, clue_text, explanation, headline, loss_text, span_text,
@@ -34,7 +35,7 @@ pub view Finding(windrow: Windrow, cases: List<Case>, turned_at: Moment? = none,
       if not windrow.contents.is_empty() { "{windrow.contents} · " }
       "Written {locale.date_time(@written_at)}"
     </p>
-    if turned_at is none or must_not_turn(@today) { <p class="notice">{notice(@today)}</p> }
+    if turned_at is none or is_red(@today) { <p class="notice">{notice(@today)}</p> }
     if turned_at is none and caution_text(cases, state.units) is some(caution) {
       <p class="notice">{caution}</p>
     }
@@ -42,7 +43,7 @@ pub view Finding(windrow: Windrow, cases: List<Case>, turned_at: Moment? = none,
       <p class="notice">
         "This is the row as it was before the turn of {locale.date_time(moment)}."
         if lamp_for(cases) == :carried {
-          if cases.any(case => case.awaits_probe()) {
+          if cases.any(case => awaits_probe(case.notes, case.follows_warning)) {
             " It was still under an earlier warning, so no remedy is given."
           } else {
             " It was turned under a warning, so no remedy is given."
