@@ -2,12 +2,13 @@
 import json { Json }
 import storage
 import widgets/toasts
+import ./rules/cases { Case }
 import ./rules/edited { Edited }
 import ./rules/notes { Entry }
 import ./rules/row { Change, Refusal, Row, Side, Turn, WrongTime }
 import ./rules/thresholds { Thresholds }
 import ./rules/units { Amount, Units }
-import ./rules/yard { Case, Windrow, read_yard }
+import ./rules/yard { Windrow, read_yard }
 import ./samples { sample_yard }
 
 var opened_at = Clock.now()

@@ -4,7 +4,8 @@ import ./key/questions { Question }
 import ./key/remedies { remedy }
 import ./key/signs { Sign, signs_of }
 import ./key/suspects { Suspect }
-import ./rules/yard { Case, cautioned }
+import ./rules/cases { Case }
+import ./rules/caution { cautioned }
 import ./rules/thresholds { Gauge, Limit }
 import ./rules/diagnosis { Verdict, is_confirmed, nearest, objections, points, shows, verdict }
 import ./rules/notes { Reading }

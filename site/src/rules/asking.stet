@@ -3,10 +3,11 @@
 import ../key/profiles { fit }
 import ../key/questions { Question }
 import ../key/signs { signs_of }
+import ./cases { Case }
 import ./diagnosis { is_confirmed, shows_fire, verdict }
 import ./inquiry { next_question, telling_clues }
+import ./lamps { lamp_for }
 import ./warning { is_red }
-import ./yard { Case, lamp_for }
 
 pub fn barred_questions(cases: [Case]) -> List<Question> {
   claim every question: Question {

@@ -5,17 +5,21 @@ import ../key/remedies { remedy }
 import ../key/signs { Sign }
 import ../key/suspects { Suspect }
 import ./asking { barred_questions, offers, question_to_ask }
+import ./cases { Case, ended_rounds, open_cases }
+import ./caution { is_ready_to_turn }
 import ./diagnosis {
   brightness, leads, objections, points, ranking, shows_fire, stands, treatable, verdict,
 }
 import ./inquiry { a_telling_clue_was_foreseeable, clues_at_risk, telling_clues }
+import ./lamps { lamp_for }
 import ./notes { Notes, Reading }
 import ./row { Change, Row, keeps_ended_rounds }
 import ./thresholds { Thresholds }
+import ./treating { suspects_to_treat }
 import ./units { Amount }
 import ./warning { a_warning_is_raised_or_carried, is_red, raises_warning }
 import ./work_order { Line, is_line_for, work_order }
-import ./yard { Case, Windrow, is_ready_to_turn, lamp_for, suspects_to_treat }
+import ./yard { Windrow }
 
 // The whole diagnosis is worked out from the signs, and those depend only on what the answers are.
 // It makes no difference how they came about, or when, or what was skipped on the way.
@@ -215,9 +219,8 @@ pub proof fn nobody_is_sent_into_a_red_row(case: Case, cases: [Case], question: 
 // The open round follows a warning just if the last one has a red lamp, by its answers as they now
 // stand or because it was turned under one. lamp_for says what becomes of the warning.
 pub proof fn a_red_lamp_is_carried_over(windrow: Windrow, thresholds: Thresholds) {
-  claim every case in windrow.open_cases(thresholds) {
-    case.follows_warning
-      == (windrow.ended_rounds().last() is some(ended) and lamp_for(ended).is_red)
+  claim every case in open_cases(windrow, thresholds) {
+    case.follows_warning == (ended_rounds(windrow).last() is some(ended) and lamp_for(ended).is_red)
   }
 }
 
@@ -234,7 +237,7 @@ pub proof fn a_turn_files_its_lamp(
 
   require identical(before.row.after(:turn(round, given), thresholds, now), some(turned))
 
-  spec was = before.open_cases(thresholds)
+  spec was = open_cases(before, thresholds)
   claim turned.turns[round].was_red == some(lamp_for(was).is_red)
 
   prove every i, stretch in before.row.stretches {
@@ -257,11 +260,11 @@ pub proof fn a_turn_clears_no_red_lamp(
     before.row.after(:turn(before.row.round(), given), thresholds, now),
     some(after.row),
   )
-  require lamp_for(before.open_cases(thresholds)).is_red
-  claim lamp_for(after.open_cases(later)).is_red
+  require lamp_for(open_cases(before, thresholds)).is_red
+  claim lamp_for(open_cases(after, later)).is_red
 
   // The round that's filed is the one that was open, and the next has no Core reading.
-  (was, filed) = (before.open_cases(thresholds), after.row.turns[before.row.round()])
+  (was, filed) = (open_cases(before, thresholds), after.row.turns[before.row.round()])
   prove identical(after.row.turns[..before.row.round()], before.row.turns)
   prove is_red(was)
   proof a_warning_is_raised_or_carried(after.row.turns)
@@ -269,8 +272,8 @@ pub proof fn a_turn_clears_no_red_lamp(
     case.signs() == filed.stretches[i].notes.signs(filed.thresholds)
   }
 
-  prove after.open_cases(later)[0].follows_warning
-  prove after.open_cases(later)[0].notes.reading(:core) is none
+  prove open_cases(after, later)[0].follows_warning
+  prove open_cases(after, later)[0].notes.reading(:core) is none
 }
 
 // Nor does anything that's done afterwards, short of undoing the turn or probing every stretch. Any
@@ -288,15 +291,15 @@ pub proof fn only_probing_lifts_a_warning_turned_under(
   spec round = before.row.round()
 
   require identical(before.row.after(:turn(round, given), thresholds, now), some(turned))
-  require lamp_for(before.open_cases(thresholds)).is_red
+  require lamp_for(open_cases(before, thresholds)).is_red
   require later.row.round() > round and keeps_ended_rounds(turned.turns, later.row.turns)
 
-  claim if later.row.round() == round + 1 and not lamp_for(later.open_cases(todays)).is_red {
+  claim if later.row.round() == round + 1 and not lamp_for(open_cases(later, todays)).is_red {
     every stretch in later.row.stretches { stretch.notes.answers.has(:core) }
   }
 
   // That round's finding never gets a remedy but "Do not turn it".
-  spec ended = later.ended_rounds()[round]
+  spec ended = ended_rounds(later)[round]
   claim every case in ended {
     every treated in suspects_to_treat(case, ended) { remedy(treated).order == :keep_out }
   }
@@ -357,10 +360,10 @@ pub proof fn a_join_clears_no_red_lamp(
   now: Moment,
 ) {
   require identical(before.row.after(:join(cut), thresholds, now), some(after.row))
-  require lamp_for(before.open_cases(thresholds)).is_red
-  claim lamp_for(after.open_cases(thresholds)).is_red
+  require lamp_for(open_cases(before, thresholds)).is_red
+  claim lamp_for(open_cases(after, thresholds)).is_red
 
-  (was, joined) = (before.open_cases(thresholds), after.open_cases(thresholds))
+  (was, joined) = (open_cases(before, thresholds), open_cases(after, thresholds))
   prove identical(after.row.turns, before.row.turns)
   prove is_red(was)
   if before.row.stretches.first_where(stretch => raises_warning(stretch.notes.signs(thresholds)))
@@ -429,14 +432,14 @@ proof fn a_line_is_founded(line: Line, case: Case) {
 // The driver is told to add something to a stretch only for a suspect that stands there, and only
 // on a telltale answer that was given on that same stretch in the open round.
 pub proof fn nothing_is_added_on_a_guess(windrow: Windrow, thresholds: Thresholds, index: Size) {
-  require index < work_order(windrow.open_cases(thresholds)).lines.size
+  require index < work_order(open_cases(windrow, thresholds)).lines.size
 
-  spec line = work_order(windrow.open_cases(thresholds)).lines[index]
+  spec line = work_order(open_cases(windrow, thresholds)).lines[index]
   claim index < windrow.row.stretches.size
     and line.case.place.span == windrow.row.stretches[index].span
     and is_founded(line, windrow.row.stretches[index].notes, thresholds)
 
-  cases = windrow.open_cases(thresholds)
+  cases = open_cases(windrow, thresholds)
   a_line_is_founded(work_order(cases).lines[index], cases[index])
 }
 

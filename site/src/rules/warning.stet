@@ -1,11 +1,11 @@
 // The fire warning, which is what makes the lamp red. A stretch's signs raise it, a turn carries it
 // into the next round, and a Core reading on every stretch lifts it.
 import ../key/signs { Sign }
+import ./cases { Case }
 import ./diagnosis { keeps_out, verdict }
 import ./notes { Notes }
 import ./row { Stretch, Turn }
 import ./thresholds { Thresholds }
-import ./yard { Case }
 
 // There's a sign of fire, or Smoldering leads.
 pub fn raises_warning(signs: [Sign]) -> Bool {

@@ -4,10 +4,13 @@ import ../key/profiles { fit }
 import ../key/remedies { Order, Ratio, remedy }
 import ../key/signs { Sign }
 import ../key/suspects { Suspect }
+import ./cases { Case }
+import ./caution { cautioned }
 import ./diagnosis { smoldering_ties, treatable }
+import ./lamps { lamp_for }
+import ./treating { suspects_to_treat }
 import ./units { Units }
 import ./warning { is_red }
-import ./yard { Case, cautioned, lamp_for, suspects_to_treat }
 
 // There's no order yet if Smoldering ties for a stretch's lead, or if one has no remedy.
 pub type Heading = given(Order) | smoldering_ties | lacks_remedy

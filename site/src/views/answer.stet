@@ -1,10 +1,10 @@
 // The controls that answer one question.
 import ../key/questions { Question }
 import ../key/signs { signs_of }
+import ../rules/cases { Case }
 import ../rules/notes { Reading }
 import ../rules/thresholds { Gauge }
 import ../rules/units { symbol }
-import ../rules/yard { Case }
 import ../state
 import ../wording { expected_number, limit_text }
 

@@ -1,8 +1,9 @@
 // Everything about the row that's been picked.
 import icons { Icon }
 import ../key/questions { Question }
+import ../rules/cases { Case, open_cases }
 import ../rules/thresholds { gauge_for }
-import ../rules/yard { Case, Windrow }
+import ../rules/yard { Windrow }
 import ../state
 import ./compare { Compare }
 import ./finding { Finding }
@@ -19,7 +20,7 @@ pub view Bench(windrow: Windrow) {
   var is_editing = false
   var is_splitting = false
 
-  live cases = windrow.open_cases(state.thresholds)
+  live cases = open_cases(windrow, state.thresholds)
   live case = @cases.last_where(case => case.place.span.from <= state.picked_point) else @cases[0]
 
   <div class="halves">

@@ -6,9 +6,9 @@ import ../key/profiles { fit }
 import ../key/questions { Question }
 import ../key/suspects { Suspect }
 import ../rules/asking { barred_questions }
+import ../rules/cases { Case }
 import ../rules/comparison { distinctive, closest_pair }
 import ../rules/inquiry { tells_apart }
-import ../rules/yard { Case }
 import ../state
 import ../wording { answer_text, standing_text }
 

@@ -1,9 +1,10 @@
 // What the key says when it has nothing more to ask.
 import ../key/questions { Question }
 import ../rules/asking { could_confirm, offers }
+import ../rules/cases { Case }
 import ../rules/diagnosis { stands, verdict }
+import ../rules/treating { suspects_to_treat }
 import ../rules/warning { is_red }
-import ../rules/yard { Case, suspects_to_treat }
 import ../state
 import ../wording { explanation, headline }
 import ./dossier { Steps }

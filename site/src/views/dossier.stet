@@ -5,8 +5,10 @@ import ../key/questions { Question }
 import ../key/remedies { remedy, steps }
 import ../key/signs { Sign }
 import ../key/suspects { Suspect }
+import ../rules/cases { Case }
 import ../rules/diagnosis { objections, support }
-import ../rules/yard { Case, lamp_for, may_suggest }
+import ../rules/lamps { lamp_for }
+import ../rules/treating { may_suggest }
 import ../state
 import ../wording { clue_text, labels_that_fit }
 

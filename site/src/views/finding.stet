@@ -3,9 +3,11 @@ import icons { Icon }
 import locale
 import widgets/dialog
 import ../key/suspects { Suspect }
+import ../rules/cases { Case, open_cases }
 import ../rules/diagnosis { objections, ranking, stands, verdict }
+import ../rules/lamps { lamp_for }
 import ../rules/warning { awaits_probe, is_red }
-import ../rules/yard { Case, Windrow, lamp_for }
+import ../rules/yard { Windrow }
 import ../state
 import ../wording {
   carried_warning, caution_text, clue_text, explanation, headline, loss_text, span_text,
@@ -20,7 +22,7 @@ pub view Finding(windrow: Windrow, cases: List<Case>, turned_at: Moment? = none,
   var written_at = Clock.now()
 
   // An old sheet can reach the driver too, so it heeds the open round's warning as well as its own.
-  live today = windrow.open_cases(state.thresholds)
+  live today = open_cases(windrow, state.thresholds)
   live heeded = if turned_at is none { cases } else { cases + @today }
 
   <dialog.Dialog class="roomy light paper" aria-label="Finding" on.close={on.close()}>

@@ -2,9 +2,10 @@
 import locale
 import widgets/dialog
 import ../key/questions { Question }
+import ../rules/cases { Case, ended_rounds }
 import ../rules/diagnosis { verdict }
 import ../rules/notes { Entry }
-import ../rules/yard { Case, Windrow }
+import ../rules/yard { Windrow }
 import ../state
 import ../wording { clue_text, headline, span_text }
 import ./answer { Choices }
@@ -14,7 +15,7 @@ import ./turning { UndoButton }
 
 // These sit above the key, so that an old jar isn't mistaken for one of this round's.
 pub view OldJars(windrow: Windrow) {
-  for round, cases in windrow.ended_rounds() key round {
+  for round, cases in ended_rounds(windrow) key round {
     for case in cases key case.place.span.from {
       for question in case.notes.unread_jars() {
         <OldJar case={case} question={question} turned_at={windrow.row.turns[round].at}/>
@@ -78,7 +79,7 @@ pub view History(windrow: Windrow) {
         "None is recorded. Each turn files what you've observed here, apart from what comes after."
       </p>
     }
-    for round, cases in reverse windrow.ended_rounds() key round {
+    for round, cases in reverse ended_rounds(windrow) key round {
       <EndedRound
         windrow={windrow}
         cases={cases}

@@ -1,9 +1,10 @@
 // The key at work on one case. It asks its questions, and says when it has no more.
 import ../key/questions { Question }
 import ../rules/asking { barred_questions, question_to_ask }
+import ../rules/cases { Case }
 import ../rules/diagnosis { ranking }
+import ../rules/lamps { lamp_for }
 import ../rules/notes { Entry }
-import ../rules/yard { Case, lamp_for }
 import ../state
 import ../wording { clue_text, span_text }
 import ./answer { is_first_click }

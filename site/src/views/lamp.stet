@@ -1,7 +1,8 @@
 // The lamp that warns against turning. The machine turns the whole row, so it heeds every stretch.
-import ../rules/yard { Case, Lamp, lamp_for }
 import ../state
 import ../wording { carried_warning, caution_text, loss_text, span_text }
+import ../rules/cases { Case }
+import ../rules/lamps { Lamp, lamp_for }
 
 pub view Bulb(lamp: Lamp) {
   <span

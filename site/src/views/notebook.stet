@@ -2,9 +2,9 @@
 import icons { Icon }
 import locale
 import ../key/questions { Effort, Question }
-import ../rules/yard { Case }
 import ../state
 import ../wording { answer_text }
+import ../rules/cases { Case }
 
 pub view Notebook(case: Case, on.choose: Question) {
   live at_risk = case.clues_at_risk()

@@ -1,7 +1,9 @@
 // The yard at a glance, with each row in cross-section.
+import ../rules/cases { open_cases }
 import ../rules/diagnosis { verdict }
+import ../rules/lamps { lamp_for }
 import ../rules/work_order { heading }
-import ../rules/yard { Windrow, lamp_for }
+import ../rules/yard { Windrow }
 import ../state
 import ../wording { carried_warning, headline }
 import ./lamp { Bulb }
@@ -19,7 +21,7 @@ pub view Panel() {
 }
 
 view Bay(windrow: Windrow) {
-  live cases = windrow.open_cases(state.thresholds)
+  live cases = open_cases(windrow, state.thresholds)
   live lamp = lamp_for(@cases)
   live order = heading(@cases)
 

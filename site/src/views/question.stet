@@ -1,8 +1,8 @@
 // One question, with how to make the observation.
 import ../key/questions { Question, method }
+import ../rules/cases { Case }
 import ../rules/notes { Entry }
 import ../rules/thresholds { gauge_for }
-import ../rules/yard { Case }
 import ../state
 import ./answer { Choices, Measurement }
 import ./section { Section }

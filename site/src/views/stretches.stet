@@ -1,9 +1,10 @@
 // The row from the side, where a stretch is picked, split or joined to its neighbor.
 import icons { Icon }
 import widgets/dialog
+import ../rules/cases { Case }
+import ../rules/lamps { lamp_for }
 import ../rules/row { Side, Span }
 import ../rules/units { Amount, Units, symbol }
-import ../rules/yard { Case, lamp_for }
 import ../state
 import ../wording { span_text }
 import ./lamp { Bulb }

@@ -1,7 +1,7 @@
 // The board of suspects. Each keeps its place, and brightens or dims as the answers come in.
 import ../key/suspects { Suspect }
+import ../rules/cases { Case }
 import ../rules/diagnosis { brightness, objections, points, ranking }
-import ../rules/yard { Case }
 import ../state
 import ../wording { clue_text }
 import ./dossier { Dossier }

@@ -3,8 +3,11 @@ import icons { Icon }
 import locale
 import widgets/dialog
 import ../local_time { BadEntry, field_text, read_time }
+import ../rules/cases { Case }
+import ../rules/caution { is_ready_to_turn }
+import ../rules/lamps { lamp_for }
 import ../rules/row { Observation, Span, WrongTime }
-import ../rules/yard { Case, Windrow, is_ready_to_turn, lamp_for }
+import ../rules/yard { Windrow }
 import ../state
 import ../wording { carried_warning, caution_text, loss_text, span_text }
 import ./answer { is_first_click }

@@ -1,8 +1,9 @@
 // What the driver is to do, at the top of the open round's finding.
 import ../key/remedies { remedy }
+import ../rules/cases { Case }
 import ../rules/diagnosis { smoldering_ties, treatable }
+import ../rules/lamps { lamp_for }
 import ../rules/work_order { Heading, Line, Treatment, WorkOrder, volume_to_add, work_order }
-import ../rules/yard { Case, lamp_for }
 import ../state
 import ../wording { carried_warning, clue_text, span_text, spans_text }
 
