@@ -5,8 +5,9 @@ import widgets/toasts
 import ./rules/cases { Case }
 import ./rules/edited { Edited }
 import ./rules/notes { Entry }
-import ./rules/row { Change, Refusal, Row, Side, Turn, WrongTime }
+import ./rules/row { Change, Refusal, Row, Side, Turn }
 import ./rules/thresholds { Thresholds }
+import ./rules/turn_time { WrongTime }
 import ./rules/units { Amount, Units }
 import ./rules/yard { Windrow, read_yard }
 import ./samples { sample_yard }

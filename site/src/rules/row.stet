@@ -1,13 +1,16 @@
-// A windrow, with its stretches and its turns. The time between two turns is a round, and each
-// round has notes of its own.
+// A row, with its stretches and its turns, and the changes that can be made to it. The time between
+// two turns is a round, and each round has notes of its own.
 import json { Json }
 import ./notes { Entry, Notes, Reading }
 import ./thresholds { Thresholds }
+import ./turn_time { check_time, could_have_turned }
 import ./units { Amount }
 import ./warning {
   a_warning_is_raised_or_carried, ends_under_warning, is_red_at_turn, join_would_lift_warning,
 }
 import ../key/questions { Question }
+
+part older_rows
 
 // Both ends are measured from the head of the row.
 pub data Span { from: Amount, to: Amount } where from < to
@@ -40,11 +43,6 @@ pub table Refusal | reason: Str {
   keyed_since     | "The row has been observed since that turn."
 }
 
-pub data Observation { span: Span, question: Question, at: Moment }
-
-// Why the time that was given for a turn can't be right.
-pub type WrongTime = in_future | too_soon(previous_turn: Moment) | observed_since(List<Observation>)
-
 pub type Row {
   pub readonly stretches: List<Stretch>,
   pub readonly turns: List<Turn>,
@@ -66,46 +64,6 @@ pub type Row {
   claim every method { @next_serial >= old @next_serial }
 
 pub Row is Json
-
-// Fills in `was_red` where it wasn't saved. A round that leaves a warning is taken to have been
-// turned under it, unless it takes a late jar to raise it. So every lamp stays as it is.
-pub fn Row.with_lamps(self) -> Row {
-  claim identical(result.stretches, @stretches) and result.turns.size == @turns.size
-  claim every i, turn in result.turns { is_filled_in(@turns[i], turn) }
-  claim ends_under_warning(result.turns) == ends_under_warning(@turns)
-
-  var turns = List<Turn>()
-  for turn in @turns {
-    was_red = turn.was_red
-      else (is_red_at_turn(turn.stretches, turn.thresholds, turns)
-        and is_red_at_turn(without_late_results(turn), turn.thresholds, turns))
-    turns.push(Turn { ..turn, was_red })
-    proof a_warning_is_raised_or_carried(turns)
-  }
-
-  Row { ..self, turns }
-}
-
-spec fn is_filled_in(saved: Turn, turn: Turn) -> Bool {
-  turn.was_red is some(was_red)
-    and identical(turn, Turn { ..saved, was_red: saved.was_red else was_red })
-}
-
-// A time on the minute may have been given, and recorded long after, so no result is surely late.
-fn without_late_results(turn: Turn) -> List<Stretch> {
-  var stretches = turn.stretches
-  if turn.at == turn.at.round_down(1m) { return stretches }
-
-  for edit stretch in stretches {
-    for jar in stretch.notes.jars.keys() {
-      if stretch.notes.answers.get(jar) is some(answer) and answer.at > turn.at {
-        stretch.notes.enter(:withdraw(jar), turn.at)
-      }
-    }
-  }
-
-  stretches
-}
 
 // There is no gap between the stretches, and no overlap.
 fn cover_a_row(stretches: [Stretch]) -> Bool {
@@ -257,58 +215,6 @@ fn Row.check_open(self, round: Size) {
   if round > @round() { fail Refusal.undone_since }
 }
 
-spec fn could_have_turned(row: Row, at: Moment, now: Moment) -> Bool {
-  at <= now
-    and (row.turns.is_empty() or row.turns[row.turns.size - 1].at < at)
-    and (every stretch in row.stretches { was_observed_by(stretch.notes, at) })
-}
-
-// Nothing here is from after the minute that begins at `at`, other than the reading of a jar.
-spec fn was_observed_by(notes: Notes, at: Moment) -> Bool {
-  (every _, filled_at in notes.jars { filled_at - at < 1m })
-    and (every question, answer in notes.answers {
-      notes.jars.has(question) or answer.at - at < 1m
-    })
-}
-
-// A time is given to the minute, so what was observed within that minute isn't later than it.
-fn observed_since(stretches: [Stretch], turned_at: Moment) -> List<Observation> {
-  claim result.is_empty()
-    == (every stretch in stretches { was_observed_by(stretch.notes, turned_at) })
-
-  var later = List<Observation>()
-  for index, stretch in stretches {
-    invariant later.is_empty()
-      == (every done in stretches[..index] { was_observed_by(done.notes, turned_at) })
-
-    spec had_none = later.is_empty()
-    for count, question in Question.all {
-      invariant later.is_empty()
-        == (had_none
-          and (every done in Question.all[..count] {
-            if stretch.notes.secured_at(done) is some(at) { at - turned_at < 1m }
-          }))
-
-      if stretch.notes.secured_at(question) is some(at) and at - turned_at >= 1m {
-        later.push(Observation { span: stretch.span, question, at })
-      }
-    }
-  }
-
-  later
-}
-
-fn Row.check_time(self, at: Moment, now: Moment) {
-  claim succeeds == could_have_turned(self, at, now)
-
-  if at > now { fail WrongTime.in_future }
-  if @turns.last() is some(previous) and at <= previous.at { fail WrongTime.too_soon(previous.at) }
-
-  // Filing these would mix them with what was observed before the turn.
-  later = observed_since(@stretches, at)
-  if not later.is_empty() { fail WrongTime.observed_since(later) }
-}
-
 // Ends the given round, unless it has ended already. If no time is given, the turn is dated now.
 pub fn Row.turn(edit self, round: Size, given: Moment?, thresholds: Thresholds, now: Moment) {
   claim succeeds
@@ -334,7 +240,7 @@ pub fn Row.turn(edit self, round: Size, given: Moment?, thresholds: Thresholds, 
   claim every i in 0..@stretches.size { @stretches[i].span == (old @stretches)[i].span }
 
   @check_open(round)
-  if given is some(at) { @check_time(at, now) }
+  if given is some(at) { check_time(self, at, now) }
   was_red = is_red_at_turn(@stretches, thresholds, @turns)
   @turns.push(Turn {
     at: given else now,

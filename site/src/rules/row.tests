@@ -1,4 +1,5 @@
 import ../key/signs { Sign }
+import ./turn_time { Observation, WrongTime }
 
 const now = Moment.epoch()
 const whole = Span { from: 0, to: 100 }

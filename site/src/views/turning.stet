@@ -6,7 +6,8 @@ import ../local_time { BadEntry, field_text, read_time }
 import ../rules/cases { Case }
 import ../rules/caution { is_ready_to_turn }
 import ../rules/lamps { lamp_for }
-import ../rules/row { Observation, Span, WrongTime }
+import ../rules/row { Span }
+import ../rules/turn_time { Observation, WrongTime }
 import ../rules/yard { Windrow }
 import ../state
 import ../wording { carried_warning, caution_text, loss_text, span_text }
