@@ -10,8 +10,7 @@ import ../rules/warning { awaits_probe, is_red }
 import ../rules/yard { Windrow }
 import ../state
 import ../wording {
-  carried_warning, caution_text, clue_text, explanation, headline, loss_text, span_text,
-  standing_text,
+  caution_text, clue_text, explanation, finding_notice, headline, span_text, standing_text,
 }
 import ./conclusion { Advice }
 import ./section { Section }
@@ -37,7 +36,9 @@ pub view Finding(windrow: Windrow, cases: List<Case>, turned_at: Moment? = none,
       if not windrow.contents.is_empty() { "{windrow.contents} · " }
       "Written {locale.date_time(@written_at)}"
     </p>
-    if turned_at is none or is_red(@today) { <p class="notice">{notice(@today)}</p> }
+    if turned_at is none or is_red(@today) {
+      <p class="notice">{finding_notice(lamp_for(@today), @today)}</p>
+    }
     if turned_at is none and caution_text(cases, state.units) is some(caution) {
       <p class="notice">{caution}</p>
     }
@@ -60,16 +61,6 @@ pub view Finding(windrow: Windrow, cases: List<Case>, turned_at: Moment? = none,
     }
     <p class="sign-off"><span>"Foreman"</span><span>"Driver"</span><span>"Done on"</span></p>
   </dialog.Dialog>
-}
-
-fn notice(cases: [Case]) -> Text {
-  match lamp_for(cases) {
-    :fire => "Do not turn this row. It shows signs of fire."
-    :smoldering => "Do not turn this row. Smoldering is suspected."
-    :carried => "Do not turn this row. {carried_warning}"
-    :lit => "The lamp is lit: {loss_text(cases)}."
-    :out => "The lamp is out: turning would lose no useful clue."
-  }
 }
 
 view Chapter(case: Case, cases: List<Case>, is_open: Bool) {

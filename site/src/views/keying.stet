@@ -6,7 +6,7 @@ import ../rules/diagnosis { ranking }
 import ../rules/lamps { lamp_for }
 import ../rules/notes { Entry }
 import ../state
-import ../wording { clue_text, span_text }
+import ../wording { clue_text, key_warning, span_text }
 import ./answer { is_first_click }
 import ./conclusion { Conclusion }
 import ./question { QuestionCard }
@@ -16,6 +16,7 @@ import ./question { QuestionCard }
 pub view Keying(row_name: Str, case: Case, cases: List<Case>, edit chosen: Question?) {
   var last_answered: Question? = none
 
+  live lamp = lamp_for(cases)
   live asked = @chosen else question_to_ask(case, cases)
 
   fn enter(entry: Entry) {
@@ -32,7 +33,7 @@ pub view Keying(row_name: Str, case: Case, cases: List<Case>, edit chosen: Quest
       <strong>{row_name}</strong>
       <span>{span_text(case.place.span, state.units)}</span>
     </p>
-    <KeepOut cases={cases}/>
+    if key_warning(@lamp) is some(warning) { <p class="keep-out danger">{warning}</p> }
     if @asked is some(question) {
       <QuestionCard
         case={case}
@@ -56,20 +57,6 @@ pub view Keying(row_name: Str, case: Case, cases: List<Case>, edit chosen: Quest
       }
     </footer>
   </section>
-}
-
-// Says why the key leaves some questions out.
-view KeepOut(cases: List<Case>) {
-  limit =
-    "Until the warning lifts, the key won't ask you to reach or dig into it, or to take a sample."
-  reason = match lamp_for(cases) {
-    :fire => "This row shows signs of fire, so the key asks nothing anywhere in it. Keep off it."
-    :smoldering => "Smoldering is suspected in this row. {limit}"
-    :carried => "This row was turned under a warning, and its core must be probed again. {limit}"
-    :lit | :out => return
-  }
-
-  <p class="keep-out danger">{reason}</p>
 }
 
 // Says what the latest answer did, and offers to take it back.

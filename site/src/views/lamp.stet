@@ -1,8 +1,8 @@
 // The lamp that warns against turning. The machine turns the whole row, so it heeds every stretch.
-import ../state
-import ../wording { carried_warning, caution_text, loss_text, span_text }
 import ../rules/cases { Case }
 import ../rules/lamps { Lamp, lamp_for }
+import ../state
+import ../wording { caution_text, readout_heading, readout_lines }
 
 pub view Bulb(lamp: Lamp) {
   <span
@@ -22,44 +22,15 @@ pub view LampReadout(cases: List<Case>) {
   <div class="readout" role="status">
     <Bulb lamp={@lamp}/>
     <div>
-      match @lamp {
-        :fire => {
-          <strong class="danger">"Do not turn this row"</strong>
-          <small>"It shows signs of fire, which air would feed."</small>
-        }
-        :smoldering | :carried => {
-          <strong class="danger">"Do not turn this row"</strong>
-          if @lamp == :carried {
-            <small>{carried_warning}</small>
-          } else {
-            <small>"Smoldering is suspected, and air could set it alight."</small>
-          }
-          if cases.any(case => not case.clues_at_risk().is_empty()) {
-            <small>"{loss_text(cases)}: {breakdown(cases)}"</small>
-          }
-        }
-        :lit => {
-          <strong class="amber">{loss_text(cases)}</strong>
-          <small>{breakdown(cases)}</small>
-        }
-        :out => {
-          <strong>"Turning would lose no useful clue"</strong>
-          <small>"The fragile evidence is in."</small>
-        }
+      <strong class.danger={@lamp.is_red} class.amber={@lamp == :lit}>
+        {readout_heading(@lamp, cases)}
+      </strong>
+      for index, line in readout_lines(@lamp, cases, state.units) key index {
+        <small>{line}</small>
       }
       if caution_text(cases, state.units) is some(caution) {
         <span class="caution danger">{caution}</span>
       }
     </div>
   </div>
-}
-
-fn breakdown(cases: [Case]) -> Text {
-  if cases is [only] {
-    return only.clues_at_risk().map(question => question.title).join(", ")
-  }
-
-  cases
-    .map(case => "{case.clues_at_risk().size} at {span_text(case.place.span, state.units)}")
-    .join(", ")
 }

@@ -5,7 +5,7 @@ import ../rules/lamps { lamp_for }
 import ../rules/work_order { heading }
 import ../rules/yard { Windrow }
 import ../state
-import ../wording { carried_warning, headline }
+import ../wording { card_warning, headline }
 import ./lamp { Bulb }
 import ./section { Section }
 
@@ -51,10 +51,6 @@ view Bay(windrow: Windrow) {
     >
       {@order.label()}
     </span>
-    if @lamp == :smoldering {
-      <span class="bay-warning danger">"Do not turn: smoldering suspected"</span>
-    } else if @lamp == :carried {
-      <span class="bay-warning danger">"Do not turn. {carried_warning}"</span>
-    }
+    if card_warning(@lamp) is some(warning) { <span class="bay-warning danger">{warning}</span> }
   </button>
 }

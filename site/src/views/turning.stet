@@ -10,8 +10,10 @@ import ../rules/row { Span }
 import ../rules/turn_time { Observation, WrongTime }
 import ../rules/yard { Windrow }
 import ../state
-import ../wording { carried_warning, caution_text, loss_text, span_text }
+import ../wording { caution_text, span_text, turn_warning }
 import ./answer { is_first_click }
+
+const filing = "What you've observed is filed under earlier turns, and the key starts afresh."
 
 data Asking { title: Text, detail: Text, is_safe: Bool, opened_at: Moment }
 
@@ -36,11 +38,12 @@ pub view TurnButton(windrow: Windrow, cases: List<Case>) {
 action ask_to_turn(windrow: Windrow, cases: List<Case>) {
   skip if running
 
-  caution = caution_text(cases, state.units).map(text => "{text} ") else ""
+  lamp = lamp_for(cases)
+  warnings = [caution_text(cases, state.units), turn_warning(lamp, cases)].filter_map(text => text)
   @asking = Asking {
     title: "Record a turn of {windrow.name}?",
-    detail: caution + warning(cases),
-    is_safe: lamp_for(cases) == :out,
+    detail: (warnings + [filing]).join(" "),
+    is_safe: lamp == :out,
     opened_at: Clock.now(),
   }
 
@@ -125,18 +128,6 @@ fn observed_since_text(later: [Observation]) -> Text {
   listed = titles.map((span, named) => "{named.join(", ")} at {span_text(span, state.units)}")
   last = later.map(seen => seen.at).max() else panic("something was observed")
   "The row was observed after that time, as late as {locale.date_time(last)}: {listed.join("; ")}. If the time is right, withdraw what came after it, record the turn, and enter that again."
-}
-
-fn warning(cases: [Case]) -> Text {
-  filing = "What you've observed is filed under earlier turns, and the key starts afresh."
-  match lamp_for(cases) {
-    :fire => "This row shows signs of fire, and turning could set it alight. {filing}"
-    :smoldering =>
-      "Do not turn this row. Smoldering is suspected, and turning could set it alight. {filing}"
-    :carried => "Do not turn this row. {carried_warning} {filing}"
-    :lit => "{loss_text(cases)}. {filing}"
-    :out => filing
-  }
 }
 
 pub view UndoButton(windrow: Windrow) {

@@ -5,7 +5,7 @@ import ../rules/diagnosis { smoldering_ties, treatable }
 import ../rules/lamps { lamp_for }
 import ../rules/work_order { Heading, Line, Treatment, WorkOrder, volume_to_add, work_order }
 import ../state
-import ../wording { carried_warning, clue_text, span_text, spans_text }
+import ../wording { clue_text, order_warning, span_text, spans_text }
 
 pub view WorkOrderBox(cases: List<Case>) {
   live order = work_order(cases)
@@ -119,12 +119,7 @@ fn curing_job(cases: [Case]) -> Text { "Move {spans_text(cases, state.units)} to
 // Why the machine stays out.
 fn reason(found: Heading, cases: [Case]) -> Text? {
   match found {
-    :given(_) => match lamp_for(cases) {
-      :fire => "The row shows signs of fire."
-      :smoldering => "Smoldering is suspected."
-      :carried => carried_warning
-      :lit | :out => none
-    }
+    :given(_) => order_warning(lamp_for(cases))
     :smoldering_ties => {
       tied = cases.filter(case => smoldering_ties(case.signs()))
       "Smoldering shares the lead at {spans_text(tied, state.units)}."
