@@ -12,6 +12,7 @@ import ./rules/lamps { Lamp }
 import ./rules/notes { Reading }
 import ./rules/row { Span }
 import ./rules/units { Units, metric }
+import ./rules/warning { awaits_probe }
 
 pub fn headline(found: Verdict) -> Text {
   match found {
@@ -152,6 +153,16 @@ pub fn finding_notice(lamp: Lamp, cases: [Case]) -> Text {
     :carried => "Do not turn this row. It {was_turned}"
     :lit => "The lamp is lit: {loss_text(cases)}."
     :out => "The lamp is out: turning would lose no useful clue."
+  }
+}
+
+// Why an ended round's finding has no remedy, where its own answers don't show a warning.
+pub fn ended_warning(lamp: Lamp, cases: [Case]) -> Text? {
+  match lamp {
+    :carried if cases.any(case => awaits_probe(case.notes, case.follows_warning)) =>
+      "It was still under an earlier warning, so no remedy is given."
+    :carried => "It was turned under a warning, so no remedy is given."
+    :fire | :smoldering | :lit | :out => none
   }
 }
 

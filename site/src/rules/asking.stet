@@ -6,7 +6,7 @@ import ../key/signs { signs_of }
 import ./cases { Case }
 import ./diagnosis { is_confirmed, shows_fire, verdict }
 import ./inquiry { next_question, telling_clues }
-import ./lamps { lamp_for }
+import ./lamps { Lamp, lamp_for }
 import ./warning { is_red }
 
 pub fn barred_questions(cases: [Case]) -> List<Question> {
@@ -74,10 +74,10 @@ pub fn offers(case: Case, cases: [Case]) -> Offers {
 
 // The unanswered observations that could show a telltale sign of a leader that has none yet. It's
 // none if there's no such leader, and under a red lamp, where nobody is to be sent after one.
-pub fn could_confirm(case: Case, cases: [Case]) -> List<Question>? {
+pub fn could_confirm(case: Case, lamp: Lamp) -> List<Question>? {
   spec own = verdict(case.signs()).suspect()
   claim (result is not none)
-    == (not lamp_for(cases).is_red
+    == (not lamp.is_red
       and own is some(leader)
       and (every sign in case.signs() { fit(sign, leader) != :telltale }))
   claim if result is some(named) and own is some(leader) {
@@ -89,7 +89,7 @@ pub fn could_confirm(case: Case, cases: [Case]) -> List<Question>? {
   }
 
   found = try verdict(case.signs()).suspect()
-  if is_confirmed(case.signs(), found) or is_red(cases) { return none }
+  if is_confirmed(case.signs(), found) or lamp.is_red { return none }
   Question.all.filter(
     question => not case.notes.answers.has(question) and is_confirmed(signs_of(question), found)
   )

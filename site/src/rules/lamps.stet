@@ -3,6 +3,7 @@ import ./cases { Case }
 import ./diagnosis { shows_fire, verdict }
 import ./warning { is_red, raises_warning }
 
+// These go from the mildest to the gravest.
 pub table Lamp | is_red: Bool | label: Str {
   out          | false        | "Lamp out"
   lit          | false        | "Lamp lit"
@@ -35,4 +36,11 @@ pub fn lamp_for(cases: [Case]) -> Lamp {
 
   if cases.any(case => shows_fire(case.signs())) { return :fire }
   if cases.any(case => raises_warning(case.signs())) { :smoldering } else { :carried }
+}
+
+pub fn graver(one: Lamp, other: Lamp) -> Lamp {
+  claim result.is_red == (one.is_red or other.is_red)
+  claim (result == :fire) == (one == :fire or other == :fire)
+
+  if Int(one) >= Int(other) { one } else { other }
 }

@@ -12,7 +12,7 @@ import ./diagnosis {
   brightness, leads, objections, points, ranking, shows_fire, stands, treatable, verdict,
 }
 import ./inquiry { a_telling_clue_was_foreseeable, clues_at_risk, telling_clues }
-import ./lamps { lamp_for }
+import ./lamps { Lamp, lamp_for }
 import ./notes { Notes, Reading }
 import ./row { Change, Row, keeps_ended_rounds }
 import ./thresholds { Thresholds }

@@ -3,19 +3,19 @@ import ../key/remedies { remedy }
 import ../key/suspects { Suspect }
 import ./cases { Case }
 import ./diagnosis { keeps_out, shows_fire, treatable, verdict }
-import ./lamps { lamp_for }
-import ./warning { is_red, raises_warning }
+import ./lamps { Lamp }
+import ./warning { raises_warning }
 
-pub fn may_suggest(suspect: Suspect, cases: [Case]) -> Bool {
-  claim result == (suspect == :smoldering or not lamp_for(cases).is_red)
+pub fn may_suggest(suspect: Suspect, lamp: Lamp) -> Bool {
+  claim result == (suspect == :smoldering or not lamp.is_red)
 
-  keeps_out(suspect) or not is_red(cases)
+  keeps_out(suspect) or not lamp.is_red
 }
 
-// The suspects whose remedies to give for a case, given all the cases of its row.
-pub fn suspects_to_treat(case: Case, cases: [Case]) -> List<Suspect> {
+// The suspects whose remedies to give for a case, under the lamp of its whole row.
+pub fn suspects_to_treat(case: Case, lamp: Lamp) -> List<Suspect> {
   // A fire in one stretch is never fed by the remedy for another.
-  claim if (any other in cases { shows_fire(other.signs()) }) {
+  claim if lamp == :fire {
     every treated in result { treated == :smoldering }
   }
 
@@ -25,16 +25,16 @@ pub fn suspects_to_treat(case: Case, cases: [Case]) -> List<Suspect> {
     result == [Suspect.smoldering] and remedy(:smoldering).order == :keep_out
   }
 
-  claim if lamp_for(cases) == :fire and not shows_fire(case.signs()) { result.is_empty() }
+  claim if lamp == :fire and not shows_fire(case.signs()) { result.is_empty() }
 
   // Without a warning, nothing is withheld. A suspicion doesn't withhold its own remedy.
-  claim if not lamp_for(cases).is_red { result == treatable(case.signs()) }
-  claim if lamp_for(cases) != :fire and verdict(case.signs()).suspect() == :smoldering {
+  claim if not lamp.is_red { result == treatable(case.signs()) }
+  claim if lamp != :fire and verdict(case.signs()).suspect() == :smoldering {
     result == [Suspect.smoldering]
   }
 
   // Under any red lamp, there's no remedy but "Do not turn it".
-  claim if lamp_for(cases).is_red {
+  claim if lamp.is_red {
     every treated in result { treated == :smoldering }
   }
 
@@ -43,6 +43,6 @@ pub fn suspects_to_treat(case: Case, cases: [Case]) -> List<Suspect> {
 
   found = treatable(case.signs())
   if found.is_empty() or shows_fire(case.signs()) { return found }
-  if cases.any(other => shows_fire(other.signs())) { return [] }
-  if raises_warning(case.signs()) or not is_red(cases) { found } else { [] }
+  if lamp == :fire { return [] }
+  if raises_warning(case.signs()) or not lamp.is_red { found } else { [] }
 }

@@ -17,7 +17,7 @@ pub type Heading = given(Order) | smoldering_ties | lacks_remedy
 
 spec fn is_called_for(order: Order, cases: [Case]) -> Bool {
   any case in cases {
-    any treated in suspects_to_treat(case, cases) { remedy(treated).order == order }
+    any treated in suspects_to_treat(case, lamp_for(cases)) { remedy(treated).order == order }
   }
 }
 
@@ -33,7 +33,7 @@ pub fn heading(cases: [Case]) -> Heading {
       Heading.given(:amend)
     } else if is_called_for(:turn, cases) {
       Heading.given(:turn)
-    } else if (any case in cases { suspects_to_treat(case, cases).is_empty() }) {
+    } else if (any case in cases { suspects_to_treat(case, lamp_for(cases)).is_empty() }) {
       Heading.lacks_remedy
     } else if is_called_for(:routine, cases) {
       Heading.given(:routine)
@@ -45,7 +45,7 @@ pub fn heading(cases: [Case]) -> Heading {
   if cases.any(case => smoldering_ties(case.signs())) { return :smoldering_ties }
 
   treated = cases.map(case => treatable(case.signs()))
-  prove every i, case in cases { treated[i] == suspects_to_treat(case, cases) }
+  prove every i, case in cases { treated[i] == suspects_to_treat(case, lamp_for(cases)) }
   prove every order: Order { calls_for(order, treated) == is_called_for(order, cases) }
   if calls_for(:rebuild, treated) { return :given(:rebuild) }
   if calls_for(:amend, treated) { return :given(:amend) }
@@ -160,7 +160,7 @@ pub data WorkOrder {
 }
 
 spec fn is_treated(suspect: Suspect, cases: [Case]) -> Bool {
-  any case in cases { suspects_to_treat(case, cases).has(suspect) }
+  any case in cases { suspects_to_treat(case, lamp_for(cases)).has(suspect) }
 }
 
 pub fn work_order(cases: [Case]) -> WorkOrder {
@@ -178,7 +178,7 @@ pub fn work_order(cases: [Case]) -> WorkOrder {
     == if goes_in { cases.sum(case => case.clues_at_risk().size) } else { 0 }
   claim identical(
     result.to_cure,
-    cases.filter(case => goes_in and suspects_to_treat(case, cases).has(:mature)),
+    cases.filter(case => goes_in and suspects_to_treat(case, lamp_for(cases)).has(:mature)),
   )
 
   claim (result.timing is not none) == (goes_in and is_treated(:chilled, cases))
@@ -195,7 +195,7 @@ pub fn work_order(cases: [Case]) -> WorkOrder {
     == if goes_in or heading(cases) == :given(:leave) { cases.size } else { 0 }
   claim every i, line in result.lines { is_line_for(line, cases[i]) }
   claim every i, line in result.lines {
-    line.says_to_cure == (not goes_in and suspects_to_treat(cases[i], cases).has(:mature))
+    line.says_to_cure == (not goes_in and suspects_to_treat(cases[i], lamp_for(cases)).has(:mature))
   }
 
   found = heading(cases)

@@ -3,14 +3,15 @@ import ../key/questions { Question }
 import ../rules/asking { could_confirm, offers }
 import ../rules/cases { Case }
 import ../rules/diagnosis { stands, verdict }
+import ../rules/lamps { Lamp }
 import ../rules/treating { suspects_to_treat }
-import ../rules/warning { is_red }
 import ../state
 import ../wording { explanation, headline }
 import ./dossier { Steps }
 import ./question { Lead }
 
-pub view Conclusion(case: Case, cases: List<Case>, on.choose: Question) {
+// `cases` are those of the whole row, and `lamp` is theirs.
+pub view Conclusion(case: Case, cases: List<Case>, lamp: Lamp, on.choose: Question) {
   live found = verdict(case.signs())
   live offered = offers(case, cases)
 
@@ -19,7 +20,7 @@ pub view Conclusion(case: Case, cases: List<Case>, on.choose: Question) {
     <h2 class.danger={@found == :fire}>{headline(@found)}</h2>
     <p class="muted explanation">{explanation(case, state.units)}</p>
   </Lead>
-  <Advice case={case} cases={cases}/>
+  <Advice case={case} lamp={lamp}/>
   <LooseEnds
     label="Jars to read"
     questions={case.notes.unread_jars()}
@@ -32,7 +33,7 @@ pub view Conclusion(case: Case, cases: List<Case>, on.choose: Question) {
   />
   <LooseEnds
     label={
-      if is_red(cases) {
+      if lamp.is_red {
         "To settle the long shots"
       } else {
         "To settle the long shots before you turn"
@@ -43,19 +44,20 @@ pub view Conclusion(case: Case, cases: List<Case>, on.choose: Question) {
   />
 }
 
-pub view Advice(case: Case, cases: List<Case>) {
+// The remedies for a stretch, as far as this lamp allows them.
+pub view Advice(case: Case, lamp: Lamp) {
   leader = verdict(case.signs()).suspect()
-  treated = suspects_to_treat(case, cases)
+  treated = suspects_to_treat(case, lamp)
 
   if leader is none and treated.is_empty() { return }
 
   for suspect in treated {
     <div class="treatment">
       if suspect.is_fault() { <h3>{suspect.title}</h3> }
-      <Steps suspect={suspect} cases={cases}/>
+      <Steps suspect={suspect} lamp={lamp}/>
     </div>
   }
-  if could_confirm(case, cases) is some(questions) {
+  if could_confirm(case, lamp) is some(questions) {
     <p class="unconfirmed">
       if leader is some(waiting) and not treated.is_empty() {
         "{waiting.title} gets no remedy without a telltale sign. "
@@ -69,7 +71,7 @@ pub view Advice(case: Case, cases: List<Case>) {
       }
     </p>
   }
-  if not is_red(cases) and stands(case.signs(), :smoldering) {
+  if not lamp.is_red and stands(case.signs(), :smoldering) {
     <strong class="danger">
       "Smoldering hasn't been ruled out. Probe for hot spots before the machine goes in."
     </strong>

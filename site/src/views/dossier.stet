@@ -7,12 +7,13 @@ import ../key/signs { Sign }
 import ../key/suspects { Suspect }
 import ../rules/cases { Case }
 import ../rules/diagnosis { objections, support }
-import ../rules/lamps { lamp_for }
+import ../rules/lamps { Lamp, lamp_for }
 import ../rules/treating { may_suggest }
 import ../state
 import ../wording { clue_text, labels_that_fit }
 
 pub view Dossier(case: Case, cases: List<Case>, suspect: Suspect, on.close) {
+  live lamp = lamp_for(cases)
   live against = objections(case.signs(), suspect)
   live in_favor = support(case.signs(), suspect)
 
@@ -40,8 +41,8 @@ pub view Dossier(case: Case, cases: List<Case>, suspect: Suspect, on.close) {
         }
       </ul>
     }
-    if may_suggest(suspect, cases) {
-      <Steps suspect={suspect} cases={cases}/>
+    if may_suggest(suspect, @lamp) {
+      <Steps suspect={suspect} lamp={@lamp}/>
     } else {
       <p class="danger">"Its remedy is withheld while this row must not be turned."</p>
     }
@@ -72,11 +73,11 @@ view Objections(case: Case, signs: List<Sign>) {
   }
 }
 
-pub view Steps(suspect: Suspect, cases: List<Case>) {
+pub view Steps(suspect: Suspect, lamp: Lamp) {
   <div class="remedy">
     <h3><span class="caption">"Remedy"</span> " {remedy(suspect).order.label}"</h3>
     <ol>
-      for step in steps(suspect, lamp_for(cases) == :fire) { <li>{step}</li> }
+      for step in steps(suspect, lamp == :fire) { <li>{step}</li> }
     </ol>
   </div>
 }

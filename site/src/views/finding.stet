@@ -5,24 +5,53 @@ import widgets/dialog
 import ../key/suspects { Suspect }
 import ../rules/cases { Case, open_cases }
 import ../rules/diagnosis { objections, ranking, stands, verdict }
-import ../rules/lamps { lamp_for }
-import ../rules/warning { awaits_probe, is_red }
+import ../rules/lamps { Lamp, graver, lamp_for }
 import ../rules/yard { Windrow }
 import ../state
 import ../wording {
-  caution_text, clue_text, explanation, finding_notice, headline, span_text, standing_text,
+  caution_text, clue_text, ended_warning, explanation, finding_notice, headline, span_text,
+  standing_text,
 }
 import ./conclusion { Advice }
 import ./section { Section }
 import ./work_order { WorkOrderBox }
 
-// `turned_at` is none for the round that's still open.
-pub view Finding(windrow: Windrow, cases: List<Case>, turned_at: Moment? = none, on.close) {
-  var written_at = Clock.now()
+// The finding of the round that's still open.
+pub view Finding(windrow: Windrow, cases: List<Case>, on.close) {
+  live lamp = lamp_for(cases)
 
-  // An old sheet can reach the driver too, so it heeds the open round's warning as well as its own.
+  <Sheet windrow={windrow} on.close={on.close()}>
+    <p class="notice">{finding_notice(@lamp, cases)}</p>
+    if caution_text(cases, state.units) is some(caution) { <p class="notice">{caution}</p> }
+    <WorkOrderBox cases={cases}/>
+    for case in cases key case.place.span.from {
+      <Chapter case={case} lamp={@lamp} missing_label="Not yet collected"/>
+    }
+  </Sheet>
+}
+
+// An old sheet can reach the driver too, so it heeds the open round's warning as well as its own.
+pub view EndedFinding(windrow: Windrow, cases: List<Case>, turned_at: Moment, on.close) {
+  live own_lamp = lamp_for(cases)
   live today = open_cases(windrow, state.thresholds)
-  live heeded = if turned_at is none { cases } else { cases + @today }
+  live todays_lamp = lamp_for(@today)
+
+  <Sheet windrow={windrow} on.close={on.close()}>
+    if @todays_lamp.is_red {
+      <p class="notice">{finding_notice(@todays_lamp, @today)}</p>
+    }
+    <p class="notice">
+      "This is the row as it was before the turn of {locale.date_time(turned_at)}."
+      if ended_warning(@own_lamp, cases) is some(warning) { " {warning}" }
+    </p>
+    for case in cases key case.place.span.from {
+      <Chapter case={case} lamp={graver(@own_lamp, @todays_lamp)} missing_label="Lost to the turn"/>
+    }
+  </Sheet>
+}
+
+view Sheet(windrow: Windrow, children: view(), on.close) {
+  var written_at = Clock.now()
 
   <dialog.Dialog class="roomy light paper" aria-label="Finding" on.close={on.close()}>
     <header class="dialog-head">
@@ -36,34 +65,13 @@ pub view Finding(windrow: Windrow, cases: List<Case>, turned_at: Moment? = none,
       if not windrow.contents.is_empty() { "{windrow.contents} · " }
       "Written {locale.date_time(@written_at)}"
     </p>
-    if turned_at is none or is_red(@today) {
-      <p class="notice">{finding_notice(lamp_for(@today), @today)}</p>
-    }
-    if turned_at is none and caution_text(cases, state.units) is some(caution) {
-      <p class="notice">{caution}</p>
-    }
-    if turned_at is some(moment) {
-      <p class="notice">
-        "This is the row as it was before the turn of {locale.date_time(moment)}."
-        if lamp_for(cases) == :carried {
-          if cases.any(case => awaits_probe(case.notes, case.follows_warning)) {
-            " It was still under an earlier warning, so no remedy is given."
-          } else {
-            " It was turned under a warning, so no remedy is given."
-          }
-        }
-      </p>
-    } else {
-      <WorkOrderBox cases={cases}/>
-    }
-    for case in cases key case.place.span.from {
-      <Chapter case={case} cases={@heeded} is_open={turned_at is none}/>
-    }
+    children()
     <p class="sign-off"><span>"Foreman"</span><span>"Driver"</span><span>"Done on"</span></p>
   </dialog.Dialog>
 }
 
-view Chapter(case: Case, cases: List<Case>, is_open: Bool) {
+// `missing_label` heads the useful clues that weren't collected.
+view Chapter(case: Case, lamp: Lamp, missing_label: Str) {
   <section class="chapter">
     <div class="summary">
       <div>
@@ -73,14 +81,14 @@ view Chapter(case: Case, cases: List<Case>, is_open: Bool) {
       </div>
       <Section notes={case.notes} thresholds={case.thresholds}/>
     </div>
-    <Advice case={case} cases={cases}/>
+    <Advice case={case} lamp={lamp}/>
     if not case.signs().is_empty() { <Evidence case={case}/> }
     <Listing
       label="Jars not yet read"
       lines={case.notes.unread_jars().map(question => "{question.title}")}
     />
     <Listing
-      label={if is_open { "Not yet collected" } else { "Lost to the turn" }}
+      label={missing_label}
       lines={case.clues_at_risk().map(question => "{question.title}")}
     />
   </section>

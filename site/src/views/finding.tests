@@ -1,6 +1,7 @@
 import test_tabs { BrowserTab, css, open_tab, wait }
 import ../helpers {
-  add_row, observe, pick_row, pick_stretch, read_old_jar, remedies, take_sample, turn, turn_at,
+  add_row, observe, pick_row, pick_stretch, read_old_jar, record, remedies, take_sample, turn,
+  turn_at,
 }
 
 with test_tabs
@@ -53,6 +54,19 @@ test "an ended round has its own finding" {
   tab.click("Finding before turn 1")
   expect tab.texts(css(".listing dd"))[0] == "Smell: Vinegar"
   expect tab.has_text(css(".notice"), "as it was before the turn of Mar 1, 2027")
+}
+
+test "an ended round's finding heeds the graver of its own lamp and today's" {
+  set_time_limit(120s)
+  tab = open_tab("/")
+  observe(tab, [:earthy, :vent_steam])
+  record(tab, [(:core, "78"), (:oxygen, "19")])
+  turn(tab)
+  expect remedies(tab, "Finding before turn 1") == ["Remedy Do not turn it"]
+
+  // During a fire, only a burning stretch has a remedy.
+  observe(tab, [:smoke])
+  expect remedies(tab, "Finding before turn 1") == []
 }
 
 test "on paper there is only the finding" {

@@ -9,7 +9,7 @@ import ../rules/yard { Windrow }
 import ../state
 import ../wording { clue_text, headline, span_text }
 import ./answer { Choices }
-import ./finding { Finding }
+import ./finding { EndedFinding }
 import ./section { Section }
 import ./turning { UndoButton }
 
@@ -107,7 +107,7 @@ view EndedRound(windrow: Windrow, cases: List<Case>, number: Int, turned_at: Mom
     for case in cases key case.place.span.from { <Filed case={case}/> }
   </ul>
   if @shows_finding {
-    <Finding
+    <EndedFinding
       windrow={windrow}
       cases={cases}
       turned_at={turned_at}

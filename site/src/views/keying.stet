@@ -42,7 +42,7 @@ pub view Keying(row_name: Str, case: Case, cases: List<Case>, edit chosen: Quest
         on.enter={enter(value)}
       />
     } else {
-      <Conclusion case={case} cases={cases} on.choose={@chosen = value}/>
+      <Conclusion case={case} cases={cases} lamp={@lamp} on.choose={@chosen = value}/>
     }
     <footer>
       if @last_answered is some(question) {

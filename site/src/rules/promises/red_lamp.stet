@@ -9,7 +9,9 @@ pub proof fn keeping_out_goes_for_the_row(cases: [Case], other: Case) {
   }
 
   claim lamp_for(cases).is_red
-  claim every treated in suspects_to_treat(other, cases) { remedy(treated).order == :keep_out }
+  claim every treated in suspects_to_treat(other, lamp_for(cases)) {
+    remedy(treated).order == :keep_out
+  }
 }
 
 // This goes by the answers as they were given, so it doesn't rest on the code's list of fire signs.
@@ -40,7 +42,8 @@ proof fn burning_shows_fire(case: Case) {
 pub proof fn a_burning_stretch_is_kept_off(cases: [Case], index: Size) {
   require index < cases.size and was_seen_burning(cases[index])
   claim lamp_for(cases) == :fire and is_red(cases)
-  claim suspects_to_treat(cases[index], cases) is [treated] and remedy(treated).order == :keep_out
+  claim suspects_to_treat(cases[index], lamp_for(cases)) is [treated]
+    and remedy(treated).order == :keep_out
   claim every case in cases { question_to_ask(case, cases) is none }
 
   burning_shows_fire(cases[index])
@@ -147,7 +150,7 @@ pub proof fn only_probing_lifts_a_warning_turned_under(
   // That round's finding never gets a remedy but "Do not turn it".
   spec ended = ended_rounds(later)[round]
   claim every case in ended {
-    every treated in suspects_to_treat(case, ended) { remedy(treated).order == :keep_out }
+    every treated in suspects_to_treat(case, lamp_for(ended)) { remedy(treated).order == :keep_out }
   }
 
   a_turn_files_its_lamp(before, turned, given, thresholds, now)

@@ -3,16 +3,16 @@ part of promises
 
 // Nobody is told to turn or amend a stretch for a suspect that's dismissed, or that nothing is
 // wrong with it unless that suspect leads.
-pub proof fn no_dismissed_suspect_is_treated(case: Case, cases: [Case]) {
-  claim every treated in suspects_to_treat(case, cases) {
+pub proof fn no_dismissed_suspect_is_treated(case: Case, lamp: Lamp) {
+  claim every treated in suspects_to_treat(case, lamp) {
     remedy(treated).order == :keep_out
       or (stands(case.signs(), treated) and (treated.is_fault() or leads(case.signs(), treated)))
   }
 }
 
 // Apart from "Do not turn it", no remedy is given without a telltale sign of its suspect.
-pub proof fn no_remedy_is_a_guess(case: Case, cases: [Case]) {
-  claim every treated in suspects_to_treat(case, cases) {
+pub proof fn no_remedy_is_a_guess(case: Case, lamp: Lamp) {
+  claim every treated in suspects_to_treat(case, lamp) {
     remedy(treated).order == :keep_out
       or (any sign in case.signs() { fit(sign, treated) == :telltale })
   }
