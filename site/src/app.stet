@@ -12,13 +12,13 @@ import ./views/settings { Settings }
 import ./views/turning { TurnDialog }
 
 // No turn is recorded or undone, and no row removed, without asking first.
-claim before state.turn(_, _) { turning.is_confirmed returned true }
+claim before state.turn(_, _) { turning.confirm_turn returned some(_) }
 claim before state.undo_turn(_, _) { dialog.confirm returned true }
 claim before state.remove_row(_) { dialog.confirm returned true }
 
 // Nor can other code go around those three, and have the yard do it.
 claim before Yard.change_row(_, _, change, _) {
-  (change is not :turn(_, _) or turning.is_confirmed returned true)
+  (change is not :turn(_, _) or turning.confirm_turn returned some(_))
     and (change is not :undo_turn(_, _) or dialog.confirm returned true)
 }
 

@@ -8,10 +8,6 @@ import ../rules/units { symbol }
 import ../state
 import ../wording { expected_number, limit_text }
 
-// Stet ignores a double click's second press if it lands on a new control. This is for a button
-// that stays, but then means the next question.
-pub fn is_first_click(event: PointerEvent) -> Bool { event.click_count <= 1 }
-
 pub view Choices(case: Case, question: Question, on.answer: Reading) {
   <div class="choices">
     for sign in signs_of(question) {

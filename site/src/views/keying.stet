@@ -7,7 +7,7 @@ import ../rules/lamps { lamp_for }
 import ../rules/notes { Entry }
 import ../state
 import ../wording { clue_text, key_warning, span_text }
-import ./answer { is_first_click }
+import ./clicks { is_first_click }
 import ./conclusion { Conclusion }
 import ./question { QuestionCard }
 
@@ -51,6 +51,7 @@ pub view Keying(row_name: Str, case: Case, cases: List<Case>, edit chosen: Quest
       if @chosen is not none {
         <button class="small end" on.click={@chosen = none}>"Back to the key"</button>
       } else if @asked is some(question) {
+        // The button stays, so a double click would skip the next question too.
         <button class="small end" on.click={if is_first_click(event) { enter(:skip(question)) }}>
           "Skip"
         </button>

@@ -2,7 +2,7 @@
 import icons { Icon }
 import locale
 import widgets/dialog
-import ../local_time { BadEntry, field_text, read_time }
+import ../local_time { TimeField }
 import ../rules/cases { Case }
 import ../rules/caution { is_ready_to_turn }
 import ../rules/lamps { lamp_for }
@@ -11,23 +11,23 @@ import ../rules/turn_time { Observation, WrongTime }
 import ../rules/yard { Windrow }
 import ../state
 import ../wording { caution_text, span_text, turn_warning }
-import ./answer { is_first_click }
+import ./clicks { is_first_click }
 
 const filing = "What you've observed is filed under earlier turns, and the key starts afresh."
 
-data Asking { title: Text, detail: Text, is_safe: Bool, opened_at: Moment }
+type Reply = not_yet | turned(TimeField)
+
+// The dialog of Record a turn. `problem` is why its last time was refused, and `reply` is none
+// until it's answered.
+data Asking {
+  title: Text,
+  detail: Text,
+  is_safe: Bool,
+  problem: Text? = none,
+  reply: Reply? = none,
+}
 
 var asking: Asking? = none
-var reply: Bool? = none
-var problem: Text? = none
-
-// This is none while the time has been left alone.
-var typed: Text? = none
-
-// Whether the time was half typed as the latest click or tap on the button began, with no key
-// since. The click itself is too late to ask, since the browser fills in a lone 0 as the focus
-// leaves it.
-var was_half_typed = false
 
 pub view TurnButton(windrow: Windrow, cases: List<Case>) {
   <button class.primary={is_ready_to_turn(cases)} on.click={ask_to_turn(windrow, cases)}>
@@ -40,49 +40,54 @@ action ask_to_turn(windrow: Windrow, cases: List<Case>) {
 
   lamp = lamp_for(cases)
   warnings = [caution_text(cases, state.units), turn_warning(lamp, cases)].filter_map(text => text)
-  @asking = Asking {
+  var question = Asking {
     title: "Record a turn of {windrow.name}?",
     detail: (warnings + [filing]).join(" "),
     is_safe: lamp == :out,
-    opened_at: Clock.now(),
   }
 
-  (@typed, @was_half_typed, @problem) = (none, false, none)
   on_exit(() => @asking = none)
 
-  while await is_confirmed() {
-    if @was_half_typed {
-      @problem = BadEntry.incomplete.reason
-      continue
-    }
-
-    given = @typed.map(text => read_time(text)) catch unread {
-      @problem = unread.reason
-      continue
-    }
-
-    wrong = state.turn(windrow, given) else break
-    @problem = wrong_time_text(wrong)
+  loop {
+    time = await confirm_turn(question) else break
+    problem = record_turn(windrow, time) else break
+    question.problem = problem
   }
 }
 
-// Waits for the dialog's next answer.
-fn is_confirmed() -> Bool {
-  @reply = none
-  await until @reply is not none
-  @reply == true
+// Shows the dialog, and waits for its next answer. A yes comes with the field as it then stands.
+fn confirm_turn(question: Asking) -> TimeField? {
+  @asking = question
+  await until @asking?.reply is not none
+  if @asking?.reply is some(:turned(time)) { time } else { none }
+}
+
+fn answer(reply: Reply) {
+  if edit @asking is some(open) { open.reply = reply }
+}
+
+// Returns what's wrong with the time, if that's why the turn wasn't recorded.
+fn record_turn(windrow: Windrow, time: TimeField) -> Text? {
+  given = time.given() catch unread { return unread.reason }
+  wrong_time_text(try state.turn(windrow, given))
 }
 
 // The page draws this once, so that it stays even if another tab removes the row.
 pub view TurnDialog() {
-  shown = @asking else return
+  if @asking is some(shown) {
+    <TurnForm shown={shown} on.reply={answer(value)}/>
+  }
+}
+
+view TurnForm(shown: Asking, on.reply: Reply) {
+  var time = TimeField(Clock.now())
 
   <dialog.AlertDialog
     aria-labelledby="turn-title"
     aria-describedby="turn-detail"
-    on.close={@reply = false}
+    on.close={on.reply(:not_yet)}
   >
-    <form novalidate on.submit={@reply = true} on.keydown={@was_half_typed = false}>
+    <form novalidate on.submit={on.reply(:turned(@time))} on.keydown={@time.note_key()}>
       <h2 id="turn-title">{shown.title}</h2>
       <p id="turn-detail" class="muted">{shown.detail}</p>
 
@@ -92,16 +97,18 @@ pub view TurnDialog() {
         <input
           type="datetime-local"
           max="9999-12-31T23:59"
-          value={@typed else field_text(shown.opened_at)}
-          on.input={@typed = value}
+          value={@time.text()}
+          on.input={@time.note_input(value)}
         />
       </label>
-      if @problem is some(message) { <p class="danger" role="alert">{message}</p> }
+      if shown.problem is some(message) { <p class="danger" role="alert">{message}</p> }
       <footer>
-        <button type="button" autofocus on.click={@reply = false}>"Not yet"</button>
+        <button type="button" autofocus on.click={on.reply(:not_yet)}>"Not yet"</button>
+
+        // A double click's second half mustn't take a figure that its first half had filled in.
         <button
           class={if shown.is_safe { "primary" } else { "danger" }}
-          on.mousedown={if is_first_click(event) { @was_half_typed = @typed == "" }}
+          on.mousedown={if is_first_click(event) { @time.note_press() }}
         >
           if shown.is_safe { "It's been turned" } else { "It's been turned anyway" }
         </button>
