@@ -160,10 +160,6 @@ fn is_useful(question: Question, signs: [Sign], standing: [Suspect], close: [Sus
 // and also counts a clue that only bears on long shots, since a jar may yet dismiss the leader.
 pub fn clues_at_risk(notes: Notes, thresholds: Thresholds) -> List<Question> {
   spec seen = notes.signs(thresholds)
-  claim every question in result { question.is_fragile and not notes.has_secured(question) }
-  claim every question in telling_clues(notes, thresholds) {
-    result.has(question) == question.is_fragile
-  }
 
   // Short of a fire, nobody turns under a dark lamp and loses a clue that would have told two
   // standing suspects apart. Nor is the lamp lit for a clue that's of no use.

@@ -254,6 +254,7 @@ pub fn Row.turn(edit self, round: Size, given: Moment?, thresholds: Thresholds, 
   @stretches = @stretches.map(stretch => Stretch { span: stretch.span, notes: Notes() })
 }
 
+// An undo may not lose what was observed after the turn, or put it among what came before.
 pub fn Row.can_undo_turn(self) -> Bool {
   claim result == (@turns.size > 0 and (every stretch in @stretches { is_blank(stretch) }))
 
@@ -275,13 +276,6 @@ pub fn Row.undo_turn(edit self, round: Size, serial: Int) {
   claim if succeeds {
     @turns.size == old @turns.size - 1
       and (every i in 0..@turns.size { identical(@turns[i], (old @turns)[i]) })
-  }
-
-  // Nothing that was observed after the turn is lost, or put among what came before it.
-  claim if succeeds {
-    every stretch in old @stretches {
-      stretch.notes.answers.is_empty() and stretch.notes.jars.is_empty()
-    }
   }
 
   @check_open(round)

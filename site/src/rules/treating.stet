@@ -14,11 +14,6 @@ pub fn may_suggest(suspect: Suspect, lamp: Lamp) -> Bool {
 
 // The suspects whose remedies to give for a case, under the lamp of its whole row.
 pub fn suspects_to_treat(case: Case, lamp: Lamp) -> List<Suspect> {
-  // A fire in one stretch is never fed by the remedy for another.
-  claim if lamp == :fire {
-    every treated in result { treated == :smoldering }
-  }
-
   // A burning stretch always has "Do not turn it", and during a fire only a burning one has a
   // remedy.
   claim if shows_fire(case.signs()) {
@@ -33,7 +28,8 @@ pub fn suspects_to_treat(case: Case, lamp: Lamp) -> List<Suspect> {
     result == [Suspect.smoldering]
   }
 
-  // Under any red lamp, there's no remedy but "Do not turn it".
+  // Under any red lamp, there's no remedy but "Do not turn it". So a fire in one stretch is never
+  // fed by the remedy for another.
   claim if lamp.is_red {
     every treated in result { treated == :smoldering }
   }
