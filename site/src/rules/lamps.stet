@@ -30,6 +30,9 @@ pub fn lamp_for(cases: [Case]) -> Lamp {
         case.clues_at_risk().is_empty() and not shows_fire(case.signs())
       }))
 
+  // So code that only asks whether it's red can use `is_red`, which weighs no clues.
+  claim result.is_red == is_red(cases)
+
   if not is_red(cases) {
     return if cases.any(case => not case.clues_at_risk().is_empty()) { :lit } else { :out }
   }

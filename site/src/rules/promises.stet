@@ -18,7 +18,7 @@ import ./row { Change, Row, keeps_ended_rounds }
 import ./thresholds { Thresholds }
 import ./treating { suspects_to_treat }
 import ./units { Amount }
-import ./warning { a_warning_is_raised_or_carried, is_red, raises_warning }
+import ./warning { a_warning_is_raised_or_carried, is_red, is_red_at_turn, raises_warning }
 import ./work_order { Line, is_line_for, work_order }
 import ./yard { Windrow }
 

@@ -89,11 +89,7 @@ pub proof fn a_turn_files_its_lamp(
   spec was = open_cases(before, thresholds)
   claim turned.turns[round].was_red == some(lamp_for(was).is_red)
 
-  prove every i, stretch in before.row.stretches {
-    was[i].signs() == stretch.notes.signs(thresholds)
-  }
-
-  prove turned.turns[round].was_red == some(is_red(was))
+  prove is_red(was) == is_red_at_turn(before.row.stretches, thresholds, before.row.turns)
 }
 
 // Recording a turn never clears a red lamp, and nor does any change of thresholds after it.
