@@ -150,7 +150,6 @@ pub proof fn only_probing_lifts_a_warning_turned_under(
   }
 
   a_turn_files_its_lamp(before, turned, given, thresholds, now)
-  prove later.row.turns[round].was_red == true
   prove ended[0].was_red
   prove lamp_for(ended).is_red
 }
@@ -177,8 +176,6 @@ pub proof fn a_join_clears_no_red_lamp(
     prove any stretch in after.row.stretches { identical(stretch.notes, red.notes) }
     prove any case in joined { raises_warning(case.signs()) }
   } else {
-    prove every case in was { not raises_warning(case.signs()) }
-    prove any stretch in before.row.stretches { not stretch.notes.answers.has(:core) }
     prove any stretch in after.row.stretches { not stretch.notes.answers.has(:core) }
     prove any case in joined { case.follows_warning and not case.notes.answers.has(:core) }
   }
