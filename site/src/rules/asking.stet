@@ -11,11 +11,11 @@ import ./warning { is_red }
 
 pub fn barred_questions(cases: [Case]) -> List<Question> {
   claim every question: Question {
-    result.has(question)
-      == (lamp_for(cases) == :fire
-        or (lamp_for(cases).is_red
-          and question is :squeeze | :texture | :acidity | :inside | :base | :jar_smell
-            | :jar_heat))
+    result.has(question) == match lamp_for(cases) {
+      :fire => true
+      lamp if not lamp.is_red => false
+      else => question is :squeeze | :texture | :acidity | :inside | :base | :jar_smell | :jar_heat
+    }
   }
 
   if not is_red(cases) { return [] }
